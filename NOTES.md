@@ -1,0 +1,14 @@
+# Notes
+
+## Open questions about the spec
+- **Is a rule "necessary" if its only rival is suggested for removal?** Of two rules that say the same, one has to stay, but no record is rejected by it alone. So it isn't called necessary. It's a *stand-in*, and comes with a record that it alone rejects once the suggested rules are gone.
+- **Are there fractions, or missing values?** The spec doesn't say. A range holds whole numbers, so money is counted in cents, and a record has a value for every field.
+- **What if a rule names a category that its field doesn't have?** The rule set is refused. It may be a retired category, but it may be a typo, and then the audit would suggest removing a rule that matters.
+
+## Rules that must always hold
+1. If I remove all the rules that are suggested for removal, exactly the same records are valid.
+2. A rule that's called necessary comes with a record, inside my domains, that it rejects and no other rule does.
+3. When I'm told that something is impossible (rules clash, a category is unreachable, a condition never applies, or a field can't have another value), it is, and the rules that are named are enough to make it so.
+4. A record that I'm shown as valid is valid.
+5. Running out of budget never looks like an answer. Each problem in my rules is either reported or listed as undecided.
+6. If my rules contradict each other, I'm told that, and I'm not advised to remove rules on the grounds that nothing is valid anyway.
