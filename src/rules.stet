@@ -1,0 +1,98 @@
+// Fields, rules and records, and what it means for a rule to accept a record.
+
+// The values that a field may have before any rule is applied. A range includes both of its ends.
+pub type Domain = range(low: Int, high: Int) | categories(List<Text>)
+
+pub data Field { name: Text, domain: Domain }
+
+pub type Value = number(Int) | category(Text)
+
+// A value for each field, by the field's name.
+pub type Record = Map<Text, Value>
+
+// A test of a record. The comparisons are for ranges, and `one_of` is for categories.
+pub type Condition =
+  | below(field: Text, limit: Int)
+  | at_most(field: Text, limit: Int)
+  | equals(field: Text, number: Int)
+  | at_least(field: Text, limit: Int)
+  | above(field: Text, limit: Int)
+  | between(field: Text, low: Int, high: Int)  // This includes both ends.
+  | one_of(field: Text, categories: List<Text>)
+  | all_of(List<Condition>)
+  | any_of(List<Condition>)
+  | negated(Condition)
+
+// A rule rejects the records that meet `when` and don't meet `then`. Without a `when`, it applies
+// to every record.
+pub data Rule { name: Text, when: Condition = :all_of([]), then: Condition }
+
+pub fn Rule.accepts(self, record: Record) -> Bool {
+  claim result == passes(record, self)
+
+  not @when.is_met_by(record) or @then.is_met_by(record)
+}
+
+// A comparison is false if the record lacks its field, or has the other kind of value there.
+pub fn Condition.is_met_by(self, record: Record) -> Bool {
+  claim result == meets(record, self)
+
+  match self {
+    :below(field, limit) => record.get(field) is some(:number(n)) and n < limit
+    :at_most(field, limit) => record.get(field) is some(:number(n)) and n <= limit
+    :equals(field, number) => record.get(field) is some(:number(n)) and n == number
+    :at_least(field, limit) => record.get(field) is some(:number(n)) and n >= limit
+    :above(field, limit) => record.get(field) is some(:number(n)) and n > limit
+    :between(field, low, high) => record.get(field) is some(:number(n)) and low <= n <= high
+    :one_of(field, names) => record.get(field) is some(:category(name)) and names.has(name)
+    :all_of(parts) => parts.all(part => part.is_met_by(record))
+    :any_of(parts) => parts.any(part => part.is_met_by(record))
+    :negated(inner) => not inner.is_met_by(record)
+  }
+}
+
+// Whether the record has a value for this field that its domain allows.
+pub fn Field.accepts(self, record: Record) -> Bool {
+  claim result == fits_field(record, self)
+
+  match @domain {
+    :range(low, high) => record.get(@name) is some(:number(n)) and low <= n <= high
+    :categories(names) => record.get(@name) is some(:category(name)) and names.has(name)
+  }
+}
+
+// The package's claims are written in terms of these definitions, which are never compiled.
+
+pub spec fn meets(record: Record, condition: Condition) -> Bool {
+  match condition {
+    :below(field, limit) => number_in(record, field) is some(n) and n < limit
+    :at_most(field, limit) => number_in(record, field) is some(n) and n <= limit
+    :equals(field, number) => number_in(record, field) is some(n) and n == number
+    :at_least(field, limit) => number_in(record, field) is some(n) and n >= limit
+    :above(field, limit) => number_in(record, field) is some(n) and n > limit
+    :between(field, low, high) => number_in(record, field) is some(n) and low <= n <= high
+    :one_of(field, names) => record.get(field) is some(:category(name)) and names.has(name)
+    :all_of(parts) => every part in parts { meets(record, part) }
+    :any_of(parts) => any part in parts { meets(record, part) }
+    :negated(inner) => not meets(record, inner)
+  }
+}
+
+pub spec fn number_in(record: Record, field: Text) -> Int? {
+  if record.get(field) is some(:number(n)) { n } else { none }
+}
+
+pub spec fn passes(record: Record, rule: Rule) -> Bool {
+  if meets(record, rule.when) { meets(record, rule.then) } else { true }
+}
+
+pub spec fn fits_field(record: Record, field: Field) -> Bool {
+  match field.domain {
+    :range(low, high) => meets(record, :between(field.name, low, high))
+    :categories(names) => meets(record, :one_of(field.name, names))
+  }
+}
+
+pub spec fn fits(record: Record, fields: [Field]) -> Bool {
+  every field in fields { fits_field(record, field) }
+}
