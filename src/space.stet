@@ -1,0 +1,100 @@
+// Lays each field's values out along a line of whole numbers, so that the search can treat ranges
+// and categories alike. A value's place on that line is its rank: a number is its own rank, and a
+// category's is its position in the field's list.
+
+import ./names { Names }
+import ./problem { Problem }
+import ./rules { Field, Record, Value, fits, fits_field }
+
+// One field, whose ranks go from `low` to `high`. A range has no `categories`.
+pub type Axis {
+  pub readonly field: Field,
+  pub readonly low: Int,
+  pub readonly high: Int,
+  pub readonly categories: Names,
+}
+  claim @low <= @high
+  claim match @field.domain {
+    :range(low, high) => @low == low and @high == high
+    :categories(list) => @low == 0 and @high == list.size - 1 and @categories.list == list
+  }
+
+fn Axis.new(field: Field) -> Axis fails Problem {
+  claim if succeeds { result.field == field }
+
+  (low, high, list) = match field.domain {
+    :range(low, high) => (low, high, List<Text>())
+    :categories(list) => (0, list.size - 1, list)
+  }
+
+  if low > high { fail :empty_domain(field.name) }
+  categories = Names.new(list) catch e { fail :repeated_category(field.name, e.name) }
+  Axis { field, low, high, categories }
+}
+
+pub fn Axis.value_at(self, rank: Int) -> Value {
+  require @low <= rank <= @high
+  claim every record: Record {
+    if fits_field(record, @field) {
+      (record.get(@field.name) == result) == (@rank_in(record) == rank)
+    }
+  }
+
+  match @field.domain {
+    :range(_, _) => :number(rank)
+    :categories(list) => :category(list[rank])
+  }
+}
+
+// The rank of a record's value for this field. It only has a meaning if the record fits the field.
+pub spec fn Axis.rank_in(self, record: Record) -> Int {
+  claim if fits_field(record, @field) { @low <= result <= @high }
+
+  match record.get(@field.name) {
+    some(:number(number)) => number
+    some(:category(name)) => @categories.position(name) else 0
+    none => 0
+  }
+}
+
+pub type Space { pub readonly axes: List<Axis>, names: Names }
+  claim @names.list.size == @axes.size
+  claim every at, axis in @axes { @names.list[at] == axis.field.name }
+
+pub fn Space.new(fields: [Field]) -> Space fails Problem {
+  claim if succeeds {
+    every record: Record { result.has(record) == fits(record, fields) }
+  }
+
+  names = Names.new(fields.map(field => field.name)) catch e { fail :repeated_field(e.name) }
+
+  var axes = List<Axis>()
+  for at, field in fields {
+    invariant axes.size == at and every done, axis in axes { axis.field == fields[done] }
+
+    axes.push(Axis.new(field))
+  }
+
+  Space { axes, names }
+}
+
+// Returns the position of a field's axis.
+pub fn Space.find(self, field: Str) -> Size? {
+  claim if result is some(at) { at < @axes.size and @axes[at].field.name == field }
+
+  @names.position(field)
+}
+
+// Returns the record that has the given rank on each axis.
+pub fn Space.record_at(self, ranks: [Int]) -> Record {
+  require ranks.size == @axes.size
+
+  var record = Record()
+  for at, axis in @axes { record[axis.field.name] = axis.value_at(ranks[at]) }
+  record
+}
+
+// Whether the record is inside every field's domain.
+pub spec fn Space.has(self, record: Record) -> Bool {
+  every axis in @axes { fits_field(record, axis.field) }
+}
