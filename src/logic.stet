@@ -11,8 +11,12 @@ pub type Clause = List<Literal>
 // A value for every variable. It's only for claims.
 pub spec data Assignment { values: List<Bool> }
 
+pub spec fn Assignment.value(self, variable: Int) -> Bool {
+  0 <= variable < @values.size and @values[variable]
+}
+
 pub spec fn Assignment.makes_true(self, literal: Literal) -> Bool {
-  (literal.variable < @values.size and @values[literal.variable]) == literal.is_positive
+  @value(literal.variable) == literal.is_positive
 }
 
 pub spec fn Assignment.makes_all_true(self, literals: [Literal]) -> Bool {
