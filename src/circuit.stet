@@ -46,6 +46,21 @@ pub fn Circuit.all(edit self, take inputs: List<Literal>) -> Literal {
   @add(:all(inputs))
 }
 
+// Returns a literal that's true when any of the inputs is.
+pub fn Circuit.any(edit self, inputs: [Literal]) -> Literal {
+  proved require every input in inputs { @has(input) }
+  claim @extends(old self) and @has(result)
+  claim every point: Point {
+    every assignment: Assignment {
+      if @agrees(assignment, point) {
+        assignment.makes_true(result) == assignment.satisfies(inputs)
+      }
+    }
+  }
+
+  @all(inputs.map(input => input.opposite())).opposite()
+}
+
 fn Circuit.add(edit self, take node: Node) -> Literal {
   proved require reads_below(node, @nodes.size)
   claim (old @nodes).is_prefix_of(@nodes)

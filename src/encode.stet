@@ -1,0 +1,157 @@
+// Turns a condition into a literal of a circuit, cutting each axis at the values that it mentions.
+
+import ./circuit { Circuit, Point }
+import ./logic { Assignment, Literal }
+import ./problem { Problem }
+import ./rules { Condition, Record, meets }
+import ./space { Space }
+
+// `rule` is the name to give in a Problem.
+pub fn encode(edit circuit: Circuit, space: Space, rule: Str, condition: Condition) -> Literal
+    fails Problem {
+  claim circuit.extends(old circuit)
+  claim if succeeds { stands_for(circuit, space, result, condition) }
+
+  match condition {
+    :below(field, limit) =>
+      at_least(edit circuit, space, range_axis(space, rule, field), limit).opposite()
+    :at_most(field, limit) =>
+      above(edit circuit, space, range_axis(space, rule, field), limit).opposite()
+    :equals(field, number) =>
+      between(edit circuit, space, range_axis(space, rule, field), number, number)
+    :at_least(field, limit) => at_least(edit circuit, space, range_axis(space, rule, field), limit)
+    :above(field, limit) => above(edit circuit, space, range_axis(space, rule, field), limit)
+    :between(field, low, high) =>
+      between(edit circuit, space, range_axis(space, rule, field), low, high)
+    :one_of(field, names) => one_of(edit circuit, space, rule, field, names)
+    :all_of(parts) => circuit.all(encode_each(edit circuit, space, rule, parts))
+    :any_of(parts) => circuit.any(encode_each(edit circuit, space, rule, parts))
+    :negated(inner) => encode(edit circuit, space, rule, inner).opposite()
+  }
+}
+
+fn encode_each(edit circuit: Circuit, space: Space, rule: Str, parts: [Condition]) -> List<Literal>
+    fails Problem {
+  claim circuit.extends(old circuit)
+  claim if succeeds {
+    result.size == parts.size
+      and every at, literal in result { stands_for(circuit, space, literal, parts[at]) }
+  }
+
+  var literals = List<Literal>()
+  for done, part in parts {
+    invariant circuit.extends(old circuit) and literals.size == done
+    invariant every at, literal in literals { stands_for(circuit, space, literal, parts[at]) }
+
+    literals.push(encode(edit circuit, space, rule, part))
+  }
+
+  literals
+}
+
+fn range_axis(space: Space, rule: Str, field: Str) -> Size fails Problem {
+  axis = space.find(field) else fail :unknown_field(rule, field)
+  if space.axes[axis].field.domain is not :range(_, _) { fail :not_a_range(rule, field) }
+  axis
+}
+
+fn one_of(edit circuit: Circuit, space: Space, rule: Str, field: Text, names: List<Text>) -> Literal
+    fails Problem {
+  claim circuit.extends(old circuit)
+  claim if succeeds { stands_for(circuit, space, result, :one_of(field, names)) }
+
+  axis = space.find(field) else fail :unknown_field(rule, field)
+  if space.axes[axis].field.domain is not :categories(_) { fail :not_categories(rule, field) }
+
+  var choices = List<Literal>()
+  for done, name in names {
+    invariant circuit.extends(old circuit) and choices.size == done
+    invariant every at, choice in choices {
+      stands_for(circuit, space, choice, :one_of(field, [names[at]]))
+    }
+
+    rank = space.axes[axis].categories.position(name) else fail :unknown_category(rule, field, name)
+    choices.push(between(edit circuit, space, axis, rank, rank))
+  }
+
+  circuit.any(choices)
+}
+
+// Returns a literal for the ranks from `low` to `high` on an axis, including both.
+pub fn between(edit circuit: Circuit, space: Space, axis: Size, low: Int, high: Int) -> Literal {
+  require axis < space.axes.size
+  claim circuit.extends(old circuit) and spans(circuit, space, result, axis, low, high)
+
+  start = at_least(edit circuit, space, axis, low)
+  end = above(edit circuit, space, axis, high)
+  circuit.all([start, end.opposite()])
+}
+
+// A cut is only made inside the domain, so that there are values on both sides of it.
+fn at_least(edit circuit: Circuit, space: Space, axis: Size, rank: Int) -> Literal {
+  require axis < space.axes.size
+  claim circuit.extends(old circuit) and spans(circuit, space, result, axis, rank, Int.max_value())
+
+  if rank <= space.axes[axis].low { return circuit.all([]) }
+  if rank > space.axes[axis].high { return circuit.any([]) }
+  circuit.cut(axis, rank)
+}
+
+fn above(edit circuit: Circuit, space: Space, axis: Size, rank: Int) -> Literal {
+  require axis < space.axes.size
+  claim circuit.extends(old circuit)
+  claim spans(circuit, space, result, axis, rank + 1, Int.max_value())
+
+  if rank >= space.axes[axis].high { return circuit.any([]) }
+  at_least(edit circuit, space, axis, rank + 1)
+}
+
+// The claims above are written in terms of these definitions, which are never compiled.
+
+pub spec fn point_of(space: Space, record: Record) -> Point {
+  Point { ranks: space.axes.map(axis => axis.rank_in(record)) }
+}
+
+// The record is inside the domains, and the assignment is what the circuit makes of it.
+pub spec fn describes(
+  circuit: Circuit,
+  space: Space,
+  assignment: Assignment,
+  record: Record,
+) -> Bool {
+  space.has(record) and circuit.agrees(assignment, point_of(space, record))
+}
+
+// The literal is true of exactly the records that meet the condition.
+pub spec fn stands_for(
+  circuit: Circuit,
+  space: Space,
+  literal: Literal,
+  condition: Condition,
+) -> Bool {
+  circuit.has(literal) and every record: Record {
+    every assignment: Assignment {
+      if describes(circuit, space, assignment, record) {
+        assignment.makes_true(literal) == meets(record, condition)
+      }
+    }
+  }
+}
+
+// The literal is true of exactly the records whose rank on an axis is from `low` to `high`.
+pub spec fn spans(
+  circuit: Circuit,
+  space: Space,
+  literal: Literal,
+  axis: Size,
+  low: Int,
+  high: Int,
+) -> Bool {
+  circuit.has(literal) and axis < space.axes.size and every record: Record {
+    every assignment: Assignment {
+      if describes(circuit, space, assignment, record) {
+        assignment.makes_true(literal) == (low <= space.axes[axis].rank_in(record) <= high)
+      }
+    }
+  }
+}
