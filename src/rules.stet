@@ -61,6 +61,16 @@ pub fn Field.accepts(self, record: Record) -> Bool {
   }
 }
 
+// Returns the condition that a record's value is inside this field's domain.
+pub fn Field.as_condition(self) -> Condition {
+  claim every record: Record { meets(record, result) == fits_field(record, self) }
+
+  match @domain {
+    :range(low, high) => :between(@name, low, high)
+    :categories(names) => :one_of(@name, names)
+  }
+}
+
 // The package's claims are written in terms of these definitions, which are never compiled.
 
 pub spec fn meets(record: Record, condition: Condition) -> Bool {

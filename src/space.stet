@@ -46,6 +46,21 @@ pub fn Axis.value_at(self, rank: Int) -> Value {
   }
 }
 
+// Returns the field with only the values whose ranks are from `low` to `high`.
+pub fn Axis.narrowed(self, low: Int, high: Int) -> Field {
+  require @low <= low <= high <= @high
+  claim every record: Record {
+    if fits_field(record, @field) {
+      fits_field(record, result) == (low <= @rank_in(record) <= high)
+    }
+  }
+
+  match @field.domain {
+    :range(_, _) => Field { ..@field, domain: :range(low, high) }
+    :categories(list) => Field { ..@field, domain: :categories(list[low..high + 1]) }
+  }
+}
+
 // The rank of a record's value for this field. It only has a meaning if the record fits the field.
 pub spec fn Axis.rank_in(self, record: Record) -> Int {
   claim if fits_field(record, @field) { @low <= result <= @high }

@@ -1,0 +1,178 @@
+// A rule set in the solver's terms, with each domain divided into pieces at the values that the
+// rules mention. No rule can tell two values of one piece apart, so one stands for them all.
+
+import ./circuit { Circuit }
+import ./encode { between, describes, encode, point_of, stands_for }
+import ./logic { Assignment, Clause, Literal }
+import ./names { Names }
+import ./problem { Problem }
+import ./rules { Condition, Field, Record, Rule, fits, fits_field, meets, passes }
+import ./space { Space }
+
+// A kind of record that can be searched for, in the user's terms and in the solver's.
+pub data Goal { condition: Condition, literal: Literal }
+
+pub fn Goal.opposite(self) -> Goal {
+  Goal { condition: :negated(@condition), literal: @literal.opposite() }
+}
+
+// The records that a rule applies to, and those that it rejects.
+pub data RuleGoals { applies: Goal, rejects: Goal }
+
+// A field that's narrowed to one of its pieces, and the records that fit it.
+pub data Piece { field: Field, example_rank: Int, inside: Goal }
+
+pub type Encoding {
+  pub readonly fields: List<Field>,
+  pub readonly rules: List<Rule>,
+  pub readonly anything: Goal,
+  pub readonly rule_goals: List<RuleGoals>,
+  pub readonly pieces: List<Piece>,  // In order of field, and then of value.
+  space: Space,
+  circuit: Circuit,
+}
+  claim every record: Record { @space.has(record) == fits(record, @fields) }
+  claim have_distinct_names(@rules)
+  claim @anything.condition == :all_of([]) and is_encoded(@circuit, @space, @anything)
+  claim @rule_goals.size == @rules.size
+  claim every at, goals in @rule_goals { are_goals_of(@circuit, @space, goals, @rules[at]) }
+  claim every piece in @pieces { is_piece(@circuit, @space, piece) }
+
+pub fn Encoding.new(fields: [Field], rules: [Rule]) -> Encoding fails Problem {
+  claim if succeeds { result.fields == fields and result.rules == rules }
+
+  space = Space.new(fields)
+  names = Names.new(rules.map(rule => rule.name)) catch e { fail :repeated_rule(e.name) }
+  prove every at, rule in rules { names.position(rule.name) == at }
+
+  var circuit = Circuit.new(), rule_goals = List<RuleGoals>()
+  anything = Goal { condition: :all_of([]), literal: circuit.all([]) }
+  for done, rule in rules {
+    invariant is_encoded(circuit, space, anything) and rule_goals.size == done
+    invariant every at, goals in rule_goals { are_goals_of(circuit, space, goals, rules[at]) }
+
+    rule_goals.push(encode_rule(edit circuit, space, rule))
+  }
+
+  pieces = divide(edit circuit, space)
+  Encoding { fields, rules, anything, rule_goals, pieces, space, circuit }
+}
+
+fn encode_rule(edit circuit: Circuit, space: Space, rule: Rule) -> RuleGoals fails Problem {
+  claim circuit.extends(old circuit)
+  claim if succeeds { are_goals_of(circuit, space, result, rule) }
+
+  breach = Condition.all_of([rule.when, :negated(rule.then)])
+  applies = Goal {
+    condition: rule.when,
+    literal: encode(edit circuit, space, rule.name, rule.when),
+  }
+
+  rejects = Goal { condition: breach, literal: encode(edit circuit, space, rule.name, breach) }
+  RuleGoals { applies, rejects }
+}
+
+// Returns the pieces that the circuit's cuts leave.
+fn divide(edit circuit: Circuit, space: Space) -> List<Piece> {
+  claim circuit.extends(old circuit)
+  claim every piece in result { is_piece(circuit, space, piece) }
+
+  var starts: List<List<Int>> = space.axes.map(axis => [axis.low]), pieces = List<Piece>()
+  for cut in circuit.cuts() { starts[cut.axis].push(cut.rank) }
+
+  for axis, lows in starts {
+    invariant circuit.extends(old circuit)
+    invariant every piece in pieces { is_piece(circuit, space, piece) }
+
+    for at, low in lows {
+      invariant circuit.extends(old circuit)
+      invariant every piece in pieces { is_piece(circuit, space, piece) }
+
+      high = if at + 1 < lows.size { lows[at + 1] - 1 } else { space.axes[axis].high }
+      pieces.push(encode_piece(edit circuit, space, axis, low, high))
+    }
+  }
+
+  pieces
+}
+
+fn encode_piece(edit circuit: Circuit, space: Space, axis: Size, low: Int, high: Int) -> Piece {
+  require axis < space.axes.size, space.axes[axis].low <= low <= high <= space.axes[axis].high
+  claim circuit.extends(old circuit) and is_piece(circuit, space, result)
+
+  field = space.axes[axis].narrowed(low, high)
+  literal = between(edit circuit, space, axis, low, high)
+
+  // The value nearest to 0 is the easiest to read in an example.
+  example_rank = 0.clamp(low, high)
+  Piece { field, example_rank, inside: Goal { condition: field.as_condition(), literal } }
+}
+
+pub fn Encoding.variable_count(self) -> u32 { @circuit.variable_count() }
+
+pub fn Encoding.clauses(self) -> List<Clause> {
+  claim @implies(result)
+
+  @circuit.clauses()
+}
+
+// Returns a record from the pieces that a solution of the clauses has chosen.
+pub fn Encoding.record_for(self, values: [Bool]) -> Record {
+  var ranks = List<Int>()
+  for piece in @pieces {
+    literal = piece.inside.literal
+    if values[literal.variable] == literal.is_positive { ranks.push(piece.example_rank) }
+  }
+
+  @space.record_at(ranks)
+}
+
+// The claims above are written in terms of these definitions, which are never compiled.
+
+// What the solver's variables are for a record.
+pub spec fn Encoding.assignment_for(self, record: Record) -> Assignment {
+  claim if fits(record, @fields) { describes(@circuit, @space, result, record) }
+
+  @circuit.assignment_at(point_of(@space, record))
+}
+
+// The clauses rule out no record.
+pub spec fn Encoding.implies(self, clauses: [Clause]) -> Bool {
+  every record: Record {
+    if fits(record, @fields) { @assignment_for(record).satisfies_all(clauses) }
+  }
+}
+
+// The goal's two halves mean the same.
+pub spec fn Encoding.knows(self, goal: Goal) -> Bool {
+  every record: Record {
+    if fits(record, @fields) {
+      @assignment_for(record).makes_true(goal.literal) == meets(record, goal.condition)
+    }
+  }
+}
+
+pub spec fn have_distinct_names(rules: [Rule]) -> Bool {
+  every at, rule in rules {
+    every other in 0..at { rules[other].name != rule.name }
+  }
+}
+
+spec fn is_encoded(circuit: Circuit, space: Space, goal: Goal) -> Bool {
+  stands_for(circuit, space, goal.literal, goal.condition)
+}
+
+spec fn are_goals_of(circuit: Circuit, space: Space, goals: RuleGoals, rule: Rule) -> Bool {
+  is_encoded(circuit, space, goals.applies)
+    and is_encoded(circuit, space, goals.rejects)
+    and goals.applies.condition == rule.when
+    and every record: Record {
+      meets(record, goals.rejects.condition) != passes(record, rule)
+    }
+}
+
+spec fn is_piece(circuit: Circuit, space: Space, piece: Piece) -> Bool {
+  is_encoded(circuit, space, piece.inside) and every record: Record {
+    meets(record, piece.inside.condition) == fits_field(record, piece.field)
+  }
+}
