@@ -129,6 +129,26 @@ pub fn Encoding.record_for(self, values: [Bool]) -> Record {
 
 // The claims above are written in terms of these definitions, which are never compiled.
 
+pub spec fn Encoding.has_rules(self, chosen: [Size]) -> Bool {
+  every at in chosen { at < @rules.size }
+}
+
+// The record is inside the domains, passes the chosen rules and meets the condition.
+pub spec fn Encoding.is_example(
+  self,
+  record: Record,
+  chosen: [Size],
+  condition: Condition,
+) -> Bool {
+  fits(record, @fields)
+    and (every at in chosen { at < @rules.size and passes(record, @rules[at]) })
+    and meets(record, condition)
+}
+
+pub spec fn Encoding.rule_out(self, chosen: [Size], condition: Condition) -> Bool {
+  @has_rules(chosen) and every record: Record { not @is_example(record, chosen, condition) }
+}
+
 // What the solver's variables are for a record.
 pub spec fn Encoding.assignment_for(self, record: Record) -> Assignment {
   claim if fits(record, @fields) { describes(@circuit, @space, result, record) }
