@@ -108,6 +108,20 @@ fn encode_piece(edit circuit: Circuit, space: Space, axis: Size, low: Int, high:
   Piece { field, example_rank, inside: Goal { condition: field.as_condition(), literal } }
 }
 
+// Returns the position of every rule.
+pub fn Encoding.all_rules(self) -> List<Size> {
+  claim result.size == @rules.size and every at, position in result { position == at }
+
+  List.filled_by(@rules.size, at => Size(at))
+}
+
+pub fn Encoding.names_of(self, chosen: [Size]) -> List<Text> {
+  proved require @has_rules(chosen)
+  claim result.size == chosen.size and every k, at in chosen { result[k] == @rules[at].name }
+
+  chosen.map(at => @rules[at].name)
+}
+
 pub fn Encoding.variable_count(self) -> u32 { @circuit.variable_count() }
 
 pub fn Encoding.clauses(self) -> List<Clause> {

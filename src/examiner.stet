@@ -22,6 +22,8 @@ pub type Answer = found(Record) | impossible(List<Size>) | undecided
 // rule n of them rejects. If every rule has one, then none of them can be left out.
 pub data Explanation { rules: List<Size>, near_misses: List<Record> }
 
+pub fn Explanation.is_minimal(self) -> Bool { @near_misses.size == @rules.size }
+
 pub type Examiner {
   pub readonly encoding: Encoding,
   solver: Solver,

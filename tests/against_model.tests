@@ -1,0 +1,54 @@
+// Checks whole reports against the model: nothing in one is false, and nothing true is missing.
+
+import ruleaudit { Budget, Contradiction, Findings, audit }
+import ./model { Sample, random_sample, without }
+
+test "with an ample budget, every question is answered" {
+  sample = random_sample(u64(each(0..400)))
+  expect_right_report(sample, Budget {}, is_ample: true)
+}
+
+test "with a tight budget, what isn't answered is undecided" (
+  seed: u64,
+  total: u16,
+  per_question: u8,
+) {
+  sample = random_sample(seed)
+  expect_right_report(sample, Budget { total }, is_ample: false)
+  expect_right_report(sample, Budget { per_question }, is_ample: false)
+}
+
+fn expect_right_report(sample: Sample, budget: Budget, is_ample: Bool) {
+  match audit(sample.fields, sample.rules, budget) {
+    :consistent(findings) => expect_right_findings(sample, findings)
+    :contradictory(contradiction) => expect_right_contradiction(sample, contradiction, is_ample)
+    :undecided => expect not is_ample
+  }
+}
+
+fn expect_right_contradiction(sample: Sample, contradiction: Contradiction, is_ample: Bool) {
+  expect not contradiction.clashes.is_empty()
+
+  var left = sample.names()
+  for clash in contradiction.clashes {
+    expect clash.rules == left.filter(name => clash.rules.has(name))
+    expect sample.passing(clash.rules).is_empty()
+    expect clash.is_minimal or not is_ample
+    expect clash.is_minimal == (clash.near_misses.size == clash.rules.size)
+    for at, record in clash.near_misses {
+      expect sample.records().has(record)
+      expect sample.rejecting(clash.rules, record) == [clash.rules[at]]
+    }
+
+    left = without(left, clash.rules)
+  }
+
+  match contradiction.rest {
+    :consistent(example) => expect sample.passing(left).has(example)
+    :undecided => expect not is_ample
+  }
+}
+
+fn expect_right_findings(sample: Sample, findings: Findings) {
+  expect sample.passing(sample.names()).has(findings.example)
+}

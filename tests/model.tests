@@ -1,0 +1,128 @@
+// A slow and obvious account of a rule set, which looks at every record. It's written from the
+// spec, and uses only the package's types.
+
+import random
+import ruleaudit { Condition, Field, Record, Rule, Value }
+
+pub data Sample { fields: List<Field>, rules: List<Rule> }
+
+pub fn values_of(field: Field) -> List<Value> {
+  match field.domain {
+    :range(low, high) => List.filled_by(high - low + 1, at => Value.number(low + at))
+    :categories(names) => names.map(name => Value.category(name))
+  }
+}
+
+pub fn Sample.records(self) -> List<Record> {
+  var records: List<Record> = [Map()]
+  for field in @fields {
+    records = records.flat_map(record => values_of(field).map(value => {
+      var longer = copy record
+      longer[field.name] = value
+      longer
+    }))
+  }
+
+  records
+}
+
+pub fn holds(condition: Condition, record: Record) -> Bool {
+  match condition {
+    :below(field, limit) => number(record, field) < limit
+    :at_most(field, limit) => number(record, field) <= limit
+    :equals(field, wanted) => number(record, field) == wanted
+    :at_least(field, limit) => number(record, field) >= limit
+    :above(field, limit) => number(record, field) > limit
+    :between(field, low, high) => low <= number(record, field) <= high
+    :one_of(field, names) => names.any(name => record[field] == :category(name))
+    :all_of(parts) => parts.count(part => holds(part, record)) == parts.size
+    :any_of(parts) => parts.count(part => holds(part, record)) > 0
+    :negated(inner) => not holds(inner, record)
+  }
+}
+
+fn number(record: Record, field: Str) -> Int {
+  :number(value) = record[field] else panic("{field} is a range")
+  value
+}
+
+pub fn Sample.names(self) -> List<Text> { @rules.map(rule => rule.name) }
+
+// Returns those of the named rules that reject a record.
+pub fn Sample.rejecting(self, names: [Text], record: Record) -> List<Text> {
+  @rules.filter_map(rule => {
+    rejects = names.has(rule.name) and holds(rule.when, record) and not holds(rule.then, record)
+    if rejects { some(rule.name) } else { none }
+  })
+}
+
+// Returns the records that pass the named rules.
+pub fn Sample.passing(self, names: [Text]) -> List<Record> {
+  @records().filter(record => @rejecting(names, record).is_empty())
+}
+
+pub fn without(names: [Text], left_out: [Text]) -> List<Text> {
+  names.filter(name => not left_out.has(name))
+}
+
+// Makes a rule set that's small enough for the model. Its constants go past the ends of the ranges,
+// and some of its rules are repeats.
+pub fn random_sample(seed: u64) -> Sample {
+  var rng = random.new(seed), fields = List<Field>(), rules = List<Rule>()
+  for at in 0..1 + rng.below(4) {
+    size = 1 + rng.below(5)
+    low = rng.below(4) - 2
+    fields.push(Field {
+      name: "field {at}",
+      domain: if rng.below(2) == 0 {
+        :range(low, low + size - 1)
+      } else {
+        :categories(List.filled_by(size, k => "category {k}"))
+      },
+    })
+  }
+
+  // Most random rules reject so much that they clash, so some samples keep one record valid.
+  records = Sample { fields, rules: [] }.records()
+  spared = if rng.below(4) > 0 { some(records[rng.below(records.size)]) } else { none }
+  for at in 0..rng.below(12) {
+    rule = if not rules.is_empty() and rng.below(8) == 0 {
+      Rule { ..rules[rng.below(rules.size)], name: "rule {at}" }
+    } else {
+      when = random_condition(edit rng, fields, 2)
+      Rule { name: "rule {at}", when, then: random_condition(edit rng, fields, 2) }
+    }
+
+    if spared is some(record) and holds(rule.when, record) and not holds(rule.then, record) {
+      continue
+    }
+
+    rules.push(rule)
+  }
+
+  Sample { fields, rules }
+}
+
+fn random_condition(edit rng: random.Rng, fields: [Field], depth: Int) -> Condition {
+  if depth > 0 and rng.below(3) == 0 {
+    parts = List.filled_by(rng.below(4), _ => random_condition(edit rng, fields, depth - 1))
+    joined = if rng.below(2) == 0 { Condition.all_of(parts) } else { Condition.any_of(parts) }
+    return if rng.below(3) == 0 { :negated(joined) } else { joined }
+  }
+
+  field = fields[rng.below(fields.size)]
+  match field.domain {
+    :categories(names) => :one_of(field.name, names.filter(_ => rng.below(2) == 0))
+    :range(low, high) => {
+      limit = low - 1 + rng.below(high - low + 3)
+      match rng.below(6) {
+        0 => :below(field.name, limit)
+        1 => :at_most(field.name, limit)
+        2 => :equals(field.name, limit)
+        3 => :at_least(field.name, limit)
+        4 => :above(field.name, limit)
+        else => :between(field.name, limit, limit - 1 + rng.below(4))
+      }
+    }
+  }
+}
