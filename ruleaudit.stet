@@ -7,6 +7,7 @@ import ./src/clashes { find_clashes }
 import ./src/encoding { Encoding }
 import ./src/examiner { Examiner }
 import ./src/problem
+import ./src/redundancy { judge_rules }
 import ./src/report
 import ./src/rules as language
 
@@ -26,6 +27,8 @@ pub type Contradiction = report.Contradiction
 pub type Clash = report.Clash
 pub type Rest = report.Rest
 pub type Findings = report.Findings
+pub type Verdict = report.Verdict
+pub type Cause = report.Cause
 
 // Fails if the fields or the rules are malformed, as when a rule names a field that doesn't exist.
 pub fn audit(fields: [Field], rules: [Rule], budget: Budget = Budget {}) -> Report fails Problem {
@@ -33,7 +36,7 @@ pub fn audit(fields: [Field], rules: [Rule], budget: Budget = Budget {}) -> Repo
 
   var auditor = Examiner.new(Encoding.new(fields, rules), budget)
   match auditor.ask(auditor.encoding.all_rules(), auditor.encoding.anything) {
-    :found(example) => :consistent(Findings { example })
+    :found(example) => :consistent(Findings { example, verdicts: judge_rules(edit auditor) })
     :impossible(culprits) => :contradictory(find_clashes(edit auditor, culprits))
     :undecided => :undecided
   }

@@ -44,3 +44,42 @@ test "with no fields and no rules, the empty record is valid" {
 
 expect audit([age, status], [minors_are_single], Budget { total: 0 }) == :undecided
 expect audit([age], [minors_are_single]) fails :unknown_field("minors are single", "status")
+
+fn findings_for(fields: [Field], rules: [Rule]) -> Findings {
+  :consistent(findings) = audit(fields, rules) else panic("some record is valid")
+  findings
+}
+
+fn because_of(rules: [Text]) -> Cause { Cause { rules, is_minimal: true } }
+
+test "a weaker rule is removable, and the stronger one comes with a record that shows the gap" {
+  children = Rule { ..minors_are_single, name: "children are single", when: :below("age", 16) }
+  verdicts = findings_for([age, status], [children, minors_are_single]).verdicts
+  expect verdicts["children are single"] == :removable(because_of(["minors are single"]))
+  expect verdicts["minors are single"] is :necessary(record) and record["age"] == :number(16)
+}
+
+test "of two rules that say the same, the first stays, and isn't called necessary" {
+  reworded = Rule {
+    name: "only adults marry",
+    when: :one_of("status", ["married", "widowed"]),
+    then: :above("age", 17),
+  }
+
+  findings = findings_for([age, status], [minors_are_single, reworded])
+  expect findings.verdicts["minors are single"] is :stand_in(_)
+  expect findings.verdicts["only adults marry"] == :removable(because_of(["minors are single"]))
+  expect findings.kept([minors_are_single, reworded]) == [minors_are_single]
+}
+
+test "a rule isn't explained by one that's removable too" {
+  rules = [50, 60, 70].map(limit => Rule { name: "under {limit}", then: :below("age", limit) })
+  verdicts = findings_for([age], [rules[1], rules[0], rules[2]]).verdicts
+  expect verdicts["under 60"] == :removable(because_of(["under 50"]))
+  expect verdicts["under 70"] == :removable(because_of(["under 50"]))
+}
+
+test "a rule that only repeats a domain needs no other to be removable" {
+  verdicts = findings_for([age], [Rule { name: "born", then: :at_least("age", 0) }]).verdicts
+  expect verdicts["born"] == :removable(because_of([]))
+}

@@ -3,6 +3,7 @@
 // finds.
 
 import ./encoding { Encoding, Goal }
+import ./report { Cause, rule_out }
 import ./rules { Condition, Record, fits, meets, passes }
 import ./solver { Solver, is_refuted }
 
@@ -97,4 +98,14 @@ pub fn Examiner.explain(edit self, culprits: [Size], goal: Goal) -> Explanation 
   }
 
   Explanation { rules: suspects, near_misses }
+}
+
+// Explains why a goal is impossible, for a report.
+pub fn Examiner.cause(edit self, culprits: [Size], goal: Goal) -> Cause {
+  proved require @encoding.knows(goal), @encoding.rule_out(culprits, goal.condition)
+  claim identical(@encoding, old @encoding)
+  claim rule_out(@encoding.fields, @encoding.rules, result.rules, goal.condition)
+
+  explanation = @explain(culprits, goal)
+  Cause { rules: @encoding.names_of(explanation.rules), is_minimal: explanation.is_minimal() }
 }

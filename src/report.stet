@@ -29,6 +29,33 @@ pub data Clash {
 pub data Findings {
   // A valid record.
   example: Record,
+  // One for each rule, by its name.
+  verdicts: Map<Text, Verdict>,
+}
+
+pub type Verdict =
+  // The record is rejected by this rule, and by no other.
+  | necessary(Record)
+  // All that this rule rejects is also rejected by others, but some of those are removable, so this
+  // one has to stay. The record is rejected by it, and by no other rule that stays.
+  | stand_in(Record)
+  // The cause's rules, none of which is removable, reject all that this one does.
+  | removable(Cause)
+  // The budget ran out, so the rule stays.
+  | undecided
+
+// The rules that make a finding true. With none, the fields' domains are enough.
+pub data Cause {
+  rules: List<Text>,
+  // Whether each of them is needed. If false, the budget ran out before that was known.
+  is_minimal: Bool,
+}
+
+// Returns the audited rules, without those that are removable.
+pub fn Findings.kept(self, rules: [Rule]) -> List<Rule> {
+  claim result == rules.filter(rule => not is_removable(@verdicts, rule.name))
+
+  rules.filter(rule => @verdicts.get(rule.name) is not some(:removable(_)))
 }
 
 // What a report promises. These definitions are for claims, and are never compiled.
@@ -47,7 +74,46 @@ pub spec fn Contradiction.is_true_of(self, fields: [Field], rules: [Rule]) -> Bo
 }
 
 pub spec fn Findings.are_true_of(self, fields: [Field], rules: [Rule]) -> Bool {
-  is_valid(@example, fields, rules)
+  is_valid(@example, fields, rules) and have_verdicts(fields, rules, @verdicts)
+}
+
+pub spec fn have_verdicts(fields: [Field], rules: [Rule], verdicts: Map<Text, Verdict>) -> Bool {
+  (every rule in rules {
+    verdicts.get(rule.name) is some(verdict) and is_true_verdict(fields, rules, rule, verdict)
+  })
+    // A stand-in is needed once the removable rules are gone.
+    and (every rule in rules {
+      if verdicts.get(rule.name) is some(:stand_in(record)) {
+        every other in rules {
+          other.name == rule.name or is_removable(verdicts, other.name) or passes(record, other)
+        }
+      }
+    })
+    // Removing them all lets no record through.
+    and every record: Record {
+      if fits(record, fields) and not is_valid(record, fields, rules) {
+        any rule in rules {
+          not is_removable(verdicts, rule.name) and not passes(record, rule)
+        }
+      }
+    }
+}
+
+pub spec fn is_removable(verdicts: Map<Text, Verdict>, rule: Text) -> Bool {
+  verdicts.get(rule) is some(:removable(_))
+}
+
+pub spec fn is_true_verdict(fields: [Field], rules: [Rule], rule: Rule, verdict: Verdict) -> Bool {
+  match verdict {
+    :necessary(record) => fits(record, fields)
+      and not passes(record, rule)
+      and every other in rules { other.name == rule.name or passes(record, other) }
+    :stand_in(record) => fits(record, fields) and not passes(record, rule)
+    :removable(cause) => every record: Record {
+      if fits(record, fields) and passes_named(record, rules, cause.rules) { passes(record, rule) }
+    }
+    :undecided => true
+  }
 }
 
 pub spec fn is_valid(record: Record, fields: [Field], rules: [Rule]) -> Bool {
@@ -57,8 +123,12 @@ pub spec fn is_valid(record: Record, fields: [Field], rules: [Rule]) -> Bool {
 // No record inside the domains passes the named rules and meets the condition.
 pub spec fn rule_out(fields: [Field], rules: [Rule], names: [Text], condition: Condition) -> Bool {
   every record: Record {
-    if fits(record, fields) and meets(record, condition) {
-      any rule in rules { names.has(rule.name) and not passes(record, rule) }
-    }
+    if fits(record, fields) and passes_named(record, rules, names) { not meets(record, condition) }
+  }
+}
+
+pub spec fn passes_named(record: Record, rules: [Rule], names: [Text]) -> Bool {
+  every rule in rules {
+    if names.has(rule.name) { passes(record, rule) }
   }
 }

@@ -1,6 +1,6 @@
 // Checks whole reports against the model: nothing in one is false, and nothing true is missing.
 
-import ruleaudit { Budget, Contradiction, Findings, audit }
+import ruleaudit { Budget, Cause, Record, Contradiction, Findings, audit }
 import ./model { Sample, random_sample, without }
 
 test "with an ample budget, every question is answered" {
@@ -20,7 +20,7 @@ test "with a tight budget, what isn't answered is undecided" (
 
 fn expect_right_report(sample: Sample, budget: Budget, is_ample: Bool) {
   match audit(sample.fields, sample.rules, budget) {
-    :consistent(findings) => expect_right_findings(sample, findings)
+    :consistent(findings) => expect_right_findings(sample, findings, is_ample)
     :contradictory(contradiction) => expect_right_contradiction(sample, contradiction, is_ample)
     :undecided => expect not is_ample
   }
@@ -49,6 +49,52 @@ fn expect_right_contradiction(sample: Sample, contradiction: Contradiction, is_a
   }
 }
 
-fn expect_right_findings(sample: Sample, findings: Findings) {
+fn expect_right_findings(sample: Sample, findings: Findings, is_ample: Bool) {
   expect sample.passing(sample.names()).has(findings.example)
+  expect_right_verdicts(sample, findings, is_ample)
+}
+
+fn expect_right_verdicts(sample: Sample, findings: Findings, is_ample: Bool) {
+  all = sample.names()
+  kept = findings.kept(sample.rules).map(rule => rule.name)
+  expect findings.verdicts.keys() == all
+  expect sample.passing(kept) == sample.passing(all)
+
+  records = sample.records()
+  for name, verdict in findings.verdicts {
+    expect kept.has(name) == (verdict is not :removable(_))
+    match verdict {
+      :necessary(record) => expect records.has(record) and sample.rejecting(all, record) == [name]
+      :stand_in(record) => {
+        expect records.has(record) and sample.rejecting(kept, record) == [name]
+        expect not records.any(each => sample.rejecting(all, each) == [name])
+      }
+      :removable(cause) => expect_right_cause(
+        sample,
+        cause,
+        kept,
+        is_ample,
+        record => not sample.rejecting([name], record).is_empty(),
+      )
+      :undecided => expect not is_ample
+    }
+  }
+}
+
+// A cause names only rules that are kept, and they leave no record that `is_ruled_out`.
+fn expect_right_cause(
+  sample: Sample,
+  cause: Cause,
+  kept: [Text],
+  is_ample: Bool,
+  is_ruled_out: fn(Record) -> Bool,
+) {
+  expect cause.rules == kept.filter(name => cause.rules.has(name))
+  expect not sample.passing(cause.rules).any(is_ruled_out)
+  expect cause.is_minimal or not is_ample
+  if cause.is_minimal {
+    for name in cause.rules {
+      expect sample.passing(without(cause.rules, [name])).any(is_ruled_out)
+    }
+  }
 }
