@@ -4,6 +4,7 @@
 pub module
 
 import ./src/clashes { find_clashes }
+import ./src/dead_ends { find_dead_conditions, find_forced, find_unreachable }
 import ./src/encoding { Encoding }
 import ./src/examiner { Examiner }
 import ./src/problem
@@ -28,6 +29,10 @@ pub type Clash = report.Clash
 pub type Rest = report.Rest
 pub type Findings = report.Findings
 pub type Verdict = report.Verdict
+pub type DeadCondition = report.DeadCondition
+pub type Unreachable = report.Unreachable
+pub type Forced = report.Forced
+pub type Question = report.Question
 pub type Cause = report.Cause
 
 // Fails if the fields or the rules are malformed, as when a rule names a field that doesn't exist.
@@ -36,8 +41,25 @@ pub fn audit(fields: [Field], rules: [Rule], budget: Budget = Budget {}) -> Repo
 
   var auditor = Examiner.new(Encoding.new(fields, rules), budget)
   match auditor.ask(auditor.encoding.all_rules(), auditor.encoding.anything) {
-    :found(example) => :consistent(Findings { example, verdicts: judge_rules(edit auditor) })
+    :found(example) => :consistent(examine(edit auditor, example))
     :impossible(culprits) => :contradictory(find_clashes(edit auditor, culprits))
     :undecided => :undecided
   }
+}
+
+fn examine(edit auditor: Examiner, take example: Record) -> Findings {
+  proved require report.is_valid(example, auditor.encoding.fields, auditor.encoding.rules)
+  claim result.are_true_of((old auditor).encoding.fields, (old auditor).encoding.rules)
+
+  verdicts = judge_rules(edit auditor)
+  var kept = List<Size>(), undecided = List<Question>()
+  for at, rule in auditor.encoding.rules {
+    if verdicts[rule.name] is not :removable(_) { kept.push(at) }
+    if verdicts[rule.name] is :undecided { undecided.push(:is_necessary(rule.name)) }
+  }
+
+  dead_conditions = find_dead_conditions(edit auditor, kept, example, edit undecided)
+  unreachable = find_unreachable(edit auditor, kept, example, edit undecided)
+  forced = find_forced(edit auditor, kept, example, edit undecided)
+  Findings { example, verdicts, dead_conditions, unreachable, forced, undecided }
 }

@@ -83,3 +83,68 @@ test "a rule that only repeats a domain needs no other to be removable" {
   verdicts = findings_for([age], [Rule { name: "born", then: :at_least("age", 0) }]).verdicts
   expect verdicts["born"] == :removable(because_of([]))
 }
+
+test "two rules that disagree make a legal choice impossible, though both are necessary" {
+  widowed = Condition.one_of("status", ["widowed"])
+  findings = findings_for(
+    [age, status],
+    [
+      Rule { name: "pension", when: widowed, then: :at_least("age", 60) },
+      Rule { name: "benefit", when: widowed, then: :below("age", 60) },
+    ],
+  )
+
+  cause = because_of(["pension", "benefit"])
+  expect findings.unreachable == [Unreachable { field: "status", category: "widowed", cause }]
+  expect findings.dead_conditions
+    == [DeadCondition { rule: "pension", cause }, DeadCondition { rule: "benefit", cause }]
+  expect findings.verdicts.all((_, verdict) => verdict is :necessary(_))
+  expect findings.forced.is_empty() and findings.undecided.is_empty()
+}
+
+test "there's no whole number between two neighbors" {
+  when = Condition.all_of([:above("age", 17), :below("age", 18)])
+  findings = findings_for([age, status], [Rule { ..minors_are_single, when }])
+  expect findings.dead_conditions
+    == [DeadCondition { rule: "minors are single", cause: because_of([]) }]
+}
+
+test "one forced field can force another" {
+  findings = findings_for(
+    [age, status],
+    [
+      Rule { name: "teens", then: :between("age", 13, 17) },
+      Rule { name: "drivers", then: :above("age", 16) },
+      minors_are_single,
+    ],
+  )
+
+  expect findings.forced == [
+    Forced { field: "age", value: :number(17), cause: because_of(["teens", "drivers"]) },
+    Forced {
+      field: "status",
+      value: :category("single"),
+      cause: because_of(["teens", "minors are single"]),
+    },
+  ]
+  expect findings.unreachable.map(lost => lost.category) == ["married", "widowed"]
+}
+
+test "a range can be every Int, and a rule can name either end" {
+  (least, most) = (Int.min_value(), Int.max_value())
+  findings = findings_for(
+    [Field { name: "n", domain: :range(least, most) }],
+    [
+      Rule { name: "ends", then: :any_of([:at_most("n", least), :at_least("n", most)]) },
+      Rule {
+        name: "past the ends",
+        when: :any_of([:above("n", most), :below("n", least)]),
+        then: :any_of([]),
+      },
+      Rule { name: "not the top", then: :below("n", most) },
+    ],
+  )
+
+  expect findings.forced.map(forced => forced.value) == [Value.number(least)]
+  expect findings.dead_conditions.map(dead => dead.rule) == ["past the ends"]
+}

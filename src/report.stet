@@ -1,6 +1,6 @@
 // What an audit finds. Rules are given by name, in the order that they were supplied.
 
-import ./rules { Condition, Field, Record, Rule, fits, meets, passes }
+import ./rules { Condition, Field, Record, Rule, Value, fits, meets, passes }
 
 pub type Report =
   | consistent(Findings)
@@ -31,6 +31,11 @@ pub data Findings {
   example: Record,
   // One for each rule, by its name.
   verdicts: Map<Text, Verdict>,
+  dead_conditions: List<DeadCondition>,
+  unreachable: List<Unreachable>,
+  forced: List<Forced>,
+  // The questions that the budget left unfinished. If there are none, the lists above are complete.
+  undecided: List<Question>,
 }
 
 pub type Verdict =
@@ -43,6 +48,22 @@ pub type Verdict =
   | removable(Cause)
   // The budget ran out, so the rule stays.
   | undecided
+
+// No valid record meets the rule's `when`. That doesn't make the rule removable, since it may be
+// what keeps such records out.
+pub data DeadCondition { rule: Text, cause: Cause }
+
+// No valid record has this category.
+pub data Unreachable { field: Text, category: Text, cause: Cause }
+
+// Every valid record has this value.
+pub data Forced { field: Text, value: Value, cause: Cause }
+
+pub type Question =
+  | is_necessary(rule: Text)
+  | can_apply(rule: Text)
+  | is_reachable(field: Text, category: Text)
+  | is_forced(field: Text)
 
 // The rules that make a finding true. With none, the fields' domains are enough.
 pub data Cause {
@@ -74,7 +95,33 @@ pub spec fn Contradiction.is_true_of(self, fields: [Field], rules: [Rule]) -> Bo
 }
 
 pub spec fn Findings.are_true_of(self, fields: [Field], rules: [Rule]) -> Bool {
-  is_valid(@example, fields, rules) and have_verdicts(fields, rules, @verdicts)
+  is_valid(@example, fields, rules)
+    and have_verdicts(fields, rules, @verdicts)
+    and (every dead in @dead_conditions { dead.is_true_of(fields, rules) })
+    and (every lost in @unreachable { lost.is_true_of(fields, rules) })
+    and every forced in @forced { forced.is_true_of(fields, rules) }
+}
+
+pub spec fn DeadCondition.is_true_of(self, fields: [Field], rules: [Rule]) -> Bool {
+  any rule in rules {
+    rule.name == @rule and rule_out(fields, rules, @cause.rules, rule.when)
+  }
+}
+
+pub spec fn Unreachable.is_true_of(self, fields: [Field], rules: [Rule]) -> Bool {
+  every record: Record {
+    if fits(record, fields) and passes_named(record, rules, @cause.rules) {
+      record.get(@field) != :category(@category)
+    }
+  }
+}
+
+pub spec fn Forced.is_true_of(self, fields: [Field], rules: [Rule]) -> Bool {
+  every record: Record {
+    if fits(record, fields) and passes_named(record, rules, @cause.rules) {
+      record.get(@field) == @value
+    }
+  }
 }
 
 pub spec fn have_verdicts(fields: [Field], rules: [Rule], verdicts: Map<Text, Verdict>) -> Bool {

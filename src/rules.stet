@@ -61,6 +61,15 @@ pub fn Field.accepts(self, record: Record) -> Bool {
   }
 }
 
+// Returns the domain's value, if it has just one.
+pub fn Domain.only_value(self) -> Value? {
+  match self {
+    :range(low, high) if low == high => :number(low)
+    :categories([name]) => :category(name)
+    else => none
+  }
+}
+
 // Returns the condition that a record's value is inside this field's domain.
 pub fn Field.as_condition(self) -> Condition {
   claim every record: Record { meets(record, result) == fits_field(record, self) }

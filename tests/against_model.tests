@@ -1,7 +1,7 @@
 // Checks whole reports against the model: nothing in one is false, and nothing true is missing.
 
-import ruleaudit { Budget, Cause, Record, Contradiction, Findings, audit }
-import ./model { Sample, random_sample, without }
+import ruleaudit { Budget, Cause, Record, Value, Contradiction, Findings, audit }
+import ./model { Sample, holds, random_sample, without }
 
 test "with an ample budget, every question is answered" {
   sample = random_sample(u64(each(0..400)))
@@ -51,7 +51,63 @@ fn expect_right_contradiction(sample: Sample, contradiction: Contradiction, is_a
 
 fn expect_right_findings(sample: Sample, findings: Findings, is_ample: Bool) {
   expect sample.passing(sample.names()).has(findings.example)
+  expect findings.undecided.is_empty() or not is_ample
   expect_right_verdicts(sample, findings, is_ample)
+  expect_right_dead_ends(sample, findings, is_ample)
+  expect_nothing_missing(sample, findings)
+}
+
+fn expect_right_dead_ends(sample: Sample, findings: Findings, is_ample: Bool) {
+  kept = findings.kept(sample.rules).map(rule => rule.name)
+  for dead in findings.dead_conditions {
+    rule = sample.rules.first_where(each => each.name == dead.rule) else panic("no such rule")
+    expect_right_cause(sample, dead.cause, kept, is_ample, record => holds(rule.when, record))
+  }
+
+  for lost in findings.unreachable {
+    value = Value.category(lost.category)
+    expect sample.records().any(record => record[lost.field] == value)
+    expect_right_cause(sample, lost.cause, kept, is_ample, record => record[lost.field] == value)
+  }
+
+  for forced in findings.forced {
+    expect_right_cause(
+      sample,
+      forced.cause,
+      kept,
+      is_ample,
+      record => record[forced.field] != forced.value,
+    )
+  }
+}
+
+// Whatever is wrong with the rules is either reported or undecided, and just once.
+fn expect_nothing_missing(sample: Sample, findings: Findings) {
+  valid = sample.passing(sample.names())
+  for rule in sample.rules {
+    expect (findings.verdicts[rule.name] is :undecided)
+      == findings.undecided.has(:is_necessary(rule.name))
+    if valid.any(record => holds(rule.when, record)) { continue }
+    reported = findings.dead_conditions.count(dead => dead.rule == rule.name)
+    expect reported + findings.undecided.count(each => each == :can_apply(rule.name)) == 1
+  }
+
+  for field in sample.fields {
+    seen = Set.of(valid.map(record => record[field.name]))
+    if seen.size == 1 {
+      reported = findings.forced.count(forced => forced.field == field.name)
+      expect reported + findings.undecided.count(each => each == :is_forced(field.name)) == 1
+    }
+
+    :categories(categories) = field.domain else continue
+    for category in categories.filter(each => not seen.has(:category(each))) {
+      reported =
+        findings.unreachable.count(lost => (lost.field, lost.category) == (field.name, category))
+      expect reported
+          + findings.undecided.count(each => each == :is_reachable(field.name, category))
+        == 1
+    }
+  }
 }
 
 fn expect_right_verdicts(sample: Sample, findings: Findings, is_ample: Bool) {

@@ -1,0 +1,119 @@
+// Finds what no valid record does: meet a rule's condition, have a category, or vary a field.
+//
+// `kept` is the rules that aren't removable. They accept the same records as the whole set, and a
+// cause that names only them is still true once the others are gone. `example` is a valid record.
+
+import ./encoding { Goal }
+import ./examiner { Examiner }
+import ./report { Cause, DeadCondition, Forced, Question, Unreachable, rule_out }
+import ./rules { Record }
+
+pub fn find_dead_conditions(
+  edit examiner: Examiner,
+  kept: [Size],
+  example: Record,
+  edit undecided: List<Question>,
+) -> List<DeadCondition> {
+  proved require examiner.encoding.has_rules(kept)
+  claim identical(examiner.encoding, old examiner.encoding)
+  claim every dead in result {
+    dead.is_true_of(examiner.encoding.fields, examiner.encoding.rules)
+  }
+
+  spec encoding = examiner.encoding
+  var found = List<DeadCondition>()
+  for at in 0..examiner.encoding.rules.size {
+    invariant identical(examiner.encoding, encoding)
+    invariant every dead in found { dead.is_true_of(encoding.fields, encoding.rules) }
+
+    rule = examiner.encoding.rules[at].name
+    match probe(edit examiner, kept, example, examiner.encoding.rule_goals[at].applies) {
+      :possible => {}
+      :impossible(cause) => found.push(DeadCondition { rule, cause })
+      :undecided => undecided.push(:can_apply(rule))
+    }
+  }
+
+  found
+}
+
+pub fn find_unreachable(
+  edit examiner: Examiner,
+  kept: [Size],
+  example: Record,
+  edit undecided: List<Question>,
+) -> List<Unreachable> {
+  proved require examiner.encoding.has_rules(kept)
+  claim identical(examiner.encoding, old examiner.encoding)
+  claim every lost in result {
+    lost.is_true_of(examiner.encoding.fields, examiner.encoding.rules)
+  }
+
+  spec encoding = examiner.encoding
+  var found = List<Unreachable>()
+  for piece in copy examiner.encoding.pieces {
+    invariant identical(examiner.encoding, encoding)
+    invariant every lost in found { lost.is_true_of(encoding.fields, encoding.rules) }
+
+    :categories(categories) = piece.field.domain else continue
+    field = piece.field.name
+    match probe(edit examiner, kept, example, piece.inside) {
+      :possible => {}
+      :impossible(cause) =>
+        found.append(categories.map(category => Unreachable { field, category, cause }))
+      :undecided => undecided.append(categories.map(category => :is_reachable(field, category)))
+    }
+  }
+
+  found
+}
+
+// A field can only be forced to the value that the example has, and only if that value is a piece
+// by itself, since no rule can tell it from another value in its piece.
+pub fn find_forced(
+  edit examiner: Examiner,
+  kept: [Size],
+  example: Record,
+  edit undecided: List<Question>,
+) -> List<Forced> {
+  proved require examiner.encoding.has_rules(kept)
+  claim identical(examiner.encoding, old examiner.encoding)
+  claim every forced in result {
+    forced.is_true_of(examiner.encoding.fields, examiner.encoding.rules)
+  }
+
+  spec encoding = examiner.encoding
+  var found = List<Forced>()
+  for piece in examiner.encoding.pieces.filter(each => each.field.accepts(example)) {
+    invariant identical(examiner.encoding, encoding)
+    invariant every forced in found { forced.is_true_of(encoding.fields, encoding.rules) }
+
+    value = piece.field.domain.only_value() else continue
+    field = piece.field.name
+    match probe(edit examiner, kept, example, piece.inside.opposite()) {
+      :possible => {}
+      :impossible(cause) => found.push(Forced { field, value, cause })
+      :undecided => undecided.push(:is_forced(field))
+    }
+  }
+
+  found
+}
+
+type Possibility = possible | impossible(Cause) | undecided
+
+// Asks whether a valid record can meet a goal.
+fn probe(edit examiner: Examiner, kept: [Size], example: Record, goal: Goal) -> Possibility {
+  proved require examiner.encoding.has_rules(kept), examiner.encoding.knows(goal)
+  claim identical(examiner.encoding, old examiner.encoding)
+  claim if result is :impossible(cause) {
+    rule_out(examiner.encoding.fields, examiner.encoding.rules, cause.rules, goal.condition)
+  }
+
+  if goal.condition.is_met_by(example) { return :possible }
+  match examiner.ask(kept, goal) {
+    :found(_) => :possible
+    :impossible(culprits) => :impossible(examiner.cause(culprits, goal))
+    :undecided => :undecided
+  }
+}
