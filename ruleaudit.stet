@@ -11,6 +11,7 @@ import ./src/problem
 import ./src/redundancy { judge_rules }
 import ./src/report
 import ./src/rules as language
+import ./src/wording
 
 // What's audited.
 pub type Field = language.Field
@@ -46,6 +47,9 @@ pub fn audit(fields: [Field], rules: [Rule], budget: Budget = Budget {}) -> Repo
     :undecided => :undecided
   }
 }
+
+// Writes a report for a person to read. A program should look at the Report itself.
+pub fn describe(outcome: Report) -> Text { wording.describe(outcome) }
 
 fn examine(edit auditor: Examiner, take example: Record) -> Findings {
   proved require report.is_valid(example, auditor.encoding.fields, auditor.encoding.rules)
