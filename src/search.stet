@@ -11,8 +11,8 @@ import ./logic { Clause, Literal }
 type Reason = guess | assumption(Size) | clause(Size)
 
 // A clause that has to be looked at when a certain literal becomes false, unless `other`, which is
-// another of its literals, is true.
-type Watch { clause: Size, other: Literal }
+// another of its literals, is true. Most clauses are pairs, and then the watch says all there is.
+type Watch { clause: Size, other: Literal, is_pair: Bool }
 
 // A clause that would have avoided a conflict, and the clauses that it follows from.
 pub data Lesson { clause: Clause, reasons: List<Size> }
@@ -70,8 +70,9 @@ fn Search.watch(edit self, clause: Clause) {
   }
 
   @watched.push((0, second))
-  @watches[slot(clause[0])].push(Watch { clause: at, other: clause[second] })
-  @watches[slot(clause[second])].push(Watch { clause: at, other: clause[0] })
+  is_pair = clause.size == 2
+  @watches[slot(clause[0])].push(Watch { clause: at, other: clause[second], is_pair })
+  @watches[slot(clause[second])].push(Watch { clause: at, other: clause[0], is_pair })
 }
 
 // Begins a new question. Returns a refutation if the assumptions fail at once.
@@ -156,6 +157,13 @@ pub fn Search.propagate(edit self, clauses: [Clause]) -> Size? {
       }
 
       id = watch.clause
+      if watch.is_pair {
+        if @is_false(watch.other) { return id }
+        @set(watch.other, :clause(id))
+        at += 1
+        continue
+      }
+
       clause = clauses[id]
       (first, second) = @watched[id]
       (lost, kept) = if clause[first] == falsified { (first, second) } else { (second, first) }
@@ -167,7 +175,7 @@ pub fn Search.propagate(edit self, clauses: [Clause]) -> Size? {
       } else if @find_replacement(clause, lost, other) is some(found) {
         @watched[id] = (found, kept)
         _ = @watches[slot(falsified)].swap_remove(at)
-        @watches[slot(clause[found])].push(Watch { clause: id, other })
+        @watches[slot(clause[found])].push(Watch { clause: id, other, is_pair: false })
       } else if @is_false(other) {
         return id
       } else {
