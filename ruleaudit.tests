@@ -148,3 +148,18 @@ test "a range can be every Int, and a rule can name either end" {
   expect findings.forced.map(forced => forced.value) == [Value.number(least)]
   expect findings.dead_conditions.map(dead => dead.rule) == ["past the ends"]
 }
+
+test "shortening long explanations doesn't use up the budget for findings" {
+  // Each field forces the next, so the last one's cause is every rule.
+  fields = List.filled_by(60, at => Field { name: "{at}", domain: :range(0, 1) })
+  rules = List.filled_by(60, at => Rule {
+    name: "{at}",
+    when: if at == 0 { :all_of([]) } else { :equals("{at - 1}", 1) },
+    then: :equals("{at}", 1),
+  })
+
+  :consistent(findings) =
+    audit(fields, rules, Budget { total: 400_000 }) else panic("all 1s is valid")
+  expect findings.undecided.is_empty() and findings.forced.size == 60
+  expect findings.forced[0].cause.is_minimal and not findings.forced[59].cause.is_minimal
+}

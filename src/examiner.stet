@@ -10,6 +10,7 @@ import ./solver { Solver, is_refuted }
 // How much searching an audit may do, in steps. A step is one look at one part of a rule, so the
 // same budget always gives the same report.
 pub data Budget {
+  // Up to half of this may go to making explanations shorter.
   total: Size = 5_000_000_000,
   // This keeps one hard question from using up the total.
   per_question: Size = 100_000_000,
@@ -30,6 +31,7 @@ pub type Examiner {
   solver: Solver,
   budget: Budget,
   spent: Int = 0,
+  spent_explaining: Int = 0,  // This is part of `spent`.
 }
   claim @encoding.implies(@solver.given())
 
@@ -75,7 +77,8 @@ fn checked(encoding: Encoding, take record: Record, chosen: [Size], goal: Goal) 
   record
 }
 
-// Takes rules that make a goal impossible, and leaves out as many as it can within the budget.
+// Takes rules that make a goal impossible, and leaves out as many as it can. That takes a question
+// for each rule, so it stops at half of the budget, to leave the rest for finding things.
 pub fn Examiner.explain(edit self, culprits: [Size], goal: Goal) -> Explanation {
   proved require @encoding.knows(goal), @encoding.rule_out(culprits, goal.condition)
   claim identical(@encoding, old @encoding)
@@ -83,13 +86,17 @@ pub fn Examiner.explain(edit self, culprits: [Size], goal: Goal) -> Explanation 
   claim @encoding.rule_out(result.rules, goal.condition)
 
   var suspects = copy culprits, near_misses = List<Record>()
-  while near_misses.size < suspects.size {
+  while near_misses.size < suspects.size and @spent_explaining < @budget.total / 2 {
     invariant identical(@encoding, old @encoding)
     invariant every at in suspects { culprits.has(at) }
     invariant @encoding.rule_out(suspects, goal.condition)
 
     next = near_misses.size
-    match @ask(suspects[..next] + suspects[next + 1..], goal) {
+    spent_before = @spent
+    answer = @ask(suspects[..next] + suspects[next + 1..], goal)
+    @spent_explaining += @spent - spent_before
+
+    match answer {
       :found(record) => near_misses.push(record)
       // Those that have a near miss can't be left out, so they still come first.
       :impossible(fewer) => suspects = fewer
