@@ -39,13 +39,68 @@ fn thin_out(edit examiner: Examiner) -> List<Answer> {
   var answers = List.filled(examiner.encoding.rules.size, Answer.undecided)
   for at in reverse 0..answers.size {
     invariant identical(examiner.encoding, encoding) and are_sound(encoding, answers)
-    invariant every earlier in 0..at { is_kept(answers[earlier]) }
+    invariant every earlier in 0..at { answers[earlier] is :undecided }
 
     others = kept_rules(answers).filter(other => other != at)
-    answers[at] = examiner.ask(others, examiner.encoding.rule_goals[at].rejects)
+    answer = examiner.ask(others, examiner.encoding.rule_goals[at].rejects)
+    if answer is :impossible(culprits) {
+      replace_culprit(examiner.encoding, edit answers, at, culprits)
+    }
+
+    answers[at] = answer
   }
 
   answers
+}
+
+// A rule that's being dropped may be the reason that others were. They now rest on its own reasons.
+fn replace_culprit(encoding: Encoding, edit answers: List<Answer>, dropped: Size, reasons: [Size]) {
+  proved require are_sound(encoding, answers), dropped < answers.size
+  proved require is_implied(encoding, answers, dropped, reasons), not reasons.has(dropped)
+  claim are_sound(encoding, answers)
+  claim every at, answer in answers {
+    if answer is :impossible(culprits) {
+      not is_kept((old answers)[at]) and not culprits.has(dropped)
+    } else {
+      identical(answer, (old answers)[at])
+    }
+  }
+
+  for done in 0..answers.size {
+    invariant are_sound(encoding, answers)
+    invariant every at, answer in answers {
+      if answer is :impossible(culprits) {
+        not is_kept((old answers)[at]) and (at >= done or not culprits.has(dropped))
+      } else {
+        identical(answer, (old answers)[at])
+      }
+    }
+
+    if answers[done] is :impossible(culprits) and culprits.has(dropped) {
+      merged = substituted(culprits, dropped, reasons)
+      prove every record: Record {
+        if encoding.is_example(record, merged, :all_of([])) {
+          encoding.is_example(record, reasons, :all_of([]))
+            and passes(record, encoding.rules[dropped])
+            and encoding.is_example(record, culprits, :all_of([]))
+        }
+      }
+
+      prove is_implied(encoding, answers, done, merged)
+      answers[done] = :impossible(merged)
+    }
+  }
+}
+
+fn substituted(culprits: [Size], dropped: Size, reasons: [Size]) -> List<Size> {
+  claim every at in result { (at != dropped and culprits.has(at)) or reasons.has(at) }
+  claim every at in culprits { at == dropped or result.has(at) }
+  claim every at in reasons { result.has(at) }
+
+  var merged = culprits.filter(at => at != dropped) + reasons
+  merged.sort()
+  merged.dedup()
+  merged
 }
 
 fn is_kept(answer: Answer) -> Bool { answer is not :impossible(_) }
@@ -71,11 +126,7 @@ fn judge(edit examiner: Examiner, answers: [Answer], at: Size) -> Verdict {
 
   rejects = examiner.encoding.rule_goals[at].rejects
   match answers[at] {
-    :impossible(culprits) => {
-      // One of the rules that made it redundant may have been dropped since.
-      are_kept = culprits.all(other => is_kept(answers[other]))
-      :removable(examiner.cause(if are_kept { culprits } else { kept_rules(answers) }, rejects))
-    }
+    :impossible(culprits) => :removable(examiner.cause(culprits, rejects))
     :found(record) => {
       if dropped_rules_accept(examiner.encoding, answers, record) { return :necessary(record) }
       match examiner.ask(examiner.encoding.all_rules().filter(other => other != at), rejects) {
@@ -128,9 +179,17 @@ spec fn is_sound(encoding: Encoding, answers: [Answer], at: Int) -> Bool {
 
   match answers[at] {
     :found(record) => is_only_kept_to_reject(encoding, answers, at, record)
-    :impossible(culprits) => encoding.rule_out(culprits, encoding.rule_goals[at].rejects.condition)
+    :impossible(culprits) => is_implied(encoding, answers, at, culprits)
     :undecided => true
   }
+}
+
+// The culprits are all kept, and they reject whatever the rule does.
+spec fn is_implied(encoding: Encoding, answers: [Answer], at: Int, culprits: [Size]) -> Bool {
+  require 0 <= at < answers.size, answers.size == encoding.rules.size
+
+  encoding.rule_out(culprits, encoding.rule_goals[at].rejects.condition)
+    and every other in culprits { is_kept(answers[other]) }
 }
 
 spec fn is_only_kept_to_reject(
