@@ -7,16 +7,19 @@ import ./search { Refutation, Search }
 // A search starts over after this many conflicts, and then after half as many again each time.
 const first_restart = 100
 
-// Learned clauses help with later questions, but each slows the search a little. So they're dropped
-// between questions, once there are more than this.
-const max_kept_lessons = 5000
-
 pub type Outcome =
   | satisfied(values: List<Bool>)
   | refuted(assumptions: List<Size>)  // The positions of some that can't all hold, in order.
   | unfinished
 
-pub type Solver { knowledge: Knowledge, search: Search, variable_count: u32 }
+pub type Solver {
+  knowledge: Knowledge,
+  search: Search,
+  variable_count: u32,
+  // Learned clauses help with later questions, but each slows the search a little. So they're
+  // dropped between questions, once there are more than this.
+  max_kept_lessons: Size = 5000,
+}
 
 pub spec fn Solver.given(self) -> [Clause] { @knowledge.given() }
 
@@ -36,7 +39,7 @@ pub fn Solver.solve(edit self, assumptions: [Literal], max_steps: Int) -> Outcom
   claim @given() == (old self).given()
   claim if result is :refuted(core) { is_refuted(@given(), assumptions, core) }
 
-  if @knowledge.clauses.size - @knowledge.given_count > max_kept_lessons {
+  if @knowledge.clauses.size - @knowledge.given_count > @max_kept_lessons {
     @knowledge.forget_learned()
     @search = Search.new(@variable_count, @knowledge.clauses)
   }

@@ -78,14 +78,14 @@ fn pigeonholes(pigeons: Size, holes: Size) -> Solver {
 fn positive(variable: Int) -> Literal { Literal { variable: u32(variable), is_positive: true } }
 
 test "a hard question stops at its limit, and can be asked again" {
-  var solver = pigeonholes(9, 8)
-  all = List.filled_by(9, pigeon => positive(pigeon))
+  var solver = Solver { ..pigeonholes(7, 6), max_kept_lessons: 200 }
+  all = List.filled_by(7, pigeon => positive(pigeon))
   expect solver.solve(all, 10_000) == :unfinished
   expect 10_000 <= solver.steps_taken() < 12_000
 
-  expect solver.solve(all, plenty) == :refuted([0, 1, 2, 3, 4, 5, 6, 7, 8])
-  expect solver.knowledge.clauses.size > max_kept_lessons
+  expect solver.solve(all, plenty) == :refuted([0, 1, 2, 3, 4, 5, 6])
+  expect solver.knowledge.clauses.size > solver.knowledge.given_count + 200
 
   expect solver.solve(all[1..], plenty) is :satisfied(_)
-  expect solver.knowledge.clauses.size < max_kept_lessons
+  expect solver.knowledge.clauses.size < solver.knowledge.given_count + 200
 }
