@@ -112,6 +112,9 @@ pub fn Examiner.cause(edit self, culprits: [Size], goal: Goal) -> Cause {
   proved require @encoding.knows(goal), @encoding.rule_out(culprits, goal.condition)
   claim identical(@encoding, old @encoding)
   claim rule_out(@encoding.fields, @encoding.rules, result.rules, goal.condition)
+  claim every name in result.rules {
+    any at in culprits { @encoding.rules[at].name == name }
+  }
 
   explanation = @explain(culprits, goal)
   Cause { rules: @encoding.names_of(explanation.rules), is_minimal: explanation.is_minimal() }

@@ -210,9 +210,11 @@ spec fn suits(encoding: Encoding, answers: [Answer], at: Int, verdict: Verdict) 
 
   (verdict is :removable(_)) != is_kept(answers[at])
     and is_true_verdict(encoding.fields, encoding.rules, encoding.rules[at], verdict)
-    and if verdict is :stand_in(record) {
-      is_only_kept_to_reject(encoding, answers, at, record)
-    } else {
-      true
+    and match verdict {
+      :stand_in(record) => is_only_kept_to_reject(encoding, answers, at, record)
+      :removable(cause) => every name in cause.rules {
+        any other, rule in encoding.rules { rule.name == name and is_kept(answers[other]) }
+      }
+      :necessary(_) | :undecided => true
     }
 }

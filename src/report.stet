@@ -136,6 +136,12 @@ pub spec fn have_verdicts(fields: [Field], rules: [Rule], verdicts: Map<Text, Ve
         }
       }
     })
+    // A rule isn't removed on the strength of another that's removed.
+    and (every rule in rules {
+      if verdicts.get(rule.name) is some(:removable(cause)) {
+        every name in cause.rules { not is_removable(verdicts, name) }
+      }
+    })
     // Removing them all lets no record through.
     and every record: Record {
       if fits(record, fields) and not is_valid(record, fields, rules) {

@@ -1,0 +1,42 @@
+// The spec's promises, stated of the calls that a user makes. This file is only here for its
+// proofs.
+
+import ./ruleaudit { Budget, Field, Record, Rule, audit }
+import ./src/report { is_valid }
+import ./src/rules as language { fits, passes }
+
+// Taking the audit's advice never changes which records are valid, whatever the budget.
+pub fn simplify(fields: [Field], rules: [Rule], budget: Budget) -> List<Rule> {
+  claim if succeeds {
+    every record: Record {
+      is_valid(record, fields, result) == is_valid(record, fields, rules)
+    }
+  }
+
+  :consistent(findings) = audit(fields, rules, budget) else return rules
+  findings.kept(rules)
+}
+
+// A necessary rule's record is invalid, and is valid once that one rule is taken out.
+pub fn evidence_for(fields: [Field], rules: [Rule], budget: Budget, at: Size) -> Record? {
+  require at < rules.size
+  claim if succeeds and result is some(record) {
+    fits(record, fields) and every other, rule in rules { passes(record, rule) == (other != at) }
+  }
+
+  :consistent(findings) = audit(fields, rules, budget) else return none
+  if findings.verdicts[rules[at].name] is :necessary(record) { record } else { none }
+}
+
+// Rules that some record passes are never said to clash, and rules that none passes get no advice.
+pub fn is_satisfiable(fields: [Field], rules: [Rule], budget: Budget) -> Bool? {
+  claim if succeeds and result is some(answer) {
+    answer == any record: Record { is_valid(record, fields, rules) }
+  }
+
+  match audit(fields, rules, budget) {
+    :consistent(_) => true
+    :contradictory(_) => false
+    :undecided => none
+  }
+}
