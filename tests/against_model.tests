@@ -1,6 +1,6 @@
 // Checks whole reports against the model: nothing in one is false, and nothing true is missing.
 
-import ruleaudit { Budget, Cause, Record, Value, Contradiction, Findings, audit }
+import ruleaudit { Budget, Cause, Record, Report, Value, Contradiction, Findings, audit }
 import ./model { Sample, holds, random_sample, without }
 
 test "with an ample budget, every question is answered" {
@@ -153,4 +153,70 @@ fn expect_right_cause(
       expect sample.passing(without(cause.rules, [name])).any(is_ruled_out)
     }
   }
+}
+
+// This also shows that the samples are varied enough for the tests above to mean something.
+test "the budget can run out at every kind of question" {
+  var seen = Set<Text>()
+  for seed in 0..40 {
+    sample = random_sample(u64(seed))
+    for total in 0..6000 by 150 {
+      expect_right_report(sample, Budget { total }, is_ample: false)
+      seen.extend(kinds_in(audit(sample.fields, sample.rules, Budget { total })))
+    }
+  }
+
+  expect seen.keys().sorted() == [
+    "clash",
+    "clash left long",
+    "dead condition",
+    "forced",
+    "necessary",
+    "removable",
+    "stand-in",
+    "undecided",
+    "undecided category",
+    "undecided condition",
+    "undecided field",
+    "undecided rest",
+    "undecided rule",
+    "unreachable",
+  ]
+}
+
+fn kinds_in(report: Report) -> List<Text> {
+  var kinds = List<Text>()
+  match report {
+    :undecided => kinds.push("undecided")
+    :contradictory(contradiction) => {
+      if contradiction.rest is :undecided { kinds.push("undecided rest") }
+      for clash in contradiction.clashes {
+        kinds.push(if clash.is_minimal { "clash" } else { "clash left long" })
+      }
+    }
+    :consistent(findings) => {
+      if not findings.dead_conditions.is_empty() { kinds.push("dead condition") }
+      if not findings.unreachable.is_empty() { kinds.push("unreachable") }
+      if not findings.forced.is_empty() { kinds.push("forced") }
+      for _, verdict in findings.verdicts {
+        match verdict {
+          :necessary(_) => kinds.push("necessary")
+          :stand_in(_) => kinds.push("stand-in")
+          :removable(_) => kinds.push("removable")
+          :undecided => {}
+        }
+      }
+
+      for question in findings.undecided {
+        kinds.push(match question {
+          :is_necessary(_) => "undecided rule"
+          :can_apply(_) => "undecided condition"
+          :is_reachable(_, _) => "undecided category"
+          :is_forced(_) => "undecided field"
+        })
+      }
+    }
+  }
+
+  kinds
 }
