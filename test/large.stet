@@ -1,0 +1,115 @@
+// Audits large and hard rule sets with the default budget, and prints how long each took.
+
+import random
+import ruleaudit { Condition, Field, Findings, Record, Report, Rule, Value, audit }
+
+fn main() {
+  piled_up(200, 1000)
+  long_list(10_000)
+  deeply_nested(5000)
+  too_hard(12)
+}
+
+fn timed_audit(title: Str, fields: [Field], rules: [Rule]) -> Report {
+  start = Clock.monotonic()
+  report = audit(fields, rules)
+  Console.print("{title}: {Clock.monotonic() - start}")
+  report
+}
+
+fn complete_findings(take report: Report) -> Findings {
+  :consistent(findings) = report else panic("some record is valid")
+  if not findings.undecided.is_empty() { panic("the default budget is enough") }
+  findings
+}
+
+// Rules about fields that are near each other on a form, which some real records all pass.
+fn piled_up(field_count: Size, rule_count: Size) {
+  var rng = random.new(1), rules = List<Rule>()
+  codes = List.filled_by(8, at => "code {at}")
+  fields = List.filled_by(field_count, at => Field {
+    name: "field {at}",
+    domain: if at % 2 == 0 { :range(0, 1000) } else { :categories(codes) },
+  })
+
+  real =
+    List.filled_by(5, _ => Map.of(fields, field => (field.name, random_value(edit rng, field))))
+  while rules.size < rule_count {
+    start = rng.below(field_count - 10)
+    nearby = fields[start..start + 10]
+    when = Condition.all_of(List.filled_by(1 + rng.below(2), _ => random_test(edit rng, nearby)))
+    rule = Rule { name: "rule {rules.size}", when, then: :negated(random_test(edit rng, nearby)) }
+    if real.all(record => rule.accepts(record)) { rules.push(rule) }
+  }
+
+  report = timed_audit("{rule_count} rules on {field_count} fields", fields, rules)
+  kept = complete_findings(report).kept(rules)
+  if kept.size == rules.size { panic("some of these rules are removable") }
+
+  again = complete_findings(timed_audit("the {kept.size} that are kept", fields, kept))
+  if again.verdicts.any((_, verdict) => verdict is not :necessary(_)) {
+    panic("every rule that's kept is necessary once the others are gone")
+  }
+}
+
+fn random_value(edit rng: random.Rng, field: Field) -> Value {
+  match field.domain {
+    :range(low, high) => :number(low + rng.below(high - low + 1))
+    :categories(names) => :category(names[rng.below(names.size)])
+  }
+}
+
+fn random_test(edit rng: random.Rng, fields: [Field]) -> Condition {
+  field = fields[rng.below(fields.size)]
+  match random_value(edit rng, field) {
+    :number(number) => :between(field.name, number, number + rng.below(400))
+    :category(name) => :one_of(field.name, [name])
+  }
+}
+
+// One rule allows every third postcode.
+fn long_list(count: Size) {
+  postcodes = List.filled_by(count, at => "{at}")
+  allowed = List.filled_by(count / 3, at => postcodes[3 * at])
+  fields = [Field { name: "postcode", domain: :categories(postcodes) }]
+  rules = [Rule { name: "served", then: :one_of("postcode", allowed) }]
+  findings = complete_findings(timed_audit("{count} categories", fields, rules))
+  if findings.unreachable.size != count - allowed.size { panic("the rest are unreachable") }
+}
+
+// A condition that a program has built up by adding one more choice at a time.
+fn deeply_nested(depth: Size) {
+  var then = Condition.equals("code", 0)
+  for code in 1..depth {
+    var choices: List<Condition> = [:equals("code", code)]
+    choices.push(then)
+    then = :any_of(choices)
+  }
+
+  fields = [Field { name: "code", domain: :range(0, depth) }]
+  report = timed_audit("a condition {depth} deep", fields, [Rule { name: "known", then }])
+  verdict = complete_findings(report).verdicts["known"]
+  if not (verdict is :necessary(record) and record["code"] == :number(depth)) {
+    panic("only the last code is rejected")
+  }
+}
+
+// More guests than seats, and no two may share one. No search of this kind can show that quickly.
+fn too_hard(seats: Size) {
+  fields = List.filled_by(seats + 1, guest => Field { name: "{guest}", domain: :range(1, seats) })
+  var rules = List<Rule>()
+  for guest in 0..=seats {
+    for other in 0..guest {
+      for seat in 1..=seats {
+        rules.push(Rule {
+          name: "{guest} {other} {seat}",
+          when: :equals("{guest}", seat),
+          then: :negated(:equals("{other}", seat)),
+        })
+      }
+    }
+  }
+
+  report = timed_audit("{seats + 1} guests on {seats} seats", fields, rules)
+  if report is not :undecided { panic("the budget runs out") }
+}
