@@ -84,8 +84,6 @@ pub fn Circuit.cuts(self) -> List<Cut> {
 
   var cuts = List<Cut>()
   for variable, node in @nodes {
-    invariant every cut in cuts { @has_cut(cut) }
-
     if node is :cut(axis, rank) { cuts.push(Cut { axis, rank, variable: u32(variable) }) }
   }
 
@@ -100,8 +98,6 @@ pub fn Circuit.clauses(self) -> List<Clause> {
 
   var clauses = List<Clause>()
   for variable, node in @nodes {
-    invariant @implies(clauses)
-
     if node is :all(inputs) {
       clauses.append(gate_clauses(positive(u32(variable)), inputs))
     }
@@ -110,8 +106,6 @@ pub fn Circuit.clauses(self) -> List<Clause> {
   // A point that's past one cut is past the cut before it.
   cuts = @cuts()
   for at in 1..cuts.size {
-    invariant @implies(clauses)
-
     if cuts[at - 1].axis == cuts[at].axis {
       clauses.push([positive(cuts[at].variable).opposite(), positive(cuts[at - 1].variable)])
     }

@@ -20,12 +20,8 @@ pub fn find_dead_conditions(
     dead.is_true_of(examiner.encoding.fields, examiner.encoding.rules)
   }
 
-  spec encoding = examiner.encoding
   var found = List<DeadCondition>()
   for at in 0..examiner.encoding.rules.size {
-    invariant identical(examiner.encoding, encoding)
-    invariant every dead in found { dead.is_true_of(encoding.fields, encoding.rules) }
-
     rule = examiner.encoding.rules[at].name
     match probe(edit examiner, kept, example, examiner.encoding.rule_goals[at].applies) {
       :possible => {}

@@ -41,7 +41,6 @@ fn encode_each(edit circuit: Circuit, space: Space, rule: Str, parts: [Condition
   var literals = List<Literal>()
   for done, part in parts {
     invariant circuit.extends(old circuit) and literals.size == done
-    invariant every at, literal in literals { stands_for(circuit, space, literal, parts[at]) }
 
     literals.push(encode(edit circuit, space, rule, part))
   }

@@ -49,7 +49,6 @@ pub fn Encoding.new(fields: [Field], rules: [Rule]) -> Encoding fails Problem {
   anything = Goal { condition: :all_of([]), literal: circuit.all([]) }
   for done, rule in rules {
     invariant is_encoded(circuit, space, anything) and rule_goals.size == done
-    invariant every at, goals in rule_goals { are_goals_of(circuit, space, goals, rules[at]) }
 
     rule_goals.push(encode_rule(edit circuit, space, rule))
   }
@@ -81,13 +80,9 @@ fn divide(edit circuit: Circuit, space: Space) -> List<Piece> {
   for cut in circuit.cuts() { starts[cut.axis].push(cut.rank) }
 
   for axis, lows in starts {
-    invariant circuit.extends(old circuit)
     invariant every piece in pieces { is_piece(circuit, space, piece) }
 
     for at, low in lows {
-      invariant circuit.extends(old circuit)
-      invariant every piece in pieces { is_piece(circuit, space, piece) }
-
       high = if at + 1 < lows.size { lows[at + 1] - 1 } else { space.axes[axis].high }
       pieces.push(encode_piece(edit circuit, space, axis, low, high))
     }

@@ -87,8 +87,9 @@ pub fn Examiner.explain(edit self, culprits: [Size], goal: Goal) -> Explanation 
 
   var suspects = copy culprits, near_misses = List<Record>()
   while near_misses.size < suspects.size and @spent_explaining < @budget.total / 2 {
-    invariant identical(@encoding, old @encoding)
     invariant every at in suspects { culprits.has(at) }
+
+    // So the explanation is true wherever the budget stops it.
     invariant @encoding.rule_out(suspects, goal.condition)
 
     next = near_misses.size

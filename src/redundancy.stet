@@ -14,7 +14,6 @@ pub fn judge_rules(edit examiner: Examiner) -> Map<Text, Verdict> {
 
   var verdicts = Map<Text, Verdict>()
   for done in 0..answers.size {
-    invariant identical(examiner.encoding, encoding)
     invariant every at in 0..done {
       verdicts.get(encoding.rules[at].name) is some(verdict)
         and suits(encoding, answers, at, verdict)

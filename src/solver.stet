@@ -80,17 +80,7 @@ pub fn Solver.solve(edit self, assumptions: [Literal], max_steps: Int) -> Outcom
 fn checked(knowledge: Knowledge, assumptions: [Literal], refutation: Refutation) -> List<Size> {
   claim is_refuted(knowledge.given(), assumptions, result)
 
-  var assumed = List<Literal>()
-  for done, at in refutation.assumptions {
-    invariant assumed.size == done
-    invariant every k in 0..done {
-      refutation.assumptions[k] < assumptions.size
-        and assumed[k] == assumptions[refutation.assumptions[k]]
-    }
-
-    assumed.push(assumptions[at])
-  }
-
+  assumed = refutation.assumptions.map(at => assumptions[at])
   if not knowledge.refutes(assumed, refutation.reasons) {
     panic("the search's refutations are sound")
   }
