@@ -1,7 +1,7 @@
 // Finds the groups of rules that contradict each other.
 
 import ./examiner { Examiner }
-import ./report { Clash, Contradiction, rule_out }
+import ./report { Clash, Contradiction, is_in_a_clash, rule_out }
 
 // `first` is some rules that are known to clash. Each clash is set aside whole, until the rules
 // that are left can be satisfied.
@@ -15,6 +15,7 @@ pub fn find_clashes(edit examiner: Examiner, first: [Size]) -> Contradiction {
   loop {
     invariant identical(examiner.encoding, encoding)
     invariant encoding.has_rules(left) and encoding.rule_out(culprits, :all_of([]))
+    invariant every at, rule in encoding.rules { left.has(at) or is_in_a_clash(clashes, rule.name) }
     invariant every clash in clashes {
       rule_out(encoding.fields, encoding.rules, clash.rules, :all_of([]))
     }
@@ -28,6 +29,8 @@ pub fn find_clashes(edit examiner: Examiner, first: [Size]) -> Contradiction {
 
     set_aside = Set.of(explanation.rules)
     left.retain(at => not set_aside.has(at))
+    prove every at, rule in encoding.rules { left.has(at) or is_in_a_clash(clashes, rule.name) }
+
     match examiner.ask(left, anything) {
       :impossible(next) => culprits = next
       :found(example) => return Contradiction { clashes, rest: :consistent(example) }

@@ -19,8 +19,7 @@ pub type Rest = consistent(example: Record) | undecided
 // Rules that no record passes together.
 pub data Clash {
   rules: List<Text>,
-  // Whether any one of them is enough to remove. If false, the budget ran out before that was
-  // known.
+  // Whether each of them is needed. If false, the budget ran out before that was known.
   is_minimal: Bool,
   // Near miss n passes all of these rules but rule n. A minimal clash has one for each rule.
   near_misses: List<Record>,
@@ -91,7 +90,16 @@ pub spec fn Report.is_true_of(self, fields: [Field], rules: [Rule]) -> Bool {
 
 pub spec fn Contradiction.is_true_of(self, fields: [Field], rules: [Rule]) -> Bool {
   not @clashes.is_empty()
-    and every clash in @clashes { rule_out(fields, rules, clash.rules, :all_of([])) }
+    and (every clash in @clashes { rule_out(fields, rules, clash.rules, :all_of([])) })
+    and match @rest {
+      :consistent(example) => fits(example, fields)
+        and every rule in rules { is_in_a_clash(@clashes, rule.name) or passes(example, rule) }
+      :undecided => true
+    }
+}
+
+pub spec fn is_in_a_clash(clashes: [Clash], rule: Text) -> Bool {
+  any clash in clashes { clash.rules.has(rule) }
 }
 
 pub spec fn Findings.are_true_of(self, fields: [Field], rules: [Rule]) -> Bool {
