@@ -12,3 +12,13 @@
 4. A record that I'm shown as valid is valid.
 5. Running out of budget never looks like an answer. Each problem in my rules is either reported or listed as undecided.
 6. If my rules contradict each other, I'm told that, and I'm not advised to remove rules on the grounds that nothing is valid anyway.
+
+## Other rules
+- Of rules that imply each other, the earlier one stays. The suggestion is one set that can be removed together, and may not be the largest.
+- A cause names only rules that stay, so it's still true after the removals.
+- A field whose domain has one value is reported as forced, with a cause that names no rules.
+- Names are compared exactly, including their case and spaces.
+- A rule may compare a field with a number outside its range. An `:all_of` with no parts is always met, and an empty `:any_of`, `:one_of` or `:between` never is.
+- A number in an example record is the one nearest to 0 in its piece of the domain.
+- The budget goes to the verdicts first, and then to conditions, categories and forced fields. At most about half of the total goes to shortening causes and clashes.
+- A question may overrun its budget by one pass over the rules. Reading the rules and checking the answers aren't counted.
