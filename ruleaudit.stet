@@ -56,10 +56,20 @@ pub fn describe(outcome: Report) -> Text { wording.describe(outcome) }
 fn examine(edit auditor: Examiner, take example: Record) -> Findings {
   proved require report.is_valid(example, auditor.encoding.fields, auditor.encoding.rules)
   claim result.are_true_of((old auditor).encoding.fields, (old auditor).encoding.rules)
+  claim result.leave_nothing_out((old auditor).encoding.fields, (old auditor).encoding.rules)
 
   verdicts = judge_rules(edit auditor)
   var kept = List<Size>(), undecided = List<Question>()
   for at, rule in auditor.encoding.rules {
+    invariant auditor.encoding.has_rules(kept)
+    invariant every done in 0..at {
+      report.is_removable(verdicts, auditor.encoding.rules[done].name) or kept.has(done)
+    }
+
+    invariant every done in auditor.encoding.rules[..at] {
+      if verdicts.get(done.name) is some(:undecided) { undecided.has(:is_necessary(done.name)) }
+    }
+
     if verdicts[rule.name] is not :removable(_) { kept.push(at) }
     if verdicts[rule.name] is :undecided { undecided.push(:is_necessary(rule.name)) }
   }

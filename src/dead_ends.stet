@@ -3,9 +3,12 @@
 // `kept` is the rules that aren't removable. They accept the same records as the whole set, and a
 // cause that names only them is still true once the others are gone. `example` is a valid record.
 
-import ./encoding { Goal }
+import ./encoding { Encoding, Goal }
 import ./examiner { Examiner }
-import ./report { Cause, DeadCondition, Forced, Question, Unreachable, rule_out }
+import ./report {
+  Cause, DeadCondition, Forced, Question, Unreachable, can_meet, covers_condition, is_valid,
+  rule_out,
+}
 import ./rules { Record }
 
 pub fn find_dead_conditions(
@@ -14,14 +17,26 @@ pub fn find_dead_conditions(
   example: Record,
   edit undecided: List<Question>,
 ) -> List<DeadCondition> {
-  proved require examiner.encoding.has_rules(kept)
+  proved require speak_for_all(examiner.encoding, kept, example)
   claim identical(examiner.encoding, old examiner.encoding)
+  claim (old undecided).is_prefix_of(undecided)
   claim every dead in result {
     dead.is_true_of(examiner.encoding.fields, examiner.encoding.rules)
   }
 
+  claim every rule in examiner.encoding.rules {
+    covers_condition(examiner.encoding.fields, examiner.encoding.rules, rule, result, undecided)
+  }
+
+  spec encoding = examiner.encoding
   var found = List<DeadCondition>()
   for at in 0..examiner.encoding.rules.size {
+    invariant identical(examiner.encoding, encoding) and (old undecided).is_prefix_of(undecided)
+    invariant every dead in found { dead.is_true_of(encoding.fields, encoding.rules) }
+    invariant every done in 0..at {
+      covers_condition(encoding.fields, encoding.rules, encoding.rules[done], found, undecided)
+    }
+
     rule = examiner.encoding.rules[at].name
     match probe(edit examiner, kept, example, examiner.encoding.rule_goals[at].applies) {
       :possible => {}
@@ -39,8 +54,9 @@ pub fn find_unreachable(
   example: Record,
   edit undecided: List<Question>,
 ) -> List<Unreachable> {
-  proved require examiner.encoding.has_rules(kept)
+  proved require speak_for_all(examiner.encoding, kept, example)
   claim identical(examiner.encoding, old examiner.encoding)
+  claim (old undecided).is_prefix_of(undecided)
   claim every lost in result {
     lost.is_true_of(examiner.encoding.fields, examiner.encoding.rules)
   }
@@ -72,8 +88,9 @@ pub fn find_forced(
   example: Record,
   edit undecided: List<Question>,
 ) -> List<Forced> {
-  proved require examiner.encoding.has_rules(kept)
+  proved require speak_for_all(examiner.encoding, kept, example)
   claim identical(examiner.encoding, old examiner.encoding)
+  claim (old undecided).is_prefix_of(undecided)
   claim every forced in result {
     forced.is_true_of(examiner.encoding.fields, examiner.encoding.rules)
   }
@@ -100,8 +117,12 @@ type Possibility = possible | impossible(Cause) | undecided
 
 // Asks whether a valid record can meet a goal.
 fn probe(edit examiner: Examiner, kept: [Size], example: Record, goal: Goal) -> Possibility {
-  proved require examiner.encoding.has_rules(kept), examiner.encoding.knows(goal)
+  proved require speak_for_all(examiner.encoding, kept, example), examiner.encoding.knows(goal)
   claim identical(examiner.encoding, old examiner.encoding)
+  claim if result is :possible {
+    can_meet(examiner.encoding.fields, examiner.encoding.rules, goal.condition)
+  }
+
   claim if result is :impossible(cause) {
     rule_out(examiner.encoding.fields, examiner.encoding.rules, cause.rules, goal.condition)
   }
@@ -112,4 +133,9 @@ fn probe(edit examiner: Examiner, kept: [Size], example: Record, goal: Goal) -> 
     :impossible(culprits) => :impossible(examiner.cause(culprits, goal))
     :undecided => :undecided
   }
+}
+
+// What the top of this file says of `kept` and `example`.
+pub spec fn speak_for_all(encoding: Encoding, kept: [Size], example: Record) -> Bool {
+  encoding.are_enough(kept) and is_valid(example, encoding.fields, encoding.rules)
 }

@@ -6,6 +6,7 @@ import ./encode { between, describes, encode, point_of, stands_for }
 import ./logic { Assignment, Clause, Literal }
 import ./names { Names }
 import ./problem { Problem }
+import ./report { is_valid }
 import ./rules { Condition, Field, Record, Rule, fits, fits_field, meets, passes }
 import ./space { Space }
 
@@ -156,6 +157,13 @@ pub spec fn Encoding.is_example(
 
 pub spec fn Encoding.rule_out(self, chosen: [Size], condition: Condition) -> Bool {
   @has_rules(chosen) and every record: Record { not @is_example(record, chosen, condition) }
+}
+
+// The chosen rules reject every record that the whole set does.
+pub spec fn Encoding.are_enough(self, chosen: [Size]) -> Bool {
+  @has_rules(chosen) and every record: Record {
+    if @is_example(record, chosen, :all_of([])) { is_valid(record, @fields, @rules) }
+  }
 }
 
 // What the solver's variables are for a record.

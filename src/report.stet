@@ -82,7 +82,8 @@ pub fn Findings.kept(self, rules: [Rule]) -> List<Rule> {
 
 pub spec fn Report.is_true_of(self, fields: [Field], rules: [Rule]) -> Bool {
   match self {
-    :consistent(findings) => findings.are_true_of(fields, rules)
+    :consistent(findings) =>
+      findings.are_true_of(fields, rules) and findings.leave_nothing_out(fields, rules)
     :contradictory(contradiction) => contradiction.is_true_of(fields, rules)
     :undecided => true
   }
@@ -108,6 +109,28 @@ pub spec fn Findings.are_true_of(self, fields: [Field], rules: [Rule]) -> Bool {
     and (every dead in @dead_conditions { dead.is_true_of(fields, rules) })
     and (every lost in @unreachable { lost.is_true_of(fields, rules) })
     and every forced in @forced { forced.is_true_of(fields, rules) }
+}
+
+// Each problem in the rules is either reported or listed as undecided.
+pub spec fn Findings.leave_nothing_out(self, fields: [Field], rules: [Rule]) -> Bool {
+  (every rule in rules {
+    if @verdicts.get(rule.name) is some(:undecided) { @undecided.has(:is_necessary(rule.name)) }
+  })
+    and every rule in rules {
+      covers_condition(fields, rules, rule, @dead_conditions, @undecided)
+    }
+}
+
+pub spec fn covers_condition(
+  fields: [Field],
+  rules: [Rule],
+  rule: Rule,
+  found: [DeadCondition],
+  undecided: [Question],
+) -> Bool {
+  can_meet(fields, rules, rule.when)
+    or (any dead in found { dead.rule == rule.name })
+    or undecided.has(:can_apply(rule.name))
 }
 
 pub spec fn DeadCondition.is_true_of(self, fields: [Field], rules: [Rule]) -> Bool {
@@ -179,6 +202,10 @@ pub spec fn is_true_verdict(fields: [Field], rules: [Rule], rule: Rule, verdict:
 
 pub spec fn is_valid(record: Record, fields: [Field], rules: [Rule]) -> Bool {
   fits(record, fields) and every rule in rules { passes(record, rule) }
+}
+
+pub spec fn can_meet(fields: [Field], rules: [Rule], condition: Condition) -> Bool {
+  any record: Record { is_valid(record, fields, rules) and meets(record, condition) }
 }
 
 // No record inside the domains passes the named rules and meets the condition.
