@@ -7,7 +7,7 @@ import ./logic { Assignment, Clause, Literal }
 import ./names { Names }
 import ./problem { Problem }
 import ./report { is_valid }
-import ./rules { Condition, Field, Record, Rule, fits, fits_field, meets, passes }
+import ./rules { Condition, Field, Record, Rule, Value, fits, fits_field, meets, passes }
 import ./space { Space }
 
 // A kind of record that can be searched for, in the user's terms and in the solver's.
@@ -38,6 +38,10 @@ pub type Encoding {
   claim @rule_goals.size == @rules.size
   claim every at, goals in @rule_goals { are_goals_of(@circuit, @space, goals, @rules[at]) }
   claim every piece in @pieces { is_piece(@circuit, @space, piece) }
+  claim every piece in @pieces {
+    any field in @fields { piece.is_part_of(field) }
+  }
+  claim every field in @fields { cover(@pieces, field) }
 
 pub fn Encoding.new(fields: [Field], rules: [Rule]) -> Encoding fails Problem {
   claim if succeeds { result.fields == fields and result.rules == rules }
@@ -76,17 +80,63 @@ fn encode_rule(edit circuit: Circuit, space: Space, rule: Rule) -> RuleGoals fai
 fn divide(edit circuit: Circuit, space: Space) -> List<Piece> {
   claim circuit.extends(old circuit)
   claim every piece in result { is_piece(circuit, space, piece) }
+  claim every piece in result {
+    any axis in space.axes { piece.is_part_of(axis.field) }
+  }
 
-  var starts: List<List<Int>> = space.axes.map(axis => [axis.low]), pieces = List<Piece>()
-  for cut in circuit.cuts() { starts[cut.axis].push(cut.rank) }
+  claim every axis in space.axes { cover(result, axis.field) }
 
-  for axis, lows in starts {
+  var pieces = List<Piece>()
+  for axis, lows in piece_starts(circuit, space) {
+    invariant circuit.extends(old circuit)
     invariant every piece in pieces { is_piece(circuit, space, piece) }
-
-    for at, low in lows {
-      high = if at + 1 < lows.size { lows[at + 1] - 1 } else { space.axes[axis].high }
-      pieces.push(encode_piece(edit circuit, space, axis, low, high))
+    invariant every piece in pieces {
+      any each in space.axes { piece.is_part_of(each.field) }
     }
+
+    invariant every done in 0..axis { cover(pieces, space.axes[done].field) }
+
+    pieces.append(divide_axis(edit circuit, space, axis, lows))
+  }
+
+  pieces
+}
+
+// Returns the first rank of each piece, for each axis.
+fn piece_starts(circuit: Circuit, space: Space) -> List<List<Int>> {
+  claim result.size == space.axes.size
+  claim every axis, lows in result { lows.first() == space.axes[axis].low }
+
+  var starts: List<List<Int>> = space.axes.map(axis => [axis.low])
+  for cut in circuit.cuts() { starts[cut.axis].push(cut.rank) }
+  starts
+}
+
+fn divide_axis(edit circuit: Circuit, space: Space, axis: Size, lows: [Int]) -> List<Piece> {
+  proved require axis < space.axes.size, lows.first() == space.axes[axis].low
+  claim circuit.extends(old circuit)
+  claim every piece in result {
+    is_piece(circuit, space, piece) and piece.is_part_of(space.axes[axis].field)
+  }
+
+  claim cover(result, space.axes[axis].field)
+
+  spec line = space.axes[axis]
+  var pieces = List<Piece>()
+  for at, low in lows {
+    invariant circuit.extends(old circuit)
+    invariant every piece in pieces {
+      is_piece(circuit, space, piece) and piece.is_part_of(line.field)
+    }
+
+    invariant every value: Value {
+      if line.field.domain.has(value) and (at == lows.size or line.rank_of(value) < lows[at]) {
+        any piece in pieces { piece.field.domain.has(value) }
+      }
+    }
+
+    high = if at + 1 < lows.size { lows[at + 1] - 1 } else { space.axes[axis].high }
+    pieces.push(encode_piece(edit circuit, space, axis, low, high))
   }
 
   pieces
@@ -95,6 +145,12 @@ fn divide(edit circuit: Circuit, space: Space) -> List<Piece> {
 fn encode_piece(edit circuit: Circuit, space: Space, axis: Size, low: Int, high: Int) -> Piece {
   require axis < space.axes.size, space.axes[axis].low <= low <= high <= space.axes[axis].high
   claim circuit.extends(old circuit) and is_piece(circuit, space, result)
+  claim result.is_part_of(space.axes[axis].field)
+  claim every value: Value {
+    result.field.domain.has(value)
+      == (space.axes[axis].field.domain.has(value)
+        and low <= space.axes[axis].rank_of(value) <= high)
+  }
 
   field = space.axes[axis].narrowed(low, high)
   literal = between(edit circuit, space, axis, low, high)
@@ -185,6 +241,23 @@ pub spec fn Encoding.knows(self, goal: Goal) -> Bool {
   every record: Record {
     if fits(record, @fields) {
       @assignment_for(record).makes_true(goal.literal) == meets(record, goal.condition)
+    }
+  }
+}
+
+pub spec fn Piece.is_part_of(self, field: Field) -> Bool {
+  @field.name == field.name and @field.domain.is_well_formed() and every value: Value {
+    if @field.domain.has(value) { field.domain.has(value) }
+  }
+}
+
+// Each of the field's values is in one of its pieces.
+pub spec fn cover(pieces: [Piece], field: Field) -> Bool {
+  every value: Value {
+    if field.domain.has(value) {
+      any piece in pieces {
+        piece.field.name == field.name and piece.field.domain.has(value)
+      }
     }
   }
 }

@@ -24,3 +24,9 @@ pub fn Names.position(self, name: Str) -> Size? {
 
   @positions.get(name)
 }
+
+pub spec fn are_distinct(names: [Text]) -> Bool {
+  every at, name in names {
+    every other in 0..at { names[other] != name }
+  }
+}

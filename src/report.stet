@@ -140,7 +140,7 @@ pub spec fn DeadCondition.is_true_of(self, fields: [Field], rules: [Rule]) -> Bo
 }
 
 pub spec fn Unreachable.is_true_of(self, fields: [Field], rules: [Rule]) -> Bool {
-  every record: Record {
+  is_in_domain(fields, @field, :category(@category)) and every record: Record {
     if fits(record, fields) and passes_named(record, rules, @cause.rules) {
       record.get(@field) != :category(@category)
     }
@@ -148,11 +148,15 @@ pub spec fn Unreachable.is_true_of(self, fields: [Field], rules: [Rule]) -> Bool
 }
 
 pub spec fn Forced.is_true_of(self, fields: [Field], rules: [Rule]) -> Bool {
-  every record: Record {
+  is_in_domain(fields, @field, @value) and every record: Record {
     if fits(record, fields) and passes_named(record, rules, @cause.rules) {
       record.get(@field) == @value
     }
   }
+}
+
+pub spec fn is_in_domain(fields: [Field], name: Text, value: Value) -> Bool {
+  any field in fields { field.name == name and field.domain.has(value) }
 }
 
 pub spec fn have_verdicts(fields: [Field], rules: [Rule], verdicts: Map<Text, Verdict>) -> Bool {

@@ -1,5 +1,7 @@
 // Fields, rules and records, and what it means for a rule to accept a record.
 
+import ./names { are_distinct }
+
 // The values that a field may have before any rule is applied. A range includes both of its ends.
 pub type Domain = range(low: Int, high: Int) | categories(List<Text>)
 
@@ -109,6 +111,21 @@ pub spec fn fits_field(record: Record, field: Field) -> Bool {
   match field.domain {
     :range(low, high) => meets(record, :between(field.name, low, high))
     :categories(names) => meets(record, :one_of(field.name, names))
+  }
+}
+
+pub spec fn Domain.has(self, value: Value) -> Bool {
+  match self {
+    :range(low, high) => value is :number(n) and low <= n <= high
+    :categories(names) => value is :category(name) and names.has(name)
+  }
+}
+
+// It has a value, and lists none twice.
+pub spec fn Domain.is_well_formed(self) -> Bool {
+  match self {
+    :range(low, high) => low <= high
+    :categories(names) => not names.is_empty() and are_distinct(names)
   }
 }
 

@@ -55,6 +55,11 @@ pub fn Axis.narrowed(self, low: Int, high: Int) -> Field {
     }
   }
 
+  claim result.name == @field.name and result.domain.is_well_formed()
+  claim every value: Value {
+    result.domain.has(value) == (@field.domain.has(value) and low <= @rank_of(value) <= high)
+  }
+
   match @field.domain {
     :range(_, _) => Field { ..@field, domain: :range(low, high) }
     :categories(list) => Field { ..@field, domain: :categories(list[low..high + 1]) }
@@ -65,10 +70,15 @@ pub fn Axis.narrowed(self, low: Int, high: Int) -> Field {
 pub spec fn Axis.rank_in(self, record: Record) -> Int {
   claim if fits_field(record, @field) { @low <= result <= @high }
 
-  match record.get(@field.name) {
-    some(:number(number)) => number
-    some(:category(name)) => @categories.position(name) else 0
-    none => 0
+  if record.get(@field.name) is some(value) { @rank_of(value) } else { 0 }
+}
+
+pub spec fn Axis.rank_of(self, value: Value) -> Int {
+  claim if @field.domain.has(value) { @low <= result <= @high }
+
+  match value {
+    :number(number) => number
+    :category(name) => @categories.position(name) else 0
   }
 }
 
@@ -80,6 +90,8 @@ pub fn Space.new(fields: [Field]) -> Space fails Problem {
   claim if succeeds {
     every record: Record { result.has(record) == fits(record, fields) }
   }
+
+  claim if succeeds { result.lays_out(fields) }
 
   names = Names.new(fields.map(field => field.name)) catch e { fail :repeated_field(e.name) }
 
@@ -107,6 +119,10 @@ pub fn Space.record_at(self, ranks: [Int]) -> Record {
   var record = Record()
   for at, axis in @axes { record[axis.field.name] = axis.value_at(ranks[at]) }
   record
+}
+
+pub spec fn Space.lays_out(self, fields: [Field]) -> Bool {
+  @axes.size == fields.size and every at, axis in @axes { axis.field == fields[at] }
 }
 
 // Whether the record is inside every field's domain.
