@@ -78,12 +78,20 @@ fn positive(variable: u32) -> Literal { Literal { variable, is_positive: true } 
 // Returns the cuts in order of axis, and then of rank.
 pub fn Circuit.cuts(self) -> List<Cut> {
   claim every cut in result { @has_cut(cut) }
+  claim @is_cut_only_at(result)
   claim every at in 1..result.size {
     if result[at - 1].axis == result[at].axis { result[at - 1].rank <= result[at].rank }
   }
 
   var cuts = List<Cut>()
   for variable, node in @nodes {
+    invariant every cut in cuts { @has_cut(cut) }
+    invariant every done in 0..variable {
+      if @nodes[done] is :cut(axis, rank) {
+        any cut in cuts { cut.axis == axis and cut.rank == rank }
+      }
+    }
+
     if node is :cut(axis, rank) { cuts.push(Cut { axis, rank, variable: u32(variable) }) }
   }
 
@@ -161,6 +169,25 @@ pub spec fn Circuit.has(self, literal: Literal) -> Bool { literal.variable < @no
 
 pub spec fn Circuit.has_cut(self, cut: Cut) -> Bool {
   cut.variable < @nodes.size and @nodes[cut.variable] == :cut(cut.axis, cut.rank)
+}
+
+pub spec fn Circuit.is_cut_at(self, axis: Int, rank: Int) -> Bool {
+  any node in @nodes { node is :cut(on, at) and on == axis and at == rank }
+}
+
+pub spec fn Circuit.is_cut_only_at(self, cuts: [Cut]) -> Bool {
+  every node in @nodes {
+    if node is :cut(axis, rank) {
+      any cut in cuts { cut.axis == axis and cut.rank == rank }
+    }
+  }
+}
+
+// No cut lies between two ranks on an axis.
+pub spec fn Circuit.joins(self, axis: Int, one: Int, other: Int) -> Bool {
+  every rank: Int {
+    if @is_cut_at(axis, rank) { (one >= rank) == (other >= rank) }
+  }
 }
 
 // Each variable of the earlier circuit still has its meaning.

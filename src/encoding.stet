@@ -1,14 +1,16 @@
 // A rule set in the solver's terms, with each domain divided into pieces at the values that the
 // rules mention. No rule can tell two values of one piece apart, so one stands for them all.
 
-import ./circuit { Circuit }
+import ./circuit { Circuit, moving_within_cuts }
 import ./encode { between, describes, encode, point_of, stands_for }
 import ./logic { Assignment, Clause, Literal }
 import ./names { Names }
 import ./problem { Problem }
-import ./report { is_valid }
+import ./report { can_have, is_valid }
 import ./rules { Condition, Field, Record, Rule, Value, fits, fits_field, meets, passes }
-import ./space { Space }
+import ./space { Axis, Space, names_differ }
+
+part proofs/encoding
 
 // A kind of record that can be searched for, in the user's terms and in the solver's.
 pub data Goal { condition: Condition, literal: Literal }
@@ -42,6 +44,7 @@ pub type Encoding {
     any field in @fields { piece.is_part_of(field) }
   }
   claim every field in @fields { cover(@pieces, field) }
+  claim every piece in @pieces { piece.is_uniform(@fields, @rules) }
 
 pub fn Encoding.new(fields: [Field], rules: [Rule]) -> Encoding fails Problem {
   claim if succeeds { result.fields == fields and result.rules == rules }
@@ -58,7 +61,12 @@ pub fn Encoding.new(fields: [Field], rules: [Rule]) -> Encoding fails Problem {
     rule_goals.push(encode_rule(edit circuit, space, rule))
   }
 
+  spec undivided = circuit
   pieces = divide(edit circuit, space)
+  prove every piece in pieces { piece.is_uniform(fields, rules) } by {
+    uncut_is_uniform(undivided, space, fields, rules, rule_goals, piece)
+  }
+
   Encoding { fields, rules, anything, rule_goals, pieces, space, circuit }
 }
 
@@ -79,7 +87,10 @@ fn encode_rule(edit circuit: Circuit, space: Space, rule: Rule) -> RuleGoals fai
 // Returns the pieces that the circuit's cuts leave.
 fn divide(edit circuit: Circuit, space: Space) -> List<Piece> {
   claim circuit.extends(old circuit)
-  claim every piece in result { is_piece(circuit, space, piece) }
+  claim every piece in result {
+    is_piece(circuit, space, piece) and is_uncut(old circuit, space, piece)
+  }
+
   claim every piece in result {
     any axis in space.axes { piece.is_part_of(axis.field) }
   }
@@ -89,7 +100,10 @@ fn divide(edit circuit: Circuit, space: Space) -> List<Piece> {
   var pieces = List<Piece>()
   for axis, lows in piece_starts(circuit, space) {
     invariant circuit.extends(old circuit)
-    invariant every piece in pieces { is_piece(circuit, space, piece) }
+    invariant every piece in pieces {
+      is_piece(circuit, space, piece) and is_uncut(old circuit, space, piece)
+    }
+
     invariant every piece in pieces {
       any each in space.axes { piece.is_part_of(each.field) }
     }
@@ -106,9 +120,24 @@ fn divide(edit circuit: Circuit, space: Space) -> List<Piece> {
 fn piece_starts(circuit: Circuit, space: Space) -> List<List<Int>> {
   claim result.size == space.axes.size
   claim every axis, lows in result { lows.first() == space.axes[axis].low }
+  claim every axis, lows in result {
+    every rank: Int {
+      if circuit.is_cut_at(axis, rank) { lows.has(rank) }
+    }
+  }
 
   var starts: List<List<Int>> = space.axes.map(axis => [axis.low])
-  for cut in circuit.cuts() { starts[cut.axis].push(cut.rank) }
+  cuts = circuit.cuts()
+  for done, cut in cuts {
+    invariant starts.size == space.axes.size
+    invariant every axis, lows in starts { lows.first() == space.axes[axis].low }
+    invariant every each in cuts[..done] {
+      each.axis < starts.size and starts[each.axis].has(each.rank)
+    }
+
+    starts[cut.axis].push(cut.rank)
+  }
+
   starts
 }
 
@@ -120,6 +149,9 @@ fn divide_axis(edit circuit: Circuit, space: Space, axis: Size, lows: [Int]) -> 
   }
 
   claim cover(result, space.axes[axis].field)
+  claim every piece in result {
+    every low in lows { is_on_one_side(space.axes[axis], piece, low) }
+  }
 
   spec line = space.axes[axis]
   var pieces = List<Piece>()
@@ -127,6 +159,20 @@ fn divide_axis(edit circuit: Circuit, space: Space, axis: Size, lows: [Int]) -> 
     invariant circuit.extends(old circuit)
     invariant every piece in pieces {
       is_piece(circuit, space, piece) and piece.is_part_of(line.field)
+    }
+
+    invariant every done in 0..at {
+      if at < lows.size { lows[done] < lows[at] }
+    }
+
+    invariant every piece in pieces {
+      every done in 0..at { is_on_one_side(line, piece, lows[done]) }
+    }
+
+    invariant every piece in pieces {
+      every value: Value {
+        if at < lows.size and piece.field.domain.has(value) { line.rank_of(value) < lows[at] }
+      }
     }
 
     invariant every value: Value {
@@ -251,6 +297,19 @@ pub spec fn Piece.is_part_of(self, field: Field) -> Bool {
   }
 }
 
+// If a valid record can have one of the piece's values, then one can have any other.
+pub spec fn Piece.is_uniform(self, fields: [Field], rules: [Rule]) -> Bool {
+  every one: Value {
+    every other: Value {
+      if @field.domain.has(one)
+          and @field.domain.has(other)
+          and can_have(fields, rules, @field.name, one) {
+        can_have(fields, rules, @field.name, other)
+      }
+    }
+  }
+}
+
 // Each of the field's values is in one of its pieces.
 pub spec fn cover(pieces: [Piece], field: Field) -> Bool {
   every value: Value {
@@ -285,4 +344,22 @@ spec fn is_piece(circuit: Circuit, space: Space, piece: Piece) -> Bool {
   is_encoded(circuit, space, piece.inside) and every record: Record {
     meets(record, piece.inside.condition) == fits_field(record, piece.field)
   }
+}
+
+// The piece is on some axis, and no cut passes through it.
+spec fn is_uncut(circuit: Circuit, space: Space, piece: Piece) -> Bool {
+  any at, axis in space.axes {
+    piece.is_part_of(axis.field) and every rank: Int {
+      if circuit.is_cut_at(at, rank) { is_on_one_side(axis, piece, rank) }
+    }
+  }
+}
+
+spec fn is_on_one_side(axis: Axis, piece: Piece, rank: Int) -> Bool {
+  (every value: Value {
+    if piece.field.domain.has(value) { axis.rank_of(value) < rank }
+  })
+    or every value: Value {
+      if piece.field.domain.has(value) { axis.rank_of(value) >= rank }
+    }
 }

@@ -212,6 +212,12 @@ pub spec fn can_meet(fields: [Field], rules: [Rule], condition: Condition) -> Bo
   any record: Record { is_valid(record, fields, rules) and meets(record, condition) }
 }
 
+pub spec fn can_have(fields: [Field], rules: [Rule], field: Text, value: Value) -> Bool {
+  any record: Record {
+    is_valid(record, fields, rules) and record.get(field) == value
+  }
+}
+
 // No record inside the domains passes the named rules and meets the condition.
 pub spec fn rule_out(fields: [Field], rules: [Rule], names: [Text], condition: Condition) -> Bool {
   every record: Record {

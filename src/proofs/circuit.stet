@@ -17,3 +17,16 @@ spec fn evaluate(nodes: [Node], point: Point) -> Assignment {
   earlier = evaluate(nodes[..nodes.size - 1], point)
   Assignment { values: earlier.values + [value_of(last, earlier, point)] }
 }
+
+// Moving a point changes no variable, unless it crosses a cut.
+pub proof fn moving_within_cuts(circuit: Circuit, assignment: Assignment, from: Point, to: Point) {
+  require circuit.agrees(assignment, from)
+  require every axis: Size { circuit.joins(axis, from.on(axis), to.on(axis)) }
+  claim circuit.agrees(assignment, to)
+
+  prove every node in circuit.nodes {
+    if node is :cut(axis, rank) {
+      circuit.is_cut_at(axis, rank) and circuit.joins(axis, from.on(axis), to.on(axis))
+    }
+  }
+}

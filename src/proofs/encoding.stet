@@ -1,0 +1,92 @@
+part of encoding
+
+// Why one value can stand for its whole piece. Giving a valid record another value from the same
+// piece crosses no cut. So no variable of the circuit changes, and no rule changes its answer.
+proof fn uncut_is_uniform(
+  circuit: Circuit,
+  space: Space,
+  fields: [Field],
+  rules: [Rule],
+  goals: [RuleGoals],
+  piece: Piece,
+) {
+  require encodes(circuit, space, fields, rules, goals), is_uncut(circuit, space, piece)
+  claim piece.is_uniform(fields, rules)
+
+  prove every at, axis in space.axes {
+    if piece.is_part_of(axis.field)
+        and (every rank: Int {
+          if circuit.is_cut_at(at, rank) { is_on_one_side(axis, piece, rank) }
+        }) {
+      piece.is_uniform(fields, rules)
+    }
+  } by {
+    prove every record: Record {
+      every value: Value {
+        if is_valid(record, fields, rules)
+            and fits_field(record, piece.field)
+            and piece.field.domain.has(value) {
+          can_have(fields, rules, piece.field.name, value)
+        }
+      }
+    } by {
+      prove circuit.joins(at, axis.rank_in(record), axis.rank_of(value))
+      stays_valid(circuit, space, fields, rules, goals, at, record, value)
+    }
+  }
+}
+
+proof fn stays_valid(
+  circuit: Circuit,
+  space: Space,
+  fields: [Field],
+  rules: [Rule],
+  goals: [RuleGoals],
+  at: Size,
+  record: Record,
+  value: Value,
+) {
+  require encodes(circuit, space, fields, rules, goals), is_valid(record, fields, rules)
+  require at < space.axes.size, space.axes[at].field.domain.has(value)
+  require circuit.joins(at, space.axes[at].rank_in(record), space.axes[at].rank_of(value))
+  claim can_have(fields, rules, space.axes[at].field.name, value)
+
+  moved = with_value(record, space.axes[at].field.name, value)
+  prove every other, axis in space.axes {
+    moved.get(axis.field.name)
+      == if other == at { some(value) } else { record.get(axis.field.name) }
+  } by {
+    names_differ(space, at, other)
+  }
+
+  prove space.has(moved)
+  assignment = circuit.assignment_at(point_of(space, record))
+  moving_within_cuts(circuit, assignment, point_of(space, record), point_of(space, moved))
+  prove describes(circuit, space, assignment, record)
+    and describes(circuit, space, assignment, moved)
+  prove is_valid(moved, fields, rules)
+}
+
+// Only proofs call this, but a spec function can't edit a Map.
+fn with_value(record: Record, field: Text, value: Value) -> Record {
+  require record.has(field)
+  claim result.get(field) == value
+  claim every other: Text { other == field or result.get(other) == record.get(other) }
+
+  var changed = copy record
+  edit held = changed.get(field) else panic("the record has this field")
+  held = value
+  changed
+}
+
+spec fn encodes(
+  circuit: Circuit,
+  space: Space,
+  fields: [Field],
+  rules: [Rule],
+  goals: [RuleGoals],
+) -> Bool {
+  space.lays_out(fields)
+    and goals.size == rules.size
+    and every at, each in goals { are_goals_of(circuit, space, each, rules[at]) }
+}
