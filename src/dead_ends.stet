@@ -3,13 +3,15 @@
 // `kept` is the rules that aren't removable. They accept the same records as the whole set, and a
 // cause that names only them is still true once the others are gone. `example` is a valid record.
 
-import ./encoding { Encoding, Goal }
+import ./encoding { Encoding, Goal, Piece }
 import ./examiner { Examiner }
 import ./report {
-  Cause, DeadCondition, Forced, Question, Unreachable, can_meet, covers_condition, is_valid,
-  rule_out,
+  Cause, DeadCondition, Forced, Question, Unreachable, can_have, can_meet, can_vary,
+  covers_categories, covers_condition, covers_field, is_valid, rule_out,
 }
-import ./rules { Record }
+import ./rules { Field, Record, Value, fits_field, meets }
+
+part proofs/dead_ends
 
 pub fn find_dead_conditions(
   edit examiner: Examiner,
@@ -61,16 +63,26 @@ pub fn find_unreachable(
     lost.is_true_of(examiner.encoding.fields, examiner.encoding.rules)
   }
 
+  claim every field in examiner.encoding.fields {
+    covers_categories(examiner.encoding.fields, examiner.encoding.rules, field, result, undecided)
+  }
+
   spec encoding = examiner.encoding
   var found = List<Unreachable>()
-  for piece in copy examiner.encoding.pieces {
-    invariant identical(examiner.encoding, encoding)
+  for at, piece in copy examiner.encoding.pieces {
+    invariant identical(examiner.encoding, encoding) and (old undecided).is_prefix_of(undecided)
+    invariant every done in encoding.pieces[..at] {
+      covers_categories(encoding.fields, encoding.rules, done.field, found, undecided)
+    }
+
     invariant every lost in found { lost.is_true_of(encoding.fields, encoding.rules) }
 
     :categories(categories) = piece.field.domain else continue
     field = piece.field.name
     match probe(edit examiner, kept, example, piece.inside) {
-      :possible => {}
+      :possible => {
+        proof reaches_whole_piece(encoding, piece)
+      }
       :impossible(cause) =>
         found.append(categories.map(category => Unreachable { field, category, cause }))
       :undecided => undecided.append(categories.map(category => :is_reachable(field, category)))
@@ -95,19 +107,40 @@ pub fn find_forced(
     forced.is_true_of(examiner.encoding.fields, examiner.encoding.rules)
   }
 
+  claim every field in examiner.encoding.fields {
+    covers_field(examiner.encoding.fields, examiner.encoding.rules, field.name, result, undecided)
+  }
+
   spec encoding = examiner.encoding
+  pieces = examiner.encoding.pieces.filter(each => each.field.accepts(example))
   var found = List<Forced>()
-  for piece in examiner.encoding.pieces.filter(each => each.field.accepts(example)) {
-    invariant identical(examiner.encoding, encoding)
+  for at, piece in pieces {
+    invariant identical(examiner.encoding, encoding) and (old undecided).is_prefix_of(undecided)
+    invariant every done in pieces[..at] {
+      covers_field(encoding.fields, encoding.rules, done.field.name, found, undecided)
+    }
+
     invariant every forced in found { forced.is_true_of(encoding.fields, encoding.rules) }
 
-    value = piece.field.domain.only_value() else continue
+    value = piece.field.domain.only_value() else {
+      proof varies_within_piece(encoding, piece, example)
+      continue
+    }
+
     field = piece.field.name
     match probe(edit examiner, kept, example, piece.inside.opposite()) {
-      :possible => {}
+      :possible => {
+        proof varies_across_pieces(encoding, piece, example)
+      }
       :impossible(cause) => found.push(Forced { field, value, cause })
       :undecided => undecided.push(:is_forced(field))
     }
+  }
+
+  prove every field in encoding.fields {
+    any piece in pieces { piece.field.name == field.name }
+  } by {
+    is_in_a_piece(encoding, field, example)
   }
 
   found

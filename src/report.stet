@@ -116,9 +116,13 @@ pub spec fn Findings.leave_nothing_out(self, fields: [Field], rules: [Rule]) -> 
   (every rule in rules {
     if @verdicts.get(rule.name) is some(:undecided) { @undecided.has(:is_necessary(rule.name)) }
   })
-    and every rule in rules {
+    and (every rule in rules {
       covers_condition(fields, rules, rule, @dead_conditions, @undecided)
-    }
+    })
+    and (every field in fields {
+      covers_categories(fields, rules, field, @unreachable, @undecided)
+    })
+    and every field in fields { covers_field(fields, rules, field.name, @forced, @undecided) }
 }
 
 pub spec fn covers_condition(
@@ -131,6 +135,33 @@ pub spec fn covers_condition(
   can_meet(fields, rules, rule.when)
     or (any dead in found { dead.rule == rule.name })
     or undecided.has(:can_apply(rule.name))
+}
+
+pub spec fn covers_categories(
+  fields: [Field],
+  rules: [Rule],
+  field: Field,
+  found: [Unreachable],
+  undecided: [Question],
+) -> Bool {
+  :categories(categories) = field.domain else return true
+  every category in categories {
+    can_have(fields, rules, field.name, :category(category))
+      or (any lost in found { lost.field == field.name and lost.category == category })
+      or undecided.has(:is_reachable(field.name, category))
+  }
+}
+
+pub spec fn covers_field(
+  fields: [Field],
+  rules: [Rule],
+  field: Text,
+  found: [Forced],
+  undecided: [Question],
+) -> Bool {
+  can_vary(fields, rules, field)
+    or (any forced in found { forced.field == field })
+    or undecided.has(:is_forced(field))
 }
 
 pub spec fn DeadCondition.is_true_of(self, fields: [Field], rules: [Rule]) -> Bool {
@@ -215,6 +246,14 @@ pub spec fn can_meet(fields: [Field], rules: [Rule], condition: Condition) -> Bo
 pub spec fn can_have(fields: [Field], rules: [Rule], field: Text, value: Value) -> Bool {
   any record: Record {
     is_valid(record, fields, rules) and record.get(field) == value
+  }
+}
+
+pub spec fn can_vary(fields: [Field], rules: [Rule], field: Text) -> Bool {
+  any one: Value {
+    any other: Value {
+      one != other and can_have(fields, rules, field, one) and can_have(fields, rules, field, other)
+    }
   }
 }
 
