@@ -1,7 +1,7 @@
 // The spec's promises, stated of the calls that a user makes. This file is only here for its
 // proofs.
 
-import ./ruleaudit { Budget, Field, Record, Rule, audit }
+import ./ruleaudit { Budget, Field, Record, Rule, Verdict, audit }
 import ./src/report { is_valid }
 import ./src/rules as language { fits, passes }
 
@@ -39,4 +39,23 @@ pub fn is_satisfiable(fields: [Field], rules: [Rule], budget: Budget) -> Bool? {
     :contradictory(_) => false
     :undecided => none
   }
+}
+
+// Of two rules that imply each other, the later one goes, unless the budget leaves it undecided.
+pub fn verdict_on_repeat(
+  fields: [Field],
+  rules: [Rule],
+  budget: Budget,
+  original: Size,
+  repeat: Size,
+) -> Verdict? {
+  require original < repeat < rules.size
+  proved require every record: Record {
+    if fits(record, fields) and passes(record, rules[original]) { passes(record, rules[repeat]) }
+  }
+
+  claim if succeeds and result is some(verdict) { verdict is :removable(_) | :undecided }
+
+  :consistent(findings) = audit(fields, rules, budget) else return none
+  findings.verdicts[rules[repeat].name]
 }

@@ -62,6 +62,10 @@ fn examine(edit auditor: Examiner, take example: Record) -> Findings {
   var kept = List<Size>(), undecided = List<Question>()
   for at, rule in auditor.encoding.rules {
     invariant auditor.encoding.has_rules(kept)
+    invariant every each in kept {
+      not report.is_removable(verdicts, auditor.encoding.rules[each].name)
+    }
+
     invariant every done in 0..at {
       report.is_removable(verdicts, auditor.encoding.rules[done].name) or kept.has(done)
     }

@@ -24,6 +24,7 @@ pub fn find_dead_conditions(
   claim (old undecided).is_prefix_of(undecided)
   claim every dead in result {
     dead.is_true_of(examiner.encoding.fields, examiner.encoding.rules)
+      and examiner.encoding.are_named_in(dead.cause.rules, kept)
   }
 
   claim every rule in examiner.encoding.rules {
@@ -35,6 +36,7 @@ pub fn find_dead_conditions(
   for at in 0..examiner.encoding.rules.size {
     invariant identical(examiner.encoding, encoding) and (old undecided).is_prefix_of(undecided)
     invariant every dead in found { dead.is_true_of(encoding.fields, encoding.rules) }
+    invariant every dead in found { encoding.are_named_in(dead.cause.rules, kept) }
     invariant every done in 0..at {
       covers_condition(encoding.fields, encoding.rules, encoding.rules[done], found, undecided)
     }
@@ -61,6 +63,7 @@ pub fn find_unreachable(
   claim (old undecided).is_prefix_of(undecided)
   claim every lost in result {
     lost.is_true_of(examiner.encoding.fields, examiner.encoding.rules)
+      and examiner.encoding.are_named_in(lost.cause.rules, kept)
   }
 
   claim every field in examiner.encoding.fields {
@@ -76,6 +79,7 @@ pub fn find_unreachable(
     }
 
     invariant every lost in found { lost.is_true_of(encoding.fields, encoding.rules) }
+    invariant every lost in found { encoding.are_named_in(lost.cause.rules, kept) }
 
     :categories(categories) = piece.field.domain else continue
     field = piece.field.name
@@ -105,6 +109,7 @@ pub fn find_forced(
   claim (old undecided).is_prefix_of(undecided)
   claim every forced in result {
     forced.is_true_of(examiner.encoding.fields, examiner.encoding.rules)
+      and examiner.encoding.are_named_in(forced.cause.rules, kept)
   }
 
   claim every field in examiner.encoding.fields {
@@ -121,6 +126,7 @@ pub fn find_forced(
     }
 
     invariant every forced in found { forced.is_true_of(encoding.fields, encoding.rules) }
+    invariant every forced in found { encoding.are_named_in(forced.cause.rules, kept) }
 
     value = piece.field.domain.only_value() else {
       proof varies_within_piece(encoding, piece, example)
@@ -158,6 +164,7 @@ fn probe(edit examiner: Examiner, kept: [Size], example: Record, goal: Goal) -> 
 
   claim if result is :impossible(cause) {
     rule_out(examiner.encoding.fields, examiner.encoding.rules, cause.rules, goal.condition)
+      and examiner.encoding.are_named_in(cause.rules, kept)
   }
 
   if goal.condition.is_met_by(example) { return :possible }

@@ -261,6 +261,12 @@ pub spec fn Encoding.rule_out(self, chosen: [Size], condition: Condition) -> Boo
   @has_rules(chosen) and every record: Record { not @is_example(record, chosen, condition) }
 }
 
+pub spec fn Encoding.are_named_in(self, names: [Text], chosen: [Size]) -> Bool {
+  every name in names {
+    any at in chosen { at < @rules.size and @rules[at].name == name }
+  }
+}
+
 // The chosen rules reject every record that the whole set does.
 pub spec fn Encoding.are_enough(self, chosen: [Size]) -> Bool {
   @has_rules(chosen) and every record: Record {

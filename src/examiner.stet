@@ -113,9 +113,7 @@ pub fn Examiner.cause(edit self, culprits: [Size], goal: Goal) -> Cause {
   proved require @encoding.knows(goal), @encoding.rule_out(culprits, goal.condition)
   claim identical(@encoding, old @encoding)
   claim rule_out(@encoding.fields, @encoding.rules, result.rules, goal.condition)
-  claim every name in result.rules {
-    any at in culprits { @encoding.rules[at].name == name }
-  }
+  claim @encoding.are_named_in(result.rules, culprits)
 
   explanation = @explain(culprits, goal)
   Cause { rules: @encoding.names_of(explanation.rules), is_minimal: explanation.is_minimal() }

@@ -202,6 +202,8 @@ spec fn is_only_kept_to_reject(
   fits(record, encoding.fields)
     and not passes(record, encoding.rules[at])
     and passes_kept(encoding, answers, record, at)
+    // The earlier rules were all still kept when this one was asked about.
+    and every earlier in 0..at { passes(record, encoding.rules[earlier]) }
 }
 
 spec fn suits(encoding: Encoding, answers: [Answer], at: Int, verdict: Verdict) -> Bool {

@@ -108,7 +108,10 @@ pub spec fn Findings.are_true_of(self, fields: [Field], rules: [Rule]) -> Bool {
     and have_verdicts(fields, rules, @verdicts)
     and (every dead in @dead_conditions { dead.is_true_of(fields, rules) })
     and (every lost in @unreachable { lost.is_true_of(fields, rules) })
-    and every forced in @forced { forced.is_true_of(fields, rules) }
+    and (every forced in @forced { forced.is_true_of(fields, rules) })
+    and (every dead in @dead_conditions { all_stay(rules, @verdicts, dead.cause.rules) })
+    and (every lost in @unreachable { all_stay(rules, @verdicts, lost.cause.rules) })
+    and every forced in @forced { all_stay(rules, @verdicts, forced.cause.rules) }
 }
 
 // Each problem in the rules is either reported or listed as undecided.
@@ -202,10 +205,16 @@ pub spec fn have_verdicts(fields: [Field], rules: [Rule], verdicts: Map<Text, Ve
         }
       }
     })
+    // A rule that the earlier ones imply is removable, or else undecided.
+    and (every at, rule in rules {
+      if verdicts.get(rule.name) is some(:stand_in(record)) {
+        every earlier in 0..at { passes(record, rules[earlier]) }
+      }
+    })
     // A rule isn't removed on the strength of another that's removed.
     and (every rule in rules {
       if verdicts.get(rule.name) is some(:removable(cause)) {
-        every name in cause.rules { not is_removable(verdicts, name) }
+        all_stay(rules, verdicts, cause.rules)
       }
     })
     // Removing them all lets no record through.
@@ -218,21 +227,37 @@ pub spec fn have_verdicts(fields: [Field], rules: [Rule], verdicts: Map<Text, Ve
     }
 }
 
+// Each name is that of a rule, and none of them is removable.
+pub spec fn all_stay(rules: [Rule], verdicts: Map<Text, Verdict>, names: [Text]) -> Bool {
+  every name in names {
+    (any rule in rules { rule.name == name }) and not is_removable(verdicts, name)
+  }
+}
+
 pub spec fn is_removable(verdicts: Map<Text, Verdict>, rule: Text) -> Bool {
   verdicts.get(rule) is some(:removable(_))
 }
 
 pub spec fn is_true_verdict(fields: [Field], rules: [Rule], rule: Rule, verdict: Verdict) -> Bool {
   match verdict {
-    :necessary(record) => fits(record, fields)
-      and not passes(record, rule)
-      and every other in rules { other.name == rule.name or passes(record, other) }
-    :stand_in(record) => fits(record, fields) and not passes(record, rule)
+    :necessary(record) => alone_rejects(fields, rules, rule, record)
+    :stand_in(record) =>
+      fits(record, fields) and not passes(record, rule) and not is_needed(fields, rules, rule)
     :removable(cause) => every record: Record {
       if fits(record, fields) and passes_named(record, rules, cause.rules) { passes(record, rule) }
     }
     :undecided => true
   }
+}
+
+pub spec fn alone_rejects(fields: [Field], rules: [Rule], rule: Rule, record: Record) -> Bool {
+  fits(record, fields)
+    and not passes(record, rule)
+    and every other in rules { other.name == rule.name or passes(record, other) }
+}
+
+pub spec fn is_needed(fields: [Field], rules: [Rule], rule: Rule) -> Bool {
+  any record: Record { alone_rejects(fields, rules, rule, record) }
 }
 
 pub spec fn is_valid(record: Record, fields: [Field], rules: [Rule]) -> Bool {
