@@ -7,6 +7,7 @@ import ./src/clashes { find_clashes }
 import ./src/dead_ends { find_dead_conditions, find_forced, find_unreachable }
 import ./src/encoding { Encoding, have_distinct_names }
 import ./src/examiner { Examiner }
+import ./src/order { is_ascending }
 import ./src/problem
 import ./src/redundancy { judge_rules }
 import ./src/report
@@ -61,7 +62,7 @@ fn examine(edit auditor: Examiner, take example: Record) -> Findings {
   verdicts = judge_rules(edit auditor)
   var kept = List<Size>(), undecided = List<Question>()
   for at, rule in auditor.encoding.rules {
-    invariant auditor.encoding.has_rules(kept)
+    invariant is_ascending(kept) and every each in kept { each < at }
     invariant every each in kept {
       not report.is_removable(verdicts, auditor.encoding.rules[each].name)
     }

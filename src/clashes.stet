@@ -1,31 +1,36 @@
 // Finds the groups of rules that contradict each other.
 
-import ./examiner { Examiner }
-import ./report { Clash, Contradiction, is_in_a_clash, rule_out }
+import ./encoding { Encoding }
+import ./examiner { Examiner, Explanation, are_near_misses }
+import ./order { is_ascending }
+import ./report { Clash, Contradiction, is_in_a_clash, rule_out, share_no_rule }
 
 // `first` is some rules that are known to clash. Each clash is set aside whole, until the rules
 // that are left can be satisfied.
 pub fn find_clashes(edit examiner: Examiner, first: [Size]) -> Contradiction {
-  proved require examiner.encoding.rule_out(first, :all_of([]))
+  proved require examiner.encoding.rule_out(first, :all_of([])), is_ascending(first)
   claim result.is_true_of((old examiner).encoding.fields, (old examiner).encoding.rules)
 
   spec encoding = examiner.encoding
   anything = examiner.encoding.anything
   var clashes = List<Clash>(), left = examiner.encoding.all_rules(), culprits = copy first
+  prove every at in first { left[at] == at }
+
   loop {
     invariant identical(examiner.encoding, encoding)
     invariant encoding.has_rules(left) and encoding.rule_out(culprits, :all_of([]))
+    invariant is_ascending(left) and is_ascending(culprits)
+    invariant every at in culprits { left.has(at) }
+    invariant every at in left { not is_in_a_clash(clashes, encoding.rules[at].name) }
+    invariant share_no_rule(clashes)
+    invariant every clash in clashes { clash.has_true_near_misses(encoding.fields, encoding.rules) }
     invariant every at, rule in encoding.rules { left.has(at) or is_in_a_clash(clashes, rule.name) }
     invariant every clash in clashes {
       rule_out(encoding.fields, encoding.rules, clash.rules, :all_of([]))
     }
 
     explanation = examiner.explain(culprits, anything)
-    clashes.push(Clash {
-      rules: examiner.encoding.names_of(explanation.rules),
-      is_minimal: explanation.is_minimal(),
-      near_misses: explanation.near_misses,
-    })
+    clashes.push(clash_from(examiner.encoding, explanation))
 
     set_aside = Set.of(explanation.rules)
     left.retain(at => not set_aside.has(at))
@@ -36,5 +41,20 @@ pub fn find_clashes(edit examiner: Examiner, first: [Size]) -> Contradiction {
       :found(example) => return Contradiction { clashes, rest: :consistent(example) }
       :undecided => return Contradiction { clashes, rest: :undecided }
     }
+  }
+}
+
+fn clash_from(encoding: Encoding, explanation: Explanation) -> Clash {
+  proved require encoding.rule_out(explanation.rules, :all_of([]))
+  proved require are_near_misses(encoding, explanation.near_misses, explanation.rules, :all_of([]))
+  claim rule_out(encoding.fields, encoding.rules, result.rules, :all_of([]))
+  claim result.has_true_near_misses(encoding.fields, encoding.rules)
+  claim encoding.are_named_in(result.rules, explanation.rules)
+  claim every at in explanation.rules { result.rules.has(encoding.rules[at].name) }
+
+  Clash {
+    rules: encoding.names_of(explanation.rules),
+    is_minimal: explanation.is_minimal(),
+    near_misses: explanation.near_misses,
   }
 }

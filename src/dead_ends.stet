@@ -5,6 +5,7 @@
 
 import ./encoding { Encoding, Goal, Piece }
 import ./examiner { Examiner }
+import ./order { is_ascending }
 import ./report {
   Cause, DeadCondition, Forced, Question, Unreachable, can_have, can_meet, can_vary,
   covers_categories, covers_condition, covers_field, is_valid, rule_out,
@@ -177,5 +178,7 @@ fn probe(edit examiner: Examiner, kept: [Size], example: Record, goal: Goal) -> 
 
 // What the top of this file says of `kept` and `example`.
 pub spec fn speak_for_all(encoding: Encoding, kept: [Size], example: Record) -> Bool {
-  encoding.are_enough(kept) and is_valid(example, encoding.fields, encoding.rules)
+  is_ascending(kept)
+    and encoding.are_enough(kept)
+    and is_valid(example, encoding.fields, encoding.rules)
 }

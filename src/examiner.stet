@@ -3,6 +3,7 @@
 // finds.
 
 import ./encoding { Encoding, Goal }
+import ./order { is_ascending, start_alike }
 import ./report { Cause, rule_out }
 import ./rules { Condition, Record, fits, meets, passes }
 import ./solver { Solver, is_refuted }
@@ -50,6 +51,8 @@ pub fn Examiner.ask(edit self, chosen: [Size], goal: Goal) -> Answer {
     (every at in core { chosen.has(at) }) and @encoding.rule_out(core, goal.condition)
   }
 
+  claim if result is :impossible(core) and is_ascending(chosen) { is_ascending(core) }
+
   max_steps = min(@budget.per_question, @budget.total - @spent)
   if max_steps <= 0 { return :undecided }
 
@@ -81,9 +84,11 @@ fn checked(encoding: Encoding, take record: Record, chosen: [Size], goal: Goal) 
 // for each rule, so it stops at half of the budget, to leave the rest for finding things.
 pub fn Examiner.explain(edit self, culprits: [Size], goal: Goal) -> Explanation {
   proved require @encoding.knows(goal), @encoding.rule_out(culprits, goal.condition)
+  proved require is_ascending(culprits)
   claim identical(@encoding, old @encoding)
   claim every at in result.rules { culprits.has(at) }
-  claim @encoding.rule_out(result.rules, goal.condition)
+  claim @encoding.rule_out(result.rules, goal.condition) and is_ascending(result.rules)
+  claim are_near_misses(@encoding, result.near_misses, result.rules, goal.condition)
 
   var suspects = copy culprits, near_misses = List<Record>()
   while near_misses.size < suspects.size and @spent_explaining < @budget.total / 2 {
@@ -91,6 +96,8 @@ pub fn Examiner.explain(edit self, culprits: [Size], goal: Goal) -> Explanation 
 
     // So the explanation is true wherever the budget stops it.
     invariant @encoding.rule_out(suspects, goal.condition)
+    invariant identical(@encoding, old @encoding) and is_ascending(suspects)
+    invariant are_near_misses(@encoding, near_misses, suspects, goal.condition)
 
     next = near_misses.size
     spent_before = @spent
@@ -100,7 +107,14 @@ pub fn Examiner.explain(edit self, culprits: [Size], goal: Goal) -> Explanation 
     match answer {
       :found(record) => near_misses.push(record)
       // Those that have a near miss can't be left out, so they still come first.
-      :impossible(fewer) => suspects = fewer
+      :impossible(fewer) => {
+        prove every at in 0..next { fewer.has(suspects[at]) } by {
+          prove not @encoding.is_example(near_misses[at], fewer, goal.condition)
+        }
+
+        proof start_alike(suspects, fewer, next)
+        suspects = fewer
+      }
       :undecided => break
     }
   }
@@ -111,10 +125,25 @@ pub fn Examiner.explain(edit self, culprits: [Size], goal: Goal) -> Explanation 
 // Explains why a goal is impossible, for a report.
 pub fn Examiner.cause(edit self, culprits: [Size], goal: Goal) -> Cause {
   proved require @encoding.knows(goal), @encoding.rule_out(culprits, goal.condition)
+  proved require is_ascending(culprits)
   claim identical(@encoding, old @encoding)
   claim rule_out(@encoding.fields, @encoding.rules, result.rules, goal.condition)
   claim @encoding.are_named_in(result.rules, culprits)
 
   explanation = @explain(culprits, goal)
   Cause { rules: @encoding.names_of(explanation.rules), is_minimal: explanation.is_minimal() }
+}
+
+// Record n meets the condition, and passes all of the chosen rules but rule n.
+pub spec fn are_near_misses(
+  encoding: Encoding,
+  records: [Record],
+  chosen: [Size],
+  condition: Condition,
+) -> Bool {
+  encoding.has_rules(chosen) and records.size <= chosen.size and every missed, record in records {
+    fits(record, encoding.fields)
+      and meets(record, condition)
+      and every nth, at in chosen { nth == missed or passes(record, encoding.rules[at]) }
+  }
 }

@@ -2,6 +2,7 @@
 
 import ./encoding { Encoding }
 import ./examiner { Answer, Examiner }
+import ./order { is_ascending }
 import ./report { Verdict, have_verdicts, is_true_verdict }
 import ./rules { Record, fits, passes }
 
@@ -95,6 +96,7 @@ fn substituted(culprits: [Size], dropped: Size, reasons: [Size]) -> List<Size> {
   claim every at in result { (at != dropped and culprits.has(at)) or reasons.has(at) }
   claim every at in culprits { at == dropped or result.has(at) }
   claim every at in reasons { result.has(at) }
+  claim is_ascending(result)
 
   var merged = culprits.filter(at => at != dropped) + reasons
   merged.sort()
@@ -105,6 +107,7 @@ fn substituted(culprits: [Size], dropped: Size, reasons: [Size]) -> List<Size> {
 fn is_kept(answer: Answer) -> Bool { answer is not :impossible(_) }
 
 fn kept_rules(answers: [Answer]) -> List<Size> {
+  claim is_ascending(result)
   claim every at in result { at < answers.size and is_kept(answers[at]) }
   claim every at, answer in answers {
     if is_kept(answer) { result.has(at) }
@@ -188,6 +191,7 @@ spec fn is_implied(encoding: Encoding, answers: [Answer], at: Int, culprits: [Si
   require 0 <= at < answers.size, answers.size == encoding.rules.size
 
   encoding.rule_out(culprits, encoding.rule_goals[at].rejects.condition)
+    and is_ascending(culprits)
     and every other in culprits { is_kept(answers[other]) }
 }
 

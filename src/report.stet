@@ -92,11 +92,37 @@ pub spec fn Report.is_true_of(self, fields: [Field], rules: [Rule]) -> Bool {
 pub spec fn Contradiction.is_true_of(self, fields: [Field], rules: [Rule]) -> Bool {
   not @clashes.is_empty()
     and (every clash in @clashes { rule_out(fields, rules, clash.rules, :all_of([])) })
+    and (every clash in @clashes { clash.has_true_near_misses(fields, rules) })
+    and share_no_rule(@clashes)
     and match @rest {
       :consistent(example) => fits(example, fields)
         and every rule in rules { is_in_a_clash(@clashes, rule.name) or passes(example, rule) }
       :undecided => true
     }
+}
+
+// The near misses of a minimal clash show that it has no rule to spare.
+pub spec fn Clash.has_true_near_misses(self, fields: [Field], rules: [Rule]) -> Bool {
+  (every name in @rules {
+    any rule in rules { rule.name == name }
+  })
+    and @near_misses.size <= @rules.size
+    and @is_minimal == (@near_misses.size == @rules.size)
+    and every missed, record in @near_misses {
+      fits(record, fields) and every nth, name in @rules {
+        every rule in rules {
+          if rule.name == name { passes(record, rule) == (nth != missed) }
+        }
+      }
+    }
+}
+
+pub spec fn share_no_rule(clashes: [Clash]) -> Bool {
+  every at, clash in clashes {
+    every earlier in 0..at {
+      every name in clash.rules { not clashes[earlier].rules.has(name) }
+    }
+  }
 }
 
 pub spec fn is_in_a_clash(clashes: [Clash], rule: Text) -> Bool {

@@ -2,6 +2,7 @@
 
 import ./knowledge { Knowledge }
 import ./logic { Assignment, Clause, Literal }
+import ./order { is_ascending, is_in_order }
 import ./search { Refutation, Search }
 
 // A search starts over after this many conflicts, and then after half as many again each time.
@@ -37,7 +38,9 @@ pub fn Solver.steps_taken(self) -> Int { @search.steps }
 // clauses, so it may go over by one pass.
 pub fn Solver.solve(edit self, assumptions: [Literal], max_steps: Int) -> Outcome {
   claim @given() == (old self).given()
-  claim if result is :refuted(core) { is_refuted(@given(), assumptions, core) }
+  claim if result is :refuted(core) {
+    is_refuted(@given(), assumptions, core) and is_ascending(core)
+  }
 
   if @knowledge.clauses.size - @knowledge.given_count > @max_kept_lessons {
     @knowledge.forget_learned()
@@ -78,8 +81,9 @@ pub fn Solver.solve(edit self, assumptions: [Literal], max_steps: Int) -> Outcom
 }
 
 fn checked(knowledge: Knowledge, assumptions: [Literal], refutation: Refutation) -> List<Size> {
-  claim is_refuted(knowledge.given(), assumptions, result)
+  claim is_refuted(knowledge.given(), assumptions, result) and is_ascending(result)
 
+  if not is_in_order(refutation.assumptions) { panic("the search lists assumptions in order") }
   assumed = refutation.assumptions.map(at => assumptions[at])
   if not knowledge.refutes(assumed, refutation.reasons) {
     panic("the search's refutations are sound")
