@@ -3,14 +3,14 @@
 // `kept` is the rules that aren't removable. They accept the same records as the whole set, and a
 // cause that names only them is still true once the others are gone. `example` is a valid record.
 
-import ./encoding { Encoding, Goal, Piece }
+import ./encoding { Encoding, Goal, Piece, has_twin }
 import ./examiner { Examiner }
 import ./order { is_ascending }
 import ./report {
   Cause, DeadCondition, Forced, Question, Unreachable, can_have, can_meet, can_vary,
   covers_categories, covers_condition, covers_field, is_valid, rule_out,
 }
-import ./rules { Field, Record, Value, fits_field, meets }
+import ./rules { Field, Record, Value, fits, fits_field, meets }
 
 part proofs/dead_ends
 
@@ -88,8 +88,15 @@ pub fn find_unreachable(
       :possible => {
         proof reaches_whole_piece(encoding, piece)
       }
-      :impossible(cause) =>
+      :impossible(cause) => {
+        prove every category in categories {
+          Unreachable { field, category, cause }.is_true_of(encoding.fields, encoding.rules)
+        } by {
+          explains_each_category(encoding, piece, cause, category)
+        }
+
         found.append(categories.map(category => Unreachable { field, category, cause }))
+      }
       :undecided => undecided.append(categories.map(category => :is_reachable(field, category)))
     }
   }
@@ -165,6 +172,9 @@ fn probe(edit examiner: Examiner, kept: [Size], example: Record, goal: Goal) -> 
 
   claim if result is :impossible(cause) {
     rule_out(examiner.encoding.fields, examiner.encoding.rules, cause.rules, goal.condition)
+      and cause.is_as_short_as_it_says(
+        examiner.encoding.fields, examiner.encoding.rules, goal.condition,
+      )
       and examiner.encoding.are_named_in(cause.rules, kept)
   }
 

@@ -6,7 +6,7 @@ import ./encode { between, describes, encode, point_of, stands_for }
 import ./logic { Assignment, Clause, Literal }
 import ./names { Names }
 import ./problem { Problem }
-import ./report { can_have, is_valid }
+import ./report { is_valid }
 import ./rules { Condition, Field, Record, Rule, Value, fits, fits_field, meets, passes }
 import ./space { Axis, Space, names_differ }
 
@@ -303,16 +303,29 @@ pub spec fn Piece.is_part_of(self, field: Field) -> Bool {
   }
 }
 
-// If a valid record can have one of the piece's values, then one can have any other.
+// No rule can tell the piece's values apart.
 pub spec fn Piece.is_uniform(self, fields: [Field], rules: [Rule]) -> Bool {
-  every one: Value {
-    every other: Value {
-      if @field.domain.has(one)
-          and @field.domain.has(other)
-          and can_have(fields, rules, @field.name, one) {
-        can_have(fields, rules, @field.name, other)
+  every record: Record {
+    every value: Value {
+      if fits(record, fields) and fits_field(record, @field) and @field.domain.has(value) {
+        has_twin(fields, rules, record, @field.name, value)
       }
     }
+  }
+}
+
+// Some record that has this value passes just the rules that `record` does.
+pub spec fn has_twin(
+  fields: [Field],
+  rules: [Rule],
+  record: Record,
+  field: Text,
+  value: Value,
+) -> Bool {
+  any twin: Record {
+    fits(twin, fields)
+      and twin.get(field) == value
+      and every rule in rules { passes(twin, rule) == passes(record, rule) }
   }
 }
 

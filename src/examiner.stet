@@ -128,6 +128,7 @@ pub fn Examiner.cause(edit self, culprits: [Size], goal: Goal) -> Cause {
   proved require is_ascending(culprits)
   claim identical(@encoding, old @encoding)
   claim rule_out(@encoding.fields, @encoding.rules, result.rules, goal.condition)
+  claim result.is_as_short_as_it_says(@encoding.fields, @encoding.rules, goal.condition)
   claim @encoding.are_named_in(result.rules, culprits)
 
   explanation = @explain(culprits, goal)

@@ -1,5 +1,6 @@
 // What an audit finds. Rules are given by name, in the order that they were supplied.
 
+import ./names { are_distinct }
 import ./rules { Condition, Field, Record, Rule, Value, fits, meets, passes }
 
 pub type Report =
@@ -195,23 +196,56 @@ pub spec fn covers_field(
 
 pub spec fn DeadCondition.is_true_of(self, fields: [Field], rules: [Rule]) -> Bool {
   any rule in rules {
-    rule.name == @rule and rule_out(fields, rules, @cause.rules, rule.when)
+    rule.name == @rule
+      and rule_out(fields, rules, @cause.rules, rule.when)
+      and @cause.is_as_short_as_it_says(fields, rules, rule.when)
   }
 }
 
 pub spec fn Unreachable.is_true_of(self, fields: [Field], rules: [Rule]) -> Bool {
-  is_in_domain(fields, @field, :category(@category)) and every record: Record {
-    if fits(record, fields) and passes_named(record, rules, @cause.rules) {
-      record.get(@field) != :category(@category)
+  is_in_domain(fields, @field, :category(@category))
+    and @cause.is_as_short_as_it_says(fields, rules, :one_of(@field, [@category]))
+    and every record: Record {
+      if fits(record, fields) and passes_named(record, rules, @cause.rules) {
+        record.get(@field) != :category(@category)
+      }
+    }
+}
+
+pub spec fn Forced.is_true_of(self, fields: [Field], rules: [Rule]) -> Bool {
+  is_in_domain(fields, @field, @value)
+    and @cause.is_as_short_as_it_says(fields, rules, :negated(having(@field, @value)))
+    and every record: Record {
+      if fits(record, fields) and passes_named(record, rules, @cause.rules) {
+        record.get(@field) == @value
+      }
+    }
+}
+
+// Leaving any rule out of a minimal cause lets in a record that meets the condition.
+pub spec fn Cause.is_as_short_as_it_says(
+  self,
+  fields: [Field],
+  rules: [Rule],
+  condition: Condition,
+) -> Bool {
+  are_distinct(@rules) and every left_out in @rules {
+    if @is_minimal {
+      any record: Record {
+        fits(record, fields) and meets(record, condition) and every rule in rules {
+          if @rules.has(rule.name) and rule.name != left_out { passes(record, rule) }
+        }
+      }
     }
   }
 }
 
-pub spec fn Forced.is_true_of(self, fields: [Field], rules: [Rule]) -> Bool {
-  is_in_domain(fields, @field, @value) and every record: Record {
-    if fits(record, fields) and passes_named(record, rules, @cause.rules) {
-      record.get(@field) == @value
-    }
+pub spec fn having(field: Text, value: Value) -> Condition {
+  claim every record: Record { meets(record, result) == (record.get(field) == value) }
+
+  match value {
+    :number(number) => :equals(field, number)
+    :category(name) => :one_of(field, [name])
   }
 }
 
@@ -269,9 +303,15 @@ pub spec fn is_true_verdict(fields: [Field], rules: [Rule], rule: Rule, verdict:
     :necessary(record) => alone_rejects(fields, rules, rule, record)
     :stand_in(record) =>
       fits(record, fields) and not passes(record, rule) and not is_needed(fields, rules, rule)
-    :removable(cause) => every record: Record {
-      if fits(record, fields) and passes_named(record, rules, cause.rules) { passes(record, rule) }
-    }
+    :removable(cause) => cause.is_as_short_as_it_says(fields, rules, :all_of([
+      rule.when,
+      :negated(rule.then),
+    ]))
+      and every record: Record {
+        if fits(record, fields) and passes_named(record, rules, cause.rules) {
+          passes(record, rule)
+        }
+      }
     :undecided => true
   }
 }

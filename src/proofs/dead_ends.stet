@@ -11,11 +11,23 @@ proof fn reaches_whole_piece(encoding: Encoding, piece: Piece) {
   }
 
   prove piece.is_uniform(encoding.fields, encoding.rules)
+  prove any record: Record {
+    is_valid(record, encoding.fields, encoding.rules) and fits_field(record, piece.field)
+  }
+}
+
+// So a cause that's minimal for a piece is minimal for each of its categories.
+proof fn explains_each_category(encoding: Encoding, piece: Piece, cause: Cause, category: Text) {
+  require encoding.pieces.has(piece), piece.field.domain.has(:category(category))
+  require cause.is_as_short_as_it_says(encoding.fields, encoding.rules, piece.inside.condition)
+  claim cause.is_as_short_as_it_says(encoding.fields, encoding.rules, :one_of(piece.field.name, [
+    category,
+  ]))
+
+  prove piece.is_uniform(encoding.fields, encoding.rules)
   prove every record: Record {
-    if is_valid(record, encoding.fields, encoding.rules) and meets(record, piece.inside.condition) {
-      record.get(piece.field.name) is some(value)
-        and piece.field.domain.has(value)
-        and can_have(encoding.fields, encoding.rules, piece.field.name, value)
+    if fits(record, encoding.fields) and meets(record, piece.inside.condition) {
+      has_twin(encoding.fields, encoding.rules, record, piece.field.name, :category(category))
     }
   }
 }

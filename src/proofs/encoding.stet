@@ -1,6 +1,6 @@
 part of encoding
 
-// Why one value can stand for its whole piece. Giving a valid record another value from the same
+// Why one value can stand for its whole piece. Giving a record another value from the same
 // piece crosses no cut. So no variable of the circuit changes, and no rule changes its answer.
 proof fn uncut_is_uniform(
   circuit: Circuit,
@@ -23,20 +23,20 @@ proof fn uncut_is_uniform(
   } by {
     prove every record: Record {
       every value: Value {
-        if is_valid(record, fields, rules)
+        if fits(record, fields)
             and fits_field(record, piece.field)
             and piece.field.domain.has(value) {
-          can_have(fields, rules, piece.field.name, value)
+          has_twin(fields, rules, record, piece.field.name, value)
         }
       }
     } by {
       prove circuit.joins(at, axis.rank_in(record), axis.rank_of(value))
-      stays_valid(circuit, space, fields, rules, goals, at, record, value)
+      make_twin(circuit, space, fields, rules, goals, at, record, value)
     }
   }
 }
 
-proof fn stays_valid(
+proof fn make_twin(
   circuit: Circuit,
   space: Space,
   fields: [Field],
@@ -46,10 +46,10 @@ proof fn stays_valid(
   record: Record,
   value: Value,
 ) {
-  require encodes(circuit, space, fields, rules, goals), is_valid(record, fields, rules)
+  require encodes(circuit, space, fields, rules, goals), fits(record, fields)
   require at < space.axes.size, space.axes[at].field.domain.has(value)
   require circuit.joins(at, space.axes[at].rank_in(record), space.axes[at].rank_of(value))
-  claim can_have(fields, rules, space.axes[at].field.name, value)
+  claim has_twin(fields, rules, record, space.axes[at].field.name, value)
 
   moved = with_value(record, space.axes[at].field.name, value)
   prove every other, axis in space.axes {
@@ -64,7 +64,7 @@ proof fn stays_valid(
   moving_within_cuts(circuit, assignment, point_of(space, record), point_of(space, moved))
   prove describes(circuit, space, assignment, record)
     and describes(circuit, space, assignment, moved)
-  prove is_valid(moved, fields, rules)
+  prove fits(moved, fields) and every rule in rules { passes(moved, rule) == passes(record, rule) }
 }
 
 // Only proofs call this, but a spec function can't edit a Map.
