@@ -5,7 +5,7 @@ pub module
 
 import ./src/clashes { find_clashes }
 import ./src/dead_ends { find_dead_conditions, find_forced, find_unreachable }
-import ./src/encoding { Encoding, have_distinct_names }
+import ./src/encoding { Encoding }
 import ./src/examiner { Examiner }
 import ./src/order { is_ascending }
 import ./src/problem
@@ -39,9 +39,8 @@ pub type Cause = report.Cause
 
 // Fails if the fields or the rules are malformed, as when a rule names a field that doesn't exist.
 pub fn audit(fields: [Field], rules: [Rule], budget: Budget = Budget {}) -> Report fails Problem {
-  claim if succeeds {
-    have_distinct_names(rules) and result.is_true_of(fields, rules)
-  }
+  claim succeeds == language.can_be_audited(fields, rules)
+  claim if succeeds { result.is_true_of(fields, rules) }
 
   var auditor = Examiner.new(Encoding.new(fields, rules), budget)
   match auditor.ask(auditor.encoding.all_rules(), auditor.encoding.anything) {

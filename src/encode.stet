@@ -3,13 +3,14 @@
 import ./circuit { Circuit, Point }
 import ./logic { Assignment, Literal }
 import ./problem { Problem }
-import ./rules { Condition, Record, meets }
+import ./rules { Condition, Record, has_categories, has_range, meets, suits }
 import ./space { Space }
 
 // `rule` is the name to give in a Problem.
 pub fn encode(edit circuit: Circuit, space: Space, rule: Str, condition: Condition) -> Literal
     fails Problem {
   claim circuit.extends(old circuit)
+  claim succeeds == suits(condition, space.fields())
   claim if succeeds { stands_for(circuit, space, result, condition) }
 
   match condition {
@@ -33,6 +34,7 @@ pub fn encode(edit circuit: Circuit, space: Space, rule: Str, condition: Conditi
 fn encode_each(edit circuit: Circuit, space: Space, rule: Str, parts: [Condition]) -> List<Literal>
     fails Problem {
   claim circuit.extends(old circuit)
+  claim succeeds == every part in parts { suits(part, space.fields()) }
   claim if succeeds {
     result.size == parts.size
       and every at, literal in result { stands_for(circuit, space, literal, parts[at]) }
@@ -41,6 +43,7 @@ fn encode_each(edit circuit: Circuit, space: Space, rule: Str, parts: [Condition
   var literals = List<Literal>()
   for done, part in parts {
     invariant circuit.extends(old circuit) and literals.size == done
+    invariant every each in parts[..done] { suits(each, space.fields()) }
 
     literals.push(encode(edit circuit, space, rule, part))
   }
@@ -49,6 +52,8 @@ fn encode_each(edit circuit: Circuit, space: Space, rule: Str, parts: [Condition
 }
 
 fn range_axis(space: Space, rule: Str, field: Str) -> Size fails Problem {
+  claim succeeds == has_range(space.fields(), field)
+
   axis = space.find(field) else fail :unknown_field(rule, field)
   if space.axes[axis].field.domain is not :range(_, _) { fail :not_a_range(rule, field) }
   axis
@@ -57,6 +62,7 @@ fn range_axis(space: Space, rule: Str, field: Str) -> Size fails Problem {
 fn one_of(edit circuit: Circuit, space: Space, rule: Str, field: Text, names: List<Text>) -> Literal
     fails Problem {
   claim circuit.extends(old circuit)
+  claim succeeds == has_categories(space.fields(), field, names)
   claim if succeeds { stands_for(circuit, space, result, :one_of(field, names)) }
 
   axis = space.find(field) else fail :unknown_field(rule, field)
@@ -65,6 +71,7 @@ fn one_of(edit circuit: Circuit, space: Space, rule: Str, field: Text, names: Li
   var choices = List<Literal>()
   for done, name in names {
     invariant circuit.extends(old circuit) and choices.size == done
+    invariant every each in names[..done] { space.axes[axis].categories.list.has(each) }
     invariant every at, choice in choices {
       stands_for(circuit, space, choice, :one_of(field, [names[at]]))
     }

@@ -7,7 +7,10 @@ import ./logic { Assignment, Clause, Literal }
 import ./names { Names }
 import ./problem { Problem }
 import ./report { is_valid }
-import ./rules { Condition, Field, Record, Rule, Value, fits, fits_field, meets, passes }
+import ./rules {
+  Condition, Field, Record, Rule, Value, can_be_audited, fits, fits_field, have_distinct_names,
+  meets, passes, suits,
+}
 import ./space { Axis, Space, names_differ }
 
 part proofs/encoding
@@ -47,16 +50,19 @@ pub type Encoding {
   claim every piece in @pieces { piece.is_uniform(@fields, @rules) }
 
 pub fn Encoding.new(fields: [Field], rules: [Rule]) -> Encoding fails Problem {
+  claim succeeds == can_be_audited(fields, rules)
   claim if succeeds { result.fields == fields and result.rules == rules }
 
   space = Space.new(fields)
   names = Names.new(rules.map(rule => rule.name)) catch e { fail :repeated_rule(e.name) }
   prove every at, rule in rules { names.position(rule.name) == at }
+  prove space.fields() == fields
 
   var circuit = Circuit.new(), rule_goals = List<RuleGoals>()
   anything = Goal { condition: :all_of([]), literal: circuit.all([]) }
   for done, rule in rules {
     invariant is_encoded(circuit, space, anything) and rule_goals.size == done
+    invariant every each in rules[..done] { suits(each.when, fields) and suits(each.then, fields) }
 
     rule_goals.push(encode_rule(edit circuit, space, rule))
   }
@@ -71,6 +77,7 @@ pub fn Encoding.new(fields: [Field], rules: [Rule]) -> Encoding fails Problem {
 }
 
 fn encode_rule(edit circuit: Circuit, space: Space, rule: Rule) -> RuleGoals fails Problem {
+  claim succeeds == (suits(rule.when, space.fields()) and suits(rule.then, space.fields()))
   claim circuit.extends(old circuit)
   claim if succeeds { are_goals_of(circuit, space, result, rule) }
 
@@ -337,12 +344,6 @@ pub spec fn cover(pieces: [Piece], field: Field) -> Bool {
         piece.field.name == field.name and piece.field.domain.has(value)
       }
     }
-  }
-}
-
-pub spec fn have_distinct_names(rules: [Rule]) -> Bool {
-  every at, rule in rules {
-    every other in 0..at { rules[other].name != rule.name }
   }
 }
 

@@ -7,10 +7,14 @@ pub type Names { pub readonly list: List<Text>, positions: Map<Text, Size> }
 pub data Repeated { name: Text }
 
 pub fn Names.new(take list: List<Text>) -> Names fails Repeated {
+  claim succeeds == are_distinct(old list)
   claim if succeeds { result.list == old list }
 
   var positions = Map<Text, Size>()
   for at, name in list {
+    invariant every seen, position in positions { position < at and list[position] == seen }
+    invariant every done in 0..at { positions.get(list[done]) == done }
+
     if positions.has(name) { fail Repeated { name } }
     positions[name] = at
   }

@@ -129,6 +129,51 @@ pub spec fn Domain.is_well_formed(self) -> Bool {
   }
 }
 
+pub spec fn are_well_formed(fields: [Field]) -> Bool {
+  every at, field in fields {
+    field.domain.is_well_formed() and every other in 0..at { fields[other].name != field.name }
+  }
+}
+
+// It names only fields and categories that exist, and tests each field as its kind allows.
+pub spec fn suits(condition: Condition, fields: [Field]) -> Bool {
+  match condition {
+    :below(name, _)
+      | :at_most(name, _)
+      | :equals(name, _)
+      | :at_least(name, _)
+      | :above(name, _)
+      | :between(name, _, _) => has_range(fields, name)
+    :one_of(name, categories) => has_categories(fields, name, categories)
+    :all_of(parts) | :any_of(parts) => every part in parts { suits(part, fields) }
+    :negated(inner) => suits(inner, fields)
+  }
+}
+
+pub spec fn has_range(fields: [Field], name: Str) -> Bool {
+  any field in fields { field.name == name and field.domain is :range(_, _) }
+}
+
+pub spec fn has_categories(fields: [Field], name: Str, categories: [Text]) -> Bool {
+  any field in fields {
+    field.name == name
+      and field.domain is :categories(listed)
+      and every category in categories { listed.has(category) }
+  }
+}
+
 pub spec fn fits(record: Record, fields: [Field]) -> Bool {
   every field in fields { fits_field(record, field) }
+}
+
+pub spec fn have_distinct_names(rules: [Rule]) -> Bool {
+  every at, rule in rules {
+    every other in 0..at { rules[other].name != rule.name }
+  }
+}
+
+pub spec fn can_be_audited(fields: [Field], rules: [Rule]) -> Bool {
+  are_well_formed(fields)
+    and have_distinct_names(rules)
+    and every rule in rules { suits(rule.when, fields) and suits(rule.then, fields) }
 }

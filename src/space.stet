@@ -4,7 +4,7 @@
 
 import ./names { Names }
 import ./problem { Problem }
-import ./rules { Field, Record, Value, fits, fits_field }
+import ./rules { Field, Record, Value, are_well_formed, fits, fits_field }
 
 // One field, whose ranks go from `low` to `high`. A range has no `categories`.
 pub type Axis {
@@ -20,6 +20,7 @@ pub type Axis {
   }
 
 fn Axis.new(field: Field) -> Axis fails Problem {
+  claim succeeds == field.domain.is_well_formed()
   claim if succeeds { result.field == field }
 
   (low, high, list) = match field.domain {
@@ -87,6 +88,7 @@ pub type Space { pub readonly axes: List<Axis>, names: Names }
   claim every at, axis in @axes { @names.list[at] == axis.field.name }
 
 pub fn Space.new(fields: [Field]) -> Space fails Problem {
+  claim succeeds == are_well_formed(fields)
   claim if succeeds {
     every record: Record { result.has(record) == fits(record, fields) }
   }
@@ -108,6 +110,9 @@ pub fn Space.new(fields: [Field]) -> Space fails Problem {
 // Returns the position of a field's axis.
 pub fn Space.find(self, field: Str) -> Size? {
   claim if result is some(at) { at < @axes.size and @axes[at].field.name == field }
+  claim every at, axis in @axes {
+    if axis.field.name == field { result == at }
+  }
 
   @names.position(field)
 }
@@ -120,6 +125,8 @@ pub fn Space.record_at(self, ranks: [Int]) -> Record {
   for at, axis in @axes { record[axis.field.name] = axis.value_at(ranks[at]) }
   record
 }
+
+pub spec fn Space.fields(self) -> [Field] { @axes.map(axis => axis.field) }
 
 pub spec fn Space.lays_out(self, fields: [Field]) -> Bool {
   @axes.size == fields.size and every at, axis in @axes { axis.field == fields[at] }
