@@ -53,6 +53,11 @@ pub fn Examiner.ask(edit self, chosen: [Size], goal: Goal) -> Answer {
 
   claim if result is :impossible(core) and is_ascending(chosen) { is_ascending(core) }
 
+  // It only gives up when the budget has run out.
+  claim if result is :undecided {
+    @spent >= @budget.total or @spent - old @spent >= @budget.per_question
+  }
+
   max_steps = min(@budget.per_question, @budget.total - @spent)
   if max_steps <= 0 { return :undecided }
 

@@ -38,6 +38,7 @@ pub fn Solver.steps_taken(self) -> Int { @search.steps }
 // clauses, so it may go over by one pass.
 pub fn Solver.solve(edit self, assumptions: [Literal], max_steps: Int) -> Outcome {
   claim @given() == (old self).given()
+  claim if result is :unfinished { @steps_taken() >= max_steps }
   claim if result is :refuted(core) {
     is_refuted(@given(), assumptions, core) and is_ascending(core)
   }
