@@ -14,7 +14,8 @@
 6. If my rules contradict each other, I'm told that, and I'm not advised to remove rules on the grounds that nothing is valid anyway.
 
 ## Other rules
-- Of rules that imply each other, the earlier one stays. The suggestion is one set that can be removed together, and may not be the largest.
+- A rule that the earlier ones imply is removable, unless the budget leaves it undecided. So of rules that imply each other, the earlier one stays. But if the later one is undecided, that one stays, and the earlier one may be suggested for removal in its place.
+- The suggestion is one set of rules that can be removed together, and may not be the largest.
 - A cause names only rules that stay, so it's still true after the removals.
 - A field whose domain has one value is reported as forced, with a cause that names no rules.
 - Names are compared exactly, including their case and spaces.

@@ -163,3 +163,36 @@ test "shortening long explanations doesn't use up the budget for findings" {
   expect findings.undecided.is_empty() and findings.forced.size == 60
   expect findings.forced[0].cause.is_minimal and not findings.forced[59].cause.is_minimal
 }
+
+test "the original only goes in place of its repeat if the repeat is undecided" {
+  fields = [Field { name: "x", domain: :categories(["a", "b", "c", "d"]) }]
+
+  // The first and the last both reject just "d".
+  rules = [
+    Rule {
+      name: "original",
+      when: :one_of("x", ["c", "d"]),
+      then: :negated(:one_of("x", ["a", "b", "d"])),
+    },
+    Rule { name: "other", when: :one_of("x", ["a", "b", "c"]), then: :one_of("x", ["b", "d"]) },
+    Rule {
+      name: "repeat",
+      when: :one_of("x", ["b", "d"]),
+      then: :negated(:one_of("x", ["a", "c", "d"])),
+    },
+  ]
+
+  var removed = Set<Text>()
+  for per_question in 0..200 {
+    :consistent(findings) = audit(fields, rules, Budget { per_question }) else continue
+    if findings.verdicts["original"] is :removable(_) {
+      expect findings.undecided.has(:is_necessary("repeat"))
+    }
+
+    for name, verdict in findings.verdicts {
+      if verdict is :removable(_) { removed.add(name) }
+    }
+  }
+
+  expect removed.keys().sorted() == ["original", "repeat"]
+}

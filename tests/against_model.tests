@@ -55,6 +55,36 @@ fn expect_right_findings(sample: Sample, findings: Findings, is_ample: Bool) {
   expect_right_verdicts(sample, findings, is_ample)
   expect_right_dead_ends(sample, findings, is_ample)
   expect_nothing_missing(sample, findings)
+  expect_only_open_questions(sample, findings)
+  expect_earlier_rules_stay(sample, findings)
+}
+
+// An undecided question is about something that exists, is listed once, and has no answer beside
+// it.
+fn expect_only_open_questions(sample: Sample, findings: Findings) {
+  expect Set.of(findings.undecided).size == findings.undecided.size
+  for question in findings.undecided {
+    expect match question {
+      :is_necessary(rule) => findings.verdicts.get(rule) == :undecided
+      :can_apply(rule) =>
+        sample.names().has(rule) and findings.dead_conditions.all(dead => dead.rule != rule)
+      :is_reachable(field, category) => sample.records()
+          .any(record => record[field] == :category(category))
+        and findings.unreachable.all(lost => (lost.field, lost.category) != (field, category))
+      :is_forced(field) =>
+        findings.example.has(field) and findings.forced.all(forced => forced.field != field)
+    }
+  }
+}
+
+// A rule that the earlier ones imply is removable, unless the budget left it undecided.
+fn expect_earlier_rules_stay(sample: Sample, findings: Findings) {
+  var passing = sample.records()
+  for name in sample.names() {
+    count_before = passing.size
+    passing.retain(record => sample.rejecting([name], record).is_empty())
+    if passing.size == count_before { expect findings.verdicts[name] is :removable(_) | :undecided }
+  }
 }
 
 fn expect_right_dead_ends(sample: Sample, findings: Findings, is_ample: Bool) {
