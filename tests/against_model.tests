@@ -1,7 +1,7 @@
 // Checks whole reports against the model: nothing in one is false, and nothing true is missing.
 
 import ruleaudit { Budget, Cause, Record, Report, Value, Contradiction, Findings, audit }
-import ./model { Sample, holds, random_sample, without }
+import ./model { Sample, holds, random_sample, wide_sample, without }
 
 test "with an ample budget, every question is answered" {
   sample = random_sample(u64(each(0..400)))
@@ -16,6 +16,13 @@ test "with a tight budget, what isn't answered is undecided" (
   sample = random_sample(seed)
   expect_right_report(sample, Budget { total }, is_ample: false)
   expect_right_report(sample, Budget { per_question }, is_ample: false)
+}
+
+test "wide ranges get the same care as narrow ones" {
+  seed = each(0..200)
+  sample = wide_sample(u64(seed))
+  expect_right_report(sample, Budget {}, is_ample: true)
+  expect_right_report(sample, Budget { total: Size(20 * seed) }, is_ample: false)
 }
 
 fn expect_right_report(sample: Sample, budget: Budget, is_ample: Bool) {

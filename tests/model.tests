@@ -1,4 +1,4 @@
-// A slow and obvious account of a rule set, which looks at every record. It's written from the
+// A slow and obvious account of a rule set, which tries record after record. It's written from the
 // spec, and uses only the package's types.
 
 import random
@@ -6,17 +6,43 @@ import ruleaudit { Condition, Field, Record, Rule, Value }
 
 pub data Sample { fields: List<Field>, rules: List<Rule> }
 
-pub fn values_of(field: Field) -> List<Value> {
+// A range that's too wide to try in full is tried at its ends, at 0, and on and beside each number
+// that a rule compares it with. No comparison changes its answer between two of those.
+fn Sample.values_of(self, field: Field) -> List<Value> {
   match field.domain {
-    :range(low, high) => List.filled_by(high - low + 1, at => Value.number(low + at))
+    :range(low, high) if i128(high) - low < 10 =>
+      List.filled_by(high - low + 1, at => Value.number(low + at))
+    :range(low, high) => {
+      limits = @rules.flat_map(rule => limits_in(:all_of([rule.when, rule.then]), field.name))
+      tried = Set.of(limits.flat_map(neighborhood) + [low, 0, high]).keys()
+      tried.filter(each => low <= each <= high).map(each => Value.number(each))
+    }
     :categories(names) => names.map(name => Value.category(name))
   }
+}
+
+fn limits_in(condition: Condition, wanted: Str) -> List<Int> {
+  match condition {
+    :below(field, n)
+      | :at_most(field, n)
+      | :equals(field, n)
+      | :at_least(field, n)
+      | :above(field, n) => if field == wanted { [n] } else { [] }
+    :between(field, low, high) => if field == wanted { [low, high] } else { [] }
+    :one_of(_, _) => []
+    :all_of(parts) | :any_of(parts) => parts.flat_map(part => limits_in(part, wanted))
+    :negated(inner) => limits_in(inner, wanted)
+  }
+}
+
+fn neighborhood(middle: Int) -> List<Int> {
+  [-1, 0, 1].filter_map(step => middle.checked_add(step))
 }
 
 pub fn Sample.records(self) -> List<Record> {
   var records: List<Record> = [Map()]
   for field in @fields {
-    records = records.flat_map(record => values_of(field).map(value => {
+    records = records.flat_map(record => @values_of(field).map(value => {
       var longer = copy record
       longer[field.name] = value
       longer
@@ -124,5 +150,53 @@ fn random_condition(edit rng: random.Rng, fields: [Field], depth: Int) -> Condit
         else => :between(field.name, limit, limit - 1 + rng.below(4))
       }
     }
+  }
+}
+
+// Makes a small rule set, and then spreads its numbers out. Some stay neighbors, some end up far
+// apart, and some are the least or the greatest Int.
+pub fn wide_sample(seed: u64) -> Sample {
+  var rng = random.new(seed)
+  marks = [Int.min_value(), -(1 << 32), -1000, 0, 7, 1 << 31, 1 << 53, Int.max_value()]
+  var places = Set<Int>()
+  while places.size < 8 {
+    if marks[rng.below(marks.size)].checked_add(rng.below(5) - 2) is some(place) {
+      places.add(place)
+    }
+  }
+
+  scale = places.keys().sorted()
+  small = random_sample(seed)
+  Sample {
+    fields: small.fields.map(field => match field.domain {
+      :range(low, high) => Field {
+        ..field,
+        domain: :range(scaled(scale, low), scaled(scale, high)),
+      }
+      :categories(_) => field
+    }),
+    rules: small.rules.map(rule => Rule {
+      ..rule,
+      when: spread(scale, rule.when),
+      then: spread(scale, rule.then),
+    }),
+  }
+}
+
+// A small sample's ranges lie between -2 and 5, so they can reach both ends of the scale.
+fn scaled(scale: [Int], small: Int) -> Int { scale[(small + 2).clamp(0, scale.size - 1)] }
+
+fn spread(scale: [Int], condition: Condition) -> Condition {
+  match condition {
+    :below(field, n) => :below(field, scaled(scale, n))
+    :at_most(field, n) => :at_most(field, scaled(scale, n))
+    :equals(field, n) => :equals(field, scaled(scale, n))
+    :at_least(field, n) => :at_least(field, scaled(scale, n))
+    :above(field, n) => :above(field, scaled(scale, n))
+    :between(field, low, high) => :between(field, scaled(scale, low), scaled(scale, high))
+    :one_of(_, _) => condition
+    :all_of(parts) => :all_of(parts.map(part => spread(scale, part)))
+    :any_of(parts) => :any_of(parts.map(part => spread(scale, part)))
+    :negated(inner) => :negated(spread(scale, inner))
   }
 }
