@@ -5,9 +5,6 @@ import ./logic { Assignment, Clause, Literal }
 import ./order { is_ascending, is_in_order }
 import ./search { Refutation, Search }
 
-// A search starts over after this many conflicts, and then after half as many again each time.
-const first_restart = 100
-
 pub type Outcome =
   | satisfied(values: List<Bool>)
   | refuted(assumptions: List<Size>)  // The positions of some that can't all hold, in order.
@@ -17,6 +14,8 @@ pub type Solver {
   knowledge: Knowledge,
   search: Search,
   variable_count: u32,
+  // A search starts over after this many conflicts, and then after half as many again each time.
+  first_restart: Int = 100,
   // Learned clauses help with later questions, but each slows the search a little. So they're
   // dropped between questions, once there are more than this.
   max_kept_lessons: Size = 5000,
@@ -52,7 +51,7 @@ pub fn Solver.solve(edit self, assumptions: [Literal], max_steps: Int) -> Outcom
     return :refuted(checked(@knowledge, assumptions, refutation))
   }
 
-  var conflicts = 0, restart_at = first_restart
+  var conflicts = 0, restart_at = @first_restart
   while @search.steps < max_steps {
     invariant @given() == (old self).given()
 

@@ -21,7 +21,11 @@ fn has_solution(variable_count: u32, clauses: [Clause], assumptions: [Literal]) 
 }
 
 fn expect_right_answers(variable_count: u32, clauses: [Clause], questions: [List<Literal>]) {
-  var solver = Solver.new(variable_count, clauses)
+  usual = Solver.new(variable_count, clauses)
+
+  // Small questions only make a solver restart and forget if its limits are small too.
+  restless = Solver { ..usual, first_restart: 2, max_kept_lessons: 1 }
+  var solver = if each(false, true) { restless } else { usual }
   for assumptions in questions {
     match solver.solve(assumptions, plenty) {
       :satisfied(values) => expect is_solution(values, clauses, assumptions)
