@@ -42,4 +42,10 @@ test "every undecided question is listed, and an empty section isn't" {
   ]
 }
 
+test because {
+  Cause { rules: [], is_minimal: true }         => "given only the domains"
+  Cause { rules: ["a", "b"], is_minimal: true } => `because of "a" + "b"`
+  Cause { rules: ["a"], is_minimal: false }     => `because of "a" (fewer may be enough)`
+}
+
 expect describe(:undecided).starts_with("Undecided: ")

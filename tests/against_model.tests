@@ -1,6 +1,6 @@
 // Checks whole reports against the model: nothing in one is false, and nothing true is missing.
 
-import ruleaudit { Budget, Cause, Record, Report, Value, Contradiction, Findings, audit }
+import ruleaudit { Budget, Cause, Record, Report, Value, Contradiction, Findings, audit, describe }
 import ./model { Sample, holds, random_sample, wide_sample, without }
 
 test "with an ample budget, every question is answered" {
@@ -23,6 +23,22 @@ test "wide ranges get the same care as narrow ones" {
   sample = wide_sample(u64(seed))
   expect_right_report(sample, Budget {}, is_ample: true)
   expect_right_report(sample, Budget { total: Size(20 * seed) }, is_ample: false)
+}
+
+test "a description has a line for each verdict, finding and undecided question" {
+  seed = each(0..200)
+  sample = random_sample(u64(seed))
+  report = audit(sample.fields, sample.rules, Budget { total: Size(30 * seed) })
+  :consistent(findings) = report else return
+
+  lines = describe(report).lines()
+  answered = findings.verdicts.count((_, verdict) => verdict is not :undecided)
+    + findings.dead_conditions.size
+    + findings.unreachable.size
+    + findings.forced.size
+  expect lines.count(line => line.starts_with("  ")) == answered + findings.undecided.size
+  expect lines.count(line => line.starts_with("  whether ")) == findings.undecided.size
+  expect lines.has("Undecided") == (findings.undecided.size > 0)
 }
 
 fn expect_right_report(sample: Sample, budget: Budget, is_ample: Bool) {
