@@ -2,7 +2,7 @@
 // proofs.
 
 import ./ruleaudit { Budget, Field, Record, Rule, Verdict, audit }
-import ./src/report { is_valid }
+import ./src/report { can_have, is_in_domain, is_valid }
 import ./src/rules as language { fits, passes }
 
 // Taking the audit's advice never changes which records are valid, whatever the budget.
@@ -58,4 +58,23 @@ pub fn verdict_on_repeat(
 
   :consistent(findings) = audit(fields, rules, budget) else return none
   findings.verdicts[rules[repeat].name]
+}
+
+// With nothing undecided, silence is an answer: whoever offers the categories that the report
+// doesn't mention offers every one that a valid record can have, and no other.
+pub fn can_be_chosen(
+  fields: [Field],
+  rules: [Rule],
+  budget: Budget,
+  field: Text,
+  category: Text,
+) -> Bool? {
+  proved require is_in_domain(fields, field, :category(category))
+  claim if succeeds and result is some(answer) {
+    answer == can_have(fields, rules, field, :category(category))
+  }
+
+  :consistent(findings) = audit(fields, rules, budget) else return none
+  if not findings.undecided.is_empty() { return none }
+  not findings.unreachable.any(lost => lost.field == field and lost.category == category)
 }

@@ -93,7 +93,7 @@ pub fn Space.new(fields: [Field]) -> Space fails Problem {
     every record: Record { result.has(record) == fits(record, fields) }
   }
 
-  claim if succeeds { result.lays_out(fields) }
+  claim if succeeds { result.fields() == fields }
 
   names = Names.new(fields.map(field => field.name)) catch e { fail :repeated_field(e.name) }
 
@@ -127,10 +127,6 @@ pub fn Space.record_at(self, ranks: [Int]) -> Record {
 }
 
 pub spec fn Space.fields(self) -> [Field] { @axes.map(axis => axis.field) }
-
-pub spec fn Space.lays_out(self, fields: [Field]) -> Bool {
-  @axes.size == fields.size and every at, axis in @axes { axis.field == fields[at] }
-}
 
 pub proof fn names_differ(space: Space, one: Size, other: Size) {
   require one < space.axes.size, other < space.axes.size

@@ -86,7 +86,7 @@ spec fn encodes(
   rules: [Rule],
   goals: [RuleGoals],
 ) -> Bool {
-  space.lays_out(fields)
+  space.fields() == fields
     and goals.size == rules.size
     and every at, each in goals { are_goals_of(circuit, space, each, rules[at]) }
 }
