@@ -85,7 +85,6 @@ pub fn Circuit.cuts(self) -> List<Cut> {
 
   var cuts = List<Cut>()
   for variable, node in @nodes {
-    invariant every cut in cuts { @has_cut(cut) }
     invariant every done in 0..variable {
       if @nodes[done] is :cut(axis, rank) {
         any cut in cuts { cut.axis == axis and cut.rank == rank }

@@ -3,14 +3,14 @@
 // `kept` is the rules that aren't removable. They accept the same records as the whole set, and a
 // cause that names only them is still true once the others are gone. `example` is a valid record.
 
-import ./encoding { Encoding, Goal, Piece, has_twin }
+import ./encoding { Encoding, Goal, Piece }
 import ./examiner { Examiner }
 import ./order { is_ascending }
 import ./report {
   Cause, DeadCondition, Forced, Question, Unreachable, can_have, can_meet, can_vary,
   covers_categories, covers_condition, covers_field, is_valid, rule_out,
 }
-import ./rules { Field, Record, Value, fits, fits_field, meets }
+import ./rules { Condition, Field, Record, Value, fits_field }
 
 part proofs/dead_ends
 
@@ -37,7 +37,6 @@ pub fn find_dead_conditions(
   for at in 0..examiner.encoding.rules.size {
     invariant identical(examiner.encoding, encoding) and (old undecided).is_prefix_of(undecided)
     invariant every dead in found { dead.is_true_of(encoding.fields, encoding.rules) }
-    invariant every dead in found { encoding.are_named_in(dead.cause.rules, kept) }
     invariant every done in 0..at {
       covers_condition(encoding.fields, encoding.rules, encoding.rules[done], found, undecided)
     }

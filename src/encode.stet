@@ -43,7 +43,6 @@ fn encode_each(edit circuit: Circuit, space: Space, rule: Str, parts: [Condition
   var literals = List<Literal>()
   for done, part in parts {
     invariant circuit.extends(old circuit) and literals.size == done
-    invariant every each in parts[..done] { suits(each, space.fields()) }
 
     literals.push(encode(edit circuit, space, rule, part))
   }

@@ -11,7 +11,7 @@ import ./rules {
   Condition, Field, Record, Rule, Value, can_be_audited, fits, fits_field, have_distinct_names,
   meets, passes, suits,
 }
-import ./space { Axis, Space, names_differ }
+import ./space { Axis, Space }
 
 part proofs/encoding
 
@@ -62,7 +62,6 @@ pub fn Encoding.new(fields: [Field], rules: [Rule]) -> Encoding fails Problem {
   anything = Goal { condition: :all_of([]), literal: circuit.all([]) }
   for done, rule in rules {
     invariant is_encoded(circuit, space, anything) and rule_goals.size == done
-    invariant every each in rules[..done] { suits(each.when, fields) and suits(each.then, fields) }
 
     rule_goals.push(encode_rule(edit circuit, space, rule))
   }
@@ -106,17 +105,6 @@ fn divide(edit circuit: Circuit, space: Space) -> List<Piece> {
 
   var pieces = List<Piece>()
   for axis, lows in piece_starts(circuit, space) {
-    invariant circuit.extends(old circuit)
-    invariant every piece in pieces {
-      is_piece(circuit, space, piece) and is_uncut(old circuit, space, piece)
-    }
-
-    invariant every piece in pieces {
-      any each in space.axes { piece.is_part_of(each.field) }
-    }
-
-    invariant every done in 0..axis { cover(pieces, space.axes[done].field) }
-
     pieces.append(divide_axis(edit circuit, space, axis, lows))
   }
 
@@ -136,8 +124,6 @@ fn piece_starts(circuit: Circuit, space: Space) -> List<List<Int>> {
   var starts: List<List<Int>> = space.axes.map(axis => [axis.low])
   cuts = circuit.cuts()
   for done, cut in cuts {
-    invariant starts.size == space.axes.size
-    invariant every axis, lows in starts { lows.first() == space.axes[axis].low }
     invariant every each in cuts[..done] {
       each.axis < starts.size and starts[each.axis].has(each.rank)
     }
@@ -163,11 +149,6 @@ fn divide_axis(edit circuit: Circuit, space: Space, axis: Size, lows: [Int]) -> 
   spec line = space.axes[axis]
   var pieces = List<Piece>()
   for at, low in lows {
-    invariant circuit.extends(old circuit)
-    invariant every piece in pieces {
-      is_piece(circuit, space, piece) and piece.is_part_of(line.field)
-    }
-
     invariant every done in 0..at {
       if at < lows.size { lows[done] < lows[at] }
     }

@@ -13,7 +13,6 @@ pub fn Names.new(take list: List<Text>) -> Names fails Repeated {
   var positions = Map<Text, Size>()
   for at, name in list {
     invariant every seen, position in positions { position < at and list[position] == seen }
-    invariant every done in 0..at { positions.get(list[done]) == done }
 
     if positions.has(name) { fail Repeated { name } }
     positions[name] = at

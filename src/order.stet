@@ -5,8 +5,6 @@ pub fn is_in_order(positions: [Size]) -> Bool {
   claim result == is_ascending(positions)
 
   for at in 1..positions.size {
-    invariant is_ascending(positions.first_items(at))
-
     if positions[at - 1] >= positions[at] { return false }
   }
 
@@ -26,9 +24,5 @@ pub proof fn start_alike(all: [Size], fewer: [Size], count: Int) {
   require every at in 0..count { fewer.has(all[at]) }
   claim count <= fewer.size and every at in 0..count { fewer[at] == all[at] }
 
-  if count > 0 {
-    start_alike(all, fewer, count - 1)
-    prove fewer.has(all[count - 1]) and count <= fewer.size
-    prove all.has(fewer[count - 1])
-  }
+  if count > 0 { start_alike(all, fewer, count - 1) }
 }

@@ -128,13 +128,6 @@ pub fn Space.record_at(self, ranks: [Int]) -> Record {
 
 pub spec fn Space.fields(self) -> [Field] { @axes.map(axis => axis.field) }
 
-pub proof fn names_differ(space: Space, one: Size, other: Size) {
-  require one < space.axes.size, other < space.axes.size
-  claim (space.axes[one].field.name == space.axes[other].field.name) == (one == other)
-
-  prove space.names.position(space.axes[one].field.name) == one
-}
-
 // Whether the record is inside every field's domain.
 pub spec fn Space.has(self, record: Record) -> Bool {
   every axis in @axes { fits_field(record, axis.field) }

@@ -20,16 +20,9 @@ proof fn reaches_whole_piece(encoding: Encoding, piece: Piece) {
 proof fn explains_each_category(encoding: Encoding, piece: Piece, cause: Cause, category: Text) {
   require encoding.pieces.has(piece), piece.field.domain.has(:category(category))
   require cause.is_as_short_as_it_says(encoding.fields, encoding.rules, piece.inside.condition)
-  claim cause.is_as_short_as_it_says(encoding.fields, encoding.rules, :one_of(piece.field.name, [
-    category,
-  ]))
 
-  prove piece.is_uniform(encoding.fields, encoding.rules)
-  prove every record: Record {
-    if fits(record, encoding.fields) and meets(record, piece.inside.condition) {
-      has_twin(encoding.fields, encoding.rules, record, piece.field.name, :category(category))
-    }
-  }
+  spec has_category = Condition.one_of(piece.field.name, [category])
+  claim cause.is_as_short_as_it_says(encoding.fields, encoding.rules, has_category)
 }
 
 // A field isn't forced if the example's piece has more than one value.
@@ -39,7 +32,6 @@ proof fn varies_within_piece(encoding: Encoding, piece: Piece, example: Record) 
   claim can_vary(encoding.fields, encoding.rules, piece.field.name)
 
   reaches_whole_piece(encoding, piece)
-  prove piece.field.domain.is_well_formed()
   (one, other) = match piece.field.domain {
     :range(low, high) => (Value.number(low), Value.number(high))
     :categories(names) => (Value.category(names[0]), Value.category(names[1]))
@@ -60,10 +52,6 @@ proof fn varies_across_pieces(encoding: Encoding, piece: Piece, example: Record)
     if is_valid(record, encoding.fields, encoding.rules) and not fits_field(record, piece.field) {
       can_vary(encoding.fields, encoding.rules, name)
     }
-  } by {
-    prove record.has(name) and example[name] != record[name]
-    prove can_have(encoding.fields, encoding.rules, name, example[name])
-    prove can_have(encoding.fields, encoding.rules, name, record[name])
   }
 }
 
@@ -72,6 +60,4 @@ proof fn is_in_a_piece(encoding: Encoding, field: Field, record: Record) {
   claim any piece in encoding.pieces {
     piece.field.name == field.name and fits_field(record, piece.field)
   }
-
-  prove field.domain.has(record[field.name])
 }

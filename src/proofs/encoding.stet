@@ -30,7 +30,6 @@ proof fn uncut_is_uniform(
         }
       }
     } by {
-      prove circuit.joins(at, axis.rank_in(record), axis.rank_of(value))
       make_twin(circuit, space, fields, rules, goals, at, record, value)
     }
   }
@@ -55,8 +54,6 @@ proof fn make_twin(
   prove every other, axis in space.axes {
     moved.get(axis.field.name)
       == if other == at { some(value) } else { record.get(axis.field.name) }
-  } by {
-    names_differ(space, at, other)
   }
 
   prove space.has(moved)
