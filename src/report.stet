@@ -303,10 +303,7 @@ pub spec fn is_true_verdict(fields: [Field], rules: [Rule], rule: Rule, verdict:
     :necessary(record) => alone_rejects(fields, rules, rule, record)
     :stand_in(record) =>
       fits(record, fields) and not passes(record, rule) and not is_needed(fields, rules, rule)
-    :removable(cause) => cause.is_as_short_as_it_says(fields, rules, :all_of([
-      rule.when,
-      :negated(rule.then),
-    ]))
+    :removable(cause) => cause.is_as_short_as_it_says(fields, rules, breaking(rule))
       and every record: Record {
         if fits(record, fields) and passes_named(record, rules, cause.rules) {
           passes(record, rule)
@@ -314,6 +311,12 @@ pub spec fn is_true_verdict(fields: [Field], rules: [Rule], rule: Rule, verdict:
       }
     :undecided => true
   }
+}
+
+pub spec fn breaking(rule: Rule) -> Condition {
+  claim every record: Record { meets(record, result) != passes(record, rule) }
+
+  :all_of([rule.when, :negated(rule.then)])
 }
 
 pub spec fn alone_rejects(fields: [Field], rules: [Rule], rule: Rule, record: Record) -> Bool {
