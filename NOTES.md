@@ -12,6 +12,8 @@
 4. A record that I'm shown as valid is valid.
 5. Running out of budget never looks like an answer. Each problem in my rules is either reported or listed as undecided.
 6. If my rules contradict each other, I'm told that, and I'm not advised to remove rules on the grounds that nothing is valid anyway.
+7. A cause or a clash that's called minimal needs each of its rules.
+8. My rule set is only refused if it's malformed.
 
 ## Other rules
 - A rule that the earlier ones imply is removable, unless the budget leaves it undecided. So of rules that imply each other, the earlier one stays. But if the later one is undecided, that one stays, and the earlier one may be suggested for removal in its place.

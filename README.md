@@ -61,7 +61,7 @@ A rule rejects the records that meet its `when` and don't meet its `then`. Witho
 | Categories | `:one_of(field, names)` |
 | Other conditions | `:all_of(conditions)`, `:any_of(conditions)` or `:negated(condition)` |
 
-`audit` fails with a `Problem` if a name is repeated, a domain is empty, or a rule names a field or a category that doesn't exist or tests a field of the wrong kind.
+`audit` fails with a `Problem` if two fields, two rules or two of a field's categories share a name, a domain is empty, or a rule names a field or a category that doesn't exist or tests a field of the wrong kind.
 
 ## The report
 If no record is valid, the report is `:contradictory`, and lists the `clashes`. A clash has its `rules` and, for each, a record that passes the rest of them. No rule is in two clashes, so audit again after you mend them. Otherwise the report is `:consistent`, with these findings:
@@ -90,17 +90,24 @@ Each domain is divided at the values that the rules mention, and a SAT solver se
 Time grows with the square of the number of rules. On one core, 1,000 rules on 200 fields took about a second, and 5,000 rules on 1,000 fields took 42 s and under 1 GB.
 
 ## What's proved
-These hold of every report, for any fields, rules and budget (src/report.stet and proved.stet state them):
-- Removing all the removable rules leaves the set of valid records unchanged. Each is implied by the rules of its cause, and none of those is removable.
-- Every rule has a verdict. A necessary rule's record is inside the domains, and is rejected by that rule alone. A stand-in's is rejected by it and by no other rule that stays.
-- No record passes all the rules of a clash. Each dead condition, unreachable category and forced field is true, and follows from the rules of its cause.
+`audit` fails exactly when its input is malformed in one of the ways listed above. These hold of every report, for any fields, rules and budget (src/report.stet and proved.stet state them):
+- Removing all the removable rules leaves the set of valid records unchanged. Each is implied by the rules of its cause.
+- Every rule has a verdict. A necessary rule's record is inside the domains, and is rejected by that rule alone. A stand-in's is rejected by it and by no other rule that stays, and no record is rejected by a stand-in alone. A rule that the earlier ones imply is removable or undecided.
+- Each dead condition, unreachable category and forced field is about something that you supplied, is true, and follows from the rules of its cause.
+- Nothing is missed. In a `:consistent` report, each dead condition, unreachable category and forced field is either reported or listed in `undecided`, and each rule whose verdict is `:undecided` is listed there too.
+- A cause names only rules that stay. If it `is_minimal`, it's no longer enough without any one of them.
+- No record passes all the rules of a clash, and no rule is in two clashes. A near miss is rejected by its own rule and by no other in the clash, and a minimal clash has one for each rule. If the `rest` is consistent, its example passes every rule that's in no clash.
 - The `example` is valid, so rules that contradict each other never get advice on what to remove.
 
-The search itself isn't proved. Instead, each record that it finds and each argument that something is impossible is **checked on every call**, by code that is proved. So a bug in the search would be a panic, and not a false finding.
+The proofs stop in three places:
+- The search itself isn't proved. Instead, each record that it finds and each argument that something is impossible is **checked on every call**, by code that is proved. So a bug in the search would be a panic, and not a false finding. It isn't proved that an audit ends or never panics.
+- They don't say how much a budget decides. A single question is proved to be given up only when the count of steps has reached a limit, but a report that left everything undecided, or called nothing minimal, would meet the claims above.
+- They're about the `Report`, and not the text that `describe` makes of it.
 
 ## What's only tested
-Reports on random rule sets are compared with a model that tries every record, under ample and tight budgets. That's the evidence that:
-- Nothing is missed: each dead condition, unreachable category and forced field is either reported or listed as undecided, and an ample budget leaves nothing undecided.
-- Minimal causes and clashes are minimal, a clash's records are as described, and no stand-in could have been called necessary.
+Reports on random rule sets are compared with a model, under ample and tight budgets. The sets are small ones, where the model tries every record, and ones with ranges as wide as an Int, where it tries the values around each number that's mentioned. That's the evidence that:
+- An ample budget leaves nothing undecided, and makes every cause and clash minimal.
+- Nothing is listed twice, or both reported and undecided, and rules are named in the order that you gave them.
+- `describe` has a line for each verdict, finding and undecided question.
 
-Example tests cover the refusal of malformed input, keeping to the budget, the wording of `describe`, and large rule sets. It isn't proved that an audit ends or never panics.
+Random seating plans, which are hard enough that the search restarts and forgets what it has learned, are checked against a model that lists every valid seating. Other tests cover which fault a `Problem` names, keeping to the budget, the wording of `describe`, and large rule sets.
