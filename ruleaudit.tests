@@ -164,6 +164,32 @@ test "shortening long explanations doesn't use up the budget for findings" {
   expect findings.forced[0].cause.is_minimal and not findings.forced[59].cause.is_minimal
 }
 
+test "one clash that's hard to shorten doesn't use up the budget for the other rules" {
+  // Ten guests can't each have one of nine seats, but the search takes very long to see that.
+  guests = List.filled_by(10, at => Field { name: "{at}", domain: :range(1, 9) })
+  var shared_seats = List<Condition>()
+  for at, guest in guests {
+    for other in guests[..at] {
+      for seat in 1..=9 {
+        shared_seats.push(:all_of([:equals(guest.name, seat), :equals(other.name, seat)]))
+      }
+    }
+  }
+
+  // The first two plainly clash. It's only hard to tell whether the second is enough by itself.
+  rules = [
+    Rule { name: "together", then: shared_seats[0] },
+    Rule { name: "apart", then: :negated(:any_of(shared_seats)) },
+    minors_are_single,
+  ]
+
+  report = audit([age, status] + guests, rules, Budget { total: 1_000_000 })
+  :contradictory(contradiction) = report else panic("no record is valid")
+  [clash] = contradiction.clashes else panic("there's one clash")
+  expect clash.rules == ["together", "apart"] and not clash.is_minimal
+  expect contradiction.rest is :consistent(_)
+}
+
 test "the original only goes in place of its repeat if the repeat is undecided" {
   fields = [Field { name: "x", domain: :categories(["a", "b", "c", "d"]) }]
 
