@@ -45,3 +45,35 @@ test "the total runs out, however easy each question is" {
   expect answers[0] is :found(_) and answers[99] == :undecided
   expect 500 <= examiner.spent < 600
 }
+
+// There's one more guest than there are seats, and each has a rule against sharing. The questions
+// about these rules get several times harder with each seat.
+fn overbooked(seats: Size) -> Encoding {
+  guests = List.filled_by(seats + 1, at => Field { name: "{at}", domain: :range(1, seats) })
+  var rules = List<Rule>()
+  for at, guest in guests {
+    shared_seats = guests[..at].flat_map(other => List.filled_by(seats, seat => {
+      Condition.all_of([:equals(guest.name, seat + 1), :equals(other.name, seat + 1)])
+    }))
+
+    rules.push(Rule { name: guest.name, then: :negated(:any_of(shared_seats)) })
+  }
+
+  Encoding.new(guests, rules)
+}
+
+type SeatCount = Size where 2 <= it <= 8
+
+test "however hard explanations are, they leave about half of the budget" (
+  seats: SeatCount,
+  total: u16,
+  per_question: u16,
+) {
+  var examiner = Examiner.new(overbooked(seats), Budget { total, per_question })
+  for _ in 0..20 {
+    _ = examiner.explain(examiner.encoding.all_rules(), examiner.encoding.anything)
+  }
+
+  one_pass = 2 * examiner.encoding.clauses().sum(clause => clause.size)
+  expect examiner.spent <= total / 2 + one_pass
+}
