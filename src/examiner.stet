@@ -43,7 +43,13 @@ pub fn Examiner.new(take encoding: Encoding, budget: Budget) -> Examiner {
   Examiner { encoding, solver, budget }
 }
 
-pub fn Examiner.ask(edit self, chosen: [Size], goal: Goal) -> Answer {
+// `allowance` limits this question's steps further than the budget does.
+pub fn Examiner.ask(
+  edit self,
+  chosen: [Size],
+  goal: Goal,
+  allowance: Int = Int.max_value(),
+) -> Answer {
   proved require @encoding.has_rules(chosen), @encoding.knows(goal)
   claim identical(@encoding, old @encoding)
   claim if result is :found(record) { @encoding.is_example(record, chosen, goal.condition) }
@@ -55,10 +61,10 @@ pub fn Examiner.ask(edit self, chosen: [Size], goal: Goal) -> Answer {
 
   // It only gives up when the budget has run out.
   claim if result is :undecided {
-    @spent >= @budget.total or @spent - old @spent >= @budget.per_question
+    @spent >= @budget.total or @spent - old @spent >= min(@budget.per_question, allowance)
   }
 
-  max_steps = min(@budget.per_question, @budget.total - @spent)
+  max_steps = min(allowance, min(@budget.per_question, @budget.total - @spent))
   if max_steps <= 0 { return :undecided }
 
   // The goal comes last, so that a rule has the same position here as in `chosen`.
@@ -96,7 +102,7 @@ pub fn Examiner.explain(edit self, culprits: [Size], goal: Goal) -> Explanation 
   claim are_near_misses(@encoding, result.near_misses, result.rules, goal.condition)
 
   var suspects = copy culprits, near_misses = List<Record>()
-  while near_misses.size < suspects.size and @spent_explaining < @budget.total / 2 {
+  while near_misses.size < suspects.size {
     invariant every at in suspects { culprits.has(at) }
 
     // So the explanation is true wherever the budget stops it.
@@ -106,7 +112,8 @@ pub fn Examiner.explain(edit self, culprits: [Size], goal: Goal) -> Explanation 
 
     next = near_misses.size
     spent_before = @spent
-    answer = @ask(suspects[..next] + suspects[next + 1..], goal)
+    allowance = @budget.total / 2 - @spent_explaining
+    answer = @ask(suspects[..next] + suspects[next + 1..], goal, allowance)
     @spent_explaining += @spent - spent_before
 
     match answer {

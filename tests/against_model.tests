@@ -213,7 +213,7 @@ test "the budget can run out at every kind of question" {
   var seen = Set<Text>()
   for seed in 0..40 {
     sample = random_sample(u64(seed))
-    for total in 0..6000 by 150 {
+    for total in 0..6000 by 50 {
       expect_right_report(sample, Budget { total }, is_ample: false)
       seen.extend(kinds_in(audit(sample.fields, sample.rules, Budget { total })))
     }
