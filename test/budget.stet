@@ -8,7 +8,21 @@ const max_slowdown = 8
 
 data RuleSet { title: Text, fields: List<Field>, rules: List<Rule> }
 
-fn main() { expect_in_time(blocklist(80_000), total: 2_000_000) }
+// Each set is large in its own way. The budgets run out early and then later in each.
+fn main() {
+  sets = [
+    blocklist(80_000),
+    repeats(40_000),
+    clashing(40_000),
+    allowlist(40_000),
+    one_of_many(40_000),
+  ]
+  for set in sets {
+    for total in [2_000_000, 20_000_000] { expect_in_time(set, total) }
+  }
+
+  expect_in_time(shortcuts(2000), total: 200_000_000)
+}
 
 // An audit should take about as long as reading its rules and then searching for `total` steps.
 // Both are timed here, so that the machine's speed doesn't matter.
@@ -49,4 +63,52 @@ const id = Field { name: "id", domain: :range(0, 1_000_000) }
 fn blocklist(count: Size) -> RuleSet {
   rules = List.filled_by(count, at => Rule { name: "{at}", then: :negated(:equals("id", at)) })
   RuleSet { title: "{count} necessary rules", fields: [id], rules }
+}
+
+fn repeats(count: Size) -> RuleSet {
+  rules = List.filled_by(count, at => Rule { name: "{at}", then: :at_most("id", at) })
+  RuleSet { title: "{count} removable rules", fields: [id], rules }
+}
+
+fn clashing(count: Size) -> RuleSet {
+  rules = List.filled_by(count, at => Rule { name: "{at}", then: :equals("id", at) })
+  RuleSet { title: "{count} clashing rules", fields: [id], rules }
+}
+
+fn allowlist(count: Size) -> RuleSet {
+  fields = [Field { name: "code", domain: :categories(List.filled_by(count, at => "{at}")) }]
+  then = Condition.one_of("code", List.filled_by(count / 2, at => "{2 * at}"))
+  RuleSet { title: "{count} categories", fields, rules: [Rule { name: "even", then }] }
+}
+
+fn one_of_many(count: Size) -> RuleSet {
+  fields = List.filled_by(count, at => Field { name: "{at}", domain: :range(0, 1) })
+  then = Condition.any_of(fields.map(field => :equals(field.name, 1)))
+  RuleSet { title: "{count} fields", fields, rules: [Rule { name: "any", then }] }
+}
+
+// Each shortcut follows from a whole chain of weak links, and each of those from a strong one. So
+// there are many long causes, which at first name only rules that turn out to be removable.
+fn shortcuts(count: Size) -> RuleSet {
+  fields = List.filled_by(count + 1, at => Field { name: "{at}", domain: :range(0, 3) })
+  rules = List.filled_by(count, at => Rule {
+    name: "shortcut {at}",
+    when: :all_of([:at_least("0", 2), :equals("id", at)]),
+    then: :at_least("{count}", 2),
+  })
+
+  RuleSet {
+    title: "{count} long causes",
+    fields: fields + [id],
+    rules: chain("strong", count, from: 1, to: 3) + chain("weak", count, from: 2, to: 2) + rules,
+  }
+}
+
+// If one field is at least `from`, the next is at least `to`.
+fn chain(name: Str, count: Size, from: Int, to: Int) -> List<Rule> {
+  List.filled_by(count, at => Rule {
+    name: "{name} {at}",
+    when: :at_least("{at}", from),
+    then: :at_least("{at + 1}", to),
+  })
 }
