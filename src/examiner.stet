@@ -43,6 +43,8 @@ pub fn Examiner.new(take encoding: Encoding, budget: Budget) -> Examiner {
   Examiner { encoding, solver, budget }
 }
 
+pub fn Examiner.is_exhausted(self) -> Bool { @spent >= @budget.total }
+
 // `allowance` limits this question's steps further than the budget does.
 pub fn Examiner.ask(
   edit self,

@@ -11,7 +11,8 @@ pub fn judge_rules(edit examiner: Examiner) -> Map<Text, Verdict> {
   claim have_verdicts(examiner.encoding.fields, examiner.encoding.rules, result)
 
   spec encoding = examiner.encoding
-  answers = thin_out(edit examiner)
+  var answers = thin_out(edit examiner)
+  replace_dropped_culprits(examiner.encoding, edit answers)
 
   var verdicts = Map<Text, Verdict>()
   for done in 0..answers.size {
@@ -41,88 +42,99 @@ fn thin_out(edit examiner: Examiner) -> List<Answer> {
     invariant identical(examiner.encoding, encoding) and are_sound(encoding, answers)
     invariant every earlier in 0..at { answers[earlier] is :undecided }
 
-    others = kept_rules(answers).filter(other => other != at)
-    answer = examiner.ask(others, examiner.encoding.rule_goals[at].rejects)
-    if answer is :impossible(culprits) {
-      replace_culprit(examiner.encoding, edit answers, at, culprits)
-    }
+    // Just listing the others takes a pass over the rules, which only a question pays for.
+    if examiner.is_exhausted() { break }
 
-    answers[at] = answer
+    others = kept_rules(answers).filter(other => other != at)
+    answers[at] = examiner.ask(others, examiner.encoding.rule_goals[at].rejects)
   }
 
   answers
 }
 
-// A rule that's being dropped may be the reason that others were. They now rest on its own reasons.
-fn replace_culprit(encoding: Encoding, edit answers: List<Answer>, dropped: Size, reasons: [Size]) {
-  proved require are_sound(encoding, answers), dropped < answers.size
-  proved require is_implied(encoding, answers, dropped, reasons), not reasons.has(dropped)
-  claim are_sound(encoding, answers)
-  claim every at, answer in answers {
-    if answer is :impossible(culprits) {
-      not is_kept((old answers)[at]) and not culprits.has(dropped)
-    } else {
-      identical(answer, (old answers)[at])
-    }
-  }
+// A rule may have been dropped because of earlier ones that were then dropped too. This makes it
+// rest on their reasons instead.
+fn replace_dropped_culprits(encoding: Encoding, edit answers: List<Answer>) {
+  proved require are_sound(encoding, answers)
+  claim are_sound(encoding, answers) and rest_on_kept_rules(answers, answers.size)
 
-  for done in 0..answers.size {
-    invariant are_sound(encoding, answers)
-    invariant every at, answer in answers {
-      if answer is :impossible(culprits) {
-        not is_kept((old answers)[at]) and (at >= done or not culprits.has(dropped))
-      } else {
-        identical(answer, (old answers)[at])
-      }
+  for at in 0..answers.size {
+    invariant are_sound(encoding, answers) and rest_on_kept_rules(answers, at)
+
+    :impossible(culprits) = answers[at] else continue
+    kept = kept_rules_behind(answers, culprits)
+    prove every other in culprits { is_implied(encoding, answers, other, kept) } by {
+      cases answers[other]
     }
 
-    if answers[done] is :impossible(culprits) and culprits.has(dropped) {
-      merged = substituted(culprits, dropped, reasons)
-      prove every record: Record {
-        if encoding.is_example(record, merged, :all_of([])) {
-          encoding.is_example(record, reasons, :all_of([]))
-            and passes(record, encoding.rules[dropped])
-            and encoding.is_example(record, culprits, :all_of([]))
-        }
-      }
-
-      prove is_implied(encoding, answers, done, merged)
-      answers[done] = :impossible(merged)
-    }
+    prove is_implied(encoding, answers, at, kept)
+    answers[at] = :impossible(kept)
   }
 }
 
-fn substituted(culprits: [Size], dropped: Size, reasons: [Size]) -> List<Size> {
-  claim every at in result { (at != dropped and culprits.has(at)) or reasons.has(at) }
-  claim every at in culprits { at == dropped or result.has(at) }
-  claim every at in reasons { result.has(at) }
+// Returns the culprits that are kept, and the reasons for those that aren't.
+fn kept_rules_behind(answers: [Answer], culprits: [Size]) -> List<Size> {
+  proved require every at in culprits { at < answers.size }
   claim is_ascending(result)
+  claim every rule in result {
+    any at in culprits { is_behind(answers, at, rule) }
+  }
 
-  var merged = culprits.filter(at => at != dropped) + reasons
-  merged.sort()
-  merged.dedup()
-  merged
+  claim every at in culprits {
+    if answers[at] is :impossible(reasons) {
+      every reason in reasons { result.has(reason) }
+    } else {
+      result.has(at)
+    }
+  }
+
+  var is_needed = List.filled(answers.size, false)
+  for done, at in culprits {
+    invariant is_needed.size == answers.size
+    invariant every rule: Size {
+      (rule < is_needed.size and is_needed[rule])
+        == any each in culprits[..done] { is_behind(answers, each, rule) }
+    }
+
+    if answers[at] is :impossible(reasons) {
+      mark(edit is_needed, reasons)
+    } else {
+      is_needed[at] = true
+    }
+  }
+
+  marked(is_needed)
+}
+
+fn mark(edit marks: [Bool], positions: [Size]) {
+  claim every at in positions { at < marks.size }
+  claim every at, is_marked in marks { is_marked == ((old marks)[at] or positions.has(at)) }
+
+  for at in positions { marks[at] = true }
+}
+
+fn marked(marks: [Bool]) -> List<Size> {
+  claim is_ascending(result)
+  claim every at in result { at < marks.size and marks[at] }
+  claim every at, is_marked in marks {
+    if is_marked { result.has(at) }
+  }
+
+  var positions = List<Size>()
+  for at, is_marked in marks {
+    if is_marked { positions.push(at) }
+  }
+
+  positions
 }
 
 fn is_kept(answer: Answer) -> Bool { answer is not :impossible(_) }
 
-fn kept_rules(answers: [Answer]) -> List<Size> {
-  claim is_ascending(result)
-  claim every at in result { at < answers.size and is_kept(answers[at]) }
-  claim every at, answer in answers {
-    if is_kept(answer) { result.has(at) }
-  }
-
-  var kept = List<Size>()
-  for at, answer in answers {
-    if is_kept(answer) { kept.push(at) }
-  }
-
-  kept
-}
+fn kept_rules(answers: [Answer]) -> List<Size> { marked(answers.map(is_kept)) }
 
 fn judge(edit examiner: Examiner, answers: [Answer], at: Size) -> Verdict {
   proved require are_sound(examiner.encoding, answers), at < answers.size
+  proved require rest_on_kept_rules(answers, answers.size)
   claim identical(examiner.encoding, old examiner.encoding)
   claim suits(examiner.encoding, answers, at, result)
 
@@ -186,13 +198,29 @@ spec fn is_sound(encoding: Encoding, answers: [Answer], at: Int) -> Bool {
   }
 }
 
-// The culprits are all kept, and they reject whatever the rule does.
+// The culprits reject whatever the rule does. They were all kept when it was asked about, so only
+// earlier ones can have been dropped.
 spec fn is_implied(encoding: Encoding, answers: [Answer], at: Int, culprits: [Size]) -> Bool {
   require 0 <= at < answers.size, answers.size == encoding.rules.size
 
   encoding.rule_out(culprits, encoding.rule_goals[at].rejects.condition)
     and is_ascending(culprits)
-    and every other in culprits { is_kept(answers[other]) }
+    and every other in culprits { other < at or is_kept(answers[other]) }
+}
+
+spec fn is_behind(answers: [Answer], culprit: Int, rule: Size) -> Bool {
+  require 0 <= culprit < answers.size
+
+  if answers[culprit] is :impossible(reasons) { reasons.has(rule) } else { rule == culprit }
+}
+
+// The first `count` answers name no rule that's dropped.
+spec fn rest_on_kept_rules(answers: [Answer], count: Int) -> Bool {
+  every at, answer in answers {
+    if at < count and answer is :impossible(culprits) {
+      every other in culprits { other < answers.size and is_kept(answers[other]) }
+    }
+  }
 }
 
 spec fn is_only_kept_to_reject(
