@@ -222,3 +222,19 @@ test "the original only goes in place of its repeat if the repeat is undecided" 
 
   expect removed.keys().sorted() == ["original", "repeat"]
 }
+
+test "a category with a stray space isn't described as the real one" {
+  city = Field { name: "city", domain: :categories(["Paris", "Paris ", "", "Paris\n"]) }
+  rule = Rule { name: `only "Paris"`, then: :one_of("city", ["Paris"]) }
+  expect describe(audit([city], [rule])).lines()[2..6] == [
+    `Unreachable categories`,
+    `  city = "Paris ", because of "only \"Paris\""`,
+    `  city = "", because of "only \"Paris\""`,
+    `  city = "Paris\u{a}", because of "only \"Paris\""`,
+  ]
+}
+
+test "a refusal shows a character that can't be seen" {
+  expect "{Problem.unknown_field("adult", "\u{feff}age")}"
+    == `rule "adult" tests "\u{feff}age", which isn't a field`
+}
