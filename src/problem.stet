@@ -1,5 +1,7 @@
 // Why a rule set can't be audited.
 
+import ./quoting { quoted }
+
 pub type Problem =
   | repeated_field(field: Text)
   | empty_domain(field: Text)
@@ -13,17 +15,18 @@ pub type Problem =
 pub Problem is Shown {
   fn text(self) -> Text {
     match self {
-      :repeated_field(field) => "two fields are named \"{field}\""
-      :empty_domain(field) => "field \"{field}\" has no values"
-      :repeated_category(field, category) => "field \"{field}\" lists \"{category}\" twice"
-      :repeated_rule(rule) => "two rules are named \"{rule}\""
-      :unknown_field(rule, field) => "rule \"{rule}\" tests \"{field}\", which isn't a field"
+      :repeated_field(field) => "two fields are named {quoted(field)}"
+      :empty_domain(field) => "field {quoted(field)} has no values"
+      :repeated_category(field, category) => "field {quoted(field)} lists {quoted(category)} twice"
+      :repeated_rule(rule) => "two rules are named {quoted(rule)}"
+      :unknown_field(rule, field) =>
+        "rule {quoted(rule)} tests {quoted(field)}, which isn't a field"
       :unknown_category(rule, field, category) =>
-        "rule \"{rule}\" names \"{category}\", which isn't a category of \"{field}\""
+        "rule {quoted(rule)} names {quoted(category)}, which isn't a category of {quoted(field)}"
       :not_a_range(rule, field) =>
-        "rule \"{rule}\" compares \"{field}\" with a number, but it holds categories"
+        "rule {quoted(rule)} compares {quoted(field)} with a number, but it holds categories"
       :not_categories(rule, field) =>
-        "rule \"{rule}\" compares \"{field}\" with categories, but it holds numbers"
+        "rule {quoted(rule)} compares {quoted(field)} with categories, but it holds numbers"
     }
   }
 }

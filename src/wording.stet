@@ -1,5 +1,6 @@
 // Writes a report for a person to read.
 
+import ./quoting { quoted, quoted_if_needed }
 import ./report { Cause, Contradiction, Findings, Question, Report }
 import ./rules { Record, Value }
 
@@ -18,7 +19,7 @@ fn describe_contradiction(contradiction: Contradiction) -> Text {
     heading = "Clash of {quoted_list(clash.rules)}{caveat(clash.is_minimal)}"
     text.add("\n{heading}\n")
     for at, record in clash.near_misses {
-      text.add("  of these, only \"{clash.rules[at]}\" rejects {record_text(record)}\n")
+      text.add("  of these, only {quoted(clash.rules[at])} rejects {record_text(record)}\n")
     }
   }
 
@@ -32,18 +33,17 @@ fn describe_findings(findings: Findings) -> Text {
   var removable = List<Text>(), stand_ins = List<Text>(), necessary = List<Text>()
   for rule, verdict in findings.verdicts {
     match verdict {
-      :removable(cause) => removable.push("\"{rule}\", {because(cause)}")
-      :stand_in(record) => stand_ins.push("\"{rule}\" then alone rejects {record_text(record)}")
-      :necessary(record) => necessary.push("\"{rule}\" alone rejects {record_text(record)}")
+      :removable(cause) => removable.push("{quoted(rule)}, {because(cause)}")
+      :stand_in(record) => stand_ins.push("{quoted(rule)} then alone rejects {record_text(record)}")
+      :necessary(record) => necessary.push("{quoted(rule)} alone rejects {record_text(record)}")
       :undecided => {}  // It's among the undecided questions.
     }
   }
 
   unreachable =
-    findings.unreachable.map(lost => "{lost.field} = {lost.category}, {because(lost.cause)}")
-  forced =
-    findings.forced.map(each => "{each.field} = {value_text(each.value)}, {because(each.cause)}")
-  dead = findings.dead_conditions.map(each => "\"{each.rule}\", {because(each.cause)}")
+    findings.unreachable.map(lost => finding_text(lost.field, :category(lost.category), lost.cause))
+  forced = findings.forced.map(each => finding_text(each.field, each.value, each.cause))
+  dead = findings.dead_conditions.map(each => "{quoted(each.rule)}, {because(each.cause)}")
 
   "A valid record: {record_text(findings.example)}\n"
     + section("Unreachable categories", unreachable)
@@ -59,12 +59,17 @@ fn section(heading: Str, lines: [Text]) -> Text {
   if lines.is_empty() { "" } else { "\n{heading}\n  {lines.join("\n  ")}\n" }
 }
 
+fn finding_text(field: Str, value: Value, cause: Cause) -> Text {
+  "{quoted_if_needed(field)} = {value_text(value)}, {because(cause)}"
+}
+
 fn question_text(question: Question) -> Text {
   match question {
-    :is_necessary(rule) => "whether \"{rule}\" is necessary"
-    :can_apply(rule) => "whether a valid record can meet the condition of \"{rule}\""
-    :is_reachable(field, category) => "whether {field} can be {category}"
-    :is_forced(field) => "whether {field} is forced"
+    :is_necessary(rule) => "whether {quoted(rule)} is necessary"
+    :can_apply(rule) => "whether a valid record can meet the condition of {quoted(rule)}"
+    :is_reachable(field, category) =>
+      "whether {quoted_if_needed(field)} can be {quoted_if_needed(category)}"
+    :is_forced(field) => "whether {quoted_if_needed(field)} is forced"
   }
 }
 
@@ -77,15 +82,15 @@ fn caveat(is_minimal: Bool) -> Str {
   if is_minimal { "" } else { " (fewer may be enough)" }
 }
 
-fn quoted_list(rules: [Text]) -> Text { rules.map(rule => "\"{rule}\"").join(" + ") }
+fn quoted_list(rules: [Text]) -> Text { rules.map(rule => quoted(rule)).join(" + ") }
 
 fn record_text(record: Record) -> Text {
-  "\{{record.map((field, value) => "{field}: {value_text(value)}").join(", ")}}"
+  "\{{record.map((field, value) => "{quoted_if_needed(field)}: {value_text(value)}").join(", ")}}"
 }
 
 fn value_text(value: Value) -> Text {
   match value {
     :number(number) => "{number}"
-    :category(name) => name
+    :category(name) => quoted_if_needed(name)
   }
 }
