@@ -43,6 +43,18 @@ pub fn audit(fields: [Field], rules: [Rule], budget: Budget = Budget {}) -> Repo
   claim if succeeds { result.is_true_of(fields, rules) }
 
   var auditor = Examiner.new(Encoding.new(fields, rules), budget)
+  investigate(edit auditor)
+}
+
+// Writes a report for a person to read. A program should look at the Report itself.
+pub fn describe(outcome: Report) -> Text { wording.describe(outcome) }
+
+fn investigate(edit auditor: Examiner) -> Report {
+  claim result.is_true_of((old auditor).encoding.fields, (old auditor).encoding.rules)
+
+  // Only the budget is an excuse for leaving something open.
+  claim if auditor.has_plenty() { result.is_finished() }
+
   match auditor.ask(auditor.encoding.all_rules(), auditor.encoding.anything) {
     :found(example) => :consistent(examine(edit auditor, example))
     :impossible(culprits) => :contradictory(find_clashes(edit auditor, culprits))
@@ -50,17 +62,16 @@ pub fn audit(fields: [Field], rules: [Rule], budget: Budget = Budget {}) -> Repo
   }
 }
 
-// Writes a report for a person to read. A program should look at the Report itself.
-pub fn describe(outcome: Report) -> Text { wording.describe(outcome) }
-
 fn examine(edit auditor: Examiner, take example: Record) -> Findings {
   proved require report.is_valid(example, auditor.encoding.fields, auditor.encoding.rules)
   claim result.are_true_of((old auditor).encoding.fields, (old auditor).encoding.rules)
   claim result.leave_nothing_out((old auditor).encoding.fields, (old auditor).encoding.rules)
+  claim if auditor.has_plenty() { result.are_finished() }
 
   verdicts = judge_rules(edit auditor)
   var kept = List<Size>(), undecided = List<Question>()
   for at, rule in auditor.encoding.rules {
+    invariant if auditor.has_plenty() { undecided.is_empty() }
     invariant is_ascending(kept) and every each in kept { each < at }
     invariant every each in kept {
       not report.is_removable(verdicts, auditor.encoding.rules[each].name)

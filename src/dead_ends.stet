@@ -23,6 +23,12 @@ pub fn find_dead_conditions(
   proved require speak_for_all(examiner.encoding, kept, example)
   claim identical(examiner.encoding, old examiner.encoding)
   claim (old undecided).is_prefix_of(undecided)
+  claim if examiner.has_plenty() {
+    (old examiner).has_plenty()
+      and undecided == old undecided
+      and every dead in result { dead.cause.is_minimal }
+  }
+
   claim every dead in result {
     dead.is_true_of(examiner.encoding.fields, examiner.encoding.rules)
       and examiner.encoding.are_named_in(dead.cause.rules, kept)
@@ -36,6 +42,12 @@ pub fn find_dead_conditions(
   var found = List<DeadCondition>()
   for at in 0..examiner.encoding.rules.size {
     invariant identical(examiner.encoding, encoding) and (old undecided).is_prefix_of(undecided)
+    invariant if examiner.has_plenty() {
+      (old examiner).has_plenty()
+        and undecided == old undecided
+        and every dead in found { dead.cause.is_minimal }
+    }
+
     invariant every dead in found { dead.is_true_of(encoding.fields, encoding.rules) }
     invariant every done in 0..at {
       covers_condition(encoding.fields, encoding.rules, encoding.rules[done], found, undecided)
@@ -61,6 +73,12 @@ pub fn find_unreachable(
   proved require speak_for_all(examiner.encoding, kept, example)
   claim identical(examiner.encoding, old examiner.encoding)
   claim (old undecided).is_prefix_of(undecided)
+  claim if examiner.has_plenty() {
+    (old examiner).has_plenty()
+      and undecided == old undecided
+      and every lost in result { lost.cause.is_minimal }
+  }
+
   claim every lost in result {
     lost.is_true_of(examiner.encoding.fields, examiner.encoding.rules)
       and examiner.encoding.are_named_in(lost.cause.rules, kept)
@@ -76,6 +94,12 @@ pub fn find_unreachable(
     invariant identical(examiner.encoding, encoding) and (old undecided).is_prefix_of(undecided)
     invariant every done in encoding.pieces[..at] {
       covers_categories(encoding.fields, encoding.rules, done.field, found, undecided)
+    }
+
+    invariant if examiner.has_plenty() {
+      (old examiner).has_plenty()
+        and undecided == old undecided
+        and every lost in found { lost.cause.is_minimal }
     }
 
     invariant every lost in found { lost.is_true_of(encoding.fields, encoding.rules) }
@@ -114,6 +138,12 @@ pub fn find_forced(
   proved require speak_for_all(examiner.encoding, kept, example)
   claim identical(examiner.encoding, old examiner.encoding)
   claim (old undecided).is_prefix_of(undecided)
+  claim if examiner.has_plenty() {
+    (old examiner).has_plenty()
+      and undecided == old undecided
+      and every forced in result { forced.cause.is_minimal }
+  }
+
   claim every forced in result {
     forced.is_true_of(examiner.encoding.fields, examiner.encoding.rules)
       and examiner.encoding.are_named_in(forced.cause.rules, kept)
@@ -130,6 +160,12 @@ pub fn find_forced(
     invariant identical(examiner.encoding, encoding) and (old undecided).is_prefix_of(undecided)
     invariant every done in pieces[..at] {
       covers_field(encoding.fields, encoding.rules, done.field.name, found, undecided)
+    }
+
+    invariant if examiner.has_plenty() {
+      (old examiner).has_plenty()
+        and undecided == old undecided
+        and every forced in found { forced.cause.is_minimal }
     }
 
     invariant every forced in found { forced.is_true_of(encoding.fields, encoding.rules) }
@@ -175,6 +211,11 @@ fn probe(edit examiner: Examiner, kept: [Size], example: Record, goal: Goal) -> 
         examiner.encoding.fields, examiner.encoding.rules, goal.condition,
       )
       and examiner.encoding.are_named_in(cause.rules, kept)
+  }
+
+  claim if examiner.has_plenty() {
+    (old examiner).has_plenty()
+      and (result is :possible or (result is :impossible(cause) and cause.is_minimal))
   }
 
   if goal.condition.is_met_by(example) { return :possible }

@@ -35,6 +35,7 @@ pub type Examiner {
   spent_explaining: Int = 0,  // This is part of `spent`.
 }
   claim @encoding.implies(@solver.given())
+  claim 0 <= @spent_explaining <= @spent
 
 pub fn Examiner.new(take encoding: Encoding, budget: Budget) -> Examiner {
   claim identical(result.encoding, old encoding)
@@ -65,6 +66,9 @@ pub fn Examiner.ask(
   claim if result is :undecided {
     @spent >= @budget.total or @spent - old @spent >= min(@budget.per_question, allowance)
   }
+
+  claim @spent >= old @spent and @spent_explaining == old @spent_explaining
+  claim @budget == old @budget
 
   max_steps = min(allowance, min(@budget.per_question, @budget.total - @spent))
   if max_steps <= 0 { return :undecided }
@@ -102,10 +106,12 @@ pub fn Examiner.explain(edit self, culprits: [Size], goal: Goal) -> Explanation 
   claim every at in result.rules { culprits.has(at) }
   claim @encoding.rule_out(result.rules, goal.condition) and is_ascending(result.rules)
   claim are_near_misses(@encoding, result.near_misses, result.rules, goal.condition)
+  claim if @has_plenty() { (old self).has_plenty() and result.is_minimal() }
 
   var suspects = copy culprits, near_misses = List<Record>()
   while near_misses.size < suspects.size {
     invariant every at in suspects { culprits.has(at) }
+    invariant if @has_plenty() { (old self).has_plenty() }
 
     // So the explanation is true wherever the budget stops it.
     invariant @encoding.rule_out(suspects, goal.condition)
@@ -144,9 +150,15 @@ pub fn Examiner.cause(edit self, culprits: [Size], goal: Goal) -> Cause {
   claim rule_out(@encoding.fields, @encoding.rules, result.rules, goal.condition)
   claim result.is_as_short_as_it_says(@encoding.fields, @encoding.rules, goal.condition)
   claim @encoding.are_named_in(result.rules, culprits)
+  claim if @has_plenty() { (old self).has_plenty() and result.is_minimal }
 
   explanation = @explain(culprits, goal)
   Cause { rules: @encoding.names_of(explanation.rules), is_minimal: explanation.is_minimal() }
+}
+
+// All the steps so far are too few to have reached any of the budget's limits.
+pub spec fn Examiner.has_plenty(self) -> Bool {
+  @spent < @budget.per_question and @spent < @budget.total / 2
 }
 
 // Record n meets the condition, and passes all of the chosen rules but rule n.

@@ -9,6 +9,9 @@ import ./rules { Record, fits, passes }
 pub fn judge_rules(edit examiner: Examiner) -> Map<Text, Verdict> {
   claim identical(examiner.encoding, old examiner.encoding)
   claim have_verdicts(examiner.encoding.fields, examiner.encoding.rules, result)
+  claim if examiner.has_plenty() {
+    (old examiner).has_plenty() and every _, verdict in result { verdict.is_finished() }
+  }
 
   spec encoding = examiner.encoding
   var answers = thin_out(edit examiner)
@@ -16,6 +19,12 @@ pub fn judge_rules(edit examiner: Examiner) -> Map<Text, Verdict> {
 
   var verdicts = Map<Text, Verdict>()
   for done in 0..answers.size {
+    invariant if examiner.has_plenty() {
+      (old examiner).has_plenty()
+        and (every answer in answers { answer is not :undecided })
+        and every _, verdict in verdicts { verdict.is_finished() }
+    }
+
     invariant every at in 0..done {
       verdicts.get(encoding.rules[at].name) is some(verdict)
         and suits(encoding, answers, at, verdict)
@@ -35,12 +44,19 @@ pub fn judge_rules(edit examiner: Examiner) -> Map<Text, Verdict> {
 fn thin_out(edit examiner: Examiner) -> List<Answer> {
   claim identical(examiner.encoding, old examiner.encoding)
   claim are_sound(examiner.encoding, result)
+  claim if examiner.has_plenty() {
+    (old examiner).has_plenty() and every answer in result { answer is not :undecided }
+  }
 
   spec encoding = examiner.encoding
   var answers = List.filled(examiner.encoding.rules.size, Answer.undecided)
   for at in reverse 0..answers.size {
     invariant identical(examiner.encoding, encoding) and are_sound(encoding, answers)
     invariant every earlier in 0..at { answers[earlier] is :undecided }
+    invariant if examiner.has_plenty() {
+      (old examiner).has_plenty()
+        and every done in at..answers.size { answers[done] is not :undecided }
+    }
 
     // Just listing the others takes a pass over the rules, which only a question pays for.
     if examiner.is_exhausted() { break }
@@ -57,6 +73,7 @@ fn thin_out(edit examiner: Examiner) -> List<Answer> {
 fn replace_dropped_culprits(encoding: Encoding, edit answers: List<Answer>) {
   proved require are_sound(encoding, answers)
   claim are_sound(encoding, answers) and rest_on_kept_rules(answers, answers.size)
+  claim every at, answer in answers { (answer is :undecided) == ((old answers)[at] is :undecided) }
 
   for at in 0..answers.size {
     invariant are_sound(encoding, answers) and rest_on_kept_rules(answers, at)
@@ -137,6 +154,9 @@ fn judge(edit examiner: Examiner, answers: [Answer], at: Size) -> Verdict {
   proved require rest_on_kept_rules(answers, answers.size)
   claim identical(examiner.encoding, old examiner.encoding)
   claim suits(examiner.encoding, answers, at, result)
+  claim if examiner.has_plenty() {
+    (old examiner).has_plenty() and (answers[at] is :undecided or result.is_finished())
+  }
 
   rejects = examiner.encoding.rule_goals[at].rejects
   match answers[at] {

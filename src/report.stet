@@ -90,6 +90,35 @@ pub spec fn Report.is_true_of(self, fields: [Field], rules: [Rule]) -> Bool {
   }
 }
 
+// Nothing is undecided, and every cause and clash is minimal.
+pub spec fn Report.is_finished(self) -> Bool {
+  match self {
+    :consistent(findings) => findings.are_finished()
+    :contradictory(contradiction) => contradiction.is_finished()
+    :undecided => false
+  }
+}
+
+pub spec fn Contradiction.is_finished(self) -> Bool {
+  @rest is :consistent(_) and every clash in @clashes { clash.is_minimal }
+}
+
+pub spec fn Findings.are_finished(self) -> Bool {
+  @undecided.is_empty()
+    and (every _, verdict in @verdicts { verdict.is_finished() })
+    and (every dead in @dead_conditions { dead.cause.is_minimal })
+    and (every lost in @unreachable { lost.cause.is_minimal })
+    and every forced in @forced { forced.cause.is_minimal }
+}
+
+pub spec fn Verdict.is_finished(self) -> Bool {
+  match self {
+    :necessary(_) | :stand_in(_) => true
+    :removable(cause) => cause.is_minimal
+    :undecided => false
+  }
+}
+
 pub spec fn Contradiction.is_true_of(self, fields: [Field], rules: [Rule]) -> Bool {
   not @clashes.is_empty()
     and (every clash in @clashes { rule_out(fields, rules, clash.rules, :all_of([])) })
