@@ -60,11 +60,7 @@ pub fn Encoding.new(fields: [Field], rules: [Rule]) -> Encoding fails Problem {
 
   var circuit = Circuit.new(), rule_goals = List<RuleGoals>()
   anything = Goal { condition: :all_of([]), literal: circuit.all([]) }
-  for done, rule in rules {
-    invariant is_encoded(circuit, space, anything) and rule_goals.size == done
-
-    rule_goals.push(encode_rule(edit circuit, space, rule))
-  }
+  for rule in rules { rule_goals.push(encode_rule(edit circuit, space, rule)) }
 
   spec undivided = circuit
   pieces = divide(edit circuit, space)

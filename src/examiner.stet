@@ -110,12 +110,8 @@ pub fn Examiner.explain(edit self, culprits: [Size], goal: Goal) -> Explanation 
 
   var suspects = copy culprits, near_misses = List<Record>()
   while near_misses.size < suspects.size {
-    invariant every at in suspects { culprits.has(at) }
-    invariant if @has_plenty() { (old self).has_plenty() }
-
     // So the explanation is true wherever the budget stops it.
     invariant @encoding.rule_out(suspects, goal.condition)
-    invariant identical(@encoding, old @encoding) and is_ascending(suspects)
     invariant are_near_misses(@encoding, near_misses, suspects, goal.condition)
 
     next = near_misses.size

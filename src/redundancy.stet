@@ -107,7 +107,6 @@ fn kept_rules_behind(answers: [Answer], culprits: [Size]) -> List<Size> {
 
   var is_needed = List.filled(answers.size, false)
   for done, at in culprits {
-    invariant is_needed.size == answers.size
     invariant every rule: Size {
       (rule < is_needed.size and is_needed[rule])
         == any each in culprits[..done] { is_behind(answers, each, rule) }
