@@ -77,7 +77,7 @@ pub fn Examiner.ask(
   var assumptions = chosen.map(at => @encoding.rule_goals[at].rejects.literal.opposite())
   assumptions.push(goal.literal)
   outcome = @solver.solve(assumptions, max_steps)
-  @spent += @solver.steps_taken()
+  @spent += Size(@solver.steps_taken())
 
   match outcome {
     :satisfied(values) => :found(checked(@encoding, @encoding.record_for(values), chosen, goal))

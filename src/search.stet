@@ -22,7 +22,7 @@ pub data Refutation { assumptions: List<Size>, reasons: List<Size> }
 
 pub type Search {
   // The work done since `start`: one step for each value that's set and each literal looked at.
-  pub readonly steps: Size = 0,
+  pub readonly steps: Int = 0,
 
   // Each variable's value, or the one that it last had, which is the next guess for it.
   pub readonly values: List<Bool>,

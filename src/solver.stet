@@ -31,7 +31,7 @@ pub fn Solver.new(variable_count: u32, take clauses: List<Clause>) -> Solver {
 }
 
 // The number of steps that the last question took.
-pub fn Solver.steps_taken(self) -> Size { @search.steps }
+pub fn Solver.steps_taken(self) -> Int { @search.steps }
 
 // Gives up once it has taken `max_steps`. It only looks at the count between passes over the
 // clauses, so it may go over by one pass.
