@@ -64,7 +64,7 @@ A rule rejects the records that meet its `when` and don't meet its `then`. Witho
 `audit` fails with a `Problem` if two fields, two rules or two of a field's categories share a name, a domain is empty, or a rule names a field or a category that doesn't exist or tests a field of the wrong kind.
 
 ## The report
-If no record is valid, the report is `:contradictory`, and lists the `clashes`. A clash has its `rules` and, for each, a record that passes the rest of them. No rule is in two clashes, so audit again after you mend them. Otherwise the report is `:consistent`, with these findings:
+Rules clash if no record passes them all. Then the report is `:contradictory`, and lists the `clashes`. A clash has its `rules` and, for each, a record that passes the rest of them. No rule is in two clashes, so audit again after you mend them. Otherwise the report is `:consistent`, with these findings:
 
 | Finding | Meaning |
 |-|-|
@@ -73,7 +73,7 @@ If no record is valid, the report is `:contradictory`, and lists the `clashes`. 
 | `dead_conditions` | Rules whose `when` no valid record meets. Such a rule isn't always removable, since it may be what keeps those records out. |
 | `unreachable` | Categories that no valid record has. |
 | `forced` | Fields that have the same value in every valid record. |
-| `undecided` | The questions that the budget left unfinished. If there are none, the findings are complete. |
+| `undecided` | The questions that the budget left unfinished. If there are none, the lists above are complete. |
 
 | Verdict | Meaning |
 |-|-|
@@ -84,10 +84,14 @@ If no record is valid, the report is `:contradictory`, and lists the `clashes`. 
 
 A finding's `cause` names rules that are enough to make it true. If a cause or a clash `is_minimal`, each of its rules is needed. If not, the budget ran out while it was being shortened.
 
+Rules that only shut out some numbers, or some combinations of values, aren't reported, unless that leads to one of these findings.
+
 ## The budget
 Each domain is divided at the values that the rules mention, and a SAT solver searches the pieces, so a wide range costs no more than a narrow one. To limit the search, write `audit(fields, rules, Budget { total: 1_000_000, per_question: 10_000 })`. Both count steps and not time, so a report is the same on every machine. The defaults are 5 billion and 100 million, and using up that total takes a few minutes. If the budget runs out before it's known whether any record is valid, the whole report is `:undecided`.
 
-Time grows with the square of the number of rules. On one core, 1,000 rules on 200 fields took about a second, and 5,000 rules on 1,000 fields took 42 s and under 1 GB.
+Time grows with the square of the number of rules, and memory with rules times fields. On one core, 1,000 rules on 200 fields took about a second, and 5,000 rules on 1,000 fields took 42 s and under 1 GB.
+
+Time also grows with the square of the number of categories or fields that the rules name. One rule that allowed every other one of 10,000 categories took 5 s. With 42,000, it used up the default total in a minute, and left most of them undecided.
 
 ## What's proved
 `audit` fails exactly when its input is malformed in one of the ways listed above. These hold of every report, for any fields, rules and budget (src/report.stet and proved.stet state them):
@@ -98,16 +102,17 @@ Time grows with the square of the number of rules. On one core, 1,000 rules on 2
 - A cause names only rules that stay. If it `is_minimal`, it's no longer enough without any one of them.
 - No record passes all the rules of a clash, and no rule is in two clashes. A near miss is rejected by its own rule and by no other in the clash, and a minimal clash has one for each rule. If the `rest` is consistent, its example passes every rule that's in no clash.
 - The `example` is valid, so rules that contradict each other never get advice on what to remove.
+- If the whole audit takes fewer steps than `per_question` and than half of `total`, nothing is undecided, and every cause and clash is minimal.
 
 The proofs stop in three places:
-- The search itself isn't proved. Instead, each record that it finds and each argument that something is impossible is **checked on every call**, by code that is proved. So a bug in the search would be a panic, and not a false finding. It isn't proved that an audit ends or never panics.
-- They don't say how much a budget decides. A single question is proved to be given up only when the count of steps has reached a limit, but a report that left everything undecided, or called nothing minimal, would meet the claims above.
+- The search itself isn't proved. Instead, each record that it finds and each argument that something is impossible is **checked on every call**, by code that is proved. So a bug in the search would be a panic, and not a false finding. It isn't proved that an audit ends or never panics. One panic is known: a condition that's nested too deeply runs out of stack. In a native build, 400,000 levels worked and 800,000 didn't.
+- They don't say how many steps an audit takes, or that it stops when the budget runs out. Nor do they say how much is decided once one limit has been reached, though a question that's asked is only given up at a limit.
 - They're about the `Report`, and not the text that `describe` makes of it.
 
 ## What's only tested
 Reports on random rule sets are compared with a model, under ample and tight budgets. The sets are small ones, where the model tries every record, and ones with ranges as wide as an Int, where it tries the values around each number that's mentioned. That's the evidence that:
-- An ample budget leaves nothing undecided, and makes every cause and clash minimal.
+- The default budget is enough for such sets.
 - Nothing is listed twice, or both reported and undecided, and rules are named in the order that you gave them.
 - `describe` has a line for each verdict, finding and undecided question.
 
-Random seating plans, which are hard enough that the search restarts and forgets what it has learned, are checked against a model that lists every valid seating. Other tests cover which fault a `Problem` names, keeping to the budget, the wording of `describe`, and large rule sets.
+Random seating plans, which are hard enough that the search restarts and forgets what it has learned, are checked against a model that lists every valid seating. Other tests cover which fault a `Problem` names, the wording of `describe`, that any name can be read back from both, and large rule sets. Keeping to the budget is tested by the count of steps, including the half for shortening causes, and by the clock in test/budget.stet.
