@@ -176,4 +176,14 @@ pub spec fn can_be_audited(fields: [Field], rules: [Rule]) -> Bool {
   are_well_formed(fields)
     and have_distinct_names(rules)
     and every rule in rules { suits(rule.when, fields) and suits(rule.then, fields) }
+    and every rule in rules { is_within(rule.when, 100_000) and is_within(rule.then, 100_000) }
+}
+
+// It's at most this many levels deep. It takes one itself, and its parts are on the next.
+pub spec fn is_within(condition: Condition, levels: Int) -> Bool {
+  levels >= 1 and match condition {
+    :all_of(parts) | :any_of(parts) => every part in parts { is_within(part, levels - 1) }
+    :negated(inner) => is_within(inner, levels - 1)
+    else => true
+  }
 }

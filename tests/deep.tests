@@ -1,8 +1,10 @@
 // A condition may be 100,000 levels deep. A deeper one is refused, and never runs out of stack.
 
+import random
 import ruleaudit { Condition, Field, Rule, audit }
 
 const age = Field { name: "age", domain: :range(0, 120) }
+const too_deep = `rule "deep" has a condition that's more than 100,000 levels deep`
 
 fn adult_inside(wrappers: Size) -> Rule {
   var then = Condition.at_least("age", 18)
@@ -26,6 +28,40 @@ test "a rule that's as deep as the limit is audited" {
 }
 
 test "a deeper rule is refused by name" {
-  expect refusal([adult_inside(each(799_999, 100_000))])
-    == `rule "deep" has a condition that's more than 100,000 levels deep`
+  expect refusal([adult_inside(each(799_999, 100_000))]) == too_deep
+}
+
+test "the limit is the same for any kind of nesting, in either half of a rule" {
+  set_time_limit(120s)
+  seed = each(0..8)
+  extra = each(0, 1, 700_000)
+  condition = random_nesting(u64(seed), levels: 100_000 + extra)
+  shallow = Condition.at_most("age", 99)
+  deep = if seed % 2 == 0 {
+    Rule { name: "deep", when: condition, then: shallow }
+  } else {
+    Rule { name: "deep", when: shallow, then: condition }
+  }
+
+  expect refusal([Rule { name: "shallow", then: shallow }, deep])
+    == if extra == 0 { "accepted" } else { too_deep }
+}
+
+// The deep part may be alone, or come before or after a shallow one.
+fn random_nesting(seed: u64, levels: Size) -> Condition {
+  var rng = random.new(seed)
+  innermost: List<Condition> = [:at_least("age", 18), :all_of([]), :any_of([])]
+  var condition = copy innermost[Int(seed % 3)]
+  for _ in 1..levels {
+    if rng.below(3) == 0 {
+      condition = :negated(condition)
+      continue
+    }
+
+    var parts = List.filled(rng.below(2), Condition.below("age", 65))
+    parts.insert(rng.below(parts.size + 1), condition)
+    condition = if rng.below(2) == 0 { :all_of(parts) } else { :any_of(parts) }
+  }
+
+  condition
 }
