@@ -3,7 +3,6 @@
 ## Open questions about the spec
 - **Do rules "clash" if they only disagree about some records?** Today a clash means that no record is valid. If one rule makes everyone from 60 a senior and another makes everyone under 65 standard, then nobody aged 60 to 64 is valid, and the report just calls both rules necessary. The alternative is to report unreachable stretches of a range, as it does categories. That would also list deliberate ones, such as the ages below a minimum.
 - **Is a part of a condition a "condition that can never apply"?** Today only a rule's whole `when` is examined, so a dead branch of an `:any_of` isn't reported. The alternative takes a question for each part.
-- **Should a condition's depth have a limit?** It has none, so one that's hundreds of thousands of levels deep can panic. A limit would turn that into a refusal, but of rules that aren't malformed.
 - **Is a rule "necessary" if its only rival is suggested for removal?** Of two rules that say the same, one has to stay, but no record is rejected by it alone. So it isn't called necessary. It's a *stand-in*, and comes with a record that it alone rejects once the suggested rules are gone.
 - **Are there fractions, or missing values?** The spec doesn't say. A range holds whole numbers, so money is counted in cents, and a record has a value for every field.
 - **What if a rule names a category that its field doesn't have?** The rule set is refused. It may be a retired category, but it may be a typo, and then the audit would suggest removing a rule that matters.
@@ -16,7 +15,7 @@
 5. Running out of budget never looks like an answer. Each dead condition, unreachable category and forced field is either reported or listed as undecided, and nothing is undecided unless the budget ran out.
 6. If my rules contradict each other, I'm told that or that it's undecided, and I'm not advised to remove rules on the grounds that nothing is valid anyway.
 7. A cause or a clash that's called minimal needs each of its rules.
-8. My rule set is only refused if it's malformed.
+8. My rule set is only refused if it's malformed. A rule whose `when` or `then` is more than 100,000 levels deep is malformed, and is refused by name.
 
 ## Other rules
 - A rule that the earlier ones imply is removable, unless the budget leaves it undecided. So of rules that imply each other, the earlier one stays. But if the later one is undecided, that one stays, and the earlier one may be suggested for removal in its place.
@@ -25,9 +24,10 @@
 - A field whose domain has one value is reported as forced, with a cause that names no rules.
 - Names are compared exactly, including their case and spaces.
 - `describe` quotes each rule's name, and each field or category that isn't one word of ASCII letters, digits, `_`, `-` and `.`. A `Problem`'s text quotes every name. Inside quotes, `"` and `\` get a backslash, and a character that can't be seen is written as in `\u{a}`.
-- `rule.accepts` doesn't check a record against the domains. A comparison is false if its field is missing or has the other kind of value, so a rule with such a `when` accepts the record.
+- `rule.accepts` doesn't check a record against the domains. A comparison is false if its field is missing or has the other kind of value, so a rule with such a `when` accepts the record. Nor does it refuse a malformed rule, so one that's millions of levels deep can run it out of stack.
 - `findings.kept` goes by name, so it has to be given the rules that were audited.
 - A rule may compare a field with a number outside its range. An `:all_of` with no parts is always met, and an empty `:any_of`, `:one_of` or `:between` never is.
+- An `:all_of` or `:any_of` with no parts is one level deep.
 - A number in an example record is the one nearest to 0 in its piece of the domain.
 - The budget goes to the verdicts first, and then to conditions, categories and forced fields. At most about half of the total goes to shortening causes and clashes.
 - A question may overrun its budget by one pass over the rules. Reading the rules, checking the answers and putting the report together aren't counted.

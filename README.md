@@ -61,7 +61,7 @@ A rule rejects the records that meet its `when` and don't meet its `then`. Witho
 | Categories | `:one_of(field, names)` |
 | Other conditions | `:all_of(conditions)`, `:any_of(conditions)` or `:negated(condition)` |
 
-`audit` fails with a `Problem` if two fields, two rules or two of a field's categories share a name, a domain is empty, or a rule names a field or a category that doesn't exist or tests a field of the wrong kind.
+`audit` fails with a `Problem` if two fields, two rules or two of a field's categories share a name, a domain is empty, or a rule names a field or a category that doesn't exist or tests a field of the wrong kind. It also fails if a rule's `when` or `then` is more than 100,000 levels deep. A comparison or a `:one_of` is one level, and each `:all_of`, `:any_of` or `:negated` adds one.
 
 ## The report
 Rules clash if no record passes them all. Then the report is `:contradictory`, and lists the `clashes`. A clash has its `rules` and, for each, a record that passes the rest of them. No rule is in two clashes, so audit again after you mend them. Otherwise the report is `:consistent`, with these findings:
@@ -105,7 +105,7 @@ Time also grows with the square of the number of categories or fields that the r
 - If the whole audit takes fewer steps than `per_question` and than half of `total`, nothing is undecided, and every cause and clash is minimal.
 
 The proofs stop in three places:
-- The search itself isn't proved. Instead, each record that it finds and each argument that something is impossible is **checked on every call**, by code that is proved. So a bug in the search would be a panic, and not a false finding. It isn't proved that an audit ends or never panics. One panic is known: a condition that's nested too deeply runs out of stack. In a native build, 400,000 levels worked and 800,000 didn't.
+- The search itself isn't proved. Instead, each record that it finds and each argument that something is impossible is **checked on every call**, by code that is proved. So a bug in the search would be a panic, and not a false finding. It isn't proved that an audit ends or never panics. That 100,000 levels fit on the stack is only tested, in a native build.
 - They don't say how many steps an audit takes, or that it stops when the budget runs out. Nor do they say how much is decided once one limit has been reached, though a question that's asked is only given up at a limit.
 - They're about the `Report`, and not the text that `describe` makes of it.
 

@@ -9,7 +9,7 @@ import ./problem { Problem }
 import ./report { is_valid }
 import ./rules {
   Condition, Field, Record, Rule, Value, can_be_audited, fits, fits_field, have_distinct_names,
-  meets, passes, suits,
+  is_within, max_levels, meets, passes, suits,
 }
 import ./space { Axis, Space }
 
@@ -53,6 +53,7 @@ pub fn Encoding.new(fields: [Field], rules: [Rule]) -> Encoding fails Problem {
   claim succeeds == can_be_audited(fields, rules)
   claim if succeeds { result.fields == fields and result.rules == rules }
 
+  check_depth(rules)  // This comes before anything else reads a condition.
   space = Space.new(fields)
   names = Names.new(rules.map(rule => rule.name)) catch e { fail :repeated_rule(e.name) }
   prove every at, rule in rules { names.position(rule.name) == at }
@@ -69,6 +70,18 @@ pub fn Encoding.new(fields: [Field], rules: [Rule]) -> Encoding fails Problem {
   }
 
   Encoding { fields, rules, anything, rule_goals, pieces, space, circuit }
+}
+
+fn check_depth(rules: [Rule]) fails Problem {
+  claim succeeds == every rule in rules {
+    is_within(rule.when, max_levels) and is_within(rule.then, max_levels)
+  }
+
+  for rule in rules {
+    if rule.when.is_deeper_than(max_levels) or rule.then.is_deeper_than(max_levels) {
+      fail :too_deep(rule.name)
+    }
+  }
 }
 
 fn encode_rule(edit circuit: Circuit, space: Space, rule: Rule) -> RuleGoals fails Problem {

@@ -1,6 +1,7 @@
 // Why a rule set can't be audited.
 
 import ./quoting { quoted }
+import ./rules { max_levels }
 
 pub type Problem =
   | repeated_field(field: Text)
@@ -11,6 +12,7 @@ pub type Problem =
   | unknown_category(rule: Text, field: Text, category: Text)
   | not_a_range(rule: Text, field: Text)
   | not_categories(rule: Text, field: Text)
+  | too_deep(rule: Text)
 
 pub Problem is Shown {
   fn text(self) -> Text {
@@ -27,6 +29,7 @@ pub Problem is Shown {
         "rule {quoted(rule)} compares {quoted(field)} with a number, but it holds categories"
       :not_categories(rule, field) =>
         "rule {quoted(rule)} compares {quoted(field)} with categories, but it holds numbers"
+      :too_deep(rule) => "rule {quoted(rule)} is more than {max_levels.with_commas()} levels deep"
     }
   }
 }

@@ -53,6 +53,20 @@ pub fn Condition.is_met_by(self, record: Record) -> Bool {
   }
 }
 
+// Conditions are read by recursion, so a much deeper one would run out of stack.
+pub const max_levels = 100_000
+
+// It looks no deeper than `levels`, so it's safe on a condition of any depth.
+pub fn Condition.is_deeper_than(self, levels: Size) -> Bool {
+  claim result == not is_within(self, levels)
+
+  levels == 0 or match self {
+    :all_of(parts) | :any_of(parts) => parts.any(part => part.is_deeper_than(levels - 1))
+    :negated(inner) => inner.is_deeper_than(levels - 1)
+    else => false
+  }
+}
+
 // Whether the record has a value for this field that its domain allows.
 pub fn Field.accepts(self, record: Record) -> Bool {
   claim result == fits_field(record, self)
@@ -176,7 +190,9 @@ pub spec fn can_be_audited(fields: [Field], rules: [Rule]) -> Bool {
   are_well_formed(fields)
     and have_distinct_names(rules)
     and every rule in rules { suits(rule.when, fields) and suits(rule.then, fields) }
-    and every rule in rules { is_within(rule.when, 100_000) and is_within(rule.then, 100_000) }
+    and every rule in rules {
+      is_within(rule.when, 100_000) and is_within(rule.then, 100_000)
+    }
 }
 
 // It's at most this many levels deep. It takes one itself, and its parts are on the next.

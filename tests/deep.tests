@@ -4,7 +4,7 @@ import random
 import ruleaudit { Condition, Field, Rule, audit }
 
 const age = Field { name: "age", domain: :range(0, 120) }
-const too_deep = `rule "deep" has a condition that's more than 100,000 levels deep`
+const too_deep = `rule "deep" is more than 100,000 levels deep`
 
 fn adult_inside(wrappers: Size) -> Rule {
   var then = Condition.at_least("age", 18)

@@ -45,6 +45,7 @@ fn everything_about(name: Text) -> Text {
     :unknown_category(name, name, name),
     :not_a_range(name, name),
     :not_categories(name, name),
+    :too_deep(name),
   ]
 
   (reports.map(describe) + problems.map(problem => "{problem}")).join("\n")
