@@ -1,23 +1,30 @@
 # Notes
 
 ## Open questions about the spec
-- **Do rules "clash" if they only disagree about some records?** Today a clash means that no record is valid. If one rule makes everyone from 60 a senior and another makes everyone under 65 standard, then nobody aged 60 to 64 is valid, and the report just calls both rules necessary. The alternative is to report unreachable stretches of a range, as it does categories. That would also list deliberate ones, such as the ages below a minimum.
-- **Is a part of a condition a "condition that can never apply"?** Today only a rule's whole `when` is examined, so a dead branch of an `:any_of` isn't reported. The alternative takes a question for each part.
-- **Is a rule "necessary" if its only rival is suggested for removal?** Of two rules that say the same, one has to stay, but no record is rejected by it alone. So it isn't called necessary. It's a *stand-in*, and comes with a record that it alone rejects once the suggested rules are gone.
-- **Are there fractions, or missing values?** The spec doesn't say. A range holds whole numbers, so money is counted in cents, and a record has a value for every field.
-- **What if a rule names a category that its field doesn't have?** The rule set is refused. It may be a retired category, but it may be a typo, and then the audit would suggest removing a rule that matters.
+None.
 
 ## Rules that must always hold
 1. If I remove all the rules that are suggested for removal, exactly the same records are valid.
 2. A rule that's called necessary comes with a record, inside my domains, that it rejects and no other rule does.
-3. When I'm told that something is impossible (rules clash, a category is unreachable, a condition never applies, or a field can't have another value), it is, and the rules that are named are enough to make it so.
+3. When I'm told that something is impossible (rules clash, a category or a stretch of numbers is unreachable, a condition never applies, or a field can't have another value), it is, and the rules that are named are enough to make it so.
 4. A record that I'm shown as valid is valid.
-5. Running out of budget never looks like an answer. Each dead condition, unreachable category and forced field is either reported or listed as undecided, and nothing is undecided unless the budget ran out.
+5. Running out of budget never looks like an answer. Each dead condition, unreachable category, unreachable number and forced field is either reported or listed as undecided, and never both. Nothing is undecided unless the budget ran out.
 6. If my rules contradict each other, I'm told that or that it's undecided, and I'm not advised to remove rules on the grounds that nothing is valid anyway.
 7. A cause or a clash that's called minimal needs each of its rules.
 8. My rule set is only refused if it's malformed. A rule whose `when` or `then` is more than 100,000 levels deep is malformed, and is refused by name.
+9. If nothing is undecided, reordering a field's categories doesn't change which are unreachable, or which rules are removable.
 
 ## Other rules
+- Rules clash only if no record is valid. Rules that just shut out some values don't, and those values are reported as unreachable.
+- Only a rule's whole `when` is examined, so a dead branch of an `:any_of` isn't reported.
+- A rule that's only needed once its rivals are removed is a stand-in, and isn't called necessary.
+- Numbers are whole, and a record has a value for every field.
+- A rule that names a category that its field doesn't have is refused, since it may be a typo.
+- Every stretch of a range that no valid record has is reported, even a deliberate limit or the numbers beside a forced value. Stretches are listed by field, in the order given, and then ascending.
+- Reported stretches never overlap or touch. Neighbors are one stretch, even if different rules shut them out, and its cause is enough for all of it.
+- Undecided numbers that are neighbors are one question, which may touch a reported stretch.
+- Unreachable and undecided categories are listed by name, in their field's order.
+- With tens of thousands of codes, in any order, the default budget decides everything within 10 seconds for sets like these: 50 rules that each have their own codes, one rule that allows every other code, or six rules that each name thousands of scattered ones.
 - A rule that the earlier ones imply is removable, unless the budget leaves it undecided. So of rules that imply each other, the earlier one stays. But if the later one is undecided, that one stays, and the earlier one may be suggested for removal in its place.
 - The suggestion is one set of rules that can be removed together, and may not be the largest.
 - A cause names only rules that stay, so it's still true after the removals.
@@ -29,5 +36,5 @@
 - A rule may compare a field with a number outside its range. An `:all_of` with no parts is always met, and an empty `:any_of`, `:one_of` or `:between` never is.
 - An `:all_of` or `:any_of` with no parts is one level deep.
 - A number in an example record is the one nearest to 0 in its piece of the domain.
-- The budget goes to the verdicts first, and then to conditions, categories and forced fields. At most about half of the total goes to shortening causes and clashes.
+- The budget goes to the verdicts first, and then to conditions, categories, forced fields and, last, numbers. At most about half of the total goes to shortening causes and clashes.
 - A question may overrun its budget by one pass over the rules. Reading the rules, checking the answers and putting the report together aren't counted.
