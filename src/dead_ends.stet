@@ -107,7 +107,7 @@ pub fn find_unreachable(
 
     :categories(categories) = piece.field.domain else continue
     field = piece.field.name
-    match probe(edit examiner, kept, example, piece.inside) {
+    match probe(edit examiner, kept, example, piece.inside()) {
       :possible => {
         proof reaches_whole_piece(encoding, piece)
       }
@@ -177,7 +177,7 @@ pub fn find_forced(
     }
 
     field = piece.field.name
-    match probe(edit examiner, kept, example, piece.inside.opposite()) {
+    match probe(edit examiner, kept, example, piece.outside()) {
       :possible => {
         proof varies_across_pieces(encoding, piece, example)
       }

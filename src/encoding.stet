@@ -15,18 +15,23 @@ import ./space { Axis, Space }
 
 part proofs/encoding
 
-// A kind of record that can be searched for, in the user's terms and in the solver's.
-pub data Goal { condition: Condition, literal: Literal }
+// A kind of record that can be searched for, in the user's terms and in the solver's, where all of
+// the literals have to hold.
+pub data Goal { condition: Condition, literals: List<Literal> }
 
-pub fn Goal.opposite(self) -> Goal {
-  Goal { condition: :negated(@condition), literal: @literal.opposite() }
+// The records that a rule applies to, those that it rejects, and those that it doesn't.
+pub data RuleGoals { applies: Goal, rejects: Goal, accepts: Literal }
+
+// A field that's narrowed to one of its pieces. The literal is true of the records that fit it.
+pub data Piece { field: Field, example_rank: Int, literal: Literal }
+
+pub fn Piece.inside(self) -> Goal {
+  Goal { condition: @field.as_condition(), literals: [@literal] }
 }
 
-// The records that a rule applies to, and those that it rejects.
-pub data RuleGoals { applies: Goal, rejects: Goal }
-
-// A field that's narrowed to one of its pieces, and the records that fit it.
-pub data Piece { field: Field, example_rank: Int, inside: Goal }
+pub fn Piece.outside(self) -> Goal {
+  Goal { condition: :negated(@field.as_condition()), literals: [@literal.opposite()] }
+}
 
 pub type Encoding {
   pub readonly fields: List<Field>,
@@ -60,7 +65,7 @@ pub fn Encoding.new(fields: [Field], rules: [Rule]) -> Encoding fails Problem {
   prove space.fields() == fields
 
   var circuit = Circuit.new(), rule_goals = List<RuleGoals>()
-  anything = Goal { condition: :all_of([]), literal: circuit.all([]) }
+  anything = Goal { condition: :all_of([]), literals: [circuit.all([])] }
   for rule in rules { rule_goals.push(encode_rule(edit circuit, space, rule)) }
 
   spec undivided = circuit
@@ -90,13 +95,13 @@ fn encode_rule(edit circuit: Circuit, space: Space, rule: Rule) -> RuleGoals fai
   claim if succeeds { are_goals_of(circuit, space, result, rule) }
 
   breach = Condition.all_of([rule.when, :negated(rule.then)])
-  applies = Goal {
-    condition: rule.when,
-    literal: encode(edit circuit, space, rule.name, rule.when),
+  applies = encode(edit circuit, space, rule.name, rule.when)
+  rejects = encode(edit circuit, space, rule.name, breach)
+  RuleGoals {
+    applies: Goal { condition: rule.when, literals: [applies] },
+    rejects: Goal { condition: breach, literals: [rejects] },
+    accepts: rejects.opposite(),
   }
-
-  rejects = Goal { condition: breach, literal: encode(edit circuit, space, rule.name, breach) }
-  RuleGoals { applies, rejects }
 }
 
 // Returns the pieces that the circuit's cuts leave.
@@ -200,7 +205,7 @@ fn encode_piece(edit circuit: Circuit, space: Space, axis: Size, low: Int, high:
 
   // The value nearest to 0 is the easiest to read in an example.
   example_rank = 0.clamp(low, high)
-  Piece { field, example_rank, inside: Goal { condition: field.as_condition(), literal } }
+  Piece { field, example_rank, literal }
 }
 
 // Returns the position of every rule.
@@ -229,7 +234,7 @@ pub fn Encoding.clauses(self) -> List<Clause> {
 pub fn Encoding.record_for(self, values: [Bool]) -> Record {
   var ranks = List<Int>()
   for piece in @pieces {
-    literal = piece.inside.literal
+    literal = piece.literal
     if values[literal.variable] == literal.is_positive { ranks.push(piece.example_rank) }
   }
 
@@ -289,7 +294,7 @@ pub spec fn Encoding.implies(self, clauses: [Clause]) -> Bool {
 pub spec fn Encoding.knows(self, goal: Goal) -> Bool {
   every record: Record {
     if fits(record, @fields) {
-      @assignment_for(record).makes_true(goal.literal) == meets(record, goal.condition)
+      @assignment_for(record).makes_all_true(goal.literals) == meets(record, goal.condition)
     }
   }
 }
@@ -338,12 +343,13 @@ pub spec fn cover(pieces: [Piece], field: Field) -> Bool {
 }
 
 spec fn is_encoded(circuit: Circuit, space: Space, goal: Goal) -> Bool {
-  stands_for(circuit, space, goal.literal, goal.condition)
+  goal.literals is [literal] and stands_for(circuit, space, literal, goal.condition)
 }
 
 spec fn are_goals_of(circuit: Circuit, space: Space, goals: RuleGoals, rule: Rule) -> Bool {
   is_encoded(circuit, space, goals.applies)
     and is_encoded(circuit, space, goals.rejects)
+    and goals.accepts == goals.rejects.literals[0].opposite()
     and goals.applies.condition == rule.when
     and every record: Record {
       meets(record, goals.rejects.condition) != passes(record, rule)
@@ -351,9 +357,7 @@ spec fn are_goals_of(circuit: Circuit, space: Space, goals: RuleGoals, rule: Rul
 }
 
 spec fn is_piece(circuit: Circuit, space: Space, piece: Piece) -> Bool {
-  is_encoded(circuit, space, piece.inside) and every record: Record {
-    meets(record, piece.inside.condition) == fits_field(record, piece.field)
-  }
+  stands_for(circuit, space, piece.literal, piece.field.as_condition())
 }
 
 // The piece is on some axis, and no cut passes through it.

@@ -30,9 +30,9 @@ test "each domain is divided at the values that the rules mention" {
 test "a solution becomes a record, with the value nearest to 0 from each piece" {
   encoding = Encoding.new(fields, policy)
   var solver = Solver.new(encoding.variable_count(), encoding.clauses())
-  goals = [encoding.rule_goals[0].rejects, encoding.pieces[4].inside.opposite()]
+  goals = [encoding.rule_goals[0].rejects, encoding.pieces[4].outside()]
   :satisfied(values) =
-    solver.solve(goals.map(goal => goal.literal), 1000) else panic("it's possible")
+    solver.solve(goals.flat_map(goal => goal.literals), 1000) else panic("it's possible")
   expect encoding.record_for(values).values()
     == [Value.number(-101), Value.category("firm"), Value.number(3)]
 }

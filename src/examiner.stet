@@ -74,8 +74,8 @@ pub fn Examiner.ask(
   if max_steps <= 0 { return :undecided }
 
   // The goal comes last, so that a rule has the same position here as in `chosen`.
-  var assumptions = chosen.map(at => @encoding.rule_goals[at].rejects.literal.opposite())
-  assumptions.push(goal.literal)
+  var assumptions = chosen.map(at => @encoding.rule_goals[at].accepts)
+  assumptions.extend(goal.literals)
   outcome = @solver.solve(assumptions, max_steps)
   @spent += Size(@solver.steps_taken())
 

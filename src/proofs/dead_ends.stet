@@ -3,7 +3,7 @@ part of dead_ends
 // One valid record in a piece shows that all of its values are reachable.
 proof fn reaches_whole_piece(encoding: Encoding, piece: Piece) {
   require encoding.pieces.has(piece),
-    can_meet(encoding.fields, encoding.rules, piece.inside.condition)
+    can_meet(encoding.fields, encoding.rules, piece.field.as_condition())
   claim every value: Value {
     if piece.field.domain.has(value) {
       can_have(encoding.fields, encoding.rules, piece.field.name, value)
@@ -19,7 +19,7 @@ proof fn reaches_whole_piece(encoding: Encoding, piece: Piece) {
 // So a cause that's minimal for a piece is minimal for each of its categories.
 proof fn explains_each_category(encoding: Encoding, piece: Piece, cause: Cause, category: Text) {
   require encoding.pieces.has(piece), piece.field.domain.has(:category(category))
-  require cause.is_as_short_as_it_says(encoding.fields, encoding.rules, piece.inside.condition)
+  require cause.is_as_short_as_it_says(encoding.fields, encoding.rules, piece.field.as_condition())
 
   spec has_category = Condition.one_of(piece.field.name, [category])
   claim cause.is_as_short_as_it_says(encoding.fields, encoding.rules, has_category)
@@ -43,7 +43,7 @@ proof fn varies_within_piece(encoding: Encoding, piece: Piece, example: Record) 
 // Nor is it if another valid record is outside that piece.
 proof fn varies_across_pieces(encoding: Encoding, piece: Piece, example: Record) {
   require encoding.pieces.has(piece),
-    can_meet(encoding.fields, encoding.rules, piece.inside.opposite().condition)
+    can_meet(encoding.fields, encoding.rules, :negated(piece.field.as_condition()))
   require is_valid(example, encoding.fields, encoding.rules), fits_field(example, piece.field)
   claim can_vary(encoding.fields, encoding.rules, piece.field.name)
 
