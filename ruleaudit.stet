@@ -12,6 +12,7 @@ import ./src/problem
 import ./src/redundancy { judge_rules }
 import ./src/report
 import ./src/rules as language
+import ./src/stretches { find_stretches }
 import ./src/wording
 
 // What's audited.
@@ -33,6 +34,7 @@ pub type Findings = report.Findings
 pub type Verdict = report.Verdict
 pub type DeadCondition = report.DeadCondition
 pub type Unreachable = report.Unreachable
+pub type Stretch = report.Stretch
 pub type Forced = report.Forced
 pub type Question = report.Question
 pub type Cause = report.Cause
@@ -92,5 +94,14 @@ fn examine(edit auditor: Examiner, take example: Record) -> Findings {
   dead_conditions = find_dead_conditions(edit auditor, kept, example, edit undecided)
   unreachable = find_unreachable(edit auditor, kept, example, edit undecided)
   forced = find_forced(edit auditor, kept, example, edit undecided)
-  Findings { example, verdicts, dead_conditions, unreachable, forced, undecided }
+  unreachable_numbers = find_stretches(edit auditor, kept, example, edit undecided)
+  Findings {
+    example,
+    verdicts,
+    dead_conditions,
+    unreachable,
+    unreachable_numbers,
+    forced,
+    undecided,
+  }
 }

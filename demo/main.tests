@@ -7,6 +7,9 @@ const expected = """
     plan = student, because of "no invoices" + "students are invoiced"
     payment = invoice, because of "no invoices"
 
+  Unreachable numbers
+    age = 0 to 11, because of "minimum age"
+
   Forced fields
     payment = card, because of "no invoices"
 

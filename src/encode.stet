@@ -93,7 +93,7 @@ pub fn between(edit circuit: Circuit, space: Space, axis: Size, low: Int, high: 
 }
 
 // A cut is only made inside the domain, so that there are values on both sides of it.
-fn at_least(edit circuit: Circuit, space: Space, axis: Size, rank: Int) -> Literal {
+pub fn at_least(edit circuit: Circuit, space: Space, axis: Size, rank: Int) -> Literal {
   require axis < space.axes.size
   claim circuit.extends(old circuit) and spans(circuit, space, result, axis, rank, Int.max_value())
 
@@ -102,7 +102,7 @@ fn at_least(edit circuit: Circuit, space: Space, axis: Size, rank: Int) -> Liter
   circuit.cut(axis, rank)
 }
 
-fn above(edit circuit: Circuit, space: Space, axis: Size, rank: Int) -> Literal {
+pub fn above(edit circuit: Circuit, space: Space, axis: Size, rank: Int) -> Literal {
   require axis < space.axes.size
   claim circuit.extends(old circuit)
   claim spans(circuit, space, result, axis, rank + 1, Int.max_value())

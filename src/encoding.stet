@@ -2,11 +2,11 @@
 // rules mention. No rule can tell two values of one piece apart, so one stands for them all.
 
 import ./circuit { Circuit, moving_within_cuts }
-import ./encode { between, describes, encode, point_of, stands_for }
+import ./encode { above, at_least, between, describes, encode, point_of, stands_for }
 import ./logic { Assignment, Clause, Literal }
 import ./names { Names }
 import ./problem { Problem }
-import ./report { is_valid }
+import ./report { is_in_domain, is_valid }
 import ./rules {
   Condition, Field, Record, Rule, Value, can_be_audited, fits, fits_field, have_distinct_names,
   is_within, max_levels, meets, passes, suits,
@@ -22,15 +22,37 @@ pub data Goal { condition: Condition, literals: List<Literal> }
 // The records that a rule applies to, those that it rejects, and those that it doesn't.
 pub data RuleGoals { applies: Goal, rejects: Goal, accepts: Literal }
 
-// A field that's narrowed to one of its pieces. The literal is true of the records that fit it.
-pub data Piece { field: Field, example_rank: Int, literal: Literal }
+// A field that's narrowed to one of its pieces. The literals say where a record's value is.
+pub data Piece { field: Field, example_rank: Int, before: Literal, within: Literal, after: Literal }
 
 pub fn Piece.inside(self) -> Goal {
-  Goal { condition: @field.as_condition(), literals: [@literal] }
+  Goal { condition: @field.as_condition(), literals: [@within] }
 }
 
 pub fn Piece.outside(self) -> Goal {
-  Goal { condition: :negated(@field.as_condition()), literals: [@literal.opposite()] }
+  Goal { condition: :negated(@field.as_condition()), literals: [@within.opposite()] }
+}
+
+// The numbers of one or more neighboring pieces of a range, including both ends.
+pub data Span { field: Text, low: Int, high: Int, before: Literal, after: Literal }
+
+// Returns none for a piece that holds categories.
+pub fn Piece.span(self) -> Span? {
+  :range(low, high) = @field.domain else return none
+  Span { field: @field.name, low, high, before: @before, after: @after }
+}
+
+// Returns the two as one, if `next` starts right after this one ends.
+pub fn Span.joined(self, next: Span) -> Span? {
+  if next.field != @field or @high.checked_add(1) != next.low { return none }
+  Span { ..self, high: next.high, after: next.after }
+}
+
+pub fn Span.goal(self) -> Goal {
+  Goal {
+    condition: :between(@field, @low, @high),
+    literals: [@before.opposite(), @after.opposite()],
+  }
 }
 
 pub type Encoding {
@@ -201,11 +223,13 @@ fn encode_piece(edit circuit: Circuit, space: Space, axis: Size, low: Int, high:
   }
 
   field = space.axes[axis].narrowed(low, high)
-  literal = between(edit circuit, space, axis, low, high)
+  before = at_least(edit circuit, space, axis, low).opposite()
+  within = between(edit circuit, space, axis, low, high)
+  after = above(edit circuit, space, axis, high)
 
   // The value nearest to 0 is the easiest to read in an example.
   example_rank = 0.clamp(low, high)
-  Piece { field, example_rank, literal }
+  Piece { field, example_rank, before, within, after }
 }
 
 // Returns the position of every rule.
@@ -234,7 +258,7 @@ pub fn Encoding.clauses(self) -> List<Clause> {
 pub fn Encoding.record_for(self, values: [Bool]) -> Record {
   var ranks = List<Int>()
   for piece in @pieces {
-    literal = piece.literal
+    literal = piece.within
     if values[literal.variable] == literal.is_positive { ranks.push(piece.example_rank) }
   }
 
@@ -299,6 +323,15 @@ pub spec fn Encoding.knows(self, goal: Goal) -> Bool {
   }
 }
 
+// The span is part of its field's domain, and its literals mean what they say.
+pub spec fn Encoding.has_span(self, span: Span) -> Bool {
+  span.low <= span.high
+    and is_in_domain(@fields, span.field, :number(span.low))
+    and is_in_domain(@fields, span.field, :number(span.high))
+    and stands_for(@circuit, @space, span.before, :below(span.field, span.low))
+    and stands_for(@circuit, @space, span.after, :above(span.field, span.high))
+}
+
 pub spec fn Piece.is_part_of(self, field: Field) -> Bool {
   @field.name == field.name and @field.domain.is_well_formed() and every value: Value {
     if @field.domain.has(value) { field.domain.has(value) }
@@ -357,7 +390,11 @@ spec fn are_goals_of(circuit: Circuit, space: Space, goals: RuleGoals, rule: Rul
 }
 
 spec fn is_piece(circuit: Circuit, space: Space, piece: Piece) -> Bool {
-  stands_for(circuit, space, piece.literal, piece.field.as_condition())
+  stands_for(circuit, space, piece.within, piece.field.as_condition())
+    and if piece.field.domain is :range(low, high) {
+      stands_for(circuit, space, piece.before, :below(piece.field.name, low))
+        and stands_for(circuit, space, piece.after, :above(piece.field.name, high))
+    }
 }
 
 // The piece is on some axis, and no cut passes through it.

@@ -33,6 +33,7 @@ pub data Findings {
   verdicts: Map<Text, Verdict>,
   dead_conditions: List<DeadCondition>,
   unreachable: List<Unreachable>,
+  unreachable_numbers: List<Stretch>,
   forced: List<Forced>,
   // The questions that the budget left unfinished. If there are none, the lists above are complete.
   undecided: List<Question>,
@@ -56,6 +57,9 @@ pub data DeadCondition { rule: Text, cause: Cause }
 // No valid record has this category.
 pub data Unreachable { field: Text, category: Text, cause: Cause }
 
+// No valid record has a number from `low` to `high`, including both.
+pub data Stretch { field: Text, low: Int, high: Int, cause: Cause }
+
 // Every valid record has this value.
 pub data Forced { field: Text, value: Value, cause: Cause }
 
@@ -64,6 +68,7 @@ pub type Question =
   | can_apply(rule: Text)
   | is_reachable(field: Text, category: Text)
   | is_forced(field: Text)
+  | can_be_in(field: Text, low: Int, high: Int)  // This includes both ends.
 
 // The rules that make a finding true. With none, the fields' domains are enough.
 pub data Cause {
@@ -108,6 +113,7 @@ pub spec fn Findings.are_finished(self) -> Bool {
     and (every _, verdict in @verdicts { verdict.is_finished() })
     and (every dead in @dead_conditions { dead.cause.is_minimal })
     and (every lost in @unreachable { lost.cause.is_minimal })
+    and (every stretch in @unreachable_numbers { stretch.cause.is_minimal })
     and every forced in @forced { forced.cause.is_minimal }
 }
 
@@ -164,9 +170,11 @@ pub spec fn Findings.are_true_of(self, fields: [Field], rules: [Rule]) -> Bool {
     and have_verdicts(fields, rules, @verdicts)
     and (every dead in @dead_conditions { dead.is_true_of(fields, rules) })
     and (every lost in @unreachable { lost.is_true_of(fields, rules) })
+    and (every stretch in @unreachable_numbers { stretch.is_true_of(fields, rules) })
     and (every forced in @forced { forced.is_true_of(fields, rules) })
     and (every dead in @dead_conditions { all_stay(rules, @verdicts, dead.cause.rules) })
     and (every lost in @unreachable { all_stay(rules, @verdicts, lost.cause.rules) })
+    and (every stretch in @unreachable_numbers { all_stay(rules, @verdicts, stretch.cause.rules) })
     and every forced in @forced { all_stay(rules, @verdicts, forced.cause.rules) }
 }
 
@@ -180,6 +188,9 @@ pub spec fn Findings.leave_nothing_out(self, fields: [Field], rules: [Rule]) -> 
     })
     and (every field in fields {
       covers_categories(fields, rules, field, @unreachable, @undecided)
+    })
+    and (every field in fields {
+      covers_numbers(fields, rules, field, @unreachable_numbers, @undecided)
     })
     and every field in fields { covers_field(fields, rules, field.name, @forced, @undecided) }
 }
@@ -211,6 +222,24 @@ pub spec fn covers_categories(
   }
 }
 
+pub spec fn covers_numbers(
+  fields: [Field],
+  rules: [Rule],
+  field: Field,
+  found: [Stretch],
+  undecided: [Question],
+) -> Bool {
+  every value: Value {
+    if field.domain.has(value) and value is :number(number) {
+      can_have(fields, rules, field.name, value)
+        or (any lost in found { lost.field == field.name and lost.low <= number <= lost.high })
+        or any question in undecided {
+          question is :can_be_in(name, low, high) and name == field.name and low <= number <= high
+        }
+    }
+  }
+}
+
 pub spec fn covers_field(
   fields: [Field],
   rules: [Rule],
@@ -239,6 +268,14 @@ pub spec fn Unreachable.is_true_of(self, fields: [Field], rules: [Rule]) -> Bool
         record.get(@field) != :category(@category)
       }
     }
+}
+
+pub spec fn Stretch.is_true_of(self, fields: [Field], rules: [Rule]) -> Bool {
+  @low <= @high
+    and is_in_domain(fields, @field, :number(@low))
+    and is_in_domain(fields, @field, :number(@high))
+    and rule_out(fields, rules, @cause.rules, :between(@field, @low, @high))
+    and @cause.is_as_short_as_it_says(fields, rules, :between(@field, @low, @high))
 }
 
 pub spec fn Forced.is_true_of(self, fields: [Field], rules: [Rule]) -> Bool {

@@ -40,13 +40,18 @@ fn describe_findings(findings: Findings) -> Text {
     }
   }
 
-  unreachable =
-    findings.unreachable.map(lost => finding_text(lost.field, :category(lost.category), lost.cause))
-  forced = findings.forced.map(each => finding_text(each.field, each.value, each.cause))
+  unreachable = findings.unreachable.map(
+    lost => finding_text(lost.field, quoted_if_needed(lost.category), lost.cause)
+  )
+  stretches = findings.unreachable_numbers.map(
+    lost => finding_text(lost.field, numbers_text(lost.low, lost.high), lost.cause)
+  )
+  forced = findings.forced.map(each => finding_text(each.field, value_text(each.value), each.cause))
   dead = findings.dead_conditions.map(each => "{quoted(each.rule)}, {because(each.cause)}")
 
   "A valid record: {record_text(findings.example)}\n"
     + section("Unreachable categories", unreachable)
+    + section("Unreachable numbers", stretches)
     + section("Forced fields", forced)
     + section("Conditions that no valid record meets", dead)
     + section("Removable rules", removable)
@@ -59,8 +64,8 @@ fn section(heading: Str, lines: [Text]) -> Text {
   if lines.is_empty() { "" } else { "\n{heading}\n  {lines.join("\n  ")}\n" }
 }
 
-fn finding_text(field: Str, value: Value, cause: Cause) -> Text {
-  "{quoted_if_needed(field)} = {value_text(value)}, {because(cause)}"
+fn finding_text(field: Str, values: Str, cause: Cause) -> Text {
+  "{quoted_if_needed(field)} = {values}, {because(cause)}"
 }
 
 fn question_text(question: Question) -> Text {
@@ -70,6 +75,8 @@ fn question_text(question: Question) -> Text {
     :is_reachable(field, category) =>
       "whether {quoted_if_needed(field)} can be {quoted_if_needed(category)}"
     :is_forced(field) => "whether {quoted_if_needed(field)} is forced"
+    :can_be_in(field, low, high) =>
+      "whether {quoted_if_needed(field)} can be {numbers_text(low, high)}"
   }
 }
 
@@ -93,4 +100,8 @@ fn value_text(value: Value) -> Text {
     :number(number) => "{number}"
     :category(name) => quoted_if_needed(name)
   }
+}
+
+fn numbers_text(low: Int, high: Int) -> Text {
+  if low == high { "{low}" } else { "{low} to {high}" }
 }

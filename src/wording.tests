@@ -27,8 +27,16 @@ test "every undecided question is listed, and an empty section isn't" {
     verdicts: Map.of_pairs([("old", Verdict.undecided)]),
     dead_conditions: [],
     unreachable: [],
+    unreachable_numbers: [],
     forced: [],
-    undecided: [:is_necessary("old"), :can_apply("old"), :is_reachable("a", "b"), :is_forced("a")],
+    undecided: [
+      :is_necessary("old"),
+      :can_apply("old"),
+      :is_reachable("a", "b"),
+      :is_forced("a"),
+      :can_be_in("age", 60, 64),
+      :can_be_in("age", 70, 70),
+    ],
   }
 
   expect describe(:consistent(findings)).lines() == [
@@ -39,6 +47,8 @@ test "every undecided question is listed, and an empty section isn't" {
     `  whether a valid record can meet the condition of "old"`,
     `  whether a can be b`,
     `  whether a is forced`,
+    `  whether age can be 60 to 64`,
+    `  whether age can be 70`,
   ]
 }
 

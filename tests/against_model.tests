@@ -35,6 +35,7 @@ test "a description has a line for each verdict, finding and undecided question"
   answered = findings.verdicts.count((_, verdict) => verdict is not :undecided)
     + findings.dead_conditions.size
     + findings.unreachable.size
+    + findings.unreachable_numbers.size
     + findings.forced.size
   expect lines.count(line => line.starts_with("  ")) == answered + findings.undecided.size
   expect lines.count(line => line.starts_with("  whether ")) == findings.undecided.size
@@ -96,6 +97,10 @@ fn expect_only_open_questions(sample: Sample, findings: Findings) {
         and findings.unreachable.all(lost => (lost.field, lost.category) != (field, category))
       :is_forced(field) =>
         findings.example.has(field) and findings.forced.all(forced => forced.field != field)
+      :can_be_in(field, low, high) => sample.has_numbers(field, low, high)
+        and findings.unreachable_numbers.all(
+          lost => lost.field != field or lost.high < low or high < lost.low
+        )
     }
   }
 }
@@ -231,9 +236,11 @@ test "the budget can run out at every kind of question" {
     "undecided category",
     "undecided condition",
     "undecided field",
+    "undecided numbers",
     "undecided rest",
     "undecided rule",
     "unreachable",
+    "unreachable numbers",
   ]
 }
 
@@ -250,6 +257,7 @@ fn kinds_in(report: Report) -> List<Text> {
     :consistent(findings) => {
       if not findings.dead_conditions.is_empty() { kinds.push("dead condition") }
       if not findings.unreachable.is_empty() { kinds.push("unreachable") }
+      if not findings.unreachable_numbers.is_empty() { kinds.push("unreachable numbers") }
       if not findings.forced.is_empty() { kinds.push("forced") }
       for _, verdict in findings.verdicts {
         match verdict {
@@ -266,6 +274,7 @@ fn kinds_in(report: Report) -> List<Text> {
           :can_apply(_) => "undecided condition"
           :is_reachable(_, _) => "undecided category"
           :is_forced(_) => "undecided field"
+          :can_be_in(_, _, _) => "undecided numbers"
         })
       }
     }

@@ -25,6 +25,7 @@ fn refusal(rules: [Rule]) -> Text {
 test "a rule that's as deep as the limit is audited" {
   :consistent(findings) = audit([age], [adult_inside(99_999)]) else panic("adults are valid")
   expect findings.verdicts["deep"] is :necessary(_)
+  expect findings.unreachable_numbers.map(lost => (lost.low, lost.high)) == [(0, 17)]
 }
 
 test "a deeper rule is refused by name" {

@@ -74,6 +74,12 @@ fn number(record: Record, field: Str) -> Int {
 
 pub fn Sample.names(self) -> List<Text> { @rules.map(rule => rule.name) }
 
+// Whether these are the ends of some of a field's numbers.
+pub fn Sample.has_numbers(self, name: Str, low: Int, high: Int) -> Bool {
+  field = @fields.first_where(each => each.name == name) else return false
+  field.domain is :range(least, most) and least <= low <= high <= most
+}
+
 // Returns those of the named rules that reject a record.
 pub fn Sample.rejecting(self, names: [Text], record: Record) -> List<Text> {
   @rules.filter_map(rule => {

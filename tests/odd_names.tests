@@ -1,8 +1,8 @@
 // Whatever a name holds, a reader can tell where it starts and ends, and exactly what it is.
 
 import ruleaudit {
-  Cause, Clash, Contradiction, DeadCondition, Findings, Forced, Problem, Report, Unreachable, Value,
-  Verdict, describe,
+  Cause, Clash, Contradiction, DeadCondition, Findings, Forced, Problem, Report, Stretch,
+  Unreachable, Value, Verdict, describe,
 }
 
 const unseen = "\n\r\t\u{1b}\u{85}\u{a0}\u{200b}\u{2028}\u{202e}\u{3164}\u{feff}"
@@ -29,8 +29,15 @@ fn everything_about(name: Text) -> Text {
     verdicts: Map.of_pairs([(name, verdict)]),
     dead_conditions: [DeadCondition { rule: name, cause }],
     unreachable: [Unreachable { field: name, category: name, cause }],
+    unreachable_numbers: [Stretch { field: name, low: 1, high: 2, cause }],
     forced: [Forced { field: name, value: :category(name), cause }],
-    undecided: [:is_necessary(name), :can_apply(name), :is_reachable(name, name), :is_forced(name)],
+    undecided: [
+      :is_necessary(name),
+      :can_apply(name),
+      :is_reachable(name, name),
+      :is_forced(name),
+      :can_be_in(name, 1, 2),
+    ],
   }))
 
   clash = Clash { rules: [name, name], is_minimal: true, near_misses: [record, record] }

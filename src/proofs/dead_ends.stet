@@ -1,7 +1,7 @@
 part of dead_ends
 
 // One valid record in a piece shows that all of its values are reachable.
-proof fn reaches_whole_piece(encoding: Encoding, piece: Piece) {
+pub proof fn reaches_whole_piece(encoding: Encoding, piece: Piece) {
   require encoding.pieces.has(piece),
     can_meet(encoding.fields, encoding.rules, piece.field.as_condition())
   claim every value: Value {
