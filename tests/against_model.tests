@@ -1,6 +1,8 @@
 // Checks whole reports against the model: nothing in one is false, and nothing true is missing.
 
-import ruleaudit { Budget, Cause, Record, Report, Value, Contradiction, Findings, audit, describe }
+import ruleaudit {
+  Budget, Cause, Condition, Record, Report, Value, Contradiction, Findings, audit, describe,
+}
 import ./model { Sample, holds, random_sample, wide_sample, without }
 
 test "with an ample budget, every question is answered" {
@@ -78,7 +80,9 @@ fn expect_right_findings(sample: Sample, findings: Findings, is_ample: Bool) {
   expect findings.undecided.is_empty() or not is_ample
   expect_right_verdicts(sample, findings, is_ample)
   expect_right_dead_ends(sample, findings, is_ample)
+  expect_right_stretches(sample, findings, is_ample)
   expect_nothing_missing(sample, findings)
+  expect_no_number_missing(sample, findings)
   expect_only_open_questions(sample, findings)
   expect_earlier_rules_stay(sample, findings)
 }
@@ -136,6 +140,53 @@ fn expect_right_dead_ends(sample: Sample, findings: Findings, is_ample: Bool) {
       is_ample,
       record => record[forced.field] != forced.value,
     )
+  }
+}
+
+fn expect_right_stretches(sample: Sample, findings: Findings, is_ample: Bool) {
+  kept = findings.kept(sample.rules).map(rule => rule.name)
+  for lost in findings.unreachable_numbers {
+    expect sample.has_numbers(lost.field, lost.low, lost.high)
+    inside = Condition.between(lost.field, lost.low, lost.high)
+    expect_right_cause(sample, lost.cause, kept, is_ample, record => holds(inside, record))
+  }
+
+  expect_in_order_and_apart(sample, reported_numbers(findings))
+  expect_in_order_and_apart(sample, undecided_numbers(findings))
+}
+
+data Numbers { field: Text, low: Int, high: Int }
+
+fn reported_numbers(findings: Findings) -> List<Numbers> {
+  findings.unreachable_numbers.map(lost => Numbers {
+    field: lost.field,
+    low: lost.low,
+    high: lost.high,
+  })
+}
+
+fn undecided_numbers(findings: Findings) -> List<Numbers> {
+  findings.undecided.filter_map(question => {
+    if question is :can_be_in(field, low, high) { some(Numbers { field, low, high }) } else { none }
+  })
+}
+
+fn expect_in_order_and_apart(sample: Sample, listed: [Numbers]) {
+  expect listed == sample.fields.flat_map(field => listed.filter(each => each.field == field.name))
+  for at in 1..listed.size {
+    expect listed[at - 1].field != listed[at].field or listed[at - 1].high + 1 < listed[at].low
+  }
+}
+
+fn expect_no_number_missing(sample: Sample, findings: Findings) {
+  valid = sample.passing(sample.names())
+  listed = reported_numbers(findings) + undecided_numbers(findings)
+  for field in sample.fields {
+    for value in sample.values_of(field) {
+      if value is :number(n) and valid.all(record => record[field.name] != value) {
+        expect listed.count(each => each.field == field.name and each.low <= n <= each.high) == 1
+      }
+    }
   }
 }
 

@@ -8,7 +8,7 @@ pub data Sample { fields: List<Field>, rules: List<Rule> }
 
 // A range that's too wide to try in full is tried at its ends, at 0, and on and beside each number
 // that a rule compares it with. No comparison changes its answer between two of those.
-fn Sample.values_of(self, field: Field) -> List<Value> {
+pub fn Sample.values_of(self, field: Field) -> List<Value> {
   match field.domain {
     :range(low, high) if i128(high) - low < 10 =>
       List.filled_by(high - low + 1, at => Value.number(low + at))
