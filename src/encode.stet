@@ -67,19 +67,66 @@ fn one_of(edit circuit: Circuit, space: Space, rule: Str, field: Text, names: Li
   axis = space.find(field) else fail :unknown_field(rule, field)
   if space.axes[axis].field.domain is not :categories(_) { fail :not_categories(rule, field) }
 
-  var choices = List<Literal>()
+  var ranks = List<Size>()
   for done, name in names {
-    invariant circuit.extends(old circuit) and choices.size == done
-    invariant every each in names[..done] { space.axes[axis].categories.list.has(each) }
-    invariant every at, choice in choices {
-      stands_for(circuit, space, choice, :one_of(field, [names[at]]))
-    }
+    invariant ranks.size == done
+    invariant every at, rank in ranks { space.axes[axis].categories.position(names[at]) == rank }
 
     rank = space.axes[axis].categories.position(name) else fail :unknown_category(rule, field, name)
-    choices.push(between(edit circuit, space, axis, rank, rank))
+    ranks.push(rank)
+  }
+
+  among(edit circuit, space, axis, ranks)
+}
+
+// Neighboring ranks are tested together, so that the axis isn't cut between them.
+fn among(edit circuit: Circuit, space: Space, axis: Size, ranks: [Size]) -> Literal {
+  require axis < space.axes.size
+  claim circuit.extends(old circuit) and circuit.has(result)
+  claim every record: Record {
+    every assignment: Assignment {
+      if describes(circuit, space, assignment, record) {
+        assignment.makes_true(result)
+          == any rank in ranks { rank == space.axes[axis].rank_in(record) }
+      }
+    }
+  }
+
+  intervals = intervals_of(ranks)
+  var choices = List<Literal>()
+  for done, interval in intervals {
+    invariant circuit.extends(old circuit) and choices.size == done
+    invariant every at, choice in choices {
+      spans(circuit, space, choice, axis, intervals[at].low, intervals[at].high)
+    }
+
+    choices.push(between(edit circuit, space, axis, interval.low, interval.high))
   }
 
   circuit.any(choices)
+}
+
+data Interval { low: Size, high: Size }
+
+fn intervals_of(ranks: [Size]) -> List<Interval> {
+  claim every rank: Size { is_in_any(result, rank) == ranks.has(rank) }
+
+  sorted = ranks.sorted()
+  var intervals = List<Interval>()
+  for done, rank in sorted {
+    invariant every each: Size { is_in_any(intervals, each) == sorted[..done].has(each) }
+    invariant if intervals.last() is some(last) {
+      done > 0 and last.low <= last.high == sorted[done - 1]
+    }
+
+    if edit intervals.last() is some(last) and rank <= last.high + 1 {
+      last.high = rank
+    } else {
+      intervals.push(Interval { low: rank, high: rank })
+    }
+  }
+
+  intervals
 }
 
 // Returns a literal for the ranks from `low` to `high` on an axis, including both.
@@ -112,6 +159,10 @@ pub fn above(edit circuit: Circuit, space: Space, axis: Size, rank: Int) -> Lite
 }
 
 // The claims above are written in terms of these definitions, which are never compiled.
+
+spec fn is_in_any(intervals: [Interval], rank: Int) -> Bool {
+  any interval in intervals { interval.low <= rank <= interval.high }
+}
 
 pub spec fn point_of(space: Space, record: Record) -> Point {
   Point { ranks: space.axes.map(axis => axis.rank_in(record)) }

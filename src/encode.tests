@@ -22,6 +22,11 @@ test "an axis is cut just below the first value that's on the other side" {
   expect cuts_for(:one_of("status", ["married"])) == [1, 2]
 }
 
+test "a list makes no cut between neighbors, whatever its order or repeats" {
+  expect cuts_for(:one_of("status", ["married", "single", "married"])) == [2]
+  expect cuts_for(:one_of("status", ["widowed", "single"])) == [1, 2]
+}
+
 test "a value at the edge of a domain, or outside it, makes no cut" {
   expect cuts_for(:between("age", 0, 120)).is_empty()
   expect cuts_for(:equals("age", each(-1, 121, Int.min_value(), Int.max_value()))).is_empty()
