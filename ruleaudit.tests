@@ -200,7 +200,7 @@ test "the original only goes in place of its repeat if the repeat is undecided" 
       when: :one_of("x", ["c", "d"]),
       then: :negated(:one_of("x", ["a", "b", "d"])),
     },
-    Rule { name: "other", when: :one_of("x", ["a", "b", "c"]), then: :one_of("x", ["b", "d"]) },
+    Rule { name: "other", when: :one_of("x", ["a", "b", "c"]), then: :one_of("x", ["b", "c"]) },
     Rule {
       name: "repeat",
       when: :one_of("x", ["b", "d"]),

@@ -37,7 +37,7 @@ const expected = """
   Clash of "no invoices" + "students are invoiced" + "students only"
     of these, only "no invoices" rejects \{age: 12, plan: student, payment: invoice}
     of these, only "students are invoiced" rejects \{age: 12, plan: student, payment: card}
-    of these, only "students only" rejects \{age: 12, plan: standard, payment: card}
+    of these, only "students only" rejects \{age: 12, plan: senior, payment: card}
 
   The other rules accept \{age: 12, plan: junior, payment: card}
   """

@@ -11,6 +11,7 @@ import ./report {
   covers_categories, covers_condition, covers_field, is_valid, rule_out,
 }
 import ./rules { Condition, Field, Record, Value, fits_field }
+import ./space { Space }
 
 part proofs/dead_ends
 
@@ -89,16 +90,16 @@ pub fn find_unreachable(
   }
 
   spec encoding = examiner.encoding
-  var found = List<Unreachable>()
+  var found = List<Unreachable>(), unsettled = List<Question>()
   for at, piece in copy examiner.encoding.pieces {
-    invariant identical(examiner.encoding, encoding) and (old undecided).is_prefix_of(undecided)
+    invariant identical(examiner.encoding, encoding)
     invariant every done in encoding.pieces[..at] {
-      covers_categories(encoding.fields, encoding.rules, done.field, found, undecided)
+      covers_categories(encoding.fields, encoding.rules, done.field, found, unsettled)
     }
 
     invariant if examiner.has_plenty() {
       (old examiner).has_plenty()
-        and undecided == old undecided
+        and unsettled.is_empty()
         and every lost in found { lost.cause.is_minimal }
     }
 
@@ -120,11 +121,24 @@ pub fn find_unreachable(
 
         found.append(categories.map(category => Unreachable { field, category, cause }))
       }
-      :undecided => undecided.append(categories.map(category => :is_reachable(field, category)))
+      :undecided => unsettled.append(categories.map(category => :is_reachable(field, category)))
     }
   }
 
+  sort_as_listed(examiner.encoding.space, edit found, edit unsettled)
+  undecided.append(unsettled)
   found
+}
+
+// A piece gathers categories from all over its field's list.
+fn sort_as_listed(space: Space, edit found: List<Unreachable>, edit questions: List<Question>) {
+  claim is_permutation(found, old found) and is_permutation(questions, old questions)
+
+  found.sort_by(lost => space.listed_at(lost.field, lost.category))
+  questions.sort_by(question => {
+    :is_reachable(field, category) = question else panic("these are about categories")
+    space.listed_at(field, category)
+  })
 }
 
 // A field can only be forced to the value that the example has, and only if that value is a piece

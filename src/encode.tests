@@ -1,11 +1,15 @@
+import ./mentions { Mentions }
 import ./rules { Field }
 
 fn people() -> Space {
-  Space.new([
-    Field { name: "age", domain: :range(0, 120) },
-    Field { name: "status", domain: :categories(["single", "married", "widowed"]) },
-    Field { name: "any", domain: :range(Int.min_value(), Int.max_value()) },
-  ])
+  Space.new(
+    [
+      Field { name: "age", domain: :range(0, 120) },
+      Field { name: "status", domain: :categories(["single", "married", "widowed"]) },
+      Field { name: "any", domain: :range(Int.min_value(), Int.max_value()) },
+    ],
+    Mentions.new([]),
+  )
 }
 
 fn cuts_for(condition: Condition) -> List<Int> {

@@ -4,6 +4,7 @@
 import ./circuit { Circuit, moving_within_cuts }
 import ./encode { above, at_least, between, describes, encode, point_of, stands_for }
 import ./logic { Assignment, Clause, Literal }
+import ./mentions { Mentions }
 import ./names { Names }
 import ./problem { Problem }
 import ./report { is_in_domain, is_valid }
@@ -60,8 +61,8 @@ pub type Encoding {
   pub readonly rules: List<Rule>,
   pub readonly anything: Goal,
   pub readonly rule_goals: List<RuleGoals>,
-  pub readonly pieces: List<Piece>,  // In order of field, and then of value.
-  space: Space,
+  pub readonly pieces: List<Piece>,  // In order of field, and then of rank.
+  pub readonly space: Space,
   circuit: Circuit,
 }
   claim every record: Record { @space.has(record) == fits(record, @fields) }
@@ -81,7 +82,7 @@ pub fn Encoding.new(fields: [Field], rules: [Rule]) -> Encoding fails Problem {
   claim if succeeds { result.fields == fields and result.rules == rules }
 
   check_depth(rules)  // This comes before anything else reads a condition.
-  space = Space.new(fields)
+  space = Space.new(fields, Mentions.new(rules))
   names = Names.new(rules.map(rule => rule.name)) catch e { fail :repeated_rule(e.name) }
   prove every at, rule in rules { names.position(rule.name) == at }
   prove space.fields() == fields

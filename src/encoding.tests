@@ -18,9 +18,8 @@ test "each domain is divided at the values that the rules mention" {
     :range(-100, 249),
     :range(250, 250),
     :range(251, 500),
-    :categories(["free"]),
+    :categories(["free", "firm", "school"]),
     :categories(["team"]),
-    :categories(["firm", "school"]),
     :range(3, 9),
   ]
 
@@ -30,11 +29,11 @@ test "each domain is divided at the values that the rules mention" {
 test "a solution becomes a record, with the value nearest to 0 from each piece" {
   encoding = Encoding.new(fields, policy)
   var solver = Solver.new(encoding.variable_count(), encoding.clauses())
-  goals = [encoding.rule_goals[0].rejects, encoding.pieces[4].outside()]
+  goals = [encoding.rule_goals[0].rejects, encoding.pieces[5].outside()]
   :satisfied(values) =
     solver.solve(goals.flat_map(goal => goal.literals), 1000) else panic("it's possible")
   expect encoding.record_for(values).values()
-    == [Value.number(-101), Value.category("firm"), Value.number(3)]
+    == [Value.number(-101), Value.category("free"), Value.number(3)]
 }
 
 expect Encoding.new(fields, policy + [policy[0]]) fails :repeated_rule("debt")

@@ -1,7 +1,8 @@
 // Lays each field's values out along a line of whole numbers, so that the search can treat ranges
 // and categories alike. A value's place on that line is its rank: a number is its own rank, and a
-// category's is its position in the field's list.
+// category's is its position once the field's list is grouped, as in mentions.stet.
 
+import ./mentions { Mentions }
 import ./names { Names }
 import ./problem { Problem }
 import ./rules { Field, Record, Value, are_well_formed, fits, fits_field }
@@ -11,15 +12,18 @@ pub type Axis {
   pub readonly field: Field,
   pub readonly low: Int,
   pub readonly high: Int,
-  pub readonly categories: Names,
+  pub readonly categories: Names,  // In order of rank.
+  listed: Names,                   // In the field's own order.
 }
   claim @low <= @high
   claim match @field.domain {
     :range(low, high) => @low == low and @high == high
-    :categories(list) => @low == 0 and @high == list.size - 1 and @categories.list == list
+    :categories(list) => @low == 0
+      and @high == @categories.list.size - 1
+      and every name: Text { @categories.list.has(name) == list.has(name) }
   }
 
-fn Axis.new(field: Field) -> Axis fails Problem {
+fn Axis.new(field: Field, mentions: Mentions) -> Axis fails Problem {
   claim succeeds == field.domain.is_well_formed()
   claim if succeeds { result.field == field }
 
@@ -29,8 +33,12 @@ fn Axis.new(field: Field) -> Axis fails Problem {
   }
 
   if low > high { fail :empty_domain(field.name) }
-  categories = Names.new(list) catch e { fail :repeated_category(field.name, e.name) }
-  Axis { field, low, high, categories }
+  listed = Names.new(list) catch e { fail :repeated_category(field.name, e.name) }
+  categories = Names.new(mentions.grouped(field.name, listed.list)) catch _ {
+    panic("grouping repeats no category")
+  }
+
+  Axis { field, low, high, categories, listed }
 }
 
 pub fn Axis.value_at(self, rank: Int) -> Value {
@@ -43,7 +51,7 @@ pub fn Axis.value_at(self, rank: Int) -> Value {
 
   match @field.domain {
     :range(_, _) => :number(rank)
-    :categories(list) => :category(list[rank])
+    :categories(_) => :category(@categories.list[rank])
   }
 }
 
@@ -63,7 +71,7 @@ pub fn Axis.narrowed(self, low: Int, high: Int) -> Field {
 
   match @field.domain {
     :range(_, _) => Field { ..@field, domain: :range(low, high) }
-    :categories(list) => Field { ..@field, domain: :categories(list[low..high + 1]) }
+    :categories(_) => Field { ..@field, domain: :categories(@categories.list[low..high + 1]) }
   }
 }
 
@@ -87,7 +95,7 @@ pub type Space { pub readonly axes: List<Axis>, names: Names }
   claim @names.list.size == @axes.size
   claim every at, axis in @axes { @names.list[at] == axis.field.name }
 
-pub fn Space.new(fields: [Field]) -> Space fails Problem {
+pub fn Space.new(fields: [Field], mentions: Mentions) -> Space fails Problem {
   claim succeeds == are_well_formed(fields)
   claim if succeeds {
     every record: Record { result.has(record) == fits(record, fields) }
@@ -101,7 +109,7 @@ pub fn Space.new(fields: [Field]) -> Space fails Problem {
   for at, field in fields {
     invariant axes.size == at and every done, axis in axes { axis.field == fields[done] }
 
-    axes.push(Axis.new(field))
+    axes.push(Axis.new(field, mentions))
   }
 
   Space { axes, names }
@@ -115,6 +123,12 @@ pub fn Space.find(self, field: Str) -> Size? {
   }
 
   @names.position(field)
+}
+
+// Returns a key that sorts categories as they were given, by field and then within it.
+pub fn Space.listed_at(self, field: Str, category: Str) -> (Size, Size) {
+  axis = @find(field) else panic("the field exists")
+  (axis, @axes[axis].listed.position(category) else panic("the field has this category"))
 }
 
 // Returns the record that has the given rank on each axis.

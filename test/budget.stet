@@ -15,6 +15,8 @@ fn main() {
     repeats(40_000),
     clashing(40_000),
     allowlist(40_000),
+    crossing_lists(15),
+    allowed_numbers(20_000),
     one_of_many(40_000),
   ]
   for set in sets {
@@ -79,6 +81,27 @@ fn allowlist(count: Size) -> RuleSet {
   fields = [Field { name: "code", domain: :categories(List.filled_by(count, at => "{at}")) }]
   then = Condition.one_of("code", List.filled_by(count / 2, at => "{2 * at}"))
   RuleSet { title: "{count} categories", fields, rules: [Rule { name: "even", then }] }
+}
+
+// Each rule names the codes that have one bit set, so no two codes are in the same lists.
+fn crossing_lists(count: Size) -> RuleSet {
+  codes = List.filled_by(1 << count, code => code)
+  var fields: List<Field> = [
+    Field { name: "code", domain: :categories(codes.map(code => "{code}")) },
+  ]
+  fields.append(List.filled_by(count, bit => Field { name: "{bit}", domain: :range(0, 1) }))
+  rules = List.filled_by(count, bit => Rule {
+    name: "{bit}",
+    when: :one_of("code", codes.filter(code => (code >> bit) & 1 == 1).map(code => "{code}")),
+    then: :equals("{bit}", 1),
+  })
+
+  RuleSet { title: "{count} crossing lists", fields, rules }
+}
+
+fn allowed_numbers(count: Size) -> RuleSet {
+  then = Condition.any_of(List.filled_by(count, at => :equals("id", 2 * at)))
+  RuleSet { title: "{count} stretches", fields: [id], rules: [Rule { name: "even", then }] }
 }
 
 fn one_of_many(count: Size) -> RuleSet {
