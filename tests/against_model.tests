@@ -1,9 +1,11 @@
 // Checks whole reports against the model: nothing in one is false, and nothing true is missing.
 
+import random
 import ruleaudit {
-  Budget, Cause, Condition, Record, Report, Value, Contradiction, Findings, audit, describe,
+  Budget, Cause, Condition, Question, Record, Report, Value, Contradiction, Findings, audit,
+  describe,
 }
-import ./model { Sample, holds, random_sample, wide_sample, without }
+import ./model { Sample, coded_sample, holds, random_sample, wide_sample, without }
 
 test "with an ample budget, every question is answered" {
   sample = random_sample(u64(each(0..400)))
@@ -25,6 +27,26 @@ test "wide ranges get the same care as narrow ones" {
   sample = wide_sample(u64(seed))
   expect_right_report(sample, Budget {}, is_ample: true)
   expect_right_report(sample, Budget { total: Size(20 * seed) }, is_ample: false)
+}
+
+test "codes that are asked about together each get the right answer" {
+  seed = each(0..100)
+  sample = coded_sample(u64(seed))
+  expect_right_report(sample, Budget {}, is_ample: true)
+  expect_right_report(sample, Budget { total: Size(150 * seed) }, is_ample: false)
+}
+
+test "the order of categories doesn't change what's unreachable or removable" (seed: u64) {
+  sample = coded_sample(seed)
+  var rng = random.new(seed), shuffled = copy sample.fields
+  for edit field in shuffled {
+    if edit field.domain is :categories(categories) { rng.shuffle(edit categories) }
+  }
+
+  :consistent(one) = audit(sample.fields, sample.rules) else return
+  :consistent(other) = audit(shuffled, sample.rules) else panic("the same records are valid")
+  expect one.kept(sample.rules) == other.kept(sample.rules)
+  expect Set.of(reported_categories(one)) == Set.of(reported_categories(other))
 }
 
 test "a description has a line for each verdict, finding and undecided question" {
@@ -80,6 +102,7 @@ fn expect_right_findings(sample: Sample, findings: Findings, is_ample: Bool) {
   expect findings.undecided.is_empty() or not is_ample
   expect_right_verdicts(sample, findings, is_ample)
   expect_right_dead_ends(sample, findings, is_ample)
+  expect_categories_in_order(sample, findings)
   expect_right_stretches(sample, findings, is_ample)
   expect_nothing_missing(sample, findings)
   expect_no_number_missing(sample, findings)
@@ -140,6 +163,23 @@ fn expect_right_dead_ends(sample: Sample, findings: Findings, is_ample: Bool) {
       is_ample,
       record => record[forced.field] != forced.value,
     )
+  }
+}
+
+fn reported_categories(findings: Findings) -> List<Question> {
+  findings.unreachable.map(lost => :is_reachable(lost.field, lost.category))
+}
+
+fn expect_categories_in_order(sample: Sample, findings: Findings) {
+  var all = List<Question>()
+  for field in sample.fields {
+    :categories(categories) = field.domain else continue
+    all.append(categories.map(category => :is_reachable(field.name, category)))
+  }
+
+  undecided = findings.undecided.filter(question => question is :is_reachable(_, _))
+  for listed in [reported_categories(findings), undecided] {
+    expect listed == all.filter(question => listed.has(question))
   }
 }
 

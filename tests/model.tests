@@ -100,7 +100,7 @@ pub fn without(names: [Text], left_out: [Text]) -> List<Text> {
 // Makes a rule set that's small enough for the model. Its constants go past the ends of the ranges,
 // and some of its rules are repeats.
 pub fn random_sample(seed: u64) -> Sample {
-  var rng = random.new(seed), fields = List<Field>(), rules = List<Rule>()
+  var rng = random.new(seed), fields = List<Field>()
   for at in 0..1 + rng.below(4) {
     size = 1 + rng.below(5)
     low = rng.below(4) - 2
@@ -113,6 +113,22 @@ pub fn random_sample(seed: u64) -> Sample {
       },
     })
   }
+
+  with_random_rules(edit rng, fields)
+}
+
+// Makes a rule set with enough codes that scattered ones are often in the same lists.
+pub fn coded_sample(seed: u64) -> Sample {
+  var rng = random.new(seed)
+  with_random_rules(edit rng, [
+    Field { name: "code", domain: :categories(List.filled_by(24, at => "c{at}")) },
+    Field { name: "count", domain: :range(0, 2) },
+    Field { name: "area", domain: :categories(["c2", "c0", "c1"]) },
+  ])
+}
+
+fn with_random_rules(edit rng: random.Rng, fields: [Field]) -> Sample {
+  var rules = List<Rule>()
 
   // Most random rules reject so much that they clash, so some samples keep one record valid.
   records = Sample { fields, rules: [] }.records()
