@@ -36,6 +36,7 @@ pub fn Piece.outside(self) -> Goal {
 
 // The numbers of one or more neighboring pieces of a range, including both ends.
 pub data Span { field: Text, low: Int, high: Int, before: Literal, after: Literal }
+  where low <= high
 
 // Returns none for a piece that holds categories.
 pub fn Piece.span(self) -> Span? {
@@ -326,8 +327,7 @@ pub spec fn Encoding.knows(self, goal: Goal) -> Bool {
 
 // The span is part of its field's domain, and its literals mean what they say.
 pub spec fn Encoding.has_span(self, span: Span) -> Bool {
-  span.low <= span.high
-    and is_in_domain(@fields, span.field, :number(span.low))
+  is_in_domain(@fields, span.field, :number(span.low))
     and is_in_domain(@fields, span.field, :number(span.high))
     and stands_for(@circuit, @space, span.before, :below(span.field, span.low))
     and stands_for(@circuit, @space, span.after, :above(span.field, span.high))

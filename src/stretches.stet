@@ -2,7 +2,7 @@
 // dead_ends.stet.
 
 import ./dead_ends { reaches_whole_piece, speak_for_all }
-import ./encoding { Encoding, Span }
+import ./encoding { Encoding, Span, span_is_known }
 import ./examiner { Examiner }
 import ./order { is_ascending }
 import ./report { Question, Stretch, can_have, covers_numbers }
@@ -84,25 +84,47 @@ fn survey(edit examiner: Examiner, kept: [Size], example: Record) -> Survey {
       continue
     }
 
+    proof span_is_known(encoding, span)
     match examiner.ask(kept, span.goal()) {
       :found(_) => {
         proof reaches_whole_piece(encoding, piece)
       }
-      :impossible(culprits) => add_piece(edit shut_out, span, culprits)
-      :undecided => add_piece(edit unsettled, span, [])
+      :impossible(culprits) => {
+        run = Run { span, culprits: Set.of(culprits) }
+        prove is_shut_out(encoding, kept, run)
+        add_run(edit shut_out, run)
+      }
+      :undecided => add_run(edit unsettled, Run { span, culprits: Set() })
     }
   }
 
   Survey { shut_out, unsettled }
 }
 
-// Makes the last run longer if the piece comes right after it, and otherwise starts a new one.
-fn add_piece(edit runs: List<Run>, span: Span, culprits: [Size]) {
-  if edit runs.last() is some(last) and last.span.joined(span) is some(longer) {
+// Joins `next` to the last run if it comes right after it.
+fn add_run(edit runs: List<Run>, next: Run) {
+  claim every field: Text {
+    every number: Int {
+      if include(old runs, field, number) or next.has(field, number) {
+        include(runs, field, number)
+      }
+    }
+  }
+
+  claim every encoding: Encoding {
+    every kept: List<Size> {
+      if is_shut_out(encoding, kept, next)
+          and (every run in old runs { is_shut_out(encoding, kept, run) }) {
+        every run in runs { is_shut_out(encoding, kept, run) }
+      }
+    }
+  }
+
+  if edit runs.last() is some(last) and last.span.joined(next.span) is some(longer) {
     last.span = longer
-    last.culprits.extend(culprits)
+    last.culprits.add_all(next.culprits)
   } else {
-    runs.push(Run { span, culprits: Set.of(culprits) })
+    runs.push(next)
   }
 }
 
@@ -114,6 +136,7 @@ fn explain_run(edit examiner: Examiner, kept: [Size], run: Run) -> Stretch {
   claim if examiner.has_plenty() { (old examiner).has_plenty() and result.cause.is_minimal }
   claim reports(examiner.encoding, kept, result, run.span)
 
+  proof span_is_known(examiner.encoding, run.span)
   cause = examiner.cause(kept.filter(at => run.culprits.has(at)), run.span.goal())
   Stretch { field: run.span.field, low: run.span.low, high: run.span.high, cause }
 }
@@ -143,9 +166,11 @@ spec fn is_surveyed(encoding: Encoding, field: Field, shut_out: [Run], unsettled
 }
 
 spec fn include(runs: [Run], field: Text, number: Int) -> Bool {
-  any run in runs {
-    run.span.field == field and run.span.low <= number <= run.span.high
-  }
+  any run in runs { run.has(field, number) }
+}
+
+spec fn Run.has(self, field: Text, number: Int) -> Bool {
+  @span.field == field and @span.low <= number <= @span.high
 }
 
 spec fn reports(encoding: Encoding, kept: [Size], stretch: Stretch, span: Span) -> Bool {

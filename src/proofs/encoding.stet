@@ -87,3 +87,9 @@ spec fn encodes(
     and goals.size == rules.size
     and every at, each in goals { are_goals_of(circuit, space, each, rules[at]) }
 }
+
+// A number is in a span if it's neither before it nor after it.
+pub proof fn span_is_known(encoding: Encoding, span: Span) {
+  require encoding.has_span(span)
+  claim encoding.knows(span.goal())
+}
