@@ -1,9 +1,9 @@
 // The spec's promises, stated of the calls that a user makes. This file is only here for its
 // proofs.
 
-import ./ruleaudit { Budget, Field, Record, Rule, Verdict, audit }
-import ./src/report { can_have, is_in_domain, is_valid }
-import ./src/rules as language { fits, passes }
+import ./ruleaudit { Budget, Field, Findings, Record, Rule, Value, Verdict, audit }
+import ./src/report { can_have, have_verdicts, is_in_domain, is_removable, is_valid }
+import ./src/rules as language { fits, have_distinct_names, passes }
 
 // Taking the audit's advice never changes which records are valid, whatever the budget.
 pub fn simplify(fields: [Field], rules: [Rule], budget: Budget) -> List<Rule> {
@@ -77,4 +77,118 @@ pub fn can_be_chosen(
   :consistent(findings) = audit(fields, rules, budget) else return none
   if not findings.undecided.is_empty() { return none }
   not findings.unreachable.any(lost => lost.field == field and lost.category == category)
+}
+
+// The same goes for whoever offers the numbers that are in no stretch.
+pub fn can_be_entered(
+  fields: [Field],
+  rules: [Rule],
+  budget: Budget,
+  field: Text,
+  number: Int,
+) -> Bool? {
+  proved require is_in_domain(fields, field, :number(number))
+  claim if succeeds and result is some(answer) {
+    answer == can_have(fields, rules, field, :number(number))
+  }
+
+  :consistent(findings) = audit(fields, rules, budget) else return none
+  if not findings.undecided.is_empty() { return none }
+  not findings.unreachable_numbers.any(
+    lost => lost.field == field and lost.low <= number <= lost.high
+  )
+}
+
+// With nothing undecided, the order of a field's categories doesn't change which of them are
+// unreachable, or which rules are removable.
+pub fn audit_both(
+  fields: [Field],
+  reordered: [Field],
+  rules: [Rule],
+  budget: Budget,
+) -> (Findings, Findings)? {
+  proved require differ_only_in_order(fields, reordered)
+  claim if succeeds and result is some((one, other)) {
+    loses_no_more(one, other) and loses_no_more(other, one)
+  }
+
+  claim if succeeds and result is some((one, other)) {
+    every rule in rules {
+      is_removable(one.verdicts, rule.name) == is_removable(other.verdicts, rule.name)
+    }
+  }
+
+  :consistent(one) = audit(fields, rules, budget) else return none
+  :consistent(other) = audit(reordered, rules, budget) else return none
+  if not one.undecided.is_empty() or not other.undecided.is_empty() { return none }
+
+  proof same_records_fit(fields, reordered)
+  proof same_losses(fields, reordered, rules, one, other)
+  proof same_losses(reordered, fields, rules, other, one)
+  proof same_removals(fields, reordered, rules, one.verdicts, other.verdicts, 0)
+  (one, other)
+}
+
+spec fn differ_only_in_order(fields: [Field], reordered: [Field]) -> Bool {
+  fields.size == reordered.size and every at, field in fields {
+    field.name == reordered[at].name and match field.domain {
+      :range(_, _) => reordered[at].domain == field.domain
+      :categories(list) =>
+        reordered[at].domain is :categories(other) and is_permutation(list, other)
+    }
+  }
+}
+
+// Each category that `one` calls unreachable, `other` does too.
+spec fn loses_no_more(one: Findings, other: Findings) -> Bool {
+  every lost in one.unreachable {
+    any same in other.unreachable { same.field == lost.field and same.category == lost.category }
+  }
+}
+
+proof fn same_records_fit(fields: [Field], reordered: [Field]) {
+  require differ_only_in_order(fields, reordered)
+  claim every record: Record { fits(record, fields) == fits(record, reordered) }
+}
+
+proof fn same_losses(
+  fields: [Field],
+  reordered: [Field],
+  rules: [Rule],
+  one: Findings,
+  other: Findings,
+) {
+  require differ_only_in_order(fields, reordered)
+  require every lost in one.unreachable { lost.is_true_of(fields, rules) }
+  require other.leave_nothing_out(reordered, rules), other.undecided.is_empty()
+  claim loses_no_more(one, other)
+
+  same_records_fit(fields, reordered)
+}
+
+// A rule is removable exactly if it's implied by the earlier rules and the later ones that stay. So
+// two audits that agree about the later rules agree about this one.
+proof fn same_removals(
+  fields: [Field],
+  reordered: [Field],
+  rules: [Rule],
+  one: Map<Text, Verdict>,
+  other: Map<Text, Verdict>,
+  start: Int,
+) {
+  require 0 <= start <= rules.size, have_distinct_names(rules)
+  require every record: Record { fits(record, fields) == fits(record, reordered) }
+  require have_verdicts(fields, rules, one), have_verdicts(reordered, rules, other)
+  require every rule in rules {
+    one.get(rule.name) is not some(:undecided) and other.get(rule.name) is not some(:undecided)
+  }
+
+  decreases rules.size - start
+  claim every at in start..rules.size {
+    is_removable(one, rules[at].name) == is_removable(other, rules[at].name)
+  }
+
+  if start < rules.size {
+    same_removals(fields, reordered, rules, one, other, start + 1)
+  }
 }
