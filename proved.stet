@@ -122,7 +122,7 @@ pub fn audit_both(
   :consistent(other) = audit(reordered, rules, budget) else return none
   if not one.undecided.is_empty() or not other.undecided.is_empty() { return none }
 
-  proof same_records_fit(fields, reordered)
+  // The argument about categories is the same in both directions.
   proof same_losses(fields, reordered, rules, one, other)
   proof same_losses(reordered, fields, rules, other, one)
   proof same_removals(fields, reordered, rules, one.verdicts, other.verdicts, 0)

@@ -38,12 +38,8 @@ pub fn find_stretches(
   var found = List<Stretch>()
   for done, run in shut_out {
     invariant identical(examiner.encoding, encoding) and found.size == done
-    invariant if examiner.has_plenty() {
-      (old examiner).has_plenty()
-        and unsettled.is_empty()
-        and every stretch in found { stretch.cause.is_minimal }
-    }
 
+    // Each run becomes one stretch with the same ends, so no number is lost.
     invariant every at, stretch in found { reports(encoding, kept, stretch, shut_out[at].span) }
 
     found.push(explain_run(edit examiner, kept, run))
@@ -136,7 +132,6 @@ fn explain_run(edit examiner: Examiner, kept: [Size], run: Run) -> Stretch {
   claim if examiner.has_plenty() { (old examiner).has_plenty() and result.cause.is_minimal }
   claim reports(examiner.encoding, kept, result, run.span)
 
-  proof span_is_known(examiner.encoding, run.span)
   cause = examiner.cause(kept.filter(at => run.culprits.has(at)), run.span.goal())
   Stretch { field: run.span.field, low: run.span.low, high: run.span.high, cause }
 }

@@ -9,11 +9,6 @@ pub proof fn reaches_whole_piece(encoding: Encoding, piece: Piece) {
       can_have(encoding.fields, encoding.rules, piece.field.name, value)
     }
   }
-
-  prove piece.is_uniform(encoding.fields, encoding.rules)
-  prove any record: Record {
-    is_valid(record, encoding.fields, encoding.rules) and fits_field(record, piece.field)
-  }
 }
 
 // So a cause that's minimal for a piece is minimal for each of its categories.

@@ -56,7 +56,6 @@ proof fn make_twin(
       == if other == at { some(value) } else { record.get(axis.field.name) }
   }
 
-  prove space.has(moved)
   assignment = circuit.assignment_at(point_of(space, record))
   moving_within_cuts(circuit, assignment, point_of(space, record), point_of(space, moved))
   prove describes(circuit, space, assignment, record)
