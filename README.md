@@ -1,5 +1,5 @@
 # ruleaudit
-A Stet package that audits a set of validation rules. Give it your fields and your rules, and it reports the rules that clash, the rules that you can remove, the conditions that never apply, the categories that nobody can choose and the fields that are forced to one value. It names the rules behind each finding, and gives example records as evidence.
+A Stet package that audits a set of validation rules. Give it your fields and your rules, and it reports the rules that clash, the rules that you can remove, the conditions that never apply, the categories and numbers that nobody can choose and the fields that are forced to one value. It names the rules behind each finding, and gives example records as evidence.
 
 Add it to a program with `stet add PATH_TO_THIS_FOLDER local/ruleaudit`.
 
@@ -36,6 +36,10 @@ A valid record: {age: 16, plan: junior}
 Unreachable categories
   plan = senior, because of "working age" + "seniors"
 
+Unreachable numbers
+  age = 0 to 15, because of "working age"
+  age = 65 to 120, because of "working age"
+
 Conditions that no valid record meets
   "seniors", because of "working age" + "seniors"
 
@@ -71,9 +75,10 @@ Rules clash if no record passes them all. Then the report is `:contradictory`, a
 | `example` | A valid record. |
 | `verdicts` | One for each rule, by name. See below. |
 | `dead_conditions` | Rules whose `when` no valid record meets. Such a rule isn't always removable, since it may be what keeps those records out. |
-| `unreachable` | Categories that no valid record has. |
+| `unreachable` | Categories that no valid record has, in their fields' order. |
+| `unreachable_numbers` | Each `Stretch` of a range that no valid record has, from `low` to `high`, including both. They're by field and then ascending, and neighbors are one stretch. Deliberate limits are listed too. |
 | `forced` | Fields that have the same value in every valid record. |
-| `undecided` | The questions that the budget left unfinished. If there are none, the lists above are complete. |
+| `undecided` | The questions that the budget left unfinished. Unsettled numbers are `:can_be_in(field, low, high)`. If there are no questions, the lists above are complete. |
 
 | Verdict | Meaning |
 |-|-|
@@ -84,24 +89,27 @@ Rules clash if no record passes them all. Then the report is `:contradictory`, a
 
 A finding's `cause` names rules that are enough to make it true. If a cause or a clash `is_minimal`, each of its rules is needed. If not, the budget ran out while it was being shortened.
 
-Rules that only shut out some numbers, or some combinations of values, aren't reported, unless that leads to one of these findings.
+Rules that only shut out some combinations of values aren't reported, unless that leads to one of these findings.
 
 ## The budget
-Each domain is divided at the values that the rules mention, and a SAT solver searches the pieces, so a wide range costs no more than a narrow one. To limit the search, write `audit(fields, rules, Budget { total: 1_000_000, per_question: 10_000 })`. Both count steps and not time, so a report is the same on every machine. The defaults are 5 billion and 100 million, and using up that total takes a few minutes. If the budget runs out before it's known whether any record is valid, the whole report is `:undecided`.
+Each domain is divided at the values that the rules mention, and a SAT solver searches the pieces, so a wide range costs no more than a narrow one. Categories that are in just the same `:one_of` lists are one piece, wherever their field lists them. To limit the search, write `audit(fields, rules, Budget { total: 1_000_000, per_question: 10_000 })`. Both count steps and not time, so a report is the same on every machine. The defaults are 5 billion and 100 million, and using up that total takes a few minutes. If the budget runs out before it's known whether any record is valid, the whole report is `:undecided`.
 
-Time grows with the square of the number of rules, and memory with rules times fields. On one core, 1,000 rules on 200 fields took about a second, and 5,000 rules on 1,000 fields took 42 s and under 1 GB.
+Time grows with the square of the number of rules, and memory with rules times fields. On one core, 1,000 rules on 200 fields took about 2 s, and 5,000 rules on 1,000 fields took 90 s.
 
-Time also grows with the square of the number of categories or fields that the rules name. One rule that allowed every other one of 10,000 categories took 5 s. With 42,000, it used up the default total in a minute, and left most of them undecided.
+Long lists of codes are quick, in any order. These each took under 0.1 s: 50 rules that share out 42,000 postcodes, one rule that allows every other one of them, and six rules that each name up to 10,000 scattered codes out of 70,000.
+
+But each piece takes a question, so time grows with the square of the number of pieces. Twelve rules that each named 10,000 random codes out of 70,000 took 1 s, and twenty took 30 s. Write a list as one `:one_of`, since an `:any_of` of single codes makes each a piece, and 21,000 of those took 16 s. Keep codes as categories too: a rule that allowed 2,000 separate numbers of a range took 2 s, and with 21,000 it used up the default total in 75 s.
 
 ## What's proved
 `audit` fails exactly when its input is malformed in one of the ways listed above. These hold of every report, for any fields, rules and budget (src/report.stet and proved.stet state them):
 - Removing all the removable rules leaves the set of valid records unchanged. Each is implied by the rules of its cause.
 - Every rule has a verdict. A necessary rule's record is inside the domains, and is rejected by that rule alone. A stand-in's is rejected by it and by no other rule that stays, and no record is rejected by a stand-in alone. A rule that the earlier ones imply is removable or undecided.
-- Each dead condition, unreachable category and forced field is about something that you supplied, is true, and follows from the rules of its cause.
-- Nothing is missed. In a `:consistent` report, each dead condition, unreachable category and forced field is either reported or listed in `undecided`, and each rule whose verdict is `:undecided` is listed there too.
+- Each dead condition, unreachable category, stretch and forced field is about something that you supplied, is true, and follows from the rules of its cause. So no valid record has a number in a stretch.
+- Nothing is missed. In a `:consistent` report, each dead condition, unreachable category, unreachable number and forced field is either reported or listed in `undecided`, and each rule whose verdict is `:undecided` is listed there too.
 - A cause names only rules that stay. If it `is_minimal`, it's no longer enough without any one of them.
 - No record passes all the rules of a clash, and no rule is in two clashes. A near miss is rejected by its own rule and by no other in the clash, and a minimal clash has one for each rule. If the `rest` is consistent, its example passes every rule that's in no clash.
 - The `example` is valid, so rules that contradict each other never get advice on what to remove.
+- If neither report leaves anything undecided, reordering a field's categories doesn't change which are unreachable, or which rules are removable.
 - If the whole audit takes fewer steps than `per_question` and than half of `total`, nothing is undecided, and every cause and clash is minimal.
 
 The proofs stop in three places:
@@ -113,6 +121,7 @@ The proofs stop in three places:
 Reports on random rule sets are compared with a model, under ample and tight budgets. The sets are small ones, where the model tries every record, and ones with ranges as wide as an Int, where it tries the values around each number that's mentioned. That's the evidence that:
 - The default budget is enough for such sets.
 - Nothing is listed twice, or both reported and undecided, and rules are named in the order that you gave them.
+- Categories and stretches are listed in order, and reported stretches never overlap or touch.
 - `describe` has a line for each verdict, finding and undecided question.
 
-Random seating plans, which are hard enough that the search restarts and forgets what it has learned, are checked against a model that lists every valid seating. Other tests cover which fault a `Problem` names, the wording of `describe`, that any name can be read back from both, and large rule sets. Keeping to the budget is tested by the count of steps, including the half for shortening causes, and by the clock in test/budget.stet.
+Random seating plans, which are hard enough that the search restarts and forgets what it has learned, are checked against a model that lists every valid seating. Other tests cover which fault a `Problem` names, the wording of `describe`, that any name can be read back from both, that numbers get the budget last, and large rule sets. test/long_lists.stet gives each of the three quick sets above 10 s. Keeping to the budget is tested by the count of steps, including the half for shortening causes, and by the clock in test/budget.stet.
