@@ -13,6 +13,9 @@ None.
 7. A cause or a clash that's called minimal needs each of its rules.
 8. My rule set is only refused if it's malformed. A rule whose `when` or `then` is more than 100,000 levels deep is malformed, and is refused by name.
 9. If nothing is undecided, reordering a field's categories doesn't change which are unreachable, or which rules are removable.
+10. In a comparison, every record that I'm shown as changing sides really does, for the reason given. Every covered rule and every lost or gained value follows from its cause, and such a value really is possible in the other version.
+11. A comparison's outcome is true under any budget. "Same" means that exactly the same records are valid.
+12. A comparison misses nothing: each domain, rule and value that belongs in a list is there or undecided, and never both.
 
 ## Other rules
 - Rules clash only if no record is valid. Rules that just shut out some values don't, and those values are reported as unreachable.
@@ -27,7 +30,7 @@ None.
 - With tens of thousands of codes, in any order, the default budget decides everything within 10 seconds for sets like these: 50 rules that each have their own codes, one rule that allows every other code, or six rules that each name thousands of scattered ones.
 - A rule that the earlier ones imply is removable, unless the budget leaves it undecided. So of rules that imply each other, the earlier one stays. But if the later one is undecided, that one stays, and the earlier one may be suggested for removal in its place.
 - The suggestion is one set of rules that can be removed together, and may not be the largest.
-- A cause names only rules that stay, so it's still true after the removals.
+- An audit's cause names only rules that stay, so it's still true after the removals.
 - A field whose domain has one value is reported as forced, with a cause that names no rules.
 - Names are compared exactly, including their case and spaces.
 - `describe` quotes each rule's name, and each field or category that isn't one word of ASCII letters, digits, `_`, `-` and `.`. A `Problem`'s text quotes every name. Inside quotes, `"` and `\` get a backslash, and a character that can't be seen is written as in `\u{a}`.
@@ -36,5 +39,16 @@ None.
 - A rule may compare a field with a number outside its range. An `:all_of` with no parts is always met, and an empty `:any_of`, `:one_of` or `:between` never is.
 - An `:all_of` or `:any_of` with no parts is one level deep.
 - A number in an example record is the one nearest to 0 in its piece of the domain.
-- The budget goes to the verdicts first, and then to conditions, categories, forced fields and, last, numbers. At most about half of the total goes to shortening causes and clashes.
+- An audit's budget goes to the verdicts first, and then to conditions, categories, forced fields and, last, numbers. At most about half of the total goes to shortening causes and clashes.
 - A question may overrun its budget by one pass over the rules. Reading the rules, checking the answers and putting the report together aren't counted.
+
+### Comparing two versions
+- A malformed version is refused first, and the old one if both are. Then a field that only one has, or whose kind differs, is refused by name. If there are several, it's the first of the old version's, or else of the new one's.
+- A version with no valid record is all that's reported, with the clashes that an audit gives. The new one is asked about first, so if that's left open, the comparison is undecided even if the old rules clash.
+- A rule is unchanged if both versions have it with the same name, `when` and `then`, written the same way. It's never listed, even as undecided. One that's renamed, or whose list is reordered, is listed as covered.
+- A rule is judged by its conditions alone, even on values outside its version's domains. So a `:one_of` isn't met by a category that only the other version has.
+- A value is lost if some record that the old version accepts has it, and none that the new one accepts does. Lost neighbors are one stretch, even across a domain's end. The same goes for gained values.
+- Values, and a record's fields, are in the order of the version that accepts them. Domains, rules and causes are in their own version's order, and a cause may name any of its version's rules.
+- One budget goes to whether each version has a valid record, then to the new domains and rules, the old ones, the covered rules' causes, lost values and, last, gained values. Undecided questions are listed in that order.
+- The outcome is undecided exactly if, in either direction, no record is known to change sides and a question about a domain or a rule is open. If a value is listed as lost or gained, so is a record that changes sides that way.
+- If it's known that no record is newly rejected, no value is undecided as lost. Nor is one outside the old domains. The same goes for gained values.
