@@ -1,10 +1,12 @@
 // Audits a set of validation rules for contradictions, redundancy, forced values and conditions
-// that can never apply. README.md has an example.
+// that can never apply, and compares two versions of one. README.md has examples.
 
 pub module
 
 import ./src/clashes { find_clashes }
+import ./src/comparison
 import ./src/dead_ends { find_dead_conditions, find_forced, find_unreachable }
+import ./src/differences
 import ./src/encoding { Encoding }
 import ./src/examiner { Examiner }
 import ./src/order { is_ascending }
@@ -13,6 +15,7 @@ import ./src/redundancy { judge_rules }
 import ./src/report
 import ./src/rules as language
 import ./src/stretches { find_stretches }
+import ./src/versions
 import ./src/wording
 
 // What's audited.
@@ -39,6 +42,18 @@ pub type Forced = report.Forced
 pub type Question = report.Question
 pub type Cause = report.Cause
 
+// What's compared, and what comes back from that.
+pub type Version = versions.Version
+pub type Side = versions.Side
+pub type Refusal = versions.Refusal
+pub type Comparison = comparison.Comparison
+pub type Differences = comparison.Differences
+pub type Outcome = comparison.Outcome
+pub type Check = comparison.Check
+pub type Rejection = comparison.Rejection
+pub type Covered = comparison.Covered
+pub type OpenQuestion = comparison.OpenQuestion
+
 // Fails if the fields or the rules are malformed, as when a rule names a field that doesn't exist.
 pub fn audit(fields: [Field], rules: [Rule], budget: Budget = Budget {}) -> Report fails Problem {
   claim succeeds == language.can_be_audited(fields, rules)
@@ -50,6 +65,13 @@ pub fn audit(fields: [Field], rules: [Rule], budget: Budget = Budget {}) -> Repo
 
 // Writes a report for a person to read. A program should look at the Report itself.
 pub fn describe(outcome: Report) -> Text { wording.describe(outcome) }
+
+// Finds what a change does. Fails if a version is malformed, or if their fields differ in name or
+// kind.
+pub fn compare(old_version: Version, new_version: Version, budget: Budget = Budget {}) -> Comparison
+    fails Refusal {
+  differences.compare(old_version, new_version, budget)
+}
 
 fn investigate(edit auditor: Examiner) -> Report {
   claim result.is_true_of((old auditor).encoding.fields, (old auditor).encoding.rules)

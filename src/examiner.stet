@@ -8,8 +8,8 @@ import ./report { Cause, rule_out }
 import ./rules { Condition, Record, fits, meets, passes }
 import ./solver { Solver, is_refuted }
 
-// How much searching an audit may do, in steps. A step is one look at one part of a rule, so the
-// same budget always gives the same report.
+// How much searching an audit or a comparison may do, in steps. A step is one look at one part of a
+// rule, so the same budget always gives the same report.
 pub data Budget {
   // Up to half of this may go to making explanations shorter.
   total: Size = 5_000_000_000,
@@ -42,6 +42,12 @@ pub fn Examiner.new(take encoding: Encoding, budget: Budget) -> Examiner {
 
   solver = Solver.new(encoding.variable_count(), encoding.clauses())
   Examiner { encoding, solver, budget }
+}
+
+// Goes on to another rule set, with what's left of the budget.
+pub fn Examiner.turn_to(edit self, take encoding: Encoding) {
+  @solver = Solver.new(encoding.variable_count(), encoding.clauses())
+  @encoding = encoding
 }
 
 pub fn Examiner.is_exhausted(self) -> Bool { @spent >= @budget.total }

@@ -1,0 +1,39 @@
+// What a comparison of two versions finds. A version *accepts* a record that's inside its domains
+// and passes its rules. Domains and rules are listed in their own version's order.
+
+import ./report { Cause, Contradiction }
+import ./rules { Record }
+import ./versions { Side }
+
+pub type Comparison =
+  | compared(Differences)
+  | contradictory(Side, Contradiction)  // That version has no valid record.
+  | undecided  // The budget ran out before it was known whether each version has one.
+
+pub data Differences {
+  outcome: Outcome,
+  // The new domains and rules that reject a record that the old version accepts.
+  newly_rejected: List<Rejection>,
+  // The old ones that reject a record that the new version accepts.
+  newly_accepted: List<Rejection>,
+  // The other rules of each version, apart from those that are unchanged.
+  covered_new_rules: List<Covered>,
+  covered_old_rules: List<Covered>,
+  // The questions that the budget left unfinished. If there are none, the lists above are complete.
+  undecided: List<OpenQuestion>,
+}
+
+pub type Outcome = same | stricter | looser | mixed | undecided
+
+// One of the things that a version asks of a record.
+pub type Check = domain(field: Text) | rule(Text)
+
+// The check rejects the record, which the other version accepts.
+pub data Rejection { check: Check, record: Record }
+
+// The cause names rules of the other version which, inside its domains, reject all that this does.
+pub data Covered { rule: Text, cause: Cause }
+
+pub type OpenQuestion =
+  // Whether that version's check rejects a record that the other version accepts.
+  | rejects(side: Side, check: Check)

@@ -1,0 +1,125 @@
+// Examples of two versions, and of what the change from one to the other does.
+
+import ruleaudit {
+  Budget, Cause, Check, Covered, Differences, Field, Rule, Version, audit, compare,
+}
+
+const age = Field { name: "age", domain: :range(0, 120) }
+const adult = Rule { name: "adult", then: :at_least("age", 18) }
+const adults = Version { fields: [age], rules: [adult] }
+
+const nobody = Version {
+  fields: [age],
+  rules: [adult, Rule { name: "child", then: :below("age", 12) }],
+}
+
+fn plans(names: [Text]) -> Field { Field { name: "plan", domain: :categories(names) } }
+
+fn differences(before: Version, after: Version) -> Differences {
+  :compared(found) = compare(before, after) else panic("each version has a valid record")
+  found
+}
+
+fn because_of(rules: [Text]) -> Cause { Cause { rules, is_minimal: true } }
+
+const no_differences = Differences {
+  outcome: :same,
+  newly_rejected: [],
+  newly_accepted: [],
+  covered_new_rules: [],
+  covered_old_rules: [],
+  undecided: [],
+}
+
+fn driving_from(years: Int) -> Version {
+  Version {
+    fields: [age, Field { name: "licence", domain: :categories(["yes", "no"]) }],
+    rules: [
+      Rule { name: "drivers", when: :one_of("licence", ["yes"]), then: :at_least("age", years) },
+    ],
+  }
+}
+
+test "a mistyped driving age is stricter, and comes with a driver who's now rejected" {
+  found = differences(driving_from(17), driving_from(71))
+  [rejection] = found.newly_rejected else panic("one rule has changed")
+  expect rejection.check == :rule("drivers") and rejection.record["licence"] == :category("yes")
+  expect rejection.record["age"] is :number(17..=70)
+  expect found == Differences {
+    ..no_differences,
+    outcome: :stricter,
+    newly_rejected: [rejection],
+    covered_old_rules: [Covered { rule: "drivers", cause: because_of(["drivers"]) }],
+  }
+}
+
+const workers = Version {
+  fields: [age, plans(["junior", "standard", "senior"])],
+  rules: [
+    Rule { name: "working age", then: :between("age", 16, 64) },
+    Rule { name: "seniors", when: :one_of("plan", ["senior"]), then: :at_least("age", 65) },
+    Rule { name: "no children", then: :above("age", 12) },
+  ],
+}
+
+test "dropping a removable rule changes nothing, and it's still covered" {
+  expect differences(workers, Version { ..workers, rules: workers.rules[..2] }) == Differences {
+    ..no_differences,
+    covered_old_rules: [Covered { rule: "no children", cause: because_of(["working age"]) }],
+  }
+}
+
+test "reversing the fields, the categories and the rules changes nothing" {
+  fields = [plans(["senior", "standard", "junior"]), age]
+  expect differences(workers, Version { fields, rules: workers.rules.reversed() }) == no_differences
+}
+
+test "a renamed rule is covered in both directions" {
+  expect differences(adults, Version { ..adults, rules: [Rule { ..adult, name: "grown" }] })
+    == Differences {
+      ..no_differences,
+      covered_new_rules: [Covered { rule: "grown", cause: because_of(["adult"]) }],
+      covered_old_rules: [Covered { rule: "adult", cause: because_of(["grown"]) }],
+    }
+}
+
+test "a rule is judged even on a category that its version doesn't have" {
+  before = Version { fields: [age, plans(["basic", "gold"])], rules: [] }
+  basic = Rule { name: "basic", then: :one_of("plan", ["basic"]) }
+  found = differences(before, Version { fields: [plans(["basic"]), age], rules: [basic] })
+  expect found.newly_rejected.map(each => each.check) == [Check.domain("plan"), Check.rule("basic")]
+  expect found.newly_rejected.all(each => each.record.keys() == ["age", "plan"])
+}
+
+test "a version with no valid record gets only its clashes, and the new one comes first" {
+  :contradictory(clashes) = audit(nobody.fields, nobody.rules) else panic("no adult is a child")
+  expect clashes.clashes.map(clash => clash.rules.join(" + ")) == ["adult + child"]
+  expect compare(adults, nobody) == :contradictory(:new, clashes)
+  expect compare(nobody, adults) == :contradictory(:old, clashes)
+  expect compare(nobody, nobody) == :contradictory(:new, clashes)
+}
+
+expect compare(adults, adults, Budget { total: 0 }) == :undecided
+
+test "a field that only one version has, or whose kind differs, is refused by name" {
+  regional = Version { ..nobody, fields: [age, Field { ..plans(["north"]), name: "region" }] }
+  expect compare(adults, regional) fails :only_in(:new, "region")
+  expect compare(regional, adults) fails :only_in(:old, "region")
+
+  banded = Version { fields: [Field { ..plans(["young"]), name: "age" }], rules: [] }
+  expect compare(adults, banded) fails :different_kinds("age")
+}
+
+test "a malformed version is refused first, and the old one if both are" {
+  rules = [Rule { ..adult, when: :one_of("plan", ["gold"]) }]
+  with_gold = Version { fields: [age, plans(["basic", "gold"])], rules }
+  broken = Version { fields: [age, plans(["basic"])], rules }
+  expect compare(each(with_gold, adults), broken) fails :malformed(
+    :new,
+    :unknown_category("adult", "plan", "gold"),
+  )
+  expect compare(broken, each(with_gold, broken, nobody)) fails :malformed(
+    :old,
+    :unknown_category("adult", "plan", "gold"),
+  )
+}
