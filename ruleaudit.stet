@@ -52,6 +52,8 @@ pub type Outcome = comparison.Outcome
 pub type Check = comparison.Check
 pub type Rejection = comparison.Rejection
 pub type Covered = comparison.Covered
+pub type Exclusion = comparison.Exclusion
+pub type Values = comparison.Values
 pub type OpenQuestion = comparison.OpenQuestion
 
 // Fails if the fields or the rules are malformed, as when a rule names a field that doesn't exist.

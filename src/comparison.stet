@@ -19,6 +19,10 @@ pub data Differences {
   // The other rules of each version, apart from those that are unchanged.
   covered_new_rules: List<Covered>,
   covered_old_rules: List<Covered>,
+  // The values that only the old version allows, and those that only the new one does. They're in
+  // that version's order, by field and then within it.
+  lost: List<Exclusion>,
+  gained: List<Exclusion>,
   // The questions that the budget left unfinished. If there are none, the lists above are complete.
   undecided: List<OpenQuestion>,
 }
@@ -34,6 +38,15 @@ pub data Rejection { check: Check, record: Record }
 // The cause names rules of the other version which, inside its domains, reject all that this does.
 pub data Covered { rule: Text, cause: Cause }
 
+// A stretch of numbers includes both of its ends.
+pub type Values = category(Text) | numbers(low: Int, high: Int)
+
+// One version accepts no record with any of these values, because of the cause's rules and its own
+// domains. For each of them, the other version accepts one.
+pub data Exclusion { field: Text, values: Values, cause: Cause }
+
 pub type OpenQuestion =
   // Whether that version's check rejects a record that the other version accepts.
   | rejects(side: Side, check: Check)
+  // Whether the values are lost, if the side is :new, or else gained.
+  | excludes(side: Side, field: Text, values: Values)

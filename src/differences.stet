@@ -4,9 +4,10 @@ import ./clashes { find_clashes }
 import ./comparison { Comparison, Differences, Outcome }
 import ./encoding { Encoding }
 import ./examiner { Answer, Budget, Examiner }
+import ./exclusions { Exclusions, find_exclusions }
 import ./joint { Half }
 import ./rules { Rule }
-import ./trials { explain_covered, is_any_rejected, open_questions, rejections, try_checks }
+import ./trials { Trial, explain_covered, is_any_rejected, open_questions, rejections, try_checks }
 import ./versions { Refusal, Side, Version, merge_fields }
 
 pub fn compare(old_version: Version, new_version: Version, budget: Budget) -> Comparison
@@ -51,6 +52,8 @@ fn find_differences(edit examiner: Examiner, old_half: Half, new_half: Half) -> 
   old_trials = try_checks(edit examiner, new_half, old_half)
   covered_new_rules = explain_covered(edit examiner, old_half, new_trials)
   covered_old_rules = explain_covered(edit examiner, new_half, old_trials)
+  lost = compare_values(edit examiner, old_half, new_half, new_trials)
+  gained = compare_values(edit examiner, new_half, old_half, old_trials)
 
   Differences {
     outcome: outcome(is_any_rejected(new_trials), is_any_rejected(old_trials)),
@@ -58,8 +61,19 @@ fn find_differences(edit examiner: Examiner, old_half: Half, new_half: Half) -> 
     newly_accepted: rejections(new_half, old_trials),
     covered_new_rules,
     covered_old_rules,
-    undecided: open_questions(:new, new_trials) + open_questions(:old, old_trials),
+    lost: lost.found,
+    gained: gained.found,
+    undecided: open_questions(:new, new_trials)
+      + open_questions(:old, old_trials)
+      + lost.undecided
+      + gained.undecided,
   }
+}
+
+fn compare_values(edit examiner: Examiner, from: Half, to: Half, trials: [Trial]) -> Exclusions {
+  // A value can't be shut out unless a record is.
+  if is_any_rejected(trials) == false { return Exclusions {} }
+  find_exclusions(edit examiner, from, to)
 }
 
 table outcome(is_stricter: Bool?, is_looser: Bool?) -> Outcome {

@@ -131,6 +131,15 @@ pub fn Space.listed_at(self, field: Str, category: Str) -> (Size, Size) {
   (axis, @axes[axis].listed.position(category) else panic("the field has this category"))
 }
 
+// Whether any of this field's values is in the domain of the field that has its name here.
+pub fn Space.overlaps(self, other: Field) -> Bool {
+  axis = @axes[@find(other.name) else panic("the field exists")]
+  match other.domain {
+    :range(low, high) => low <= axis.high and axis.low <= high
+    :categories(names) => names.any(name => axis.categories.position(name) is not none)
+  }
+}
+
 // Returns the record that has the given rank on each axis.
 pub fn Space.record_at(self, ranks: [Int]) -> Record {
   require ranks.size == @axes.size

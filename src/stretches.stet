@@ -50,7 +50,7 @@ pub fn find_stretches(
 }
 
 // Neighboring pieces that got the same answer, and the rules that shut any of them out.
-type Run { span: Span, culprits: Set<Size> }
+pub data Run { span: Span, culprits: Set<Size> }
 
 type Survey { shut_out: List<Run>, unsettled: List<Run> }
 
@@ -98,7 +98,7 @@ fn survey(edit examiner: Examiner, kept: [Size], example: Record) -> Survey {
 }
 
 // Joins `next` to the last run if it comes right after it.
-fn add_run(edit runs: List<Run>, next: Run) {
+pub fn add_run(edit runs: List<Run>, next: Run) {
   claim every field: Text {
     every number: Int {
       if include(old runs, field, number) or next.has(field, number) {

@@ -1,7 +1,8 @@
 // Examples of two versions, and of what the change from one to the other does.
 
 import ruleaudit {
-  Budget, Cause, Check, Covered, Differences, Field, Rule, Version, audit, compare,
+  Budget, Cause, Check, Covered, Differences, Exclusion, Field, Rule, Values, Version, audit,
+  compare,
 }
 
 const age = Field { name: "age", domain: :range(0, 120) }
@@ -28,6 +29,8 @@ const no_differences = Differences {
   newly_accepted: [],
   covered_new_rules: [],
   covered_old_rules: [],
+  lost: [],
+  gained: [],
   undecided: [],
 }
 
@@ -89,6 +92,78 @@ test "a rule is judged even on a category that its version doesn't have" {
   found = differences(before, Version { fields: [plans(["basic"]), age], rules: [basic] })
   expect found.newly_rejected.map(each => each.check) == [Check.domain("plan"), Check.rule("basic")]
   expect found.newly_rejected.all(each => each.record.keys() == ["age", "plan"])
+}
+
+fn senior_from(years: Int) -> Version {
+  Version {
+    fields: [age, plans(["standard", "senior"])],
+    rules: [
+      Rule { name: "seniors", when: :at_least("age", years), then: :one_of("plan", ["senior"]) },
+      Rule { name: "standard", when: :below("age", 65), then: :one_of("plan", ["standard"]) },
+    ],
+  }
+}
+
+test "closing a gap between two rules gains its ages, and opening it loses them" {
+  gap = Exclusion {
+    field: "age",
+    values: :numbers(60, 64),
+    cause: because_of(["seniors", "standard"]),
+  }
+
+  mended = differences(senior_from(60), senior_from(65))
+  expect mended.outcome == :looser and mended.gained == [gap] and mended.lost.is_empty()
+
+  broken = differences(senior_from(65), senior_from(60))
+  expect broken.outcome == :stricter and broken.lost == [gap] and broken.gained.is_empty()
+}
+
+test "a stretch goes on across a domain's end, and leaves out what was unreachable already" {
+  before = Version {
+    fields: [Field { name: "n", domain: :range(0, 20) }],
+    rules: [Rule { name: "gap", then: :negated(:equals("n", 12)) }],
+  }
+
+  found = differences(before, Version {
+    fields: [Field { name: "n", domain: :range(0, 15) }],
+    rules: ["a", "b"].map(name => Rule { name, then: :at_most("n", 9) }),
+  })
+
+  expect found.outcome == :stricter
+  expect found.lost.map(each => each.values) == [Values.numbers(10, 11), Values.numbers(13, 20)]
+  expect found.newly_rejected.map(each => each.check)
+    == [Check.domain("n"), Check.rule("a"), Check.rule("b")]
+
+  [covered] = found.covered_old_rules else panic("there's one old rule")
+  expect covered.rule == "gap"
+  for cause in found.lost.map(each => each.cause) + [covered.cause] {
+    expect cause == because_of(["a"]) or cause == because_of(["b"])
+  }
+}
+
+test "under any budget, the outcome is true and each change is reported or undecided" {
+  for total in 0..10_000 {
+    comparison = compare(senior_from(60), senior_from(65), Budget { total })
+    if comparison is :undecided { continue }
+
+    :compared(found) = comparison else panic("neither version has a clash")
+    expect found.outcome is :looser | :undecided
+    expect found.newly_accepted.any(each => each.check == :rule("seniors"))
+      != found.undecided.has(:rejects(:old, :rule("seniors")))
+    for years in 60..=64 {
+      expect found.gained.any(each => includes(each.values, years)) != found.undecided.any(
+        each => each is :excludes(:old, "age", values) and includes(values, years)
+      )
+    }
+
+    if found.undecided.is_empty() { return }
+  }
+
+  panic("some budget decides everything")
+}
+
+fn includes(values: Values, number: Int) -> Bool {
+  values is :numbers(low, high) and low <= number <= high
 }
 
 test "a version with no valid record gets only its clashes, and the new one comes first" {
