@@ -75,6 +75,9 @@ pub fn compare(old_version: Version, new_version: Version, budget: Budget = Budg
   differences.compare(old_version, new_version, budget)
 }
 
+// Writes a comparison for a person to read.
+pub fn describe_comparison(outcome: Comparison) -> Text { wording.describe_comparison(outcome) }
+
 fn investigate(edit auditor: Examiner) -> Report {
   claim result.is_true_of((old auditor).encoding.fields, (old auditor).encoding.rules)
 

@@ -8,6 +8,10 @@ pub data Version { fields: List<Field>, rules: List<Rule> }
 
 pub type Side = old | new
 
+pub fn Side.other(self) -> Side {
+  if self is :old { :new } else { :old }
+}
+
 // Why two versions can't be compared.
 pub type Refusal =
   | malformed(side: Side, problem: Problem)

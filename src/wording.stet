@@ -1,5 +1,8 @@
-// Writes a report for a person to read.
+// Writes a report or a comparison for a person to read.
 
+import ./comparison {
+  Comparison, Covered, Differences, Exclusion, OpenQuestion, Outcome, Rejection, Values,
+}
 import ./quoting { quoted, quoted_if_needed }
 import ./report { Cause, Contradiction, Findings, Question, Report }
 import ./rules { Record, Value }
@@ -8,13 +11,13 @@ import ./rules { Record, Value }
 pub fn describe(report: Report) -> Text {
   match report {
     :consistent(findings) => describe_findings(findings)
-    :contradictory(contradiction) => describe_contradiction(contradiction)
+    :contradictory(contradiction) => describe_contradiction("No record is valid.", contradiction)
     :undecided => "Undecided: the budget ran out before it was known whether any record is valid.\n"
   }
 }
 
-fn describe_contradiction(contradiction: Contradiction) -> Text {
-  var text = "No record is valid.\n"
+fn describe_contradiction(headline: Str, contradiction: Contradiction) -> Text {
+  var text = "{headline}\n"
   for clash in contradiction.clashes {
     heading = "Clash of {quoted_list(clash.rules)}{caveat(clash.is_minimal)}"
     text.add("\n{heading}\n")
@@ -58,6 +61,74 @@ fn describe_findings(findings: Findings) -> Text {
     + section("Rules that are needed once those are removed", stand_ins)
     + section("Necessary rules", necessary)
     + section("Undecided", findings.undecided.map(question_text))
+}
+
+pub fn describe_comparison(comparison: Comparison) -> Text {
+  match comparison {
+    :compared(differences) => describe_differences(differences)
+    :contradictory(side, contradiction) =>
+      describe_contradiction("No record is valid in the {side.name} version.", contradiction)
+    :undecided =>
+      "Undecided: the budget ran out before it was known whether each version has a valid record.\n"
+  }
+}
+
+fn describe_differences(found: Differences) -> Text {
+  "{outcome_text(found.outcome)}\n"
+    + section("Lost values", found.lost.map(each => exclusion_text(each, "now")))
+    + section("Gained values", found.gained.map(each => exclusion_text(each, "was")))
+    + section("Newly rejected", rejection_lines(found.newly_rejected, "now rejects"))
+    + section("Newly accepted", rejection_lines(found.newly_accepted, "used to reject"))
+    + section("New rules that the old version covers", found.covered_new_rules.map(covered_text))
+    + section("Old rules that the new version covers", found.covered_old_rules.map(covered_text))
+    + section("Undecided", found.undecided.map(open_question_text))
+}
+
+table outcome_text(outcome: Outcome) -> Str {
+  :same      => "Both versions accept the same records."
+  :stricter  => "The new version is stricter."
+  :looser    => "The new version is looser."
+  :mixed     => "The new version is stricter in some ways and looser in others."
+  :undecided => "Undecided: how the versions compare."
+}
+
+fn exclusion_text(exclusion: Exclusion, tense: Str) -> Text {
+  "{values_text(exclusion.field, exclusion.values)}, {tense} unreachable {because(exclusion.cause)}"
+}
+
+fn rejection_lines(rejections: [Rejection], verb: Str) -> List<Text> {
+  rejections.map(rejection => {
+    subject = match rejection.check {
+      :domain(field) => "the domain of {quoted_if_needed(field)}"
+      :rule(rule) => quoted(rule)
+    }
+
+    "{subject} {verb} {record_text(rejection.record)}"
+  })
+}
+
+fn covered_text(covered: Covered) -> Text { "{quoted(covered.rule)}, {because(covered.cause)}" }
+
+fn open_question_text(question: OpenQuestion) -> Text {
+  match question {
+    :rejects(side, check) => {
+      subject = match check {
+        :domain(field) => "the {side.name} domain of {quoted_if_needed(field)}"
+        :rule(rule) => "{side.name} {quoted(rule)}"
+      }
+
+      "whether {subject} rejects a record that the {side.other().name} version accepts"
+    }
+    :excludes(:new, field, values) => "whether {values_text(field, values)} is lost"
+    :excludes(:old, field, values) => "whether {values_text(field, values)} is gained"
+  }
+}
+
+fn values_text(field: Str, values: Values) -> Text {
+  "{quoted_if_needed(field)} = " + match values {
+    :category(name) => quoted_if_needed(name)
+    :numbers(low, high) => numbers_text(low, high)
+  }
 }
 
 fn section(heading: Str, lines: [Text]) -> Text {

@@ -2,7 +2,7 @@
 
 import ruleaudit {
   Budget, Cause, Check, Covered, Differences, Exclusion, Field, Rule, Values, Version, audit,
-  compare,
+  compare, describe, describe_comparison,
 }
 
 const age = Field { name: "age", domain: :range(0, 120) }
@@ -197,4 +197,97 @@ test "a malformed version is refused first, and the old one if both are" {
     :old,
     :unknown_category("adult", "plan", "gold"),
   )
+}
+
+fn lines(before: Version, after: Version, budget: Budget = Budget {}) -> List<Text> {
+  describe_comparison(compare(before, after, budget)).lines().map(line => "{line}")
+}
+
+expect lines(adults, adults) == ["Both versions accept the same records."]
+
+test "the text of a stricter version" {
+  expect lines(driving_from(17), driving_from(71)) == [
+    `The new version is stricter.`,
+    "",
+    `Newly rejected`,
+    `  "drivers" now rejects {age: 17, licence: yes}`,
+    "",
+    `Old rules that the new version covers`,
+    `  "drivers", because of "drivers"`,
+  ]
+}
+
+test "the text of a looser version" {
+  expect lines(senior_from(60), senior_from(65)) == [
+    `The new version is looser.`,
+    "",
+    `Gained values`,
+    `  age = 60 to 64, was unreachable because of "seniors" + "standard"`,
+    "",
+    `Newly accepted`,
+    `  "seniors" used to reject {age: 60, plan: standard}`,
+    "",
+    `New rules that the old version covers`,
+    `  "seniors", because of "seniors"`,
+  ]
+
+  expect lines(senior_from(65), senior_from(60))
+    .has(`  age = 60 to 64, now unreachable because of "seniors" + "standard"`)
+}
+
+test "the text of a version whose domains have moved" {
+  before = Version { fields: [age, plans(["basic", "gold"])], rules: [adult] }
+  after = Version {
+    fields: [Field { ..age, domain: :range(10, 130) }, plans(["plus", "basic"])],
+    rules: [adult, Rule { name: "cap", then: :at_most("age", 125) }],
+  }
+
+  expect lines(before, after) == [
+    `The new version is stricter in some ways and looser in others.`,
+    "",
+    `Lost values`,
+    `  plan = gold, now unreachable given only the domains`,
+    "",
+    `Gained values`,
+    `  age = 121 to 125, was unreachable given only the domains`,
+    `  plan = plus, was unreachable given only the domains`,
+    "",
+    `Newly rejected`,
+    `  the domain of plan now rejects {age: 18, plan: gold}`,
+    "",
+    `Newly accepted`,
+    `  the domain of age used to reject {age: 121, plan: basic}`,
+    `  the domain of plan used to reject {age: 18, plan: plus}`,
+    "",
+    `New rules that the old version covers`,
+    `  "cap", given only the domains`,
+  ]
+}
+
+test "the text of a clash is an audit's, but says which version it's in" {
+  audited = describe(audit(nobody.fields, nobody.rules))
+  clashes = audited.strip_prefix("No record is valid.") else panic("no adult is a child")
+  expect describe_comparison(compare(adults, nobody))
+    == "No record is valid in the new version.{clashes}"
+  expect describe_comparison(compare(nobody, adults))
+    == "No record is valid in the old version.{clashes}"
+}
+
+test "the text of what's undecided" {
+  var seen = Set<Text>()
+  for total in 0..1000 {
+    seen.extend(lines(senior_from(60), senior_from(65), Budget { total }))
+  }
+
+  for line in [
+    `Undecided: the budget ran out before it was known whether each version has a valid record.`,
+    `Undecided: how the versions compare.`,
+    `Undecided`,
+    `  whether old "seniors" rejects a record that the new version accepts`,
+    `  whether the new domain of plan rejects a record that the old version accepts`,
+    `  whether age = 60 to 120 is gained`,  // Undecided neighbors are one question, as in an audit.
+    `  whether plan = senior is lost`,
+  ] {
+    expect seen.has(line)
+  }
 }

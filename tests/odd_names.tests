@@ -1,8 +1,9 @@
 // Whatever a name holds, a reader can tell where it starts and ends, and exactly what it is.
 
 import ruleaudit {
-  Cause, Clash, Contradiction, DeadCondition, Findings, Forced, Problem, Report, Stretch,
-  Unreachable, Value, Verdict, describe,
+  Cause, Check, Clash, Contradiction, Covered, DeadCondition, Differences, Exclusion, Findings,
+  Forced, OpenQuestion, Problem, Refusal, Rejection, Report, Side, Stretch, Unreachable, Value,
+  Values, Verdict, describe, describe_comparison,
 }
 
 const unseen = "\n\r\t\u{1b}\u{85}\u{a0}\u{200b}\u{2028}\u{202e}\u{3164}\u{feff}"
@@ -56,6 +57,40 @@ fn everything_about(name: Text) -> Text {
   ]
 
   (reports.map(describe) + problems.map(problem => "{problem}")).join("\n")
+    + "\n{comparisons_about(name)}"
+}
+
+fn comparisons_about(name: Text) -> Text {
+  record = Map.of_pairs([(name, Value.category(name))])
+  cause = Cause { rules: [name, name], is_minimal: true }
+  checks = [Check.domain(name), Check.rule(name)]
+  all_values = [Values.category(name), Values.numbers(1, 2)]
+  rejections = checks.map(check => Rejection { check, record })
+  exclusions = all_values.map(values => Exclusion { field: name, values, cause })
+
+  var undecided = List<OpenQuestion>()
+  for side in Side.all {
+    undecided.append(checks.map(check => :rejects(side, check)))
+    undecided.append(all_values.map(values => :excludes(side, name, values)))
+  }
+
+  differences = Differences {
+    outcome: :mixed,
+    newly_rejected: rejections,
+    newly_accepted: rejections,
+    covered_new_rules: [Covered { rule: name, cause }],
+    covered_old_rules: [Covered { rule: name, cause }],
+    lost: exclusions,
+    gained: exclusions,
+    undecided,
+  }
+
+  refusals: List<Refusal> = [
+    :malformed(:old, :too_deep(name)),
+    :only_in(:new, name),
+    :different_kinds(name),
+  ]
+  describe_comparison(:compared(differences)) + refusals.map(refusal => "{refusal}").join("\n")
 }
 
 // A word is the same with quotes as without.
