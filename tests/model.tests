@@ -222,3 +222,68 @@ fn spread(scale: [Int], condition: Condition) -> Condition {
     :negated(inner) => :negated(spread(scale, inner))
   }
 }
+
+pub fn is_inside(field: Field, value: Value) -> Bool {
+  match field.domain {
+    :range(low, high) => value is :number(n) and low <= n <= high
+    :categories(names) => value is :category(name) and names.has(name)
+  }
+}
+
+// Makes a version of a sample. It has part of each domain and most of the rules, in another order,
+// and a few of those have another's name.
+pub fn Sample.variant(self, edit rng: random.Rng) -> Sample {
+  var fields =
+    @fields.map(field => if rng.below(3) == 0 { @narrowed(edit rng, field) } else { field })
+  for edit field in fields {
+    if edit field.domain is :categories(names) { rng.shuffle(edit names) }
+  }
+
+  var names = @names(), rules = List<Rule>()
+  if names.size > 1 and rng.below(2) == 0 { names.swap(0, rng.below(names.size)) }
+  for at, rule in @rules {
+    if rng.below(4) == 0 { continue }
+    rules.push(Rule {
+      name: names[at],
+      when: trimmed(rule.when, fields),
+      then: trimmed(rule.then, fields),
+    })
+  }
+
+  rng.shuffle(edit fields)
+  rng.shuffle(edit rules)
+  Sample { fields, rules }
+}
+
+fn Sample.narrowed(self, edit rng: random.Rng, field: Field) -> Field {
+  values = @values_of(field)
+  picks = [values[rng.below(values.size)], values[rng.below(values.size)]]
+  match field.domain {
+    :range(_, _) => {
+      [:number(one), :number(other)] = picks else panic("a range has numbers")
+      Field { ..field, domain: :range(min(one, other), max(one, other)) }
+    }
+    :categories(names) => {
+      left = names.filter(name => picks.has(:category(name)) or rng.below(2) == 0)
+      Field { ..field, domain: :categories(left) }
+    }
+  }
+}
+
+// Leaves out the categories that the fields don't have.
+fn trimmed(condition: Condition, fields: [Field]) -> Condition {
+  match condition {
+    :one_of(name, categories) => :one_of(
+      name,
+      categories.filter(
+        category => fields.any(
+          field => field.name == name and is_inside(field, :category(category))
+        )
+      ),
+    )
+    :all_of(parts) => :all_of(parts.map(part => trimmed(part, fields)))
+    :any_of(parts) => :any_of(parts.map(part => trimmed(part, fields)))
+    :negated(inner) => :negated(trimmed(inner, fields))
+    else => condition
+  }
+}
