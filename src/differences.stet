@@ -7,7 +7,9 @@ import ./examiner { Answer, Budget, Examiner }
 import ./exclusions { Exclusions, find_exclusions }
 import ./joint { Half }
 import ./rules { Rule }
-import ./trials { Trial, explain_covered, is_any_rejected, open_questions, rejections, try_checks }
+import ./trials {
+  Trial, explain_covered, is_any_rejected, open_questions, rejections, retry_on, try_checks,
+}
 import ./versions { Refusal, Side, Version, merge_fields }
 
 pub fn compare(old_version: Version, new_version: Version, budget: Budget) -> Comparison
@@ -48,12 +50,12 @@ fn find_valid_record(edit examiner: Examiner) -> Answer {
 
 // The order of these steps is the order in which they get the budget.
 fn find_differences(edit examiner: Examiner, old_half: Half, new_half: Half) -> Differences {
-  new_trials = try_checks(edit examiner, old_half, new_half)
-  old_trials = try_checks(edit examiner, new_half, old_half)
+  var new_trials = try_checks(edit examiner, old_half, new_half)
+  var old_trials = try_checks(edit examiner, new_half, old_half)
   covered_new_rules = explain_covered(edit examiner, old_half, new_trials)
   covered_old_rules = explain_covered(edit examiner, new_half, old_trials)
-  lost = compare_values(edit examiner, old_half, new_half, new_trials)
-  gained = compare_values(edit examiner, new_half, old_half, old_trials)
+  lost = compare_values(edit examiner, old_half, new_half, edit new_trials)
+  gained = compare_values(edit examiner, new_half, old_half, edit old_trials)
 
   Differences {
     outcome: outcome(is_any_rejected(new_trials), is_any_rejected(old_trials)),
@@ -70,10 +72,19 @@ fn find_differences(edit examiner: Examiner, old_half: Half, new_half: Half) -> 
   }
 }
 
-fn compare_values(edit examiner: Examiner, from: Half, to: Half, trials: [Trial]) -> Exclusions {
+fn compare_values(
+  edit examiner: Examiner,
+  from: Half,
+  to: Half,
+  edit trials: List<Trial>,
+) -> Exclusions {
   // A value can't be shut out unless a record is.
   if is_any_rejected(trials) == false { return Exclusions {} }
-  find_exclusions(edit examiner, from, to)
+  exclusions = find_exclusions(edit examiner, from, to)
+
+  // So finding one settles this half of the outcome, even if the trials were too hard.
+  if exclusions.witness is some(record) { retry_on(examiner.encoding, edit trials, record) }
+  exclusions
 }
 
 table outcome(is_stricter: Bool?, is_looser: Bool?) -> Outcome {

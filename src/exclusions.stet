@@ -5,14 +5,21 @@ import ./comparison { Exclusion, OpenQuestion, Values }
 import ./encoding { Piece, Span }
 import ./examiner { Examiner }
 import ./joint { Half }
+import ./rules { Record }
 import ./space { Space }
 import ./stretches { Run, add_run }
+import ./sweep { sweep }
 
-pub data Exclusions { found: List<Exclusion> = [], undecided: List<OpenQuestion> = [] }
+pub data Exclusions {
+  found: List<Exclusion> = [],
+  undecided: List<OpenQuestion> = [],
+  witness: Record? = none,  // A record that `from` accepts, with one of the values that were found.
+}
 
 pub fn find_exclusions(edit examiner: Examiner, from: Half, to: Half) -> Exclusions {
-  categories = find_categories(edit examiner, from, to)
-  numbers = find_numbers(edit examiner, from, to)
+  doubtful = sweep(edit examiner, to)
+  categories = find_categories(edit examiner, from, to, doubtful)
+  numbers = find_numbers(edit examiner, from, to, doubtful)
 
   space = from.own.space
   found =
@@ -22,7 +29,7 @@ pub fn find_exclusions(edit examiner: Examiner, from: Half, to: Half) -> Exclusi
     place(space, field, values)
   })
 
-  Exclusions { found, undecided }
+  Exclusions { found, undecided, witness: categories.witness else numbers.witness }
 }
 
 // Returns a key that sorts values by field, and then within it. Numbers are found in order.
@@ -33,14 +40,15 @@ fn place(space: Space, field: Str, values: Values) -> (Size, Size) {
   }
 }
 
-fn find_categories(edit examiner: Examiner, from: Half, to: Half) -> Exclusions {
-  var found = List<Exclusion>(), undecided = List<OpenQuestion>()
-  for piece in copy examiner.encoding.pieces {
+fn find_categories(edit examiner: Examiner, from: Half, to: Half, pieces: [Piece]) -> Exclusions {
+  var found = List<Exclusion>(), undecided = List<OpenQuestion>(), witness: Record? = none
+  for piece in pieces {
     :categories(names) = piece.field.domain else continue
     field = piece.field.name
     match fate_of(edit examiner, from, to, piece) {
       :not_excluded => {}
-      :excluded(culprits) => {
+      :excluded(record, culprits) => {
+        witness = record
         cause = to.cause(edit examiner, culprits, piece.inside())
         found.append(names.map(name => Exclusion { field, values: :category(name), cause }))
       }
@@ -48,16 +56,19 @@ fn find_categories(edit examiner: Examiner, from: Half, to: Half) -> Exclusions 
     }
   }
 
-  Exclusions { found, undecided }
+  Exclusions { found, undecided, witness }
 }
 
-fn find_numbers(edit examiner: Examiner, from: Half, to: Half) -> Exclusions {
-  var excluded = List<Run>(), unsettled = List<Run>()
-  for piece in copy examiner.encoding.pieces {
+fn find_numbers(edit examiner: Examiner, from: Half, to: Half, pieces: [Piece]) -> Exclusions {
+  var excluded = List<Run>(), unsettled = List<Run>(), witness: Record? = none
+  for piece in pieces {
     span = piece.span() else continue
     match fate_of(edit examiner, from, to, piece) {
       :not_excluded => {}
-      :excluded(culprits) => add_run(edit excluded, Run { span, culprits })
+      :excluded(record, culprits) => {
+        witness = record
+        add_run(edit excluded, Run { span, culprits })
+      }
       :undecided => add_run(edit unsettled, Run { span, culprits: Set() })
     }
   }
@@ -71,26 +82,27 @@ fn find_numbers(edit examiner: Examiner, from: Half, to: Half) -> Exclusions {
   Exclusions {
     found,
     undecided: unsettled.map(run => :excludes(to.side, run.span.field, numbers_in(run.span))),
+    witness,
   }
 }
 
 fn numbers_in(span: Span) -> Values { :numbers(span.low, span.high) }
 
-type Fate = not_excluded | excluded(culprits: Set<Size>) | undecided
+type Fate = not_excluded | excluded(witness: Record, culprits: Set<Size>) | undecided
 
 // Most pieces are still allowed, and asking `to` first settles those with one question.
 fn fate_of(edit examiner: Examiner, from: Half, to: Half, piece: Piece) -> Fate {
   if not from.own.space.overlaps(piece.field) { return :not_excluded }
+  if piece.field.accepts(to.example) { return :not_excluded }
 
   goal = piece.inside()
   answer = to.ask(edit examiner, goal)
   if answer is :found(_) { return :not_excluded }
 
   match from.ask(edit examiner, goal) {
-    :found(_) => if answer is :impossible(culprits) {
-      :excluded(Set.of(culprits))
-    } else {
-      :undecided
+    :found(record) => {
+      :impossible(culprits) = answer else return :undecided
+      :excluded(record, Set.of(culprits))
     }
     :impossible(_) => :not_excluded
     :undecided => :undecided

@@ -10,8 +10,8 @@ import ./versions { Side }
 
 pub type Half {
   pub readonly side: Side,
-  pub readonly own: Encoding,  // The version by itself.
-  example: Record,             // One that it accepts.
+  pub readonly own: Encoding,    // The version by itself.
+  pub readonly example: Record,  // One that it accepts.
 
   // These are positions in the joint set.
   pub readonly domains: List<Size>,
@@ -40,10 +40,7 @@ fn add_rules(edit joint: List<Rule>, rules: [Rule]) -> List<Size> {
 }
 
 // Asks whether this version accepts a record that meets a goal. `examiner` has the joint set.
-pub fn Half.ask(self, edit examiner: Examiner, goal: Goal) -> Answer {
-  if goal.condition.is_met_by(@example) { return :found(@example) }
-  examiner.ask(@all, goal)
-}
+pub fn Half.ask(self, edit examiner: Examiner, goal: Goal) -> Answer { examiner.ask(@all, goal) }
 
 // Explains why this version accepts no such record. A cause takes the domains for granted, so they
 // become part of the goal.

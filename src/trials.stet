@@ -1,8 +1,10 @@
 // Tries the domains and rules of one version, `to`, on the records that the other, `from`, accepts.
 
 import ./comparison { Check, Covered, OpenQuestion, Rejection }
+import ./encoding { Encoding }
 import ./examiner { Answer, Examiner }
 import ./joint { Half }
+import ./rules { Record }
 import ./versions { Side }
 
 // Whether a check rejects any of those records. `position` is the check's in the joint set.
@@ -27,6 +29,15 @@ pub fn try_checks(edit examiner: Examiner, from: Half, to: Half) -> List<Trial> 
 fn try_check(edit examiner: Examiner, from: Half, take check: Check, position: Size) -> Trial {
   answer = from.ask(edit examiner, examiner.encoding.rule_goals[position].rejects)
   Trial { check, position, answer }
+}
+
+// Tries the undecided checks on one record that `from` accepts.
+pub fn retry_on(joint: Encoding, edit trials: List<Trial>, record: Record) {
+  for edit trial in trials {
+    if trial.answer is :undecided and not joint.rules[trial.position].accepts(record) {
+      trial.answer = :found(record)
+    }
+  }
 }
 
 pub fn explain_covered(edit examiner: Examiner, from: Half, trials: [Trial]) -> List<Covered> {

@@ -1,8 +1,8 @@
 // Examples of two versions, and of what the change from one to the other does.
 
 import ruleaudit {
-  Budget, Cause, Check, Covered, Differences, Exclusion, Field, Rule, Values, Version, audit,
-  compare, describe, describe_comparison,
+  Budget, Cause, Check, Condition, Covered, Differences, Exclusion, Field, Rule, Values, Version,
+  audit, compare, describe, describe_comparison,
 }
 
 const age = Field { name: "age", domain: :range(0, 120) }
@@ -162,6 +162,27 @@ test "under any budget, the outcome is true and each change is reported or undec
   panic("some budget decides everything")
 }
 
+test "a lost value settles the outcome, even if the question about its rule was too hard" {
+  fields = List.filled_by(8, at => Field { name: "{at}", domain: :range(0, 1) })
+  decoys =
+    fields[1..].map(field => Condition.all_of([:equals(field.name, 0), :equals(field.name, 1)]))
+  rules = [Rule { name: "zero", then: :negated(:any_of([Condition.equals("0", 1)] + decoys)) }]
+
+  var losses = 0
+  for per_question in 0..400 {
+    :compared(found) = compare(
+      Version { fields, rules: [] },
+      Version { fields, rules },
+      Budget { per_question },
+    ) else continue
+    if found.lost.is_empty() { continue }
+    expect found.outcome == :stricter and found.newly_rejected.size == 1
+    losses += 1
+  }
+
+  expect losses > 0
+}
+
 fn includes(values: Values, number: Int) -> Bool {
   values is :numbers(low, high) and low <= number <= high
 }
@@ -257,7 +278,8 @@ test "the text of a version whose domains have moved" {
     "",
     `Newly accepted`,
     `  the domain of age used to reject {age: 121, plan: basic}`,
-    `  the domain of plan used to reject {age: 18, plan: plus}`,
+    // Any age from 18 to 125 would do.
+    `  the domain of plan used to reject {age: 121, plan: plus}`,
     "",
     `New rules that the old version covers`,
     `  "cap", given only the domains`,

@@ -116,6 +116,10 @@ fn expect_right_differences(pair: Pair, found: Differences, is_ample: Bool) {
   forward.expect_right_values(found.lost)
   backward.expect_right_values(found.gained)
 
+  // A value that changes sides shows that a record does, whatever the open questions' answers are.
+  expect found.lost.is_empty() or not found.newly_rejected.is_empty()
+  expect found.gained.is_empty() or not found.newly_accepted.is_empty()
+
   var outcomes = Set<Outcome>()
   for is_stricter in forward.possibilities(found.newly_rejected) {
     for is_looser in backward.possibilities(found.newly_accepted) {
