@@ -1,6 +1,7 @@
-// Checks that the budget limits an audit's time, and not only its count of steps.
+// Checks that the budget limits the time of an audit or a comparison, and not only its count of
+// steps.
 
-import ruleaudit { Budget, Condition, Field, Rule, audit }
+import ruleaudit { Budget, Condition, Field, Rule, Version, audit, compare }
 
 // A step on a large rule set takes two or three times as long as on a small one. The rest is room
 // for a busy machine.
@@ -20,10 +21,14 @@ fn main() {
     one_of_many(40_000),
   ]
   for set in sets {
-    for total in [2_000_000, 20_000_000] { expect_in_time(set, total) }
+    for total in [2_000_000, 20_000_000] {
+      expect_in_time(set, total)
+      expect_compared_in_time(set, total)
+    }
   }
 
   expect_in_time(shortcuts(2000), total: 200_000_000)
+  expect_compared_in_time(beside_long_list(blocklist(1000)), total: 20_000_000)
 }
 
 // An audit should take about as long as reading its rules and then searching for `total` steps.
@@ -39,6 +44,22 @@ fn time_of(set: RuleSet, total: Size) -> Duration {
   start = Clock.monotonic()
   _ = audit(set.fields, set.rules, Budget { total, per_question: total })
   Clock.monotonic() - start
+}
+
+// So should a comparison, which reads each of two versions twice. The new one has every other rule
+// under another name, so that there's a question about each.
+fn expect_compared_in_time(set: RuleSet, total: Size) {
+  before = Version { fields: set.fields, rules: set.rules }
+  rules =
+    List.filled_by(set.rules.size / 2, at => Rule { ..set.rules[2 * at + 1], name: "new {at}" })
+  after = Version { fields: set.fields, rules }
+
+  expected = time_of(set, total: 0) * 4 + time_of(endless(), total)
+  start = Clock.monotonic()
+  _ = compare(before, after, Budget { total, per_question: total })
+  taken = Clock.monotonic() - start
+  Console.print("{set.title}, compared in {total} steps: {taken}, against {expected}")
+  if taken > expected * max_slowdown { panic("the budget limits the time") }
 }
 
 // Its first question uses up any budget: can 15 guests each have one of 14 seats?
@@ -81,6 +102,14 @@ fn allowlist(count: Size) -> RuleSet {
   fields = [Field { name: "code", domain: :categories(List.filled_by(count, at => "{at}")) }]
   then = Condition.one_of("code", List.filled_by(count / 2, at => "{2 * at}"))
   RuleSet { title: "{count} categories", fields, rules: [Rule { name: "even", then }] }
+}
+
+fn beside_long_list(set: RuleSet) -> RuleSet {
+  RuleSet {
+    ..set,
+    title: "{set.title} and a long list",
+    fields: set.fields + allowlist(40_000).fields,
+  }
 }
 
 // Each rule names the codes that have one bit set, so no two codes are in the same lists.

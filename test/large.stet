@@ -1,7 +1,10 @@
-// Audits large and hard rule sets with the default budget, and prints how long each took.
+// Audits and compares large and hard rule sets with the default budget, and prints how long each
+// took.
 
 import random
-import ruleaudit { Condition, Field, Findings, Record, Report, Rule, Value, audit }
+import ruleaudit {
+  Condition, Field, Findings, Record, Report, Rule, Value, Version, audit, compare,
+}
 
 fn main() {
   piled_up(200, 1000)
@@ -50,6 +53,27 @@ fn piled_up(field_count: Size, rule_count: Size) {
   if again.verdicts.any((_, verdict) => verdict is not :necessary(_)) {
     panic("every rule that's kept is necessary once the others are gone")
   }
+
+  ten_edits(Version { fields, rules }, kept)
+}
+
+// Five of the rules that matter now ask less, and five ask the impossible.
+fn ten_edits(before: Version, kept: [Rule]) {
+  var after = copy before
+  for nth in 0..10 {
+    name = kept[nth * kept.size / 10].name
+    edit rule = after.rules.first_where(each => each.name == name) else panic("it's one of them")
+    rule.then = :any_of(if nth % 2 == 0 { [rule.then, :below("field 0", 500)] } else { [] })
+  }
+
+  start = Clock.monotonic()
+  :compared(found) = compare(before, after) else panic("each version has a valid record")
+  taken = Clock.monotonic() - start
+  Console.print("ten edited rules: {taken}")
+
+  if taken > 10s { panic("it takes at most 10 seconds") }
+  if not found.undecided.is_empty() { panic("the default budget is enough") }
+  if found.outcome != :mixed or found.lost.is_empty() { panic("the edits go both ways") }
 }
 
 fn random_value(edit rng: random.Rng, field: Field) -> Value {

@@ -1,7 +1,10 @@
 // Checks that rules about tens of thousands of codes are fully decided, each set within 10 seconds.
 
 import random
-import ruleaudit { Cause, Condition, Field, Findings, Rule, Unreachable, audit }
+import ruleaudit {
+  Cause, Condition, Field, Findings, Rule, Unreachable, Version, audit, compare,
+  describe_comparison,
+}
 
 fn main() {
   for is_shuffled in [false, true] {
@@ -62,6 +65,37 @@ fn states(codes: [Text]) {
 
   findings = decided_in_time("50 states", fields, rules)
   if not findings.unreachable.is_empty() { panic("every code has a state") }
+  moved_code(Version { fields, rules })
+}
+
+fn moved_code(before: Version) {
+  var after = copy before
+  if edit after.rules[3].then is :one_of(_, codes) { codes.retain(code => code != "z3000") }
+  if edit after.rules[40].then is :one_of(_, codes) { codes.push("z3000") }
+
+  start = Clock.monotonic()
+  comparison = compare(before, after)
+  taken = Clock.monotonic() - start
+  Console.print("one code moved: {taken}")
+
+  if taken > 10s { panic("it takes at most 10 seconds") }
+  expected = [
+    `The new version is stricter in some ways and looser in others.`,
+    "",
+    `Newly rejected`,
+    `  "s3" now rejects {code: z3000, state: s3}`,
+    "",
+    `Newly accepted`,
+    `  "s40" used to reject {code: z3000, state: s40}`,
+    "",
+    `New rules that the old version covers`,
+    `  "s40", because of "s40"`,
+    "",
+    `Old rules that the new version covers`,
+    `  "s3", because of "s3"`,
+  ]
+
+  if describe_comparison(comparison).lines() != expected { panic("just that code changes sides") }
 }
 
 // The codes that are both for children and for adults are unreachable.

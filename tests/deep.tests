@@ -1,7 +1,7 @@
 // A condition may be 100,000 levels deep. A deeper one is refused, and never runs out of stack.
 
 import random
-import ruleaudit { Condition, Field, Rule, audit }
+import ruleaudit { Condition, Field, Rule, Version, audit, compare }
 
 const age = Field { name: "age", domain: :range(0, 120) }
 const too_deep = `rule "deep" is more than 100,000 levels deep`
@@ -30,6 +30,19 @@ test "a rule that's as deep as the limit is audited" {
 
 test "a deeper rule is refused by name" {
   expect refusal([adult_inside(each(799_999, 100_000))]) == too_deep
+}
+
+test "a comparison has the same limit" {
+  before = Version { fields: [age], rules: [adult_inside(99_999)] }
+  expect compare(before, before) is :compared(found) and found.covered_new_rules.is_empty()
+  expect compare(before, Version { fields: [age], rules: [adult_inside(99_998)] })
+      is :compared(found)
+    and found.outcome == :same
+    and found.covered_old_rules.size == 1
+  expect compare(before, Version {
+    fields: [age],
+    rules: [adult_inside(799_999)],
+  }) fails :malformed(:new, :too_deep("deep"))
 }
 
 test "the limit is the same for any kind of nesting, in either half of a rule" {
