@@ -1,9 +1,9 @@
 // What a comparison of two versions finds. A version *accepts* a record that's inside its domains
 // and passes its rules. Domains and rules are listed in their own version's order.
 
-import ./report { Cause, Contradiction }
-import ./rules { Record }
-import ./versions { Side }
+import ./report { Cause, Contradiction, rule_out }
+import ./rules { Condition, Record }
+import ./versions { Side, Version }
 
 pub type Comparison =
   | compared(Differences)
@@ -50,3 +50,15 @@ pub type OpenQuestion =
   | rejects(side: Side, check: Check)
   // Whether the values are lost, if the side is :new, or else gained.
   | excludes(side: Side, field: Text, values: Values)
+
+// What a comparison promises. These definitions are for claims, and are never compiled.
+
+// The cause names rules of this version that, with its domains, leave nothing to meet the
+// condition.
+pub spec fn explains(cause: Cause, version: Version, condition: Condition) -> Bool {
+  rule_out(version.fields, version.rules, cause.rules, condition)
+    and cause.is_as_short_as_it_says(version.fields, version.rules, condition)
+    and every name in cause.rules {
+      any rule in version.rules { rule.name == name }
+    }
+}

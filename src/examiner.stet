@@ -46,6 +46,9 @@ pub fn Examiner.new(take encoding: Encoding, budget: Budget) -> Examiner {
 
 // Goes on to another rule set, with what's left of the budget.
 pub fn Examiner.turn_to(edit self, take encoding: Encoding) {
+  claim identical(@encoding, old encoding)
+  claim @spent == old @spent and @budget == old @budget
+
   @solver = Solver.new(encoding.variable_count(), encoding.clauses())
   @encoding = encoding
 }

@@ -2,11 +2,15 @@
 // divided into the same pieces. Each version is one half of that joint set, which has a rule for
 // each of its domains, and then its own rules.
 
+import ./comparison { explains }
 import ./encoding { Encoding, Goal }
-import ./examiner { Answer, Examiner }
-import ./report { Cause }
-import ./rules { Condition, Record, Rule }
-import ./versions { Side }
+import ./examiner { Answer, Examiner, Explanation, are_near_misses }
+import ./order { is_ascending }
+import ./report { Cause, is_valid, passes_named, rule_out }
+import ./rules { Condition, Record, Rule, fits, fits_field, meets, passes }
+import ./versions { Side, Version, widen }
+
+part proofs/joint
 
 pub type Half {
   pub readonly side: Side,
@@ -18,6 +22,8 @@ pub type Half {
   pub readonly rules: List<Size>,
   pub readonly all: List<Size>,
 }
+  claim is_valid(@example, @own.fields, @own.rules)
+  claim @all == @domains + @rules and are_consecutive(@rules)
 
 // Adds a version to the joint set's rules.
 pub fn Half.new(
@@ -26,6 +32,10 @@ pub fn Half.new(
   take example: Record,
   edit joint: List<Rule>,
 ) -> Half {
+  proved require is_valid(example, own.fields, own.rules)
+  claim result.side == side and identical(result.own, old own)
+  claim (old joint).is_prefix_of(joint) and result.is_placed_in(joint)
+
   as_rules = own.fields.map(field => Rule { name: field.name, then: field.as_condition() })
   domains = add_rules(edit joint, as_rules)
   rules = add_rules(edit joint, own.rules)
@@ -34,19 +44,54 @@ pub fn Half.new(
 
 // Returns their positions, which also become their names, since the versions' own may be the same.
 fn add_rules(edit joint: List<Rule>, rules: [Rule]) -> List<Size> {
+  claim (old joint).is_prefix_of(joint) and are_consecutive(result)
+  claim are_copies(joint, result, rules)
+
   start = joint.size
-  for rule in rules { joint.push(Rule { ..rule, name: "{joint.size}" }) }
+  for done, rule in rules {
+    invariant joint.size == start + done and (old joint).is_prefix_of(joint)
+    invariant every at in 0..done { is_copy(joint[start + at], rules[at]) }
+
+    joint.push(Rule { ..rule, name: "{joint.size}" })
+  }
+
   List.filled_by(rules.size, at => Size(start + at))
 }
 
 // Asks whether this version accepts a record that meets a goal. `examiner` has the joint set.
-pub fn Half.ask(self, edit examiner: Examiner, goal: Goal) -> Answer { examiner.ask(@all, goal) }
+pub fn Half.ask(self, edit examiner: Examiner, goal: Goal) -> Answer {
+  proved require @is_in(examiner.encoding), examiner.encoding.knows(goal)
+  claim identical(examiner.encoding, old examiner.encoding)
+  claim @is_true_answer(examiner.encoding, result, goal.condition)
+  claim if examiner.has_plenty() { (old examiner).has_plenty() and result is not :undecided }
+
+  examiner.ask(@all, goal)
+}
 
 // Explains why this version accepts no such record. A cause takes the domains for granted, so they
 // become part of the goal.
 pub fn Half.cause(self, edit examiner: Examiner, culprits: Set<Size>, goal: Goal) -> Cause {
+  proved require @is_in(examiner.encoding), examiner.encoding.knows(goal)
+  proved require @shuts_out(examiner.encoding, culprits, goal.condition)
+  claim identical(examiner.encoding, old examiner.encoding)
+  claim explains(result, @version(), goal.condition)
+  claim if examiner.has_plenty() { (old examiner).has_plenty() and result.is_minimal }
+
   suspects = @rules.filter(at => culprits.has(at))
-  explanation = examiner.explain(suspects, @inside_domains(examiner.encoding, goal))
+  confined = @inside_domains(examiner.encoding, goal)
+  explanation = examiner.explain(suspects, confined)
+  cause = @cause_from(explanation)
+  proof keeps_its_meaning(
+    self, examiner.encoding, explanation, cause, confined.condition, goal.condition,
+  )
+  cause
+}
+
+fn Half.cause_from(self, explanation: Explanation) -> Cause {
+  proved require every at in explanation.rules { @rules.has(at) }
+  proved require @rules.size == @own.rules.size
+  claim @is_named_by(explanation, result)
+
   Cause {
     rules: explanation.rules.map(at => @own.rules[at - @rules[0]].name),
     is_minimal: explanation.is_minimal(),
@@ -54,6 +99,12 @@ pub fn Half.cause(self, edit examiner: Examiner, culprits: Set<Size>, goal: Goal
 }
 
 fn Half.inside_domains(self, joint: Encoding, goal: Goal) -> Goal {
+  proved require @is_in(joint), joint.knows(goal)
+  claim joint.knows(result)
+  claim every record: Record {
+    meets(record, result.condition) == (fits(record, @own.fields) and meets(record, goal.condition))
+  }
+
   var conditions = @own.fields.map(field => field.as_condition())
   conditions.push(goal.condition)
   Goal {
@@ -64,7 +115,80 @@ fn Half.inside_domains(self, joint: Encoding, goal: Goal) -> Goal {
 
 // Returns the record with its fields in this version's order.
 pub fn Half.in_order(self, record: Record) -> Record {
-  var ordered = copy @example
-  for field, value in record { ordered[field] = value }
-  ordered
+  claim every field: Text { result.get(field) == record.get(field) }
+
+  fields = record.keys().sorted_by(field => @own.space.find(field) else panic("the field exists"))
+  Map.of(fields, field => (field, record[field]))
+}
+
+// The claims above are written in terms of these definitions, which are never compiled.
+
+pub spec fn Half.version(self) -> Version { Version { fields: @own.fields, rules: @own.rules } }
+
+// The joint set has room for this version's records, and has its domains and rules where it says.
+pub spec fn Half.is_in(self, joint: Encoding) -> Bool {
+  widen(joint.fields, @own.fields) and @is_placed_in(joint.rules)
+}
+
+pub spec fn Half.is_placed_in(self, joint: [Rule]) -> Bool {
+  are_copies(joint, @rules, @own.rules)
+    and @domains.size == @own.fields.size
+    and every nth, field in @own.fields {
+      @domains[nth] < joint.size and every record: Record {
+        passes(record, joint[@domains[nth]]) == fits_field(record, field)
+      }
+    }
+}
+
+pub spec fn Half.is_true_answer(
+  self,
+  joint: Encoding,
+  answer: Answer,
+  condition: Condition,
+) -> Bool {
+  match answer {
+    :found(record) => @version().accepts(record) and meets(record, condition)
+    :impossible(culprits) => joint.rule_out(culprits, condition)
+      and every at in culprits { @all.has(at) }
+    :undecided => true
+  }
+}
+
+// The culprits that are in this half reject whatever meets the condition.
+pub spec fn Half.shuts_out(
+  self,
+  joint: Encoding,
+  culprits: Set<Size>,
+  condition: Condition,
+) -> Bool {
+  every record: Record {
+    if fits(record, joint.fields) and meets(record, condition) {
+      any at in @all {
+        culprits.has(at) and at < joint.rules.size and not passes(record, joint.rules[at])
+      }
+    }
+  }
+}
+
+spec fn Half.is_named_by(self, explanation: Explanation, cause: Cause) -> Bool {
+  cause.is_minimal == explanation.is_minimal()
+    and cause.rules.size == explanation.rules.size
+    and every k, at in explanation.rules {
+      any nth, rule in @own.rules {
+        nth < @rules.size and @rules[nth] == at and cause.rules[k] == rule.name
+      }
+    }
+}
+
+spec fn are_consecutive(positions: [Size]) -> Bool {
+  every nth, at in positions { at == positions[0] + nth }
+}
+
+spec fn are_copies(joint: [Rule], positions: [Size], rules: [Rule]) -> Bool {
+  positions.size == rules.size
+    and every nth, at in positions { at < joint.size and is_copy(joint[at], rules[nth]) }
+}
+
+spec fn is_copy(one: Rule, other: Rule) -> Bool {
+  one.when == other.when and one.then == other.then
 }

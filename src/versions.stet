@@ -2,7 +2,8 @@
 
 import ./problem { Problem }
 import ./quoting { quoted }
-import ./rules { Domain, Field, Rule }
+import ./report { is_valid }
+import ./rules { Domain, Field, Record, Rule, are_well_formed, can_be_audited, fits, fits_field }
 
 pub data Version { fields: List<Field>, rules: List<Rule> }
 
@@ -29,8 +30,12 @@ pub Refusal is Shown {
   }
 }
 
-// Returns each field with a domain that includes both of its own. Neither list may repeat a name.
+// Returns each field with a domain that includes both of its own.
 pub fn merge_fields(old_fields: [Field], new_fields: [Field]) -> List<Field> fails Refusal {
+  proved require are_well_formed(old_fields), are_well_formed(new_fields)
+  claim succeeds == (are_all_in(old_fields, new_fields) and are_all_in(new_fields, old_fields))
+  claim if succeeds { widen(result, old_fields) and widen(result, new_fields) }
+
   new_domains = Map.of(new_fields, field => (field.name, field.domain))
   var merged = List<Field>()
   for field in old_fields {
@@ -49,6 +54,9 @@ pub fn merge_fields(old_fields: [Field], new_fields: [Field]) -> List<Field> fai
 
 // Returns none if they're of different kinds.
 fn merge_domains(one: Domain, other: Domain) -> Domain? {
+  claim (result is not none) == are_same_kind(one, other)
+  claim if result is some(merged) { includes(merged, one) and includes(merged, other) }
+
   match one {
     :range(low, high) => {
       :range(other_low, other_high) = other else return none
@@ -58,6 +66,49 @@ fn merge_domains(one: Domain, other: Domain) -> Domain? {
       :categories(other_names) = other else return none
       known = Set.of(names)
       :categories(names + other_names.filter(name => not known.has(name)))
+    }
+  }
+}
+
+// The claims about comparisons are written in terms of these definitions, which are never compiled.
+
+pub spec fn Version.accepts(self, record: Record) -> Bool { is_valid(record, @fields, @rules) }
+
+pub spec fn can_be_compared(one: Version, other: Version) -> Bool {
+  can_be_audited(one.fields, one.rules)
+    and can_be_audited(other.fields, other.rules)
+    and are_all_in(one.fields, other.fields)
+    and are_all_in(other.fields, one.fields)
+}
+
+spec fn are_all_in(fields: [Field], others: [Field]) -> Bool {
+  every field in fields {
+    any other in others {
+      other.name == field.name and are_same_kind(field.domain, other.domain)
+    }
+  }
+}
+
+spec fn are_same_kind(one: Domain, other: Domain) -> Bool {
+  (one is :range(_, _)) == (other is :range(_, _))
+}
+
+// They're the same fields, with at least the same values.
+pub spec fn widen(wider: [Field], fields: [Field]) -> Bool {
+  (every field in fields {
+    any wide in wider { wide.name == field.name }
+  })
+    and every record: Record {
+      if fits(record, fields) { fits(record, wider) }
+    }
+}
+
+spec fn includes(wide: Domain, narrow: Domain) -> Bool {
+  every name: Text {
+    every record: Record {
+      if fits_field(record, Field { name, domain: narrow }) {
+        fits_field(record, Field { name, domain: wide })
+      }
     }
   }
 }
