@@ -1,8 +1,8 @@
 // What a comparison of two versions finds. A version *accepts* a record that's inside its domains
 // and passes its rules. Domains and rules are listed in their own version's order.
 
-import ./report { Cause, Contradiction, rule_out }
-import ./rules { Condition, Record }
+import ./report { Cause, Contradiction, breaking, rule_out }
+import ./rules { Condition, Record, fits_field, passes }
 import ./versions { Side, Version }
 
 pub type Comparison =
@@ -52,6 +52,113 @@ pub type OpenQuestion =
   | excludes(side: Side, field: Text, values: Values)
 
 // What a comparison promises. These definitions are for claims, and are never compiled.
+
+pub spec fn Comparison.is_true_of(self, before: Version, after: Version) -> Bool {
+  match self {
+    :compared(found) => has_valid_record(before)
+      and has_valid_record(after)
+      and found.are_true_of(before, after)
+      and found.leave_nothing_out(before, after)
+    :contradictory(:new, contradiction) => contradiction.is_true_of(after.fields, after.rules)
+    :contradictory(:old, contradiction) =>
+      has_valid_record(after) and contradiction.is_true_of(before.fields, before.rules)
+    :undecided => true
+  }
+}
+
+spec fn has_valid_record(version: Version) -> Bool {
+  any record: Record { version.accepts(record) }
+}
+
+pub spec fn Differences.are_true_of(self, before: Version, after: Version) -> Bool {
+  @outcome.is_true_of(before, after)
+    and (@outcome is :undecided)
+      == (is_open(:new, @newly_rejected, @undecided) or is_open(:old, @newly_accepted, @undecided))
+    and (every each in @newly_rejected { each.is_true_of(before, after) })
+    and (every each in @newly_accepted { each.is_true_of(after, before) })
+    and (every each in @covered_new_rules { each.is_true_of(before, after) })
+    and (every each in @covered_old_rules { each.is_true_of(after, before) })
+}
+
+pub spec fn Differences.leave_nothing_out(self, before: Version, after: Version) -> Bool {
+  covers_checks(before, after, :new, @newly_rejected, @undecided)
+    and covers_checks(after, before, :old, @newly_accepted, @undecided)
+    and covers_rules(before, after, :new, @covered_new_rules, @undecided)
+    and covers_rules(after, before, :old, @covered_old_rules, @undecided)
+}
+
+pub spec fn Outcome.is_true_of(self, before: Version, after: Version) -> Bool {
+  match self {
+    :same => not rejects_more(before, after) and not rejects_more(after, before)
+    :stricter => rejects_more(before, after) and not rejects_more(after, before)
+    :looser => not rejects_more(before, after) and rejects_more(after, before)
+    :mixed => rejects_more(before, after) and rejects_more(after, before)
+    :undecided => true
+  }
+}
+
+// The rest are about one direction: what `to`, which is on `side`, makes of what `from` accepts.
+
+pub spec fn rejects_more(from: Version, to: Version) -> Bool {
+  any record: Record { from.accepts(record) and not to.accepts(record) }
+}
+
+// Whether any record is rejected depends on an unfinished question.
+pub spec fn is_open(side: Side, found: [Rejection], undecided: [OpenQuestion]) -> Bool {
+  found.is_empty() and any question in undecided { question is :rejects(of, _) and of == side }
+}
+
+pub spec fn Check.rejects(self, version: Version, record: Record) -> Bool {
+  match self {
+    :domain(name) => any field in version.fields {
+      field.name == name and not fits_field(record, field)
+    }
+    :rule(name) => any rule in version.rules { rule.name == name and not passes(record, rule) }
+  }
+}
+
+pub spec fn Check.rejects_more(self, from: Version, to: Version) -> Bool {
+  any record: Record { from.accepts(record) and @rejects(to, record) }
+}
+
+pub spec fn Rejection.is_true_of(self, from: Version, to: Version) -> Bool {
+  from.accepts(@record) and @check.rejects(to, @record)
+}
+
+pub spec fn Covered.is_true_of(self, from: Version, to: Version) -> Bool {
+  any rule in to.rules {
+    rule.name == @rule and not from.rules.has(rule) and explains(@cause, from, breaking(rule))
+  }
+}
+
+pub spec fn covers_checks(
+  from: Version,
+  to: Version,
+  side: Side,
+  found: [Rejection],
+  undecided: [OpenQuestion],
+) -> Bool {
+  every check: Check {
+    not check.rejects_more(from, to)
+      or (any each in found { each.check == check })
+      or undecided.has(:rejects(side, check))
+  }
+}
+
+pub spec fn covers_rules(
+  from: Version,
+  to: Version,
+  side: Side,
+  found: [Covered],
+  undecided: [OpenQuestion],
+) -> Bool {
+  every rule in to.rules {
+    from.rules.has(rule)
+      or Check.rule(rule.name).rejects_more(from, to)
+      or (any each in found { each.rule == rule.name })
+      or undecided.has(:rejects(side, :rule(rule.name)))
+  }
+}
 
 // The cause names rules of this version that, with its domains, leave nothing to meet the
 // condition.

@@ -7,7 +7,7 @@ import ./encoding { Encoding, Goal }
 import ./examiner { Answer, Examiner, Explanation, are_near_misses }
 import ./order { is_ascending }
 import ./report { Cause, is_valid, passes_named, rule_out }
-import ./rules { Condition, Record, Rule, fits, fits_field, meets, passes }
+import ./rules { Condition, Record, Rule, are_well_formed, fits, fits_field, meets, passes }
 import ./versions { Side, Version, widen }
 
 part proofs/joint
@@ -22,7 +22,7 @@ pub type Half {
   pub readonly rules: List<Size>,
   pub readonly all: List<Size>,
 }
-  claim is_valid(@example, @own.fields, @own.rules)
+  claim are_well_formed(@own.fields) and is_valid(@example, @own.fields, @own.rules)
   claim @all == @domains + @rules and are_consecutive(@rules)
 
 // Adds a version to the joint set's rules.
@@ -32,7 +32,7 @@ pub fn Half.new(
   take example: Record,
   edit joint: List<Rule>,
 ) -> Half {
-  proved require is_valid(example, own.fields, own.rules)
+  proved require are_well_formed(own.fields), is_valid(example, own.fields, own.rules)
   claim result.side == side and identical(result.own, old own)
   claim (old joint).is_prefix_of(joint) and result.is_placed_in(joint)
 

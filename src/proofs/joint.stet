@@ -34,3 +34,10 @@ proof fn keeps_its_meaning(
     prove not joint.is_example(record, explanation.rules, confined)
   }
 }
+
+pub proof fn accepts_in_joint(half: Half, joint: Encoding) {
+  require half.is_in(joint)
+  claim every record: Record {
+    half.version().accepts(record) == joint.is_example(record, half.all, :all_of([]))
+  }
+}
