@@ -1,8 +1,8 @@
 // What a comparison of two versions finds. A version *accepts* a record that's inside its domains
 // and passes its rules. Domains and rules are listed in their own version's order.
 
-import ./report { Cause, Contradiction, breaking, rule_out }
-import ./rules { Condition, Record, fits_field, passes }
+import ./report { Cause, Contradiction, breaking, can_have, rule_out }
+import ./rules { Condition, Field, Record, Value, fits_field, passes }
 import ./versions { Side, Version }
 
 pub type Comparison =
@@ -78,6 +78,8 @@ pub spec fn Differences.are_true_of(self, before: Version, after: Version) -> Bo
     and (every each in @newly_accepted { each.is_true_of(after, before) })
     and (every each in @covered_new_rules { each.is_true_of(before, after) })
     and (every each in @covered_old_rules { each.is_true_of(after, before) })
+    and (every each in @lost { each.is_true_of(before, after) })
+    and (every each in @gained { each.is_true_of(after, before) })
 }
 
 pub spec fn Differences.leave_nothing_out(self, before: Version, after: Version) -> Bool {
@@ -85,6 +87,12 @@ pub spec fn Differences.leave_nothing_out(self, before: Version, after: Version)
     and covers_checks(after, before, :old, @newly_accepted, @undecided)
     and covers_rules(before, after, :new, @covered_new_rules, @undecided)
     and covers_rules(after, before, :old, @covered_old_rules, @undecided)
+    and (every field in before.fields {
+      covers_values(before, after, :new, field, @lost, @undecided)
+    })
+    and (every field in after.fields {
+      covers_values(after, before, :old, field, @gained, @undecided)
+    })
 }
 
 pub spec fn Outcome.is_true_of(self, before: Version, after: Version) -> Bool {
@@ -131,6 +139,23 @@ pub spec fn Covered.is_true_of(self, from: Version, to: Version) -> Bool {
   }
 }
 
+pub spec fn Exclusion.is_true_of(self, from: Version, to: Version) -> Bool {
+  (every value: Value {
+    if @values.has(value) { can_have(from.fields, from.rules, @field, value) }
+  })
+    and match @values {
+      :category(name) => explains(@cause, to, :one_of(@field, [name]))
+      :numbers(low, high) => low <= high and explains(@cause, to, :between(@field, low, high))
+    }
+}
+
+pub spec fn Values.has(self, value: Value) -> Bool {
+  match self {
+    :category(name) => value == :category(name)
+    :numbers(low, high) => value is :number(number) and low <= number <= high
+  }
+}
+
 pub spec fn covers_checks(
   from: Version,
   to: Version,
@@ -158,6 +183,32 @@ pub spec fn covers_rules(
       or (any each in found { each.rule == rule.name })
       or undecided.has(:rejects(side, :rule(rule.name)))
   }
+}
+
+pub spec fn covers_values(
+  from: Version,
+  to: Version,
+  side: Side,
+  field: Field,
+  found: [Exclusion],
+  undecided: [OpenQuestion],
+) -> Bool {
+  every value: Value {
+    if field.domain.has(value) and is_excluded(from, to, field.name, value) {
+      (any each in found { each.field == field.name and each.values.has(value) })
+        or any question in undecided {
+          question is :excludes(of, name, values)
+            and of == side
+            and name == field.name
+            and values.has(value)
+        }
+    }
+  }
+}
+
+pub spec fn is_excluded(from: Version, to: Version, field: Text, value: Value) -> Bool {
+  can_have(from.fields, from.rules, field, value)
+    and not can_have(to.fields, to.rules, field, value)
 }
 
 // The cause names rules of this version that, with its domains, leave nothing to meet the

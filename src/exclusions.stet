@@ -1,14 +1,17 @@
 // Finds the values that one version, `from`, allows and the other, `to`, shuts out. From the old
 // version to the new they're lost, and the other way they're gained.
 
-import ./comparison { Exclusion, OpenQuestion, Values }
-import ./encoding { Piece, Span }
+import ./comparison { Exclusion, OpenQuestion, Values, covers_values, explains, is_excluded }
+import ./encoding { Encoding, Piece, Span, span_is_known }
 import ./examiner { Examiner }
-import ./joint { Half }
-import ./rules { Record }
+import ./joint { Half, accepts_in_joint, allows_whole_piece, explains_whole_piece }
+import ./report { can_have }
+import ./rules { Field, Record, Value }
 import ./space { Space }
-import ./stretches { Run, add_run }
+import ./stretches { Run, add_run, include, is_shut_out }
 import ./sweep { sweep }
+
+part proofs/exclusions
 
 pub data Exclusions {
   found: List<Exclusion> = [],
@@ -17,19 +20,36 @@ pub data Exclusions {
 }
 
 pub fn find_exclusions(edit examiner: Examiner, from: Half, to: Half) -> Exclusions {
+  proved require from.is_in(examiner.encoding), to.is_in(examiner.encoding)
+  claim identical(examiner.encoding, old examiner.encoding)
+  claim result.are_true(from, to)
+  claim every field in from.own.fields { result.cover(from, to, field) }
+
   doubtful = sweep(edit examiner, to)
   categories = find_categories(edit examiner, from, to, doubtful)
   numbers = find_numbers(edit examiner, from, to, doubtful)
 
-  space = from.own.space
-  found =
-    (categories.found + numbers.found).sorted_by(each => place(space, each.field, each.values))
-  undecided = (categories.undecided + numbers.undecided).sorted_by(question => {
+  all = merged(from.own.space, categories, numbers)
+  proof more_covers_more(from, to, categories, all)
+  proof more_covers_more(from, to, numbers, all)
+  proof pieces_cover_fields(examiner.encoding, from, to, doubtful, all)
+  all
+}
+
+// Returns both together, in the order of the space's fields.
+fn merged(space: Space, one: Exclusions, other: Exclusions) -> Exclusions {
+  claim is_permutation(result.found, one.found + other.found)
+  claim is_permutation(result.undecided, one.undecided + other.undecided)
+  claim result.include(one) and result.include(other)
+  claim identical(result.witness, one.witness) or identical(result.witness, other.witness)
+
+  found = (one.found + other.found).sorted_by(each => place(space, each.field, each.values))
+  undecided = (one.undecided + other.undecided).sorted_by(question => {
     :excludes(_, field, values) = question else panic("these are about values")
     place(space, field, values)
   })
 
-  Exclusions { found, undecided, witness: categories.witness else numbers.witness }
+  Exclusions { found, undecided, witness: one.witness else other.witness }
 }
 
 // Returns a key that sorts values by field, and then within it. Numbers are found in order.
@@ -41,8 +61,25 @@ fn place(space: Space, field: Str, values: Values) -> (Size, Size) {
 }
 
 fn find_categories(edit examiner: Examiner, from: Half, to: Half, pieces: [Piece]) -> Exclusions {
+  proved require from.is_in(examiner.encoding), to.is_in(examiner.encoding)
+  proved require every piece in pieces { examiner.encoding.pieces.has(piece) }
+  claim identical(examiner.encoding, old examiner.encoding)
+  claim result.are_true(from, to)
+  claim every piece in pieces {
+    if piece.field.domain is :categories(_) { result.cover(from, to, piece.field) }
+  }
+
+  spec joint = examiner.encoding
   var found = List<Exclusion>(), undecided = List<OpenQuestion>(), witness: Record? = none
-  for piece in pieces {
+  for at, piece in pieces {
+    invariant identical(examiner.encoding, joint)
+    invariant Exclusions { found, undecided, witness }.are_true(from, to)
+    invariant every done in pieces[..at] {
+      if done.field.domain is :categories(_) {
+        Exclusions { found, undecided }.cover(from, to, done.field)
+      }
+    }
+
     :categories(names) = piece.field.domain else continue
     field = piece.field.name
     match fate_of(edit examiner, from, to, piece) {
@@ -50,6 +87,15 @@ fn find_categories(edit examiner: Examiner, from: Half, to: Half, pieces: [Piece
       :excluded(record, culprits) => {
         witness = record
         cause = to.cause(edit examiner, culprits, piece.inside())
+        prove every name in names {
+          Exclusion { field, values: :category(name), cause }.is_true_of(
+            from.version(),
+            to.version(),
+          )
+        } by {
+          explains_whole_piece(to, joint, piece, cause, name)
+        }
+
         found.append(names.map(name => Exclusion { field, values: :category(name), cause }))
       }
       :undecided => undecided.append(names.map(name => :excludes(to.side, field, :category(name))))
@@ -60,30 +106,59 @@ fn find_categories(edit examiner: Examiner, from: Half, to: Half, pieces: [Piece
 }
 
 fn find_numbers(edit examiner: Examiner, from: Half, to: Half, pieces: [Piece]) -> Exclusions {
+  proved require from.is_in(examiner.encoding), to.is_in(examiner.encoding)
+  proved require every piece in pieces { examiner.encoding.pieces.has(piece) }
+  claim identical(examiner.encoding, old examiner.encoding)
+  claim result.are_true(from, to)
+  claim every piece in pieces {
+    if piece.field.domain is :range(_, _) { result.cover(from, to, piece.field) }
+  }
+
+  spec joint = examiner.encoding
   var excluded = List<Run>(), unsettled = List<Run>(), witness: Record? = none
-  for piece in pieces {
+  for at, piece in pieces {
+    invariant identical(examiner.encoding, joint)
+    invariant if witness is some(record) { from.version().accepts(record) }
+    invariant are_excluded(joint, from, to, excluded)
+    invariant every done in pieces[..at] { is_surveyed(from, to, done.field, excluded, unsettled) }
+
     span = piece.span() else continue
     match fate_of(edit examiner, from, to, piece) {
       :not_excluded => {}
       :excluded(record, culprits) => {
         witness = record
+        prove is_shut_out(joint, to.all, Run { span, culprits })
         add_run(edit excluded, Run { span, culprits })
       }
       :undecided => add_run(edit unsettled, Run { span, culprits: Set() })
     }
   }
 
+  Exclusions {
+    found: explain_runs(edit examiner, to, excluded),
+    undecided: unsettled.map(run => :excludes(to.side, run.span.field, numbers_in(run.span))),
+    witness,
+  }
+}
+
+fn explain_runs(edit examiner: Examiner, to: Half, runs: [Run]) -> List<Exclusion> {
+  proved require to.is_in(examiner.encoding)
+  proved require every run in runs { is_shut_out(examiner.encoding, to.all, run) }
+  claim identical(examiner.encoding, old examiner.encoding)
+  claim result.size == runs.size and every at, each in result { reports(to, each, runs[at].span) }
+
+  spec joint = examiner.encoding
   var found = List<Exclusion>()
-  for run in excluded {
+  for done, run in runs {
+    invariant identical(examiner.encoding, joint) and found.size == done
+    invariant every at, each in found { reports(to, each, runs[at].span) }
+
+    proof span_is_known(joint, run.span)
     cause = to.cause(edit examiner, run.culprits, run.span.goal())
     found.push(Exclusion { field: run.span.field, values: numbers_in(run.span), cause })
   }
 
-  Exclusions {
-    found,
-    undecided: unsettled.map(run => :excludes(to.side, run.span.field, numbers_in(run.span))),
-    witness,
-  }
+  found
 }
 
 fn numbers_in(span: Span) -> Values { :numbers(span.low, span.high) }
@@ -92,6 +167,23 @@ type Fate = not_excluded | excluded(witness: Record, culprits: Set<Size>) | unde
 
 // Most pieces are still allowed, and asking `to` first settles those with one question.
 fn fate_of(edit examiner: Examiner, from: Half, to: Half, piece: Piece) -> Fate {
+  proved require from.is_in(examiner.encoding), to.is_in(examiner.encoding)
+  proved require examiner.encoding.pieces.has(piece)
+  claim identical(examiner.encoding, old examiner.encoding)
+  claim if result is :not_excluded { Exclusions {}.cover(from, to, piece.field) }
+  claim if result is :excluded(witness, culprits) {
+    from.version().accepts(witness)
+      and to.shuts_out(examiner.encoding, culprits, piece.field.as_condition())
+      and every value: Value {
+        if piece.field.domain.has(value) {
+          can_have(from.own.fields, from.own.rules, piece.field.name, value)
+        }
+      }
+  }
+
+  proof allows_whole_piece(from, examiner.encoding, piece)
+  proof allows_whole_piece(to, examiner.encoding, piece)
+  proof accepts_in_joint(from, examiner.encoding)
   if not from.own.space.overlaps(piece.field) { return :not_excluded }
   if piece.field.accepts(to.example) { return :not_excluded }
 
@@ -107,4 +199,48 @@ fn fate_of(edit examiner: Examiner, from: Half, to: Half, piece: Piece) -> Fate 
     :impossible(_) => :not_excluded
     :undecided => :undecided
   }
+}
+
+// The claims above are written in terms of these definitions, which are never compiled.
+
+pub spec fn Exclusions.are_true(self, from: Half, to: Half) -> Bool {
+  (every each in @found { each.is_true_of(from.version(), to.version()) })
+    and (every question in @undecided { question is :excludes(_, _, _) })
+    and if @witness is some(record) { from.version().accepts(record) }
+}
+
+pub spec fn Exclusions.cover(self, from: Half, to: Half, field: Field) -> Bool {
+  covers_values(from.version(), to.version(), to.side, field, @found, @undecided)
+}
+
+spec fn Exclusions.include(self, part: Exclusions) -> Bool {
+  (every each in part.found { @found.has(each) })
+    and every each in part.undecided { @undecided.has(each) }
+}
+
+spec fn are_excluded(joint: Encoding, from: Half, to: Half, runs: [Run]) -> Bool {
+  (every run in runs { is_shut_out(joint, to.all, run) }) and every field: Text {
+    every number: Int {
+      if include(runs, field, number) {
+        can_have(from.own.fields, from.own.rules, field, :number(number))
+      }
+    }
+  }
+}
+
+// Each of the field's numbers that's excluded is in a run.
+spec fn is_surveyed(from: Half, to: Half, field: Field, excluded: [Run], unsettled: [Run]) -> Bool {
+  every value: Value {
+    if field.domain.has(value)
+        and value is :number(number)
+        and is_excluded(from.version(), to.version(), field.name, value) {
+      include(excluded, field.name, number) or include(unsettled, field.name, number)
+    }
+  }
+}
+
+spec fn reports(to: Half, exclusion: Exclusion, span: Span) -> Bool {
+  exclusion.field == span.field
+    and exclusion.values == :numbers(span.low, span.high)
+    and explains(exclusion.cause, to.version(), :between(span.field, span.low, span.high))
 }

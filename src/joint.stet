@@ -3,11 +3,11 @@
 // each of its domains, and then its own rules.
 
 import ./comparison { explains }
-import ./encoding { Encoding, Goal }
+import ./encoding { Encoding, Goal, Piece, has_twin }
 import ./examiner { Answer, Examiner, Explanation, are_near_misses }
 import ./order { is_ascending }
-import ./report { Cause, is_valid, passes_named, rule_out }
-import ./rules { Condition, Record, Rule, are_well_formed, fits, fits_field, meets, passes }
+import ./report { Cause, can_have, can_meet, is_valid, passes_named, rule_out }
+import ./rules { Condition, Record, Rule, Value, are_well_formed, fits, fits_field, meets, passes }
 import ./versions { Side, Version, widen }
 
 part proofs/joint
@@ -138,6 +138,10 @@ pub spec fn Half.is_placed_in(self, joint: [Rule]) -> Bool {
         passes(record, joint[@domains[nth]]) == fits_field(record, field)
       }
     }
+}
+
+pub spec fn Half.allows(self, piece: Piece) -> Bool {
+  can_meet(@own.fields, @own.rules, piece.field.as_condition())
 }
 
 pub spec fn Half.is_true_answer(

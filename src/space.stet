@@ -133,6 +133,8 @@ pub fn Space.listed_at(self, field: Str, category: Str) -> (Size, Size) {
 
 // Whether any of this field's values is in the domain of the field that has its name here.
 pub fn Space.overlaps(self, other: Field) -> Bool {
+  claim result or every record: Record { not (@has(record) and fits_field(record, other)) }
+
   axis = @axes[@find(other.name) else panic("the field exists")]
   match other.domain {
     :range(low, high) => low <= axis.high and axis.low <= high

@@ -101,9 +101,7 @@ fn survey(edit examiner: Examiner, kept: [Size], example: Record) -> Survey {
 pub fn add_run(edit runs: List<Run>, next: Run) {
   claim every field: Text {
     every number: Int {
-      if include(old runs, field, number) or next.has(field, number) {
-        include(runs, field, number)
-      }
+      include(runs, field, number) == (include(old runs, field, number) or next.has(field, number))
     }
   }
 
@@ -138,7 +136,7 @@ fn explain_run(edit examiner: Examiner, kept: [Size], run: Run) -> Stretch {
 
 // The claims above are written in terms of these definitions, which are never compiled.
 
-spec fn is_shut_out(encoding: Encoding, kept: [Size], run: Run) -> Bool {
+pub spec fn is_shut_out(encoding: Encoding, kept: [Size], run: Run) -> Bool {
   encoding.has_span(run.span) and every record: Record {
     if fits(record, encoding.fields)
         and meets(record, :between(run.span.field, run.span.low, run.span.high)) {
@@ -160,7 +158,7 @@ spec fn is_surveyed(encoding: Encoding, field: Field, shut_out: [Run], unsettled
   }
 }
 
-spec fn include(runs: [Run], field: Text, number: Int) -> Bool {
+pub spec fn include(runs: [Run], field: Text, number: Int) -> Bool {
   any run in runs { run.has(field, number) }
 }
 

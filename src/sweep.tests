@@ -1,4 +1,3 @@
-import ./encoding { Encoding }
 import ./examiner { Budget }
 import ./rules { Field, Rule, Value }
 
