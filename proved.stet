@@ -1,7 +1,9 @@
 // The spec's promises, stated of the calls that a user makes. This file is only here for its
 // proofs.
 
-import ./ruleaudit { Budget, Field, Findings, Record, Rule, Value, Verdict, audit }
+import ./ruleaudit {
+  Budget, Exclusion, Field, Findings, Record, Rule, Value, Verdict, Version, audit, compare,
+}
 import ./src/report { can_have, have_verdicts, is_in_domain, is_removable, is_valid }
 import ./src/rules as language { fits, have_distinct_names, passes }
 
@@ -127,6 +129,38 @@ pub fn audit_both(
   proof same_losses(reordered, fields, rules, other, one)
   proof same_removals(fields, reordered, rules, one.verdicts, other.verdicts, 0)
   (one, other)
+}
+
+// Whoever signs off a change that's called "same" or "looser" turns away nobody who was let in
+// before, whatever the budget. One that's called "stricter" or "mixed" does turn somebody away.
+pub fn is_backward_compatible(before: Version, after: Version, budget: Budget) -> Bool? {
+  claim if succeeds and result is some(answer) {
+    answer == every record: Record {
+      if is_valid(record, before.fields, before.rules) {
+        is_valid(record, after.fields, after.rules)
+      }
+    }
+  }
+
+  :compared(found) = compare(before, after, budget) else return none
+  if found.outcome is :undecided { none } else { found.outcome is :same | :looser }
+}
+
+// With nothing undecided, a value that could be had still can be, unless it's listed as lost.
+pub fn lost_values(before: Version, after: Version, budget: Budget) -> List<Exclusion>? {
+  claim if succeeds and result is some(lost) {
+    every field in before.fields {
+      every value: Value {
+        if can_have(before.fields, before.rules, field.name, value) {
+          can_have(after.fields, after.rules, field.name, value)
+            != any each in lost { each.field == field.name and each.values.has(value) }
+        }
+      }
+    }
+  }
+
+  :compared(found) = compare(before, after, budget) else return none
+  if found.undecided.is_empty() { found.lost } else { none }
 }
 
 spec fn differ_only_in_order(fields: [Field], reordered: [Field]) -> Bool {

@@ -72,6 +72,9 @@ pub fn describe(outcome: Report) -> Text { wording.describe(outcome) }
 // kind.
 pub fn compare(old_version: Version, new_version: Version, budget: Budget = Budget {}) -> Comparison
     fails Refusal {
+  claim succeeds == versions.can_be_compared(old_version, new_version)
+  claim if succeeds { result.is_true_of(old_version, new_version) }
+
   differences.compare(old_version, new_version, budget)
 }
 

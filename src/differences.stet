@@ -1,19 +1,23 @@
 // Compares two versions, under one budget.
 
 import ./clashes { find_clashes }
-import ./comparison { Comparison, Differences, Outcome }
+import ./comparison { Comparison, Covered, Differences, Outcome }
 import ./encoding { Encoding }
 import ./examiner { Answer, Budget, Examiner }
 import ./exclusions { Exclusions, find_exclusions }
 import ./joint { Half }
 import ./rules { Rule }
 import ./trials {
-  Trial, explain_covered, is_any_rejected, open_questions, rejections, retry_on, try_checks,
+  Trial, are_complete, are_explained, are_sound, covered_rules_are_true, trials_are_reported,
+  trials_decide, explain_covered, is_any_rejected, open_questions, rejections, retry_on, try_checks,
 }
-import ./versions { Refusal, Side, Version, merge_fields }
+import ./versions { Refusal, Side, Version, can_be_compared, merge_fields }
 
 pub fn compare(old_version: Version, new_version: Version, budget: Budget) -> Comparison
     fails Refusal {
+  claim succeeds == can_be_compared(old_version, new_version)
+  claim if succeeds { result.is_true_of(old_version, new_version) }
+
   old_encoding = encode_version(:old, old_version)
   new_encoding = encode_version(:new, new_version)
   fields = merge_fields(old_version.fields, new_version.fields)
@@ -50,14 +54,22 @@ fn find_valid_record(edit examiner: Examiner) -> Answer {
 
 // The order of these steps is the order in which they get the budget.
 fn find_differences(edit examiner: Examiner, old_half: Half, new_half: Half) -> Differences {
+  proved require old_half.is_in(examiner.encoding), new_half.is_in(examiner.encoding)
+  proved require old_half.side == :old, new_half.side == :new
+  claim result.are_true_of(old_half.version(), new_half.version())
+  claim result.leave_nothing_out(old_half.version(), new_half.version())
+
+  spec joint = examiner.encoding
   var new_trials = try_checks(edit examiner, old_half, new_half)
   var old_trials = try_checks(edit examiner, new_half, old_half)
   covered_new_rules = explain_covered(edit examiner, old_half, new_trials)
   covered_old_rules = explain_covered(edit examiner, new_half, old_trials)
+  proof covered_rules_are_true(joint, old_half, new_half, new_trials, covered_new_rules)
+  proof covered_rules_are_true(joint, new_half, old_half, old_trials, covered_old_rules)
   lost = compare_values(edit examiner, old_half, new_half, edit new_trials)
   gained = compare_values(edit examiner, new_half, old_half, edit old_trials)
 
-  Differences {
+  found = Differences {
     outcome: outcome(is_any_rejected(new_trials), is_any_rejected(old_trials)),
     newly_rejected: rejections(old_half, new_trials),
     newly_accepted: rejections(new_half, old_trials),
@@ -70,6 +82,16 @@ fn find_differences(edit examiner: Examiner, old_half: Half, new_half: Half) -> 
       + lost.undecided
       + gained.undecided,
   }
+
+  proof trials_are_reported(
+    joint, old_half, new_half, new_trials, found.newly_rejected, found.covered_new_rules,
+    found.undecided,
+  )
+  proof trials_are_reported(
+    joint, new_half, old_half, old_trials, found.newly_accepted, found.covered_old_rules,
+    found.undecided,
+  )
+  found
 }
 
 fn compare_values(
@@ -78,6 +100,19 @@ fn compare_values(
   to: Half,
   edit trials: List<Trial>,
 ) -> Exclusions {
+  proved require from.is_in(examiner.encoding), to.is_in(examiner.encoding)
+  proved require are_sound(examiner.encoding, from, to, trials), are_complete(from, to, trials)
+  claim identical(examiner.encoding, old examiner.encoding)
+  claim are_sound(examiner.encoding, from, to, trials) and are_complete(from, to, trials)
+  claim every covered: List<Covered> {
+    if are_explained(old trials, covered) { are_explained(trials, covered) }
+  }
+
+  claim result.are_true(from, to)
+    and every field in from.own.fields { result.cover(from, to, field) }
+
+  proof trials_decide(examiner.encoding, from, to, trials)
+
   // A value can't be shut out unless a record is.
   if is_any_rejected(trials) == false { return Exclusions {} }
   exclusions = find_exclusions(edit examiner, from, to)

@@ -1,7 +1,8 @@
 // Tries the domains and rules of one version, `to`, on the records that the other, `from`, accepts.
 
 import ./comparison {
-  Check, Covered, OpenQuestion, Rejection, covers_checks, covers_rules, explains, rejects_more,
+  Check, Covered, OpenQuestion, Rejection, covers_checks, covers_rules, explains, is_open,
+  rejects_more,
 }
 import ./encoding { Encoding }
 import ./examiner { Answer, Examiner }

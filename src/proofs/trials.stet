@@ -34,7 +34,7 @@ proof fn covered_rule_is_true(
   claim covered.is_true_of(from.version(), to.version())
 }
 
-pub proof fn rejections_are_true(
+proof fn rejections_are_true(
   joint: Encoding,
   from: Half,
   to: Half,
@@ -98,7 +98,8 @@ pub proof fn trials_decide(joint: Encoding, from: Half, to: Half, trials: [Trial
   no_check_escapes(joint, from, to, trials)
 }
 
-pub proof fn trials_leave_nothing_out(
+// All that a comparison promises of one direction's checks follows from its trials.
+pub proof fn trials_are_reported(
   joint: Encoding,
   from: Half,
   to: Half,
@@ -113,6 +114,14 @@ pub proof fn trials_leave_nothing_out(
     are_listed(to.side, trials, undecided)
   claim covers_checks(from.version(), to.version(), to.side, found, undecided)
   claim covers_rules(from.version(), to.version(), to.side, covered, undecided)
+  claim every each in found { each.is_true_of(from.version(), to.version()) }
+  claim match is_any_rejected(trials) {
+    some(answer) => answer == rejects_more(from.version(), to.version())
+      and not is_open(to.side, found, undecided)
+    none => is_open(to.side, found, undecided)
+  }
 
+  rejections_are_true(joint, from, to, trials, found)
+  trials_decide(joint, from, to, trials)
   no_check_escapes(joint, from, to, trials)
 }
