@@ -95,6 +95,13 @@ pub spec fn Differences.leave_nothing_out(self, before: Version, after: Version)
     })
 }
 
+// Nothing is undecided, and every cause is minimal.
+pub spec fn Differences.are_finished(self) -> Bool {
+  @undecided.is_empty()
+    and (every each in @covered_new_rules + @covered_old_rules { each.cause.is_minimal })
+    and every each in @lost + @gained { each.cause.is_minimal }
+}
+
 pub spec fn Outcome.is_true_of(self, before: Version, after: Version) -> Bool {
   match self {
     :same => not rejects_more(before, after) and not rejects_more(after, before)

@@ -8,8 +8,9 @@ import ./exclusions { Exclusions, find_exclusions }
 import ./joint { Half }
 import ./rules { Rule }
 import ./trials {
-  Trial, are_complete, are_explained, are_sound, covered_rules_are_true, trials_are_reported,
-  trials_decide, explain_covered, is_any_rejected, open_questions, rejections, retry_on, try_checks,
+  Trial, are_complete, are_explained, are_finished, are_sound, covered_rules_are_true,
+  trials_are_reported, trials_decide, explain_covered, is_any_rejected, open_questions, rejections,
+  retry_on, try_checks,
 }
 import ./versions { Refusal, Side, Version, can_be_compared, merge_fields }
 
@@ -59,6 +60,9 @@ fn find_differences(edit examiner: Examiner, old_half: Half, new_half: Half) -> 
   claim result.are_true_of(old_half.version(), new_half.version())
   claim result.leave_nothing_out(old_half.version(), new_half.version())
 
+  // Only the budget is an excuse for leaving something open.
+  claim if examiner.has_plenty() { result.are_finished() }
+
   spec joint = examiner.encoding
   var new_trials = try_checks(edit examiner, old_half, new_half)
   var old_trials = try_checks(edit examiner, new_half, old_half)
@@ -103,7 +107,9 @@ fn compare_values(
   proved require from.is_in(examiner.encoding), to.is_in(examiner.encoding)
   proved require are_sound(examiner.encoding, from, to, trials), are_complete(from, to, trials)
   claim identical(examiner.encoding, old examiner.encoding)
+  claim if examiner.has_plenty() { (old examiner).has_plenty() and result.are_finished() }
   claim are_sound(examiner.encoding, from, to, trials) and are_complete(from, to, trials)
+  claim if are_finished(old trials) { are_finished(trials) }
   claim every covered: List<Covered> {
     if are_explained(old trials, covered) { are_explained(trials, covered) }
   }

@@ -22,6 +22,7 @@ pub data Exclusions {
 pub fn find_exclusions(edit examiner: Examiner, from: Half, to: Half) -> Exclusions {
   proved require from.is_in(examiner.encoding), to.is_in(examiner.encoding)
   claim identical(examiner.encoding, old examiner.encoding)
+  claim if examiner.has_plenty() { (old examiner).has_plenty() and result.are_finished() }
   claim result.are_true(from, to)
   claim every field in from.own.fields { result.cover(from, to, field) }
 
@@ -64,6 +65,7 @@ fn find_categories(edit examiner: Examiner, from: Half, to: Half, pieces: [Piece
   proved require from.is_in(examiner.encoding), to.is_in(examiner.encoding)
   proved require every piece in pieces { examiner.encoding.pieces.has(piece) }
   claim identical(examiner.encoding, old examiner.encoding)
+  claim if examiner.has_plenty() { (old examiner).has_plenty() and result.are_finished() }
   claim result.are_true(from, to)
   claim every piece in pieces {
     if piece.field.domain is :categories(_) { result.cover(from, to, piece.field) }
@@ -73,6 +75,10 @@ fn find_categories(edit examiner: Examiner, from: Half, to: Half, pieces: [Piece
   var found = List<Exclusion>(), undecided = List<OpenQuestion>(), witness: Record? = none
   for at, piece in pieces {
     invariant identical(examiner.encoding, joint)
+    invariant if examiner.has_plenty() {
+      (old examiner).has_plenty() and Exclusions { found, undecided }.are_finished()
+    }
+
     invariant Exclusions { found, undecided, witness }.are_true(from, to)
     invariant every done in pieces[..at] {
       if done.field.domain is :categories(_) {
@@ -109,6 +115,7 @@ fn find_numbers(edit examiner: Examiner, from: Half, to: Half, pieces: [Piece]) 
   proved require from.is_in(examiner.encoding), to.is_in(examiner.encoding)
   proved require every piece in pieces { examiner.encoding.pieces.has(piece) }
   claim identical(examiner.encoding, old examiner.encoding)
+  claim if examiner.has_plenty() { (old examiner).has_plenty() and result.are_finished() }
   claim result.are_true(from, to)
   claim every piece in pieces {
     if piece.field.domain is :range(_, _) { result.cover(from, to, piece.field) }
@@ -118,6 +125,7 @@ fn find_numbers(edit examiner: Examiner, from: Half, to: Half, pieces: [Piece]) 
   var excluded = List<Run>(), unsettled = List<Run>(), witness: Record? = none
   for at, piece in pieces {
     invariant identical(examiner.encoding, joint)
+    invariant if examiner.has_plenty() { (old examiner).has_plenty() and unsettled.is_empty() }
     invariant if witness is some(record) { from.version().accepts(record) }
     invariant are_excluded(joint, from, to, excluded)
     invariant every done in pieces[..at] { is_surveyed(from, to, done.field, excluded, unsettled) }
@@ -145,12 +153,20 @@ fn explain_runs(edit examiner: Examiner, to: Half, runs: [Run]) -> List<Exclusio
   proved require to.is_in(examiner.encoding)
   proved require every run in runs { is_shut_out(examiner.encoding, to.all, run) }
   claim identical(examiner.encoding, old examiner.encoding)
+  claim if examiner.has_plenty() {
+    (old examiner).has_plenty() and every each in result { each.cause.is_minimal }
+  }
+
   claim result.size == runs.size and every at, each in result { reports(to, each, runs[at].span) }
 
   spec joint = examiner.encoding
   var found = List<Exclusion>()
   for done, run in runs {
     invariant identical(examiner.encoding, joint) and found.size == done
+    invariant if examiner.has_plenty() {
+      (old examiner).has_plenty() and every each in found { each.cause.is_minimal }
+    }
+
     invariant every at, each in found { reports(to, each, runs[at].span) }
 
     proof span_is_known(joint, run.span)
@@ -170,6 +186,7 @@ fn fate_of(edit examiner: Examiner, from: Half, to: Half, piece: Piece) -> Fate 
   proved require from.is_in(examiner.encoding), to.is_in(examiner.encoding)
   proved require examiner.encoding.pieces.has(piece)
   claim identical(examiner.encoding, old examiner.encoding)
+  claim if examiner.has_plenty() { (old examiner).has_plenty() and result is not :undecided }
   claim if result is :not_excluded { Exclusions {}.cover(from, to, piece.field) }
   claim if result is :excluded(witness, culprits) {
     from.version().accepts(witness)
@@ -207,6 +224,10 @@ pub spec fn Exclusions.are_true(self, from: Half, to: Half) -> Bool {
   (every each in @found { each.is_true_of(from.version(), to.version()) })
     and (every question in @undecided { question is :excludes(_, _, _) })
     and if @witness is some(record) { from.version().accepts(record) }
+}
+
+pub spec fn Exclusions.are_finished(self) -> Bool {
+  @undecided.is_empty() and every each in @found { each.cause.is_minimal }
 }
 
 pub spec fn Exclusions.cover(self, from: Half, to: Half, field: Field) -> Bool {

@@ -11,6 +11,7 @@ import ./rules { Record, fits_field, meets }
 pub fn sweep(edit examiner: Examiner, half: Half) -> List<Piece> {
   proved require half.is_in(examiner.encoding)
   claim identical(examiner.encoding, old examiner.encoding)
+  claim if examiner.has_plenty() { (old examiner).has_plenty() }
   claim every piece in result { examiner.encoding.pieces.has(piece) }
   claim every piece in examiner.encoding.pieces { result.has(piece) or half.allows(piece) }
 
@@ -18,6 +19,7 @@ pub fn sweep(edit examiner: Examiner, half: Half) -> List<Piece> {
   var allowed = Set<Size>(), batches = one_from_each_field(examiner.encoding.pieces)
   while batches.pop() is some(batch) {
     invariant identical(examiner.encoding, joint)
+    invariant if examiner.has_plenty() { (old examiner).has_plenty() }
     invariant every at, piece in joint.pieces {
       if allowed.has(at) { half.allows(piece) }
     }

@@ -19,12 +19,14 @@ pub data Trial { check: Check, position: Size, answer: Answer }
 pub fn try_checks(edit examiner: Examiner, from: Half, to: Half) -> List<Trial> {
   proved require from.is_in(examiner.encoding), to.is_in(examiner.encoding)
   claim identical(examiner.encoding, old examiner.encoding)
+  claim if examiner.has_plenty() { (old examiner).has_plenty() and are_finished(result) }
   claim are_sound(examiner.encoding, from, to, result) and are_complete(from, to, result)
 
   spec joint = examiner.encoding
   var trials = List<Trial>()
   for at, field in to.own.fields {
     invariant identical(examiner.encoding, joint) and are_sound(joint, from, to, trials)
+    invariant if examiner.has_plenty() { (old examiner).has_plenty() and are_finished(trials) }
     invariant every done in to.own.fields[..at] { is_tried(trials, :domain(done.name)) }
 
     trials.push(try_check(edit examiner, from, :domain(field.name), to.domains[at]))
@@ -34,6 +36,7 @@ pub fn try_checks(edit examiner: Examiner, from: Half, to: Half) -> List<Trial> 
   for at, rule in to.own.rules {
     invariant identical(examiner.encoding, joint) and are_sound(joint, from, to, trials)
     invariant every field in to.own.fields { is_tried(trials, :domain(field.name)) }
+    invariant if examiner.has_plenty() { (old examiner).has_plenty() and are_finished(trials) }
     invariant every done in to.own.rules[..at] {
       from.own.rules.has(done) or is_tried(trials, :rule(done.name))
     }
@@ -48,6 +51,10 @@ pub fn try_checks(edit examiner: Examiner, from: Half, to: Half) -> List<Trial> 
 fn try_check(edit examiner: Examiner, from: Half, take check: Check, position: Size) -> Trial {
   proved require from.is_in(examiner.encoding), position < examiner.encoding.rules.size
   claim identical(examiner.encoding, old examiner.encoding)
+  claim if examiner.has_plenty() {
+    (old examiner).has_plenty() and result.answer is not :undecided
+  }
+
   claim result.check == old check and result.position == position
   claim result.is_answered(examiner.encoding, from)
 
@@ -78,6 +85,10 @@ pub fn explain_covered(edit examiner: Examiner, from: Half, trials: [Trial]) -> 
   proved require from.is_in(examiner.encoding)
   proved require every trial in trials { trial.is_answered(examiner.encoding, from) }
   claim identical(examiner.encoding, old examiner.encoding)
+  claim if examiner.has_plenty() {
+    (old examiner).has_plenty() and every each in result { each.cause.is_minimal }
+  }
+
   claim are_explained(trials, result)
   claim every each in result {
     any trial in trials { trial.is_behind(examiner.encoding, from, each) }
@@ -87,6 +98,10 @@ pub fn explain_covered(edit examiner: Examiner, from: Half, trials: [Trial]) -> 
   var covered = List<Covered>()
   for done, trial in trials {
     invariant identical(examiner.encoding, joint) and are_explained(trials[..done], covered)
+    invariant if examiner.has_plenty() {
+      (old examiner).has_plenty() and every each in covered { each.cause.is_minimal }
+    }
+
     invariant every each in covered {
       any one in trials { one.is_behind(joint, from, each) }
     }
@@ -154,6 +169,10 @@ pub spec fn are_complete(from: Half, to: Half, trials: [Trial]) -> Bool {
     and every rule in to.own.rules {
       from.own.rules.has(rule) or is_tried(trials, :rule(rule.name))
     }
+}
+
+pub spec fn are_finished(trials: [Trial]) -> Bool {
+  every trial in trials { trial.answer is not :undecided }
 }
 
 spec fn is_tried(trials: [Trial], check: Check) -> Bool {
