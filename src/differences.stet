@@ -8,7 +8,7 @@ import ./exclusions { Exclusions, find_exclusions }
 import ./joint { Half }
 import ./rules { Rule }
 import ./trials {
-  Trial, are_complete, are_explained, are_finished, are_sound, covered_rules_are_true,
+  Trial, are_complete, are_explained, are_finished, are_listed, are_sound, covered_rules_are_true,
   trials_are_reported, trials_decide, explain_covered, is_any_rejected, open_questions, rejections,
   retry_on, try_checks,
 }
@@ -87,6 +87,9 @@ fn find_differences(edit examiner: Examiner, old_half: Half, new_half: Half) -> 
       + gained.undecided,
   }
 
+  // Each side's questions can still be told apart once they're in one list.
+  prove are_listed(:new, new_trials, found.undecided)
+    and are_listed(:old, old_trials, found.undecided)
   proof trials_are_reported(
     joint, old_half, new_half, new_trials, found.newly_rejected, found.covered_new_rules,
     found.undecided,

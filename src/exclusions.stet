@@ -124,7 +124,6 @@ fn find_numbers(edit examiner: Examiner, from: Half, to: Half, pieces: [Piece]) 
   spec joint = examiner.encoding
   var excluded = List<Run>(), unsettled = List<Run>(), witness: Record? = none
   for at, piece in pieces {
-    invariant identical(examiner.encoding, joint)
     invariant if examiner.has_plenty() { (old examiner).has_plenty() and unsettled.is_empty() }
     invariant if witness is some(record) { from.version().accepts(record) }
     invariant are_excluded(joint, from, to, excluded)
@@ -163,11 +162,6 @@ fn explain_runs(edit examiner: Examiner, to: Half, runs: [Run]) -> List<Exclusio
   var found = List<Exclusion>()
   for done, run in runs {
     invariant identical(examiner.encoding, joint) and found.size == done
-    invariant if examiner.has_plenty() {
-      (old examiner).has_plenty() and every each in found { each.cause.is_minimal }
-    }
-
-    invariant every at, each in found { reports(to, each, runs[at].span) }
 
     proof span_is_known(joint, run.span)
     cause = to.cause(edit examiner, run.culprits, run.span.goal())

@@ -18,7 +18,6 @@ pub fn sweep(edit examiner: Examiner, half: Half) -> List<Piece> {
   spec joint = examiner.encoding
   var allowed = Set<Size>(), batches = one_from_each_field(examiner.encoding.pieces)
   while batches.pop() is some(batch) {
-    invariant identical(examiner.encoding, joint)
     invariant if examiner.has_plenty() { (old examiner).has_plenty() }
     invariant every at, piece in joint.pieces {
       if allowed.has(at) { half.allows(piece) }

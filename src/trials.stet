@@ -119,9 +119,7 @@ pub fn rejections(from: Half, trials: [Trial]) -> List<Rejection> {
   claim are_reported(trials, result)
 
   var found = List<Rejection>()
-  for done, trial in trials {
-    invariant are_reported(trials[..done], found)
-
+  for trial in trials {
     if trial.answer is :found(record) {
       found.push(Rejection { check: trial.check, record: from.in_order(record) })
     }
@@ -131,6 +129,9 @@ pub fn rejections(from: Half, trials: [Trial]) -> List<Rejection> {
 }
 
 pub fn open_questions(side: Side, trials: [Trial]) -> List<OpenQuestion> {
+  claim are_listed(side, trials, result)
+  claim every question in result { question is :rejects(of, _) and of == side }
+
   trials.filter(trial => trial.answer is :undecided).map(trial => :rejects(side, trial.check))
 }
 

@@ -60,6 +60,8 @@ proof fn make_twin(
   moving_within_cuts(circuit, assignment, point_of(space, record), point_of(space, moved))
   prove describes(circuit, space, assignment, record)
     and describes(circuit, space, assignment, moved)
+
+  // So the moved record is the twin.
   prove fits(moved, fields) and every rule in rules { passes(moved, rule) == passes(record, rule) }
 }
 

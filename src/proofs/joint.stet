@@ -29,9 +29,6 @@ proof fn keeps_its_meaning(
     if fits(record, half.own.fields) and passes_named(record, half.own.rules, cause.rules) {
       not meets(record, condition)
     }
-  } by {
-    prove every at in explanation.rules { passes(record, joint.rules[at]) }
-    prove not joint.is_example(record, explanation.rules, confined)
   }
 }
 
