@@ -3,7 +3,9 @@
 // to restart within a question. With seven, it learns so much that it forgets between questions.
 
 import random
-import ruleaudit { Budget, Condition, Field, Findings, Question, Record, Rule, audit }
+import ruleaudit {
+  Budget, Condition, Field, Findings, Question, Record, Rule, Version, audit, compare,
+}
 import ./model { Sample, holds, without }
 
 const guest_count = 9
@@ -131,4 +133,20 @@ test "a hard clash is found, and cut down to the rules that it needs" {
 
   expect contradiction.rest is :consistent(example)
     and plan.rejecting(without(plan.names(), clash.rules), example).is_empty()
+}
+
+test "a comparison of two plans agrees with their seatings" {
+  set_time_limit(120s)
+  seed = u64(each(0..3))
+  (one, other) = (seating_plan(seed, 6, shortfall: 0), seating_plan(seed, 7, shortfall: 0))
+  :compared(found) = compare(
+    Version { fields: one.fields, rules: one.rules },
+    Version { fields: other.fields, rules: other.rules },
+  ) else panic("each plan has a seating")
+
+  before = Set.of(valid_seatings(one).map(seating => seating.values()))
+  after = Set.of(valid_seatings(other).map(seating => seating.values()))
+  expect found.undecided.is_empty()
+  expect found.newly_rejected.is_empty() == before.difference(after).is_empty()
+  expect found.newly_accepted.is_empty() == after.difference(before).is_empty()
 }
