@@ -43,12 +43,12 @@ None.
 - A question may overrun its budget by one pass over the rules. Reading the rules, checking the answers and putting the report together aren't counted.
 
 ### Comparing two versions
-- A malformed version is refused first, and the old one if both are. Then a field that only one has, or whose kind differs, is refused by name. If there are several, it's the first of the old version's, or else of the new one's.
-- A version with no valid record is all that's reported, with the clashes that an audit gives. The new one is asked about first, so if that's left open, the comparison is undecided even if the old rules clash.
-- A rule is unchanged if both versions have it with the same name, `when` and `then`, written the same way. It's never listed, even as undecided. One that's renamed, or whose list is reordered, is listed as covered.
-- A rule is judged by its conditions alone, even on values outside its version's domains. So a `:one_of` isn't met by a category that only the other version has.
-- A value is lost if some record that the old version accepts has it, and none that the new one accepts does. Lost neighbors are one stretch, even across a domain's end. The same goes for gained values.
-- Values, and a record's fields, are in the order of the version that accepts them. Domains, rules and causes are in their own version's order, and a cause may name any of its version's rules.
-- One budget goes to whether each version has a valid record, then to the new domains and rules, the old ones, the covered rules' causes, lost values and, last, gained values. Undecided questions are listed in that order.
-- The outcome is undecided exactly if, in either direction, no record is known to change sides and a question about a domain or a rule is open. If a value is listed as lost or gained, so is a record that changes sides that way.
+- A malformed version is refused before a field that doesn't match. If several fields don't match, the refusal names the first of the old version's, or else of the new one's.
+- If it's left open whether the new version has a valid record, the comparison is undecided even if the old rules clash.
+- A rule is only unchanged if it's written the same way, and then it's never undecided. One that's renamed, or whose `:one_of` list is reordered, is listed as covered.
+- Lost or gained stretches never overlap or touch, even across a domain's end.
+- After the two valid records, the budget goes to the new domains and rules, the old ones, the covered rules' causes, lost values and, last, gained values. Undecided questions are listed in that order. Even an unchanged domain takes a question.
+- If a value is listed as lost or gained, so is a record that changes sides that way.
 - If it's known that no record is newly rejected, no value is undecided as lost. Nor is one outside the old domains. The same goes for gained values.
+- The default budget decides each of these within 10 seconds: ten edited rules among 1,000 on 200 fields, and one postcode moved between states among 42,000.
+- `describe_comparison` quotes names as `describe` does. After the outcome come lost and gained values, newly rejected and accepted records, covered new and old rules, and what's undecided. Empty sections are left out.

@@ -1,5 +1,5 @@
 # ruleaudit
-A Stet package that audits a set of validation rules. Give it your fields and your rules, and it reports the rules that clash, the rules that you can remove, the conditions that never apply, the categories and numbers that nobody can choose and the fields that are forced to one value. It names the rules behind each finding, and gives example records as evidence.
+A Stet package that audits a set of validation rules. Give it your fields and your rules, and it reports the rules that clash, the rules that you can remove, the conditions that never apply, the categories and numbers that nobody can choose and the fields that are forced to one value. It names the rules behind each finding, and gives example records as evidence. It also [compares two versions](#comparing-two-versions) of a rule set, to show what a change does.
 
 Add it to a program with `stet add PATH_TO_THIS_FOLDER local/ruleaudit`.
 
@@ -100,6 +100,66 @@ Long lists of codes are quick, in any order. These each took under 0.1 s: 50 rul
 
 But each piece takes a question, so time grows with the square of the number of pieces. Twelve rules that each named 10,000 random codes out of 70,000 took 1 s, and twenty took 30 s. Write a list as one `:one_of`, since an `:any_of` of single codes makes each a piece, and 21,000 of those took 16 s. Keep codes as categories too: a rule that allowed 2,000 separate numbers of a range took 2 s, and with 21,000 it used up the default total in 75 s.
 
+## Comparing two versions
+`compare(old, new)` finds what a change does. Here, a driving age of 17 has been mistyped as 71, and ages now end at 110.
+
+```stet
+import local/ruleaudit { Field, Rule, Version, compare, describe_comparison }
+
+fn version(max_age: Int, driving_age: Int) -> Version {
+  Version {
+    fields: [
+      Field { name: "age", domain: :range(0, max_age) },
+      Field { name: "licence", domain: :categories(["yes", "no"]) },
+    ],
+    rules: [
+      Rule { name: "drivers", when: :one_of("licence", ["yes"]), then: :at_least("age", driving_age) },
+    ],
+  }
+}
+
+fn main() {
+  comparison = compare(version(120, 17), version(110, 71))
+  Console.print(describe_comparison(comparison))
+
+  is_safe = comparison is :compared(differences) and differences.outcome is :same | :looser
+  Console.print(if is_safe { "Every valid record stays valid." } else { "Review this change." })
+}
+```
+```text
+The new version is stricter.
+
+Lost values
+  age = 111 to 120, now unreachable given only the domains
+
+Newly rejected
+  the domain of age now rejects {age: 111, licence: yes}
+  "drivers" now rejects {age: 17, licence: yes}
+
+Old rules that the new version covers
+  "drivers", because of "drivers"
+
+Review this change.
+```
+A version *accepts* a record that's inside its domains and passes its rules. The two may differ in their domains and in any ordering. `compare` fails with a `Refusal` if one is `:malformed(side, problem)`, where the side is `:old` or `:new`, and the old one if both are. It also fails if a field is `:only_in` one of them, or is of `:different_kinds`.
+
+If a version has no valid record, the comparison is just `:contradictory(side, contradiction)`, with the clashes that an audit gives. The new one is checked first. Otherwise it's `:compared`, with these differences:
+
+| Difference | Meaning |
+|-|-|
+| `outcome` | `:same` if both accept the same records, `:stricter` if records are only newly rejected, `:looser` if they're only newly accepted, and `:mixed` if both. It's `:undecided` if an unfinished question about a domain or a rule could still change it. |
+| `newly_rejected` | A `Rejection` for each new domain, and then each new rule, that rejects a `record` that the old version accepts. Its `check` is `:domain(field)` or `:rule(name)`. A rule is judged by its conditions alone, even outside its version's domains. |
+| `covered_new_rules` | Each other new `rule`, with a `cause`: old rules that, inside the old domains, reject all that it does. Rules whose name and conditions are identical in both versions are left out. |
+| `lost` | An `Exclusion` for each `:category(name)` and each stretch of `:numbers(low, high)` of a `field`, where all of those `values` were in accepted records and none now is. Its `cause` names new rules that, with the new domains, shut them out. Neighbors are one stretch. |
+| `newly_accepted`, `covered_old_rules`, `gained` | The same three, with the versions swapped. |
+| `undecided` | The unfinished questions: whether a version `:rejects(side, check)` a record, or `:excludes(side, field, values)`, that the other accepts. So the side is `:new` for what may be newly rejected or lost. If there are none, the lists above are complete. |
+
+Domains and rules are in their own version's order. Values, and a record's fields, are in the order of the version that accepts them. A cause may name any of its version's rules.
+
+A third argument is one `Budget` for the whole comparison. It goes first to whether each version has a valid record, and if that's left open, the comparison is `:undecided`. Domains and rules come next, and values last.
+
+Ten edited rules among 1,000 on 200 fields took 0.3 s, and one postcode moved between 50 states that share out 42,000 took 0.1 s. Time grows with the square of the size here too: ten edits among 5,000 rules on 1,000 fields took 7 s, and among 25,000 on 5,000 they used up the default total in three minutes.
+
 ## What's proved
 `audit` fails exactly when its input is malformed in one of the ways listed above. These hold of every report, for any fields, rules and budget (src/report.stet and proved.stet state them):
 - Removing all the removable rules leaves the set of valid records unchanged. Each is implied by the rules of its cause.
@@ -112,7 +172,15 @@ But each piece takes a question, so time grows with the square of the number of 
 - If neither report leaves anything undecided, reordering a field's categories doesn't change which are unreachable, or which rules are removable.
 - If the whole audit takes fewer steps than `per_question` and than half of `total`, nothing is undecided, and every cause and clash is minimal.
 
-The proofs stop in three places:
+`compare` fails exactly when a version is malformed, or their fields differ in name or kind. These hold of every comparison, for any budget (src/comparison.stet and proved.stet state them):
+- The outcome is true, so `:same` means that exactly the same records are valid. It's `:undecided` exactly when, in either direction, no rejection is listed and a question about a domain or a rule is.
+- Each record that's shown as changing sides is accepted by one version, and rejected by the named domain or rule of the other.
+- Each covered rule, and each lost or gained value, follows from its cause, which needs all of its rules if it `is_minimal`. Every such value is in some record that the other version accepts. No unchanged rule is listed as covered.
+- Nothing is missed. In a `:compared` result, each domain, rule and value that belongs in a list is there or in `undecided`.
+- Versions are only `:compared` if both have a valid record, and the old one's clashes are only given if the new one has. Clashes are true, as in an audit.
+- If a `:compared` result took fewer steps than `per_question` and than half of `total`, nothing in it is undecided, and every cause is minimal.
+
+The proofs stop in three places, which are the same for a comparison as for an audit:
 - The search itself isn't proved. Instead, each record that it finds and each argument that something is impossible is **checked on every call**, by code that is proved. So a bug in the search would be a panic, and not a false finding. It isn't proved that an audit ends or never panics. That 100,000 levels fit on the stack is only tested, in a native build.
 - They don't say how many steps an audit takes, or that it stops when the budget runs out. Nor do they say how much is decided once one limit has been reached, though a question that's asked is only given up at a limit.
 - They're about the `Report`, and not the text that `describe` makes of it.
@@ -125,3 +193,5 @@ Reports on random rule sets are compared with a model, under ample and tight bud
 - `describe` has a line for each verdict, finding and undecided question.
 
 Random seating plans, which are hard enough that the search restarts and forgets what it has learned, are checked against a model that lists every valid seating. Other tests cover which fault a `Problem` names, the wording of `describe`, that any name can be read back from both, that numbers get the budget last, and large rule sets. test/long_lists.stet gives each of the three quick sets above 10 s. Keeping to the budget is tested by the count of steps, including the half for shortening causes, and by the clock in test/budget.stet.
+
+Comparisons of random pairs of versions are checked against the same model. That's the evidence that their lists and records are in order, that stretches never overlap or touch, that nothing is listed twice or both reported and undecided, that an unchanged rule is never undecided, and that the clashes are the same as an audit's. Other tests cover which fault a `Refusal` names, the wording of `describe_comparison`, and that values get the budget last. test/large.stet gives the ten edits among 1,000 rules 10 s, and test/long_lists.stet does the same for the moved postcode.

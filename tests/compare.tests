@@ -156,6 +156,8 @@ test "under any budget, the outcome is true and each change is reported or undec
       )
     }
 
+    // Values get the budget last.
+    expect found.gained.is_empty() or found.undecided.all(each => each is :excludes(_, _, _))
     if found.undecided.is_empty() { return }
   }
 
@@ -196,6 +198,12 @@ test "a version with no valid record gets only its clashes, and the new one come
 }
 
 expect compare(adults, adults, Budget { total: 0 }) == :undecided
+
+test "both versions draw on one budget" {
+  var total: Size = 0
+  while audit(adults.fields, adults.rules, Budget { total }) is :undecided { total += 1 }
+  expect compare(adults, adults, Budget { total }) == :undecided
+}
 
 test "a field that only one version has, or whose kind differs, is refused by name" {
   regional = Version { ..nobody, fields: [age, Field { ..plans(["north"]), name: "region" }] }
