@@ -16,6 +16,8 @@ None.
 10. In a comparison, every record that I'm shown as changing sides really does, for the reason given. Every covered rule and every lost or gained value follows from its cause, and such a value really is possible in the other version.
 11. A comparison's outcome is true under any budget. "Same" means that exactly the same records are valid.
 12. A comparison misses nothing: each domain, rule and value that belongs in a list is there or undecided, and never both.
+13. The line of a necessary rule or a stand-in, filled in from the valid record, is exactly the record that the report gives a program for that rule.
+14. Under any budget, shortening those records doesn't change the valid record, any rule's kind of verdict, the other findings, their causes or the undecided questions.
 
 ## Other rules
 - Rules clash only if no record is valid. Rules that just shut out some values don't, and those values are reported as unreachable.
@@ -41,6 +43,11 @@ None.
 - A number in an example record is the one nearest to 0 in its piece of the domain.
 - An audit's budget goes to the verdicts first, and then to conditions, categories, forced fields and, last, numbers. At most about half of the total goes to shortening causes and clashes.
 - A question may overrun its budget by one pass over the rules. Reading the rules, checking the answers and putting the report together aren't counted.
+
+### Short records
+- The line of a necessary rule or a stand-in shows each field that the rule mentions, once, in the fields' order. It shows another field only if it matters: with the valid record's value there, a second rule would reject the record. For a stand-in, only rules that stay count.
+- A record that leaves a field out ends with `, ...`. The text's second line explains that, and is only there if some record does. The valid record, clashes and comparisons are printed whole.
+- For 1,000 rules on 200 fields, where each mentions up to three, the text is at most a tenth of what it would be with whole records.
 
 ### Comparing two versions
 - A malformed version is refused before a field that doesn't match. If several fields don't match, the refusal names the first of the old version's, or else of the new one's.
