@@ -125,9 +125,12 @@ fn examine(edit auditor: Examiner, take example: Record) -> Findings {
   unreachable = find_unreachable(edit auditor, kept, example, edit undecided)
   forced = find_forced(edit auditor, kept, example, edit undecided)
   unreachable_numbers = find_stretches(edit auditor, kept, example, edit undecided)
+  mentioned_fields =
+    Map.of(auditor.encoding.rules, rule => (rule.name, language.fields_mentioned_by(rule)))
   Findings {
     example,
     verdicts,
+    mentioned_fields,
     dead_conditions,
     unreachable,
     unreachable_numbers,

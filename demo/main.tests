@@ -2,6 +2,7 @@ import system { FakeLog, FakeStdout }
 
 const expected = """
   A valid record: \{age: 12, plan: junior, payment: card}
+  Below, "..." stands for this record's other values.
 
   Unreachable categories
     plan = student, because of "no invoices" + "students are invoiced"
@@ -25,9 +26,9 @@ const expected = """
     "no invoices" then alone rejects \{age: 65, plan: senior, payment: invoice}
 
   Necessary rules
-    "minimum age" alone rejects \{age: 4, plan: junior, payment: card}
-    "minors are juniors" alone rejects \{age: 12, plan: standard, payment: card}
-    "senior age" alone rejects \{age: 18, plan: senior, payment: card}
+    "minimum age" alone rejects \{age: 4, ...}
+    "minors are juniors" alone rejects \{age: 12, plan: standard, ...}
+    "senior age" alone rejects \{age: 18, plan: senior, ...}
     "students are invoiced" alone rejects \{age: 18, plan: student, payment: card}
 
   Keeping 5 of 7 rules, and adding one for a student offer:

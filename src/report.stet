@@ -31,6 +31,9 @@ pub data Findings {
   example: Record,
   // One for each rule, by its name.
   verdicts: Map<Text, Verdict>,
+  // The fields that each rule mentions, by its name. A rule that isn't here is described with its
+  // whole record.
+  mentioned_fields: Map<Text, Set<Text>> = Map(),
   dead_conditions: List<DeadCondition>,
   unreachable: List<Unreachable>,
   unreachable_numbers: List<Stretch>,

@@ -53,6 +53,30 @@ pub fn Condition.is_met_by(self, record: Record) -> Bool {
   }
 }
 
+// Returns the fields that either of the rule's conditions tests.
+pub fn fields_mentioned_by(rule: Rule) -> Set<Text> {
+  var fields = Set<Text>()
+  add_fields(edit fields, rule.when)
+  add_fields(edit fields, rule.then)
+  fields
+}
+
+fn add_fields(edit fields: Set<Text>, condition: Condition) {
+  match condition {
+    :below(field, _)
+      | :at_most(field, _)
+      | :equals(field, _)
+      | :at_least(field, _)
+      | :above(field, _)
+      | :between(field, _, _)
+      | :one_of(field, _) => fields.add(field)
+    :all_of(parts) | :any_of(parts) => {
+      for part in parts { add_fields(edit fields, part) }
+    }
+    :negated(inner) => add_fields(edit fields, inner)
+  }
+}
+
 // Conditions are read by recursion, so a much deeper one would run out of stack.
 pub const max_levels = 100_000
 

@@ -34,11 +34,22 @@ fn describe_contradiction(headline: Str, contradiction: Contradiction) -> Text {
 
 fn describe_findings(findings: Findings) -> Text {
   var removable = List<Text>(), stand_ins = List<Text>(), necessary = List<Text>()
+  var is_any_short = false
   for rule, verdict in findings.verdicts {
     match verdict {
       :removable(cause) => removable.push("{quoted(rule)}, {because(cause)}")
-      :stand_in(record) => stand_ins.push("{quoted(rule)} then alone rejects {record_text(record)}")
-      :necessary(record) => necessary.push("{quoted(rule)} alone rejects {record_text(record)}")
+      :stand_in(record) | :necessary(record) => {
+        shown = shown_values(findings, rule, record)
+        is_short = shown.size < record.size
+        if is_short { is_any_short = true }
+
+        text = record_text(shown, is_short)
+        if verdict is :stand_in(_) {
+          stand_ins.push("{quoted(rule)} then alone rejects {text}")
+        } else {
+          necessary.push("{quoted(rule)} alone rejects {text}")
+        }
+      }
       :undecided => {}  // It's among the undecided questions.
     }
   }
@@ -52,7 +63,8 @@ fn describe_findings(findings: Findings) -> Text {
   forced = findings.forced.map(each => finding_text(each.field, value_text(each.value), each.cause))
   dead = findings.dead_conditions.map(each => "{quoted(each.rule)}, {because(each.cause)}")
 
-  "A valid record: {record_text(findings.example)}\n"
+  legend = if is_any_short { "Below, \"...\" stands for this record's other values.\n" } else { "" }
+  "A valid record: {record_text(findings.example)}\n{legend}"
     + section("Unreachable categories", unreachable)
     + section("Unreachable numbers", stretches)
     + section("Forced fields", forced)
@@ -61,6 +73,12 @@ fn describe_findings(findings: Findings) -> Text {
     + section("Rules that are needed once those are removed", stand_ins)
     + section("Necessary rules", necessary)
     + section("Undecided", findings.undecided.map(question_text))
+}
+
+// Returns the part of a rule's record that its line shows. The valid record supplies the rest.
+pub fn shown_values(findings: Findings, rule: Str, record: Record) -> Record {
+  mentioned = findings.mentioned_fields.get(rule) else return record
+  record.filter((field, value) => mentioned.has(field) or findings.example.get(field) != value)
 }
 
 pub fn describe_comparison(comparison: Comparison) -> Text {
@@ -162,8 +180,11 @@ fn caveat(is_minimal: Bool) -> Str {
 
 fn quoted_list(rules: [Text]) -> Text { rules.map(rule => quoted(rule)).join(" + ") }
 
-fn record_text(record: Record) -> Text {
-  "\{{record.map((field, value) => "{quoted_if_needed(field)}: {value_text(value)}").join(", ")}}"
+fn record_text(record: Record, is_short: Bool = false) -> Text {
+  var entries: List<Text> =
+    record.map((field, value) => "{quoted_if_needed(field)}: {value_text(value)}")
+  if is_short { entries.push("...") }
+  "\{{entries.join(", ")}}"
 }
 
 fn value_text(value: Value) -> Text {
