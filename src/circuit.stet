@@ -5,12 +5,12 @@ import ./logic { Assignment, Clause, Literal }
 
 part proofs/circuit
 
-type Node = cut(axis: Size, rank: Int) | all(inputs: List<Literal>)
+pub type Node = cut(axis: Size, rank: Int) | all(inputs: List<Literal>)
 
 pub data Cut { axis: Size, rank: Int, variable: u32 }
 
 // A node's variable is its position. Rules that test the same thing share a node.
-pub type Circuit { nodes: List<Node> = [], variables: Map<Node, u32> = Map() }
+pub type Circuit { pub readonly nodes: List<Node> = [], variables: Map<Node, u32> = Map() }
   claim every node, variable in @variables { variable < @nodes.size and @nodes[variable] == node }
   claim reads_only_earlier(@nodes)
 
