@@ -14,6 +14,7 @@ import ./src/problem
 import ./src/redundancy { judge_rules }
 import ./src/report
 import ./src/rules as language
+import ./src/shortening { shorten_records }
 import ./src/stretches { find_stretches }
 import ./src/versions
 import ./src/wording
@@ -100,7 +101,9 @@ fn examine(edit auditor: Examiner, take example: Record) -> Findings {
   claim result.leave_nothing_out((old auditor).encoding.fields, (old auditor).encoding.rules)
   claim if auditor.has_plenty() { result.are_finished() }
 
-  verdicts = judge_rules(edit auditor)
+  var verdicts = judge_rules(edit auditor)
+  shorten_records(auditor.encoding, example, edit verdicts)
+
   var kept = List<Size>(), undecided = List<Question>()
   for at, rule in auditor.encoding.rules {
     invariant if auditor.has_plenty() { undecided.is_empty() }

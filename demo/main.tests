@@ -23,7 +23,7 @@ const expected = """
     "cards only", because of "no invoices"
 
   Rules that are needed once those are removed
-    "no invoices" then alone rejects \{age: 65, plan: senior, payment: invoice}
+    "no invoices" then alone rejects \{payment: invoice, ...}
 
   Necessary rules
     "minimum age" alone rejects \{age: 4, ...}

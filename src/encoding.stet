@@ -64,7 +64,7 @@ pub type Encoding {
   pub readonly rule_goals: List<RuleGoals>,
   pub readonly pieces: List<Piece>,  // In order of field, and then of rank.
   pub readonly space: Space,
-  circuit: Circuit,
+  pub readonly circuit: Circuit,
 }
   claim every record: Record { @space.has(record) == fits(record, @fields) }
   claim have_distinct_names(@rules)

@@ -95,7 +95,7 @@ pub fn Examiner.ask(
   }
 }
 
-fn checked(encoding: Encoding, take record: Record, chosen: [Size], goal: Goal) -> Record {
+pub fn checked(encoding: Encoding, take record: Record, chosen: [Size], goal: Goal) -> Record {
   proved require encoding.has_rules(chosen)
   claim encoding.is_example(result, chosen, goal.condition)
 

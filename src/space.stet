@@ -151,6 +151,14 @@ pub fn Space.record_at(self, ranks: [Int]) -> Record {
   record
 }
 
+// Returns the rank on each axis of a record that's inside the domains.
+pub fn Space.ranks_in(self, record: Record) -> List<Int> {
+  @axes.map(axis => match record[axis.field.name] {
+    :number(number) => number
+    :category(name) => axis.categories.position(name) else panic("the field has this category")
+  })
+}
+
 pub spec fn Space.fields(self) -> [Field] { @axes.map(axis => axis.field) }
 
 // Whether the record is inside every field's domain.

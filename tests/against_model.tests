@@ -5,7 +5,9 @@ import ruleaudit {
   Budget, Cause, Condition, Question, Record, Report, Value, Contradiction, Findings, audit,
   describe,
 }
-import ./model { Sample, coded_sample, holds, random_sample, wide_sample, without }
+import ./model {
+  Sample, coded_sample, fields_in, holds, linked_sample, random_sample, wide_sample, without,
+}
 
 test "with an ample budget, every question is answered" {
   sample = random_sample(u64(each(0..400)))
@@ -34,6 +36,18 @@ test "codes that are asked about together each get the right answer" {
   sample = coded_sample(u64(seed))
   expect_right_report(sample, Budget {}, is_ample: true)
   expect_right_report(sample, Budget { total: Size(150 * seed) }, is_ample: false)
+}
+
+test "a line shows just the fields that matter, where one field's value drags others along" {
+  seed = each(0..300)
+  sample = linked_sample(u64(seed))
+  for budget in [Budget {}, Budget { total: Size(30 * seed) }] {
+    match audit(sample.fields, sample.rules, budget) {
+      :consistent(findings) => expect_short_records(sample, findings)
+      :contradictory(_) => panic("one record is spared")
+      :undecided => expect budget != Budget {}
+    }
+  }
 }
 
 test "the order of categories doesn't change what's unreachable or removable" (seed: u64) {
@@ -108,6 +122,49 @@ fn expect_right_findings(sample: Sample, findings: Findings, is_ample: Bool) {
   expect_no_number_missing(sample, findings)
   expect_only_open_questions(sample, findings)
   expect_earlier_rules_stay(sample, findings)
+  expect_short_records(sample, findings)
+}
+
+// A line has the fields that its rule mentions, and those where the valid record's value won't do.
+// Everywhere else, the report's record is the valid one.
+fn expect_short_records(sample: Sample, findings: Findings) {
+  text = describe(:consistent(findings))
+  lines = text.lines()
+  kept = findings.kept(sample.rules).map(rule => rule.name)
+  for rule in sample.rules {
+    (record, verb, counted) = match findings.verdicts[rule.name] {
+      :necessary(record) => (record, "alone rejects", sample.names())
+      :stand_in(record) => (record, "then alone rejects", kept)
+      :removable(_) | :undecided => continue
+    }
+
+    expect record.keys() == sample.fields.map(field => field.name)
+    var entries = List<Text>()
+    for field, value in record {
+      var reset = copy record
+      reset[field] = findings.example[field]
+      if fields_in(:all_of([rule.when, rule.then])).has(field)
+          or sample.rejecting(counted, reset) != [rule.name] {
+        entries.push(match value {
+          :number(number) => "{written(field)}: {number}"
+          :category(name) => "{written(field)}: {written(name)}"
+        })
+      } else {
+        expect record == reset
+      }
+    }
+
+    if entries.size < record.size { entries.push("...") }
+    expect lines.has("  \"{rule.name}\" {verb} \{{entries.join(", ")}}")
+  }
+
+  expect (lines.get(1) == `Below, "..." stands for this record's other values.`)
+    == lines.any(line => line.ends_with(", ...}"))
+}
+
+// The only odd thing about a sample's names is that some have a space.
+fn written(name: Str) -> Text {
+  if name.contains(" ") { "\"{name}\"" } else { name }
 }
 
 // An undecided question is about something that exists, is listed once, and has no answer beside

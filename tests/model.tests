@@ -35,6 +35,20 @@ fn limits_in(condition: Condition, wanted: Str) -> List<Int> {
   }
 }
 
+pub fn fields_in(condition: Condition) -> List<Text> {
+  match condition {
+    :below(field, _)
+      | :at_most(field, _)
+      | :equals(field, _)
+      | :at_least(field, _)
+      | :above(field, _)
+      | :between(field, _, _)
+      | :one_of(field, _) => [field]
+    :all_of(parts) | :any_of(parts) => parts.flat_map(fields_in)
+    :negated(inner) => fields_in(inner)
+  }
+}
+
 fn neighborhood(middle: Int) -> List<Int> {
   [-1, 0, 1].filter_map(step => middle.checked_add(step))
 }
@@ -125,6 +139,28 @@ pub fn coded_sample(seed: u64) -> Sample {
     Field { name: "count", domain: :range(0, 2) },
     Field { name: "area", domain: :categories(["c2", "c0", "c1"]) },
   ])
+}
+
+// Makes a rule set that ties many fields to each other. It has too many records to try them all.
+pub fn linked_sample(seed: u64) -> Sample {
+  var rng = random.new(seed), rules = List<Rule>()
+  fields = List.filled_by(12, at => Field { name: "field {at}", domain: :range(0, 1 + at % 2) })
+  spared = Map.of(fields, field => (field.name, Value.number(rng.below(2))))
+  for at in 0..30 {
+    rule = Rule {
+      name: "rule {at}",
+      when: :all_of(random_equalities(edit rng, fields)),
+      then: :any_of(random_equalities(edit rng, fields)),
+    }
+
+    if holds(rule.then, spared) or not holds(rule.when, spared) { rules.push(rule) }
+  }
+
+  Sample { fields, rules }
+}
+
+fn random_equalities(edit rng: random.Rng, fields: [Field]) -> List<Condition> {
+  List.filled_by(1 + rng.below(2), _ => :equals(fields[rng.below(fields.size)].name, rng.below(2)))
 }
 
 fn with_random_rules(edit rng: random.Rng, fields: [Field]) -> Sample {

@@ -1,7 +1,8 @@
 // The line of a necessary rule or a stand-in is an edit to the valid record.
 
 import ruleaudit {
-  Condition, Field, Findings, Rule, Version, audit, compare, describe, describe_comparison,
+  Condition, Field, Findings, Record, Rule, Value, Version, audit, compare, describe,
+  describe_comparison,
 }
 
 const age = Field { name: "age", domain: :range(0, 120) }
@@ -21,6 +22,84 @@ const legend = `Below, "..." stands for this record's other values.`
 
 fn lines_for(fields: [Field], rules: [Rule]) -> List<Text> {
   describe(audit(fields, rules)).lines().map(line => "{line}")
+}
+
+test "README.md's first example" {
+  plan = Field { name: "plan", domain: :categories(["junior", "standard", "senior"]) }
+  rules = [
+    Rule { name: "working age", then: :between("age", 16, 64) },
+    Rule { name: "seniors", when: :one_of("plan", ["senior"]), then: :at_least("age", 65) },
+    Rule { name: "no children", then: :above("age", 12) },
+  ]
+
+  expect lines_for([age, plan], rules) == [
+    `A valid record: {age: 16, plan: junior}`,
+    legend,
+    "",
+    `Unreachable categories`,
+    `  plan = senior, because of "working age" + "seniors"`,
+    "",
+    `Unreachable numbers`,
+    `  age = 0 to 15, because of "working age"`,
+    `  age = 65 to 120, because of "working age"`,
+    "",
+    `Conditions that no valid record meets`,
+    `  "seniors", because of "working age" + "seniors"`,
+    "",
+    `Removable rules`,
+    `  "no children", because of "working age"`,
+    "",
+    `Necessary rules`,
+    `  "working age" alone rejects {age: 65, ...}`,
+    `  "seniors" alone rejects {age: 16, plan: senior}`,
+  ]
+}
+
+test "a line has its rule's fields in the order given, and a program gets them all" {
+  hours = Field { name: "hours", domain: :range(0, 168) }
+  cap = Rule { name: "cap", then: :at_most("hours", 80) }
+  report = audit([age, region, licence, hours], [drivers, cap])
+  expect describe(report).lines() == [
+    `A valid record: {age: 0, region: north, licence: no, hours: 0}`,
+    legend,
+    "",
+    `Unreachable numbers`,
+    `  hours = 81 to 168, because of "cap"`,
+    "",
+    `Necessary rules`,
+    `  "drivers" alone rejects {age: 0, licence: yes, ...}`,
+    `  "cap" alone rejects {hours: 81, ...}`,
+  ]
+
+  whole: Record = Map.of_pairs([
+    ("age", Value.number(0)),
+    ("region", Value.category("north")),
+    ("licence", Value.category("no")),
+    ("hours", Value.number(81)),
+  ])
+  expect report is :consistent(findings) and findings.verdicts["cap"] == :necessary(whole)
+}
+
+test "of 200 fields, the valid record shows all, and each rule's line shows its own" {
+  numbers = List.filled_by(200, at => at + 1)
+  lines = lines_for(
+    numbers.map(n => Field { name: "q{n}", domain: :range(0, 9) }),
+    numbers.map(n => Rule { name: "r{n}", then: :at_most("q{n}", 8) }),
+  )
+
+  expect lines[0] == "A valid record: \{{numbers.map(n => "q{n}: 0").join(", ")}}"
+  expect lines.last_items(200) == numbers.map(n => "  \"r{n}\" alone rejects \{q{n}: 9, ...}")
+}
+
+test "a field that the rule doesn't mention is shown if another rule needs it" {
+  minors = Rule { name: "minors", when: :below("age", 18), then: :one_of("region", ["south"]) }
+  adults = Rule { name: "adults", when: :at_least("age", 18), then: :one_of("region", ["north"]) }
+  lines = lines_for([age, region, licence], [minors, adults, adult])
+  expect lines.last() == `  "adult" alone rejects {age: 0, region: south, ...}`
+
+  // "minors" is removable, and a stand-in's record only has to pass the rules that stay.
+  expect lines_for([age, region, licence], [minors, adults, adult, over_17])
+    .has(`  "adult" then alone rejects {age: 0, ...}`)
 }
 
 test "a stand-in's record is short too" {
