@@ -15,6 +15,8 @@ pub type Probe {
   values: List<Bool> = [],
   false_inputs: List<Int>,
   readers: List<List<Reader>>,
+
+  stale: Heap<u32> = Heap(),  // The gates that may have to flip. It's empty between moves.
 }
 
 pub fn Probe.new(circuit: Circuit, ranks: [Int]) -> Probe {
@@ -52,26 +54,24 @@ pub fn Probe.makes_true(self, literal: Literal) -> Bool {
 // Adds each variable that changes to `changed`.
 pub fn Probe.move(edit self, axis: Size, rank: Int, edit changed: List<u32>) {
   @ranks[axis] = rank
-
-  var stale = Heap<u32>()
   for at in 0..@cuts[axis].size {
     cut = @cuts[axis][at]
-    if @values[cut.variable] != (rank >= cut.rank) { @flip(cut.variable, edit stale, edit changed) }
+    if @values[cut.variable] != (rank >= cut.rank) { @flip(cut.variable, edit changed) }
   }
 
   // A gate only reads earlier variables, so in this order none is flipped twice.
-  while stale.pop(is_earlier) is some(gate) {
-    if @values[gate] != (@false_inputs[gate] == 0) { @flip(gate, edit stale, edit changed) }
+  while @stale.pop(is_earlier) is some(gate) {
+    if @values[gate] != (@false_inputs[gate] == 0) { @flip(gate, edit changed) }
   }
 }
 
-fn Probe.flip(edit self, variable: u32, edit stale: Heap<u32>, edit changed: List<u32>) {
+fn Probe.flip(edit self, variable: u32, edit changed: List<u32>) {
   @values[variable] = not @values[variable]
   changed.push(variable)
   for reader in @readers[variable] {
     gate = reader.gate
     @false_inputs[gate] += if @values[variable] == reader.needs { -1 } else { 1 }
-    if @values[gate] != (@false_inputs[gate] == 0) { stale.push(gate, is_earlier) }
+    if @values[gate] != (@false_inputs[gate] == 0) { @stale.push(gate, is_earlier) }
   }
 }
 

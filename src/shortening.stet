@@ -68,19 +68,15 @@ fn Draft.new(encoding: Encoding, valid: [Int]) -> Draft {
 fn Draft.mix_with(edit self, found: [Int], rule: Size, others: [Size]) -> List<Int> {
   valid = copy @probe.ranks
   own = copy @fields_of[rule]
-  var differing = Set<Size>()
-  for field, rank in found {
-    if rank != valid[field] { differing.add(field) }
-  }
-
-  for field in own { differing.swap_remove(field) }
-  if differing.is_empty() { return found }
+  var is_free = List.filled_by(found.size, field => found[field] != valid[field])
+  for field in own { is_free[field] = false }
+  if not is_free.has(true) { return found }
 
   @must_accept = List.filled(@accepts.size, false)
   for other in others { @must_accept[other] = true }
 
   // This is always accepted, since at worst a rule gets the found values in all of its fields.
-  var extra = @set_with_followers(own, found, edit differing).followers
+  var extra = @set_with_followers(own, found, edit is_free).followers
   while @put_back(edit extra, valid, found) {}
 
   mix = copy @probe.ranks
@@ -92,15 +88,17 @@ fn Draft.mix_with(edit self, found: [Int], rule: Size, others: [Size]) -> List<I
 // that are tied to each other can only go back together, so one may take others along. But each is
 // only in one such attempt, or a rule that needs thousands of them would take quadratic time.
 fn Draft.put_back(edit self, edit extra: List<Size>, valid: [Int], found: [Int]) -> Bool {
-  var untried = Set.of(extra), no_fields = Set<Size>()
-  for field in extra {
-    attempt = if untried.swap_remove(field) {
-      @set_with_followers([field], valid, edit untried)
-    } else {
-      @set_with_followers([field], valid, edit no_fields)
-    }
+  var is_free = List.filled(found.size, false)
+  for field in extra { is_free[field] = true }
 
-    if not attempt.is_accepted { _ = @set(attempt.followers + [field], found) }
+  for field in extra {
+    if replace(edit is_free[field], false) {
+      attempt = @set_with_followers([field], valid, edit is_free)
+      if not attempt.is_accepted { _ = @set(attempt.followers + [field], found) }
+    } else {
+      changed = @set([field], valid)
+      if changed.any(variable => @rejecting_rule(variable) is not none) { _ = @set([field], found) }
+    }
   }
 
   count_before = extra.size
@@ -111,23 +109,20 @@ fn Draft.put_back(edit self, edit extra: List<Size>, valid: [Int], found: [Int])
 type Attempt { followers: List<Size>, is_accepted: Bool }
 
 // Gives some fields the source's values. Whenever a rule then rejects the draft, those of its
-// fields that are `free` follow suit, and are no longer free. It stops if that doesn't help.
+// fields that are free follow suit, and are no longer free. It stops if that doesn't help.
 fn Draft.set_with_followers(
   edit self,
   fields: [Size],
   source: [Int],
-  edit free: Set<Size>,
+  edit is_free: [Bool],
 ) -> Attempt {
   var followers = List<Size>(), changed = @set(fields, source)
   while changed.pop() is some(variable) {
     rule = @rejecting_rule(variable) else continue
-    if not free.is_empty() {
-      next = @fields_of[rule].filter(field => free.has(field))
-      for field in next { free.swap_remove(field) }
-      changed.append(@set(next, source))
-      followers.append(next)
-    }
-
+    next = @fields_of[rule].filter(field => is_free[field])
+    for field in next { is_free[field] = false }
+    changed.append(@set(next, source))
+    followers.append(next)
     if not @probe.makes_true(@accepts[rule]) { return Attempt { followers, is_accepted: false } }
   }
 
