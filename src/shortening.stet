@@ -43,6 +43,7 @@ fn shortened(
 // rules are given by position, and values by rank. It isn't trusted, so each result is checked.
 type Draft {
   probe: Probe,
+  changed: List<u32> = [],     // The variables whose rules haven't been looked at since.
   rules_of: List<List<Size>>,  // By their variable in `accepts`.
 
   // These are by rule.
@@ -76,68 +77,87 @@ fn Draft.mix_with(edit self, found: [Int], rule: Size, others: [Size]) -> List<I
   for other in others { @must_accept[other] = true }
 
   // This is always accepted, since at worst a rule gets the found values in all of its fields.
-  var extra = @set_with_followers(own, found, edit is_free).followers
-  while @put_back(edit extra, valid, found) {}
+  extra = @set_with_followers(own, found, edit is_free).followers
+  @put_back(own, extra, valid, found)
 
   mix = copy @probe.ranks
-  _ = @set(own + extra, valid)
+  @set(own + extra, valid)
   mix
 }
 
-// Tries the valid record's value in each extra field, and returns whether any could have it. Fields
-// that are tied to each other can only go back together, so one may take others along. But each is
-// only in one such attempt, or a rule that needs thousands of them would take quadratic time.
-fn Draft.put_back(edit self, edit extra: List<Size>, valid: [Int], found: [Int]) -> Bool {
-  var is_free = List.filled(found.size, false)
-  for field in extra { is_free[field] = true }
+// Gives extra fields the valid record's values, until no single one can have its own. Fields that
+// are tied to each other can only go back together, so one may take others along. A failed attempt
+// may have moved thousands, so each field is in at most one a round, and otherwise is tried alone.
+fn Draft.put_back(edit self, own: [Size], take extra: List<Size>, valid: [Int], found: [Int]) {
+  var is_held = List.filled(found.size, false), is_first_round = true
+  for field in own { is_held[field] = true }
 
-  for field in extra {
-    if replace(edit is_free[field], false) {
-      attempt = @set_with_followers([field], valid, edit is_free)
-      if not attempt.is_accepted { _ = @set(attempt.followers + [field], found) }
-    } else {
-      changed = @set([field], valid)
-      if changed.any(variable => @rejecting_rule(variable) is not none) { _ = @set([field], found) }
+  loop {
+    var is_free = List.filled(found.size, false)
+    for field in extra { is_free[field] = not is_held[field] }
+
+    for field in extra {
+      if is_free[field] {
+        attempt = @set_with_followers([field], valid, edit is_free)
+        rule = attempt.rejected_by else continue
+
+        // It isn't this field's fault if an earlier attempt used up one that had to follow it.
+        is_held[field] =
+          @fields_of[rule].all(each => is_held[each] or @probe.ranks[each] == valid[each])
+        @set([field] + attempt.followers, found)
+      } else {
+        @set([field], valid)
+        if @next_rejecting_rule() is not none { @set([field], found) }
+      }
     }
-  }
 
-  count_before = extra.size
-  extra.retain(field => @probe.ranks[field] != valid[field])
-  extra.size < count_before
+    // The first round shows which fields to hold still, so it's always worth a second.
+    count_before = extra.size
+    extra.retain(field => @probe.ranks[field] != valid[field])
+    if extra.size == count_before and not is_first_round { return }
+    is_first_round = false
+    extra.reverse()  // A chain of fields may only come apart from its other end.
+  }
 }
 
-type Attempt { followers: List<Size>, is_accepted: Bool }
+type Attempt { followers: List<Size>, rejected_by: Size? }
 
 // Gives some fields the source's values. Whenever a rule then rejects the draft, those of its
-// fields that are free follow suit, and are no longer free. It stops if that doesn't help.
+// fields that are free follow suit, and it stops if that doesn't help. None of them stays free.
 fn Draft.set_with_followers(
   edit self,
   fields: [Size],
   source: [Int],
   edit is_free: [Bool],
 ) -> Attempt {
-  var followers = List<Size>(), changed = @set(fields, source)
-  while changed.pop() is some(variable) {
-    rule = @rejecting_rule(variable) else continue
+  for field in fields { is_free[field] = false }
+  @set(fields, source)
+
+  var followers = List<Size>()
+  while @next_rejecting_rule() is some(rule) {
     next = @fields_of[rule].filter(field => is_free[field])
     for field in next { is_free[field] = false }
-    changed.append(@set(next, source))
+    @set(next, source)
     followers.append(next)
-    if not @probe.makes_true(@accepts[rule]) { return Attempt { followers, is_accepted: false } }
+    if @is_rejected_by(rule) { return Attempt { followers, rejected_by: rule } }
   }
 
-  Attempt { followers, is_accepted: true }
+  Attempt { followers, rejected_by: none }
 }
 
-fn Draft.rejecting_rule(self, variable: u32) -> Size? {
-  @rules_of[variable].first_where(
-    rule => @must_accept[rule] and not @probe.makes_true(@accepts[rule])
-  )
+fn Draft.set(edit self, fields: [Size], source: [Int]) {
+  for field in fields { @probe.move(field, source[field], edit @changed) }
 }
 
-// Gives some fields the source's values, and returns the variables that changed.
-fn Draft.set(edit self, fields: [Size], source: [Int]) -> List<u32> {
-  var changed = List<u32>()
-  for field in fields { @probe.move(field, source[field], edit changed) }
-  changed
+// Finds a rule that the changes so far have broken.
+fn Draft.next_rejecting_rule(edit self) -> Size? {
+  while @changed.pop() is some(variable) {
+    for rule in @rules_of[variable] {
+      if @must_accept[rule] and @is_rejected_by(rule) { return rule }
+    }
+  }
+
+  none
 }
+
+fn Draft.is_rejected_by(self, rule: Size) -> Bool { not @probe.makes_true(@accepts[rule]) }

@@ -28,6 +28,8 @@ fn main() {
   }
 
   expect_in_time(shortcuts(2000), total: 200_000_000)
+  expect_in_time(dragging(10_000, is_ladder: false), total: 100_000_000)
+  expect_in_time(dragging(1000, is_ladder: true), total: 100_000_000)
   expect_compared_in_time(beside_long_list(blocklist(1000)), total: 20_000_000)
 }
 
@@ -137,6 +139,31 @@ fn one_of_many(count: Size) -> RuleSet {
   fields = List.filled_by(count, at => Field { name: "{at}", domain: :range(0, 1) })
   then = Condition.any_of(fields.map(field => :equals(field.name, 1)))
   RuleSet { title: "{count} fields", fields, rules: [Rule { name: "any", then }] }
+}
+
+// With id 0, every flag is off. Any other id needs them all on, or in a ladder, where each flag
+// needs the one before it, just the first two. So each blocked id's record is a lot to shorten.
+fn dragging(count: Size, is_ladder: Bool) -> RuleSet {
+  flags = List.filled_by(count, at => Field { name: "{at}", domain: :range(0, 1) })
+  are_on = flags.map(flag => Condition.equals(flag.name, 1))
+  needed: List<Condition> = if is_ladder { [are_on[0], :any_of(are_on[1..])] } else { are_on }
+  var rules: List<Rule> = [
+    Rule { name: "off", when: :equals("id", 0), then: :negated(:any_of(are_on)) },
+    Rule { name: "on", when: :above("id", 0), then: :all_of(needed) },
+  ]
+  if is_ladder {
+    for at in 2..count {
+      rules.push(Rule { name: "rung {at}", when: are_on[at], then: are_on[at - 1] })
+    }
+  }
+
+  for at in 1..=100 {
+    rules.push(Rule { name: "{at}", then: :negated(:equals("id", at)) })
+  }
+
+  // This is asked about first, which leaves the search with every flag on.
+  rules.push(Rule { name: "all on", when: :all_of(are_on), then: :at_most("id", 5000) })
+  RuleSet { title: "{count} fields dragged along", fields: flags + [id], rules }
 }
 
 // Each shortcut follows from a whole chain of weak links, and each of those from a strong one. So

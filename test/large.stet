@@ -3,7 +3,7 @@
 
 import random
 import ruleaudit {
-  Condition, Field, Findings, Record, Report, Rule, Value, Version, audit, compare,
+  Condition, Field, Findings, Record, Report, Rule, Value, Version, audit, compare, describe,
 }
 
 fn main() {
@@ -45,8 +45,10 @@ fn piled_up(field_count: Size, rule_count: Size) {
     if real.all(record => rule.accepts(record)) { rules.push(rule) }
   }
 
-  report = timed_audit("{rule_count} rules on {field_count} fields", fields, rules)
-  kept = complete_findings(report).kept(rules)
+  findings =
+    complete_findings(timed_audit("{rule_count} rules on {field_count} fields", fields, rules))
+  expect_short_text(findings)
+  kept = findings.kept(rules)
   if kept.size == rules.size { panic("some of these rules are removable") }
 
   again = complete_findings(timed_audit("the {kept.size} that are kept", fields, kept))
@@ -55,6 +57,13 @@ fn piled_up(field_count: Size, rule_count: Size) {
   }
 
   ten_edits(Version { fields, rules }, kept)
+}
+
+fn expect_short_text(findings: Findings) {
+  short = describe(:consistent(findings)).size
+  whole = describe(:consistent(Findings { ..findings, mentioned_fields: Map() })).size
+  Console.print("its text: {short} bytes, against {whole} with whole records")
+  if short > whole / 10 { panic("the text is at most a tenth as long") }
 }
 
 // Five of the rules that matter now ask less, and five ask the impossible.

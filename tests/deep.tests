@@ -1,7 +1,7 @@
 // A condition may be 100,000 levels deep. A deeper one is refused, and never runs out of stack.
 
 import random
-import ruleaudit { Condition, Field, Rule, Version, audit, compare }
+import ruleaudit { Condition, Field, Rule, Version, audit, compare, describe }
 
 const age = Field { name: "age", domain: :range(0, 120) }
 const too_deep = `rule "deep" is more than 100,000 levels deep`
@@ -26,6 +26,12 @@ test "a rule that's as deep as the limit is audited" {
   :consistent(findings) = audit([age], [adult_inside(99_999)]) else panic("adults are valid")
   expect findings.verdicts["deep"] is :necessary(_)
   expect findings.unreachable_numbers.map(lost => (lost.low, lost.high)) == [(0, 17)]
+}
+
+test "the record of a rule that's as deep as the limit is shortened" {
+  hours = Field { name: "hours", domain: :range(0, 168) }
+  rules = [adult_inside(99_999), Rule { name: "cap", then: :at_most("hours", 80) }]
+  expect describe(audit([age, hours], rules)).lines().has(`  "deep" alone rejects {age: 0, ...}`)
 }
 
 test "a deeper rule is refused by name" {
