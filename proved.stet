@@ -224,5 +224,26 @@ proof fn same_removals(
 
   if start < rules.size {
     same_removals(fields, reordered, rules, one, other, start + 1)
+    same_removal(fields, reordered, rules, one, other, start)
+    same_removal(reordered, fields, rules, other, one, start)
   }
+}
+
+proof fn same_removal(
+  fields: [Field],
+  reordered: [Field],
+  rules: [Rule],
+  one: Map<Text, Verdict>,
+  other: Map<Text, Verdict>,
+  at: Int,
+) {
+  require 0 <= at < rules.size, have_distinct_names(rules)
+  require every record: Record { fits(record, fields) == fits(record, reordered) }
+  require have_verdicts(fields, rules, one), have_verdicts(reordered, rules, other)
+  require other.get(rules[at].name) is not some(:undecided)
+  require every later in at + 1..rules.size {
+    is_removable(one, rules[later].name) == is_removable(other, rules[later].name)
+  }
+
+  claim if is_removable(one, rules[at].name) { is_removable(other, rules[at].name) }
 }

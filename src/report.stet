@@ -336,8 +336,8 @@ pub spec fn have_verdicts(fields: [Field], rules: [Rule], verdicts: Map<Text, Ve
     })
     // A rule that the earlier ones imply is removable, or else undecided.
     and (every at, rule in rules {
-      if verdicts.get(rule.name) is some(:stand_in(record)) {
-        every earlier in 0..at { passes(record, rules[earlier]) }
+      if verdicts.get(rule.name) is some(:stand_in(_)) {
+        is_needed_in_turn(fields, rules, verdicts, at)
       }
     })
     // A rule isn't removed on the strength of another that's removed.
@@ -354,6 +354,25 @@ pub spec fn have_verdicts(fields: [Field], rules: [Rule], verdicts: Map<Text, Ve
         }
       }
     }
+}
+
+// The rule rejects a record that passes all those before it, and the later ones that stay.
+pub spec fn is_needed_in_turn(
+  fields: [Field],
+  rules: [Rule],
+  verdicts: Map<Text, Verdict>,
+  at: Int,
+) -> Bool {
+  require 0 <= at < rules.size
+
+  any record: Record {
+    fits(record, fields)
+      and not passes(record, rules[at])
+      and (every earlier in 0..at { passes(record, rules[earlier]) })
+      and every later in at + 1..rules.size {
+        is_removable(verdicts, rules[later].name) or passes(record, rules[later])
+      }
+  }
 }
 
 // Each name is that of a rule, and none of them is removable.

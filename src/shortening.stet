@@ -6,25 +6,36 @@ import ./encoding { Encoding }
 import ./examiner { checked }
 import ./logic { Literal }
 import ./probe { Probe }
-import ./report { Verdict }
-import ./rules { Record, fields_mentioned_by }
+import ./report { Verdict, alone_rejects, have_verdicts, is_removable }
+import ./rules { Record, Rule, fields_mentioned_by, fits, passes }
 
 pub fn shorten_records(encoding: Encoding, example: Record, edit verdicts: Map<Text, Verdict>) {
+  proved require have_verdicts(encoding.fields, encoding.rules, verdicts)
+  claim have_verdicts(encoding.fields, encoding.rules, verdicts)
+  claim differ_only_in_records(verdicts, old verdicts)
+
   valid = encoding.space.ranks_in(example)
   all = encoding.all_rules()
   kept = all.filter(at => verdicts[encoding.rules[at].name] is not :removable(_))
 
   var draft = Draft.new(encoding, valid)
   for at, rule in encoding.rules {
+    invariant differ_only_in_records(verdicts, old verdicts)
+    invariant every each in encoding.rules {
+      verdicts.get(each.name) is some(verdict)
+        and has_evidence(encoding, old verdicts, each, verdict)
+    }
+
     verdicts[rule.name] = match verdicts[rule.name] {
       :necessary(record) => :necessary(shortened(encoding, edit draft, record, at, all))
       :stand_in(record) => :stand_in(shortened(encoding, edit draft, record, at, kept))
       :removable(_) | :undecided => continue
     }
   }
+
+  proof any_evidence_will_do(encoding, old verdicts, verdicts)
 }
 
-// Of the `counted` rules, only `rule` rejects the record, and the same goes for the result.
 fn shortened(
   encoding: Encoding,
   edit draft: Draft,
@@ -32,6 +43,9 @@ fn shortened(
   rule: Size,
   counted: [Size],
 ) -> Record {
+  proved require is_only_one_to_reject(encoding, rule, counted, record)
+  claim is_only_one_to_reject(encoding, rule, counted, result)
+
   others = counted.filter(other => other != rule)
   found = encoding.space.ranks_in(record)
   ranks = draft.mix_with(found, rule, others)
@@ -161,3 +175,61 @@ fn Draft.next_rejecting_rule(edit self) -> Size? {
 }
 
 fn Draft.is_rejected_by(self, rule: Size) -> Bool { not @probe.makes_true(@accepts[rule]) }
+
+// The claims above are written in terms of these definitions, which are never compiled.
+
+spec fn is_only_one_to_reject(
+  encoding: Encoding,
+  rule: Size,
+  counted: [Size],
+  record: Record,
+) -> Bool {
+  rule < encoding.rules.size
+    and encoding.has_rules(counted)
+    and fits(record, encoding.fields)
+    and not passes(record, encoding.rules[rule])
+    and every other in counted { other == rule or passes(record, encoding.rules[other]) }
+}
+
+spec fn differ_only_in_records(one: Map<Text, Verdict>, other: Map<Text, Verdict>) -> Bool {
+  every rule: Text {
+    match one.get(rule) {
+      some(:necessary(_)) => other.get(rule) is some(:necessary(_))
+      some(:stand_in(_)) => other.get(rule) is some(:stand_in(_))
+      else => one.get(rule) == other.get(rule)
+    }
+  }
+}
+
+spec fn has_evidence(
+  encoding: Encoding,
+  verdicts: Map<Text, Verdict>,
+  rule: Rule,
+  verdict: Verdict,
+) -> Bool {
+  match verdict {
+    :necessary(record) => alone_rejects(encoding.fields, encoding.rules, rule, record)
+    :stand_in(record) => fits(record, encoding.fields)
+      and not passes(record, rule)
+      and every other in encoding.rules {
+        other.name == rule.name or is_removable(verdicts, other.name) or passes(record, other)
+      }
+    :removable(_) | :undecided => true
+  }
+}
+
+proof fn any_evidence_will_do(
+  encoding: Encoding,
+  before: Map<Text, Verdict>,
+  after: Map<Text, Verdict>,
+) {
+  require have_verdicts(encoding.fields, encoding.rules, before),
+    differ_only_in_records(after, before)
+  require every rule in encoding.rules {
+    after.get(rule.name) is some(verdict) and has_evidence(encoding, before, rule, verdict)
+  }
+
+  claim have_verdicts(encoding.fields, encoding.rules, after)
+
+  prove every name: Text { is_removable(after, name) == is_removable(before, name) }
+}
