@@ -5,7 +5,8 @@ import ./ruleaudit {
   Budget, Exclusion, Field, Findings, Record, Rule, Value, Verdict, Version, audit, compare,
 }
 import ./src/report { can_have, have_verdicts, is_in_domain, is_removable, is_valid }
-import ./src/rules as language { fits, have_distinct_names, passes }
+import ./src/rules as language { fits, have_distinct_names, passes, rule_mentions }
+import ./src/wording { shown_values }
 
 // Taking the audit's advice never changes which records are valid, whatever the budget.
 pub fn simplify(fields: [Field], rules: [Rule], budget: Budget) -> List<Rule> {
@@ -28,6 +29,30 @@ pub fn evidence_for(fields: [Field], rules: [Rule], budget: Budget, at: Size) ->
 
   :consistent(findings) = audit(fields, rules, budget) else return none
   if findings.verdicts[rules[at].name] is :necessary(record) { record } else { none }
+}
+
+// Returns the valid record, the values on a rule's line, and the rule's record. Whoever puts those
+// values into the valid record gets the rule's, and they include each field that it mentions.
+pub fn edit_for(
+  fields: [Field],
+  rules: [Rule],
+  budget: Budget,
+  at: Size,
+) -> (Record, Record, Record)? {
+  require at < rules.size
+  claim if succeeds and result is some((valid, shown, whole)) {
+    every field in fields {
+      (shown.get(field.name) else valid.get(field.name)) == whole.get(field.name)
+        and if rule_mentions(rules[at], field.name) { shown.has(field.name) }
+    }
+  }
+
+  :consistent(findings) = audit(fields, rules, budget) else return none
+  match findings.verdicts[rules[at].name] {
+    :necessary(record) | :stand_in(record) =>
+      (findings.example, shown_values(findings, rules[at].name, record), record)
+    :removable(_) | :undecided => none
+  }
 }
 
 // Rules that some record passes are never said to clash, and rules that none passes get no advice.

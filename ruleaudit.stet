@@ -128,16 +128,28 @@ fn examine(edit auditor: Examiner, take example: Record) -> Findings {
   unreachable = find_unreachable(edit auditor, kept, example, edit undecided)
   forced = find_forced(edit auditor, kept, example, edit undecided)
   unreachable_numbers = find_stretches(edit auditor, kept, example, edit undecided)
-  mentioned_fields =
-    Map.of(auditor.encoding.rules, rule => (rule.name, language.fields_mentioned_by(rule)))
   Findings {
     example,
     verdicts,
-    mentioned_fields,
+    mentioned_fields: fields_by_rule(auditor.encoding.rules),
     dead_conditions,
     unreachable,
     unreachable_numbers,
     forced,
     undecided,
   }
+}
+
+fn fields_by_rule(rules: [Rule]) -> Map<Text, Set<Text>> {
+  proved require language.have_distinct_names(rules)
+  claim report.are_mentioned_by(rules, result)
+
+  var mentioned = Map<Text, Set<Text>>()
+  for done, rule in rules {
+    invariant report.are_mentioned_by(rules[..done], mentioned)
+
+    mentioned[rule.name] = language.fields_mentioned_by(rule)
+  }
+
+  mentioned
 }

@@ -1,7 +1,7 @@
 // What an audit finds. Rules are given by name, in the order that they were supplied.
 
 import ./names { are_distinct }
-import ./rules { Condition, Field, Record, Rule, Value, fits, meets, passes }
+import ./rules { Condition, Field, Record, Rule, Value, fits, meets, passes, rule_mentions }
 
 pub type Report =
   | consistent(Findings)
@@ -171,6 +171,7 @@ pub spec fn is_in_a_clash(clashes: [Clash], rule: Text) -> Bool {
 pub spec fn Findings.are_true_of(self, fields: [Field], rules: [Rule]) -> Bool {
   is_valid(@example, fields, rules)
     and have_verdicts(fields, rules, @verdicts)
+    and are_mentioned_by(rules, @mentioned_fields)
     and (every dead in @dead_conditions { dead.is_true_of(fields, rules) })
     and (every lost in @unreachable { lost.is_true_of(fields, rules) })
     and (every stretch in @unreachable_numbers { stretch.is_true_of(fields, rules) })
@@ -179,6 +180,13 @@ pub spec fn Findings.are_true_of(self, fields: [Field], rules: [Rule]) -> Bool {
     and (every lost in @unreachable { all_stay(rules, @verdicts, lost.cause.rules) })
     and (every stretch in @unreachable_numbers { all_stay(rules, @verdicts, stretch.cause.rules) })
     and every forced in @forced { all_stay(rules, @verdicts, forced.cause.rules) }
+}
+
+pub spec fn are_mentioned_by(rules: [Rule], mentioned: Map<Text, Set<Text>>) -> Bool {
+  every rule in rules {
+    mentioned.get(rule.name) is some(names)
+      and every field: Text { names.has(field) == rule_mentions(rule, field) }
+  }
 }
 
 // Each problem in the rules is either reported or listed as undecided.

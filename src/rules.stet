@@ -55,6 +55,8 @@ pub fn Condition.is_met_by(self, record: Record) -> Bool {
 
 // Returns the fields that either of the rule's conditions tests.
 pub fn fields_mentioned_by(rule: Rule) -> Set<Text> {
+  claim every field: Text { result.has(field) == rule_mentions(rule, field) }
+
   var fields = Set<Text>()
   add_fields(edit fields, rule.when)
   add_fields(edit fields, rule.then)
@@ -62,6 +64,10 @@ pub fn fields_mentioned_by(rule: Rule) -> Set<Text> {
 }
 
 fn add_fields(edit fields: Set<Text>, condition: Condition) {
+  claim every field: Text {
+    fields.has(field) == ((old fields).has(field) or mentions(condition, field))
+  }
+
   match condition {
     :below(field, _)
       | :at_most(field, _)
@@ -143,6 +149,24 @@ pub spec fn number_in(record: Record, field: Text) -> Int? {
 
 pub spec fn passes(record: Record, rule: Rule) -> Bool {
   if meets(record, rule.when) { meets(record, rule.then) } else { true }
+}
+
+pub spec fn rule_mentions(rule: Rule, field: Text) -> Bool {
+  mentions(rule.when, field) or mentions(rule.then, field)
+}
+
+spec fn mentions(condition: Condition, field: Text) -> Bool {
+  match condition {
+    :below(name, _)
+      | :at_most(name, _)
+      | :equals(name, _)
+      | :at_least(name, _)
+      | :above(name, _)
+      | :between(name, _, _)
+      | :one_of(name, _) => name == field
+    :all_of(parts) | :any_of(parts) => any part in parts { mentions(part, field) }
+    :negated(inner) => mentions(inner, field)
+  }
 }
 
 pub spec fn fits_field(record: Record, field: Field) -> Bool {

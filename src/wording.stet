@@ -77,6 +77,10 @@ fn describe_findings(findings: Findings) -> Text {
 
 // Returns the part of a rule's record that its line shows. The valid record supplies the rest.
 pub fn shown_values(findings: Findings, rule: Str, record: Record) -> Record {
+  claim every field, value in record {
+    (result.get(field) else findings.example.get(field)) == value
+  }
+
   mentioned = findings.mentioned_fields.get(rule) else return record
   record.filter((field, value) => mentioned.has(field) or findings.example.get(field) != value)
 }
