@@ -43,7 +43,12 @@ pub fn edit_for(
   claim if succeeds and result is some((valid, shown, whole)) {
     every field in fields {
       (shown.get(field.name) else valid.get(field.name)) == whole.get(field.name)
-        and if rule_mentions(rules[at], field.name) { shown.has(field.name) }
+    }
+  }
+
+  claim if succeeds and result is some((_, shown, _)) {
+    every field in fields {
+      if rule_mentions(rules[at], field.name) { shown.has(field.name) }
     }
   }
 

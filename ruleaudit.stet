@@ -145,11 +145,7 @@ fn fields_by_rule(rules: [Rule]) -> Map<Text, Set<Text>> {
   claim report.are_mentioned_by(rules, result)
 
   var mentioned = Map<Text, Set<Text>>()
-  for done, rule in rules {
-    invariant report.are_mentioned_by(rules[..done], mentioned)
-
-    mentioned[rule.name] = language.fields_mentioned_by(rule)
-  }
+  for rule in rules { mentioned[rule.name] = language.fields_mentioned_by(rule) }
 
   mentioned
 }

@@ -69,6 +69,8 @@ fn find_differences(edit examiner: Examiner, old_half: Half, new_half: Half) -> 
   covered_new_rules = explain_covered(edit examiner, old_half, new_trials)
   covered_old_rules = explain_covered(edit examiner, new_half, old_trials)
   proof covered_rules_are_true(joint, old_half, new_half, new_trials, covered_new_rules)
+
+  // The argument is the same in the other direction.
   proof covered_rules_are_true(joint, new_half, old_half, old_trials, covered_old_rules)
   lost = compare_values(edit examiner, old_half, new_half, edit new_trials)
   gained = compare_values(edit examiner, new_half, old_half, edit old_trials)

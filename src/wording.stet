@@ -81,6 +81,12 @@ pub fn shown_values(findings: Findings, rule: Str, record: Record) -> Record {
     (result.get(field) else findings.example.get(field)) == value
   }
 
+  claim if findings.mentioned_fields.get(rule) is some(names) {
+    every field: Text {
+      if names.has(field) and record.has(field) { result.has(field) }
+    }
+  }
+
   mentioned = findings.mentioned_fields.get(rule) else return record
   record.filter((field, value) => mentioned.has(field) or findings.example.get(field) != value)
 }
