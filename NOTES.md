@@ -42,11 +42,13 @@ None.
 - An `:all_of` or `:any_of` with no parts is one level deep.
 - A number in an example record is the one nearest to 0 in its piece of the domain.
 - An audit's budget goes to the verdicts first, and then to conditions, categories, forced fields and, last, numbers. At most about half of the total goes to shortening causes and clashes.
-- A question may overrun its budget by one pass over the rules. Reading the rules, checking the answers and putting the report together aren't counted.
+- A question may overrun its budget by one pass over the rules. Reading the rules, checking the answers, shortening records and putting the report together aren't counted.
 
 ### Short records
 - The line of a necessary rule or a stand-in shows each field that the rule mentions, once, in the fields' order. It shows another field only if it matters: with the valid record's value there, a second rule would reject the record. For a stand-in, only rules that stay count.
+- A line may not be the shortest there is. Other values for the rule's own fields might need fewer others, and now and then several fields that each matter could be left out together.
 - A record that leaves a field out ends with `, ...`. The text's second line explains that, and is only there if some record does. The valid record, clashes and comparisons are printed whole.
+- If a program builds its own `Findings`, a rule that isn't in `mentioned_fields` is described with its whole record.
 - For 1,000 rules on 200 fields, where each mentions up to three, the text is at most a tenth of what it would be with whole records.
 
 ### Comparing two versions

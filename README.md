@@ -32,6 +32,7 @@ fn main() {
 ```
 ```text
 A valid record: {age: 16, plan: junior}
+Below, "..." stands for this record's other values.
 
 Unreachable categories
   plan = senior, because of "working age" + "seniors"
@@ -47,11 +48,13 @@ Removable rules
   "no children", because of "working age"
 
 Necessary rules
-  "working age" alone rejects {age: 65, plan: senior}
+  "working age" alone rejects {age: 65, ...}
   "seniors" alone rejects {age: 16, plan: senior}
 
 Keep working age and seniors.
 ```
+Read the line of a necessary rule or a stand-in as an edit to the valid record: copy that record, and put in the values that the line shows. So `{age: 65, ...}` above is `{age: 65, plan: junior}`, which is what a program gets from the report. A line shows each field that its rule mentions, and another only if the valid record's value there would break a second rule.
+
 demo/main.stet is a longer example, with every kind of finding.
 
 ## Fields and rules
@@ -74,6 +77,7 @@ Rules clash if no record passes them all. Then the report is `:contradictory`, a
 |-|-|
 | `example` | A valid record. |
 | `verdicts` | One for each rule, by name. See below. |
+| `mentioned_fields` | The fields that each rule mentions, by its name. `describe` uses these to shorten its lines. |
 | `dead_conditions` | Rules whose `when` no valid record meets. Such a rule isn't always removable, since it may be what keeps those records out. |
 | `unreachable` | Categories that no valid record has, in their fields' order. |
 | `unreachable_numbers` | Each `Stretch` of a range that no valid record has, from `low` to `high`, including both. They're by field and then ascending, and neighbors are one stretch. Deliberate limits are listed too. |
@@ -94,7 +98,7 @@ Rules that only shut out some combinations of values aren't reported, unless tha
 ## The budget
 Each domain is divided at the values that the rules mention, and a SAT solver searches the pieces, so a wide range costs no more than a narrow one. Categories that are in just the same `:one_of` lists are one piece, wherever their field lists them. To limit the search, write `audit(fields, rules, Budget { total: 1_000_000, per_question: 10_000 })`. Both count steps and not time, so a report is the same on every machine. The defaults are 5 billion and 100 million, and using up that total takes a few minutes. If the budget runs out before it's known whether any record is valid, the whole report is `:undecided`.
 
-Time grows with the square of the number of rules, and memory with rules times fields. On one core, 1,000 rules on 200 fields took about 2 s, and 5,000 rules on 1,000 fields took 90 s.
+Time grows with the square of the number of rules, and memory with rules times fields. On one core, 1,000 rules on 200 fields took about 2 s, and 5,000 rules on 1,000 fields took 90 s. Shortening the records takes no budget. It added a few percent to the time for those 1,000 rules, and cut their text from 3.3 MB to 81 KB. Where each rule's record drags hundreds of other fields along, it can double the time.
 
 Long lists of codes are quick, in any order. These each took under 0.1 s: 50 rules that share out 42,000 postcodes, one rule that allows every other one of them, and six rules that each name up to 10,000 scattered codes out of 70,000.
 
@@ -164,6 +168,7 @@ Ten edited rules among 1,000 on 200 fields took 0.3 s, and one postcode moved be
 `audit` fails exactly when its input is malformed in one of the ways listed above. These hold of every report, for any fields, rules and budget (src/report.stet and proved.stet state them):
 - Removing all the removable rules leaves the set of valid records unchanged. Each is implied by the rules of its cause.
 - Every rule has a verdict. A necessary rule's record is inside the domains, and is rejected by that rule alone. A stand-in's is rejected by it and by no other rule that stays, and no record is rejected by a stand-in alone. A rule that the earlier ones imply is removable or undecided.
+- The values that are picked for a rule's line include each field that it mentions, and putting them into the valid record gives the rule's record. Shortening the records changes no rule's kind of verdict or cause.
 - Each dead condition, unreachable category, stretch and forced field is about something that you supplied, is true, and follows from the rules of its cause. So no valid record has a number in a stretch.
 - Nothing is missed. In a `:consistent` report, each dead condition, unreachable category, unreachable number and forced field is either reported or listed in `undecided`, and each rule whose verdict is `:undecided` is listed there too.
 - A cause names only rules that stay. If it `is_minimal`, it's no longer enough without any one of them.
@@ -181,9 +186,9 @@ Ten edited rules among 1,000 on 200 fields took 0.3 s, and one postcode moved be
 - If a `:compared` result took fewer steps than `per_question` and than half of `total`, nothing in it is undecided, and every cause is minimal.
 
 The proofs stop in three places, which are the same for a comparison as for an audit:
-- The search itself isn't proved. Instead, each record that it finds and each argument that something is impossible is **checked on every call**, by code that is proved. So a bug in the search would be a panic, and not a false finding. It isn't proved that an audit ends or never panics. That 100,000 levels fit on the stack is only tested, in a native build.
+- The search itself isn't proved, and nor is the shortening of records. Instead, each record that's found or shortened and each argument that something is impossible is **checked on every call**, by code that is proved. So a bug in either would be a panic, and not a false finding. It isn't proved that an audit ends or never panics. That 100,000 levels fit on the stack is only tested, in a native build.
 - They don't say how many steps an audit takes, or that it stops when the budget runs out. Nor do they say how much is decided once one limit has been reached, though a question that's asked is only given up at a limit.
-- They're about the `Report`, and not the text that `describe` makes of it.
+- They're about the `Report` and the values that are picked for a line, and not the text that `describe` makes of them.
 
 ## What's only tested
 Reports on random rule sets are compared with a model, under ample and tight budgets. The sets are small ones, where the model tries every record, and ones with ranges as wide as an Int, where it tries the values around each number that's mentioned. That's the evidence that:
@@ -191,7 +196,8 @@ Reports on random rule sets are compared with a model, under ample and tight bud
 - Nothing is listed twice, or both reported and undecided, and rules are named in the order that you gave them.
 - Categories and stretches are listed in order, and reported stretches never overlap or touch.
 - `describe` has a line for each verdict, finding and undecided question.
+- A rule's line has its fields in order, and none that it doesn't mention and that could have the valid record's value.
 
-Random seating plans, which are hard enough that the search restarts and forgets what it has learned, are checked against a model that lists every valid seating. Other tests cover which fault a `Problem` names, the wording of `describe`, that any name can be read back from both, that numbers get the budget last, and large rule sets. test/long_lists.stet gives each of the three quick sets above 10 s. Keeping to the budget is tested by the count of steps, including the half for shortening causes, and by the clock in test/budget.stet.
+Random seating plans, which are hard enough that the search restarts and forgets what it has learned, are checked against a model that lists every valid seating. Other tests cover which fault a `Problem` names, the wording of `describe`, that any name can be read back from both, that numbers get the budget last, and large rule sets. test/large.stet checks that short records cut the text for 1,000 rules to a tenth. test/long_lists.stet gives each of the three quick sets above 10 s. Keeping to the budget is tested by the count of steps, including the half for shortening causes, and by the clock in test/budget.stet.
 
 Comparisons of random pairs of versions are checked against the same model. That's the evidence that their lists and records are in order, that stretches never overlap or touch, that nothing is listed twice or both reported and undecided, that an unchanged rule is never undecided, and that the clashes are the same as an audit's. Other tests cover which fault a `Refusal` names, the wording of `describe_comparison`, and that values get the budget last. test/large.stet gives the ten edits among 1,000 rules 10 s, and test/long_lists.stet does the same for the moved postcode.
