@@ -165,30 +165,33 @@ A third argument is one `Budget` for the whole comparison. It goes first to whet
 Ten edited rules among 1,000 on 200 fields took 0.3 s, and one postcode moved between 50 states that share out 42,000 took 0.1 s. Time grows with the square of the size here too: ten edits among 5,000 rules on 1,000 fields took 7 s, and among 25,000 on 5,000 they used up the default total in three minutes.
 
 ## What's proved
+A record is *valid* if it's inside the domains and passes every rule.
+
 `audit` fails exactly when its input is malformed in one of the ways listed above. These hold of every report, for any fields, rules and budget (src/report.stet and proved.stet state them):
-- Removing all the removable rules leaves the set of valid records unchanged. Each is implied by the rules of its cause.
-- Every rule has a verdict. A necessary rule's record is inside the domains, and is rejected by that rule alone. A stand-in's is rejected by it and by no other rule that stays, and no record is rejected by a stand-in alone. A rule that the earlier ones imply is removable or undecided.
-- The values that are picked for a rule's line include each field that it mentions, and putting them into the valid record gives the rule's record. Shortening the records changes no rule's kind of verdict or cause.
-- Each dead condition, unreachable category, stretch and forced field is about something that you supplied, is true, and follows from the rules of its cause. So no valid record has a number in a stretch.
+- Removing all the removable rules leaves the set of valid records unchanged. Each is implied by the rules of its cause and the domains. A rule that only repeats a domain is removable, so go on checking the domains yourself: `rule.accepts` doesn't.
+- Every rule has a verdict. A necessary rule's record is inside the domains, and is rejected by that rule alone. A rule that the earlier ones imply is removable or undecided.
+- A stand-in's record is rejected by it and by no other rule that stays. Before any rule is removed, no record is rejected by a stand-in alone.
+- A short record has each field that its rule mentions, and filling it in from the valid record gives the rule's whole record. Shortening changes no rule's kind of verdict or cause. It isn't proved that any field is left out, or that a line is as short as it could be.
+- Each dead condition, unreachable category, stretch and forced field is true, follows from the rules of its cause and the domains, and is about a rule or a value that you supplied.
 - Nothing is missed. In a `:consistent` report, each dead condition, unreachable category, unreachable number and forced field is either reported or listed in `undecided`, and each rule whose verdict is `:undecided` is listed there too.
 - A cause names only rules that stay. If it `is_minimal`, it's no longer enough without any one of them.
-- No record passes all the rules of a clash, and no rule is in two clashes. A near miss is rejected by its own rule and by no other in the clash, and a minimal clash has one for each rule. If the `rest` is consistent, its example passes every rule that's in no clash.
+- No record passes all the rules of a clash, and no rule is in two clashes. The record that's shown for one of its rules is rejected by that rule and by no other in the clash, and a minimal clash has one for each rule. The example for the `rest`, if there is one, passes every rule that's in no clash.
 - The `example` is valid, so rules that contradict each other never get advice on what to remove.
-- If neither report leaves anything undecided, reordering a field's categories doesn't change which are unreachable, or which rules are removable.
+- Reordering a field's categories doesn't change which are unreachable, or which rules are removable, as long as nothing is undecided in either order.
 - If the whole audit takes fewer steps than `per_question` and than half of `total`, nothing is undecided, and every cause and clash is minimal.
 
 `compare` fails exactly when a version is malformed, or their fields differ in name or kind. These hold of every comparison, for any budget (src/comparison.stet and proved.stet state them):
-- The outcome is true, so `:same` means that exactly the same records are valid. It's `:undecided` exactly when, in either direction, no rejection is listed and a question about a domain or a rule is.
+- The outcome is true, so `:same` means that exactly the same records are valid. It's `:undecided` exactly when `newly_rejected` or `newly_accepted` is empty, and an unfinished question could still add to that list.
 - Each record that's shown as changing sides is accepted by one version, and rejected by the named domain or rule of the other.
 - Each covered rule, and each lost or gained value, follows from its cause, which needs all of its rules if it `is_minimal`. Every such value is in some record that the other version accepts. No unchanged rule is listed as covered.
 - Nothing is missed. In a `:compared` result, each domain, rule and value that belongs in a list is there or in `undecided`.
-- Versions are only `:compared` if both have a valid record, and the old one's clashes are only given if the new one has. Clashes are true, as in an audit.
-- If a `:compared` result took fewer steps than `per_question` and than half of `total`, nothing in it is undecided, and every cause is minimal.
+- Versions are only `:compared` if both have a valid record, and the old one's clashes are only given if the new one has a valid record. Clashes are true, as in an audit.
+- If a `:compared` result took fewer steps than `per_question` and than half of `total`, nothing in it is undecided, and every cause is minimal. It's only tested that such a budget keeps the whole comparison from being `:undecided`, and makes its clashes minimal.
 
 The proofs stop in three places, which are the same for a comparison as for an audit:
 - The search itself isn't proved, and nor is the shortening of records. Instead, each record that's found or shortened and each argument that something is impossible is **checked on every call**, by code that is proved. So a bug in either would be a panic, and not a false finding. It isn't proved that an audit ends or never panics. That 100,000 levels fit on the stack is only tested, in a native build.
 - They don't say how many steps an audit takes, or that it stops when the budget runs out. Nor do they say how much is decided once one limit has been reached, though a question that's asked is only given up at a limit.
-- They're about the `Report` and the values that are picked for a line, and not the text that `describe` makes of them.
+- They're about the results that a program gets, and which values go in a short record. The text that `describe` and `describe_comparison` print is only tested.
 
 ## What's only tested
 Reports on random rule sets are compared with a model, under ample and tight budgets. The sets are small ones, where the model tries every record, and ones with ranges as wide as an Int, where it tries the values around each number that's mentioned. That's the evidence that:
