@@ -1,0 +1,51 @@
+// A field's categories that have the same cause share a line.
+
+import ruleaudit { Field, Rule, Version, audit, compare, describe, describe_comparison }
+
+fn section(heading: Str, text: Str) -> List<Text> {
+  rest = text.cut_text("\n{heading}\n").1 else return []
+  rest.cut_text("\n\n").0.lines().map(line => "{line.trim()}")
+}
+
+const sizes = Version {
+  fields: [Field { name: "size", domain: :categories(["xs", "s", "m", "l", "xl"]) }],
+  rules: [
+    Rule { name: "no extremes", then: :negated(:one_of("size", ["xs", "xl"])) },
+    Rule { name: "no large", then: :negated(:one_of("size", ["l"])) },
+  ],
+}
+
+test "a line stands where its first category does" {
+  expect section("Unreachable categories", describe(audit(sizes.fields, sizes.rules)))
+    == [`size = xs, xl, because of "no extremes"`, `size = l, because of "no large"`]
+}
+
+test "lost and gained categories share lines too" {
+  anything = Version { ..sizes, rules: [] }
+  expect section("Lost values", describe_comparison(compare(anything, sizes))) == [
+    `size = xs, xl, now unreachable because of "no extremes"`,
+    `size = l, now unreachable because of "no large"`,
+  ]
+
+  expect section("Gained values", describe_comparison(compare(sizes, anything))) == [
+    `size = xs, xl, was unreachable because of "no extremes"`,
+    `size = l, was unreachable because of "no large"`,
+  ]
+}
+
+test "each field has its own line, and each name its own quotes" {
+  fields = [
+    Field { name: "size", domain: :categories(["extra small", "s", "large, tall"]) },
+    Field { name: "colour", domain: :categories(["red", "green", "blue"]) },
+  ]
+
+  stock = Rule {
+    name: "stock",
+    then: :all_of([:one_of("size", ["s"]), :one_of("colour", ["red"])]),
+  }
+
+  expect section("Unreachable categories", describe(audit(fields, [stock]))) == [
+    `size = "extra small", "large, tall", because of "stock"`,
+    `colour = green, blue, because of "stock"`,
+  ]
+}
