@@ -6,7 +6,8 @@ import ruleaudit {
   describe,
 }
 import ./model {
-  Sample, coded_sample, fields_in, holds, linked_sample, random_sample, wide_sample, without,
+  Sample, ShutOut, coded_sample, fields_in, holds, lines_under, linked_sample, random_sample,
+  wide_sample, without, written,
 }
 
 test "with an ample budget, every question is answered" {
@@ -117,6 +118,7 @@ fn expect_right_findings(sample: Sample, findings: Findings, is_ample: Bool) {
   expect_right_verdicts(sample, findings, is_ample)
   expect_right_dead_ends(sample, findings, is_ample)
   expect_categories_in_order(sample, findings)
+  expect_each_cause_once(sample, findings)
   expect_right_stretches(sample, findings, is_ample)
   expect_nothing_missing(sample, findings)
   expect_no_number_missing(sample, findings)
@@ -160,11 +162,6 @@ fn expect_short_records(sample: Sample, findings: Findings) {
 
   expect (lines.get(1) == `Below, "..." stands for this record's other values.`)
     == lines.any(line => line.ends_with(", ...}"))
-}
-
-// The only odd thing about a sample's names is that some have a space.
-fn written(name: Str) -> Text {
-  if name.contains(" ") { "\"{name}\"" } else { name }
 }
 
 // An undecided question is about something that exists, is listed once, and has no answer beside
@@ -238,6 +235,23 @@ fn expect_categories_in_order(sample: Sample, findings: Findings) {
   for listed in [reported_categories(findings), undecided] {
     expect listed == all.filter(question => listed.has(question))
   }
+}
+
+// However many categories share a cause, a field has one copy of it, for a program and in the text.
+fn expect_each_cause_once(sample: Sample, findings: Findings) {
+  causes = findings.unreachable.map(lost => (lost.field, lost.cause))
+  expect Set.of(causes).size == causes.size
+
+  text = describe(:consistent(findings))
+  sample.expect_lines_for(shut_out(findings), "", lines_under("Unreachable categories", text))
+}
+
+fn shut_out(findings: Findings) -> List<ShutOut> {
+  findings.unreachable.map(lost => ShutOut {
+    field: lost.field,
+    category: lost.category,
+    cause: lost.cause,
+  })
 }
 
 fn expect_right_stretches(sample: Sample, findings: Findings, is_ample: Bool) {

@@ -5,7 +5,9 @@ import ruleaudit {
   Budget, Cause, Check, Comparison, Covered, Differences, Exclusion, OpenQuestion, Outcome, Record,
   Rejection, Rule, Side, Value, Values, Version, audit, compare, describe_comparison,
 }
-import ./model { Sample, coded_sample, is_inside, random_sample, wide_sample, without }
+import ./model {
+  Sample, ShutOut, coded_sample, is_inside, lines_under, random_sample, wide_sample, without,
+}
 
 test "with an ample budget, every question is answered" {
   expect_right(pair_from(random_sample, u64(each(0..600))), Budget {})
@@ -116,6 +118,10 @@ fn expect_right_differences(pair: Pair, found: Differences, is_ample: Bool) {
   forward.expect_right_values(found.lost)
   backward.expect_right_values(found.gained)
 
+  text = describe_comparison(:compared(found))
+  forward.expect_each_cause_once(found.lost, "now", lines_under("Lost values", text))
+  backward.expect_each_cause_once(found.gained, "was", lines_under("Gained values", text))
+
   // A value that changes sides shows that a record does, whatever the open questions' answers are.
   expect found.lost.is_empty() or not found.newly_rejected.is_empty()
   expect found.gained.is_empty() or not found.newly_accepted.is_empty()
@@ -128,7 +134,7 @@ fn expect_right_differences(pair: Pair, found: Differences, is_ample: Bool) {
   }
 
   expect found.outcome == if outcomes.keys() is [only] { only } else { :undecided }
-  expect describe_comparison(:compared(found)).lines().count(line => line.starts_with("  "))
+  expect text.lines().count(line => line.starts_with("  "))
     == (found.newly_rejected + found.newly_accepted).size
       + (found.covered_new_rules + found.covered_old_rules).size
       + (found.lost + found.gained).size
@@ -201,6 +207,19 @@ fn Direction.expect_right_values(self, exclusions: [Exclusion]) {
   for each in exclusions {
     @expect_right_cause(@to, each.cause, record => includes(each.values, record[each.field]))
   }
+}
+
+// However many categories share a cause, a field has one copy of it, for a program and in the text.
+fn Direction.expect_each_cause_once(self, exclusions: [Exclusion], tense: Str, lines: [Str]) {
+  var causes = List<(Text, Cause)>(), found = List<ShutOut>()
+  for each in exclusions {
+    :category(category) = each.values else continue
+    expect not causes.has((each.field, each.cause))
+    causes.push((each.field, each.cause))
+    found.push(ShutOut { field: each.field, category, cause: each.cause })
+  }
+
+  @from.expect_lines_for(found, "{tense} unreachable ", lines)
 }
 
 fn values_in(records: [Record]) -> Set<(Text, Value)> {

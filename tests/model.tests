@@ -2,7 +2,7 @@
 // spec, and uses only the package's types.
 
 import random
-import ruleaudit { Condition, Field, Record, Rule, Value }
+import ruleaudit { Cause, Condition, Field, Record, Rule, Value }
 
 pub data Sample { fields: List<Field>, rules: List<Rule> }
 
@@ -109,6 +109,44 @@ pub fn Sample.passing(self, names: [Text]) -> List<Record> {
 
 pub fn without(names: [Text], left_out: [Text]) -> List<Text> {
   names.filter(name => not left_out.has(name))
+}
+
+// The only odd thing about a sample's names is that some have a space.
+pub fn written(name: Str) -> Text {
+  if name.contains(" ") { "\"{name}\"" } else { name }
+}
+
+// A category that's unreachable, lost or gained.
+pub data ShutOut { field: Text, category: Text, cause: Cause }
+
+// Expects the text to give each category once, with its own cause, and no cause twice for a field.
+// `verb` is what comes before a cause.
+pub fn Sample.expect_lines_for(self, found: [ShutOut], verb: Str, lines: [Str]) {
+  for field in @fields {
+    :categories(names) = field.domain else continue
+    own = names.flat_map(
+      name => found.filter(each => each.field == field.name and each.category == name)
+    )
+
+    start = "  {written(field.name)} = "
+    expected = Set.of(own.map(each => each.cause)).map(cause => {
+      alike = own.filter(each => each.cause == cause).map(each => written(each.category))
+      "{start}{alike.join(", ")}, {verb}{cause_text(cause)}"
+    })
+
+    expect lines.filter(line => line.starts_with(start)).join("\n") == expected.join("\n")
+  }
+}
+
+fn cause_text(cause: Cause) -> Text {
+  if cause.rules.is_empty() { return "given only the domains" }
+  caveat = if cause.is_minimal { "" } else { " (fewer may be enough)" }
+  "because of {cause.rules.map(rule => "\"{rule}\"").join(" + ")}{caveat}"
+}
+
+pub fn lines_under(heading: Str, text: Str) -> List<Str> {
+  rest = text.cut_text("\n{heading}\n").1 else return []
+  rest.cut_text("\n\n").0.lines()
 }
 
 // Makes a rule set that's small enough for the model. Its constants go past the ends of the ranges,
