@@ -18,6 +18,7 @@ None.
 12. A comparison misses nothing: each domain, rule and value that belongs in a list is there or undecided, and never both.
 13. The line of a necessary rule or a stand-in, filled in from the valid record, is exactly the record that the report gives a program for that rule.
 14. Under any budget, shortening those records doesn't change the valid record, any rule's kind of verdict, the other findings, their causes or the undecided questions.
+15. Every unreachable, lost or gained category can be read back from the text, once, with its own cause.
 
 ## Other rules
 - Rules clash only if no record is valid. Rules that just shut out some values don't, and those values are reported as unreachable.
@@ -28,7 +29,9 @@ None.
 - Every stretch of a range that no valid record has is reported, even a deliberate limit or the numbers beside a forced value. Stretches are listed by field, in the order given, and then ascending.
 - Reported stretches never overlap or touch. Neighbors are one stretch, even if different rules shut them out, and its cause is enough for all of it.
 - Undecided numbers that are neighbors are one question, which may touch a reported stretch.
-- Unreachable and undecided categories are listed by name, in their field's order.
+- Causes are the same if they name the same rules, and both or neither are minimal. Only categories are grouped by cause, and only within a field.
+- Each undecided category has its own line, in its field's order.
+- With 1,000 rules that share out 42,000 of 100,000 codes, an audit or a comparison fits in 300 MB and 10 seconds, text included.
 - With tens of thousands of codes, in any order, the default budget decides everything within 10 seconds for sets like these: 50 rules that each have their own codes, one rule that allows every other code, or six rules that each name thousands of scattered ones.
 - A rule that the earlier ones imply is removable, unless the budget leaves it undecided. So of rules that imply each other, the earlier one stays. But if the later one is undecided, that one stays, and the earlier one may be suggested for removal in its place.
 - The suggestion is one set of rules that can be removed together, and may not be the largest.

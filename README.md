@@ -79,7 +79,7 @@ Rules clash if no record passes them all. Then the report is `:contradictory`, a
 | `verdicts` | One for each rule, by name. See below. |
 | `mentioned_fields` | The fields that each rule mentions, by its name. `describe` uses these to shorten its lines. |
 | `dead_conditions` | Rules whose `when` no valid record meets. Such a rule isn't always removable, since it may be what keeps those records out. |
-| `unreachable` | Categories that no valid record has, in their fields' order. |
+| `unreachable` | The `categories` of a `field` that no valid record has. Those with the same `cause` are one finding and one line, as in `size = xs, xl, because of "no extremes"`. They're in their field's order, and a finding stands where its first category does. |
 | `unreachable_numbers` | Each `Stretch` of a range that no valid record has, from `low` to `high`, including both. They're by field and then ascending, and neighbors are one stretch. Deliberate limits are listed too. |
 | `forced` | Fields that have the same value in every valid record. |
 | `undecided` | The questions that the budget left unfinished. Unsettled numbers are `:can_be_in(field, low, high)`. If there are no questions, the lists above are complete. |
@@ -100,7 +100,7 @@ Each domain is divided at the values that the rules mention, and a SAT solver se
 
 Time grows with the square of the number of rules, and memory with rules times fields. On one core, 1,000 rules on 200 fields took about 2 s, and 5,000 rules on 1,000 fields took 90 s. Shortening the records takes no budget. It added a few percent to the time for those 1,000 rules, and cut their text from 3.3 MB to 81 KB. Where each rule's record drags hundreds of other fields along, it can double the time.
 
-Long lists of codes are quick, in any order. These each took under 0.1 s: 50 rules that share out 42,000 postcodes, one rule that allows every other one of them, and six rules that each name up to 10,000 scattered codes out of 70,000.
+Long lists of codes are quick, in any order. These each took under 0.1 s: 50 rules that share out 42,000 postcodes, one rule that allows every other one of them, and six rules that each name up to 10,000 scattered codes out of 70,000. Unused codes share their cause: with 1,000 rules that share out 42,000 of 100,000 postcodes, an audit took 1.5 s and 60 MB, and a comparison 2 s and 210 MB.
 
 But each piece takes a question, so time grows with the square of the number of pieces. Twelve rules that each named 10,000 random codes out of 70,000 took 1 s, and twenty took 30 s. Write a list as one `:one_of`, since an `:any_of` of single codes makes each a piece, and 21,000 of those took 16 s. Keep codes as categories too: a rule that allowed 2,000 separate numbers of a range took 2 s, and with 21,000 it used up the default total in 75 s.
 
@@ -154,9 +154,9 @@ If a version has no valid record, the comparison is just `:contradictory(side, c
 | `outcome` | `:same` if both accept the same records, `:stricter` if records are only newly rejected, `:looser` if they're only newly accepted, and `:mixed` if both. It's `:undecided` if an unfinished question about a domain or a rule could still change it. |
 | `newly_rejected` | A `Rejection` for each new domain, and then each new rule, that rejects a `record` that the old version accepts. Its `check` is `:domain(field)` or `:rule(name)`. A rule is judged by its conditions alone, even outside its version's domains. |
 | `covered_new_rules` | Each other new `rule`, with a `cause`: old rules that, inside the old domains, reject all that it does. Rules whose name and conditions are identical in both versions are left out. |
-| `lost` | An `Exclusion` for each `:category(name)` and each stretch of `:numbers(low, high)` of a `field`, where all of those `values` were in accepted records and none now is. Its `cause` names new rules that, with the new domains, shut them out. Neighbors are one stretch. |
+| `lost` | An `Exclusion` for each group of `:categories(names)` and each stretch of `:numbers(low, high)` of a `field`, where all of those `values` were in accepted records and none now is. Its `cause` names new rules that, with the new domains, shut them out. Neighbors are one stretch, and categories with the same cause are one group, as in an audit. |
 | `newly_accepted`, `covered_old_rules`, `gained` | The same three, with the versions swapped. |
-| `undecided` | The unfinished questions: whether a version `:rejects(side, check)` a record, or `:excludes(side, field, values)`, that the other accepts. So the side is `:new` for what may be newly rejected or lost. If there are none, the lists above are complete. |
+| `undecided` | The unfinished questions: whether a version `:rejects(side, check)` a record, or `:excludes(side, field, values)`, that the other accepts. So the side is `:new` for what may be newly rejected or lost. Each category is a question by itself. If there are none, the lists above are complete. |
 
 Domains and rules are in their own version's order. Values, and a record's fields, are in the order of the version that accepts them. A cause may name any of its version's rules.
 
@@ -198,9 +198,9 @@ Reports on random rule sets are compared with a model, under ample and tight bud
 - The default budget is enough for such sets.
 - Nothing is listed twice, or both reported and undecided, and rules are named in the order that you gave them.
 - Categories and stretches are listed in order, and reported stretches never overlap or touch.
-- `describe` has a line for each verdict, finding and undecided question.
+- `describe` has a line for each verdict, finding and undecided question. It gives each unreachable category once, with its own cause, and no field has two groups with the same cause.
 - A rule's line has its fields in order, and none that it doesn't mention and that could have the valid record's value.
 
-Random seating plans, which are hard enough that the search restarts and forgets what it has learned, are checked against a model that lists every valid seating. Other tests cover which fault a `Problem` names, the wording of `describe`, that any name can be read back from both, that numbers get the budget last, and large rule sets. test/large.stet checks that short records cut the text for 1,000 rules to a tenth. test/long_lists.stet gives each of the three quick sets above 10 s. Keeping to the budget is tested by the count of steps, including the half for shortening causes, and by the clock in test/budget.stet.
+Random seating plans, which are hard enough that the search restarts and forgets what it has learned, are checked against a model that lists every valid seating. Other tests cover which fault a `Problem` names, the wording of `describe`, that any name can be read back from both, that numbers get the budget last, and large rule sets. test/large.stet checks that short records cut the text for 1,000 rules to a tenth. test/long_lists.stet gives each of the three quick sets above 10 s, and test/unused_codes.stet gives the unused postcodes 10 s and 300 MB. Keeping to the budget is tested by the count of steps, including the half for shortening causes, and by the clock in test/budget.stet.
 
-Comparisons of random pairs of versions are checked against the same model. That's the evidence that their lists and records are in order, that stretches never overlap or touch, that nothing is listed twice or both reported and undecided, that an unchanged rule is never undecided, and that the clashes are the same as an audit's. Other tests cover which fault a `Refusal` names, the wording of `describe_comparison`, and that values get the budget last. test/large.stet gives the ten edits among 1,000 rules 10 s, and test/long_lists.stet does the same for the moved postcode.
+Comparisons of random pairs of versions are checked against the same model. That's the evidence that their lists and records are in order, that stretches never overlap or touch, that categories are grouped and written as in an audit, that nothing is listed twice or both reported and undecided, that an unchanged rule is never undecided, and that the clashes are the same as an audit's. Other tests cover which fault a `Refusal` names, the wording of `describe_comparison`, and that values get the budget last. test/large.stet gives the ten edits among 1,000 rules 10 s, and test/long_lists.stet does the same for the moved postcode.

@@ -108,7 +108,7 @@ pub fn can_be_chosen(
 
   :consistent(findings) = audit(fields, rules, budget) else return none
   if not findings.undecided.is_empty() { return none }
-  not findings.unreachable.any(lost => lost.field == field and lost.category == category)
+  not findings.unreachable.any(lost => lost.field == field and lost.categories.has(category))
 }
 
 // The same goes for whoever offers the numbers that are in no stretch.
@@ -206,7 +206,9 @@ spec fn differ_only_in_order(fields: [Field], reordered: [Field]) -> Bool {
 // Each category that `one` calls unreachable, `other` does too.
 spec fn loses_no_more(one: Findings, other: Findings) -> Bool {
   every lost in one.unreachable {
-    any same in other.unreachable { same.field == lost.field and same.category == lost.category }
+    every category in lost.categories {
+      any same in other.unreachable { same.field == lost.field and same.categories.has(category) }
+    }
   }
 }
 

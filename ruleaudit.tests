@@ -95,7 +95,7 @@ test "two rules that disagree make a legal choice impossible, though both are ne
   )
 
   cause = because_of(["pension", "benefit"])
-  expect findings.unreachable == [Unreachable { field: "status", category: "widowed", cause }]
+  expect findings.unreachable == [Unreachable { field: "status", categories: ["widowed"], cause }]
   expect findings.dead_conditions
     == [DeadCondition { rule: "pension", cause }, DeadCondition { rule: "benefit", cause }]
   expect findings.verdicts.all((_, verdict) => verdict is :necessary(_))
@@ -127,7 +127,7 @@ test "one forced field can force another" {
       cause: because_of(["teens", "minors are single"]),
     },
   ]
-  expect findings.unreachable.map(lost => lost.category) == ["married", "widowed"]
+  expect findings.unreachable.flat_map(lost => lost.categories) == ["married", "widowed"]
 }
 
 test "a range can be every Int, and a rule can name either end" {
@@ -226,11 +226,9 @@ test "the original only goes in place of its repeat if the repeat is undecided" 
 test "a category with a stray space isn't described as the real one" {
   city = Field { name: "city", domain: :categories(["Paris", "Paris ", "", "Paris\n"]) }
   rule = Rule { name: `only "Paris"`, then: :one_of("city", ["Paris"]) }
-  expect describe(audit([city], [rule])).lines()[2..6] == [
+  expect describe(audit([city], [rule])).lines()[2..4] == [
     `Unreachable categories`,
-    `  city = "Paris ", because of "only \"Paris\""`,
-    `  city = "", because of "only \"Paris\""`,
-    `  city = "Paris\u{a}", because of "only \"Paris\""`,
+    `  city = "Paris ", "", "Paris\u{a}", because of "only \"Paris\""`,
   ]
 }
 

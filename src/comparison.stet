@@ -39,7 +39,7 @@ pub data Rejection { check: Check, record: Record }
 pub data Covered { rule: Text, cause: Cause }
 
 // A stretch of numbers includes both of its ends.
-pub type Values = category(Text) | numbers(low: Int, high: Int)
+pub type Values = categories(List<Text>) | numbers(low: Int, high: Int)
 
 // One version accepts no record with any of these values, because of the cause's rules and its own
 // domains. For each of them, the other version accepts one.
@@ -48,7 +48,7 @@ pub data Exclusion { field: Text, values: Values, cause: Cause }
 pub type OpenQuestion =
   // Whether that version's check rejects a record that the other version accepts.
   | rejects(side: Side, check: Check)
-  // Whether the values are lost, if the side is :new, or else gained.
+  // Whether the values are lost, if the side is :new, or else gained. Each category is a question.
   | excludes(side: Side, field: Text, values: Values)
 
 // What a comparison promises. These definitions are for claims, and are never compiled.
@@ -151,14 +151,14 @@ pub spec fn Exclusion.is_true_of(self, from: Version, to: Version) -> Bool {
     if @values.has(value) { can_have(from.fields, from.rules, @field, value) }
   })
     and match @values {
-      :category(name) => explains(@cause, to, :one_of(@field, [name]))
+      :categories(names) => every name in names { explains(@cause, to, :one_of(@field, [name])) }
       :numbers(low, high) => low <= high and explains(@cause, to, :between(@field, low, high))
     }
 }
 
 pub spec fn Values.has(self, value: Value) -> Bool {
   match self {
-    :category(name) => value == :category(name)
+    :categories(names) => value is :category(name) and names.has(name)
     :numbers(low, high) => value is :number(number) and low <= number <= high
   }
 }

@@ -5,6 +5,7 @@
 
 import ./encoding { Encoding, Goal, Piece }
 import ./examiner { Examiner }
+import ./groups { Groups }
 import ./order { is_ascending }
 import ./report {
   Cause, DeadCondition, Forced, Question, Unreachable, can_have, can_meet, can_vary,
@@ -90,21 +91,21 @@ pub fn find_unreachable(
   }
 
   spec encoding = examiner.encoding
-  var found = List<Unreachable>(), unsettled = List<Question>()
+  var groups = Groups.new(), unsettled = List<Question>()
   for at, piece in copy examiner.encoding.pieces {
     invariant identical(examiner.encoding, encoding)
     invariant every done in encoding.pieces[..at] {
-      covers_categories(encoding.fields, encoding.rules, done.field, found, unsettled)
+      covers_categories(encoding.fields, encoding.rules, done.field, groups.list, unsettled)
     }
 
     invariant if examiner.has_plenty() {
       (old examiner).has_plenty()
         and unsettled.is_empty()
-        and every lost in found { lost.cause.is_minimal }
+        and every lost in groups.list { lost.cause.is_minimal }
     }
 
-    invariant every lost in found { lost.is_true_of(encoding.fields, encoding.rules) }
-    invariant every lost in found { encoding.are_named_in(lost.cause.rules, kept) }
+    invariant every lost in groups.list { lost.is_true_of(encoding.fields, encoding.rules) }
+    invariant every lost in groups.list { encoding.are_named_in(lost.cause.rules, kept) }
 
     :categories(categories) = piece.field.domain else continue
     field = piece.field.name
@@ -114,28 +115,26 @@ pub fn find_unreachable(
       }
       :impossible(cause) => {
         prove every category in categories {
-          Unreachable { field, category, cause }.is_true_of(encoding.fields, encoding.rules)
+          cause.shuts_out(encoding.fields, encoding.rules, field, category)
         } by {
           explains_each_category(encoding, piece, cause, category)
         }
 
-        found.append(categories.map(category => Unreachable { field, category, cause }))
+        groups.add(Unreachable { field, categories, cause })
       }
       :undecided => unsettled.append(categories.map(category => :is_reachable(field, category)))
     }
   }
 
-  sort_as_listed(examiner.encoding.space, edit found, edit unsettled)
-  undecided.append(unsettled)
-  found
+  undecided.append(as_listed(examiner.encoding.space, unsettled))
+  groups.in_order(examiner.encoding.space)
 }
 
 // A piece gathers categories from all over its field's list.
-fn sort_as_listed(space: Space, edit found: List<Unreachable>, edit questions: List<Question>) {
-  claim is_permutation(found, old found) and is_permutation(questions, old questions)
+fn as_listed(space: Space, questions: [Question]) -> List<Question> {
+  claim is_permutation(result, questions)
 
-  found.sort_by(lost => space.listed_at(lost.field, lost.category))
-  questions.sort_by(question => {
+  questions.sorted_by(question => {
     :is_reachable(field, category) = question else panic("these are about categories")
     space.listed_at(field, category)
   })

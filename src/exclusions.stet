@@ -4,8 +4,9 @@
 import ./comparison { Exclusion, OpenQuestion, Values, covers_values, explains, is_excluded }
 import ./encoding { Encoding, Piece, Span, span_is_known }
 import ./examiner { Examiner }
+import ./groups { Groups }
 import ./joint { Half, accepts_in_joint, allows_whole_piece, explains_whole_piece }
-import ./report { can_have }
+import ./report { Unreachable, can_have }
 import ./rules { Field, Record, Value }
 import ./space { Space }
 import ./stretches { Run, add_run, include, is_shut_out }
@@ -56,7 +57,7 @@ fn merged(space: Space, one: Exclusions, other: Exclusions) -> Exclusions {
 // Returns a key that sorts values by field, and then within it. Numbers are found in order.
 fn place(space: Space, field: Str, values: Values) -> (Size, Size) {
   match values {
-    :category(category) => space.listed_at(field, category)
+    :categories(names) => space.listed_at(field, names[0])
     :numbers(_, _) => (space.find(field) else panic("the field exists"), 0)
   }
 }
@@ -72,18 +73,19 @@ fn find_categories(edit examiner: Examiner, from: Half, to: Half, pieces: [Piece
   }
 
   spec joint = examiner.encoding
-  var found = List<Exclusion>(), undecided = List<OpenQuestion>(), witness: Record? = none
+  var groups = Groups.new(), undecided = List<OpenQuestion>(), witness: Record? = none
   for at, piece in pieces {
     invariant identical(examiner.encoding, joint)
     invariant if examiner.has_plenty() {
-      (old examiner).has_plenty() and Exclusions { found, undecided }.are_finished()
+      (old examiner).has_plenty()
+        and undecided.is_empty()
+        and every group in groups.list { group.cause.is_minimal }
     }
 
-    invariant Exclusions { found, undecided, witness }.are_true(from, to)
+    invariant Exclusions { undecided, witness }.are_true(from, to)
+    invariant every group in groups.list { is_lost(from, to, group) }
     invariant every done in pieces[..at] {
-      if done.field.domain is :categories(_) {
-        Exclusions { found, undecided }.cover(from, to, done.field)
-      }
+      is_grouped(from, to, done.field, groups.list, undecided)
     }
 
     :categories(names) = piece.field.domain else continue
@@ -93,19 +95,36 @@ fn find_categories(edit examiner: Examiner, from: Half, to: Half, pieces: [Piece
       :excluded(record, culprits) => {
         witness = record
         cause = to.cause(edit examiner, culprits, piece.inside())
-        prove every name in names {
-          Exclusion { field, values: :category(name), cause }.is_true_of(
-            from.version(),
-            to.version(),
-          )
-        } by {
+        prove every name in names { explains(cause, to.version(), :one_of(field, [name])) } by {
           explains_whole_piece(to, joint, piece, cause, name)
         }
 
-        found.append(names.map(name => Exclusion { field, values: :category(name), cause }))
+        groups.add(Unreachable { field, categories: names, cause })
       }
-      :undecided => undecided.append(names.map(name => :excludes(to.side, field, :category(name))))
+      :undecided =>
+        undecided.append(names.map(name => :excludes(to.side, field, :categories([name]))))
     }
+  }
+
+  ordered = groups.in_order(from.own.space)
+  found = ordered.map(group => Exclusion {
+    field: group.field,
+    values: :categories(group.categories),
+    cause: group.cause,
+  })
+
+  prove every piece in pieces {
+    if piece.field.domain is :categories(_) {
+      Exclusions { found, undecided }.cover(from, to, piece.field)
+    }
+  } by {
+    prove every group in ordered {
+      any each in found {
+        each.field == group.field and each.values == :categories(group.categories)
+      }
+    }
+
+    prove is_grouped(from, to, piece.field, ordered, undecided)
   }
 
   Exclusions { found, undecided, witness }
@@ -231,6 +250,30 @@ pub spec fn Exclusions.cover(self, from: Half, to: Half, field: Field) -> Bool {
 spec fn Exclusions.include(self, part: Exclusions) -> Bool {
   (every each in part.found { @found.has(each) })
     and every each in part.undecided { @undecided.has(each) }
+}
+
+spec fn is_lost(from: Half, to: Half, group: Unreachable) -> Bool {
+  every name in group.categories {
+    can_have(from.own.fields, from.own.rules, group.field, :category(name))
+      and explains(group.cause, to.version(), :one_of(group.field, [name]))
+  }
+}
+
+// Each of the field's categories that's excluded is in a group, or is undecided.
+spec fn is_grouped(
+  from: Half,
+  to: Half,
+  field: Field,
+  groups: [Unreachable],
+  undecided: [OpenQuestion],
+) -> Bool {
+  :categories(names) = field.domain else return true
+  every name in names {
+    if is_excluded(from.version(), to.version(), field.name, :category(name)) {
+      (any group in groups { group.field == field.name and group.categories.has(name) })
+        or undecided.has(:excludes(to.side, field.name, :categories([name])))
+    }
+  }
 }
 
 spec fn are_excluded(joint: Encoding, from: Half, to: Half, runs: [Run]) -> Bool {

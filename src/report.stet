@@ -57,8 +57,8 @@ pub type Verdict =
 // what keeps such records out.
 pub data DeadCondition { rule: Text, cause: Cause }
 
-// No valid record has this category.
-pub data Unreachable { field: Text, category: Text, cause: Cause }
+// No valid record has any of these categories. The cause is that of each one by itself.
+pub data Unreachable { field: Text, categories: List<Text>, cause: Cause }
 
 // No valid record has a number from `low` to `high`, including both.
 pub data Stretch { field: Text, low: Int, high: Int, cause: Cause }
@@ -228,7 +228,7 @@ pub spec fn covers_categories(
   :categories(categories) = field.domain else return true
   every category in categories {
     can_have(fields, rules, field.name, :category(category))
-      or (any lost in found { lost.field == field.name and lost.category == category })
+      or (any lost in found { lost.field == field.name and lost.categories.has(category) })
       or undecided.has(:is_reachable(field.name, category))
   }
 }
@@ -272,11 +272,21 @@ pub spec fn DeadCondition.is_true_of(self, fields: [Field], rules: [Rule]) -> Bo
 }
 
 pub spec fn Unreachable.is_true_of(self, fields: [Field], rules: [Rule]) -> Bool {
-  is_in_domain(fields, @field, :category(@category))
-    and @cause.is_as_short_as_it_says(fields, rules, :one_of(@field, [@category]))
+  every category in @categories { @cause.shuts_out(fields, rules, @field, category) }
+}
+
+pub spec fn Cause.shuts_out(
+  self,
+  fields: [Field],
+  rules: [Rule],
+  field: Text,
+  category: Text,
+) -> Bool {
+  is_in_domain(fields, field, :category(category))
+    and @is_as_short_as_it_says(fields, rules, :one_of(field, [category]))
     and every record: Record {
-      if fits(record, fields) and passes_named(record, rules, @cause.rules) {
-        record.get(@field) != :category(@category)
+      if fits(record, fields) and passes_named(record, rules, @rules) {
+        record.get(field) != :category(category)
       }
     }
 }

@@ -55,7 +55,7 @@ fn describe_findings(findings: Findings) -> Text {
   }
 
   unreachable = findings.unreachable.map(
-    lost => finding_text(lost.field, quoted_if_needed(lost.category), lost.cause)
+    lost => finding_text(lost.field, categories_text(lost.categories), lost.cause)
   )
   stretches = findings.unreachable_numbers.map(
     lost => finding_text(lost.field, numbers_text(lost.low, lost.high), lost.cause)
@@ -154,7 +154,7 @@ fn open_question_text(question: OpenQuestion) -> Text {
 
 fn values_text(field: Str, values: Values) -> Text {
   "{quoted_if_needed(field)} = " + match values {
-    :category(name) => quoted_if_needed(name)
+    :categories(names) => categories_text(names)
     :numbers(low, high) => numbers_text(low, high)
   }
 }
@@ -203,6 +203,8 @@ fn value_text(value: Value) -> Text {
     :category(name) => quoted_if_needed(name)
   }
 }
+
+fn categories_text(names: [Text]) -> Text { names.map(name => quoted_if_needed(name)).join(", ") }
 
 fn numbers_text(low: Int, high: Int) -> Text {
   if low == high { "{low}" } else { "{low} to {high}" }

@@ -107,7 +107,8 @@ fn long_list(count: Size) {
   fields = [Field { name: "postcode", domain: :categories(postcodes) }]
   rules = [Rule { name: "served", then: :one_of("postcode", allowed) }]
   findings = complete_findings(timed_audit("{count} categories", fields, rules))
-  if findings.unreachable.size != count - allowed.size { panic("the rest are unreachable") }
+  lost_count = findings.unreachable.sum(lost => lost.categories.size)
+  if lost_count != count - allowed.size { panic("the rest are unreachable") }
 }
 
 // A condition that a program has built up by adding one more choice at a time.

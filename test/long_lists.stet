@@ -35,8 +35,8 @@ fn decided_in_time(title: Str, fields: [Field], rules: [Rule]) -> Findings {
   findings
 }
 
-fn lost_to(rules: [Text], category: Str) -> Unreachable {
-  Unreachable { field: "code", category, cause: Cause { rules, is_minimal: true } }
+fn lost_to(rules: [Text], categories: [Text]) -> List<Unreachable> {
+  [Unreachable { field: "code", categories, cause: Cause { rules, is_minimal: true } }]
 }
 
 fn every_other(codes: [Text]) {
@@ -47,7 +47,7 @@ fn every_other(codes: [Text]) {
     [Rule { name: "served", then: :one_of("code", served.keys()) }],
   )
 
-  expected = codes.filter(code => not served.has(code)).map(code => lost_to(["served"], code))
+  expected = lost_to(["served"], codes.filter(code => not served.has(code)))
   if findings.unreachable != expected { panic("the others are unreachable, in order") }
 }
 
@@ -125,7 +125,7 @@ fn scattered(codes: [Text]) {
 
   findings = decided_in_time("six scattered lists", fields, rules)
   torn = codes.filter(code => lists[0].has(code) and lists[1].has(code))
-  if findings.unreachable != torn.map(code => lost_to(["children", "adults"], code)) {
+  if findings.unreachable != lost_to(["children", "adults"], torn) {
     panic("the codes that suit no age are unreachable, in order")
   }
 }

@@ -175,7 +175,7 @@ fn expect_only_open_questions(sample: Sample, findings: Findings) {
         sample.names().has(rule) and findings.dead_conditions.all(dead => dead.rule != rule)
       :is_reachable(field, category) => sample.records()
           .any(record => record[field] == :category(category))
-        and findings.unreachable.all(lost => (lost.field, lost.category) != (field, category))
+        and shut_out(findings).all(lost => (lost.field, lost.category) != (field, category))
       :is_forced(field) =>
         findings.example.has(field) and findings.forced.all(forced => forced.field != field)
       :can_be_in(field, low, high) => sample.has_numbers(field, low, high)
@@ -203,7 +203,7 @@ fn expect_right_dead_ends(sample: Sample, findings: Findings, is_ample: Bool) {
     expect_right_cause(sample, dead.cause, kept, is_ample, record => holds(rule.when, record))
   }
 
-  for lost in findings.unreachable {
+  for lost in shut_out(findings) {
     value = Value.category(lost.category)
     expect sample.records().any(record => record[lost.field] == value)
     expect_right_cause(sample, lost.cause, kept, is_ample, record => record[lost.field] == value)
@@ -221,7 +221,7 @@ fn expect_right_dead_ends(sample: Sample, findings: Findings, is_ample: Bool) {
 }
 
 fn reported_categories(findings: Findings) -> List<Question> {
-  findings.unreachable.map(lost => :is_reachable(lost.field, lost.category))
+  shut_out(findings).map(lost => :is_reachable(lost.field, lost.category))
 }
 
 fn expect_categories_in_order(sample: Sample, findings: Findings) {
@@ -232,7 +232,11 @@ fn expect_categories_in_order(sample: Sample, findings: Findings) {
   }
 
   undecided = findings.undecided.filter(question => question is :is_reachable(_, _))
-  for listed in [reported_categories(findings), undecided] {
+  groups = findings.unreachable.map(
+    lost => lost.categories.map(category => Question.is_reachable(lost.field, category))
+  )
+
+  for listed in groups + [groups.map(group => group[0]), undecided] {
     expect listed == all.filter(question => listed.has(question))
   }
 }
@@ -247,11 +251,11 @@ fn expect_each_cause_once(sample: Sample, findings: Findings) {
 }
 
 fn shut_out(findings: Findings) -> List<ShutOut> {
-  findings.unreachable.map(lost => ShutOut {
+  findings.unreachable.flat_map(lost => lost.categories.map(category => ShutOut {
     field: lost.field,
-    category: lost.category,
+    category,
     cause: lost.cause,
-  })
+  }))
 }
 
 fn expect_right_stretches(sample: Sample, findings: Findings, is_ample: Bool) {
@@ -322,7 +326,7 @@ fn expect_nothing_missing(sample: Sample, findings: Findings) {
     :categories(categories) = field.domain else continue
     for category in categories.filter(each => not seen.has(:category(each))) {
       reported =
-        findings.unreachable.count(lost => (lost.field, lost.category) == (field.name, category))
+        shut_out(findings).count(lost => (lost.field, lost.category) == (field.name, category))
       expect reported
           + findings.undecided.count(each => each == :is_reachable(field.name, category))
         == 1

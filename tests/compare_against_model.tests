@@ -194,6 +194,7 @@ fn Direction.expect_right_values(self, exclusions: [Exclusion]) {
 
   expect_in_order_and_apart(@from, reported)
   expect_in_order_and_apart(@from, open)
+  expect open.all(((_, values)) => values is :categories([_]) | :numbers(_, _))
 
   (allowed, still_allowed) =
     (values_in(accepted(@records, @from)), values_in(accepted(@records, @to)))
@@ -206,6 +207,11 @@ fn Direction.expect_right_values(self, exclusions: [Exclusion]) {
 
   for each in exclusions {
     @expect_right_cause(@to, each.cause, record => includes(each.values, record[each.field]))
+
+    :categories(names) = each.values else continue
+    for name in names {
+      @expect_right_cause(@to, each.cause, record => record[each.field] == :category(name))
+    }
   }
 }
 
@@ -213,10 +219,10 @@ fn Direction.expect_right_values(self, exclusions: [Exclusion]) {
 fn Direction.expect_each_cause_once(self, exclusions: [Exclusion], tense: Str, lines: [Str]) {
   var causes = List<(Text, Cause)>(), found = List<ShutOut>()
   for each in exclusions {
-    :category(category) = each.values else continue
+    :categories(names) = each.values else continue
     expect not causes.has((each.field, each.cause))
     causes.push((each.field, each.cause))
-    found.push(ShutOut { field: each.field, category, cause: each.cause })
+    found.append(names.map(category => ShutOut { field: each.field, category, cause: each.cause }))
   }
 
   @from.expect_lines_for(found, "{tense} unreachable ", lines)
@@ -228,7 +234,7 @@ fn values_in(records: [Record]) -> Set<(Text, Value)> {
 
 fn includes(values: Values, value: Value) -> Bool {
   match values {
-    :category(name) => value == :category(name)
+    :categories(names) => value is :category(name) and names.has(name)
     :numbers(low, high) => value is :number(n) and low <= n <= high
   }
 }
@@ -238,7 +244,15 @@ fn expect_in_order_and_apart(sample: Sample, listed: [(Text, Values)]) {
   for field in sample.fields {
     own = listed.filter(each => each.0 == field.name).map(each => each.1)
     if field.domain is :categories(names) {
-      expect own == names.map(name => Values.category(name)).filter(each => own.has(each))
+      groups = own.map(values => {
+        :categories(group) = values else panic("this field has categories")
+        group
+      })
+
+      for some_names in groups + [groups.map(group => group[0])] {
+        expect some_names == names.filter(name => some_names.has(name))
+      }
+
       continue
     }
 

@@ -112,7 +112,9 @@ fn dead_ends_in(plan: Sample, valid: [Record]) -> Set<Question> {
 
 fn answered(findings: Findings) -> List<Question> {
   findings.dead_conditions.map(dead => Question.can_apply(dead.rule))
-    + findings.unreachable.map(lost => Question.is_reachable(lost.field, lost.category))
+    + findings.unreachable.flat_map(
+      lost => lost.categories.map(seat => Question.is_reachable(lost.field, seat))
+    )
     + findings.forced.map(forced => Question.is_forced(forced.field))
 }
 

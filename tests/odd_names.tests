@@ -29,7 +29,7 @@ fn everything_about(name: Text) -> Text {
     example: record,
     verdicts: Map.of_pairs([(name, verdict)]),
     dead_conditions: [DeadCondition { rule: name, cause }],
-    unreachable: [Unreachable { field: name, category: name, cause }],
+    unreachable: [Unreachable { field: name, categories: [name, name], cause }],
     unreachable_numbers: [Stretch { field: name, low: 1, high: 2, cause }],
     forced: [Forced { field: name, value: :category(name), cause }],
     undecided: [
@@ -64,7 +64,7 @@ fn comparisons_about(name: Text) -> Text {
   record = Map.of_pairs([(name, Value.category(name))])
   cause = Cause { rules: [name, name], is_minimal: true }
   checks = [Check.domain(name), Check.rule(name)]
-  all_values = [Values.category(name), Values.numbers(1, 2)]
+  all_values = [Values.categories([name, name]), Values.numbers(1, 2)]
   rejections = checks.map(check => Rejection { check, record })
   exclusions = all_values.map(values => Exclusion { field: name, values, cause })
 

@@ -1,10 +1,10 @@
 // A field's categories that have the same cause share a line.
 
-import ruleaudit { Field, Rule, Version, audit, compare, describe, describe_comparison }
+import ruleaudit { Cause, Field, Rule, Version, audit, compare, describe, describe_comparison }
+import ./model { lines_under }
 
 fn section(heading: Str, text: Str) -> List<Text> {
-  rest = text.cut_text("\n{heading}\n").1 else return []
-  rest.cut_text("\n\n").0.lines().map(line => "{line.trim()}")
+  lines_under(heading, text).map(line => "{line.trim()}")
 }
 
 const sizes = Version {
@@ -18,6 +18,13 @@ const sizes = Version {
 test "a line stands where its first category does" {
   expect section("Unreachable categories", describe(audit(sizes.fields, sizes.rules)))
     == [`size = xs, xl, because of "no extremes"`, `size = l, because of "no large"`]
+}
+
+test "a program can get each category's cause" {
+  (size, rule) = each(("xs", "no extremes"), ("l", "no large"), ("xl", "no extremes"))
+  :consistent(findings) = audit(sizes.fields, sizes.rules) else panic("s is valid")
+  expect findings.unreachable.filter(lost => lost.categories.has(size)).map(lost => lost.cause)
+    == [Cause { rules: [rule], is_minimal: true }]
 }
 
 test "lost and gained categories share lines too" {
