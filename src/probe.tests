@@ -25,11 +25,11 @@ test "moving to a point is the same as starting there, and lists each change onc
 
   var probe = Probe.new(circuit, [0, 2, 4])
   for _ in 0..20 {
-    before = copy probe.values
+    before = copy probe.gates.values
     var changed = List<u32>()
     probe.move(Size(rng.below(3)), rng.below(5), edit changed)
-    expect probe.values == Probe.new(circuit, probe.ranks).values
-    for variable, value in probe.values {
+    expect probe.gates.values == Probe.new(circuit, probe.ranks).gates.values
+    for variable, value in probe.gates.values {
       expect changed.count(each => each == variable) == Int(value != before[variable])
     }
   }
