@@ -33,6 +33,7 @@ None.
 - Each undecided category has its own line, in its field's order.
 - With 1,000 rules that share out 42,000 of 100,000 codes, an audit or a comparison fits in 300 MB and 10 seconds, text included.
 - With tens of thousands of codes, in any order, the default budget decides everything within 10 seconds for sets like these: 50 rules that each have their own codes, one rule that allows every other code, or six rules that each name thousands of scattered ones.
+- For a price list of 1,000 products, audited or compared, or a chain of 1,000 questions, the default budget decides everything within 10 seconds, and every cause is minimal.
 - A rule that the earlier ones imply is removable, unless the budget leaves it undecided. So of rules that imply each other, the earlier one stays. But if the later one is undecided, that one stays, and the earlier one may be suggested for removal in its place.
 - The suggestion is one set of rules that can be removed together, and may not be the largest.
 - An audit's cause names only rules that stay, so it's still true after the removals.

@@ -100,6 +100,10 @@ Each domain is divided at the values that the rules mention, and a SAT solver se
 
 Time grows with the square of the number of rules, and memory with rules times fields. On one core, 1,000 rules on 200 fields took about 2 s, and 5,000 rules on 1,000 fields took 90 s. Shortening the records takes no budget. It added a few percent to the time for those 1,000 rules, and cut their text from 3.3 MB to 81 KB. Where each rule's record drags hundreds of other fields along, it can double the time.
 
+That holds even if there are as many causes as rules, and each names most of them. A price list with a rule for each of 1,000 products took 2 s, and so did a chain of 1,000 questions whose last is required. A cause is quick to make minimal when changing one field leads from a record that only one of its rules rejects to such a record for another. These shapes are known to grow with the cube instead, until half of the budget is gone and the other causes end "fewer may be enough":
+- Many long causes where that takes two or more fields at once. A chain in which each rule sets two fields took 5 s for 200 rules, and used up that half with 400.
+- A table in which every rule tests all of many fields. A price for each of the 1,024 answers to ten yes/no questions used up that half in 11 s.
+
 Long lists of codes are quick, in any order. These each took under 0.1 s: 50 rules that share out 42,000 postcodes, one rule that allows every other one of them, and six rules that each name up to 10,000 scattered codes out of 70,000. Unused codes share their cause: with 1,000 rules that share out 42,000 of 100,000 postcodes, an audit took 1.5 s and 60 MB, and a comparison 2 s and 210 MB.
 
 But each piece takes a question, so time grows with the square of the number of pieces. Twelve rules that each named 10,000 random codes out of 70,000 took 1 s, and twenty took 30 s. Write a list as one `:one_of`, since an `:any_of` of single codes makes each a piece, and 21,000 of those took 16 s. Keep codes as categories too: a rule that allowed 2,000 separate numbers of a range took 2 s, and with 21,000 it used up the default total in 75 s.
@@ -201,6 +205,6 @@ Reports on random rule sets are compared with a model, under ample and tight bud
 - `describe` has a line for each verdict, finding and undecided question. It gives each unreachable category once, with its own cause, and no field has two groups with the same cause.
 - A rule's line has its fields in order, and none that it doesn't mention and that could have the valid record's value.
 
-Random seating plans, which are hard enough that the search restarts and forgets what it has learned, are checked against a model that lists every valid seating. Other tests cover which fault a `Problem` names, the wording of `describe`, that any name can be read back from both, that numbers get the budget last, and large rule sets. test/large.stet checks that short records cut the text for 1,000 rules to a tenth. test/long_lists.stet gives each of the three quick sets above 10 s, and test/unused_codes.stet gives the unused postcodes 10 s and 300 MB. Keeping to the budget is tested by the count of steps, including the half for shortening causes, and by the clock in test/budget.stet.
+Random seating plans, which are hard enough that the search restarts and forgets what it has learned, are checked against a model that lists every valid seating. Other tests cover which fault a `Problem` names, the wording of `describe`, that any name can be read back from both, that numbers get the budget last, and large rule sets. test/large.stet checks that short records cut the text for 1,000 rules to a tenth. test/long_lists.stet gives each of the three quick sets above 10 s, and test/unused_codes.stet gives the unused postcodes 10 s and 300 MB. test/long_causes.stet gives the price list and the chain 10 s, and random ones are held to a count of steps that grows with the square. Keeping to the budget is tested by the count of steps, including the half for shortening causes, and by the clock in test/budget.stet.
 
 Comparisons of random pairs of versions are checked against the same model. That's the evidence that their lists and records are in order, that stretches never overlap or touch, that categories are grouped and written as in an audit, that nothing is listed twice or both reported and undecided, that an unchanged rule is never undecided, and that the clashes are the same as an audit's. Other tests cover which fault a `Refusal` names, the wording of `describe_comparison`, and that values get the budget last. test/large.stet gives the ten edits among 1,000 rules 10 s, and test/long_lists.stet does the same for the moved postcode.

@@ -150,18 +150,20 @@ test "a range can be every Int, and a rule can name either end" {
 }
 
 test "shortening long explanations doesn't use up the budget for findings" {
-  // Each field forces the next, so the last one's cause is every rule.
-  fields = List.filled_by(60, at => Field { name: "{at}", domain: :range(0, 1) })
+  // Each pair of fields forces the next, so the last one's cause is every rule. No near miss is a
+  // single field away from another, so each takes a question.
+  fields = List.filled_by(120, at => Field { name: "{at}", domain: :range(0, 1) })
+  are_on = fields.map(field => Condition.equals(field.name, 1))
   rules = List.filled_by(60, at => Rule {
     name: "{at}",
-    when: if at == 0 { :all_of([]) } else { :equals("{at - 1}", 1) },
-    then: :equals("{at}", 1),
+    when: if at == 0 { :all_of([]) } else { :any_of(are_on[2 * at - 2..2 * at]) },
+    then: :all_of(are_on[2 * at..2 * at + 2]),
   })
 
   :consistent(findings) =
-    audit(fields, rules, Budget { total: 400_000 }) else panic("all 1s is valid")
-  expect findings.undecided.is_empty() and findings.forced.size == 60
-  expect findings.forced[0].cause.is_minimal and not findings.forced[59].cause.is_minimal
+    audit(fields, rules, Budget { total: 1_000_000 }) else panic("all 1s is valid")
+  expect findings.undecided.is_empty() and findings.forced.size == 120
+  expect findings.forced[0].cause.is_minimal and not findings.forced[119].cause.is_minimal
 }
 
 test "one clash that's hard to shorten doesn't use up the budget for the other rules" {

@@ -1,16 +1,17 @@
 // A rule set in the solver's terms, with each domain divided into pieces at the values that the
 // rules mention. No rule can tell two values of one piece apart, so one stands for them all.
 
-import ./circuit { Circuit, moving_within_cuts }
+import ./circuit { Circuit, Point, moving_within_cuts, only_one_agrees }
 import ./encode { above, at_least, between, describes, encode, point_of, stands_for }
 import ./logic { Assignment, Clause, Literal }
 import ./mentions { Mentions }
 import ./names { Names }
+import ./probe { Probe }
 import ./problem { Problem }
 import ./report { is_in_domain, is_valid }
 import ./rules {
-  Condition, Field, Record, Rule, Value, can_be_audited, fits, fits_field, have_distinct_names,
-  is_within, max_levels, meets, passes, suits,
+  Condition, Field, Record, Rule, Value, can_be_audited, fields_mentioned_by, fits, fits_field,
+  have_distinct_names, is_within, max_levels, meets, passes, suits,
 }
 import ./space { Axis, Space }
 
@@ -248,6 +249,12 @@ pub fn Encoding.names_of(self, chosen: [Size]) -> List<Text> {
   chosen.map(at => @rules[at].name)
 }
 
+// Returns the positions of the fields that a rule mentions.
+pub fn Encoding.axes_of(self, rule: Size) -> List<Size> {
+  fields_mentioned_by(@rules[rule])
+    .map(field => @space.find(field) else panic("a rule's fields exist"))
+}
+
 pub fn Encoding.variable_count(self) -> u32 { @circuit.variable_count() }
 
 pub fn Encoding.clauses(self) -> List<Clause> {
@@ -287,6 +294,45 @@ pub spec fn Encoding.is_example(
 
 pub spec fn Encoding.rule_out(self, chosen: [Size], condition: Condition) -> Bool {
   @has_rules(chosen) and every record: Record { not @is_example(record, chosen, condition) }
+}
+
+// For each needed rule, some record meets the condition and passes the other chosen ones.
+pub spec fn Encoding.have_near_misses(
+  self,
+  needed: Set<Size>,
+  chosen: [Size],
+  condition: Condition,
+) -> Bool {
+  every rule in needed { @has_near_miss(rule, chosen, condition) }
+}
+
+pub spec fn Encoding.has_near_miss(self, rule: Size, chosen: [Size], condition: Condition) -> Bool {
+  any record: Record {
+    fits(record, @fields) and meets(record, condition) and every at in chosen {
+      at == rule or (at < @rules.size and passes(record, @rules[at]))
+    }
+  }
+}
+
+pub spec fn Encoding.is_at_a_record(self, probe: Probe) -> Bool {
+  probe.gates.nodes == @circuit.nodes and any record: Record { is_at(@space, record, probe.ranks) }
+}
+
+spec fn is_at(space: Space, record: Record, ranks: [Int]) -> Bool {
+  space.has(record) and point_of(space, record).ranks == ranks
+}
+
+// They say that each of the chosen rules accepts a record, and then that it meets the goal.
+pub spec fn Encoding.are_literals_for(
+  self,
+  literals: [Literal],
+  chosen: [Size],
+  goal: Goal,
+) -> Bool {
+  @has_rules(chosen)
+    and literals.size == chosen.size + goal.literals.size
+    and (every nth, at in chosen { literals[nth] == @rule_goals[at].accepts })
+    and every nth, literal in goal.literals { literals[chosen.size + nth] == literal }
 }
 
 pub spec fn Encoding.are_named_in(self, names: [Text], chosen: [Size]) -> Bool {

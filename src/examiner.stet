@@ -7,6 +7,7 @@ import ./order { is_ascending, start_alike }
 import ./report { Cause, rule_out }
 import ./rules { Condition, Record, fits, meets, passes }
 import ./solver { Solver, is_refuted }
+import ./walk { walk }
 
 // How much searching an audit or a comparison may do, in steps. A step is one look at one part of a
 // rule, so the same budget always gives the same report.
@@ -26,6 +27,9 @@ pub type Answer = found(Record) | impossible(List<Size>) | undecided
 pub data Explanation { rules: List<Size>, near_misses: List<Record> }
 
 pub fn Explanation.is_minimal(self) -> Bool { @near_misses.size == @rules.size }
+
+// The same without the records, which a cause doesn't show.
+pub data Grounds { rules: List<Size>, is_minimal: Bool }
 
 pub type Examiner {
   pub readonly encoding: Encoding,
@@ -124,12 +128,7 @@ pub fn Examiner.explain(edit self, culprits: [Size], goal: Goal) -> Explanation 
     invariant are_near_misses(@encoding, near_misses, suspects, goal.condition)
 
     next = near_misses.size
-    spent_before = @spent
-    allowance = @budget.total / 2 - @spent_explaining
-    answer = @ask(suspects[..next] + suspects[next + 1..], goal, allowance)
-    @spent_explaining += @spent - spent_before
-
-    match answer {
+    match @ask_to_explain(suspects[..next] + suspects[next + 1..], goal) {
       :found(record) => near_misses.push(record)
       // Those that have a near miss can't be left out, so they still come first.
       :impossible(fewer) => {
@@ -147,6 +146,54 @@ pub fn Examiner.explain(edit self, culprits: [Size], goal: Goal) -> Explanation 
   Explanation { rules: suspects, near_misses }
 }
 
+// Does the same for a cause. There may be as many of those as there are rules, so each near miss
+// that the solver finds is a starting point for finding others without it.
+pub fn Examiner.grounds(edit self, culprits: [Size], goal: Goal) -> Grounds {
+  proved require @encoding.knows(goal), @encoding.rule_out(culprits, goal.condition)
+  proved require is_ascending(culprits)
+  claim identical(@encoding, old @encoding)
+  claim every at in result.rules { culprits.has(at) }
+  claim result.are_true(@encoding, goal.condition)
+  claim if @has_plenty() { (old self).has_plenty() and result.is_minimal }
+
+  var suspects = copy culprits, needed = Set<Size>(), walks_left = 3
+  while suspects.first_where(at => not needed.has(at)) is some(next) {
+    invariant @encoding.rule_out(suspects, goal.condition)
+    invariant @encoding.have_near_misses(needed, suspects, goal.condition)
+
+    match @ask_to_explain(suspects.filter(at => at != next), goal) {
+      :found(record) => {
+        needed.add(next)
+
+        // A walk costs about as much as a question, so it's only for where it may save several.
+        needed_before = needed.size
+        if walks_left == 0 or suspects.size - needed_before < 4 { continue }
+        steps = walk(@encoding, suspects, goal, next, record, @left_for_explaining(), edit needed)
+        @spent += steps
+        @spent_explaining += steps
+        walks_left += needed.size - needed_before - 1
+      }
+      :impossible(fewer) => suspects = fewer
+      :undecided => return Grounds { rules: suspects, is_minimal: false }
+    }
+  }
+
+  Grounds { rules: suspects, is_minimal: true }
+}
+
+fn Examiner.ask_to_explain(edit self, chosen: [Size], goal: Goal) -> Answer {
+  proved require @encoding.has_rules(chosen), @encoding.knows(goal)
+
+  spent_before = @spent
+  answer = @ask(chosen, goal, @left_for_explaining())
+  @spent_explaining += @spent - spent_before
+  answer
+}
+
+fn Examiner.left_for_explaining(self) -> Int {
+  min(@budget.total / 2 - @spent_explaining, @budget.total - @spent)
+}
+
 // Explains why a goal is impossible, for a report.
 pub fn Examiner.cause(edit self, culprits: [Size], goal: Goal) -> Cause {
   proved require @encoding.knows(goal), @encoding.rule_out(culprits, goal.condition)
@@ -157,13 +204,21 @@ pub fn Examiner.cause(edit self, culprits: [Size], goal: Goal) -> Cause {
   claim @encoding.are_named_in(result.rules, culprits)
   claim if @has_plenty() { (old self).has_plenty() and result.is_minimal }
 
-  explanation = @explain(culprits, goal)
-  Cause { rules: @encoding.names_of(explanation.rules), is_minimal: explanation.is_minimal() }
+  grounds = @grounds(culprits, goal)
+  Cause { rules: @encoding.names_of(grounds.rules), is_minimal: grounds.is_minimal }
 }
 
 // All the steps so far are too few to have reached any of the budget's limits.
 pub spec fn Examiner.has_plenty(self) -> Bool {
   @spent < @budget.per_question and @spent < @budget.total / 2
+}
+
+pub spec fn Grounds.are_true(self, encoding: Encoding, condition: Condition) -> Bool {
+  is_ascending(@rules)
+    and encoding.rule_out(@rules, condition)
+    and if @is_minimal {
+      every at in @rules { encoding.has_near_miss(at, @rules, condition) }
+    }
 }
 
 // Record n meets the condition, and passes all of the chosen rules but rule n.

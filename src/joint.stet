@@ -4,8 +4,7 @@
 
 import ./comparison { explains }
 import ./encoding { Encoding, Goal, Piece, has_twin }
-import ./examiner { Answer, Examiner, Explanation, are_near_misses }
-import ./order { is_ascending }
+import ./examiner { Answer, Examiner, Grounds }
 import ./report { Cause, can_have, can_meet, is_valid, passes_named, rule_out }
 import ./rules { Condition, Record, Rule, Value, are_well_formed, fits, fits_field, meets, passes }
 import ./versions { Side, Version, widen }
@@ -79,22 +78,22 @@ pub fn Half.cause(self, edit examiner: Examiner, culprits: Set<Size>, goal: Goal
 
   suspects = @rules.filter(at => culprits.has(at))
   confined = @inside_domains(examiner.encoding, goal)
-  explanation = examiner.explain(suspects, confined)
-  cause = @cause_from(explanation)
+  grounds = examiner.grounds(suspects, confined)
+  cause = @cause_from(grounds)
   proof keeps_its_meaning(
-    self, examiner.encoding, explanation, cause, confined.condition, goal.condition,
+    self, examiner.encoding, grounds, cause, confined.condition, goal.condition,
   )
   cause
 }
 
-fn Half.cause_from(self, explanation: Explanation) -> Cause {
-  proved require every at in explanation.rules { @rules.has(at) }
+fn Half.cause_from(self, grounds: Grounds) -> Cause {
+  proved require every at in grounds.rules { @rules.has(at) }
   proved require @rules.size == @own.rules.size
-  claim @is_named_by(explanation, result)
+  claim @is_named_by(grounds, result)
 
   Cause {
-    rules: explanation.rules.map(at => @own.rules[at - @rules[0]].name),
-    is_minimal: explanation.is_minimal(),
+    rules: grounds.rules.map(at => @own.rules[at - @rules[0]].name),
+    is_minimal: grounds.is_minimal,
   }
 }
 
@@ -174,10 +173,10 @@ pub spec fn Half.shuts_out(
   }
 }
 
-spec fn Half.is_named_by(self, explanation: Explanation, cause: Cause) -> Bool {
-  cause.is_minimal == explanation.is_minimal()
-    and cause.rules.size == explanation.rules.size
-    and every k, at in explanation.rules {
+spec fn Half.is_named_by(self, grounds: Grounds, cause: Cause) -> Bool {
+  cause.is_minimal == grounds.is_minimal
+    and cause.rules.size == grounds.rules.size
+    and every k, at in grounds.rules {
       any nth, rule in @own.rules {
         nth < @rules.size and @rules[nth] == at and cause.rules[k] == rule.name
       }

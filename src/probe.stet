@@ -92,6 +92,13 @@ pub fn Probe.move(edit self, axis: Size, rank: Int, edit changed: List<u32>) {
   @gates.settle(edit changed)
 }
 
+// Returns the nearest rank up or down an axis that's past a cut.
+pub fn Probe.next_rank(self, axis: Size, is_up: Bool) -> Int? {
+  cuts = @cuts[axis]
+  passed = cuts_up_to(cuts, @ranks[axis])
+  if is_up { cuts.get(passed)?.rank } else { cuts.get(passed - 1).map(cut => cut.rank - 1) }
+}
+
 fn cuts_up_to(cuts: [Cut], rank: Int) -> Size {
   proved require are_in_order(cuts)
   claim result <= cuts.size and every at, cut in cuts { (at < result) == (cut.rank <= rank) }

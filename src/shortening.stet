@@ -7,7 +7,7 @@ import ./examiner { checked }
 import ./logic { Literal }
 import ./probe { Probe }
 import ./report { Verdict, alone_rejects, have_verdicts, is_removable }
-import ./rules { Record, Rule, fields_mentioned_by, fits, passes }
+import ./rules { Record, Rule, fits, passes }
 
 pub fn shorten_records(encoding: Encoding, example: Record, edit verdicts: Map<Text, Verdict>) {
   proved require have_verdicts(encoding.fields, encoding.rules, verdicts)
@@ -68,10 +68,7 @@ type Draft {
 
 fn Draft.new(encoding: Encoding, valid: [Int]) -> Draft {
   accepts = encoding.rule_goals.map(goals => goals.accepts)
-  fields_of = encoding.rules.map(
-    rule => fields_mentioned_by(rule)
-      .map(field => encoding.space.find(field) else panic("a rule's fields exist"))
-  )
+  fields_of = encoding.all_rules().map(rule => encoding.axes_of(rule))
 
   var rules_of = List.filled(encoding.variable_count(), List<Size>())
   for rule, literal in accepts { rules_of[literal.variable].push(rule) }

@@ -153,6 +153,8 @@ pub fn Space.record_at(self, ranks: [Int]) -> Record {
 
 // Returns the rank on each axis of a record that's inside the domains.
 pub fn Space.ranks_in(self, record: Record) -> List<Int> {
+  claim if @has(record) { result == @axes.map(axis => axis.rank_in(record)) }
+
   @axes.map(axis => match record[axis.field.name] {
     :number(number) => number
     :category(name) => axis.categories.position(name) else panic("the field has this category")

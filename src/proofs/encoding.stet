@@ -94,3 +94,60 @@ pub proof fn span_is_known(encoding: Encoding, span: Span) {
   require encoding.has_span(span)
   claim encoding.knows(span.goal())
 }
+
+// A probe's values are those of the record at its point, so they can show that one is a near miss.
+pub proof fn shows_near_miss(
+  encoding: Encoding,
+  probe: Probe,
+  literals: [Literal],
+  chosen: [Size],
+  goal: Goal,
+  missed: Size,
+) {
+  require encoding.knows(goal), encoding.is_at_a_record(probe)
+  require encoding.are_literals_for(literals, chosen, goal), missed < chosen.size
+  require every at, literal in literals { at == missed or probe.assignment().makes_true(literal) }
+  claim encoding.has_near_miss(chosen[missed], chosen, goal.condition)
+
+  only_one_agrees(
+    encoding.circuit,
+    Point { ranks: probe.ranks },
+    probe.assignment(),
+    encoding.circuit.nodes.size,
+  )
+  prove every record: Record {
+    if is_at(encoding.space, record, probe.ranks) {
+      meets(record, goal.condition)
+        and every nth, at in chosen { nth == missed or passes(record, encoding.rules[at]) }
+    }
+  } by {
+    prove describes(encoding.circuit, encoding.space, probe.assignment(), record)
+    prove probe.assignment().values == encoding.assignment_for(record).values
+  }
+}
+
+// A point that moves within an axis still has a record.
+pub proof fn moves_to_a_record(encoding: Encoding, from: Probe, to: Probe, axis: Size, rank: Int) {
+  require encoding.is_at_a_record(from), to.gates.nodes == from.gates.nodes
+  require axis < encoding.space.axes.size,
+    encoding.space.axes[axis].low <= rank <= encoding.space.axes[axis].high
+  require to.ranks.size == from.ranks.size
+  require every at, each in to.ranks {
+    each == if at == axis { rank } else { from.ranks[at] }
+  }
+
+  claim encoding.is_at_a_record(to)
+
+  line = encoding.space.axes[axis]
+  prove every record: Record {
+    if is_at(encoding.space, record, from.ranks) { encoding.is_at_a_record(to) }
+  } by {
+    moved = with_value(record, line.field.name, line.value_at(rank))
+    prove every other, each in encoding.space.axes {
+      moved.get(each.field.name)
+        == if other == axis { some(line.value_at(rank)) } else { record.get(each.field.name) }
+    }
+
+    prove is_at(encoding.space, moved, to.ranks)
+  }
+}

@@ -1,25 +1,24 @@
 part of joint
 
-// An explanation in the joint set, of a condition that's confined to a version's domains, is a
+// Grounds in the joint set, for a condition that's confined to a version's domains, are a
 // cause in that version.
 proof fn keeps_its_meaning(
   half: Half,
   joint: Encoding,
-  explanation: Explanation,
+  grounds: Grounds,
   cause: Cause,
   confined: Condition,
   condition: Condition,
 ) {
-  require half.is_in(joint), half.is_named_by(explanation, cause), is_ascending(explanation.rules)
-  require joint.rule_out(explanation.rules, confined)
-  require are_near_misses(joint, explanation.near_misses, explanation.rules, confined)
+  require half.is_in(joint), half.is_named_by(grounds, cause)
+  require grounds.are_true(joint, confined)
   require every record: Record {
     meets(record, confined) == (fits(record, half.own.fields) and meets(record, condition))
   }
 
   claim explains(cause, half.version(), condition)
 
-  prove every k, at in explanation.rules {
+  prove every k, at in grounds.rules {
     every rule in half.own.rules {
       if rule.name == cause.rules[k] { is_copy(joint.rules[at], rule) }
     }
