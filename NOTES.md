@@ -45,7 +45,10 @@ None.
 - A rule may compare a field with a number outside its range. An `:all_of` with no parts is always met, and an empty `:any_of`, `:one_of` or `:between` never is.
 - An `:all_of` or `:any_of` with no parts is one level deep.
 - A number in an example record is the one nearest to 0 in its piece of the domain.
-- An audit's budget goes to the verdicts first, and then to conditions, categories, forced fields and, last, numbers. At most about half of the total goes to shortening causes and clashes.
+- An audit's budget goes first to whether any record is valid, and then in rounds. Each round goes to the verdicts, and then to conditions, categories, forced fields and, last, numbers. At most about half of the total goes to shortening causes and clashes.
+- In the first round, a question or the shortening of a cause gets four passes over the rules. Those that need more may share an eighth of the total, in order, and are otherwise put off. Each later round gives them about eight times as much, and `per_question` limits each try.
+- What's been answered takes no budget in a later round. But if that round removes a rule, an answer that rested on it has to be found again, and may end up undecided.
+- Clashes aren't sought in rounds, since each depends on which rules the ones before it took.
 - A question may overrun its budget by one pass over the rules. Reading the rules, checking the answers, shortening records and putting the report together aren't counted.
 
 ### Short records
@@ -60,7 +63,7 @@ None.
 - If it's left open whether the new version has a valid record, the comparison is undecided even if the old rules clash.
 - A rule is only unchanged if it's written the same way, and then it's never undecided. One that's renamed, or whose `:one_of` list is reordered, is listed as covered.
 - Lost or gained stretches never overlap or touch, even across a domain's end.
-- After the two valid records, the budget goes to the new domains and rules, the old ones, the covered rules' causes, lost values and, last, gained values. Undecided questions are listed in that order. Even an unchanged domain takes a question.
+- After the two valid records, each round's budget goes to the new domains and rules, the old ones, the covered rules' causes, lost values and, last, gained values. Undecided questions are listed in that order. Even an unchanged domain takes a question.
 - If a value is listed as lost or gained, so is a record that changes sides that way.
 - If it's known that no record is newly rejected, no value is undecided as lost. Nor is one outside the old domains. The same goes for gained values.
 - The default budget decides each of these within 10 seconds: ten edited rules among 1,000 on 200 fields, and one postcode moved between states among 42,000.

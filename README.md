@@ -98,6 +98,8 @@ Rules that only shut out some combinations of values aren't reported, unless tha
 ## The budget
 Each domain is divided at the values that the rules mention, and a SAT solver searches the pieces, so a wide range costs no more than a narrow one. Categories that are in just the same `:one_of` lists are one piece, wherever their field lists them. To limit the search, write `audit(fields, rules, Budget { total: 1_000_000, per_question: 10_000 })`. Both count steps and not time, so a report is the same on every machine. The defaults are 5 billion and 100 million, and using up that total takes a few minutes. If the budget runs out before it's known whether any record is valid, the whole report is `:undecided`.
 
+Easy questions get the budget first, wherever they're listed. Each question has a short turn, and those that need more come back in later rounds, whose turns grow to `per_question`. So a hard corner of a form, such as a ranking of ten things, may stay undecided, but doesn't hide the findings elsewhere.
+
 Time grows with the square of the number of rules, and memory with rules times fields. On one core, 1,000 rules on 200 fields took about 2 s, and 5,000 rules on 1,000 fields took 90 s. Shortening the records takes no budget. It added a few percent to the time for those 1,000 rules, and cut their text from 3.3 MB to 81 KB. Where each rule's record drags hundreds of other fields along, it can double the time.
 
 That holds even if there are as many causes as rules, and each names most of them. A price list with a rule for each of 1,000 products took 2 s, and so did a chain of 1,000 questions whose last is required. A cause is quick to make minimal when changing one field leads from a record that only one of its rules rejects to such a record for another. These shapes are known to grow with the cube instead, until half of the budget is gone and the other causes end "fewer may be enough":
@@ -164,7 +166,7 @@ If a version has no valid record, the comparison is just `:contradictory(side, c
 
 Domains and rules are in their own version's order. Values, and a record's fields, are in the order of the version that accepts them. A cause may name any of its version's rules.
 
-A third argument is one `Budget` for the whole comparison. It goes first to whether each version has a valid record, and if that's left open, the comparison is `:undecided`. Domains and rules come next, and values last.
+A third argument is one `Budget` for the whole comparison. It goes first to whether each version has a valid record, and if that's left open, the comparison is `:undecided`. The rest goes in rounds, as in an audit. In each, domains and rules come first, and values last.
 
 Ten edited rules among 1,000 on 200 fields took 0.3 s, and one postcode moved between 50 states that share out 42,000 took 0.1 s. Time grows with the square of the size here too: ten edits among 5,000 rules on 1,000 fields took 7 s, and among 25,000 on 5,000 they used up the default total in three minutes.
 
@@ -194,7 +196,7 @@ A record is *valid* if it's inside the domains and passes every rule.
 
 The proofs stop in three places, which are the same for a comparison as for an audit:
 - The search itself isn't proved, and nor is the shortening of records. Instead, each record that's found or shortened and each argument that something is impossible is **checked on every call**, by code that is proved. So a bug in either would be a panic, and not a false finding. It isn't proved that an audit ends or never panics. That 100,000 levels fit on the stack is only tested, in a native build.
-- They don't say how many steps an audit takes, or that it stops when the budget runs out. Nor do they say how much is decided once one limit has been reached, though a question that's asked is only given up at a limit.
+- They don't say how many steps an audit takes, or that it stops when the budget runs out. Nor do they say how much is decided once one limit has been reached, though a question that's asked is only given up at a limit, or put off while another round is due.
 - They're about the results that a program gets, and which values go in a short record. The text that `describe` and `describe_comparison` print is only tested.
 
 ## What's only tested
@@ -205,6 +207,6 @@ Reports on random rule sets are compared with a model, under ample and tight bud
 - `describe` has a line for each verdict, finding and undecided question. It gives each unreachable category once, with its own cause, and no field has two groups with the same cause.
 - A rule's line has its fields in order, and none that it doesn't mention and that could have the valid record's value.
 
-Random seating plans, which are hard enough that the search restarts and forgets what it has learned, are checked against a model that lists every valid seating. Other tests cover which fault a `Problem` names, the wording of `describe`, that any name can be read back from both, that numbers get the budget last, and large rule sets. test/large.stet checks that short records cut the text for 1,000 rules to a tenth. test/long_lists.stet gives each of the three quick sets above 10 s, and test/unused_codes.stet gives the unused postcodes 10 s and 300 MB. test/long_causes.stet gives the price list and the chain 10 s, and random ones are held to a count of steps that grows with the square. Keeping to the budget is tested by the count of steps, including the half for shortening causes, and by the clock in test/budget.stet.
+Random seating plans, which are hard enough that the search restarts and forgets what it has learned, are checked against a model that lists every valid seating. Other tests cover which fault a `Problem` names, the wording of `describe`, that any name can be read back from both, that numbers get the budget last, and large rule sets. test/large.stet checks that short records cut the text for 1,000 rules to a tenth. test/long_lists.stet gives each of the three quick sets above 10 s, and test/unused_codes.stet gives the unused postcodes 10 s and 300 MB. test/long_causes.stet gives the price list and the chain 10 s, and random ones are held to a count of steps that grows with the square. That easy questions get the budget first is tested by putting random sets beside a hard corner, and in test/hard_corner.stet. Keeping to the budget is tested by the count of steps, including the half for shortening causes, and by the clock in test/budget.stet.
 
 Comparisons of random pairs of versions are checked against the same model. That's the evidence that their lists and records are in order, that stretches never overlap or touch, that categories are grouped and written as in an audit, that nothing is listed twice or both reported and undecided, that an unchanged rule is never undecided, and that the clashes are the same as an audit's. Other tests cover which fault a `Refusal` names, the wording of `describe_comparison`, and that values get the budget last. test/large.stet gives the ten edits among 1,000 rules 10 s, and test/long_lists.stet does the same for the moved postcode.

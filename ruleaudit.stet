@@ -86,23 +86,41 @@ fn investigate(edit auditor: Examiner) -> Report {
   claim result.is_true_of((old auditor).encoding.fields, (old auditor).encoding.rules)
 
   // Only the budget is an excuse for leaving something open.
-  claim if auditor.has_plenty() { result.is_finished() }
+  claim if auditor.has_spent_little() { result.is_finished() }
 
-  match auditor.ask(auditor.encoding.all_rules(), auditor.encoding.anything) {
-    :found(example) => :consistent(examine(edit auditor, example))
+  match auditor.search(auditor.encoding.all_rules(), auditor.encoding.anything) {
+    :found(example) => :consistent(examine_in_rounds(edit auditor, example))
     :impossible(culprits) => :contradictory(find_clashes(edit auditor, culprits))
     :undecided => :undecided
   }
 }
 
+fn examine_in_rounds(edit auditor: Examiner, example: Record) -> Findings {
+  proved require report.is_valid(example, auditor.encoding.fields, auditor.encoding.rules)
+  claim result.are_true_of((old auditor).encoding.fields, (old auditor).encoding.rules)
+  claim result.leave_nothing_out((old auditor).encoding.fields, (old auditor).encoding.rules)
+  claim if auditor.has_spent_little() { result.are_finished() }
+
+  loop {
+    invariant identical(auditor.encoding, old auditor.encoding)
+
+    var findings = examine(edit auditor, example)
+    if not auditor.next_round() {
+      shorten_records(auditor.encoding, example, edit findings.verdicts)
+      return findings
+    }
+  }
+}
+
+// The order of these steps is the order in which they get the budget, in each round.
 fn examine(edit auditor: Examiner, take example: Record) -> Findings {
   proved require report.is_valid(example, auditor.encoding.fields, auditor.encoding.rules)
   claim result.are_true_of((old auditor).encoding.fields, (old auditor).encoding.rules)
   claim result.leave_nothing_out((old auditor).encoding.fields, (old auditor).encoding.rules)
+  claim identical(auditor.encoding, old auditor.encoding)
   claim if auditor.has_plenty() { result.are_finished() }
 
-  var verdicts = judge_rules(edit auditor)
-  shorten_records(auditor.encoding, example, edit verdicts)
+  verdicts = judge_rules(edit auditor)
 
   var kept = List<Size>(), undecided = List<Question>()
   for at, rule in auditor.encoding.rules {

@@ -42,7 +42,7 @@ pub fn compare(old_version: Version, new_version: Version, budget: Budget) -> Co
   old_half = Half.new(:old, old_encoding, old_example, edit rules)
   new_half = Half.new(:new, new_encoding, new_example, edit rules)
   examiner.turn_to(Encoding.new(fields, rules) catch _ { panic("both halves are well formed") })
-  :compared(find_differences(edit examiner, old_half, new_half))
+  :compared(find_in_rounds(edit examiner, old_half, new_half))
 }
 
 fn encode_version(side: Side, version: Version) -> Encoding fails Refusal {
@@ -50,17 +50,33 @@ fn encode_version(side: Side, version: Version) -> Encoding fails Refusal {
 }
 
 fn find_valid_record(edit examiner: Examiner) -> Answer {
-  examiner.ask(examiner.encoding.all_rules(), examiner.encoding.anything)
+  examiner.search(examiner.encoding.all_rules(), examiner.encoding.anything)
 }
 
-// The order of these steps is the order in which they get the budget.
-fn find_differences(edit examiner: Examiner, old_half: Half, new_half: Half) -> Differences {
+fn find_in_rounds(edit examiner: Examiner, old_half: Half, new_half: Half) -> Differences {
   proved require old_half.is_in(examiner.encoding), new_half.is_in(examiner.encoding)
   proved require old_half.side == :old, new_half.side == :new
   claim result.are_true_of(old_half.version(), new_half.version())
   claim result.leave_nothing_out(old_half.version(), new_half.version())
 
   // Only the budget is an excuse for leaving something open.
+  claim if examiner.has_spent_little() { result.are_finished() }
+
+  loop {
+    invariant identical(examiner.encoding, old examiner.encoding)
+
+    found = find_differences(edit examiner, old_half, new_half)
+    if not examiner.next_round() { return found }
+  }
+}
+
+// The order of these steps is the order in which they get the budget, in each round.
+fn find_differences(edit examiner: Examiner, old_half: Half, new_half: Half) -> Differences {
+  proved require old_half.is_in(examiner.encoding), new_half.is_in(examiner.encoding)
+  proved require old_half.side == :old, new_half.side == :new
+  claim result.are_true_of(old_half.version(), new_half.version())
+  claim result.leave_nothing_out(old_half.version(), new_half.version())
+  claim identical(examiner.encoding, old examiner.encoding)
   claim if examiner.has_plenty() { result.are_finished() }
 
   spec joint = examiner.encoding

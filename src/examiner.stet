@@ -3,7 +3,9 @@
 // finds.
 
 import ./encoding { Encoding, Goal }
+import ./notebook { Notebook }
 import ./order { is_ascending, start_alike }
+import ./pace { Pace }
 import ./report { Cause, rule_out }
 import ./rules { Condition, Record, fits, meets, passes }
 import ./solver { Solver, is_refuted }
@@ -34,18 +36,23 @@ pub data Grounds { rules: List<Size>, is_minimal: Bool }
 pub type Examiner {
   pub readonly encoding: Encoding,
   solver: Solver,
+  notebook: Notebook,
   budget: Budget,
+  pace: Pace,
   spent: Int = 0,
   spent_explaining: Int = 0,  // This is part of `spent`.
 }
-  claim @encoding.implies(@solver.given())
+  claim @encoding.implies(@solver.given()) and @notebook.is_true_of(@encoding)
   claim 0 <= @spent_explaining <= @spent
 
 pub fn Examiner.new(take encoding: Encoding, budget: Budget) -> Examiner {
   claim identical(result.encoding, old encoding)
 
-  solver = Solver.new(encoding.variable_count(), encoding.clauses())
-  Examiner { encoding, solver, budget }
+  clauses = encoding.clauses()
+  pass = Size(encoding.rules.size + clauses.sum(clause => clause.size))
+  solver = Solver.new(encoding.variable_count(), clauses)
+  notebook = Notebook.new(encoding)
+  Examiner { encoding, solver, notebook, budget, pace: Pace.new(pass, budget.total) }
 }
 
 // Goes on to another rule set, with what's left of the budget.
@@ -53,14 +60,55 @@ pub fn Examiner.turn_to(edit self, take encoding: Encoding) {
   claim identical(@encoding, old encoding)
   claim @spent == old @spent and @budget == old @budget
 
-  @solver = Solver.new(encoding.variable_count(), encoding.clauses())
-  @encoding = encoding
+  self = Examiner {
+    ..Examiner.new(encoding, @budget),
+    spent: @spent,
+    spent_explaining: @spent_explaining,
+  }
 }
 
-pub fn Examiner.is_exhausted(self) -> Bool { @spent >= @budget.total }
+// No more can be answered, even from an earlier round's notes.
+pub fn Examiner.is_exhausted(self) -> Bool { @spent >= @budget.total and @pace.is_first_round }
 
-// `allowance` limits this question's steps further than the budget does.
-pub fn Examiner.ask(
+// Starts another round if a question was put off and there's budget left. The caller then asks all
+// of its questions again, and those that have been answered take no steps.
+pub fn Examiner.next_round(edit self) -> Bool {
+  claim identical(@encoding, old @encoding)
+  claim result == (old @pace.has_put_off and @spent < @budget.total)
+  claim if not result and @has_spent_little() { (old self).has_plenty() }
+
+  if not @pace.has_put_off or @spent >= @budget.total { return false }
+  @pace.start_round(@budget.per_question)
+  @notebook.start_round()
+  true
+}
+
+// Gives a question its turn in this round. `topic` tells apart questions that have the same goal.
+pub fn Examiner.ask(edit self, chosen: [Size], goal: Goal, topic: Size = 0) -> Answer {
+  proved require @encoding.has_rules(chosen), @encoding.knows(goal)
+  claim identical(@encoding, old @encoding)
+  claim result.is_true_of(@encoding, chosen, goal.condition)
+  claim if @has_plenty() { (old self).has_plenty() and result is not :undecided }
+
+  // It only gives up when the budget has run out, or else until the next round.
+  claim if result is :undecided {
+    @spent >= @budget.total or @spent - old @spent >= @budget.per_question or @pace.has_put_off
+  }
+
+  page = @notebook.page_for(topic, goal)
+  if @notebook.answer_on(@encoding, page, chosen, goal) is some(noted) { return noted }
+
+  spent_before = @spent
+  answer = @search(chosen, goal, @pace.allowance())
+  steps = @spent - spent_before
+  @pace.end_turn(steps, is_finished: answer is not :undecided or steps >= @budget.per_question)
+  @notebook.write(@encoding, page, answer)
+  answer
+}
+
+// Asks a question that can't wait for another round. `allowance` limits its steps further than the
+// budget does.
+pub fn Examiner.search(
   edit self,
   chosen: [Size],
   goal: Goal,
@@ -68,12 +116,7 @@ pub fn Examiner.ask(
 ) -> Answer {
   proved require @encoding.has_rules(chosen), @encoding.knows(goal)
   claim identical(@encoding, old @encoding)
-  claim if result is :found(record) { @encoding.is_example(record, chosen, goal.condition) }
-  claim if result is :impossible(core) {
-    (every at in core { chosen.has(at) }) and @encoding.rule_out(core, goal.condition)
-  }
-
-  claim if result is :impossible(core) and is_ascending(chosen) { is_ascending(core) }
+  claim result.is_true_of(@encoding, chosen, goal.condition)
 
   // It only gives up when the budget has run out.
   claim if result is :undecided {
@@ -81,7 +124,7 @@ pub fn Examiner.ask(
   }
 
   claim @spent >= old @spent and @spent_explaining == old @spent_explaining
-  claim @budget == old @budget
+  claim @budget == old @budget and @pace == old @pace
 
   max_steps = min(allowance, min(@budget.per_question, @budget.total - @spent))
   if max_steps <= 0 { return :undecided }
@@ -103,11 +146,20 @@ pub fn checked(encoding: Encoding, take record: Record, chosen: [Size], goal: Go
   proved require encoding.has_rules(chosen)
   claim encoding.is_example(result, chosen, goal.condition)
 
-  is_example = encoding.fields.all(field => field.accepts(record))
+  if not is_example(encoding, record, chosen, goal) {
+    panic("the search finds what it was asked for")
+  }
+
+  record
+}
+
+pub fn is_example(encoding: Encoding, record: Record, chosen: [Size], goal: Goal) -> Bool {
+  proved require encoding.has_rules(chosen)
+  claim result == encoding.is_example(record, chosen, goal.condition)
+
+  encoding.fields.all(field => field.accepts(record))
     and chosen.all(at => encoding.rules[at].accepts(record))
     and goal.condition.is_met_by(record)
-  if not is_example { panic("the search finds what it was asked for") }
-  record
 }
 
 // Takes rules that make a goal impossible, and leaves out as many as it can. That takes a question
@@ -119,7 +171,7 @@ pub fn Examiner.explain(edit self, culprits: [Size], goal: Goal) -> Explanation 
   claim every at in result.rules { culprits.has(at) }
   claim @encoding.rule_out(result.rules, goal.condition) and is_ascending(result.rules)
   claim are_near_misses(@encoding, result.near_misses, result.rules, goal.condition)
-  claim if @has_plenty() { (old self).has_plenty() and result.is_minimal() }
+  claim if @has_spent_little() { (old self).has_spent_little() and result.is_minimal() }
 
   var suspects = copy culprits, near_misses = List<Record>()
   while near_misses.size < suspects.size {
@@ -128,7 +180,7 @@ pub fn Examiner.explain(edit self, culprits: [Size], goal: Goal) -> Explanation 
     invariant are_near_misses(@encoding, near_misses, suspects, goal.condition)
 
     next = near_misses.size
-    match @ask_to_explain(suspects[..next] + suspects[next + 1..], goal) {
+    match @ask_to_explain(suspects[..next] + suspects[next + 1..], goal, @left_for_explaining()) {
       :found(record) => near_misses.push(record)
       // Those that have a near miss can't be left out, so they still come first.
       :impossible(fewer) => {
@@ -146,29 +198,48 @@ pub fn Examiner.explain(edit self, culprits: [Size], goal: Goal) -> Explanation 
   Explanation { rules: suspects, near_misses }
 }
 
-// Does the same for a cause. There may be as many of those as there are rules, so each near miss
-// that the solver finds is a starting point for finding others without it.
+// Does the same for a cause, in one turn of this round.
 pub fn Examiner.grounds(edit self, culprits: [Size], goal: Goal) -> Grounds {
   proved require @encoding.knows(goal), @encoding.rule_out(culprits, goal.condition)
   proved require is_ascending(culprits)
   claim identical(@encoding, old @encoding)
-  claim every at in result.rules { culprits.has(at) }
-  claim result.are_true(@encoding, goal.condition)
+  claim result.are_true(@encoding, culprits, goal.condition)
   claim if @has_plenty() { (old self).has_plenty() and result.is_minimal }
+
+  noted = @notebook.grounds_for(@encoding, culprits, goal)
+  if noted.is_minimal { return noted }
+
+  spent_before = @spent
+  grounds =
+    @pare(noted.rules, goal, stop_at: @spent + min(@pace.allowance(), @left_for_explaining()))
+  @pace.end_turn(@spent - spent_before, grounds.is_minimal)
+  @notebook.write_grounds(@encoding, culprits, goal, grounds)
+  grounds
+}
+
+// There may be as many causes as there are rules, so each near miss that the solver finds is a
+// starting point for finding others without it. It gives up once `spent` reaches `stop_at`.
+fn Examiner.pare(edit self, culprits: [Size], goal: Goal, stop_at: Int) -> Grounds {
+  proved require @encoding.knows(goal), @encoding.rule_out(culprits, goal.condition)
+  proved require is_ascending(culprits)
+  claim identical(@encoding, old @encoding) and @budget == old @budget and @pace == old @pace
+  claim @spent >= old @spent
+  claim result.are_true(@encoding, culprits, goal.condition)
+  claim if @has_spent_little() { result.is_minimal or @spent >= stop_at }
 
   var suspects = copy culprits, needed = Set<Size>(), walks_left = 3
   while suspects.first_where(at => not needed.has(at)) is some(next) {
     invariant @encoding.rule_out(suspects, goal.condition)
     invariant @encoding.have_near_misses(needed, suspects, goal.condition)
 
-    match @ask_to_explain(suspects.filter(at => at != next), goal) {
+    match @ask_to_explain(suspects.filter(at => at != next), goal, stop_at - @spent) {
       :found(record) => {
         needed.add(next)
 
         // A walk costs about as much as a question, so it's only for where it may save several.
         needed_before = needed.size
         if walks_left == 0 or suspects.size - needed_before < 4 { continue }
-        steps = walk(@encoding, suspects, goal, next, record, @left_for_explaining(), edit needed)
+        steps = walk(@encoding, suspects, goal, next, record, stop_at - @spent, edit needed)
         @spent += steps
         @spent_explaining += steps
         walks_left += needed.size - needed_before - 1
@@ -181,11 +252,11 @@ pub fn Examiner.grounds(edit self, culprits: [Size], goal: Goal) -> Grounds {
   Grounds { rules: suspects, is_minimal: true }
 }
 
-fn Examiner.ask_to_explain(edit self, chosen: [Size], goal: Goal) -> Answer {
+fn Examiner.ask_to_explain(edit self, chosen: [Size], goal: Goal, allowance: Int) -> Answer {
   proved require @encoding.has_rules(chosen), @encoding.knows(goal)
 
   spent_before = @spent
-  answer = @ask(chosen, goal, @left_for_explaining())
+  answer = @search(chosen, goal, allowance)
   @spent_explaining += @spent - spent_before
   answer
 }
@@ -209,12 +280,36 @@ pub fn Examiner.cause(edit self, culprits: [Size], goal: Goal) -> Cause {
 }
 
 // All the steps so far are too few to have reached any of the budget's limits.
-pub spec fn Examiner.has_plenty(self) -> Bool {
+pub spec fn Examiner.has_spent_little(self) -> Bool {
   @spent < @budget.per_question and @spent < @budget.total / 2
 }
 
-pub spec fn Grounds.are_true(self, encoding: Encoding, condition: Condition) -> Bool {
+// Nor has anything in this round been put off to the next.
+pub spec fn Examiner.has_plenty(self) -> Bool { @has_spent_little() and not @pace.has_put_off }
+
+pub spec fn Answer.is_true_of(
+  self,
+  encoding: Encoding,
+  chosen: [Size],
+  condition: Condition,
+) -> Bool {
+  match self {
+    :found(record) => encoding.is_example(record, chosen, condition)
+    :impossible(core) => (every at in core { chosen.has(at) })
+      and encoding.rule_out(core, condition)
+      and if is_ascending(chosen) { is_ascending(core) }
+    :undecided => true
+  }
+}
+
+pub spec fn Grounds.are_true(
+  self,
+  encoding: Encoding,
+  culprits: [Size],
+  condition: Condition,
+) -> Bool {
   is_ascending(@rules)
+    and (every at in @rules { culprits.has(at) })
     and encoding.rule_out(@rules, condition)
     and if @is_minimal {
       every at in @rules { encoding.has_near_miss(at, @rules, condition) }

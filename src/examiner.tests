@@ -77,3 +77,47 @@ test "however hard explanations are, they leave about half of the budget" (
   one_pass = 2 * examiner.encoding.clauses().sum(clause => clause.size)
   expect examiner.spent <= total / 2 + one_pass
 }
+
+test "a hard question is put off, and later rounds give it whatever the easy ones leave" {
+  encoding = overbooked(6)
+  (all, anything) = (encoding.all_rules(), encoding.anything)
+  var ample = Examiner.new(encoding, Budget {})
+  expect ample.ask(all, anything) is :impossible(_) and not ample.next_round()
+
+  var examiner = Examiner.new(encoding, Budget { total: Size(3 * ample.spent) })
+  expect examiner.ask(all, anything) == :undecided
+  easy = examiner.ask(all[..3], anything)
+  expect easy is :found(_)
+
+  loop {
+    expect examiner.next_round()
+    hard = examiner.ask(all, anything)
+    spent_before = examiner.spent
+    expect examiner.ask(all[..3], anything) == easy and examiner.spent == spent_before
+    if hard is :impossible(_) { break }
+  }
+
+  expect not examiner.next_round()
+}
+
+test "an earlier round's answer isn't used once its rules have changed" {
+  var examiner = examiner_with(Budget {})
+  anything = examiner.encoding.anything
+  expect examiner.ask([1, 3], anything) == :impossible([1, 3])
+
+  examiner.notebook.start_round()
+  expect examiner.ask([3], anything) is :found(_)
+
+  examiner.notebook.start_round()
+  expect examiner.ask([1, 3], anything) == :impossible([1, 3])
+}
+
+test "the rounds end once a question has had all that one may" {
+  var examiner = Examiner.new(overbooked(8), Budget { total: 1_000_000, per_question: 400_000 })
+  loop {
+    expect examiner.ask(examiner.encoding.all_rules(), examiner.encoding.anything) == :undecided
+    if not examiner.next_round() { break }
+  }
+
+  expect 400_000 <= examiner.spent < 700_000
+}

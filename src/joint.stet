@@ -64,7 +64,7 @@ pub fn Half.ask(self, edit examiner: Examiner, goal: Goal) -> Answer {
   claim @is_true_answer(examiner.encoding, result, goal.condition)
   claim if examiner.has_plenty() { (old examiner).has_plenty() and result is not :undecided }
 
-  examiner.ask(@all, goal)
+  examiner.ask(@all, goal, topic: Size(Int(@side)))
 }
 
 // Explains why this version accepts no such record. A cause takes the domains for granted, so they

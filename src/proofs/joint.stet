@@ -11,7 +11,7 @@ proof fn keeps_its_meaning(
   condition: Condition,
 ) {
   require half.is_in(joint), half.is_named_by(grounds, cause)
-  require grounds.are_true(joint, confined)
+  require grounds.are_true(joint, grounds.rules, confined)
   require every record: Record {
     meets(record, confined) == (fits(record, half.own.fields) and meets(record, condition))
   }
