@@ -128,7 +128,8 @@ fn expect_right_findings(sample: Sample, findings: Findings, is_ample: Bool) {
 }
 
 // A line has the fields that its rule mentions, and those where the valid record's value won't do.
-// Everywhere else, the report's record is the valid one.
+// Everywhere else, the report's record is the valid one. With up to three fields of its own, it
+// only has others if no values for those alone will do.
 fn expect_short_records(sample: Sample, findings: Findings) {
   text = describe(:consistent(findings))
   lines = text.lines()
@@ -153,6 +154,15 @@ fn expect_short_records(sample: Sample, findings: Findings) {
         })
       } else {
         expect record == reset
+      }
+    }
+
+    own = sample.fields.filter(field => fields_in(:all_of([rule.when, rule.then])).has(field.name))
+    if own.size <= 3 and entries.size > own.size {
+      for values in Sample { ..sample, fields: own }.records() {
+        edited =
+          Map.of(record.keys(), field => (field, values.get(field) else findings.example[field]))
+        expect sample.rejecting(counted, edited) != [rule.name]
       }
     }
 
