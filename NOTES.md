@@ -53,10 +53,10 @@ None.
 
 ### Short records
 - The line of a necessary rule or a stand-in shows each field that the rule mentions, once, in the fields' order. It shows another field only if it matters: with the valid record's value there, a second rule would reject the record. For a stand-in, only rules that stay count.
-- A line may not be the shortest there is. Other values for the rule's own fields might need fewer others, and now and then several fields that each matter could be left out together.
+- A line that shows other fields may not be the shortest there is. Other values for the rule's own fields might need fewer, and now and then several fields that each matter could be left out together.
 - A record that leaves a field out ends with `, ...`. The text's second line explains that, and is only there if some record does. The valid record, clashes and comparisons are printed whole.
 - If a program builds its own `Findings`, a rule that isn't in `mentioned_fields` is described with its whole record.
-- For 1,000 rules on 200 fields, where each mentions up to three, the text is at most a tenth of what it would be with whole records.
+- The text is at most a tenth of what it would be with whole records for two sets of 1,000 rules on 200 fields: the one in test/large.stet, and the one with fields from 0 to 4 in test/own_fields.stet. That isn't promised of other sets.
 
 ### Comparing two versions
 - A malformed version is refused before a field that doesn't match. If several fields don't match, the refusal names the first of the old version's, or else of the new one's.

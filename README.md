@@ -53,7 +53,7 @@ Necessary rules
 
 Keep working age and seniors.
 ```
-Read the line of a necessary rule or a stand-in as an edit to the valid record: copy that record, and put in the values that the line shows. So `{age: 65, ...}` above is `{age: 65, plan: junior}`, which is what a program gets from the report. A line shows each field that its rule mentions, and another only if the valid record's value there would break a second rule.
+Read the line of a necessary rule or a stand-in as an edit to the valid record: copy that record, and put in the values that the line shows. So `{age: 65, ...}` above is `{age: 65, plan: junior}`, which is what a program gets from the report. A line shows each field that its rule mentions, and another only if the valid record's value there would break a second rule. If a rule mentions up to three fields, and some values for those alone would do, its line shows only those. The search for such values gives up after 10 million steps for a rule. If there are none, it makes up to nine more tries, within the same steps, for a record with few other fields.
 
 demo/main.stet is a longer example, with every kind of finding.
 
@@ -100,7 +100,7 @@ Each domain is divided at the values that the rules mention, and a SAT solver se
 
 Easy questions get the budget first, wherever they're listed. Each question has a short turn, and those that need more come back in later rounds, whose turns grow to `per_question`. So a hard corner of a form, such as a ranking of ten things, may stay undecided, but doesn't hide the findings elsewhere.
 
-Time grows with the square of the number of rules, and memory with rules times fields. On one core, 1,000 rules on 200 fields took about 2 s, and 5,000 rules on 1,000 fields took 90 s. Shortening the records takes no budget. It added a few percent to the time for those 1,000 rules, and cut their text from 3.3 MB to 81 KB. Where each rule's record drags hundreds of other fields along, it can double the time.
+Time grows with the square of the number of rules, and memory with rules times fields. On one core, 1,000 rules on 200 fields took about 2 s, and 5,000 rules on 1,000 fields took 90 s. Shortening the records takes no budget. It added a few percent to the time for those 1,000 rules, and cut their text from 3.3 MB to 81 KB. Tightly knit rules can gain much less, since each one's record may need many other fields. Where each rule's record drags hundreds of other fields along, it can double the time.
 
 That holds even if there are as many causes as rules, and each names most of them. A price list with a rule for each of 1,000 products took 2 s, and so did a chain of 1,000 questions whose last is required. A cause is quick to make minimal when changing one field leads from a record that only one of its rules rejects to such a record for another. These shapes are known to grow with the cube instead, until half of the budget is gone and the other causes end "fewer may be enough":
 - Many long causes where that takes two or more fields at once. A chain in which each rule sets two fields took 5 s for 200 rules, and used up that half with 400.
@@ -205,8 +205,8 @@ Reports on random rule sets are compared with a model, under ample and tight bud
 - Nothing is listed twice, or both reported and undecided, and rules are named in the order that you gave them.
 - Categories and stretches are listed in order, and reported stretches never overlap or touch.
 - `describe` has a line for each verdict, finding and undecided question. It gives each unreachable category once, with its own cause, and no field has two groups with the same cause.
-- A rule's line has its fields in order, and none that it doesn't mention and that could have the valid record's value.
+- A rule's line has its fields in order, and none that it doesn't mention and that could have the valid record's value. If its rule has up to three fields, it has no others where some values for those would do.
 
-Random seating plans, which are hard enough that the search restarts and forgets what it has learned, are checked against a model that lists every valid seating. Other tests cover which fault a `Problem` names, the wording of `describe`, that any name can be read back from both, that numbers get the budget last, and large rule sets. test/large.stet checks that short records cut the text for 1,000 rules to a tenth. test/long_lists.stet gives each of the three quick sets above 10 s, and test/unused_codes.stet gives the unused postcodes 10 s and 300 MB. test/long_causes.stet gives the price list and the chain 10 s, and random ones are held to a count of steps that grows with the square. That easy questions get the budget first is tested by putting random sets beside a hard corner, and in test/hard_corner.stet. Keeping to the budget is tested by the count of steps, including the half for shortening causes, and by the clock in test/budget.stet.
+Random seating plans, which are hard enough that the search restarts and forgets what it has learned, are checked against a model that lists every valid seating. Other tests cover which fault a `Problem` names, the wording of `describe`, that any name can be read back from both, that numbers get the budget last, and large rule sets. test/large.stet and test/own_fields.stet each check that short records cut the text for one set of 1,000 rules to a tenth. test/long_lists.stet gives each of the three quick sets above 10 s, and test/unused_codes.stet gives the unused postcodes 10 s and 300 MB. test/long_causes.stet gives the price list and the chain 10 s, and random ones are held to a count of steps that grows with the square. That easy questions get the budget first is tested by putting random sets beside a hard corner, and in test/hard_corner.stet. Keeping to the budget is tested by the count of steps, including the half for shortening causes, and by the clock in test/budget.stet.
 
 Comparisons of random pairs of versions are checked against the same model. That's the evidence that their lists and records are in order, that stretches never overlap or touch, that categories are grouped and written as in an audit, that nothing is listed twice or both reported and undecided, that an unchanged rule is never undecided, and that the clashes are the same as an audit's. Other tests cover which fault a `Refusal` names, the wording of `describe_comparison`, and that values get the budget last. test/large.stet gives the ten edits among 1,000 rules 10 s, and test/long_lists.stet does the same for the moved postcode.

@@ -263,15 +263,15 @@ pub fn Encoding.clauses(self) -> List<Clause> {
   @circuit.clauses()
 }
 
-// Returns a record from the pieces that a solution of the clauses has chosen.
-pub fn Encoding.record_for(self, values: [Bool]) -> Record {
+// Returns a rank on each axis, from the pieces that a solution of the clauses has chosen.
+pub fn Encoding.ranks_for(self, values: [Bool]) -> List<Int> {
   var ranks = List<Int>()
   for piece in @pieces {
     literal = piece.within
     if values[literal.variable] == literal.is_positive { ranks.push(piece.example_rank) }
   }
 
-  @space.record_at(ranks)
+  ranks
 }
 
 // The claims above are written in terms of these definitions, which are never compiled.

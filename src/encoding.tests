@@ -32,7 +32,7 @@ test "a solution becomes a record, with the value nearest to 0 from each piece" 
   goals = [encoding.rule_goals[0].rejects, encoding.pieces[5].outside()]
   :satisfied(values) =
     solver.solve(goals.flat_map(goal => goal.literals), 1000) else panic("it's possible")
-  expect encoding.record_for(values).values()
+  expect encoding.space.record_at(encoding.ranks_for(values)).values()
     == [Value.number(-101), Value.category("free"), Value.number(3)]
 }
 

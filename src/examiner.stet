@@ -136,7 +136,10 @@ pub fn Examiner.search(
   @spent += Size(@solver.steps_taken())
 
   match outcome {
-    :satisfied(values) => :found(checked(@encoding, @encoding.record_for(values), chosen, goal))
+    :satisfied(values) => {
+      record = @encoding.space.record_at(@encoding.ranks_for(values))
+      :found(checked(@encoding, record, chosen, goal))
+    }
     :refuted(core) => :impossible(core.filter(at => at < chosen.size).map(at => chosen[at]))
     :unfinished => :undecided
   }

@@ -1,6 +1,6 @@
 // The search leaves arbitrary values in the fields that have nothing to do with its question. This
 // gives those the valid record's values, so that a rule's record is a short edit to that one. It
-// asks the solver nothing, so it takes no budget, and can't change another answer.
+// has a solver of its own, so it takes no budget, and can't change another answer.
 
 import ./encoding { Encoding }
 import ./examiner { checked }
@@ -8,17 +8,23 @@ import ./logic { Literal }
 import ./probe { Probe }
 import ./report { Verdict, alone_rejects, have_verdicts, is_removable }
 import ./rules { Record, Rule, fits, passes }
+import ./solver { Solver }
+
+// For a rule with up to this many fields, other values are sought for those, that need fewer of the
+// rest changed. That takes no budget, so it has limits of its own, which README.md gives.
+const max_own_fields = 3
+const max_steps_per_rule = 10_000_000
+const max_tries_per_rule = 10
 
 pub fn shorten_records(encoding: Encoding, example: Record, edit verdicts: Map<Text, Verdict>) {
   proved require have_verdicts(encoding.fields, encoding.rules, verdicts)
   claim have_verdicts(encoding.fields, encoding.rules, verdicts)
   claim differ_only_in_records(verdicts, old verdicts)
 
-  valid = encoding.space.ranks_in(example)
   all = encoding.all_rules()
   kept = all.filter(at => verdicts[encoding.rules[at].name] is not :removable(_))
 
-  var draft = Draft.new(encoding, valid)
+  var draft = Draft.new(encoding, example)
   for at, rule in encoding.rules {
     invariant differ_only_in_records(verdicts, old verdicts)
     invariant every each in encoding.rules {
@@ -48,7 +54,13 @@ fn shortened(
 
   others = counted.filter(other => other != rule)
   found = encoding.space.ranks_in(record)
-  ranks = draft.mix_with(found, rule, others)
+  var ranks = draft.mix_with(found, rule, others)
+  extra_count = draft.extra_count(ranks, rule)
+  if draft.search_nearby(encoding, rule, others, extra_count) is some(nearby) {
+    mix = draft.mix_with(nearby, rule, others)
+    if draft.extra_count(mix, rule) < extra_count { ranks = mix }
+  }
+
   if ranks == found { return record }
   checked(encoding, encoding.space.record_at(ranks), others, encoding.rule_goals[rule].rejects)
 }
@@ -59,6 +71,8 @@ type Draft {
   probe: Probe,
   changed: List<u32> = [],     // The variables whose rules haven't been looked at since.
   rules_of: List<List<Size>>,  // By their variable in `accepts`.
+  solver: Solver,
+  is_unchanged: List<Literal>,  // By field. It's in the same piece as in the valid record.
 
   // These are by rule.
   accepts: List<Literal>,
@@ -66,13 +80,62 @@ type Draft {
   must_accept: List<Bool> = [],
 }
 
-fn Draft.new(encoding: Encoding, valid: [Int]) -> Draft {
+fn Draft.new(encoding: Encoding, valid: Record) -> Draft {
   accepts = encoding.rule_goals.map(goals => goals.accepts)
   fields_of = encoding.all_rules().map(rule => encoding.axes_of(rule))
 
   var rules_of = List.filled(encoding.variable_count(), List<Size>())
   for rule, literal in accepts { rules_of[literal.variable].push(rule) }
-  Draft { probe: Probe.new(encoding.circuit, valid), rules_of, accepts, fields_of }
+  Draft {
+    probe: Probe.new(encoding.circuit, encoding.space.ranks_in(valid)),
+    rules_of,
+    solver: Solver.new(encoding.variable_count(), encoding.clauses()),
+    is_unchanged: encoding.pieces
+      .filter(piece => piece.field.accepts(valid))
+      .map(piece => piece.within),
+    accepts,
+    fields_of,
+  }
+}
+
+// The number of fields that a record's line would show, apart from the rule's own.
+fn Draft.extra_count(self, ranks: [Int], rule: Size) -> Int {
+  changed = List.filled_by(ranks.size, field => ranks[field] != @probe.ranks[field])
+  changed.count(is_changed => is_changed) - @fields_of[rule].count(field => changed[field])
+}
+
+// A mix keeps the found values of the rule's own fields, and those may be what drags the rest
+// along. So this looks for a record with all the rest unchanged, and then lets go of the fields
+// that were in the way. Each try that fails shows that one more has to change, so it stops at
+// `extra_count`.
+fn Draft.search_nearby(
+  edit self,
+  encoding: Encoding,
+  rule: Size,
+  others: [Size],
+  extra_count: Int,
+) -> List<Int>? {
+  own = @fields_of[rule]
+  if own.size > max_own_fields or extra_count == 0 { return none }
+
+  wanted = others.map(other => @accepts[other]) + [@accepts[rule].opposite()]
+  var held =
+    List.filled_by(@is_unchanged.size, field => Size(field)).filter(field => not own.has(field))
+  var steps_left = max_steps_per_rule
+  for _ in 0..min(extra_count, max_tries_per_rule) {
+    match @solver.solve(held.map(field => @is_unchanged[field]) + copy wanted, steps_left) {
+      :satisfied(values) => return encoding.ranks_for(values)
+      :refuted(core) => {
+        in_the_way = Set.of(core.filter(at => at < held.size).map(at => held[at]))
+        held.retain(field => not in_the_way.has(field))
+      }
+      :unfinished => break
+    }
+
+    steps_left -= @solver.steps_taken()
+  }
+
+  none
 }
 
 // Returns a mix of the valid record and the one that was found, which the `others` accept. It has

@@ -58,9 +58,12 @@ fn audit_and_check(top: Int) -> Findings {
 }
 
 // Tries every value in each of the free fields.
+// allow(may-not-terminate): each call has one free field fewer
 fn can_be_only_one(rule: Rule, counted: [Rule], record: Record, free: [Text], top: Int) -> Bool {
-  field = free.first() else return not rule.accepts(record)
-    and counted.all(other => other.name == rule.name or other.accepts(record))
+  [field, ..] = free else {
+    if rule.accepts(record) { return false }
+    return counted.all(other => other.name == rule.name or other.accepts(record))
+  }
 
   var edited = copy record
   for number in 0..=top {
