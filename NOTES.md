@@ -66,5 +66,5 @@ None.
 - After the two valid records, each round's budget goes to the new domains and rules, the old ones, the covered rules' causes, lost values and, last, gained values. Undecided questions are listed in that order. Even an unchanged domain takes a question.
 - If a value is listed as lost or gained, so is a record that changes sides that way.
 - If it's known that no record is newly rejected, no value is undecided as lost. Nor is one outside the old domains. The same goes for gained values.
-- The default budget decides each of these within 10 seconds: ten edited rules among 1,000 on 200 fields, and one postcode moved between states among 42,000.
+- The default budget decides each of these within 10 seconds: one postcode moved between states among 42,000, and ten edited rules among 1,000 on 200 fields that are loosely knit, as in test/large.stet. There each rule tests up to three of ten neighboring fields, and five unrelated records pass them all. Nothing is promised of the time for tightly knit rules.
 - `describe_comparison` quotes names as `describe` does. After the outcome come lost and gained values, newly rejected and accepted records, covered new and old rules, and what's undecided. Empty sections are left out.

@@ -168,7 +168,12 @@ Domains and rules are in their own version's order. Values, and a record's field
 
 A third argument is one `Budget` for the whole comparison. It goes first to whether each version has a valid record, and if that's left open, the comparison is `:undecided`. The rest goes in rounds, as in an audit. In each, domains and rules come first, and values last.
 
-Ten edited rules among 1,000 on 200 fields took 0.3 s, and one postcode moved between 50 states that share out 42,000 took 0.1 s. Time grows with the square of the size here too: ten edits among 5,000 rules on 1,000 fields took 7 s, and among 25,000 on 5,000 they used up the default total in three minutes.
+Ten edited rules among 1,000 on 200 fields took 0.3 s, where each rule ties a few fields that are near each other on a form, and one postcode moved between 50 states that share out 42,000 took 0.1 s. Time grows with the square of the size here too: ten edits among 5,000 rules on 1,000 fields took 7 s, and among 25,000 on 5,000 they used up the default total in three minutes.
+
+Tightly knit rules can use up the default budget even with 1,000 on 200 fields, in a comparison or an audit. Ten edits among random yes/no rules of the form "when a and b, then c", drawn so that one known record passes, took about two minutes and left 273 questions undecided. What's reported is still true, so you can:
+- Use the `outcome` and the records that change sides, if they're enough. They come first in each round, and in that run only lost and gained values were left open. Never take an undecided question for a no.
+- Raise the `Budget`. Five times the total and ten times `per_question` took nine minutes, and left 82 undecided.
+- Try your real records on both versions with `rule.accepts`, which needs no search.
 
 ## What's proved
 A record is *valid* if it's inside the domains and passes every rule.
