@@ -102,9 +102,11 @@ Easy questions get the budget first, wherever they're listed. Each question has 
 
 Time grows with the square of the number of rules, and memory with rules times fields. On one core, 1,000 rules on 200 fields took about 2 s, and 5,000 rules on 1,000 fields took 90 s. Shortening the records takes no budget. It added a few percent to the time for those 1,000 rules, and cut their text from 3.3 MB to 81 KB. Tightly knit rules can gain much less, since each one's record may need many other fields. Where each rule's record drags hundreds of other fields along, it can double the time.
 
-That holds even if there are as many causes as rules, and each names most of them. A price list with a rule for each of 1,000 products took 2 s, and so did a chain of 1,000 questions whose last is required. A cause is quick to make minimal when changing one field leads from a record that only one of its rules rejects to such a record for another. These shapes are known to grow with the cube instead, until half of the budget is gone and the other causes end "fewer may be enough":
+Time still grows with the square if there are as many causes as rules, and each names most of them. A price list with a rule for each of 1,000 products took 2 s, and so did a chain of 1,000 questions whose last is required. A cause is quick to make minimal when changing one field leads from a record that only one of its rules rejects to such a record for another. These shapes are known to grow with the cube instead, until half of the budget is gone and the other causes end "fewer may be enough":
 - Many long causes where that takes two or more fields at once. A chain in which each rule sets two fields took 5 s for 200 rules, and used up that half with 400.
 - A table in which every rule tests all of many fields. A price for each of the 1,024 answers to ten yes/no questions used up that half in 11 s.
+
+Two shapes are known to take more memory than rules times fields. Many long causes take the square of the rules: 110 MB for that price list, and 410 MB for 2,000 products. And if a few rules tie thousands of fields together, it takes the square of the fields: 210 MB for one rule that makes 2,000 equal.
 
 Long lists of codes are quick, in any order. These each took under 0.1 s: 50 rules that share out 42,000 postcodes, one rule that allows every other one of them, and six rules that each name up to 10,000 scattered codes out of 70,000. Unused codes share their cause: with 1,000 rules that share out 42,000 of 100,000 postcodes, an audit took 1.5 s and 60 MB, and a comparison 2 s and 210 MB.
 
@@ -185,7 +187,7 @@ A record is *valid* if it's inside the domains and passes every rule.
 - A short record has each field that its rule mentions, and filling it in from the valid record gives the rule's whole record. Shortening changes no rule's kind of verdict or cause. It isn't proved that any field is left out, or that a line is as short as it could be.
 - Each dead condition, unreachable category, stretch and forced field is true, follows from the rules of its cause and the domains, and is about a rule or a value that you supplied.
 - Nothing is missed. In a `:consistent` report, each dead condition, unreachable category, unreachable number and forced field is either reported or listed in `undecided`, and each rule whose verdict is `:undecided` is listed there too.
-- A cause names only rules that stay. If it `is_minimal`, it's no longer enough without any one of them.
+- A cause names only rules that stay. If it `is_minimal`, it's no longer enough without any one of them. For a group, that holds of each category by itself.
 - No record passes all the rules of a clash, and no rule is in two clashes. The record that's shown for one of its rules is rejected by that rule and by no other in the clash, and a minimal clash has one for each rule. The example for the `rest`, if there is one, passes every rule that's in no clash.
 - The `example` is valid, so rules that contradict each other never get advice on what to remove.
 - Reordering a field's categories doesn't change which are unreachable, or which rules are removable, as long as nothing is undecided in either order.
