@@ -102,7 +102,7 @@ Easy questions get the budget first, wherever they're listed. Each question has 
 
 Time grows with the square of the number of rules, and memory with rules times fields. On one core, 1,000 rules on 200 fields took about 2 s, and 5,000 rules on 1,000 fields took 90 s. Shortening the records takes no budget. It added a few percent to the time for those 1,000 rules, and cut their text from 3.3 MB to 81 KB. Tightly knit rules can gain much less, since each one's record may need many other fields. Where each rule's record drags hundreds of other fields along, it can double the time.
 
-Time still grows with the square if there are as many causes as rules, and each names most of them. A price list with a rule for each of 1,000 products took 2 s, and so did a chain of 1,000 questions whose last is required. A cause is quick to make minimal when changing one field leads from a record that only one of its rules rejects to such a record for another. These shapes are known to grow with the cube instead, until half of the budget is gone and the other causes end "fewer may be enough":
+Time still grows with the square if there are as many causes as rules, and each names most of them. A price list with a rule for each of 1,000 products took 2 to 3 s, and so did a chain of 1,000 questions whose last is required. A cause is quick to make minimal when changing one field leads from a record that only one of its rules rejects to such a record for another. These shapes are known to grow with the cube instead, until half of the budget is gone and the other causes end "fewer may be enough":
 - Many long causes where that takes two or more fields at once. A chain in which each rule sets two fields took 5 s for 200 rules, and used up that half with 400.
 - A table in which every rule tests all of many fields. A price for each of the 1,024 answers to ten yes/no questions used up that half in 11 s.
 

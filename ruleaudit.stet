@@ -102,8 +102,6 @@ fn examine_in_rounds(edit auditor: Examiner, example: Record) -> Findings {
   claim if auditor.has_spent_little() { result.are_finished() }
 
   loop {
-    invariant identical(auditor.encoding, old auditor.encoding)
-
     var findings = examine(edit auditor, example)
     if not auditor.next_round() {
       shorten_records(auditor.encoding, example, edit findings.verdicts)

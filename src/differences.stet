@@ -63,8 +63,6 @@ fn find_in_rounds(edit examiner: Examiner, old_half: Half, new_half: Half) -> Di
   claim if examiner.has_spent_little() { result.are_finished() }
 
   loop {
-    invariant identical(examiner.encoding, old examiner.encoding)
-
     found = find_differences(edit examiner, old_half, new_half)
     if not examiner.next_round() { return found }
   }

@@ -132,7 +132,6 @@ pub fn Gates.settle(edit self, edit changed: List<u32>) {
 
   // A gate only reads earlier variables, so in this order none is flipped twice.
   while @stale.peek() is some(gate) {
-    invariant @nodes == old @nodes and (old changed).is_prefix_of(changed)
     invariant every variable, node in @nodes {
       @values[variable] == (old @values)[variable] or (node is :all(_) and lists(changed, variable))
     }

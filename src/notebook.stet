@@ -62,9 +62,7 @@ pub fn Notebook.answer_on(
       if not Set.of(chosen).has_all(blamed) { return none }
 
       core = chosen.filter(at => blamed.has(at))
-      prove encoding.rule_out(culprits, goal.condition) by {
-        prove Goal { condition: goal.condition, literals: page.literals } == goal
-      }
+      prove encoding.rule_out(culprits, goal.condition)
 
       prove every at in culprits { core.has(at) }
       some(:impossible(core))

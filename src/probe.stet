@@ -26,8 +26,6 @@ pub fn Probe.new(circuit: Circuit, ranks: [Int]) -> Probe {
   var gates = Gates.new(circuit), changed = List<u32>()
   var cuts = List.filled(ranks.size, List<Cut>())
   for variable, node in circuit.nodes {
-    invariant gates.nodes == circuit.nodes
-    invariant cuts.size == ranks.size
     invariant every axis, list in cuts {
       every cut in list { circuit.has_cut(cut) and cut.axis == axis }
     }
@@ -69,7 +67,6 @@ pub fn Probe.move(edit self, axis: Size, rank: Int, edit changed: List<u32>) {
   from = replace(edit @ranks[axis], rank)
   (one, other) = (cuts_up_to(@cuts[axis], from), cuts_up_to(@cuts[axis], rank))
   for at in min(one, other)..max(one, other) {
-    invariant @gates.nodes == old @gates.nodes
     invariant every variable, value in @gates.values {
       value == (old @gates.values)[variable] or lists(changed, variable)
     }

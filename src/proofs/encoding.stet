@@ -120,9 +120,6 @@ pub proof fn shows_near_miss(
       meets(record, goal.condition)
         and every nth, at in chosen { nth == missed or passes(record, encoding.rules[at]) }
     }
-  } by {
-    prove describes(encoding.circuit, encoding.space, probe.assignment(), record)
-    prove probe.assignment().values == encoding.assignment_for(record).values
   }
 }
 
