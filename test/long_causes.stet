@@ -1,5 +1,6 @@
 // Checks that a thousand causes of up to a thousand rules are all minimal, within 10 seconds.
 
+import unix
 import ruleaudit {
   Cause, Condition, Exclusion, Field, Findings, Forced, Rule, Stretch, Version, audit, compare,
 }
@@ -10,9 +11,9 @@ fn main() {
 }
 
 fn in_time<T: Owned, E>(title: Str, run: fn() -> T fails E) -> T {
-  start = Clock.monotonic()
+  start = processor_time()
   outcome = run()
-  taken = Clock.monotonic() - start
+  taken = processor_time() - start
   Console.print("{title}: {taken}")
 
   if taken > 10s { panic("it takes at most 10 seconds") }
@@ -95,4 +96,10 @@ fn chain() {
   if findings.unreachable.map(lost => lost.cause) != forced.map(each => each.cause) {
     panic("the same rules make each no unreachable")
   }
+}
+
+// The scripts run side by side, so the clock would count the others' time too.
+fn processor_time() -> Duration {
+  :ok(user, system, _) = Process.resource_usage() else panic("a process can measure itself")
+  Duration.from_ms((user + system) / 1000)
 }

@@ -37,9 +37,9 @@ fn main() {
 }
 
 fn within_limits<E>(title: Str, write: fn() -> Text fails E) -> Text {
-  start = Clock.monotonic()
+  start = processor_time()
   text = write()
-  taken = Clock.monotonic() - start
+  taken = processor_time() - start
   :ok(_, _, peak) = Process.resource_usage() else panic("a process can measure itself")
   Console.print("{title}: {taken}, {peak / 1_000_000} MB, and {text.size} bytes of text")
 
@@ -48,4 +48,10 @@ fn within_limits<E>(title: Str, write: fn() -> Text fails E) -> Text {
   if text.size >= 1_000_000 { panic("the text is under 1 MB") }
   if text.contains("Undecided") { panic("the default budget is enough") }
   text
+}
+
+// The scripts run side by side, so the clock would count the others' time too.
+fn processor_time() -> Duration {
+  :ok(user, system, _) = Process.resource_usage() else panic("a process can measure itself")
+  Duration.from_ms((user + system) / 1000)
 }
