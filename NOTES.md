@@ -5,20 +5,16 @@ None.
 
 ## Rules that must always hold
 1. If I remove all the rules that are suggested for removal, exactly the same records are valid.
-2. A rule that's called necessary comes with a record, inside my domains, that it rejects and no other rule does.
-3. When I'm told that something is impossible (rules clash, a category or a stretch of numbers is unreachable, a condition never applies, or a field can't have another value), it is, and the rules that are named are enough to make it so.
-4. A record that I'm shown as valid is valid.
-5. Running out of budget never looks like an answer. Each dead condition, unreachable category, unreachable number and forced field is either reported or listed as undecided, and never both. Nothing is undecided unless the budget ran out.
+2. A record that I'm shown is what it's said to be. A valid one is valid. A necessary rule comes with one, inside my domains, that it rejects and no other rule does. One that changes sides in a comparison really does, for the reason given.
+3. When I'm told that rules clash, a value is unreachable, lost or gained, a condition never applies, a field is forced or a rule is covered, that's so, and the rules that are named are enough to make it so. A lost or gained value really is possible in the other version.
+4. A cause or a clash that's called minimal needs each of its rules.
+5. An audit or a comparison misses nothing, so running out of budget never looks like an answer. Whatever belongs in one of its lists is either there or undecided, and never both. Nothing is undecided unless the budget ran out.
 6. If my rules contradict each other, I'm told that or that it's undecided, and I'm not advised to remove rules on the grounds that nothing is valid anyway.
-7. A cause or a clash that's called minimal needs each of its rules.
+7. A comparison's outcome is true under any budget. "Same" means that exactly the same records are valid.
 8. My rule set is only refused if it's malformed. A rule whose `when` or `then` is more than 100,000 levels deep is malformed, and is refused by name.
 9. If nothing is undecided, reordering a field's categories doesn't change which are unreachable, or which rules are removable.
-10. In a comparison, every record that I'm shown as changing sides really does, for the reason given. Every covered rule and every lost or gained value follows from its cause, and such a value really is possible in the other version.
-11. A comparison's outcome is true under any budget. "Same" means that exactly the same records are valid.
-12. A comparison misses nothing: each domain, rule and value that belongs in a list is there or undecided, and never both.
-13. The line of a necessary rule or a stand-in, filled in from the valid record, is exactly the record that the report gives a program for that rule.
-14. Under any budget, shortening those records doesn't change the valid record, any rule's kind of verdict, the other findings, their causes or the undecided questions.
-15. Every unreachable, lost or gained category can be read back from the text, once, with its own cause.
+10. The text can be read back. A rule's line, filled in from the valid record, is exactly the record that a program gets for that necessary rule or stand-in. Every unreachable, lost or gained category is there once, with its own cause.
+11. Under any budget, shortening a rule's record changes nothing else in the report.
 
 ## Other rules
 - Rules clash only if no record is valid. Rules that just shut out some values don't, and those values are reported as unreachable.
@@ -27,7 +23,7 @@ None.
 - Numbers are whole, and a record has a value for every field.
 - A rule that names a category that its field doesn't have is refused, since it may be a typo.
 - Every stretch of a range that no valid record has is reported, even a deliberate limit or the numbers beside a forced value. Stretches are listed by field, in the order given, and then ascending.
-- Reported stretches never overlap or touch. Neighbors are one stretch, even if different rules shut them out, and its cause is enough for all of it.
+- Unreachable, lost or gained stretches never overlap or touch, even across a domain's end. Neighbors are one stretch, even if different rules shut them out, and its cause is enough for all of it.
 - Undecided numbers that are neighbors are one question, which may touch a reported stretch.
 - Causes are the same if they name the same rules, and both or neither are minimal. Only categories are grouped by cause, and only within a field.
 - Each undecided category has its own line, in its field's order.
@@ -62,7 +58,6 @@ None.
 - A malformed version is refused before a field that doesn't match. If several fields don't match, the refusal names the first of the old version's, or else of the new one's.
 - If it's left open whether the new version has a valid record, the comparison is undecided even if the old rules clash.
 - A rule is only unchanged if it's written the same way, and then it's never undecided. One that's renamed, or whose `:one_of` list is reordered, is listed as covered.
-- Lost or gained stretches never overlap or touch, even across a domain's end.
 - After the two valid records, each round's budget goes to the new domains and rules, the old ones, the covered rules' causes, lost values and, last, gained values. Undecided questions are listed in that order. Even an unchanged domain takes a question.
 - If a value is listed as lost or gained, so is a record that changes sides that way.
 - If it's known that no record is newly rejected, no value is undecided as lost. Nor is one outside the old domains. The same goes for gained values.
