@@ -234,6 +234,25 @@ fn lines(before: Version, after: Version, budget: Budget = Budget {}) -> List<Te
 
 expect lines(adults, adults) == ["Both versions accept the same records."]
 
+fn stocking(sizes: [Text]) -> Version {
+  Version {
+    fields: [Field { name: "size", domain: :categories(["xs", "s", "m", "l", "xl"]) }],
+    rules: [Rule { name: "stock", then: :one_of("size", sizes) }],
+  }
+}
+
+test "the text of a rule whose list is reordered" {
+  expect lines(stocking(["s", "m"]), stocking(["m", "s"])) == [
+    `Both versions accept the same records.`,
+    "",
+    `New rules that the old version covers`,
+    `  "stock", because of "stock"`,
+    "",
+    `Old rules that the new version covers`,
+    `  "stock", because of "stock"`,
+  ]
+}
+
 test "the text of a stricter version" {
   expect lines(driving_from(17), driving_from(71)) == [
     `The new version is stricter.`,

@@ -56,3 +56,42 @@ test "each field has its own line, and each name its own quotes" {
     `colour = green, blue, because of "stock"`,
   ]
 }
+
+test "categories share a line even if another rule tells them apart" {
+  gift = Field { name: "gift", domain: :categories(["no", "yes"]) }
+  rules = [
+    Rule { name: "stock", then: :one_of("size", ["s", "m"]) },
+    Rule { name: "wrapping", when: :one_of("gift", ["yes"]), then: :one_of("size", ["s", "xl"]) },
+  ]
+
+  expect describe(audit(sizes.fields + [gift], rules)).lines() == [
+    `A valid record: {size: m, gift: no}`,
+    `Below, "..." stands for this record's other values.`,
+    "",
+    `Unreachable categories`,
+    `  size = xs, l, xl, because of "stock"`,
+    "",
+    `Necessary rules`,
+    `  "stock" alone rejects {size: xl, ...}`,
+    `  "wrapping" alone rejects {size: m, gift: yes}`,
+  ]
+}
+
+test "lost categories are in the old order" {
+  after = Version {
+    fields: [Field { name: "size", domain: :categories(["m", "s", "xs"]) }],
+    rules: [Rule { name: "no xs", then: :negated(:one_of("size", ["xs"])) }],
+  }
+
+  expect describe_comparison(compare(Version { ..sizes, rules: [] }, after)).lines() == [
+    `The new version is stricter.`,
+    "",
+    `Lost values`,
+    `  size = xs, now unreachable because of "no xs"`,
+    `  size = l, xl, now unreachable given only the domains`,
+    "",
+    `Newly rejected`,
+    `  the domain of size now rejects {size: l}`,
+    `  "no xs" now rejects {size: xs}`,
+  ]
+}
