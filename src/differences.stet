@@ -1,16 +1,17 @@
 // Compares two versions, under one budget.
 
+import ./answers { Answer }
 import ./clashes { find_clashes }
 import ./comparison { Comparison, Covered, Differences, Outcome }
 import ./encoding { Encoding }
-import ./examiner { Answer, Budget, Examiner }
+import ./examiner { Budget, Examiner }
 import ./exclusions { Exclusions, find_exclusions }
 import ./joint { Half }
 import ./rules { Rule }
 import ./trials {
   Trial, are_complete, are_explained, are_finished, are_listed, are_sound, covered_rules_are_true,
-  trials_are_reported, trials_decide, explain_covered, is_any_rejected, open_questions, rejections,
-  retry_on, try_checks,
+  explain_covered, is_any_rejected, open_questions, rejections, retry_on, trials_are_reported,
+  trials_decide, try_checks,
 }
 import ./versions { Refusal, Side, Version, can_be_compared, merge_fields }
 

@@ -2,6 +2,7 @@
 // meets this goal? This module asks the solver, keeps to the budget, and checks each record that it
 // finds.
 
+import ./answers { Answer, Grounds, checked_example }
 import ./encoding { Encoding, Goal }
 import ./notebook { Notebook }
 import ./order { is_ascending, start_alike }
@@ -20,18 +21,11 @@ pub data Budget {
   per_question: Size = 100_000_000,
 }
 
-// Rules are given by position. `impossible` has some of those that were asked about, which are
-// enough to make it so.
-pub type Answer = found(Record) | impossible(List<Size>) | undecided
-
 // Rules that make a goal impossible. Near miss n is a record that meets the goal, and that only
 // rule n of them rejects. If every rule has one, then none of them can be left out.
 pub data Explanation { rules: List<Size>, near_misses: List<Record> }
 
 pub fn Explanation.is_minimal(self) -> Bool { @near_misses.size == @rules.size }
-
-// The same without the records, which a cause doesn't show.
-pub data Grounds { rules: List<Size>, is_minimal: Bool }
 
 pub type Examiner {
   pub readonly encoding: Encoding,
@@ -138,31 +132,11 @@ pub fn Examiner.search(
   match outcome {
     :satisfied(values) => {
       record = @encoding.space.record_at(@encoding.ranks_for(values))
-      :found(checked(@encoding, record, chosen, goal))
+      :found(checked_example(@encoding, record, chosen, goal))
     }
     :refuted(core) => :impossible(core.filter(at => at < chosen.size).map(at => chosen[at]))
     :unfinished => :undecided
   }
-}
-
-pub fn checked(encoding: Encoding, take record: Record, chosen: [Size], goal: Goal) -> Record {
-  proved require encoding.has_rules(chosen)
-  claim encoding.is_example(result, chosen, goal.condition)
-
-  if not is_example(encoding, record, chosen, goal) {
-    panic("the search finds what it was asked for")
-  }
-
-  record
-}
-
-pub fn is_example(encoding: Encoding, record: Record, chosen: [Size], goal: Goal) -> Bool {
-  proved require encoding.has_rules(chosen)
-  claim result == encoding.is_example(record, chosen, goal.condition)
-
-  encoding.fields.all(field => field.accepts(record))
-    and chosen.all(at => encoding.rules[at].accepts(record))
-    and goal.condition.is_met_by(record)
 }
 
 // Takes rules that make a goal impossible, and leaves out as many as it can. That takes a question
@@ -289,35 +263,6 @@ pub spec fn Examiner.has_spent_little(self) -> Bool {
 
 // Nor has anything in this round been put off to the next.
 pub spec fn Examiner.has_plenty(self) -> Bool { @has_spent_little() and not @pace.has_put_off }
-
-pub spec fn Answer.is_true_of(
-  self,
-  encoding: Encoding,
-  chosen: [Size],
-  condition: Condition,
-) -> Bool {
-  match self {
-    :found(record) => encoding.is_example(record, chosen, condition)
-    :impossible(core) => (every at in core { chosen.has(at) })
-      and encoding.rule_out(core, condition)
-      and if is_ascending(chosen) { is_ascending(core) }
-    :undecided => true
-  }
-}
-
-pub spec fn Grounds.are_true(
-  self,
-  encoding: Encoding,
-  culprits: [Size],
-  condition: Condition,
-) -> Bool {
-  is_ascending(@rules)
-    and (every at in @rules { culprits.has(at) })
-    and encoding.rule_out(@rules, condition)
-    and if @is_minimal {
-      every at in @rules { encoding.has_near_miss(at, @rules, condition) }
-    }
-}
 
 // Record n meets the condition, and passes all of the chosen rules but rule n.
 pub spec fn are_near_misses(

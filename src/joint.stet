@@ -2,9 +2,10 @@
 // divided into the same pieces. Each version is one half of that joint set, which has a rule for
 // each of its domains, and then its own rules.
 
+import ./answers { Answer, Grounds }
 import ./comparison { explains }
 import ./encoding { Encoding, Goal, Piece, has_twin }
-import ./examiner { Answer, Examiner, Grounds }
+import ./examiner { Examiner }
 import ./report { Cause, can_have, can_meet, is_valid, passes_named, rule_out }
 import ./rules { Condition, Record, Rule, Value, are_well_formed, fits, fits_field, meets, passes }
 import ./versions { Side, Version, widen }

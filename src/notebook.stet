@@ -1,8 +1,8 @@
 // What the earlier rounds of an audit or a comparison found, so that a later one needn't search
 // again. The rules that stay may change between rounds, so a note is only used if it still fits.
 
+import ./answers { Answer, Grounds, is_example }
 import ./encoding { Encoding, Goal }
-import ./examiner { Answer, Grounds, is_example }
 import ./journal { Journal }
 import ./logic { Literal }
 import ./order { is_ascending }

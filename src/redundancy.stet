@@ -1,7 +1,8 @@
 // Decides which rules can be removed together, and finds evidence for each of the others.
 
+import ./answers { Answer }
 import ./encoding { Encoding }
-import ./examiner { Answer, Examiner }
+import ./examiner { Examiner }
 import ./order { is_ascending }
 import ./report { Verdict, have_verdicts, is_true_verdict }
 import ./rules { Record, fits, passes }

@@ -2,8 +2,8 @@
 // gives those the valid record's values, so that a rule's record is a short edit to that one. It
 // has a solver of its own, so it takes no budget, and can't change another answer.
 
+import ./answers { checked_example }
 import ./encoding { Encoding }
-import ./examiner { checked }
 import ./logic { Literal }
 import ./probe { Probe }
 import ./report { Verdict, alone_rejects, have_verdicts, is_removable }
@@ -62,7 +62,12 @@ fn shortened(
   }
 
   if ranks == found { return record }
-  checked(encoding, encoding.space.record_at(ranks), others, encoding.rule_goals[rule].rejects)
+  checked_example(
+    encoding,
+    encoding.space.record_at(ranks),
+    others,
+    encoding.rule_goals[rule].rejects,
+  )
 }
 
 // A record that's being edited, which is the valid one between calls of `mix_with`. Fields and

@@ -1,11 +1,12 @@
 // Tries the domains and rules of one version, `to`, on the records that the other, `from`, accepts.
 
+import ./answers { Answer }
 import ./comparison {
   Check, Covered, OpenQuestion, Rejection, covers_checks, covers_rules, explains, is_open,
   rejects_more,
 }
 import ./encoding { Encoding }
-import ./examiner { Answer, Examiner }
+import ./examiner { Examiner }
 import ./joint { Half, accepts_in_joint }
 import ./rules { Condition, Record, meets, passes }
 import ./versions { Side }
