@@ -3,6 +3,7 @@
 
 pub module
 
+import ./src/budget as limits
 import ./src/clashes { find_clashes }
 import ./src/comparison
 import ./src/dead_ends { find_dead_conditions, find_forced, find_unreachable }
@@ -26,7 +27,7 @@ pub type Rule = language.Rule
 pub type Condition = language.Condition
 pub type Record = language.Record
 pub type Value = language.Value
-pub type Budget = examiner.Budget
+pub type Budget = limits.Budget
 
 // What comes back.
 pub type Problem = problem.Problem

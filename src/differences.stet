@@ -1,10 +1,11 @@
 // Compares two versions, under one budget.
 
 import ./answers { Answer }
+import ./budget { Budget }
 import ./clashes { find_clashes }
 import ./comparison { Comparison, Covered, Differences, Outcome }
 import ./encoding { Encoding }
-import ./examiner { Budget, Examiner }
+import ./examiner { Examiner }
 import ./exclusions { Exclusions, find_exclusions }
 import ./joint { Half }
 import ./rules { Rule }

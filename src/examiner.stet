@@ -2,24 +2,16 @@
 // meets this goal? This module asks the solver, keeps to the budget, and checks each record that it
 // finds.
 
-import ./answers { Answer, Grounds, checked_example }
+import ./answers { Answer, Grounds }
+import ./budget { Budget, Meter }
 import ./encoding { Encoding, Goal }
 import ./notebook { Notebook }
 import ./order { is_ascending, start_alike }
 import ./pace { Pace }
 import ./report { Cause, rule_out }
 import ./rules { Condition, Record, fits, meets, passes }
-import ./solver { Solver, is_refuted }
+import ./searcher { Searcher }
 import ./walk { walk }
-
-// How much searching an audit or a comparison may do, in steps. A step is one look at one part of a
-// rule, so the same budget always gives the same report.
-pub data Budget {
-  // Up to half of this may go to making explanations shorter.
-  total: Size = 5_000_000_000,
-  // This keeps one hard question from using up the total.
-  per_question: Size = 100_000_000,
-}
 
 // Rules that make a goal impossible. Near miss n is a record that meets the goal, and that only
 // rule n of them rejects. If every rule has one, then none of them can be left out.
@@ -29,50 +21,43 @@ pub fn Explanation.is_minimal(self) -> Bool { @near_misses.size == @rules.size }
 
 pub type Examiner {
   pub readonly encoding: Encoding,
-  solver: Solver,
+  searcher: Searcher,
   notebook: Notebook,
-  budget: Budget,
   pace: Pace,
-  spent: Int = 0,
-  spent_explaining: Int = 0,  // This is part of `spent`.
 }
-  claim @encoding.implies(@solver.given()) and @notebook.is_true_of(@encoding)
-  claim 0 <= @spent_explaining <= @spent
+  claim @searcher.is_for(@encoding) and @notebook.is_true_of(@encoding)
 
 pub fn Examiner.new(take encoding: Encoding, budget: Budget) -> Examiner {
   claim identical(result.encoding, old encoding)
 
-  clauses = encoding.clauses()
-  pass = Size(encoding.rules.size + clauses.sum(clause => clause.size))
-  solver = Solver.new(encoding.variable_count(), clauses)
-  notebook = Notebook.new(encoding)
-  Examiner { encoding, solver, notebook, budget, pace: Pace.new(pass, budget.total) }
+  Examiner.with_meter(encoding, Meter.new(budget))
 }
 
 // Goes on to another rule set, with what's left of the budget.
 pub fn Examiner.turn_to(edit self, take encoding: Encoding) {
-  claim identical(@encoding, old encoding)
-  claim @spent == old @spent and @budget == old @budget
+  claim identical(@encoding, old encoding) and @searcher.meter == old @searcher.meter
 
-  self = Examiner {
-    ..Examiner.new(encoding, @budget),
-    spent: @spent,
-    spent_explaining: @spent_explaining,
-  }
+  self = Examiner.with_meter(encoding, @searcher.meter)
+}
+
+fn Examiner.with_meter(take encoding: Encoding, meter: Meter) -> Examiner {
+  searcher = Searcher.new(encoding, meter)
+  pace = Pace.new(searcher.pass, meter.budget.total)
+  Examiner { notebook: Notebook.new(encoding), encoding, searcher, pace }
 }
 
 // No more can be answered, even from an earlier round's notes.
-pub fn Examiner.is_exhausted(self) -> Bool { @spent >= @budget.total and @pace.is_first_round }
+pub fn Examiner.is_exhausted(self) -> Bool { @searcher.meter.is_used_up() and @pace.is_first_round }
 
 // Starts another round if a question was put off and there's budget left. The caller then asks all
 // of its questions again, and those that have been answered take no steps.
 pub fn Examiner.next_round(edit self) -> Bool {
   claim identical(@encoding, old @encoding)
-  claim result == (old @pace.has_put_off and @spent < @budget.total)
+  claim result == (old @pace.has_put_off and not @searcher.meter.is_used_up())
   claim if not result and @has_spent_little() { (old self).has_plenty() }
 
-  if not @pace.has_put_off or @spent >= @budget.total { return false }
-  @pace.start_round(@budget.per_question)
+  if not @pace.has_put_off or @searcher.meter.is_used_up() { return false }
+  @pace.start_round(@searcher.meter.budget.per_question)
   @notebook.start_round()
   true
 }
@@ -86,57 +71,33 @@ pub fn Examiner.ask(edit self, chosen: [Size], goal: Goal, topic: Size = 0) -> A
 
   // It only gives up when the budget has run out, or else until the next round.
   claim if result is :undecided {
-    @spent >= @budget.total or @spent - old @spent >= @budget.per_question or @pace.has_put_off
+    @searcher.meter.is_used_up()
+      or @searcher.meter.spent - old @searcher.meter.spent >= @searcher.meter.budget.per_question
+      or @pace.has_put_off
   }
 
   page = @notebook.page_for(topic, goal)
   if @notebook.answer_on(@encoding, page, chosen, goal) is some(noted) { return noted }
 
-  spent_before = @spent
-  answer = @search(chosen, goal, @pace.allowance())
-  steps = @spent - spent_before
-  @pace.end_turn(steps, is_finished: answer is not :undecided or steps >= @budget.per_question)
+  spent_before = @searcher.meter.spent
+  answer = @searcher.search(@encoding, chosen, goal, @pace.allowance())
+  steps = @searcher.meter.spent - spent_before
+  @pace.end_turn(
+    steps,
+    is_finished: answer is not :undecided or steps >= @searcher.meter.budget.per_question,
+  )
   @notebook.write(@encoding, page, answer)
   answer
 }
 
-// Asks a question that can't wait for another round. `allowance` limits its steps further than the
-// budget does.
-pub fn Examiner.search(
-  edit self,
-  chosen: [Size],
-  goal: Goal,
-  allowance: Int = Int.max_value(),
-) -> Answer {
+// Asks a question that can't wait for another round.
+pub fn Examiner.search(edit self, chosen: [Size], goal: Goal) -> Answer {
   proved require @encoding.has_rules(chosen), @encoding.knows(goal)
   claim identical(@encoding, old @encoding)
   claim result.is_true_of(@encoding, chosen, goal.condition)
+  claim if @has_spent_little() { (old self).has_spent_little() and result is not :undecided }
 
-  // It only gives up when the budget has run out.
-  claim if result is :undecided {
-    @spent >= @budget.total or @spent - old @spent >= min(@budget.per_question, allowance)
-  }
-
-  claim @spent >= old @spent and @spent_explaining == old @spent_explaining
-  claim @budget == old @budget and @pace == old @pace
-
-  max_steps = min(allowance, min(@budget.per_question, @budget.total - @spent))
-  if max_steps <= 0 { return :undecided }
-
-  // The goal comes last, so that a rule has the same position here as in `chosen`.
-  var assumptions = chosen.map(at => @encoding.rule_goals[at].accepts)
-  assumptions.extend(goal.literals)
-  outcome = @solver.solve(assumptions, max_steps)
-  @spent += Size(@solver.steps_taken())
-
-  match outcome {
-    :satisfied(values) => {
-      record = @encoding.space.record_at(@encoding.ranks_for(values))
-      :found(checked_example(@encoding, record, chosen, goal))
-    }
-    :refuted(core) => :impossible(core.filter(at => at < chosen.size).map(at => chosen[at]))
-    :unfinished => :undecided
-  }
+  @searcher.search(@encoding, chosen, goal)
 }
 
 // Takes rules that make a goal impossible, and leaves out as many as it can. That takes a question
@@ -157,7 +118,14 @@ pub fn Examiner.explain(edit self, culprits: [Size], goal: Goal) -> Explanation 
     invariant are_near_misses(@encoding, near_misses, suspects, goal.condition)
 
     next = near_misses.size
-    match @ask_to_explain(suspects[..next] + suspects[next + 1..], goal, @left_for_explaining()) {
+    others = suspects[..next] + suspects[next + 1..]
+    match @searcher.search(
+      @encoding,
+      others,
+      goal,
+      @searcher.meter.left_for_paring(),
+      is_paring: true,
+    ) {
       :found(record) => near_misses.push(record)
       // Those that have a near miss can't be left out, so they still come first.
       :impossible(fewer) => {
@@ -186,10 +154,13 @@ pub fn Examiner.grounds(edit self, culprits: [Size], goal: Goal) -> Grounds {
   noted = @notebook.grounds_for(@encoding, culprits, goal)
   if noted.is_minimal { return noted }
 
-  spent_before = @spent
-  grounds =
-    @pare(noted.rules, goal, stop_at: @spent + min(@pace.allowance(), @left_for_explaining()))
-  @pace.end_turn(@spent - spent_before, grounds.is_minimal)
+  spent_before = @searcher.meter.spent
+  grounds = @pare(
+    noted.rules,
+    goal,
+    stop_at: @searcher.meter.spent + min(@pace.allowance(), @searcher.meter.left_for_paring()),
+  )
+  @pace.end_turn(@searcher.meter.spent - spent_before, grounds.is_minimal)
   @notebook.write_grounds(@encoding, culprits, goal, grounds)
   grounds
 }
@@ -199,26 +170,42 @@ pub fn Examiner.grounds(edit self, culprits: [Size], goal: Goal) -> Grounds {
 fn Examiner.pare(edit self, culprits: [Size], goal: Goal, stop_at: Int) -> Grounds {
   proved require @encoding.knows(goal), @encoding.rule_out(culprits, goal.condition)
   proved require is_ascending(culprits)
-  claim identical(@encoding, old @encoding) and @budget == old @budget and @pace == old @pace
-  claim @spent >= old @spent
+  claim identical(@encoding, old @encoding)
+    and @searcher.meter.budget == old @searcher.meter.budget
+    and @pace == old @pace
+  claim @searcher.meter.spent >= old @searcher.meter.spent
   claim result.are_true(@encoding, culprits, goal.condition)
-  claim if @has_spent_little() { result.is_minimal or @spent >= stop_at }
+  claim if @has_spent_little() { result.is_minimal or @searcher.meter.spent >= stop_at }
 
   var suspects = copy culprits, needed = Set<Size>(), walks_left = 3
   while suspects.first_where(at => not needed.has(at)) is some(next) {
     invariant @encoding.rule_out(suspects, goal.condition)
     invariant @encoding.have_near_misses(needed, suspects, goal.condition)
 
-    match @ask_to_explain(suspects.filter(at => at != next), goal, stop_at - @spent) {
+    others = suspects.filter(at => at != next)
+    match @searcher.search(
+      @encoding,
+      others,
+      goal,
+      stop_at - @searcher.meter.spent,
+      is_paring: true,
+    ) {
       :found(record) => {
         needed.add(next)
 
         // A walk costs about as much as a question, so it's only for where it may save several.
         needed_before = needed.size
         if walks_left == 0 or suspects.size - needed_before < 4 { continue }
-        steps = walk(@encoding, suspects, goal, next, record, stop_at - @spent, edit needed)
-        @spent += steps
-        @spent_explaining += steps
+        steps = walk(
+          @encoding,
+          suspects,
+          goal,
+          next,
+          record,
+          stop_at - @searcher.meter.spent,
+          edit needed,
+        )
+        @searcher.meter.charge(steps, is_paring: true)
         walks_left += needed.size - needed_before - 1
       }
       :impossible(fewer) => suspects = fewer
@@ -227,19 +214,6 @@ fn Examiner.pare(edit self, culprits: [Size], goal: Goal, stop_at: Int) -> Groun
   }
 
   Grounds { rules: suspects, is_minimal: true }
-}
-
-fn Examiner.ask_to_explain(edit self, chosen: [Size], goal: Goal, allowance: Int) -> Answer {
-  proved require @encoding.has_rules(chosen), @encoding.knows(goal)
-
-  spent_before = @spent
-  answer = @search(chosen, goal, allowance)
-  @spent_explaining += @spent - spent_before
-  answer
-}
-
-fn Examiner.left_for_explaining(self) -> Int {
-  min(@budget.total / 2 - @spent_explaining, @budget.total - @spent)
 }
 
 // Explains why a goal is impossible, for a report.
@@ -257,9 +231,7 @@ pub fn Examiner.cause(edit self, culprits: [Size], goal: Goal) -> Cause {
 }
 
 // All the steps so far are too few to have reached any of the budget's limits.
-pub spec fn Examiner.has_spent_little(self) -> Bool {
-  @spent < @budget.per_question and @spent < @budget.total / 2
-}
+pub spec fn Examiner.has_spent_little(self) -> Bool { @searcher.meter.is_ample() }
 
 // Nor has anything in this round been put off to the next.
 pub spec fn Examiner.has_plenty(self) -> Bool { @has_spent_little() and not @pace.has_put_off }

@@ -43,7 +43,7 @@ test "the total runs out, however easy each question is" {
   var examiner = examiner_with(Budget { total: 500 })
   answers = List.filled_by(100, _ => examiner.ask([2, 3], examiner.encoding.anything))
   expect answers[0] is :found(_) and answers[99] == :undecided
-  expect 500 <= examiner.spent < 600
+  expect 500 <= examiner.searcher.meter.spent < 600
 }
 
 // There's one more guest than there are seats, and each has a rule against sharing. The questions
@@ -75,7 +75,7 @@ test "however hard explanations are, they leave about half of the budget" (
   }
 
   one_pass = 2 * examiner.encoding.clauses().sum(clause => clause.size)
-  expect examiner.spent <= total / 2 + one_pass
+  expect examiner.searcher.meter.spent <= total / 2 + one_pass
 }
 
 test "a hard question is put off, and later rounds give it whatever the easy ones leave" {
@@ -84,7 +84,7 @@ test "a hard question is put off, and later rounds give it whatever the easy one
   var ample = Examiner.new(encoding, Budget {})
   expect ample.ask(all, anything) is :impossible(_) and not ample.next_round()
 
-  var examiner = Examiner.new(encoding, Budget { total: Size(3 * ample.spent) })
+  var examiner = Examiner.new(encoding, Budget { total: Size(3 * ample.searcher.meter.spent) })
   expect examiner.ask(all, anything) == :undecided
   easy = examiner.ask(all[..3], anything)
   expect easy is :found(_)
@@ -92,8 +92,9 @@ test "a hard question is put off, and later rounds give it whatever the easy one
   loop {
     expect examiner.next_round()
     hard = examiner.ask(all, anything)
-    spent_before = examiner.spent
-    expect examiner.ask(all[..3], anything) == easy and examiner.spent == spent_before
+    spent_before = examiner.searcher.meter.spent
+    expect examiner.ask(all[..3], anything) == easy
+      and examiner.searcher.meter.spent == spent_before
     if hard is :impossible(_) { break }
   }
 
@@ -119,5 +120,5 @@ test "the rounds end once a question has had all that one may" {
     if not examiner.next_round() { break }
   }
 
-  expect 400_000 <= examiner.spent < 700_000
+  expect 400_000 <= examiner.searcher.meter.spent < 700_000
 }

@@ -1,4 +1,4 @@
-import ./examiner { Budget }
+import ./budget { Budget }
 import ./rules { Field, Value }
 
 fn point(n: Int) -> Record { Map.of_pairs([("n", Value.number(n))]) }

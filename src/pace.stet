@@ -11,7 +11,7 @@ pub type Pace {
   overtime: Int,
 }
 
-// `pass` is the steps of one look at every rule, which is about what an easy question takes.
+// `pass` is about the steps that an easy question takes.
 pub fn Pace.new(pass: Size, total: Size) -> Pace {
   claim not result.has_put_off
 

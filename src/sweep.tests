@@ -1,4 +1,4 @@
-import ./examiner { Budget }
+import ./budget { Budget }
 import ./rules { Field, Rule, Value }
 
 // Each of four fields has a low piece and a high one, and a and b can't both be high.
