@@ -37,3 +37,7 @@ pub fn Meter.charge(edit self, steps: Size, is_paring: Bool) {
 pub spec fn Meter.is_ample(self) -> Bool {
   @spent < @budget.per_question and @spent < @budget.total / 2
 }
+
+pub spec fn Meter.comes_after(self, earlier: Meter) -> Bool {
+  @budget == earlier.budget and @spent >= earlier.spent
+}

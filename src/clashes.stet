@@ -1,9 +1,11 @@
 // Finds the groups of rules that contradict each other.
 
 import ./encoding { Encoding }
-import ./examiner { Examiner, Explanation, are_near_misses }
+import ./examiner { Examiner }
 import ./order { is_ascending }
+import ./paring { are_near_misses }
 import ./report { Clash, Contradiction, is_in_a_clash, rule_out, share_no_rule }
+import ./rules { Record }
 
 // `first` is some rules that are known to clash. Each clash is set aside whole, until the rules
 // that are left can be satisfied.
@@ -36,10 +38,10 @@ pub fn find_clashes(edit examiner: Examiner, first: [Size]) -> Contradiction {
       rule_out(encoding.fields, encoding.rules, clash.rules, :all_of([]))
     }
 
-    explanation = examiner.explain(culprits, anything)
-    clashes.push(clash_from(examiner.encoding, explanation))
+    near_misses = examiner.pare_clash(edit culprits)
+    clashes.push(clash_from(examiner.encoding, culprits, near_misses))
 
-    set_aside = Set.of(explanation.rules)
+    set_aside = Set.of(culprits)
     left.retain(at => not set_aside.has(at))
     prove every at, rule in encoding.rules { left.has(at) or is_in_a_clash(clashes, rule.name) }
 
@@ -51,17 +53,13 @@ pub fn find_clashes(edit examiner: Examiner, first: [Size]) -> Contradiction {
   }
 }
 
-fn clash_from(encoding: Encoding, explanation: Explanation) -> Clash {
-  proved require encoding.rule_out(explanation.rules, :all_of([]))
-  proved require are_near_misses(encoding, explanation.near_misses, explanation.rules, :all_of([]))
+fn clash_from(encoding: Encoding, rules: [Size], take near_misses: List<Record>) -> Clash {
+  proved require encoding.rule_out(rules, :all_of([]))
+  proved require are_near_misses(encoding, near_misses, rules, :all_of([]))
   claim rule_out(encoding.fields, encoding.rules, result.rules, :all_of([]))
   claim result.has_true_near_misses(encoding.fields, encoding.rules)
-  claim encoding.are_named_in(result.rules, explanation.rules)
-  claim every at in explanation.rules { result.rules.has(encoding.rules[at].name) }
+  claim encoding.are_named_in(result.rules, rules)
+  claim every at in rules { result.rules.has(encoding.rules[at].name) }
 
-  Clash {
-    rules: encoding.names_of(explanation.rules),
-    is_minimal: explanation.is_minimal(),
-    near_misses: explanation.near_misses,
-  }
+  Clash { rules: encoding.names_of(rules), is_minimal: near_misses.size == rules.size, near_misses }
 }

@@ -6,18 +6,12 @@ import ./answers { Answer, Grounds }
 import ./budget { Budget, Meter }
 import ./encoding { Encoding, Goal }
 import ./notebook { Notebook }
-import ./order { is_ascending, start_alike }
+import ./order { is_ascending }
 import ./pace { Pace }
+import ./paring { pare_cause, pare_clash }
 import ./report { Cause, rule_out }
-import ./rules { Condition, Record, fits, meets, passes }
+import ./rules { Record }
 import ./searcher { Searcher }
-import ./walk { walk }
-
-// Rules that make a goal impossible. Near miss n is a record that meets the goal, and that only
-// rule n of them rejects. If every rule has one, then none of them can be left out.
-pub data Explanation { rules: List<Size>, near_misses: List<Record> }
-
-pub fn Explanation.is_minimal(self) -> Bool { @near_misses.size == @rules.size }
 
 pub type Examiner {
   pub readonly encoding: Encoding,
@@ -100,51 +94,16 @@ pub fn Examiner.search(edit self, chosen: [Size], goal: Goal) -> Answer {
   @searcher.search(@encoding, chosen, goal)
 }
 
-// Takes rules that make a goal impossible, and leaves out as many as it can. That takes a question
-// for each rule, so it stops at half of the budget, to leave the rest for finding things.
-pub fn Examiner.explain(edit self, culprits: [Size], goal: Goal) -> Explanation {
-  proved require @encoding.knows(goal), @encoding.rule_out(culprits, goal.condition)
-  proved require is_ascending(culprits)
+// Pares a clash, as in paring.stet. Each clash depends on the ones before, so it can't wait either.
+pub fn Examiner.pare_clash(edit self, edit rules: List<Size>) -> List<Record> {
+  proved require @encoding.rule_out(rules, :all_of([])), is_ascending(rules)
   claim identical(@encoding, old @encoding)
-  claim every at in result.rules { culprits.has(at) }
-  claim @encoding.rule_out(result.rules, goal.condition) and is_ascending(result.rules)
-  claim are_near_misses(@encoding, result.near_misses, result.rules, goal.condition)
-  claim if @has_spent_little() { (old self).has_spent_little() and result.is_minimal() }
 
-  var suspects = copy culprits, near_misses = List<Record>()
-  while near_misses.size < suspects.size {
-    // So the explanation is true wherever the budget stops it.
-    invariant @encoding.rule_out(suspects, goal.condition)
-    invariant are_near_misses(@encoding, near_misses, suspects, goal.condition)
-
-    next = near_misses.size
-    others = suspects[..next] + suspects[next + 1..]
-    match @searcher.search(
-      @encoding,
-      others,
-      goal,
-      @searcher.meter.left_for_paring(),
-      is_paring: true,
-    ) {
-      :found(record) => near_misses.push(record)
-      // Those that have a near miss can't be left out, so they still come first.
-      :impossible(fewer) => {
-        prove every at in 0..next { fewer.has(suspects[at]) } by {
-          prove not @encoding.is_example(near_misses[at], fewer, goal.condition)
-        }
-
-        proof start_alike(suspects, fewer, next)
-        suspects = fewer
-      }
-      :undecided => break
-    }
-  }
-
-  Explanation { rules: suspects, near_misses }
+  pare_clash(@encoding, edit @searcher, edit rules)
 }
 
-// Does the same for a cause, in one turn of this round.
-pub fn Examiner.grounds(edit self, culprits: [Size], goal: Goal) -> Grounds {
+// Gives the paring of a cause its turn in this round. It goes on from where an earlier one stopped.
+pub fn Examiner.pare_cause(edit self, culprits: [Size], goal: Goal) -> Grounds {
   proved require @encoding.knows(goal), @encoding.rule_out(culprits, goal.condition)
   proved require is_ascending(culprits)
   claim identical(@encoding, old @encoding)
@@ -155,65 +114,11 @@ pub fn Examiner.grounds(edit self, culprits: [Size], goal: Goal) -> Grounds {
   if noted.is_minimal { return noted }
 
   spent_before = @searcher.meter.spent
-  grounds = @pare(
-    noted.rules,
-    goal,
-    stop_at: @searcher.meter.spent + min(@pace.allowance(), @searcher.meter.left_for_paring()),
-  )
+  max_steps = min(@pace.allowance(), @searcher.meter.left_for_paring())
+  grounds = pare_cause(@encoding, edit @searcher, noted.rules, goal, max_steps)
   @pace.end_turn(@searcher.meter.spent - spent_before, grounds.is_minimal)
   @notebook.write_grounds(@encoding, culprits, goal, grounds)
   grounds
-}
-
-// There may be as many causes as there are rules, so each near miss that the solver finds is a
-// starting point for finding others without it. It gives up once `spent` reaches `stop_at`.
-fn Examiner.pare(edit self, culprits: [Size], goal: Goal, stop_at: Int) -> Grounds {
-  proved require @encoding.knows(goal), @encoding.rule_out(culprits, goal.condition)
-  proved require is_ascending(culprits)
-  claim identical(@encoding, old @encoding)
-    and @searcher.meter.budget == old @searcher.meter.budget
-    and @pace == old @pace
-  claim @searcher.meter.spent >= old @searcher.meter.spent
-  claim result.are_true(@encoding, culprits, goal.condition)
-  claim if @has_spent_little() { result.is_minimal or @searcher.meter.spent >= stop_at }
-
-  var suspects = copy culprits, needed = Set<Size>(), walks_left = 3
-  while suspects.first_where(at => not needed.has(at)) is some(next) {
-    invariant @encoding.rule_out(suspects, goal.condition)
-    invariant @encoding.have_near_misses(needed, suspects, goal.condition)
-
-    others = suspects.filter(at => at != next)
-    match @searcher.search(
-      @encoding,
-      others,
-      goal,
-      stop_at - @searcher.meter.spent,
-      is_paring: true,
-    ) {
-      :found(record) => {
-        needed.add(next)
-
-        // A walk costs about as much as a question, so it's only for where it may save several.
-        needed_before = needed.size
-        if walks_left == 0 or suspects.size - needed_before < 4 { continue }
-        steps = walk(
-          @encoding,
-          suspects,
-          goal,
-          next,
-          record,
-          stop_at - @searcher.meter.spent,
-          edit needed,
-        )
-        @searcher.meter.charge(steps, is_paring: true)
-        walks_left += needed.size - needed_before - 1
-      }
-      :impossible(fewer) => suspects = fewer
-      :undecided => return Grounds { rules: suspects, is_minimal: false }
-    }
-  }
-
-  Grounds { rules: suspects, is_minimal: true }
 }
 
 // Explains why a goal is impossible, for a report.
@@ -226,7 +131,7 @@ pub fn Examiner.cause(edit self, culprits: [Size], goal: Goal) -> Cause {
   claim @encoding.are_named_in(result.rules, culprits)
   claim if @has_plenty() { (old self).has_plenty() and result.is_minimal }
 
-  grounds = @grounds(culprits, goal)
+  grounds = @pare_cause(culprits, goal)
   Cause { rules: @encoding.names_of(grounds.rules), is_minimal: grounds.is_minimal }
 }
 
@@ -235,17 +140,3 @@ pub spec fn Examiner.has_spent_little(self) -> Bool { @searcher.meter.is_ample()
 
 // Nor has anything in this round been put off to the next.
 pub spec fn Examiner.has_plenty(self) -> Bool { @has_spent_little() and not @pace.has_put_off }
-
-// Record n meets the condition, and passes all of the chosen rules but rule n.
-pub spec fn are_near_misses(
-  encoding: Encoding,
-  records: [Record],
-  chosen: [Size],
-  condition: Condition,
-) -> Bool {
-  encoding.has_rules(chosen) and records.size <= chosen.size and every missed, record in records {
-    fits(record, encoding.fields)
-      and meets(record, condition)
-      and every nth, at in chosen { nth == missed or passes(record, encoding.rules[at]) }
-  }
-}

@@ -1,4 +1,4 @@
-import ./rules { Field, Rule, Value }
+import ./rules { Condition, Field, Rule, Value }
 
 // Rules 1 and 3 clash, and so do 0, 2 and 3.
 fn examiner_with(budget: Budget) -> Examiner {
@@ -25,18 +25,27 @@ test "only the chosen rules count" {
   expect examiner.ask([1], examiner.encoding.rule_goals[1].rejects) == :impossible([1])
 }
 
-test "an explanation has no rule to spare" {
+test "a clash has no rule to spare" {
+  var examiner = examiner_with(Budget {}), rules: List<Size> = [0, 1, 2, 3]
+  near_misses = examiner.pare_clash(edit rules)
+  expect rules == [1, 3]
+  expect near_misses.map(record => record["x"]) == [Value.number(7), Value.number(0)]
+}
+
+test "nor has a cause" {
   var examiner = examiner_with(Budget {})
-  explanation = examiner.explain([0, 1, 2, 3], examiner.encoding.anything)
-  expect explanation.rules == [1, 3]
-  expect explanation.near_misses.map(record => record["x"]) == [Value.number(7), Value.number(0)]
+  expect examiner.pare_cause([0, 1, 2, 3], examiner.encoding.anything)
+    == Grounds { rules: [1, 3], is_minimal: true }
 }
 
 test "with no budget, nothing is decided and no rule is left out" {
   var examiner = examiner_with(each(Budget { total: 0 }, Budget { per_question: 0 }))
   anything = examiner.encoding.anything
   expect examiner.ask([], anything) == :undecided
-  expect examiner.explain([0, 1, 3], anything) == Explanation { rules: [0, 1, 3], near_misses: [] }
+
+  var rules: List<Size> = [0, 1, 3]
+  expect examiner.pare_clash(edit rules).is_empty() and rules == [0, 1, 3]
+  expect examiner.pare_cause(rules, anything) == Grounds { rules, is_minimal: false }
 }
 
 test "the total runs out, however easy each question is" {
@@ -64,14 +73,15 @@ fn overbooked(seats: Size) -> Encoding {
 
 type SeatCount = Size where 2 <= it <= 8
 
-test "however hard explanations are, they leave about half of the budget" (
+test "however hard clashes are to pare, they leave about half of the budget" (
   seats: SeatCount,
   total: u16,
   per_question: u16,
 ) {
   var examiner = Examiner.new(overbooked(seats), Budget { total, per_question })
   for _ in 0..20 {
-    _ = examiner.explain(examiner.encoding.all_rules(), examiner.encoding.anything)
+    var rules = examiner.encoding.all_rules()
+    _ = examiner.pare_clash(edit rules)
   }
 
   one_pass = 2 * examiner.encoding.clauses().sum(clause => clause.size)

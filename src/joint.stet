@@ -79,7 +79,7 @@ pub fn Half.cause(self, edit examiner: Examiner, culprits: Set<Size>, goal: Goal
 
   suspects = @rules.filter(at => culprits.has(at))
   confined = @inside_domains(examiner.encoding, goal)
-  grounds = examiner.grounds(suspects, confined)
+  grounds = examiner.pare_cause(suspects, confined)
   cause = @cause_from(grounds)
   proof keeps_its_meaning(
     self, examiner.encoding, grounds, cause, confined.condition, goal.condition,

@@ -1,5 +1,5 @@
 // Lists of positions are kept in ascending order, with no repeats. A report then names rules in the
-// order that they were supplied, and an explanation's near misses stay beside their rules.
+// order that they were supplied, and a clash's near misses stay beside their rules.
 
 pub fn is_in_order(positions: [Size]) -> Bool {
   claim result == is_ascending(positions)

@@ -39,7 +39,7 @@ pub fn Searcher.search(
       or @meter.spent - old @meter.spent >= min(@meter.budget.per_question, allowance)
   }
 
-  claim @meter.spent >= old @meter.spent and @meter.budget == old @meter.budget
+  claim @meter.comes_after(old @meter)
   claim is_paring or @meter.spent_paring == old @meter.spent_paring
 
   max_steps = min(allowance, @meter.left_for_question())
