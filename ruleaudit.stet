@@ -87,9 +87,9 @@ fn investigate(edit auditor: Examiner) -> Report {
   claim result.is_true_of((old auditor).encoding.fields, (old auditor).encoding.rules)
 
   // Only the budget is an excuse for leaving something open.
-  claim if auditor.has_spent_little() { result.is_finished() }
+  claim if auditor.has_ample_budget() { result.is_finished() }
 
-  match auditor.search(auditor.encoding.all_rules(), auditor.encoding.anything) {
+  match auditor.ask_now(auditor.encoding.all_rules(), auditor.encoding.anything) {
     :found(example) => :consistent(examine_in_rounds(edit auditor, example))
     :impossible(culprits) => :contradictory(find_clashes(edit auditor, culprits))
     :undecided => :undecided
@@ -100,7 +100,7 @@ fn examine_in_rounds(edit auditor: Examiner, example: Record) -> Findings {
   proved require report.is_valid(example, auditor.encoding.fields, auditor.encoding.rules)
   claim result.are_true_of((old auditor).encoding.fields, (old auditor).encoding.rules)
   claim result.leave_nothing_out((old auditor).encoding.fields, (old auditor).encoding.rules)
-  claim if auditor.has_spent_little() { result.are_finished() }
+  claim if auditor.has_ample_budget() { result.are_finished() }
 
   loop {
     var findings = examine(edit auditor, example)
@@ -117,13 +117,13 @@ fn examine(edit auditor: Examiner, take example: Record) -> Findings {
   claim result.are_true_of((old auditor).encoding.fields, (old auditor).encoding.rules)
   claim result.leave_nothing_out((old auditor).encoding.fields, (old auditor).encoding.rules)
   claim identical(auditor.encoding, old auditor.encoding)
-  claim if auditor.has_plenty() { result.are_finished() }
+  claim if auditor.has_ample_turns() { result.are_finished() }
 
   verdicts = judge_rules(edit auditor)
 
   var kept = List<Size>(), undecided = List<Question>()
   for at, rule in auditor.encoding.rules {
-    invariant if auditor.has_plenty() { undecided.is_empty() }
+    invariant if auditor.has_ample_turns() { undecided.is_empty() }
     invariant is_ascending(kept) and every each in kept { each < at }
     invariant every each in kept {
       not report.is_removable(verdicts, auditor.encoding.rules[each].name)

@@ -12,8 +12,8 @@ import ./rules { Record }
 pub fn find_clashes(edit examiner: Examiner, first: [Size]) -> Contradiction {
   proved require examiner.encoding.rule_out(first, :all_of([])), is_ascending(first)
   claim result.is_true_of((old examiner).encoding.fields, (old examiner).encoding.rules)
-  claim if examiner.has_spent_little() {
-    (old examiner).has_spent_little() and result.is_finished()
+  claim if examiner.has_ample_budget() {
+    (old examiner).has_ample_budget() and result.is_finished()
   }
 
   spec encoding = examiner.encoding
@@ -28,8 +28,8 @@ pub fn find_clashes(edit examiner: Examiner, first: [Size]) -> Contradiction {
     invariant every at in culprits { left.has(at) }
     invariant every at in left { not is_in_a_clash(clashes, encoding.rules[at].name) }
     invariant share_no_rule(clashes)
-    invariant if examiner.has_spent_little() {
-      (old examiner).has_spent_little() and every clash in clashes { clash.is_minimal }
+    invariant if examiner.has_ample_budget() {
+      (old examiner).has_ample_budget() and every clash in clashes { clash.is_minimal }
     }
 
     invariant every clash in clashes { clash.has_true_near_misses(encoding.fields, encoding.rules) }
@@ -45,7 +45,7 @@ pub fn find_clashes(edit examiner: Examiner, first: [Size]) -> Contradiction {
     left.retain(at => not set_aside.has(at))
     prove every at, rule in encoding.rules { left.has(at) or is_in_a_clash(clashes, rule.name) }
 
-    match examiner.search(left, anything) {
+    match examiner.ask_now(left, anything) {
       :impossible(next) => culprits = next
       :found(example) => return Contradiction { clashes, rest: :consistent(example) }
       :undecided => return Contradiction { clashes, rest: :undecided }

@@ -25,8 +25,8 @@ pub fn find_dead_conditions(
   proved require speak_for_all(examiner.encoding, kept, example)
   claim identical(examiner.encoding, old examiner.encoding)
   claim (old undecided).is_prefix_of(undecided)
-  claim if examiner.has_plenty() {
-    (old examiner).has_plenty()
+  claim if examiner.has_ample_turns() {
+    (old examiner).has_ample_turns()
       and undecided == old undecided
       and every dead in result { dead.cause.is_minimal }
   }
@@ -44,8 +44,8 @@ pub fn find_dead_conditions(
   var found = List<DeadCondition>()
   for at in 0..examiner.encoding.rules.size {
     invariant identical(examiner.encoding, encoding) and (old undecided).is_prefix_of(undecided)
-    invariant if examiner.has_plenty() {
-      (old examiner).has_plenty()
+    invariant if examiner.has_ample_turns() {
+      (old examiner).has_ample_turns()
         and undecided == old undecided
         and every dead in found { dead.cause.is_minimal }
     }
@@ -75,8 +75,8 @@ pub fn find_unreachable(
   proved require speak_for_all(examiner.encoding, kept, example)
   claim identical(examiner.encoding, old examiner.encoding)
   claim (old undecided).is_prefix_of(undecided)
-  claim if examiner.has_plenty() {
-    (old examiner).has_plenty()
+  claim if examiner.has_ample_turns() {
+    (old examiner).has_ample_turns()
       and undecided == old undecided
       and every lost in result { lost.cause.is_minimal }
   }
@@ -98,8 +98,8 @@ pub fn find_unreachable(
       covers_categories(encoding.fields, encoding.rules, done.field, groups.list, unsettled)
     }
 
-    invariant if examiner.has_plenty() {
-      (old examiner).has_plenty()
+    invariant if examiner.has_ample_turns() {
+      (old examiner).has_ample_turns()
         and unsettled.is_empty()
         and every lost in groups.list { lost.cause.is_minimal }
     }
@@ -151,8 +151,8 @@ pub fn find_forced(
   proved require speak_for_all(examiner.encoding, kept, example)
   claim identical(examiner.encoding, old examiner.encoding)
   claim (old undecided).is_prefix_of(undecided)
-  claim if examiner.has_plenty() {
-    (old examiner).has_plenty()
+  claim if examiner.has_ample_turns() {
+    (old examiner).has_ample_turns()
       and undecided == old undecided
       and every forced in result { forced.cause.is_minimal }
   }
@@ -175,8 +175,8 @@ pub fn find_forced(
       covers_field(encoding.fields, encoding.rules, done.field.name, found, undecided)
     }
 
-    invariant if examiner.has_plenty() {
-      (old examiner).has_plenty()
+    invariant if examiner.has_ample_turns() {
+      (old examiner).has_ample_turns()
         and undecided == old undecided
         and every forced in found { forced.cause.is_minimal }
     }
@@ -226,13 +226,13 @@ fn probe(edit examiner: Examiner, kept: [Size], example: Record, goal: Goal) -> 
       and examiner.encoding.are_named_in(cause.rules, kept)
   }
 
-  claim if examiner.has_plenty() {
-    (old examiner).has_plenty()
+  claim if examiner.has_ample_turns() {
+    (old examiner).has_ample_turns()
       and (result is :possible or (result is :impossible(cause) and cause.is_minimal))
   }
 
   if goal.condition.is_met_by(example) { return :possible }
-  match examiner.ask(kept, goal) {
+  match examiner.ask_in_turn(kept, goal) {
     :found(_) => :possible
     :impossible(culprits) => :impossible(examiner.cause(culprits, goal))
     :undecided => :undecided

@@ -52,7 +52,7 @@ fn encode_version(side: Side, version: Version) -> Encoding fails Refusal {
 }
 
 fn find_valid_record(edit examiner: Examiner) -> Answer {
-  examiner.search(examiner.encoding.all_rules(), examiner.encoding.anything)
+  examiner.ask_now(examiner.encoding.all_rules(), examiner.encoding.anything)
 }
 
 fn find_in_rounds(edit examiner: Examiner, old_half: Half, new_half: Half) -> Differences {
@@ -62,7 +62,7 @@ fn find_in_rounds(edit examiner: Examiner, old_half: Half, new_half: Half) -> Di
   claim result.leave_nothing_out(old_half.version(), new_half.version())
 
   // Only the budget is an excuse for leaving something open.
-  claim if examiner.has_spent_little() { result.are_finished() }
+  claim if examiner.has_ample_budget() { result.are_finished() }
 
   loop {
     found = find_differences(edit examiner, old_half, new_half)
@@ -77,7 +77,7 @@ fn find_differences(edit examiner: Examiner, old_half: Half, new_half: Half) -> 
   claim result.are_true_of(old_half.version(), new_half.version())
   claim result.leave_nothing_out(old_half.version(), new_half.version())
   claim identical(examiner.encoding, old examiner.encoding)
-  claim if examiner.has_plenty() { result.are_finished() }
+  claim if examiner.has_ample_turns() { result.are_finished() }
 
   spec joint = examiner.encoding
   var new_trials = try_checks(edit examiner, old_half, new_half)
@@ -128,7 +128,7 @@ fn compare_values(
   proved require from.is_in(examiner.encoding), to.is_in(examiner.encoding)
   proved require are_sound(examiner.encoding, from, to, trials), are_complete(from, to, trials)
   claim identical(examiner.encoding, old examiner.encoding)
-  claim if examiner.has_plenty() { (old examiner).has_plenty() and result.are_finished() }
+  claim if examiner.has_ample_turns() { (old examiner).has_ample_turns() and result.are_finished() }
   claim are_sound(examiner.encoding, from, to, trials) and are_complete(from, to, trials)
   claim if are_finished(old trials) { are_finished(trials) }
   claim every covered: List<Covered> {

@@ -1,25 +1,26 @@
-// Every question in an audit has one form: is there a record that these rules accept, and that
-// meets this goal? This module asks the solver, keeps to the budget, and checks each record that it
-// finds.
+// An audit or a comparison asks all of its questions through an Examiner. Most are asked in rounds:
+// it gives each its turn, and remembers the answer for the next round. The work itself is done in
+// searcher.stet and paring.stet.
 
+import ./answer_cache { AnswerCache }
 import ./answers { Answer, Grounds }
 import ./budget { Budget, Meter }
 import ./encoding { Encoding, Goal }
-import ./notebook { Notebook }
 import ./order { is_ascending }
-import ./pace { Pace }
 import ./paring { pare_cause, pare_clash }
 import ./report { Cause, rule_out }
+import ./rounds { Rounds }
 import ./rules { Record }
 import ./searcher { Searcher }
+import ./versions { Side }
 
 pub type Examiner {
   pub readonly encoding: Encoding,
   searcher: Searcher,
-  notebook: Notebook,
-  pace: Pace,
+  cache: AnswerCache,
+  rounds: Rounds,
 }
-  claim @searcher.is_for(@encoding) and @notebook.is_true_of(@encoding)
+  claim @searcher.is_for(@encoding) and @cache.is_true_of(@encoding)
 
 pub fn Examiner.new(take encoding: Encoding, budget: Budget) -> Examiner {
   claim identical(result.encoding, old encoding)
@@ -36,60 +37,64 @@ pub fn Examiner.turn_to(edit self, take encoding: Encoding) {
 
 fn Examiner.with_meter(take encoding: Encoding, meter: Meter) -> Examiner {
   searcher = Searcher.new(encoding, meter)
-  pace = Pace.new(searcher.pass, meter.budget.total)
-  Examiner { notebook: Notebook.new(encoding), encoding, searcher, pace }
+  rounds = Rounds.new(searcher.pass, meter.budget.total)
+  Examiner { cache: AnswerCache.new(encoding), encoding, searcher, rounds }
 }
 
-// No more can be answered, even from an earlier round's notes.
-pub fn Examiner.is_exhausted(self) -> Bool { @searcher.meter.is_used_up() and @pace.is_first_round }
+// Whether it's worth asking anything more. Once the total is spent, only an earlier round's answers
+// are left to give.
+pub fn Examiner.can_still_answer(self) -> Bool {
+  not @searcher.meter.is_used_up() or not @rounds.is_first_round
+}
 
 // Starts another round if a question was put off and there's budget left. The caller then asks all
 // of its questions again, and those that have been answered take no steps.
 pub fn Examiner.next_round(edit self) -> Bool {
   claim identical(@encoding, old @encoding)
-  claim result == (old @pace.has_put_off and not @searcher.meter.is_used_up())
-  claim if not result and @has_spent_little() { (old self).has_plenty() }
+  claim result == (old @rounds.has_put_off and not @searcher.meter.is_used_up())
+  claim if not result and @has_ample_budget() { (old self).has_ample_turns() }
 
-  if not @pace.has_put_off or @searcher.meter.is_used_up() { return false }
-  @pace.start_round(@searcher.meter.budget.per_question)
-  @notebook.start_round()
+  if not @rounds.has_put_off or @searcher.meter.is_used_up() { return false }
+  @rounds.start_round(@searcher.meter.budget.per_question)
+  @cache.start_round()
   true
 }
 
-// Gives a question its turn in this round. `topic` tells apart questions that have the same goal.
-pub fn Examiner.ask(edit self, chosen: [Size], goal: Goal, topic: Size = 0) -> Answer {
+// Gives a question its turn in this round. A comparison asks both versions about the same goals, so
+// it says which `side` the chosen rules are.
+pub fn Examiner.ask_in_turn(edit self, chosen: [Size], goal: Goal, side: Side? = none) -> Answer {
   proved require @encoding.has_rules(chosen), @encoding.knows(goal)
   claim identical(@encoding, old @encoding)
   claim result.is_true_of(@encoding, chosen, goal.condition)
-  claim if @has_plenty() { (old self).has_plenty() and result is not :undecided }
+  claim if @has_ample_turns() { (old self).has_ample_turns() and result is not :undecided }
 
   // It only gives up when the budget has run out, or else until the next round.
   claim if result is :undecided {
     @searcher.meter.is_used_up()
       or @searcher.meter.spent - old @searcher.meter.spent >= @searcher.meter.budget.per_question
-      or @pace.has_put_off
+      or @rounds.has_put_off
   }
 
-  page = @notebook.page_for(topic, goal)
-  if @notebook.answer_on(@encoding, page, chosen, goal) is some(noted) { return noted }
+  slot = @cache.next_slot(side, goal)
+  if @cache.answer_in(@encoding, slot, chosen, goal) is some(cached) { return cached }
 
   spent_before = @searcher.meter.spent
-  answer = @searcher.search(@encoding, chosen, goal, @pace.allowance())
+  answer = @searcher.search(@encoding, chosen, goal, @rounds.allowance())
   steps = @searcher.meter.spent - spent_before
-  @pace.end_turn(
+  @rounds.end_turn(
     steps,
     is_finished: answer is not :undecided or steps >= @searcher.meter.budget.per_question,
   )
-  @notebook.write(@encoding, page, answer)
+  @cache.write(@encoding, slot, answer)
   answer
 }
 
 // Asks a question that can't wait for another round.
-pub fn Examiner.search(edit self, chosen: [Size], goal: Goal) -> Answer {
+pub fn Examiner.ask_now(edit self, chosen: [Size], goal: Goal) -> Answer {
   proved require @encoding.has_rules(chosen), @encoding.knows(goal)
   claim identical(@encoding, old @encoding)
   claim result.is_true_of(@encoding, chosen, goal.condition)
-  claim if @has_spent_little() { (old self).has_spent_little() and result is not :undecided }
+  claim if @has_ample_budget() { (old self).has_ample_budget() and result is not :undecided }
 
   @searcher.search(@encoding, chosen, goal)
 }
@@ -108,16 +113,16 @@ pub fn Examiner.pare_cause(edit self, culprits: [Size], goal: Goal) -> Grounds {
   proved require is_ascending(culprits)
   claim identical(@encoding, old @encoding)
   claim result.are_true(@encoding, culprits, goal.condition)
-  claim if @has_plenty() { (old self).has_plenty() and result.is_minimal }
+  claim if @has_ample_turns() { (old self).has_ample_turns() and result.is_minimal }
 
-  noted = @notebook.grounds_for(@encoding, culprits, goal)
-  if noted.is_minimal { return noted }
+  cached = @cache.grounds_for(@encoding, culprits, goal)
+  if cached.is_minimal { return cached }
 
   spent_before = @searcher.meter.spent
-  max_steps = min(@pace.allowance(), @searcher.meter.left_for_paring())
-  grounds = pare_cause(@encoding, edit @searcher, noted.rules, goal, max_steps)
-  @pace.end_turn(@searcher.meter.spent - spent_before, grounds.is_minimal)
-  @notebook.write_grounds(@encoding, culprits, goal, grounds)
+  max_steps = min(@rounds.allowance(), @searcher.meter.left_for_paring())
+  grounds = pare_cause(@encoding, edit @searcher, cached.rules, goal, max_steps)
+  @rounds.end_turn(@searcher.meter.spent - spent_before, grounds.is_minimal)
+  @cache.write_grounds(@encoding, culprits, goal, grounds)
   grounds
 }
 
@@ -129,14 +134,18 @@ pub fn Examiner.cause(edit self, culprits: [Size], goal: Goal) -> Cause {
   claim rule_out(@encoding.fields, @encoding.rules, result.rules, goal.condition)
   claim result.is_as_short_as_it_says(@encoding.fields, @encoding.rules, goal.condition)
   claim @encoding.are_named_in(result.rules, culprits)
-  claim if @has_plenty() { (old self).has_plenty() and result.is_minimal }
+  claim if @has_ample_turns() { (old self).has_ample_turns() and result.is_minimal }
 
   grounds = @pare_cause(culprits, goal)
   Cause { rules: @encoding.names_of(grounds.rules), is_minimal: grounds.is_minimal }
 }
 
-// All the steps so far are too few to have reached any of the budget's limits.
-pub spec fn Examiner.has_spent_little(self) -> Bool { @searcher.meter.is_ample() }
+// The claims say what may be left open in these terms, which are never compiled.
 
-// Nor has anything in this round been put off to the next.
-pub spec fn Examiner.has_plenty(self) -> Bool { @has_spent_little() and not @pace.has_put_off }
+// No limit of the budget has been reached, so a question that can't wait has had its answer.
+pub spec fn Examiner.has_ample_budget(self) -> Bool { @searcher.meter.is_ample() }
+
+// Nor has a question outrun its turn in this round, so those that can wait have had theirs too.
+pub spec fn Examiner.has_ample_turns(self) -> Bool {
+  @has_ample_budget() and not @rounds.has_put_off
+}

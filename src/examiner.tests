@@ -20,9 +20,9 @@ fn point(x: Int, y: Int) -> Record {
 test "only the chosen rules count" {
   var examiner = examiner_with(Budget {})
   anything = examiner.encoding.anything
-  expect examiner.ask([2, 3], anything) == :found(point(7, 0))
-  expect examiner.ask([0, 1, 3], anything) == :impossible([1, 3])
-  expect examiner.ask([1], examiner.encoding.rule_goals[1].rejects) == :impossible([1])
+  expect examiner.ask_in_turn([2, 3], anything) == :found(point(7, 0))
+  expect examiner.ask_in_turn([0, 1, 3], anything) == :impossible([1, 3])
+  expect examiner.ask_in_turn([1], examiner.encoding.rule_goals[1].rejects) == :impossible([1])
 }
 
 test "a clash has no rule to spare" {
@@ -41,7 +41,7 @@ test "nor has a cause" {
 test "with no budget, nothing is decided and no rule is left out" {
   var examiner = examiner_with(each(Budget { total: 0 }, Budget { per_question: 0 }))
   anything = examiner.encoding.anything
-  expect examiner.ask([], anything) == :undecided
+  expect examiner.ask_in_turn([], anything) == :undecided
 
   var rules: List<Size> = [0, 1, 3]
   expect examiner.pare_clash(edit rules).is_empty() and rules == [0, 1, 3]
@@ -50,7 +50,7 @@ test "with no budget, nothing is decided and no rule is left out" {
 
 test "the total runs out, however easy each question is" {
   var examiner = examiner_with(Budget { total: 500 })
-  answers = List.filled_by(100, _ => examiner.ask([2, 3], examiner.encoding.anything))
+  answers = List.filled_by(100, _ => examiner.ask_in_turn([2, 3], examiner.encoding.anything))
   expect answers[0] is :found(_) and answers[99] == :undecided
   expect 500 <= examiner.searcher.meter.spent < 600
 }
@@ -92,18 +92,18 @@ test "a hard question is put off, and later rounds give it whatever the easy one
   encoding = overbooked(6)
   (all, anything) = (encoding.all_rules(), encoding.anything)
   var ample = Examiner.new(encoding, Budget {})
-  expect ample.ask(all, anything) is :impossible(_) and not ample.next_round()
+  expect ample.ask_in_turn(all, anything) is :impossible(_) and not ample.next_round()
 
   var examiner = Examiner.new(encoding, Budget { total: Size(3 * ample.searcher.meter.spent) })
-  expect examiner.ask(all, anything) == :undecided
-  easy = examiner.ask(all[..3], anything)
+  expect examiner.ask_in_turn(all, anything) == :undecided
+  easy = examiner.ask_in_turn(all[..3], anything)
   expect easy is :found(_)
 
   loop {
     expect examiner.next_round()
-    hard = examiner.ask(all, anything)
+    hard = examiner.ask_in_turn(all, anything)
     spent_before = examiner.searcher.meter.spent
-    expect examiner.ask(all[..3], anything) == easy
+    expect examiner.ask_in_turn(all[..3], anything) == easy
       and examiner.searcher.meter.spent == spent_before
     if hard is :impossible(_) { break }
   }
@@ -114,19 +114,20 @@ test "a hard question is put off, and later rounds give it whatever the easy one
 test "an earlier round's answer isn't used once its rules have changed" {
   var examiner = examiner_with(Budget {})
   anything = examiner.encoding.anything
-  expect examiner.ask([1, 3], anything) == :impossible([1, 3])
+  expect examiner.ask_in_turn([1, 3], anything) == :impossible([1, 3])
 
-  examiner.notebook.start_round()
-  expect examiner.ask([3], anything) is :found(_)
+  examiner.cache.start_round()
+  expect examiner.ask_in_turn([3], anything) is :found(_)
 
-  examiner.notebook.start_round()
-  expect examiner.ask([1, 3], anything) == :impossible([1, 3])
+  examiner.cache.start_round()
+  expect examiner.ask_in_turn([1, 3], anything) == :impossible([1, 3])
 }
 
 test "the rounds end once a question has had all that one may" {
   var examiner = Examiner.new(overbooked(8), Budget { total: 1_000_000, per_question: 400_000 })
   loop {
-    expect examiner.ask(examiner.encoding.all_rules(), examiner.encoding.anything) == :undecided
+    expect examiner.ask_in_turn(examiner.encoding.all_rules(), examiner.encoding.anything)
+      == :undecided
     if not examiner.next_round() { break }
   }
 

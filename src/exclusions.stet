@@ -23,7 +23,7 @@ pub data Exclusions {
 pub fn find_exclusions(edit examiner: Examiner, from: Half, to: Half) -> Exclusions {
   proved require from.is_in(examiner.encoding), to.is_in(examiner.encoding)
   claim identical(examiner.encoding, old examiner.encoding)
-  claim if examiner.has_plenty() { (old examiner).has_plenty() and result.are_finished() }
+  claim if examiner.has_ample_turns() { (old examiner).has_ample_turns() and result.are_finished() }
   claim result.are_true(from, to)
   claim every field in from.own.fields { result.cover(from, to, field) }
 
@@ -66,7 +66,7 @@ fn find_categories(edit examiner: Examiner, from: Half, to: Half, pieces: [Piece
   proved require from.is_in(examiner.encoding), to.is_in(examiner.encoding)
   proved require every piece in pieces { examiner.encoding.pieces.has(piece) }
   claim identical(examiner.encoding, old examiner.encoding)
-  claim if examiner.has_plenty() { (old examiner).has_plenty() and result.are_finished() }
+  claim if examiner.has_ample_turns() { (old examiner).has_ample_turns() and result.are_finished() }
   claim result.are_true(from, to)
   claim every piece in pieces {
     if piece.field.domain is :categories(_) { result.cover(from, to, piece.field) }
@@ -76,8 +76,8 @@ fn find_categories(edit examiner: Examiner, from: Half, to: Half, pieces: [Piece
   var groups = Groups.new(), undecided = List<OpenQuestion>(), witness: Record? = none
   for at, piece in pieces {
     invariant identical(examiner.encoding, joint)
-    invariant if examiner.has_plenty() {
-      (old examiner).has_plenty()
+    invariant if examiner.has_ample_turns() {
+      (old examiner).has_ample_turns()
         and undecided.is_empty()
         and every group in groups.list { group.cause.is_minimal }
     }
@@ -134,7 +134,7 @@ fn find_numbers(edit examiner: Examiner, from: Half, to: Half, pieces: [Piece]) 
   proved require from.is_in(examiner.encoding), to.is_in(examiner.encoding)
   proved require every piece in pieces { examiner.encoding.pieces.has(piece) }
   claim identical(examiner.encoding, old examiner.encoding)
-  claim if examiner.has_plenty() { (old examiner).has_plenty() and result.are_finished() }
+  claim if examiner.has_ample_turns() { (old examiner).has_ample_turns() and result.are_finished() }
   claim result.are_true(from, to)
   claim every piece in pieces {
     if piece.field.domain is :range(_, _) { result.cover(from, to, piece.field) }
@@ -143,7 +143,10 @@ fn find_numbers(edit examiner: Examiner, from: Half, to: Half, pieces: [Piece]) 
   spec joint = examiner.encoding
   var excluded = List<Run>(), unsettled = List<Run>(), witness: Record? = none
   for at, piece in pieces {
-    invariant if examiner.has_plenty() { (old examiner).has_plenty() and unsettled.is_empty() }
+    invariant if examiner.has_ample_turns() {
+      (old examiner).has_ample_turns() and unsettled.is_empty()
+    }
+
     invariant if witness is some(record) { from.version().accepts(record) }
     invariant are_excluded(joint, from, to, excluded)
     invariant every done in pieces[..at] { is_surveyed(from, to, done.field, excluded, unsettled) }
@@ -171,8 +174,8 @@ fn explain_runs(edit examiner: Examiner, to: Half, runs: [Run]) -> List<Exclusio
   proved require to.is_in(examiner.encoding)
   proved require every run in runs { is_shut_out(examiner.encoding, to.all, run) }
   claim identical(examiner.encoding, old examiner.encoding)
-  claim if examiner.has_plenty() {
-    (old examiner).has_plenty() and every each in result { each.cause.is_minimal }
+  claim if examiner.has_ample_turns() {
+    (old examiner).has_ample_turns() and every each in result { each.cause.is_minimal }
   }
 
   claim result.size == runs.size and every at, each in result { reports(to, each, runs[at].span) }
@@ -199,7 +202,10 @@ fn fate_of(edit examiner: Examiner, from: Half, to: Half, piece: Piece) -> Fate 
   proved require from.is_in(examiner.encoding), to.is_in(examiner.encoding)
   proved require examiner.encoding.pieces.has(piece)
   claim identical(examiner.encoding, old examiner.encoding)
-  claim if examiner.has_plenty() { (old examiner).has_plenty() and result is not :undecided }
+  claim if examiner.has_ample_turns() {
+    (old examiner).has_ample_turns() and result is not :undecided
+  }
+
   claim if result is :not_excluded { Exclusions {}.cover(from, to, piece.field) }
   claim if result is :excluded(witness, culprits) {
     from.version().accepts(witness)

@@ -63,9 +63,11 @@ pub fn Half.ask(self, edit examiner: Examiner, goal: Goal) -> Answer {
   proved require @is_in(examiner.encoding), examiner.encoding.knows(goal)
   claim identical(examiner.encoding, old examiner.encoding)
   claim @is_true_answer(examiner.encoding, result, goal.condition)
-  claim if examiner.has_plenty() { (old examiner).has_plenty() and result is not :undecided }
+  claim if examiner.has_ample_turns() {
+    (old examiner).has_ample_turns() and result is not :undecided
+  }
 
-  examiner.ask(@all, goal, topic: Size(Int(@side)))
+  examiner.ask_in_turn(@all, goal, @side)
 }
 
 // Explains why this version accepts no such record. A cause takes the domains for granted, so they
@@ -75,7 +77,7 @@ pub fn Half.cause(self, edit examiner: Examiner, culprits: Set<Size>, goal: Goal
   proved require @shuts_out(examiner.encoding, culprits, goal.condition)
   claim identical(examiner.encoding, old examiner.encoding)
   claim explains(result, @version(), goal.condition)
-  claim if examiner.has_plenty() { (old examiner).has_plenty() and result.is_minimal }
+  claim if examiner.has_ample_turns() { (old examiner).has_ample_turns() and result.is_minimal }
 
   suspects = @rules.filter(at => culprits.has(at))
   confined = @inside_domains(examiner.encoding, goal)

@@ -10,8 +10,8 @@ import ./rules { Record, fits, passes }
 pub fn judge_rules(edit examiner: Examiner) -> Map<Text, Verdict> {
   claim identical(examiner.encoding, old examiner.encoding)
   claim have_verdicts(examiner.encoding.fields, examiner.encoding.rules, result)
-  claim if examiner.has_plenty() {
-    (old examiner).has_plenty() and every _, verdict in result { verdict.is_finished() }
+  claim if examiner.has_ample_turns() {
+    (old examiner).has_ample_turns() and every _, verdict in result { verdict.is_finished() }
   }
 
   spec encoding = examiner.encoding
@@ -20,8 +20,8 @@ pub fn judge_rules(edit examiner: Examiner) -> Map<Text, Verdict> {
 
   var verdicts = Map<Text, Verdict>()
   for done in 0..answers.size {
-    invariant if examiner.has_plenty() {
-      (old examiner).has_plenty()
+    invariant if examiner.has_ample_turns() {
+      (old examiner).has_ample_turns()
         and (every answer in answers { answer is not :undecided })
         and every _, verdict in verdicts { verdict.is_finished() }
     }
@@ -45,8 +45,8 @@ pub fn judge_rules(edit examiner: Examiner) -> Map<Text, Verdict> {
 fn thin_out(edit examiner: Examiner) -> List<Answer> {
   claim identical(examiner.encoding, old examiner.encoding)
   claim are_sound(examiner.encoding, result)
-  claim if examiner.has_plenty() {
-    (old examiner).has_plenty() and every answer in result { answer is not :undecided }
+  claim if examiner.has_ample_turns() {
+    (old examiner).has_ample_turns() and every answer in result { answer is not :undecided }
   }
 
   spec encoding = examiner.encoding
@@ -54,16 +54,16 @@ fn thin_out(edit examiner: Examiner) -> List<Answer> {
   for at in reverse 0..answers.size {
     invariant identical(examiner.encoding, encoding) and are_sound(encoding, answers)
     invariant every earlier in 0..at { answers[earlier] is :undecided }
-    invariant if examiner.has_plenty() {
-      (old examiner).has_plenty()
+    invariant if examiner.has_ample_turns() {
+      (old examiner).has_ample_turns()
         and every done in at..answers.size { answers[done] is not :undecided }
     }
 
     // Just listing the others takes a pass over the rules, which only a question pays for.
-    if examiner.is_exhausted() { break }
+    if not examiner.can_still_answer() { break }
 
     others = kept_rules(answers).filter(other => other != at)
-    answers[at] = examiner.ask(others, examiner.encoding.rule_goals[at].rejects)
+    answers[at] = examiner.ask_in_turn(others, examiner.encoding.rule_goals[at].rejects)
   }
 
   answers
@@ -154,8 +154,8 @@ fn judge(edit examiner: Examiner, answers: [Answer], at: Size) -> Verdict {
   proved require rest_on_kept_rules(answers, answers.size)
   claim identical(examiner.encoding, old examiner.encoding)
   claim suits(examiner.encoding, answers, at, result)
-  claim if examiner.has_plenty() {
-    (old examiner).has_plenty() and (answers[at] is :undecided or result.is_finished())
+  claim if examiner.has_ample_turns() {
+    (old examiner).has_ample_turns() and (answers[at] is :undecided or result.is_finished())
   }
 
   rejects = examiner.encoding.rule_goals[at].rejects
@@ -163,7 +163,10 @@ fn judge(edit examiner: Examiner, answers: [Answer], at: Size) -> Verdict {
     :impossible(culprits) => :removable(examiner.cause(culprits, rejects))
     :found(record) => {
       if dropped_rules_accept(examiner.encoding, answers, record) { return :necessary(record) }
-      match examiner.ask(examiner.encoding.all_rules().filter(other => other != at), rejects) {
+      match examiner.ask_in_turn(
+        examiner.encoding.all_rules().filter(other => other != at),
+        rejects,
+      ) {
         :found(better) => :necessary(better)
         :impossible(_) => :stand_in(record)
         :undecided => :undecided

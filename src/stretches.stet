@@ -17,8 +17,8 @@ pub fn find_stretches(
   proved require speak_for_all(examiner.encoding, kept, example)
   claim identical(examiner.encoding, old examiner.encoding)
   claim (old undecided).is_prefix_of(undecided)
-  claim if examiner.has_plenty() {
-    (old examiner).has_plenty()
+  claim if examiner.has_ample_turns() {
+    (old examiner).has_ample_turns()
       and undecided == old undecided
       and every stretch in result { stretch.cause.is_minimal }
   }
@@ -58,7 +58,10 @@ type Survey { shut_out: List<Run>, unsettled: List<Run> }
 fn survey(edit examiner: Examiner, kept: [Size], example: Record) -> Survey {
   proved require speak_for_all(examiner.encoding, kept, example)
   claim identical(examiner.encoding, old examiner.encoding)
-  claim if examiner.has_plenty() { (old examiner).has_plenty() and result.unsettled.is_empty() }
+  claim if examiner.has_ample_turns() {
+    (old examiner).has_ample_turns() and result.unsettled.is_empty()
+  }
+
   claim every run in result.shut_out { is_shut_out(examiner.encoding, kept, run) }
   claim every field in examiner.encoding.fields {
     is_surveyed(examiner.encoding, field, result.shut_out, result.unsettled)
@@ -68,7 +71,10 @@ fn survey(edit examiner: Examiner, kept: [Size], example: Record) -> Survey {
   var shut_out = List<Run>(), unsettled = List<Run>()
   for at, piece in copy examiner.encoding.pieces {
     invariant identical(examiner.encoding, encoding)
-    invariant if examiner.has_plenty() { (old examiner).has_plenty() and unsettled.is_empty() }
+    invariant if examiner.has_ample_turns() {
+      (old examiner).has_ample_turns() and unsettled.is_empty()
+    }
+
     invariant every run in shut_out { is_shut_out(encoding, kept, run) }
     invariant every done in encoding.pieces[..at] {
       is_surveyed(encoding, done.field, shut_out, unsettled)
@@ -81,7 +87,7 @@ fn survey(edit examiner: Examiner, kept: [Size], example: Record) -> Survey {
     }
 
     proof span_is_known(encoding, span)
-    match examiner.ask(kept, span.goal()) {
+    match examiner.ask_in_turn(kept, span.goal()) {
       :found(_) => {
         proof reaches_whole_piece(encoding, piece)
       }
@@ -127,7 +133,10 @@ fn explain_run(edit examiner: Examiner, kept: [Size], run: Run) -> Stretch {
   proved require is_ascending(kept), examiner.encoding.has_rules(kept)
   proved require is_shut_out(examiner.encoding, kept, run)
   claim identical(examiner.encoding, old examiner.encoding)
-  claim if examiner.has_plenty() { (old examiner).has_plenty() and result.cause.is_minimal }
+  claim if examiner.has_ample_turns() {
+    (old examiner).has_ample_turns() and result.cause.is_minimal
+  }
+
   claim reports(examiner.encoding, kept, result, run.span)
 
   cause = examiner.cause(kept.filter(at => run.culprits.has(at)), run.span.goal())

@@ -11,14 +11,14 @@ import ./rules { Record, fits_field, meets }
 pub fn sweep(edit examiner: Examiner, half: Half) -> List<Piece> {
   proved require half.is_in(examiner.encoding)
   claim identical(examiner.encoding, old examiner.encoding)
-  claim if examiner.has_plenty() { (old examiner).has_plenty() }
+  claim if examiner.has_ample_turns() { (old examiner).has_ample_turns() }
   claim every piece in result { examiner.encoding.pieces.has(piece) }
   claim every piece in examiner.encoding.pieces { result.has(piece) or half.allows(piece) }
 
   spec joint = examiner.encoding
   var allowed = Set<Size>(), batches = one_from_each_field(examiner.encoding.pieces)
   while batches.pop() is some(batch) {
-    invariant if examiner.has_plenty() { (old examiner).has_plenty() }
+    invariant if examiner.has_ample_turns() { (old examiner).has_ample_turns() }
     invariant every at, piece in joint.pieces {
       if allowed.has(at) { half.allows(piece) }
     }

@@ -20,14 +20,17 @@ pub data Trial { check: Check, position: Size, answer: Answer }
 pub fn try_checks(edit examiner: Examiner, from: Half, to: Half) -> List<Trial> {
   proved require from.is_in(examiner.encoding), to.is_in(examiner.encoding)
   claim identical(examiner.encoding, old examiner.encoding)
-  claim if examiner.has_plenty() { (old examiner).has_plenty() and are_finished(result) }
+  claim if examiner.has_ample_turns() { (old examiner).has_ample_turns() and are_finished(result) }
   claim are_sound(examiner.encoding, from, to, result) and are_complete(from, to, result)
 
   spec joint = examiner.encoding
   var trials = List<Trial>()
   for at, field in to.own.fields {
     invariant identical(examiner.encoding, joint) and are_sound(joint, from, to, trials)
-    invariant if examiner.has_plenty() { (old examiner).has_plenty() and are_finished(trials) }
+    invariant if examiner.has_ample_turns() {
+      (old examiner).has_ample_turns() and are_finished(trials)
+    }
+
     invariant every done in to.own.fields[..at] { is_tried(trials, :domain(done.name)) }
 
     trials.push(try_check(edit examiner, from, :domain(field.name), to.domains[at]))
@@ -37,7 +40,10 @@ pub fn try_checks(edit examiner: Examiner, from: Half, to: Half) -> List<Trial> 
   for at, rule in to.own.rules {
     invariant identical(examiner.encoding, joint) and are_sound(joint, from, to, trials)
     invariant every field in to.own.fields { is_tried(trials, :domain(field.name)) }
-    invariant if examiner.has_plenty() { (old examiner).has_plenty() and are_finished(trials) }
+    invariant if examiner.has_ample_turns() {
+      (old examiner).has_ample_turns() and are_finished(trials)
+    }
+
     invariant every done in to.own.rules[..at] {
       from.own.rules.has(done) or is_tried(trials, :rule(done.name))
     }
@@ -52,8 +58,8 @@ pub fn try_checks(edit examiner: Examiner, from: Half, to: Half) -> List<Trial> 
 fn try_check(edit examiner: Examiner, from: Half, take check: Check, position: Size) -> Trial {
   proved require from.is_in(examiner.encoding), position < examiner.encoding.rules.size
   claim identical(examiner.encoding, old examiner.encoding)
-  claim if examiner.has_plenty() {
-    (old examiner).has_plenty() and result.answer is not :undecided
+  claim if examiner.has_ample_turns() {
+    (old examiner).has_ample_turns() and result.answer is not :undecided
   }
 
   claim result.check == old check and result.position == position
@@ -86,8 +92,8 @@ pub fn explain_covered(edit examiner: Examiner, from: Half, trials: [Trial]) -> 
   proved require from.is_in(examiner.encoding)
   proved require every trial in trials { trial.is_answered(examiner.encoding, from) }
   claim identical(examiner.encoding, old examiner.encoding)
-  claim if examiner.has_plenty() {
-    (old examiner).has_plenty() and every each in result { each.cause.is_minimal }
+  claim if examiner.has_ample_turns() {
+    (old examiner).has_ample_turns() and every each in result { each.cause.is_minimal }
   }
 
   claim are_explained(trials, result)
@@ -99,8 +105,8 @@ pub fn explain_covered(edit examiner: Examiner, from: Half, trials: [Trial]) -> 
   var covered = List<Covered>()
   for done, trial in trials {
     invariant identical(examiner.encoding, joint) and are_explained(trials[..done], covered)
-    invariant if examiner.has_plenty() {
-      (old examiner).has_plenty() and every each in covered { each.cause.is_minimal }
+    invariant if examiner.has_ample_turns() {
+      (old examiner).has_ample_turns() and every each in covered { each.cause.is_minimal }
     }
 
     invariant every each in covered {

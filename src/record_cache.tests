@@ -1,9 +1,9 @@
 test "any point can be recalled at any time" (steps: List<(Int, u8, u8)>) {
-  var journal = Journal.new(3), added = List<(Size, List<Int>)>()
+  var cache = RecordCache.new(3), added = List<(Size, List<Int>)>()
   for (wide, narrow, pick) in steps {
     point: List<Int> = [wide, narrow % 2, 7]
-    added.push((journal.add(point), point))
+    added.push((cache.add(point), point))
     (at, earlier) = added[pick % added.size]
-    expect journal.recall(at) == earlier
+    expect cache.recall(at) == earlier
   }
 }

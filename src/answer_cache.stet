@@ -1,58 +1,59 @@
 // What the earlier rounds of an audit or a comparison found, so that a later one needn't search
-// again. The rules that stay may change between rounds, so a note is only used if it still fits.
+// again. The rules that stay may change between rounds, so an entry is only used if it still fits.
 
 import ./answers { Answer, Grounds, is_example }
 import ./encoding { Encoding, Goal }
-import ./journal { Journal }
 import ./logic { Literal }
 import ./order { is_ascending }
+import ./record_cache { RecordCache }
 import ./rules { Condition }
+import ./versions { Side }
 
-// The nth question in a round that has this topic and goal. So a note is only read once a round,
-// and a round of notes takes no longer than the one that wrote them.
-pub data Page { topic: Size, literals: List<Literal>, nth: Size }
+// The nth question in a round about this side and goal. So an entry is only read once a
+// round, and reading them all takes no longer than the round that wrote them.
+pub data Slot { side: Side?, literals: List<Literal>, nth: Size }
 
-type Note = found(in_journal: Size) | impossible(List<Size>)
+type Entry = found(in_records: Size) | impossible(List<Size>)
 
-pub type Notebook {
-  times_asked: Map<(Size, List<Literal>), Size> = Map(),
-  answers: Map<Page, Note> = Map(),
-  records: Journal,
+pub type AnswerCache {
+  times_asked: Map<(Side?, List<Literal>), Size> = Map(),
+  answers: Map<Slot, Entry> = Map(),
+  records: RecordCache,
   grounds: Map<(List<Literal>, List<Size>), Grounds> = Map(),  // By the goal and the culprits.
 }
 
-pub fn Notebook.new(encoding: Encoding) -> Notebook {
+pub fn AnswerCache.new(encoding: Encoding) -> AnswerCache {
   claim result.is_true_of(encoding)
 
-  Notebook { records: Journal.new(encoding.fields.size) }
+  AnswerCache { records: RecordCache.new(encoding.fields.size) }
 }
 
-pub fn Notebook.start_round(edit self) { @times_asked.clear() }
+pub fn AnswerCache.start_round(edit self) { @times_asked.clear() }
 
-pub fn Notebook.page_for(edit self, topic: Size, goal: Goal) -> Page {
+pub fn AnswerCache.next_slot(edit self, side: Side?, goal: Goal) -> Slot {
   claim result.literals == goal.literals
 
-  edit count = @times_asked.get_or_insert((topic, goal.literals), 0)
+  edit count = @times_asked.get_or_insert((side, goal.literals), 0)
   count += 1
-  Page { topic, literals: goal.literals, nth: count }
+  Slot { side, literals: goal.literals, nth: count }
 }
 
-// Returns the page's answer, if it's also the answer for the chosen rules.
-pub fn Notebook.answer_on(
+// Returns the slot's answer, if it's also the answer for the chosen rules.
+pub fn AnswerCache.answer_in(
   edit self,
   encoding: Encoding,
-  page: Page,
+  slot: Slot,
   chosen: [Size],
   goal: Goal,
 ) -> Answer? {
   proved require @is_true_of(encoding), encoding.has_rules(chosen)
-  proved require encoding.knows(goal), page.literals == goal.literals
+  proved require encoding.knows(goal), slot.literals == goal.literals
   claim @is_true_of(encoding)
   claim if result is some(answer) {
     answer is not :undecided and answer.is_true_of(encoding, chosen, goal.condition)
   }
 
-  match try @answers.get(page) {
+  match try @answers.get(slot) {
     :found(at) => {
       record = encoding.space.record_at(@records.recall(at))
       if is_example(encoding, record, chosen, goal) { some(:found(record)) } else { none }
@@ -70,23 +71,23 @@ pub fn Notebook.answer_on(
   }
 }
 
-pub fn Notebook.write(edit self, encoding: Encoding, take page: Page, answer: Answer) {
+pub fn AnswerCache.write(edit self, encoding: Encoding, take slot: Slot, answer: Answer) {
   proved require @is_true_of(encoding)
   proved require if answer is :impossible(culprits) {
-    rule_out_all(encoding, culprits, page.literals)
+    rule_out_all(encoding, culprits, slot.literals)
   }
 
   claim @is_true_of(encoding)
 
   match answer {
-    :found(record) => @answers[page] = :found(@records.add(encoding.space.ranks_in(record)))
-    :impossible(culprits) => @answers[page] = :impossible(culprits)
+    :found(record) => @answers[slot] = :found(@records.add(encoding.space.ranks_in(record)))
+    :impossible(culprits) => @answers[slot] = :impossible(culprits)
     :undecided => {}
   }
 }
 
 // Returns the culprits as they were last left, which is whole if they're new.
-pub fn Notebook.grounds_for(self, encoding: Encoding, culprits: [Size], goal: Goal) -> Grounds {
+pub fn AnswerCache.grounds_for(self, encoding: Encoding, culprits: [Size], goal: Goal) -> Grounds {
   proved require @is_true_of(encoding), encoding.knows(goal)
   proved require encoding.rule_out(culprits, goal.condition), is_ascending(culprits)
   claim result.are_true(encoding, culprits, goal.condition)
@@ -95,7 +96,7 @@ pub fn Notebook.grounds_for(self, encoding: Encoding, culprits: [Size], goal: Go
     else Grounds { rules: culprits, is_minimal: false }
 }
 
-pub fn Notebook.write_grounds(
+pub fn AnswerCache.write_grounds(
   edit self,
   _encoding: Encoding,
   culprits: [Size],
@@ -112,9 +113,9 @@ pub fn Notebook.write_grounds(
 // The claims above are written in terms of these definitions, which are never compiled.
 
 // A record is checked when it's read, so nothing has to be known of those.
-pub spec fn Notebook.is_true_of(self, encoding: Encoding) -> Bool {
-  (every page, note in @answers {
-    if note is :impossible(culprits) { rule_out_all(encoding, culprits, page.literals) }
+pub spec fn AnswerCache.is_true_of(self, encoding: Encoding) -> Bool {
+  (every slot, entry in @answers {
+    if entry is :impossible(culprits) { rule_out_all(encoding, culprits, slot.literals) }
   })
     and every key, grounds in @grounds {
       every condition: Condition {

@@ -2,7 +2,7 @@
 // are asked in rounds. Each has a turn of so many steps, and one that needs more is put off to the
 // next round, where the turns are longer.
 
-pub type Pace {
+pub type Rounds {
   pub readonly is_first_round: Bool = true,
   pub readonly has_put_off: Bool = false,
   turn: Int,
@@ -12,17 +12,17 @@ pub type Pace {
 }
 
 // `pass` is about the steps that an easy question takes.
-pub fn Pace.new(pass: Size, total: Size) -> Pace {
+pub fn Rounds.new(pass: Size, total: Size) -> Rounds {
   claim not result.has_put_off
 
-  Pace { turn: 4 * pass, overtime: total / 8 }
+  Rounds { turn: 4 * pass, overtime: total / 8 }
 }
 
 // The most that the next question may take.
-pub fn Pace.allowance(self) -> Int { @turn + @overtime }
+pub fn Rounds.allowance(self) -> Int { @turn + @overtime }
 
 // A question that's unfinished within its allowance was stopped by the budget, and isn't put off.
-pub fn Pace.end_turn(edit self, steps: Int, is_finished: Bool) {
+pub fn Rounds.end_turn(edit self, steps: Int, is_finished: Bool) {
   claim @has_put_off == (old @has_put_off or (not is_finished and steps >= (old self).allowance()))
 
   if not is_finished and steps >= @allowance() { @has_put_off = true }
@@ -31,10 +31,10 @@ pub fn Pace.end_turn(edit self, steps: Int, is_finished: Bool) {
 
 // Turns grow about eightfold, and one round's is exactly `per_question`. So a question's earlier
 // turns add little to its last.
-pub fn Pace.start_round(edit self, per_question: Size) {
+pub fn Rounds.start_round(edit self, per_question: Size) {
   claim not @has_put_off
 
   var turn: Int = if @turn < per_question { per_question } else { 8 * @turn }
   while turn / 8 > 2 * @turn { turn /= 8 }
-  self = Pace { ..self, is_first_round: false, has_put_off: false, turn }
+  self = Rounds { ..self, is_first_round: false, has_put_off: false, turn }
 }
