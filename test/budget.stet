@@ -2,6 +2,7 @@
 // steps.
 
 import ruleaudit { Budget, Condition, Field, Rule, Version, audit, compare }
+import /tests/support/timing { measure }
 
 // A step on a large rule set takes two or three times as long as on a small one. The rest is room
 // for a busy machine.
@@ -37,15 +38,17 @@ fn main() {
 // Both are timed here, so that the machine's speed doesn't matter.
 fn expect_in_time(set: RuleSet, total: Size) {
   expected = time_of(set, total: 0) + time_of(endless(), total)
-  taken = time_of(set, total)
-  Console.print("{set.title}, {total} steps: {taken}, against {expected}")
-  if taken > expected * max_slowdown { panic("the budget limits the time") }
+  expect_about(expected, taken: time_of(set, total))
 }
 
 fn time_of(set: RuleSet, total: Size) -> Duration {
-  start = Clock.monotonic()
-  _ = audit(set.fields, set.rules, Budget { total, per_question: total })
-  Clock.monotonic() - start
+  budget = Budget { total, per_question: total }
+  measure("{set.title}, {total} steps", () => audit(set.fields, set.rules, budget)).1
+}
+
+fn expect_about(expected: Duration, taken: Duration) {
+  Console.print("  against {expected}")
+  if taken > expected * max_slowdown { panic("the budget limits the time") }
 }
 
 // So should a comparison, which reads each of two versions twice. The new one has every other rule
@@ -57,11 +60,9 @@ fn expect_compared_in_time(set: RuleSet, total: Size) {
   after = Version { fields: set.fields, rules }
 
   expected = time_of(set, total: 0) * 4 + time_of(endless(), total)
-  start = Clock.monotonic()
-  _ = compare(before, after, Budget { total, per_question: total })
-  taken = Clock.monotonic() - start
-  Console.print("{set.title}, compared in {total} steps: {taken}, against {expected}")
-  if taken > expected * max_slowdown { panic("the budget limits the time") }
+  budget = Budget { total, per_question: total }
+  title = "{set.title}, compared in {total} steps"
+  expect_about(expected, taken: measure(title, () => compare(before, after, budget)).1)
 }
 
 // Its first question uses up any budget: can 15 guests each have one of 14 seats?

@@ -2,28 +2,16 @@
 // took.
 
 import random
-import ruleaudit {
-  Condition, Field, Findings, Record, Report, Rule, Value, Version, audit, compare, describe,
+import ruleaudit { Condition, Field, Rule, Value, Version, audit }
+import /tests/support/large_sets {
+  compared_in_time, complete_findings, expect_all_necessary, expect_text_cut_to_a_tenth,
 }
+import /tests/support/timing { timed }
 
 fn main() {
   piled_up(200, 1000)
-  long_list(10_000)
   deeply_nested(5000)
   too_hard(12)
-}
-
-fn timed_audit(title: Str, fields: [Field], rules: [Rule]) -> Report {
-  start = Clock.monotonic()
-  report = audit(fields, rules)
-  Console.print("{title}: {Clock.monotonic() - start}")
-  report
-}
-
-fn complete_findings(take report: Report) -> Findings {
-  :consistent(findings) = report else panic("some record is valid")
-  if not findings.undecided.is_empty() { panic("the default budget is enough") }
-  findings
 }
 
 // Rules about fields that are near each other on a form, which some real records all pass.
@@ -45,25 +33,18 @@ fn piled_up(field_count: Size, rule_count: Size) {
     if real.all(record => rule.accepts(record)) { rules.push(rule) }
   }
 
-  findings =
-    complete_findings(timed_audit("{rule_count} rules on {field_count} fields", fields, rules))
-  expect_short_text(findings)
+  findings = complete_findings(
+    timed("{rule_count} rules on {field_count} fields", () => audit(fields, rules))
+  )
+  expect_text_cut_to_a_tenth(findings)
   kept = findings.kept(rules)
   if kept.size == rules.size { panic("some of these rules are removable") }
 
-  again = complete_findings(timed_audit("the {kept.size} that are kept", fields, kept))
-  if again.verdicts.any((_, verdict) => verdict is not :necessary(_)) {
-    panic("every rule that's kept is necessary once the others are gone")
-  }
+  // Every rule that's kept is necessary once the others are gone.
+  again = timed("the {kept.size} that are kept", () => audit(fields, kept))
+  expect_all_necessary(complete_findings(again))
 
   ten_edits(Version { fields, rules }, kept)
-}
-
-fn expect_short_text(findings: Findings) {
-  short = describe(:consistent(findings)).size
-  whole = describe(:consistent(Findings { ..findings, mentioned_fields: Map() })).size
-  Console.print("its text: {short} bytes, against {whole} with whole records")
-  if short > whole / 10 { panic("the text is at most a tenth as long") }
 }
 
 // Five of the rules that matter now ask less, and five ask the impossible.
@@ -75,13 +56,7 @@ fn ten_edits(before: Version, kept: [Rule]) {
     rule.then = :any_of(if nth % 2 == 0 { [rule.then, :below("field 0", 500)] } else { [] })
   }
 
-  start = Clock.monotonic()
-  :compared(found) = compare(before, after) else panic("each version has a valid record")
-  taken = Clock.monotonic() - start
-  Console.print("ten edited rules: {taken}")
-
-  if taken > 10s { panic("it takes at most 10 seconds") }
-  if not found.undecided.is_empty() { panic("the default budget is enough") }
+  found = compared_in_time("ten edited rules", before, after)
   if found.outcome != :mixed or found.lost.is_empty() { panic("the edits go both ways") }
 }
 
@@ -100,17 +75,6 @@ fn random_test(edit rng: random.Rng, fields: [Field]) -> Condition {
   }
 }
 
-// One rule allows every third postcode.
-fn long_list(count: Size) {
-  postcodes = List.filled_by(count, at => "{at}")
-  allowed = List.filled_by(count / 3, at => postcodes[3 * at])
-  fields = [Field { name: "postcode", domain: :categories(postcodes) }]
-  rules = [Rule { name: "served", then: :one_of("postcode", allowed) }]
-  findings = complete_findings(timed_audit("{count} categories", fields, rules))
-  lost_count = findings.unreachable.sum(lost => lost.categories.size)
-  if lost_count != count - allowed.size { panic("the rest are unreachable") }
-}
-
 // A condition that a program has built up by adding one more choice at a time.
 fn deeply_nested(depth: Size) {
   var then = Condition.equals("code", 0)
@@ -121,7 +85,7 @@ fn deeply_nested(depth: Size) {
   }
 
   fields = [Field { name: "code", domain: :range(0, depth) }]
-  report = timed_audit("a condition {depth} deep", fields, [Rule { name: "known", then }])
+  report = timed("a condition {depth} deep", () => audit(fields, [Rule { name: "known", then }]))
   verdict = complete_findings(report).verdicts["known"]
   if not (verdict is :necessary(record) and record["code"] == :number(depth)) {
     panic("only the last code is rejected")
@@ -144,6 +108,6 @@ fn too_hard(seats: Size) {
     }
   }
 
-  report = timed_audit("{seats + 1} guests on {seats} seats", fields, rules)
+  report = timed("{seats + 1} guests on {seats} seats", () => audit(fields, rules))
   if report is not :undecided { panic("the budget runs out") }
 }

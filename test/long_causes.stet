@@ -1,34 +1,11 @@
 // Checks that a thousand causes of up to a thousand rules are all minimal, within 10 seconds.
 
-import unix
-import ruleaudit {
-  Cause, Condition, Exclusion, Field, Findings, Forced, Rule, Stretch, Version, audit, compare,
-}
+import ruleaudit { Cause, Condition, Exclusion, Field, Forced, Rule, Stretch, Version }
+import /tests/support/large_sets { compared_in_time, decided_in_time }
 
 fn main() {
   price_list()
   chain()
-}
-
-fn in_time<T: Owned, E>(title: Str, run: fn() -> T fails E) -> T {
-  start = processor_time()
-  outcome = run()
-  taken = processor_time() - start
-  Console.print("{title}: {taken}")
-
-  if taken > 10s { panic("it takes at most 10 seconds") }
-  outcome
-}
-
-fn decided_in_time(title: Str, version: Version) -> Findings {
-  :consistent(findings) =
-    in_time(title, () => audit(version.fields, version.rules)) else panic("some record is valid")
-  if not findings.undecided.is_empty() { panic("the default budget is enough") }
-  if findings.verdicts.any((_, verdict) => verdict is not :necessary(_)) {
-    panic("every rule is necessary")
-  }
-
-  findings
 }
 
 fn because_of(rules: [Rule]) -> Cause {
@@ -59,13 +36,12 @@ fn price_list() {
     cause,
   })
 
-  if decided_in_time("1,000 prices", before).unreachable_numbers != stretches {
+  if decided_in_time("1,000 prices", before.fields, before.rules).unreachable_numbers != stretches {
     panic("every other price is unreachable, because of all the rules")
   }
 
-  :compared(found) = in_time("one more product", () => compare(before, priced(1001)))
-    else panic("each version has a valid record")
-  if found.outcome != :looser or not found.undecided.is_empty() { panic("it's looser") }
+  found = compared_in_time("one more product", before, priced(1001))
+  if found.outcome != :looser { panic("it's looser") }
 
   product = Exclusion { field: "product", values: :categories(["p1000"]), cause: because_of([]) }
   prices = stretches.map(each => Exclusion {
@@ -85,7 +61,7 @@ fn chain() {
     List.filled_by(999, at => Rule { name: "r{at + 1}", when: is_yes(at + 1), then: is_yes(at) })
   rules.push(Rule { name: "last", then: is_yes(999) })
 
-  findings = decided_in_time("1,000 questions", Version { fields, rules })
+  findings = decided_in_time("1,000 questions", fields, rules)
   forced = List.filled_by(1000, at => Forced {
     field: "q{at}",
     value: :category("yes"),
@@ -96,10 +72,4 @@ fn chain() {
   if findings.unreachable.map(lost => lost.cause) != forced.map(each => each.cause) {
     panic("the same rules make each no unreachable")
   }
-}
-
-// The scripts run side by side, so the clock would count the others' time too.
-fn processor_time() -> Duration {
-  :ok(user, system, _) = Process.resource_usage() else panic("a process can measure itself")
-  Duration.from_ms((user + system) / 1000)
 }

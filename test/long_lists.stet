@@ -1,10 +1,8 @@
 // Checks that rules about tens of thousands of codes are fully decided, each set within 10 seconds.
 
 import random
-import ruleaudit {
-  Cause, Condition, Field, Findings, Rule, Unreachable, Version, audit, compare,
-  describe_comparison,
-}
+import ruleaudit { Cause, Condition, Field, Rule, Unreachable, Version, describe_comparison }
+import /tests/support/large_sets { compared_in_time, decided_in_time }
 
 fn main() {
   for is_shuffled in [false, true] {
@@ -18,21 +16,6 @@ fn listing(count: Size, is_shuffled: Bool) -> List<Text> {
   var codes: List<Text> = List.filled_by(count, at => "z{at}"), rng = random.new(1)
   if is_shuffled { rng.shuffle(edit codes) }
   codes
-}
-
-fn decided_in_time(title: Str, fields: [Field], rules: [Rule]) -> Findings {
-  start = Clock.monotonic()
-  :consistent(findings) = audit(fields, rules) else panic("some record is valid")
-  taken = Clock.monotonic() - start
-  Console.print("{title}: {taken}")
-
-  if taken > 10s { panic("it takes at most 10 seconds") }
-  if not findings.undecided.is_empty() { panic("the default budget is enough") }
-  if findings.verdicts.any((_, verdict) => verdict is not :necessary(_)) {
-    panic("every rule is necessary")
-  }
-
-  findings
 }
 
 fn lost_to(rules: [Text], categories: [Text]) -> List<Unreachable> {
@@ -73,12 +56,7 @@ fn moved_code(before: Version) {
   if edit after.rules[3].then is :one_of(_, codes) { codes.retain(code => code != "z3000") }
   if edit after.rules[40].then is :one_of(_, codes) { codes.push("z3000") }
 
-  start = Clock.monotonic()
-  comparison = compare(before, after)
-  taken = Clock.monotonic() - start
-  Console.print("one code moved: {taken}")
-
-  if taken > 10s { panic("it takes at most 10 seconds") }
+  found = compared_in_time("one code moved", before, after)
   expected = [
     `The new version is stricter in some ways and looser in others.`,
     "",
@@ -95,7 +73,9 @@ fn moved_code(before: Version) {
     `  "s3", because of "s3"`,
   ]
 
-  if describe_comparison(comparison).lines() != expected { panic("just that code changes sides") }
+  if describe_comparison(:compared(found)).lines() != expected {
+    panic("just that code changes sides")
+  }
 }
 
 // The codes that are both for children and for adults are unreachable.

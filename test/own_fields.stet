@@ -2,14 +2,10 @@
 // values for those would do.
 
 import ruleaudit { Condition, Field, Findings, Record, Rule, audit, describe }
+import /tests/support/large_sets { expect_text_cut_to_a_tenth }
 
 fn main() {
-  findings = audit_and_check(top: 4)
-  short = describe(:consistent(findings)).size
-  whole = describe(:consistent(Findings { ..findings, mentioned_fields: Map() })).size
-  Console.print("its text: {short} bytes, against {whole} with whole records")
-  if short > whole / 10 { panic("the text is at most a tenth as long") }
-
+  expect_text_cut_to_a_tenth(audit_and_check(top: 4))
   _ = audit_and_check(top: 3)
 }
 

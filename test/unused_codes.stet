@@ -3,6 +3,7 @@
 
 import ruleaudit { Field, Rule, Version, audit, compare, describe, describe_comparison }
 import unix
+import /tests/support/timing { in_time }
 
 fn main() {
   codes = List.filled_by(100_000, at => at.zero_pad(5))
@@ -37,21 +38,12 @@ fn main() {
 }
 
 fn within_limits<E>(title: Str, write: fn() -> Text fails E) -> Text {
-  start = processor_time()
-  text = write()
-  taken = processor_time() - start
+  text = in_time(title, write)
   :ok(_, _, peak) = Process.resource_usage() else panic("a process can measure itself")
-  Console.print("{title}: {taken}, {peak / 1_000_000} MB, and {text.size} bytes of text")
+  Console.print("{peak / 1_000_000} MB, and {text.size} bytes of text")
 
   if peak > 300_000_000 { panic("it fits in 300 MB") }
-  if taken > 10s { panic("it takes at most 10 seconds") }
   if text.size >= 1_000_000 { panic("the text is under 1 MB") }
   if text.contains("Undecided") { panic("the default budget is enough") }
   text
-}
-
-// The scripts run side by side, so the clock would count the others' time too.
-fn processor_time() -> Duration {
-  :ok(user, system, _) = Process.resource_usage() else panic("a process can measure itself")
-  Duration.from_ms((user + system) / 1000)
 }
