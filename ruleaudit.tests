@@ -1,3 +1,5 @@
+import /tests/support/rule_sets { Overbooking, none_of }
+
 const age = Field { name: "age", domain: :range(0, 120) }
 const status = Field { name: "status", domain: :categories(["single", "married", "widowed"]) }
 
@@ -168,20 +170,12 @@ test "shortening long explanations doesn't use up the budget for findings" {
 
 test "one clash that's hard to shorten doesn't use up the budget for the other rules" {
   // Ten guests can't each have one of nine seats, but the search takes very long to see that.
-  guests = List.filled_by(10, at => Field { name: "{at}", domain: :range(1, 9) })
-  var shared_seats = List<Condition>()
-  for at, guest in guests {
-    for other in guests[..at] {
-      for seat in 1..=9 {
-        shared_seats.push(:all_of([:equals(guest.name, seat), :equals(other.name, seat)]))
-      }
-    }
-  }
+  Overbooking { guests, ties } = Overbooking.new(seats: 9)
 
   // The first two plainly clash. It's only hard to tell whether the second is enough by itself.
   rules = [
-    Rule { name: "together", then: shared_seats[0] },
-    Rule { name: "apart", then: :negated(:any_of(shared_seats)) },
+    Rule { name: "together", then: ties[0].happens() },
+    Rule { name: "apart", then: none_of(ties) },
     minors_are_single,
   ]
 

@@ -1,4 +1,5 @@
-import ./rules { Condition, Field, Rule, Value }
+import /tests/support/rule_sets { Overbooking, none_of }
+import ./rules { Field, Rule, Value }
 
 // Rules 1 and 3 clash, and so do 0, 2 and 3.
 fn examiner_with(budget: Budget) -> Examiner {
@@ -55,18 +56,13 @@ test "the total runs out, however easy each question is" {
   expect 500 <= examiner.searcher.meter.spent < 600
 }
 
-// There's one more guest than there are seats, and each has a rule against sharing. The questions
-// about these rules get several times harder with each seat.
+// Each guest has a rule against sharing.
 fn overbooked(seats: Size) -> Encoding {
-  guests = List.filled_by(seats + 1, at => Field { name: "{at}", domain: :range(1, seats) })
-  var rules = List<Rule>()
-  for at, guest in guests {
-    shared_seats = guests[..at].flat_map(other => List.filled_by(seats, seat => {
-      Condition.all_of([:equals(guest.name, seat + 1), :equals(other.name, seat + 1)])
-    }))
-
-    rules.push(Rule { name: guest.name, then: :negated(:any_of(shared_seats)) })
-  }
+  Overbooking { guests, ties } = Overbooking.new(seats)
+  rules = List.filled_by(guests.size, at => Rule {
+    name: guests[at].name,
+    then: none_of(ties.filter(tie => tie.guest == at)),
+  })
 
   Encoding.new(guests, rules)
 }

@@ -2,6 +2,7 @@
 // steps.
 
 import ruleaudit { Budget, Condition, Field, Rule, Version, audit, compare }
+import /tests/support/rule_sets { Overbooking, none_of }
 import /tests/support/timing { measure }
 
 // A step on a large rule set takes two or three times as long as on a small one. The rest is room
@@ -67,21 +68,9 @@ fn expect_compared_in_time(set: RuleSet, total: Size) {
 
 // Its first question uses up any budget: can 15 guests each have one of 14 seats?
 fn endless() -> RuleSet {
-  fields = List.filled_by(15, at => Field { name: "{at}", domain: :range(1, 14) })
-  var shared_seats = List<Condition>()
-  for at, guest in fields {
-    for other in fields[..at] {
-      for seat in 1..=14 {
-        shared_seats.push(:all_of([:equals(guest.name, seat), :equals(other.name, seat)]))
-      }
-    }
-  }
-
-  RuleSet {
-    title: "endless",
-    fields,
-    rules: [Rule { name: "apart", then: :negated(:any_of(shared_seats)) }],
-  }
+  seating = Overbooking.new(seats: 14)
+  rules = [Rule { name: "apart", then: none_of(seating.ties) }]
+  RuleSet { title: "endless", fields: seating.guests, rules }
 }
 
 const id = Field { name: "id", domain: :range(0, 1_000_000) }

@@ -1,22 +1,11 @@
 // Checks that a ranking, which is hard for the search, hides nothing about the rest of a form.
 
 import ruleaudit { Budget, Condition, Field, Rule, Version, audit, describe }
-
-const plans = Version {
-  fields: [
-    Field { name: "age", domain: :range(0, 120) },
-    Field { name: "plan", domain: :categories(["junior", "standard", "senior"]) },
-  ],
-  rules: [
-    Rule { name: "working age", then: :between("age", 16, 64) },
-    Rule { name: "seniors", when: :one_of("plan", ["senior"]), then: :at_least("age", 65) },
-    Rule { name: "no children", then: :above("age", 12) },
-  ],
-}
+import /tests/support/rule_sets { workers }
 
 fn main() {
-  expect_plans_decided(ranking(), plans)
-  expect_plans_decided(plans, ranking())
+  expect_workers_decided(ranking(), workers)
+  expect_workers_decided(workers, ranking())
 }
 
 fn ranking() -> Version {
@@ -42,7 +31,7 @@ fn ranking() -> Version {
   Version { fields, rules }
 }
 
-fn expect_plans_decided(first: Version, second: Version) {
+fn expect_workers_decided(first: Version, second: Version) {
   budget = Budget { total: 200_000_000, per_question: 10_000_000 }
   text = describe(audit(first.fields + second.fields, first.rules + second.rules, budget))
   lines = text.lines()

@@ -6,6 +6,7 @@ import ruleaudit { Condition, Field, Rule, Value, Version, audit }
 import /tests/support/large_sets {
   compared_in_time, complete_findings, expect_all_necessary, expect_text_cut_to_a_tenth,
 }
+import /tests/support/rule_sets { Overbooking }
 import /tests/support/timing { timed }
 
 fn main() {
@@ -92,22 +93,13 @@ fn deeply_nested(depth: Size) {
   }
 }
 
-// More guests than seats, and no two may share one. No search of this kind can show that quickly.
 fn too_hard(seats: Size) {
-  fields = List.filled_by(seats + 1, guest => Field { name: "{guest}", domain: :range(1, seats) })
+  seating = Overbooking.new(seats)
   var rules = List<Rule>()
-  for guest in 0..=seats {
-    for other in 0..guest {
-      for seat in 1..=seats {
-        rules.push(Rule {
-          name: "{guest} {other} {seat}",
-          when: :equals("{guest}", seat),
-          then: :negated(:equals("{other}", seat)),
-        })
-      }
-    }
+  for at, tie in seating.ties {
+    rules.push(Rule { name: "{at}", when: tie.guest_sits, then: :negated(tie.other_sits) })
   }
 
-  report = timed("{seats + 1} guests on {seats} seats", () => audit(fields, rules))
+  report = timed("{seats + 1} guests on {seats} seats", () => audit(seating.guests, rules))
   if report is not :undecided { panic("the budget runs out") }
 }

@@ -4,6 +4,7 @@ import ruleaudit {
   Budget, Cause, Check, Condition, Covered, Differences, Exclusion, Field, Rule, Values, Version,
   audit, compare, describe, describe_comparison,
 }
+import ./support/rule_sets { workers }
 
 const age = Field { name: "age", domain: :range(0, 120) }
 const adult = Rule { name: "adult", then: :at_least("age", 18) }
@@ -54,15 +55,6 @@ test "a mistyped driving age is stricter, and comes with a driver who's now reje
     newly_rejected: [rejection],
     covered_old_rules: [Covered { rule: "drivers", cause: because_of(["drivers"]) }],
   }
-}
-
-const workers = Version {
-  fields: [age, plans(["junior", "standard", "senior"])],
-  rules: [
-    Rule { name: "working age", then: :between("age", 16, 64) },
-    Rule { name: "seniors", when: :one_of("plan", ["senior"]), then: :at_least("age", 65) },
-    Rule { name: "no children", then: :above("age", 12) },
-  ],
 }
 
 test "dropping a removable rule changes nothing, and it's still covered" {

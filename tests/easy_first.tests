@@ -6,21 +6,13 @@ import ruleaudit {
   Budget, Cause, Condition, Differences, Field, Findings, Rule, Version, audit, compare,
 }
 import ./model { Sample, random_sample }
+import ./support/rule_sets { Overbooking, none_of }
 
 // Nine guests can't each have one of eight seats, but no budget here is enough to see that. So a
 // question is hard if it's whether a guest can do something only when they all do.
 fn hard_corner(kind: Int) -> Sample {
-  guests = List.filled_by(9, at => Field { name: "hard guest {at}", domain: :range(1, 8) })
-  var ties = List<Condition>()
-  for at, guest in guests {
-    for other in guests[..at] {
-      for seat in 1..=8 {
-        ties.push(:all_of([:equals(guest.name, seat), :equals(other.name, seat)]))
-      }
-    }
-  }
-
-  apart = Condition.negated(:any_of(ties))
+  Overbooking { guests, ties } = Overbooking.new(seats: 8, prefix: "hard guest ")
+  apart = none_of(ties)
   flags = List.filled_by(6, at => Field { name: "hard {at}", domain: :categories(["no", "yes"]) })
   rules = flags.flat_map(flag => {
     is_on = Condition.one_of(flag.name, ["yes"])
@@ -32,7 +24,7 @@ fn hard_corner(kind: Int) -> Sample {
       // It plainly can't, and it's hard to tell whether that takes both rules.
       else => [
         Rule { name: flag.name, when: is_on, then: apart },
-        Rule { name: "{flag.name} tied", when: is_on, then: ties[0] },
+        Rule { name: "{flag.name} tied", when: is_on, then: ties[0].happens() },
       ]
     }
 

@@ -4,6 +4,7 @@ import ruleaudit {
   Condition, Field, Findings, Record, Rule, Value, Version, audit, compare, describe,
   describe_comparison,
 }
+import ./support/rule_sets { workers }
 
 const age = Field { name: "age", domain: :range(0, 120) }
 const region = Field { name: "region", domain: :categories(["north", "south"]) }
@@ -25,14 +26,7 @@ fn lines_for(fields: [Field], rules: [Rule]) -> List<Text> {
 }
 
 test "README.md's first example" {
-  plan = Field { name: "plan", domain: :categories(["junior", "standard", "senior"]) }
-  rules = [
-    Rule { name: "working age", then: :between("age", 16, 64) },
-    Rule { name: "seniors", when: :one_of("plan", ["senior"]), then: :at_least("age", 65) },
-    Rule { name: "no children", then: :above("age", 12) },
-  ]
-
-  expect lines_for([age, plan], rules) == [
+  expect lines_for(workers.fields, workers.rules) == [
     `A valid record: {age: 16, plan: junior}`,
     legend,
     "",

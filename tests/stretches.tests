@@ -1,6 +1,7 @@
 // Examples of numbers that no valid record has.
 
 import ruleaudit { Budget, Field, Rule, audit, describe }
+import ./support/rule_sets { workers }
 
 fn section(heading: Str, fields: [Field], rules: [Rule]) -> List<Text> {
   text = describe(audit(fields, rules))
@@ -26,14 +27,7 @@ test "two necessary rules can shut out the ages that they disagree about" {
 }
 
 test "a removable rule neither splits a stretch nor explains it" {
-  plan = Field { name: "plan", domain: :categories(["junior", "standard", "senior"]) }
-  rules = [
-    Rule { name: "working age", then: :between("age", 16, 64) },
-    Rule { name: "seniors", when: :one_of("plan", ["senior"]), then: :at_least("age", 65) },
-    Rule { name: "no children", then: :above("age", 12) },
-  ]
-
-  expect stretches([age, plan], rules)
+  expect stretches(workers.fields, workers.rules)
     == [`age = 0 to 15, because of "working age"`, `age = 65 to 120, because of "working age"`]
 }
 
