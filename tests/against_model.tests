@@ -2,13 +2,12 @@
 
 import random
 import ruleaudit {
-  Budget, Cause, Condition, Question, Record, Report, Value, Contradiction, Findings, audit,
+  Budget, Cause, Condition, Contradiction, Findings, Question, Record, Report, Value, audit,
   describe,
 }
-import ./model {
-  Sample, ShutOut, coded_sample, fields_in, holds, lines_under, linked_sample, random_sample,
-  wide_sample, without, written,
-}
+import ./model { Sample, fields_in, holds, without }
+import ./support/samples { coded_sample, linked_sample, random_sample, wide_sample }
+import ./support/text { ShutOut, expect_lines_for, lines_under, written }
 
 test "with an ample budget, every question is answered" {
   sample = random_sample(u64(each(0..400)))
@@ -257,7 +256,12 @@ fn expect_each_cause_once(sample: Sample, findings: Findings) {
   expect Set.of(causes).size == causes.size
 
   text = describe(:consistent(findings))
-  sample.expect_lines_for(shut_out(findings), "", lines_under("Unreachable categories", text))
+  expect_lines_for(
+    sample.fields,
+    shut_out(findings),
+    "",
+    lines_under("Unreachable categories", text),
+  )
 }
 
 fn shut_out(findings: Findings) -> List<ShutOut> {

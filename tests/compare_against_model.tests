@@ -5,9 +5,9 @@ import ruleaudit {
   Budget, Cause, Check, Comparison, Covered, Differences, Exclusion, OpenQuestion, Outcome, Record,
   Rejection, Rule, Side, Value, Values, Version, audit, compare, describe_comparison,
 }
-import ./model {
-  Sample, ShutOut, coded_sample, is_inside, lines_under, random_sample, wide_sample, without,
-}
+import ./model { Sample, is_inside, without }
+import ./support/samples { coded_sample, random_sample, variant_of, wide_sample }
+import ./support/text { ShutOut, expect_lines_for, lines_under }
 
 test "with an ample budget, every question is answered" {
   expect_right(pair_from(random_sample, u64(each(0..600))), Budget {})
@@ -36,7 +36,7 @@ data Pair { before: Sample, after: Sample, records: List<Record> }
 
 fn pair_from(draw: fn(u64) -> Sample, seed: u64) -> Pair {
   var rng = random.new(~seed), source = draw(seed)
-  (before, after) = (source.variant(edit rng), source.variant(edit rng))
+  (before, after) = (variant_of(source, edit rng), variant_of(source, edit rng))
 
   // This has the model try the numbers around each domain's ends too.
   for field in before.fields + after.fields {
@@ -225,7 +225,7 @@ fn Direction.expect_each_cause_once(self, exclusions: [Exclusion], tense: Str, l
     found.append(names.map(category => ShutOut { field: each.field, category, cause: each.cause }))
   }
 
-  @from.expect_lines_for(found, "{tense} unreachable ", lines)
+  expect_lines_for(@from.fields, found, "{tense} unreachable ", lines)
 }
 
 fn values_in(records: [Record]) -> Set<(Text, Value)> {

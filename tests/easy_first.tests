@@ -5,8 +5,9 @@ import random
 import ruleaudit {
   Budget, Cause, Condition, Differences, Field, Findings, Rule, Version, audit, compare,
 }
-import ./model { Sample, random_sample }
+import ./model { Sample }
 import ./support/rule_sets { Overbooking, none_of }
+import ./support/samples { random_sample, variant_of }
 
 // Nine guests can't each have one of eight seats, but no budget here is enough to see that. So a
 // question is hard if it's whether a guest can do something only when they all do.
@@ -107,7 +108,7 @@ test "so does a comparison" {
   seed = each(0..36)
   var rng = random.new(u64(seed))
   sample = random_sample(u64(seed))
-  (before, after) = (sample.variant(edit rng), sample.variant(edit rng))
+  (before, after) = (variant_of(sample, edit rng), variant_of(sample, edit rng))
   :compared(alone) = compare(before.alone(), after.alone()) else return
 
   corner = hard_corner(seed % 3)

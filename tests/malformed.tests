@@ -2,7 +2,7 @@
 
 import random
 import ruleaudit { Condition, Field, Rule, audit }
-import ./model { random_sample }
+import ./support/samples { random_sample }
 
 const age = Field { name: "age", domain: :range(0, 120) }
 const plan = Field { name: "plan", domain: :categories(["free", "team"]) }

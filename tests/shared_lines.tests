@@ -1,7 +1,7 @@
 // A field's categories that have the same cause share a line.
 
 import ruleaudit { Cause, Field, Rule, Version, audit, compare, describe, describe_comparison }
-import ./model { lines_under }
+import ./support/text { lines_under }
 
 fn section(heading: Str, text: Str) -> List<Text> {
   lines_under(heading, text).map(line => "{line.trim()}")
