@@ -1,3 +1,4 @@
+import /tests/support/results { because_of, findings_for }
 import /tests/support/rule_sets { Overbooking, none_of }
 
 const age = Field { name: "age", domain: :range(0, 120) }
@@ -46,13 +47,6 @@ test "with no fields and no rules, the empty record is valid" {
 
 expect audit([age, status], [minors_are_single], Budget { total: 0 }) == :undecided
 expect audit([age], [minors_are_single]) fails :unknown_field("minors are single", "status")
-
-fn findings_for(fields: [Field], rules: [Rule]) -> Findings {
-  :consistent(findings) = audit(fields, rules) else panic("some record is valid")
-  findings
-}
-
-fn because_of(rules: [Text]) -> Cause { Cause { rules, is_minimal: true } }
 
 test "a weaker rule is removable, and the stronger one comes with a record that shows the gap" {
   children = Rule { ..minors_are_single, name: "children are single", when: :below("age", 16) }

@@ -1,15 +1,12 @@
 // Checks that a thousand causes of up to a thousand rules are all minimal, within 10 seconds.
 
-import ruleaudit { Cause, Condition, Exclusion, Field, Forced, Rule, Stretch, Version }
+import ruleaudit { Condition, Exclusion, Field, Forced, Rule, Stretch, Version }
 import /tests/support/large_sets { compared_in_time, decided_in_time }
+import /tests/support/results { because_of }
 
 fn main() {
   price_list()
   chain()
-}
-
-fn because_of(rules: [Rule]) -> Cause {
-  Cause { rules: rules.map(rule => rule.name), is_minimal: true }
 }
 
 fn priced(product_count: Size) -> Version {
@@ -28,7 +25,7 @@ fn priced(product_count: Size) -> Version {
 
 fn price_list() {
   before = priced(1000)
-  cause = because_of(before.rules)
+  cause = because_of(before.rules.map(rule => rule.name))
   stretches = List.filled_by(1001, at => Stretch {
     field: "price",
     low: 100 * at,
@@ -65,7 +62,7 @@ fn chain() {
   forced = List.filled_by(1000, at => Forced {
     field: "q{at}",
     value: :category("yes"),
-    cause: because_of(rules[at..]),
+    cause: because_of(rules[at..].map(rule => rule.name)),
   })
 
   if findings.forced != forced { panic("each is forced by the rules after it") }

@@ -1,8 +1,9 @@
 // Checks that rules about tens of thousands of codes are fully decided, each set within 10 seconds.
 
 import random
-import ruleaudit { Cause, Condition, Field, Rule, Unreachable, Version, describe_comparison }
+import ruleaudit { Condition, Field, Rule, Unreachable, Version, describe_comparison }
 import /tests/support/large_sets { compared_in_time, decided_in_time }
+import /tests/support/results { because_of }
 
 fn main() {
   for is_shuffled in [false, true] {
@@ -19,7 +20,7 @@ fn listing(count: Size, is_shuffled: Bool) -> List<Text> {
 }
 
 fn lost_to(rules: [Text], categories: [Text]) -> List<Unreachable> {
-  [Unreachable { field: "code", categories, cause: Cause { rules, is_minimal: true } }]
+  [Unreachable { field: "code", categories, cause: because_of(rules) }]
 }
 
 fn every_other(codes: [Text]) {

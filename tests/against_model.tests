@@ -2,10 +2,10 @@
 
 import random
 import ruleaudit {
-  Budget, Cause, Condition, Contradiction, Findings, Question, Record, Report, Value, audit,
-  describe,
+  Budget, Condition, Contradiction, Findings, Question, Report, Value, audit, describe,
 }
 import ./model { Sample, fields_in, holds, without }
+import ./support/causes { CauseCheck }
 import ./support/samples { coded_sample, linked_sample, random_sample, wide_sample }
 import ./support/text { ShutOut, expect_lines_for, lines_under, written }
 
@@ -114,11 +114,15 @@ fn expect_right_contradiction(sample: Sample, contradiction: Contradiction, is_a
 fn expect_right_findings(sample: Sample, findings: Findings, is_ample: Bool) {
   expect sample.passing(sample.names()).has(findings.example)
   expect findings.undecided.is_empty() or not is_ample
-  expect_right_verdicts(sample, findings, is_ample)
-  expect_right_dead_ends(sample, findings, is_ample)
+
+  // A cause names only rules that are kept.
+  kept = findings.kept(sample.rules).map(rule => rule.name)
+  causes = CauseCheck { sample, records: sample.records(), allowed: kept, is_ample }
+  expect_right_verdicts(sample, findings, causes)
+  expect_right_dead_ends(sample, findings, causes)
   expect_categories_in_order(sample, findings)
   expect_each_cause_once(sample, findings)
-  expect_right_stretches(sample, findings, is_ample)
+  expect_right_stretches(sample, findings, causes)
   expect_nothing_missing(sample, findings)
   expect_no_number_missing(sample, findings)
   expect_only_open_questions(sample, findings)
@@ -205,27 +209,20 @@ fn expect_earlier_rules_stay(sample: Sample, findings: Findings) {
   }
 }
 
-fn expect_right_dead_ends(sample: Sample, findings: Findings, is_ample: Bool) {
-  kept = findings.kept(sample.rules).map(rule => rule.name)
+fn expect_right_dead_ends(sample: Sample, findings: Findings, causes: CauseCheck) {
   for dead in findings.dead_conditions {
     rule = sample.rules.first_where(each => each.name == dead.rule) else panic("no such rule")
-    expect_right_cause(sample, dead.cause, kept, is_ample, record => holds(rule.when, record))
+    causes.expect_right(dead.cause, record => holds(rule.when, record))
   }
 
   for lost in shut_out(findings) {
     value = Value.category(lost.category)
     expect sample.records().any(record => record[lost.field] == value)
-    expect_right_cause(sample, lost.cause, kept, is_ample, record => record[lost.field] == value)
+    causes.expect_right(lost.cause, record => record[lost.field] == value)
   }
 
   for forced in findings.forced {
-    expect_right_cause(
-      sample,
-      forced.cause,
-      kept,
-      is_ample,
-      record => record[forced.field] != forced.value,
-    )
+    causes.expect_right(forced.cause, record => record[forced.field] != forced.value)
   }
 }
 
@@ -272,12 +269,11 @@ fn shut_out(findings: Findings) -> List<ShutOut> {
   }))
 }
 
-fn expect_right_stretches(sample: Sample, findings: Findings, is_ample: Bool) {
-  kept = findings.kept(sample.rules).map(rule => rule.name)
+fn expect_right_stretches(sample: Sample, findings: Findings, causes: CauseCheck) {
   for lost in findings.unreachable_numbers {
     expect sample.has_numbers(lost.field, lost.low, lost.high)
     inside = Condition.between(lost.field, lost.low, lost.high)
-    expect_right_cause(sample, lost.cause, kept, is_ample, record => holds(inside, record))
+    causes.expect_right(lost.cause, record => holds(inside, record))
   }
 
   expect_in_order_and_apart(sample, reported_numbers(findings))
@@ -348,7 +344,7 @@ fn expect_nothing_missing(sample: Sample, findings: Findings) {
   }
 }
 
-fn expect_right_verdicts(sample: Sample, findings: Findings, is_ample: Bool) {
+fn expect_right_verdicts(sample: Sample, findings: Findings, causes: CauseCheck) {
   all = sample.names()
   kept = findings.kept(sample.rules).map(rule => rule.name)
   expect findings.verdicts.keys() == all
@@ -363,32 +359,9 @@ fn expect_right_verdicts(sample: Sample, findings: Findings, is_ample: Bool) {
         expect records.has(record) and sample.rejecting(kept, record) == [name]
         expect not records.any(each => sample.rejecting(all, each) == [name])
       }
-      :removable(cause) => expect_right_cause(
-        sample,
-        cause,
-        kept,
-        is_ample,
-        record => not sample.rejecting([name], record).is_empty(),
-      )
-      :undecided => expect not is_ample
-    }
-  }
-}
-
-// A cause names only rules that are kept, and they leave no record that `is_ruled_out`.
-fn expect_right_cause(
-  sample: Sample,
-  cause: Cause,
-  kept: [Text],
-  is_ample: Bool,
-  is_ruled_out: fn(Record) -> Bool,
-) {
-  expect cause.rules == kept.filter(name => cause.rules.has(name))
-  expect not sample.passing(cause.rules).any(is_ruled_out)
-  expect cause.is_minimal or not is_ample
-  if cause.is_minimal {
-    for name in cause.rules {
-      expect sample.passing(without(cause.rules, [name])).any(is_ruled_out)
+      :removable(cause) =>
+        causes.expect_right(cause, record => not sample.rejecting([name], record).is_empty())
+      :undecided => expect not causes.is_ample
     }
   }
 }

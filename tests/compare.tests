@@ -1,9 +1,10 @@
 // Examples of two versions, and of what the change from one to the other does.
 
 import ruleaudit {
-  Budget, Cause, Check, Condition, Covered, Differences, Exclusion, Field, Rule, Values, Version,
-  audit, compare, describe, describe_comparison,
+  Budget, Check, Condition, Covered, Differences, Exclusion, Field, Rule, Values, Version, audit,
+  compare, describe, describe_comparison,
 }
+import ./support/results { because_of }
 import ./support/rule_sets { workers }
 
 const age = Field { name: "age", domain: :range(0, 120) }
@@ -21,8 +22,6 @@ fn differences(before: Version, after: Version) -> Differences {
   :compared(found) = compare(before, after) else panic("each version has a valid record")
   found
 }
-
-fn because_of(rules: [Text]) -> Cause { Cause { rules, is_minimal: true } }
 
 const no_differences = Differences {
   outcome: :same,

@@ -5,7 +5,8 @@ import ruleaudit {
   Budget, Cause, Check, Comparison, Covered, Differences, Exclusion, OpenQuestion, Outcome, Record,
   Rejection, Rule, Side, Value, Values, Version, audit, compare, describe_comparison,
 }
-import ./model { Sample, is_inside, without }
+import ./model { Sample, is_inside }
+import ./support/causes { CauseCheck }
 import ./support/samples { coded_sample, random_sample, variant_of, wide_sample }
 import ./support/text { ShutOut, expect_lines_for, lines_under }
 
@@ -177,8 +178,9 @@ fn Direction.expect_right_checks(self, rejections: [Rejection], covered: [Covere
 
   expect covered.map(each => Check.rule(each.rule))
     == decided.filter(check => check is :rule(_) and not failed.has(check))
+  causes = @causes_in(@from)
   for each in covered {
-    @expect_right_cause(@from, each.cause, record => @to.rejecting([each.rule], record).size > 0)
+    causes.expect_right(each.cause, record => @to.rejecting([each.rule], record).size > 0)
   }
 }
 
@@ -205,12 +207,13 @@ fn Direction.expect_right_values(self, exclusions: [Exclusion]) {
     expect if is_excluded { times_reported + times_open == 1 } else { times_reported == 0 }
   }
 
+  causes = @causes_in(@to)
   for each in exclusions {
-    @expect_right_cause(@to, each.cause, record => includes(each.values, record[each.field]))
+    causes.expect_right(each.cause, record => includes(each.values, record[each.field]))
 
     :categories(names) = each.values else continue
     for name in names {
-      @expect_right_cause(@to, each.cause, record => record[each.field] == :category(name))
+      causes.expect_right(each.cause, record => record[each.field] == :category(name))
     }
   }
 }
@@ -264,20 +267,10 @@ fn expect_in_order_and_apart(sample: Sample, listed: [(Text, Values)]) {
   }
 }
 
-fn Direction.expect_right_cause(
-  self,
-  sample: Sample,
-  cause: Cause,
-  is_ruled_out: fn(Record) -> Bool,
-) {
-  expect cause.rules == sample.names().filter(name => cause.rules.has(name))
-  expect not passing(@records, sample, cause.rules).any(is_ruled_out)
-  expect cause.is_minimal or not @is_ample
-  if cause.is_minimal {
-    for name in cause.rules {
-      expect passing(@records, sample, without(cause.rules, [name])).any(is_ruled_out)
-    }
-  }
+// A cause may name any of its version's rules.
+fn Direction.causes_in(self, sample: Sample) -> CauseCheck {
+  records = passing(@records, sample, [])
+  CauseCheck { sample, records, allowed: sample.names(), is_ample: @is_ample }
 }
 
 // This also shows that the pairs are varied enough for the tests above to mean something.

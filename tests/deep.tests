@@ -2,6 +2,7 @@
 
 import random
 import ruleaudit { Condition, Field, Rule, Version, audit, compare, describe }
+import ./support/results { refusal }
 
 const age = Field { name: "age", domain: :range(0, 120) }
 const too_deep = `rule "deep" is more than 100,000 levels deep`
@@ -17,11 +18,6 @@ fn adult_inside(wrappers: Size) -> Rule {
   Rule { name: "deep", then }
 }
 
-fn refusal(rules: [Rule]) -> Text {
-  _ = audit([age], rules) catch problem { return "{problem}" }
-  "accepted"
-}
-
 test "a rule that's as deep as the limit is audited" {
   :consistent(findings) = audit([age], [adult_inside(99_999)]) else panic("adults are valid")
   expect findings.verdicts["deep"] is :necessary(_)
@@ -35,7 +31,7 @@ test "the record of a rule that's as deep as the limit is shortened" {
 }
 
 test "a deeper rule is refused by name" {
-  expect refusal([adult_inside(each(799_999, 100_000))]) == too_deep
+  expect refusal([age], [adult_inside(each(799_999, 100_000))]) == too_deep
 }
 
 test "a comparison has the same limit" {
@@ -63,7 +59,7 @@ test "the limit is the same for any kind of nesting, in either half of a rule" {
     Rule { name: "deep", when: shallow, then: condition }
   }
 
-  expect refusal([Rule { name: "shallow", then: shallow }, deep])
+  expect refusal([age], [Rule { name: "shallow", then: shallow }, deep])
     == if extra == 0 { "accepted" } else { too_deep }
 }
 

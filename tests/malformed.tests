@@ -1,16 +1,12 @@
 // That malformed input is refused is proved. These check that the refusal points to the fault.
 
 import random
-import ruleaudit { Condition, Field, Rule, audit }
+import ruleaudit { Condition, Field, Rule }
+import ./support/results { refusal }
 import ./support/samples { random_sample }
 
 const age = Field { name: "age", domain: :range(0, 120) }
 const plan = Field { name: "plan", domain: :categories(["free", "team"]) }
-
-fn refusal(fields: [Field], rules: [Rule]) -> Text {
-  _ = audit(fields, rules) catch problem { return "{problem}" }
-  "accepted"
-}
 
 test "a faulty field is named, wherever it is" (seed: u64) {
   var rng = random.new(seed)

@@ -1,6 +1,7 @@
 // Mistakes in a rule set that the package doesn't point out, as README.md warns.
 
-import ruleaudit { Cause, Field, Record, Rule, Value, audit, describe }
+import ruleaudit { Field, Record, Rule, Value, audit, describe }
+import ./support/results { because_of, findings_for }
 
 const age = Field { name: "age", domain: :range(0, 120) }
 
@@ -19,8 +20,8 @@ test "a rule accepts a record that's outside the domains, or lacks the field of 
 
 test "a removable rule is left out by its name, even once it has been edited" {
   plausible = Rule { name: "plausible", then: :between("age", 0, 120) }
-  :consistent(findings) = audit([age], [plausible]) else panic("any age is valid")
-  expect findings.verdicts["plausible"] == :removable(Cause { rules: [], is_minimal: true })
+  findings = findings_for([age], [plausible])
+  expect findings.verdicts["plausible"] == :removable(because_of([]))
   expect findings.kept([Rule { ..plausible, then: :between("age", 18, 65) }]).is_empty()
 }
 

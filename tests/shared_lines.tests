@@ -1,11 +1,8 @@
 // A field's categories that have the same cause share a line.
 
-import ruleaudit { Cause, Field, Rule, Version, audit, compare, describe, describe_comparison }
-import ./support/text { lines_under }
-
-fn section(heading: Str, text: Str) -> List<Text> {
-  lines_under(heading, text).map(line => "{line.trim()}")
-}
+import ruleaudit { Field, Rule, Version, audit, compare, describe, describe_comparison }
+import ./support/results { because_of }
+import ./support/text { section }
 
 const sizes = Version {
   fields: [Field { name: "size", domain: :categories(["xs", "s", "m", "l", "xl"]) }],
@@ -24,7 +21,7 @@ test "a program can get each category's cause" {
   (size, rule) = each(("xs", "no extremes"), ("l", "no large"), ("xl", "no extremes"))
   :consistent(findings) = audit(sizes.fields, sizes.rules) else panic("s is valid")
   expect findings.unreachable.filter(lost => lost.categories.has(size)).map(lost => lost.cause)
-    == [Cause { rules: [rule], is_minimal: true }]
+    == [because_of([rule])]
 }
 
 test "lost and gained categories share lines too" {

@@ -2,15 +2,10 @@
 
 import ruleaudit { Budget, Field, Rule, audit, describe }
 import ./support/rule_sets { workers }
-
-fn section(heading: Str, fields: [Field], rules: [Rule]) -> List<Text> {
-  text = describe(audit(fields, rules))
-  rest = text.cut_text("\n{heading}\n").1 else return []
-  rest.cut_text("\n\n").0.lines().map(line => "{line.trim()}")
-}
+import ./support/text { section }
 
 fn stretches(fields: [Field], rules: [Rule]) -> List<Text> {
-  section("Unreachable numbers", fields, rules)
+  section("Unreachable numbers", describe(audit(fields, rules)))
 }
 
 const age = Field { name: "age", domain: :range(0, 120) }
@@ -23,7 +18,7 @@ test "two necessary rules can shut out the ages that they disagree about" {
   ]
 
   expect stretches(fields, rules) == [`age = 60 to 64, because of "seniors" + "standard"`]
-  expect section("Necessary rules", fields, rules).size == 2
+  expect section("Necessary rules", describe(audit(fields, rules))).size == 2
 }
 
 test "a removable rule neither splits a stretch nor explains it" {
@@ -57,7 +52,8 @@ test "the numbers on either side of a forced value are reported too" {
     Rule { name: "high", then: :at_most("n", 5) },
   ]
 
-  expect section("Forced fields", fields, rules) == [`n = 5, because of "low" + "high"`]
+  expect section("Forced fields", describe(audit(fields, rules)))
+    == [`n = 5, because of "low" + "high"`]
   expect stretches(fields, rules)
     == ["n = {least} to 4, because of \"low\"", "n = 6 to {most}, because of \"high\""]
 }

@@ -39,3 +39,8 @@ pub fn lines_under(heading: Str, text: Str) -> List<Str> {
   rest = text.cut_text("\n{heading}\n").1 else return []
   rest.cut_text("\n\n").0.lines()
 }
+
+// The same lines, without their indent.
+pub fn section(heading: Str, text: Str) -> List<Text> {
+  lines_under(heading, text).map(line => "{line.trim()}")
+}
