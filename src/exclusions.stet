@@ -8,8 +8,8 @@ import ./groups { Groups }
 import ./joint { Half, accepts_in_joint, allows_whole_piece, explains_whole_piece }
 import ./report { Unreachable, can_have }
 import ./rules { Field, Record, Value }
+import ./runs { Run, add_run, include, is_shut_out }
 import ./space { Space }
-import ./stretches { Run, add_run, include, is_shut_out }
 import ./sweep { sweep }
 
 part proofs/exclusions

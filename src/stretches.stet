@@ -6,7 +6,8 @@ import ./encoding { Encoding, Span, span_is_known }
 import ./examiner { Examiner }
 import ./order { is_ascending }
 import ./report { Question, Stretch, can_have, covers_numbers }
-import ./rules { Field, Record, Value, fits, meets, passes }
+import ./rules { Field, Record, Value }
+import ./runs { Run, add_run, include, is_shut_out }
 
 pub fn find_stretches(
   edit examiner: Examiner,
@@ -48,9 +49,6 @@ pub fn find_stretches(
   undecided.append(unsettled.map(run => :can_be_in(run.span.field, run.span.low, run.span.high)))
   found
 }
-
-// Neighboring pieces that got the same answer, and the rules that shut any of them out.
-pub data Run { span: Span, culprits: Set<Size> }
 
 type Survey { shut_out: List<Run>, unsettled: List<Run> }
 
@@ -103,31 +101,6 @@ fn survey(edit examiner: Examiner, kept: [Size], example: Record) -> Survey {
   Survey { shut_out, unsettled }
 }
 
-// Joins `next` to the last run if it comes right after it.
-pub fn add_run(edit runs: List<Run>, next: Run) {
-  claim every field: Text {
-    every number: Int {
-      include(runs, field, number) == (include(old runs, field, number) or next.has(field, number))
-    }
-  }
-
-  claim every encoding: Encoding {
-    every kept: List<Size> {
-      if is_shut_out(encoding, kept, next)
-          and (every run in old runs { is_shut_out(encoding, kept, run) }) {
-        every run in runs { is_shut_out(encoding, kept, run) }
-      }
-    }
-  }
-
-  if edit runs.last() is some(last) and last.span.joined(next.span) is some(longer) {
-    last.span = longer
-    last.culprits.add_all(next.culprits)
-  } else {
-    runs.push(next)
-  }
-}
-
 // A rule that's needed for one piece may do for others too, so the cause is shortened as a whole.
 fn explain_run(edit examiner: Examiner, kept: [Size], run: Run) -> Stretch {
   proved require is_ascending(kept), examiner.encoding.has_rules(kept)
@@ -145,17 +118,6 @@ fn explain_run(edit examiner: Examiner, kept: [Size], run: Run) -> Stretch {
 
 // The claims above are written in terms of these definitions, which are never compiled.
 
-pub spec fn is_shut_out(encoding: Encoding, kept: [Size], run: Run) -> Bool {
-  encoding.has_span(run.span) and every record: Record {
-    if fits(record, encoding.fields)
-        and meets(record, :between(run.span.field, run.span.low, run.span.high)) {
-      any at in kept {
-        run.culprits.has(at) and at < encoding.rules.size and not passes(record, encoding.rules[at])
-      }
-    }
-  }
-}
-
 // Each of the field's numbers is reachable, or is in a run.
 spec fn is_surveyed(encoding: Encoding, field: Field, shut_out: [Run], unsettled: [Run]) -> Bool {
   every value: Value {
@@ -165,14 +127,6 @@ spec fn is_surveyed(encoding: Encoding, field: Field, shut_out: [Run], unsettled
         or include(unsettled, field.name, number)
     }
   }
-}
-
-pub spec fn include(runs: [Run], field: Text, number: Int) -> Bool {
-  any run in runs { run.has(field, number) }
-}
-
-spec fn Run.has(self, field: Text, number: Int) -> Bool {
-  @span.field == field and @span.low <= number <= @span.high
 }
 
 spec fn reports(encoding: Encoding, kept: [Size], stretch: Stretch, span: Span) -> Bool {
