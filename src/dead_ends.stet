@@ -5,14 +5,13 @@
 
 import ./encoding { Encoding, Goal, Piece }
 import ./examiner { Examiner }
-import ./groups { Groups }
+import ./groups { Groups, Heading, add_to_group, is_in_a_group }
 import ./order { is_ascending }
 import ./report {
   Cause, DeadCondition, Forced, Question, Unreachable, can_have, can_meet, can_vary,
   covers_categories, covers_condition, covers_field, is_valid, rule_out,
 }
 import ./rules { Condition, Field, Record, Value, fits_field }
-import ./space { Space }
 
 part proofs/dead_ends
 
@@ -91,21 +90,24 @@ pub fn find_unreachable(
   }
 
   spec encoding = examiner.encoding
-  var groups = Groups.new(), unsettled = List<Question>()
+  var groups = Groups(), unsettled = List<(Text, Text)>()
   for at, piece in copy examiner.encoding.pieces {
     invariant identical(examiner.encoding, encoding)
     invariant every done in encoding.pieces[..at] {
-      covers_categories(encoding.fields, encoding.rules, done.field, groups.list, unsettled)
+      is_grouped(encoding, done.field, groups, unsettled)
     }
 
     invariant if examiner.has_ample_turns() {
       (old examiner).has_ample_turns()
         and unsettled.is_empty()
-        and every lost in groups.list { lost.cause.is_minimal }
+        and every heading, _ in groups { heading.cause.is_minimal }
     }
 
-    invariant every lost in groups.list { lost.is_true_of(encoding.fields, encoding.rules) }
-    invariant every lost in groups.list { encoding.are_named_in(lost.cause.rules, kept) }
+    invariant every heading, categories in groups {
+      encoding.are_named_in(heading.cause.rules, kept) and every category in categories {
+        heading.cause.shuts_out(encoding.fields, encoding.rules, heading.field, category)
+      }
+    }
 
     :categories(categories) = piece.field.domain else continue
     field = piece.field.name
@@ -120,24 +122,25 @@ pub fn find_unreachable(
           explains_each_category(encoding, piece, cause, category)
         }
 
-        groups.add(Unreachable { field, categories, cause })
+        add_to_group(edit groups, Heading { field, cause }, categories)
       }
-      :undecided => unsettled.append(categories.map(category => :is_reachable(field, category)))
+      :undecided => unsettled.append(categories.map(category => (copy field, category)))
     }
   }
 
-  undecided.append(as_listed(examiner.encoding.space, unsettled))
-  groups.in_order(examiner.encoding.space)
-}
+  space = examiner.encoding.space
+  unsettled.sort_by(((field, category)) => space.listed_at(field, category))
+  undecided.append(unsettled.map(((field, category)) => :is_reachable(field, category)))
 
-// A piece gathers categories from all over its field's list.
-fn as_listed(space: Space, questions: [Question]) -> List<Question> {
-  claim is_permutation(result, questions)
-
-  questions.sorted_by(question => {
-    :is_reachable(field, category) = question else panic("these are about categories")
-    space.listed_at(field, category)
+  // A group stands where its first category does.
+  var found = groups.map((heading, categories) => Unreachable {
+    field: heading.field,
+    categories: space.as_listed(heading.field, categories),
+    cause: heading.cause,
   })
+
+  found.sort_by(lost => space.listed_at(lost.field, lost.categories[0]))
+  found
 }
 
 // A field can only be forced to the value that the example has, and only if that value is a piece
@@ -244,4 +247,19 @@ pub spec fn speak_for_all(encoding: Encoding, kept: [Size], example: Record) -> 
   is_ascending(kept)
     and encoding.are_enough(kept)
     and is_valid(example, encoding.fields, encoding.rules)
+}
+
+// Each of the field's categories is reachable, or is in a group, or is unsettled.
+spec fn is_grouped(
+  encoding: Encoding,
+  field: Field,
+  groups: Groups,
+  unsettled: [(Text, Text)],
+) -> Bool {
+  :categories(categories) = field.domain else return true
+  every category in categories {
+    can_have(encoding.fields, encoding.rules, field.name, :category(category))
+      or is_in_a_group(groups, field.name, category)
+      or unsettled.has((field.name, category))
+  }
 }

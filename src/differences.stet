@@ -101,8 +101,8 @@ fn find_differences(edit examiner: Examiner, old_half: Half, new_half: Half) -> 
     gained: gained.found,
     undecided: open_questions(:new, new_trials)
       + open_questions(:old, old_trials)
-      + lost.undecided
-      + gained.undecided,
+      + lost.open_questions(:new)
+      + gained.open_questions(:old),
   }
 
   // Each side's questions can still be told apart once they're in one list.

@@ -4,20 +4,29 @@
 import ./comparison { Exclusion, OpenQuestion, Values, covers_values, explains, is_excluded }
 import ./encoding { Encoding, Piece, Span, span_is_known }
 import ./examiner { Examiner }
-import ./groups { Groups }
+import ./groups { Groups, Heading, add_to_group, is_in_a_group }
 import ./joint { Half, accepts_in_joint, allows_whole_piece, explains_whole_piece }
-import ./report { Unreachable, can_have }
+import ./report { can_have }
 import ./rules { Field, Record, Value }
 import ./runs { Run, add_run, include, is_shut_out }
 import ./space { Space }
 import ./sweep { sweep }
+import ./versions { Side }
 
 part proofs/exclusions
 
 pub data Exclusions {
   found: List<Exclusion> = [],
-  undecided: List<OpenQuestion> = [],
+  unsettled: List<Unsettled> = [],
   witness: Record? = none,  // A record that `from` accepts, with one of the values that were found.
+}
+
+// Values that the budget left undecided: one category, or neighboring numbers.
+pub data Unsettled { field: Text, values: Values }
+
+// `side` is that of `to`.
+pub fn Exclusions.open_questions(self, side: Side) -> List<OpenQuestion> {
+  @unsettled.map(each => :excludes(side, each.field, each.values))
 }
 
 pub fn find_exclusions(edit examiner: Examiner, from: Half, to: Half) -> Exclusions {
@@ -38,23 +47,24 @@ pub fn find_exclusions(edit examiner: Examiner, from: Half, to: Half) -> Exclusi
   all
 }
 
-// Returns both together, in the order of the space's fields.
+// Returns both together, in the order of the space's fields and values.
 fn merged(space: Space, one: Exclusions, other: Exclusions) -> Exclusions {
   claim is_permutation(result.found, one.found + other.found)
-  claim is_permutation(result.undecided, one.undecided + other.undecided)
+  claim is_permutation(result.unsettled, one.unsettled + other.unsettled)
   claim result.include(one) and result.include(other)
   claim identical(result.witness, one.witness) or identical(result.witness, other.witness)
 
-  found = (one.found + other.found).sorted_by(each => place(space, each.field, each.values))
-  undecided = (one.undecided + other.undecided).sorted_by(question => {
-    :excludes(_, field, values) = question else panic("these are about values")
-    place(space, field, values)
-  })
-
-  Exclusions { found, undecided, witness: one.witness else other.witness }
+  Exclusions {
+    found: (one.found + other.found).sorted_by(each => place(space, each.field, each.values)),
+    unsettled: (one.unsettled + other.unsettled).sorted_by(
+      each => place(space, each.field, each.values)
+    ),
+    witness: one.witness else other.witness,
+  }
 }
 
-// Returns a key that sorts values by field, and then within it. Numbers are found in order.
+// Returns a key that sorts values by field, and then within it. A group stands where its first
+// category does, and numbers are found in order.
 fn place(space: Space, field: Str, values: Values) -> (Size, Size) {
   match values {
     :categories(names) => space.listed_at(field, names[0])
@@ -73,20 +83,18 @@ fn find_categories(edit examiner: Examiner, from: Half, to: Half, pieces: [Piece
   }
 
   spec joint = examiner.encoding
-  var groups = Groups.new(), undecided = List<OpenQuestion>(), witness: Record? = none
+  var groups = Groups(), unsettled = List<Unsettled>(), witness: Record? = none
   for at, piece in pieces {
     invariant identical(examiner.encoding, joint)
     invariant if examiner.has_ample_turns() {
       (old examiner).has_ample_turns()
-        and undecided.is_empty()
-        and every group in groups.list { group.cause.is_minimal }
+        and unsettled.is_empty()
+        and every heading, _ in groups { heading.cause.is_minimal }
     }
 
-    invariant Exclusions { undecided, witness }.are_true(from, to)
-    invariant every group in groups.list { is_lost(from, to, group) }
-    invariant every done in pieces[..at] {
-      is_grouped(from, to, done.field, groups.list, undecided)
-    }
+    invariant if witness is some(record) { from.version().accepts(record) }
+    invariant every heading, names in groups { are_lost(from, to, heading, names) }
+    invariant every done in pieces[..at] { is_grouped(from, to, done.field, groups, unsettled) }
 
     :categories(names) = piece.field.domain else continue
     field = piece.field.name
@@ -99,35 +107,20 @@ fn find_categories(edit examiner: Examiner, from: Half, to: Half, pieces: [Piece
           explains_whole_piece(to, joint, piece, cause, name)
         }
 
-        groups.add(Unreachable { field, categories: names, cause })
+        add_to_group(edit groups, Heading { field, cause }, names)
       }
       :undecided =>
-        undecided.append(names.map(name => :excludes(to.side, field, :categories([name]))))
+        unsettled.append(names.map(name => Unsettled { field, values: :categories([name]) }))
     }
   }
 
-  ordered = groups.in_order(from.own.space)
-  found = ordered.map(group => Exclusion {
-    field: group.field,
-    values: :categories(group.categories),
-    cause: group.cause,
+  found = groups.map((heading, names) => Exclusion {
+    field: heading.field,
+    values: :categories(from.own.space.as_listed(heading.field, names)),
+    cause: heading.cause,
   })
 
-  prove every piece in pieces {
-    if piece.field.domain is :categories(_) {
-      Exclusions { found, undecided }.cover(from, to, piece.field)
-    }
-  } by {
-    prove every group in ordered {
-      any each in found {
-        each.field == group.field and each.values == :categories(group.categories)
-      }
-    }
-
-    prove is_grouped(from, to, piece.field, ordered, undecided)
-  }
-
-  Exclusions { found, undecided, witness }
+  Exclusions { found, unsettled, witness }
 }
 
 fn find_numbers(edit examiner: Examiner, from: Half, to: Half, pieces: [Piece]) -> Exclusions {
@@ -165,7 +158,10 @@ fn find_numbers(edit examiner: Examiner, from: Half, to: Half, pieces: [Piece]) 
 
   Exclusions {
     found: explain_runs(edit examiner, to, excluded),
-    undecided: unsettled.map(run => :excludes(to.side, run.span.field, numbers_in(run.span))),
+    unsettled: unsettled.map(run => Unsettled {
+      field: run.span.field,
+      values: numbers_in(run.span),
+    }),
     witness,
   }
 }
@@ -241,43 +237,42 @@ fn fate_of(edit examiner: Examiner, from: Half, to: Half, piece: Piece) -> Fate 
 
 pub spec fn Exclusions.are_true(self, from: Half, to: Half) -> Bool {
   (every each in @found { each.is_true_of(from.version(), to.version()) })
-    and (every question in @undecided { question is :excludes(_, _, _) })
     and if @witness is some(record) { from.version().accepts(record) }
 }
 
 pub spec fn Exclusions.are_finished(self) -> Bool {
-  @undecided.is_empty() and every each in @found { each.cause.is_minimal }
+  @unsettled.is_empty() and every each in @found { each.cause.is_minimal }
 }
 
 pub spec fn Exclusions.cover(self, from: Half, to: Half, field: Field) -> Bool {
-  covers_values(from.version(), to.version(), to.side, field, @found, @undecided)
+  covers_values(from.version(), to.version(), to.side, field, @found, @open_questions(to.side))
 }
 
 spec fn Exclusions.include(self, part: Exclusions) -> Bool {
   (every each in part.found { @found.has(each) })
-    and every each in part.undecided { @undecided.has(each) }
+    and every each in part.unsettled { @unsettled.has(each) }
 }
 
-spec fn is_lost(from: Half, to: Half, group: Unreachable) -> Bool {
-  every name in group.categories {
-    can_have(from.own.fields, from.own.rules, group.field, :category(name))
-      and explains(group.cause, to.version(), :one_of(group.field, [name]))
+spec fn are_lost(from: Half, to: Half, heading: Heading, names: [Text]) -> Bool {
+  every name in names {
+    can_have(from.own.fields, from.own.rules, heading.field, :category(name))
+      and explains(heading.cause, to.version(), :one_of(heading.field, [name]))
   }
 }
 
-// Each of the field's categories that's excluded is in a group, or is undecided.
+// Each of the field's categories that's excluded is in a group, or is unsettled.
 spec fn is_grouped(
   from: Half,
   to: Half,
   field: Field,
-  groups: [Unreachable],
-  undecided: [OpenQuestion],
+  groups: Groups,
+  unsettled: [Unsettled],
 ) -> Bool {
   :categories(names) = field.domain else return true
   every name in names {
     if is_excluded(from.version(), to.version(), field.name, :category(name)) {
-      (any group in groups { group.field == field.name and group.categories.has(name) })
-        or undecided.has(:excludes(to.side, field.name, :categories([name])))
+      is_in_a_group(groups, field.name, name)
+        or unsettled.has(Unsettled { field: field.name, values: :categories([name]) })
     }
   }
 }

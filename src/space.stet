@@ -131,6 +131,14 @@ pub fn Space.listed_at(self, field: Str, category: Str) -> (Size, Size) {
   (axis, @axes[axis].listed.position(category) else panic("the field has this category"))
 }
 
+// Returns some of a field's categories in the order that they were given. A piece gathers them from
+// all over that list.
+pub fn Space.as_listed(self, field: Str, categories: [Text]) -> List<Text> {
+  claim is_permutation(result, categories)
+
+  categories.sorted_by(category => @listed_at(field, category))
+}
+
 // Whether any of this field's values is in the domain of the field that has its name here.
 pub fn Space.overlaps(self, other: Field) -> Bool {
   claim result or every record: Record { not (@has(record) and fits_field(record, other)) }
