@@ -5,10 +5,9 @@ import ./clashes { find_clashes }
 import ./dead_ends { find_dead_conditions, find_forced, find_unreachable }
 import ./encoding { Encoding }
 import ./examiner { Examiner }
-import ./order { is_ascending }
 import ./problem { Problem }
-import ./redundancy { judge_rules }
-import ./report { Findings, Question, Report, are_mentioned_by, is_removable, is_valid }
+import ./redundancy { are_those_that_stay, judge_rules }
+import ./report { Findings, Question, Report, Verdict, are_mentioned_by, have_verdicts, is_valid }
 import ./rules { Field, Record, Rule, can_be_audited, fields_mentioned_by, have_distinct_names }
 import ./shortening { shorten_records }
 import ./stretches { find_stretches }
@@ -41,43 +40,37 @@ fn examine_in_rounds(edit examiner: Examiner, example: Record) -> Findings {
   claim if examiner.has_ample_budget() { result.are_finished() }
 
   loop {
-    var findings = examine(edit examiner, example)
+    (verdicts, kept) = judge_rules(edit examiner)
+    var findings = examine(edit examiner, example, verdicts, kept)
     if not examiner.next_round() {
-      shorten_records(examiner.encoding, example, edit findings.verdicts)
+      shorten_records(examiner.encoding, example, kept, edit findings.verdicts)
       return findings
     }
   }
 }
 
-// The order of these steps is the order in which they get the budget, in each round.
-fn examine(edit examiner: Examiner, take example: Record) -> Findings {
+// In each round, these steps get the budget after the verdicts, and in this order.
+fn examine(
+  edit examiner: Examiner,
+  take example: Record,
+  take verdicts: Map<Text, Verdict>,
+  kept: [Size],
+) -> Findings {
   proved require is_valid(example, examiner.encoding.fields, examiner.encoding.rules)
+  proved require have_verdicts(examiner.encoding.fields, examiner.encoding.rules, verdicts)
+  proved require are_those_that_stay(examiner.encoding, verdicts, kept)
+  proved require if examiner.has_ample_turns() {
+    every _, verdict in verdicts { verdict.is_finished() }
+  }
+
   claim result.are_true_of((old examiner).encoding.fields, (old examiner).encoding.rules)
   claim result.leave_nothing_out((old examiner).encoding.fields, (old examiner).encoding.rules)
-  claim identical(examiner.encoding, old examiner.encoding)
+  claim identical(examiner.encoding, old examiner.encoding) and result.verdicts == old verdicts
   claim if examiner.has_ample_turns() { result.are_finished() }
 
-  verdicts = judge_rules(edit examiner)
-
-  var kept = List<Size>(), undecided = List<Question>()
-  for at, rule in examiner.encoding.rules {
-    invariant if examiner.has_ample_turns() { undecided.is_empty() }
-    invariant is_ascending(kept) and every each in kept { each < at }
-    invariant every each in kept {
-      not is_removable(verdicts, examiner.encoding.rules[each].name)
-    }
-
-    invariant every done in 0..at {
-      is_removable(verdicts, examiner.encoding.rules[done].name) or kept.has(done)
-    }
-
-    invariant every done in examiner.encoding.rules[..at] {
-      if verdicts.get(done.name) is some(:undecided) { undecided.has(:is_necessary(done.name)) }
-    }
-
-    if verdicts[rule.name] is not :removable(_) { kept.push(at) }
-    if verdicts[rule.name] is :undecided { undecided.push(:is_necessary(rule.name)) }
-  }
+  var undecided: List<Question> = examiner.encoding.rules
+    .filter(rule => verdicts[rule.name] is :undecided)
+    .map(rule => :is_necessary(rule.name))
 
   dead_conditions = find_dead_conditions(edit examiner, kept, example, edit undecided)
   unreachable = find_unreachable(edit examiner, kept, example, edit undecided)

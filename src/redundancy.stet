@@ -4,18 +4,21 @@ import ./answers { Answer }
 import ./encoding { Encoding }
 import ./examiner { Examiner }
 import ./order { is_ascending }
-import ./report { Verdict, have_verdicts, is_true_verdict }
+import ./report { Verdict, have_verdicts, is_removable, is_true_verdict }
 import ./rules { Record, fits, passes }
 
-pub fn judge_rules(edit examiner: Examiner) -> Map<Text, Verdict> {
+// Returns each rule's verdict by its name, and the positions of the rules that stay.
+pub fn judge_rules(edit examiner: Examiner) -> (Map<Text, Verdict>, List<Size>) {
   claim identical(examiner.encoding, old examiner.encoding)
-  claim have_verdicts(examiner.encoding.fields, examiner.encoding.rules, result)
+  claim have_verdicts(examiner.encoding.fields, examiner.encoding.rules, result.0)
+  claim are_those_that_stay(examiner.encoding, result.0, result.1)
   claim if examiner.has_ample_turns() {
-    (old examiner).has_ample_turns() and every _, verdict in result { verdict.is_finished() }
+    (old examiner).has_ample_turns() and every _, verdict in result.0 { verdict.is_finished() }
   }
 
   spec encoding = examiner.encoding
-  var answers = thin_out(edit examiner)
+  var kept = examiner.encoding.all_rules()
+  var answers = thin_out(edit examiner, edit kept)
   replace_dropped_culprits(examiner.encoding, edit answers)
 
   var verdicts = Map<Text, Verdict>()
@@ -35,16 +38,16 @@ pub fn judge_rules(edit examiner: Examiner) -> Map<Text, Verdict> {
     verdicts[examiner.encoding.rules[done].name] = verdict
   }
 
-  verdicts
+  (verdicts, kept)
 }
 
-// Asks of each rule whether it rejects a record that the rules that are still kept accept, and
-// drops it if that's impossible. Asking about the whole set instead would drop both of two rules
-// that imply each other. It goes from last to first, so that a repeat is dropped and the original
-// kept.
-fn thin_out(edit examiner: Examiner) -> List<Answer> {
+// Asks of each rule whether it rejects a record that the others in `kept` accept, and drops it from
+// that list if it can't. Asking about the whole set instead would drop both of two rules that imply
+// each other. It goes from last to first, so that a repeat is dropped and the original kept.
+fn thin_out(edit examiner: Examiner, edit kept: List<Size>) -> List<Answer> {
+  proved require kept == examiner.encoding.all_rules()
   claim identical(examiner.encoding, old examiner.encoding)
-  claim are_sound(examiner.encoding, result)
+  claim are_sound(examiner.encoding, result) and are_kept(result, kept)
   claim if examiner.has_ample_turns() {
     (old examiner).has_ample_turns() and every answer in result { answer is not :undecided }
   }
@@ -53,6 +56,7 @@ fn thin_out(edit examiner: Examiner) -> List<Answer> {
   var answers = List.filled(examiner.encoding.rules.size, Answer.undecided)
   for at in reverse 0..answers.size {
     invariant identical(examiner.encoding, encoding) and are_sound(encoding, answers)
+    invariant are_kept(answers, kept)
     invariant every earlier in 0..at { answers[earlier] is :undecided }
     invariant if examiner.has_ample_turns() {
       (old examiner).has_ample_turns()
@@ -62,8 +66,9 @@ fn thin_out(edit examiner: Examiner) -> List<Answer> {
     // Just listing the others takes a pass over the rules, which only a question pays for.
     if not examiner.can_still_answer() { break }
 
-    others = kept_rules(answers).filter(other => other != at)
+    others = kept.filter(other => other != at)
     answers[at] = examiner.ask_in_turn(others, examiner.encoding.rule_goals[at].rejects)
+    if not is_kept(answers[at]) { kept = others }
   }
 
   answers
@@ -75,6 +80,7 @@ fn replace_dropped_culprits(encoding: Encoding, edit answers: List<Answer>) {
   proved require are_sound(encoding, answers)
   claim are_sound(encoding, answers) and rest_on_kept_rules(answers, answers.size)
   claim every at, answer in answers { (answer is :undecided) == ((old answers)[at] is :undecided) }
+  claim every at, answer in answers { is_kept(answer) == is_kept((old answers)[at]) }
 
   for at in 0..answers.size {
     invariant are_sound(encoding, answers) and rest_on_kept_rules(answers, at)
@@ -147,8 +153,6 @@ fn marked(marks: [Bool]) -> List<Size> {
 
 fn is_kept(answer: Answer) -> Bool { answer is not :impossible(_) }
 
-fn kept_rules(answers: [Answer]) -> List<Size> { marked(answers.map(is_kept)) }
-
 fn judge(edit examiner: Examiner, answers: [Answer], at: Size) -> Verdict {
   proved require are_sound(examiner.encoding, answers), at < answers.size
   proved require rest_on_kept_rules(answers, answers.size)
@@ -190,6 +194,22 @@ fn dropped_rules_accept(encoding: Encoding, answers: [Answer], record: Record) -
 }
 
 // The claims above are written in terms of these definitions, which are never compiled.
+
+pub spec fn are_those_that_stay(
+  encoding: Encoding,
+  verdicts: Map<Text, Verdict>,
+  kept: [Size],
+) -> Bool {
+  is_ascending(kept)
+    and encoding.has_rules(kept)
+    and every at, rule in encoding.rules { kept.has(at) != is_removable(verdicts, rule.name) }
+}
+
+spec fn are_kept(answers: [Answer], kept: [Size]) -> Bool {
+  is_ascending(kept)
+    and (every at in kept { at < answers.size })
+    and every at, answer in answers { kept.has(at) == is_kept(answer) }
+}
 
 spec fn are_sound(encoding: Encoding, answers: [Answer]) -> Bool {
   answers.size == encoding.rules.size

@@ -7,17 +7,22 @@ import ./answers { checked_example }
 import ./encoding { Encoding }
 import ./mixing { Mixer }
 import ./nearby { NearbySearch }
+import ./redundancy { are_those_that_stay }
 import ./report { Verdict, alone_rejects, have_verdicts, is_removable }
 import ./rules { Record, Rule, fits, passes }
 
-pub fn shorten_records(encoding: Encoding, example: Record, edit verdicts: Map<Text, Verdict>) {
+pub fn shorten_records(
+  encoding: Encoding,
+  example: Record,
+  kept: [Size],
+  edit verdicts: Map<Text, Verdict>,
+) {
   proved require have_verdicts(encoding.fields, encoding.rules, verdicts)
+  proved require are_those_that_stay(encoding, verdicts, kept)
   claim have_verdicts(encoding.fields, encoding.rules, verdicts)
   claim differ_only_in_records(verdicts, old verdicts)
 
   all = encoding.all_rules()
-  kept = all.filter(at => verdicts[encoding.rules[at].name] is not :removable(_))
-
   var mixer = Mixer.new(encoding, example), nearby = NearbySearch.new(encoding, example)
   for at, rule in encoding.rules {
     invariant differ_only_in_records(verdicts, old verdicts)

@@ -21,7 +21,8 @@ fn left_on_by(rules: [Rule]) -> List<Text> {
   var verdicts = Map.of(rules, rule => (rule.name, Verdict.undecided))
   verdicts[rules[0].name] = :necessary(record_with(flags))
   fields = flags.map(name => Field { name, domain: :range(0, 1) })
-  shorten_records(Encoding.new(fields, rules), record_with([]), edit verdicts)
+  encoding = Encoding.new(fields, rules)
+  shorten_records(encoding, record_with([]), encoding.all_rules(), edit verdicts)
 
   :necessary(record) = verdicts[rules[0].name] else panic("the kind of verdict stays")
   flags.filter(flag => record[flag] == :number(1))
