@@ -55,7 +55,7 @@ pub fn find_dead_conditions(
     }
 
     rule = examiner.encoding.rules[at].name
-    match probe(edit examiner, kept, example, examiner.encoding.rule_goals[at].applies) {
+    match possibility_of(edit examiner, kept, example, examiner.encoding.rule_goals[at].applies) {
       :possible => {}
       :impossible(cause) => found.push(DeadCondition { rule, cause })
       :undecided => undecided.push(:can_apply(rule))
@@ -111,7 +111,7 @@ pub fn find_unreachable(
 
     :categories(categories) = piece.field.domain else continue
     field = piece.field.name
-    match probe(edit examiner, kept, example, piece.inside()) {
+    match possibility_of(edit examiner, kept, example, piece.inside()) {
       :possible => {
         proof reaches_whole_piece(encoding, piece)
       }
@@ -193,7 +193,7 @@ pub fn find_forced(
     }
 
     field = piece.field.name
-    match probe(edit examiner, kept, example, piece.outside()) {
+    match possibility_of(edit examiner, kept, example, piece.outside()) {
       :possible => {
         proof varies_across_pieces(encoding, piece, example)
       }
@@ -214,7 +214,12 @@ pub fn find_forced(
 type Possibility = possible | impossible(Cause) | undecided
 
 // Asks whether a valid record can meet a goal.
-fn probe(edit examiner: Examiner, kept: [Size], example: Record, goal: Goal) -> Possibility {
+fn possibility_of(
+  edit examiner: Examiner,
+  kept: [Size],
+  example: Record,
+  goal: Goal,
+) -> Possibility {
   proved require speak_for_all(examiner.encoding, kept, example), examiner.encoding.knows(goal)
   claim identical(examiner.encoding, old examiner.encoding)
   claim if result is :possible {

@@ -2,7 +2,7 @@
 // rules mention. No rule can tell two values of one piece apart, so one stands for them all.
 
 import ./circuit { Circuit, Point, moving_within_cuts, only_one_agrees }
-import ./encode { above, at_least, between, describes, encode, point_of, stands_for }
+import ./conditions { above, at_least, between, describes, encode, point_of, stands_for }
 import ./logic { Assignment, Clause, Literal }
 import ./mentions { Mentions }
 import ./names { Names }

@@ -31,7 +31,7 @@ pub fn judge_rules(edit examiner: Examiner) -> (Map<Text, Verdict>, List<Size>) 
 
     invariant every at in 0..done {
       verdicts.get(encoding.rules[at].name) is some(verdict)
-        and suits(encoding, answers, at, verdict)
+        and is_verdict_on(encoding, answers, at, verdict)
     }
 
     verdict = judge(edit examiner, answers, done)
@@ -157,7 +157,7 @@ fn judge(edit examiner: Examiner, answers: [Answer], at: Size) -> Verdict {
   proved require are_sound(examiner.encoding, answers), at < answers.size
   proved require rest_on_kept_rules(answers, answers.size)
   claim identical(examiner.encoding, old examiner.encoding)
-  claim suits(examiner.encoding, answers, at, result)
+  claim is_verdict_on(examiner.encoding, answers, at, result)
   claim if examiner.has_ample_turns() {
     (old examiner).has_ample_turns() and (answers[at] is :undecided or result.is_finished())
   }
@@ -281,7 +281,7 @@ spec fn is_only_kept_to_reject(
     and every earlier in 0..at { passes(record, encoding.rules[earlier]) }
 }
 
-spec fn suits(encoding: Encoding, answers: [Answer], at: Int, verdict: Verdict) -> Bool {
+spec fn is_verdict_on(encoding: Encoding, answers: [Answer], at: Int, verdict: Verdict) -> Bool {
   require 0 <= at < answers.size, answers.size == encoding.rules.size
 
   (verdict is :removable(_)) != is_kept(answers[at])

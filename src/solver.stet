@@ -5,7 +5,7 @@ import ./logic { Assignment, Clause, Literal }
 import ./order { is_ascending, is_in_order }
 import ./search { Refutation, Search }
 
-pub type Outcome =
+pub type Satisfiability =
   | satisfied(values: List<Bool>)
   | refuted(assumptions: List<Size>)  // The positions of some that can't all hold, in order.
   | unfinished
@@ -35,7 +35,7 @@ pub fn Solver.steps_taken(self) -> Int { @search.steps }
 
 // Gives up once it has taken `max_steps`. It only looks at the count between passes over the
 // clauses, so it may go over by one pass.
-pub fn Solver.solve(edit self, assumptions: [Literal], max_steps: Int) -> Outcome {
+pub fn Solver.solve(edit self, assumptions: [Literal], max_steps: Int) -> Satisfiability {
   claim @given() == (old self).given()
   claim if result is :unfinished { @steps_taken() >= max_steps }
   claim if result is :refuted(core) {
@@ -48,7 +48,7 @@ pub fn Solver.solve(edit self, assumptions: [Literal], max_steps: Int) -> Outcom
   }
 
   if @search.start(@knowledge.clauses, assumptions) is some(refutation) {
-    return :refuted(checked(@knowledge, assumptions, refutation))
+    return :refuted(checked_core(@knowledge, assumptions, refutation))
   }
 
   var conflicts = 0, restart_at = @first_restart
@@ -67,7 +67,7 @@ pub fn Solver.solve(edit self, assumptions: [Literal], max_steps: Int) -> Outcom
 
     if @search.level() == 0 {
       refutation = @search.refutation(@knowledge.clauses, conflict)
-      return :refuted(checked(@knowledge, assumptions, refutation))
+      return :refuted(checked_core(@knowledge, assumptions, refutation))
     }
 
     conflicts += 1
@@ -80,7 +80,11 @@ pub fn Solver.solve(edit self, assumptions: [Literal], max_steps: Int) -> Outcom
   :unfinished
 }
 
-fn checked(knowledge: Knowledge, assumptions: [Literal], refutation: Refutation) -> List<Size> {
+fn checked_core(
+  knowledge: Knowledge,
+  assumptions: [Literal],
+  refutation: Refutation,
+) -> List<Size> {
   claim is_refuted(knowledge.given(), assumptions, result) and is_ascending(result)
 
   if not is_in_order(refutation.assumptions) { panic("the search lists assumptions in order") }

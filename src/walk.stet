@@ -3,8 +3,8 @@
 // often a single field away, such as the next product of a price list. So this walks from one near
 // miss to another. Whatever route it takes, each one that it counts is proved to be real.
 
-import ./checklist { Checklist }
 import ./encoding { Encoding, Goal, moves_to_a_record, shows_near_miss }
+import ./near_miss_tracker { NearMissTracker }
 import ./rules { Record, fits }
 
 // A slide along an axis turns back after this many pieces in a row that show nothing new.
@@ -32,7 +32,7 @@ pub fn walk(
     encoding,
     suspects,
     goal,
-    checklist: Checklist.new(encoding.circuit, encoding.space.ranks_in(near_miss), wanted),
+    tracker: NearMissTracker.new(encoding.circuit, encoding.space.ranks_in(near_miss), wanted),
     needed: replace(edit needed, Set()),
     max_steps,
     slide_costs: List.filled(encoding.fields.size, 0),
@@ -48,14 +48,14 @@ type Walker {
   encoding: read Encoding,
   suspects: [Size],
   goal: read Goal,
-  checklist: Checklist,
+  tracker: NearMissTracker,
   needed: Set<Size>,
   max_steps: Int,
   found_count: Int = 0,
   slide_costs: List<Int>,  // The steps of the last slide along each axis.
 }
-  claim @encoding.knows(@goal) and @encoding.is_at_a_record(@checklist.probe)
-  claim @encoding.are_literals_for(@checklist.wanted, @suspects, @goal)
+  claim @encoding.knows(@goal) and @encoding.is_at_a_record(@tracker.probe)
+  claim @encoding.are_literals_for(@tracker.wanted, @suspects, @goal)
   claim @encoding.have_near_misses(@needed, @suspects, @goal.condition)
 
 // What's left to do is a stack of these. A rule's axes are explored from its near miss, apart from
@@ -70,7 +70,7 @@ fn Walker.explore(edit self, first: Size) {
     match leg {
       :move(axis, rank) => _ = @move(axis, rank)
       :slide(axis) => {
-        (home, steps_before) = (@checklist.probe.ranks[axis], @steps())
+        (home, steps_before) = (@tracker.probe.ranks[axis], @steps())
         legs.push(:move(axis, home))
         for is_up in [false, true] {
           @slide(axis, is_up, edit legs)
@@ -94,7 +94,7 @@ fn Walker.slide(edit self, axis: Size, is_up: Bool, edit legs: List<Leg>) {
 
   var misses = 0
   while misses < patience and not @is_done() {
-    rank = @checklist.probe.next_rank(axis, is_up) else return
+    rank = @tracker.probe.next_rank(axis, is_up) else return
     if @move(axis, rank) is some(rule) {
       legs.extend([:branch(rule, axis), :move(axis, rank)])
       misses = 0
@@ -110,13 +110,13 @@ fn Walker.move(edit self, axis: Size, rank: Int) -> Size? {
   require @encoding.space.axes[axis].low <= rank <= @encoding.space.axes[axis].high
   claim @is_about_the_same(old self)
 
-  @checklist.move(axis, rank)
-  proof moves_to_a_record(@encoding, old @checklist.probe, @checklist.probe, axis, rank)
-  nth = try @checklist.only_unmet()
+  @tracker.move(axis, rank)
+  proof moves_to_a_record(@encoding, old @tracker.probe, @tracker.probe, axis, rank)
+  nth = try @tracker.only_unmet()
   rule = try @suspects.get(nth)
   if @needed.has(rule) { return none }
 
-  proof shows_near_miss(@encoding, @checklist.probe, @checklist.wanted, @suspects, @goal, nth)
+  proof shows_near_miss(@encoding, @tracker.probe, @tracker.wanted, @suspects, @goal, nth)
   @needed.add(rule)
   @found_count += 1
   rule
@@ -129,7 +129,7 @@ fn Walker.is_done(self) -> Bool {
 }
 
 fn Walker.steps(self) -> Size {
-  Size(@encoding.circuit.nodes.size + @checklist.probe.gates.steps)
+  Size(@encoding.circuit.nodes.size + @tracker.probe.gates.steps)
 }
 
 spec fn Walker.is_about_the_same(self, other: Walker) -> Bool {

@@ -1,11 +1,12 @@
-// Keeps track of which of some literals are false at a point, as it moves.
+// Tells walk.stet when it has come to a near miss, where just one of the literals that it wants is
+// false. It keeps track of which are as the point moves, so that it needn't look at them all.
 
 import ./circuit { Circuit }
 import ./gates { lists }
 import ./logic { Literal }
 import ./probe { Probe }
 
-pub type Checklist {
+pub type NearMissTracker {
   pub readonly probe: Probe,
   pub readonly wanted: List<Literal>,
   positions: List<List<Size>>,  // In `wanted`, by variable.
@@ -19,7 +20,11 @@ pub type Checklist {
   claim @positions.size == @probe.gates.nodes.size
   claim every at, literal in @wanted { @probe.assignment().makes_true(literal) or @unmet.has(at) }
 
-pub fn Checklist.new(circuit: Circuit, ranks: [Int], take wanted: List<Literal>) -> Checklist {
+pub fn NearMissTracker.new(
+  circuit: Circuit,
+  ranks: [Int],
+  take wanted: List<Literal>,
+) -> NearMissTracker {
   claim result.probe.gates.nodes == circuit.nodes and result.probe.ranks == ranks
   claim result.wanted == old wanted
 
@@ -30,10 +35,10 @@ pub fn Checklist.new(circuit: Circuit, ranks: [Int], take wanted: List<Literal>)
     if not probe.makes_true(literal) { unmet.add(at) }
   }
 
-  Checklist { probe, wanted, positions, unmet }
+  NearMissTracker { probe, wanted, positions, unmet }
 }
 
-pub fn Checklist.move(edit self, axis: Size, rank: Int) {
+pub fn NearMissTracker.move(edit self, axis: Size, rank: Int) {
   claim @probe.gates.nodes == old @probe.gates.nodes and @wanted == old @wanted
   claim @probe.ranks.size == (old @probe.ranks).size
   claim every at, each in @probe.ranks {
@@ -63,7 +68,7 @@ pub fn Checklist.move(edit self, axis: Size, rank: Int) {
 }
 
 // Returns the position of the false literal, if there's just one.
-pub fn Checklist.only_unmet(self) -> Size? {
+pub fn NearMissTracker.only_unmet(self) -> Size? {
   claim if result is some(only) {
     every at, literal in @wanted { at == only or @probe.assignment().makes_true(literal) }
   }
