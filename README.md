@@ -180,7 +180,7 @@ Tightly knit rules can use up the default budget even with 1,000 on 200 fields, 
 ## What's proved
 A record is *valid* if it's inside the domains and passes every rule.
 
-`audit` fails exactly when its input is malformed in one of the ways listed above. These hold of every report, for any fields, rules and budget (src/report.stet and proved.stet state them):
+`audit` fails exactly when its input is malformed in one of the ways listed above. These hold of every report, for any fields, rules and budget (src/output/report.stet and proved.stet state them):
 - Removing all the removable rules leaves the set of valid records unchanged. Each is implied by the rules of its cause and the domains. A rule that only repeats a domain is removable, so go on checking the domains yourself: `rule.accepts` doesn't.
 - Every rule has a verdict. A necessary rule's record is inside the domains, and is rejected by that rule alone. A rule that the earlier ones imply is removable or undecided.
 - A stand-in's record is rejected by it and by no other rule that stays. Before any rule is removed, no record is rejected by a stand-in alone.
@@ -193,7 +193,7 @@ A record is *valid* if it's inside the domains and passes every rule.
 - Reordering a field's categories doesn't change which are unreachable, or which rules are removable, as long as nothing is undecided in either order.
 - If the whole audit takes fewer steps than `per_question` and than half of `total`, nothing is undecided, and every cause and clash is minimal.
 
-`compare` fails exactly when a version is malformed, or their fields differ in name or kind. These hold of every comparison, for any budget (src/comparison.stet and proved.stet state them):
+`compare` fails exactly when a version is malformed, or their fields differ in name or kind. These hold of every comparison, for any budget (src/output/comparison.stet and proved.stet state them):
 - The outcome is true, so `:same` means that exactly the same records are valid. It's `:undecided` exactly when `newly_rejected` or `newly_accepted` is empty, and an unfinished question could still add to that list.
 - Each record that's shown as changing sides is accepted by one version, and rejected by the named domain or rule of the other.
 - Each covered rule, and each lost or gained value, follows from its cause, which needs all of its rules if it `is_minimal`. Every such value is in some record that the other version accepts. No unchanged rule is listed as covered.

@@ -4,9 +4,9 @@
 import ./ruleaudit {
   Budget, Exclusion, Field, Findings, Record, Rule, Value, Verdict, Version, audit, compare,
 }
-import ./src/report { can_have, have_verdicts, is_in_domain, is_removable, is_valid }
-import ./src/rules as language { fits, have_distinct_names, passes, rule_mentions }
-import ./src/wording { shown_values }
+import ./src/input/rules as language { fits, have_distinct_names, passes, rule_mentions }
+import ./src/output/report { can_have, have_verdicts, is_in_domain, is_removable, is_valid }
+import ./src/output/wording { shown_values }
 
 // Taking the audit's advice never changes which records are valid, whatever the budget.
 pub fn simplify(fields: [Field], rules: [Rule], budget: Budget) -> List<Rule> {

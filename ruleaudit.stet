@@ -3,15 +3,15 @@
 
 pub module
 
-import ./src/audit_steps
-import ./src/budget as limits
-import ./src/comparison
-import ./src/comparison_steps
-import ./src/problem
-import ./src/report
-import ./src/rules as language
-import ./src/versions
-import ./src/wording
+import ./src/audit/audit_steps
+import ./src/compare/comparison_steps
+import ./src/input/problem
+import ./src/input/rules as language
+import ./src/input/versions
+import ./src/output/comparison
+import ./src/output/report
+import ./src/output/wording
+import ./src/questions/budget as limits
 
 // What's audited.
 pub type Field = language.Field

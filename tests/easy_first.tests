@@ -2,9 +2,7 @@
 // beside a hard corner as by itself, whichever is listed first.
 
 import random
-import ruleaudit {
-  Budget, Cause, Condition, Differences, Field, Findings, Rule, Version, audit, compare,
-}
+import ruleaudit { Budget, Condition, Differences, Field, Findings, Rule, Version, audit, compare }
 import ./model { Sample }
 import ./support/rule_sets { Overbooking, none_of }
 import ./support/samples { random_sample, variant_of }
