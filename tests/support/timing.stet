@@ -6,7 +6,7 @@ import unix
 // Prints how long a run took.
 pub fn timed<T: Owned, E>(title: Str, run: fn() -> T fails E) -> T { measure(title, run).0 }
 
-// Also holds it to the 10 seconds that NOTES.md promises for some large sets.
+// Also holds it to the 10 seconds that README.md promises for some large sets.
 pub fn in_time<T: Owned, E>(title: Str, run: fn() -> T fails E) -> T {
   (outcome, taken) = measure(title, run)
   if taken > 10s { panic("it takes at most 10 seconds") }
