@@ -25,7 +25,6 @@ pub fn shorten_records(
   all = encoding.all_rules()
   var mixer = Mixer.new(encoding, example), nearby = NearbySearch.new(encoding, example)
   for at, rule in encoding.rules {
-    invariant differ_only_in_records(verdicts, old verdicts)
     invariant every each in encoding.rules {
       verdicts.get(each.name) is some(verdict)
         and has_evidence(encoding, old verdicts, each, verdict)

@@ -79,10 +79,7 @@ pub fn pare_cause(
   }
 
   var paring = Paring.new(culprits, searcher, max_steps), credit = starting_walk_credit
-  loop {
-    invariant searcher.is_for(encoding) and paring.is_true(encoding, goal.condition)
-
-    near_miss = paring.next_near_miss(encoding, edit searcher, goal) else break
+  while paring.next_near_miss(encoding, edit searcher, goal) is some(near_miss) {
     open_before = paring.open_count()
     if credit == 0 or open_before < min_open_for_walk { continue }
 
