@@ -130,7 +130,9 @@ pub fn find_unreachable(
 
   space = examiner.encoding.space
   unsettled.sort_by(((field, category)) => space.listed_at(field, category))
-  undecided.append(unsettled.map(((field, category)) => :is_reachable(field, category)))
+  spec listed = unsettled
+  for (field, category) in take unsettled { undecided.push(:is_reachable(field, category)) }
+  prove every each in listed { undecided.has(:is_reachable(each.0, each.1)) }
 
   // A group stands where its first category does.
   var found = groups.map((heading, categories) => Unreachable {

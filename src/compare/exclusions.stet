@@ -56,13 +56,10 @@ fn merged(space: Space, one: Exclusions, other: Exclusions) -> Exclusions {
   claim result.include(one) and result.include(other)
   claim identical(result.witness, one.witness) or identical(result.witness, other.witness)
 
-  Exclusions {
-    found: (one.found + other.found).sorted_by(each => place(space, each.field, each.values)),
-    unsettled: (one.unsettled + other.unsettled).sorted_by(
-      each => place(space, each.field, each.values)
-    ),
-    witness: one.witness else other.witness,
-  }
+  var found = one.found + other.found, unsettled = one.unsettled + other.unsettled
+  found.sort_by(each => place(space, each.field, each.values))
+  unsettled.sort_by(each => place(space, each.field, each.values))
+  Exclusions { found, unsettled, witness: one.witness else other.witness }
 }
 
 // Returns a key that sorts values by field, and then within it. A group stands where its first
