@@ -34,19 +34,9 @@ pub fn pare_clash(
     invariant searcher.is_for(encoding) and paring.is_true(encoding, :all_of([]))
     invariant are_near_misses(encoding, near_misses, paring.suspects, :all_of([]))
     invariant every at in paring.suspects { rules.has(at) }
-    invariant every nth, at in paring.suspects { paring.needed.has(at) == (nth < near_misses.size) }
+    invariant paring.has_not_walked() and paring.settled == near_misses.size
 
-    spec before = paring.suspects
-    next = paring.next_near_miss(encoding, edit searcher, encoding.anything)
-
-    // Those that have a near miss can't be left out, so they still come first.
-    proof start_alike(before, paring.suspects, near_misses.size)
-    prove every nth, at in paring.suspects {
-      if nth >= near_misses.size { not before[..near_misses.size].has(at) }
-    }
-
-    near_miss = next else break
-    prove paring.suspects.get(near_misses.size) == near_miss.rule
+    near_miss = paring.next_near_miss(encoding, edit searcher, encoding.anything) else break
     near_misses.push(near_miss.record)
   }
 
@@ -87,7 +77,7 @@ pub fn pare_cause(
     credit += open_before - paring.open_count() - 1
   }
 
-  Grounds { is_minimal: paring.next_open() is none, rules: take paring.suspects }
+  Grounds { is_minimal: paring.is_finished(), rules: take paring.suspects }
 }
 
 // The suspects are always enough, so a paring can stop anywhere. One is *open* until it's known to
@@ -95,7 +85,8 @@ pub fn pare_cause(
 type Paring {
   suspects: List<Size>,
   needed: Set<Size> = Set(),
-  stop_at: Int,  // It gives up once the meter reads this.
+  settled: Size = 0,  // So many of the first suspects are needed. A walk may have found later ones.
+  stop_at: Int,       // It gives up once the meter reads this.
 }
 
 data NearMiss { rule: Size, record: Record }
@@ -104,7 +95,7 @@ fn Paring.new(culprits: [Size], searcher: Searcher, max_steps: Int) -> Paring {
   Paring { suspects: culprits, stop_at: searcher.meter.spent + max_steps }
 }
 
-fn Paring.next_open(self) -> Size? { @suspects.first_where(at => not @needed.has(at)) }
+fn Paring.is_finished(self) -> Bool { @settled == @suspects.size }
 
 fn Paring.open_count(self) -> Int { @suspects.size - @needed.size }
 
@@ -120,38 +111,53 @@ fn Paring.next_near_miss(
   claim searcher.is_for(encoding) and searcher.meter.comes_after(old searcher.meter)
   claim @is_true(encoding, goal.condition) and @stop_at == old @stop_at
   claim every at in @suspects { (old @suspects).has(at) }
-  claim every at in old @suspects {
-    if (old @needed).has(at) { @suspects.has(at) }
-  }
-
-  claim every at: Size {
-    @needed.has(at) == ((old @needed).has(at) or result?.rule == at)
+  claim @settled >= old @settled
+    and every nth in 0..old @settled { @suspects[nth] == (old @suspects)[nth] }
+  claim if (old self).has_not_walked() {
+    @has_not_walked() and @settled == old @settled + Int(result is not none)
   }
 
   claim if result is some(found) {
-    found.rule == Paring { ..self, needed: old @needed }.next_open()
+    @settled > 0
       and encoding.is_example(
         found.record,
-        @suspects.filter(at => at != found.rule),
+        @suspects[..@settled - 1] + @suspects[@settled..],
         goal.condition,
       )
   }
 
   claim if result is none and searcher.meter.is_ample() {
-    @next_open() is none or searcher.meter.spent >= @stop_at
+    @is_finished() or searcher.meter.spent >= @stop_at
   }
 
-  while @next_open() is some(rule) {
+  while @suspects.get(@settled) is some(rule) {
     invariant searcher.is_for(encoding) and @is_true(encoding, goal.condition)
+    invariant @settled >= old @settled
+      and every nth in 0..old @settled { @suspects[nth] == (old @suspects)[nth] }
+    invariant if (old self).has_not_walked() { @has_not_walked() and @settled == old @settled }
 
-    others = @suspects.filter(at => at != rule)
+    if @needed.has(rule) {
+      @settled += 1
+      continue
+    }
+
+    others = @suspects[..@settled] + @suspects[@settled + 1..]
     allowance = @stop_at - searcher.meter.spent
     match searcher.search(encoding, others, goal, allowance, is_paring: true) {
       :found(record) => {
         @needed.add(rule)
+        @settled += 1
         return NearMiss { rule, record }
       }
-      :impossible(fewer) => @suspects = fewer
+      // Those that are needed can't be left out, so they still come first.
+      :impossible(fewer) => {
+        prove every nth in 0..@settled { fewer.has(@suspects[nth]) } by {
+          prove encoding.has_near_miss(@suspects[nth], @suspects, goal.condition)
+        }
+
+        proof start_alike(@suspects, fewer, @settled)
+        @suspects = fewer
+      }
       :undecided => break
     }
   }
@@ -169,6 +175,7 @@ fn Paring.walk_from(
 ) {
   proved require encoding.knows(goal), @is_true(encoding, goal.condition)
   proved require fits(start.record, encoding.fields)
+  claim @is_true(encoding, goal.condition)
 
   max_steps = @stop_at - searcher.meter.spent
   steps = walk(encoding, @suspects, goal, start.rule, start.record, max_steps, edit @needed)
@@ -181,6 +188,15 @@ spec fn Paring.is_true(self, encoding: Encoding, condition: Condition) -> Bool {
   is_ascending(@suspects)
     and encoding.rule_out(@suspects, condition)
     and encoding.have_near_misses(@needed, @suspects, condition)
+    and @settled <= @suspects.size
+    and every nth in 0..@settled { @needed.has(@suspects[nth]) }
+}
+
+// Only the settled suspects are known to be needed.
+spec fn Paring.has_not_walked(self) -> Bool {
+  every rule in @needed {
+    any nth, at in @suspects { nth < @settled and at == rule }
+  }
 }
 
 // Record n meets the condition, and passes all of the chosen rules but rule n.

@@ -26,6 +26,7 @@ pub fn walk(
     encoding.has_rules(suspects)
   proved require encoding.have_near_misses(needed, suspects, goal.condition)
   claim encoding.have_near_misses(needed, suspects, goal.condition)
+  claim every rule in old needed { needed.has(rule) }
 
   wanted = suspects.map(rule => encoding.rule_goals[rule].accepts) + goal.literals
   var walker = Walker {
@@ -63,7 +64,7 @@ type Walker {
 type Leg = move(axis: Size, rank: Int) | slide(axis: Size) | branch(rule: Size, led_by: Size?)
 
 fn Walker.explore(edit self, first: Size) {
-  claim @is_about_the_same(old self)
+  claim @goes_on_from(old self)
 
   var legs: List<Leg> = [:branch(first, none)]
   while not @is_done() and legs.pop() is some(leg) {
@@ -90,7 +91,7 @@ fn Walker.explore(edit self, first: Size) {
 
 // Goes up or down an axis a piece at a time, and plans to come back to each new near miss.
 fn Walker.slide(edit self, axis: Size, is_up: Bool, edit legs: List<Leg>) {
-  claim @is_about_the_same(old self)
+  claim @goes_on_from(old self)
 
   var misses = 0
   while misses < patience and not @is_done() {
@@ -108,7 +109,7 @@ fn Walker.slide(edit self, axis: Size, is_up: Bool, edit legs: List<Leg>) {
 fn Walker.move(edit self, axis: Size, rank: Int) -> Size? {
   require axis < @encoding.space.axes.size
   require @encoding.space.axes[axis].low <= rank <= @encoding.space.axes[axis].high
-  claim @is_about_the_same(old self)
+  claim @goes_on_from(old self)
 
   @tracker.move(axis, rank)
   proof moves_to_a_record(@encoding, old @tracker.probe, @tracker.probe, axis, rank)
@@ -132,6 +133,9 @@ fn Walker.steps(self) -> Size {
   Size(@encoding.circuit.nodes.size + @tracker.probe.gates.steps)
 }
 
-spec fn Walker.is_about_the_same(self, other: Walker) -> Bool {
-  identical(@encoding, other.encoding) and @suspects == other.suspects and @goal == other.goal
+spec fn Walker.goes_on_from(self, other: Walker) -> Bool {
+  identical(@encoding, other.encoding)
+    and @suspects == other.suspects
+    and @goal == other.goal
+    and every rule in other.needed { @needed.has(rule) }
 }
