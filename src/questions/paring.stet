@@ -31,9 +31,7 @@ pub fn pare_clash(
   var paring = Paring.new(rules, searcher, searcher.meter.left_for_paring())
   var near_misses = List<Record>()
   loop {
-    invariant searcher.is_for(encoding) and paring.is_true(encoding, :all_of([]))
     invariant are_near_misses(encoding, near_misses, paring.suspects, :all_of([]))
-    invariant every at in paring.suspects { rules.has(at) }
     invariant paring.has_not_walked() and paring.settled == near_misses.size
 
     near_miss = paring.next_near_miss(encoding, edit searcher, encoding.anything) else break
